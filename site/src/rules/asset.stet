@@ -1,0 +1,61 @@
+// One asset, and what the engine did with it during a recording.
+import ./spans { Ms, Span, Spans }
+
+// The limit, of about a petabyte, only keeps sums from overflowing.
+pub type ByteCount = Int where 0 <= it <= 1 << 50
+
+// An asset's position in its recording's list.
+pub type AssetId = Size
+
+// One trip through memory. A phase that was never reached is empty, so a request that was canceled
+// in the queue has `started == loaded == dropped`.
+pub data Load { requested: Ms, started: Ms, loaded: Ms, dropped: Ms }
+  where requested <= started <= loaded <= dropped
+
+pub fn Load.queued(self) -> Span { Span { from: @requested, to: @started } }
+
+pub fn Load.loading(self) -> Span { Span { from: @started, to: @loaded } }
+
+pub fn Load.usable(self) -> Span { Span { from: @loaded, to: @dropped } }
+
+// Memory is taken as the load starts, since the bytes need somewhere to go.
+pub fn Load.held(self) -> Span { Span { from: @started, to: @dropped } }
+
+pub fn Load.is_finished(self) -> Bool { @loaded < @dropped }
+
+// When it would have loaded if it had started as soon as it was requested. For a load that never
+// finished, this is only the earliest that it could have.
+pub fn Load.loaded_without_queue(self) -> Int { @requested + (@loaded - @started) }
+
+// The box that an asset takes up in the world, in meters. `x` and `y` are the middle of its base.
+pub data Place { x: F64, y: F64, width: F64, depth: F64, height: F64 }
+
+pub data Asset {
+  name: Text,
+  kind: Text = "",
+  bytes: ByteCount,
+  needs: List<AssetId> = [],
+  loads: List<Load> = [],
+  visible: Spans,
+  place: Place? = none,
+}
+
+pub fn Asset.is_held(self, time: Int) -> Bool {
+  @loads.any(load => load.started <= time < load.dropped)
+}
+
+pub fn Asset.is_loaded(self, time: Int) -> Bool {
+  @loads.any(load => load.loaded <= time < load.dropped)
+}
+
+pub fn Asset.held_spans(self) -> Spans {
+  claim every time: Int { result.has(time) == @is_held(time) }
+
+  Spans.of(@loads.map(load => load.held()))
+}
+
+pub fn Asset.loaded_spans(self) -> Spans {
+  claim every time: Int { result.has(time) == @is_loaded(time) }
+
+  Spans.of(@loads.map(load => load.usable()))
+}
