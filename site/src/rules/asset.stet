@@ -27,6 +27,10 @@ pub fn Load.is_finished(self) -> Bool { @loaded < @dropped }
 // finished, this is only the earliest that it could have.
 pub fn Load.loaded_without_queue(self) -> Int { @requested + (@loaded - @started) }
 
+// An asset isn't requested again until it has been dropped.
+pub type Loads = List<Load>
+  where every next in 1..it.size { it[next - 1].dropped <= it[next].requested }
+
 // The box that an asset takes up in the world, in meters. `x` and `y` are the middle of its base.
 pub data Place { x: F64, y: F64, width: F64, depth: F64, height: F64 }
 
@@ -35,7 +39,7 @@ pub data Asset {
   kind: Text = "",
   bytes: ByteCount,
   needs: List<AssetId> = [],
-  loads: List<Load> = [],
+  loads: Loads = [],
   visible: Spans,
   place: Place? = none,
 }

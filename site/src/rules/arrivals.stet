@@ -1,0 +1,151 @@
+// The times when an asset should have been on the screen and wasn't, and what's to blame for each.
+import ./asset { Asset, AssetId }
+import ./blame { Cause, Delay, find_delay, is_loaded_without_queue }
+import ./catalog { Catalog, is_part, is_ready }
+import ./spans { Ms, Span, covers, end_of_time }
+
+pub data Arrival {
+  id: AssetId,
+  // From when it was needed, until it was ready or went out of view.
+  missing: Span,
+  has_appeared: Bool,
+  // One for each part that wasn't loaded when it was needed, with the one that's blamed first.
+  delays: List<Delay>,
+} where delays.size > 0
+
+pub fn Arrival.culprit(self) -> read Delay { @delays[0] }
+
+pub fn Arrival.cause(self) -> Cause { @delays[0].cause }
+
+// With no queue, the asset and all that it depends on would have been loaded at this time.
+pub spec fn is_ready_without_queue(assets: [Asset], id: Int, time: Int) -> Bool {
+  every part, asset in assets {
+    if is_part(assets, part, id) { is_loaded_without_queue(asset, time) }
+  }
+}
+
+pub spec fn is_fair(assets: [Asset], arrival: Arrival) -> Bool {
+  if arrival.delays[0].cause == :queue {
+    is_ready_without_queue(assets, arrival.id, arrival.missing.from)
+  } else {
+    true
+  }
+}
+
+pub spec fn is_listed(arrivals: [Arrival], id: Int, time: Int) -> Bool {
+  any arrival in arrivals { arrival.id == id and arrival.missing.has(time) }
+}
+
+// The late arrivals, in order of time. A drop is too soon if it's within `grace` of the need.
+pub fn find_arrivals(catalog: Catalog, grace: Ms) -> List<Arrival> {
+  claim every id, asset in catalog.assets {
+    every time: Int {
+      is_listed(result, id, time)
+        == (asset.visible.has(time) and not is_ready(catalog.assets, id, time))
+    }
+  }
+
+  claim every arrival in result { is_fair(catalog.assets, arrival) }
+
+  var found = List<Arrival>()
+  for id in 0..catalog.assets.size {
+    invariant every arrival in found { arrival.id < id and is_fair(catalog.assets, arrival) }
+    invariant every earlier in 0..id {
+      every time: Int {
+        is_listed(found, earlier, time)
+          == (catalog.assets[earlier].visible.has(time)
+            and not is_ready(catalog.assets, earlier, time))
+      }
+    }
+
+    found.append(arrivals_of(catalog, id, grace))
+  }
+
+  found.sorted_by(arrival => arrival.missing.from)
+}
+
+fn arrivals_of(catalog: Catalog, id: AssetId, grace: Ms) -> List<Arrival> {
+  require id < catalog.assets.size
+  claim every arrival in result { arrival.id == id and is_fair(catalog.assets, arrival) }
+  claim every time: Int {
+    is_listed(result, id, time)
+      == (catalog.assets[id].visible.has(time) and not is_ready(catalog.assets, id, time))
+  }
+
+  gaps = catalog.assets[id].visible.without(catalog.ready[id])
+  var found = List<Arrival>()
+  for done, missing in gaps.list {
+    invariant every arrival in found { arrival.id == id and is_fair(catalog.assets, arrival) }
+    invariant every time: Int {
+      is_listed(found, id, time) == covers(gaps.list[..done], time)
+    }
+
+    prove gaps.has(missing.from)
+    found.push(explain(catalog, id, missing, grace))
+  }
+
+  found
+}
+
+fn explain(catalog: Catalog, id: AssetId, missing: Span, grace: Ms) -> Arrival {
+  proved require id < catalog.assets.size and not is_ready(catalog.assets, id, missing.from)
+  claim result.id == id and result.missing == missing
+  claim is_fair(catalog.assets, result)
+
+  delays = find_delays(catalog, id, missing.from, grace).sorted_by(delay => blame_order(delay))
+  Arrival { id, missing, has_appeared: catalog.assets[id].visible.has(missing.to), delays }
+}
+
+fn find_delays(catalog: Catalog, id: AssetId, needed: Ms, grace: Ms) -> List<Delay> {
+  proved require id < catalog.assets.size
+  claim every part, asset in catalog.assets {
+    if is_part(catalog.assets, part, id) and not asset.is_loaded(needed) {
+      any delay in result { delay.id == part }
+    }
+  }
+
+  claim every delay in result {
+    delay.id < catalog.assets.size
+      and if delay.cause == :queue { is_loaded_without_queue(catalog.assets[delay.id], needed) }
+  }
+
+  var delays = List<Delay>()
+  for part in catalog.parts[id] {
+    asset = catalog.assets[part]
+    if not asset.is_loaded(needed) { delays.push(find_delay(part, asset, needed, grace)) }
+  }
+
+  delays
+}
+
+// The blame goes to the part that came last, but to the queue only if nothing else went wrong:
+// emptying it wouldn't have helped while another part was requested too late.
+fn blame_order(delay: Delay) -> (Bool, Int) {
+  arrived: Int = delay.finished_load()?.loaded else end_of_time
+  (delay.cause == :queue, -arrived)
+}
+
+// How much earlier the requests had to be, with each taking as long as it did. It's none if some
+// part never loaded, since there's then nothing to measure.
+pub fn Arrival.head_start(self) -> Int? {
+  claim (result is none) == any delay in @delays { delay.finished_load() is none }
+  claim if result is some(earlier) {
+    every delay in @delays {
+      if delay.load is some(load) { load.loaded - earlier <= @missing.from }
+    }
+  }
+
+  claim if result is some(earlier) and earlier > 0 {
+    any delay in @delays {
+      delay.load is some(load) and load.loaded - earlier == @missing.from
+    }
+  }
+
+  var earlier = 0
+  for delay in @delays {
+    load = try delay.finished_load()
+    earlier = max(earlier, load.loaded - @missing.from)
+  }
+
+  earlier
+}

@@ -1,0 +1,84 @@
+import ./asset { Load }
+import ./fixtures { Sketch, from_sketches, load, make }
+
+const grace = 50
+
+// The late arrivals of an asset that's in view from 100 until 200.
+fn late(loads: List<Load>) -> List<Arrival> {
+  find_arrivals(Catalog([make(loads, visible: [(100, 200)])]), grace)
+}
+
+fn causes(loads: List<Load>) -> List<Cause> { late(loads).map(arrival => arrival.cause()) }
+
+test "an asset that loads in the very millisecond that it's needed isn't late" {
+  expect causes([load(0, 90, 100, 200)]) == []
+  expect causes([load(0, 90, 101, 200)]) == [:queue]
+}
+
+test "the queue is blamed up to the last millisecond that loading at once would have made it" {
+  expect causes([load(70, 95, 125, 300)]) == [:queue]
+  expect causes([load(71, 95, 125, 300)]) == [:late_request]
+}
+
+test "an asset that's requested after it's needed, or never, is requested too late" {
+  expect causes([load(120, 120, 120, 300)]) == [:late_request]
+  expect causes([]) == [:late_request]
+  expect late([])[0].head_start() is none and not late([])[0].has_appeared
+}
+
+test "a drop is too soon only within the grace" {
+  expect causes([load(0, 0, 5, 50), load(99, 99, 130, 300)]) == [:early_drop]
+  expect causes([load(0, 0, 5, 49), load(99, 99, 130, 300)]) == [:late_request]
+}
+
+test "canceling a load isn't dropping an asset" {
+  expect causes([load(0, 0, 90, 90), load(99, 99, 130, 300)]) == [:late_request]
+}
+
+test "an asset that's dropped while it's in view is late a second time" {
+  arrivals = late([load(90, 90, 110, 150), load(155, 155, 170, 300)])
+  expect arrivals.map(it => (it.missing.from, it.missing.to, it.cause()))
+    == [(100, 110, :late_request), (150, 170, :early_drop)]
+}
+
+test "a request that never finished blames nothing, unless it had already run too long" {
+  expect causes([load(10, 250, 250, 250)]) == [:unfinished]
+  expect causes([load(10, 150, 240, 240)]) == [:unfinished]
+  expect causes([load(10, 150, 241, 241)]) == [:late_request]
+}
+
+test "the head start runs to the load, even after the asset has left the view" {
+  arrival = late([load(90, 200, 260, 300)])[0]
+  expect arrival.missing.to == 200 and not arrival.has_appeared and arrival.head_start() == 160
+}
+
+test "the queue isn't blamed for the last part while another was requested too late" {
+  queued = make([load(0, 170, 180, 300)])
+  building = make([load(95, 95, 120, 300)], visible: [(100, 200)], needs: [0])
+  arrival = find_arrivals(Catalog([queued, building]), grace)[0]
+  expect arrival.delays.map(delay => (delay.id, delay.cause)) == [(1, :late_request), (0, :queue)]
+  expect arrival.head_start() == 80
+}
+
+test "of two parts that were requested too late, the one that came last is blamed" {
+  (first, last) = (make([load(99, 99, 110, 300)]), make([load(98, 110, 140, 300)]))
+  building = make([load(0, 0, 1, 300)], visible: [(100, 200)], needs: [0, 1])
+  expect find_arrivals(Catalog([first, last, building]), grace)[0].culprit().id == 1
+}
+
+fn without_queue(asset: Asset) -> Asset {
+  finished = asset.loads.filter(it => it.is_finished())
+  loads = finished.map(
+    it => load(it.requested, it.requested, it.requested + it.loaded - it.started, it.dropped)
+  )
+  Asset { ..asset, loads }
+}
+
+test "a replay with no queue is ready wherever the queue is blamed" (sketches: List<Sketch>) {
+  assets = from_sketches(sketches)
+  replay = Catalog(assets.map(without_queue))
+  for arrival in find_arrivals(Catalog(assets), 2) {
+    is_in_time = replay.ready[arrival.id].has(arrival.missing.from)
+    if arrival.cause() != :early_drop { expect is_in_time == (arrival.cause() == :queue) }
+  }
+}

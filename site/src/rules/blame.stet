@@ -1,0 +1,70 @@
+// Why one asset wasn't loaded at the moment that it was needed.
+import ./asset { Asset, AssetId, Load }
+import ./spans { Ms }
+
+// `unfinished` is for a request that was canceled or cut off before it could show how long it
+// takes. It can't be known whether loading at once would have been in time, so nothing is blamed.
+pub table Cause | label: Str {
+  late_request  | "Requested too late"
+  queue         | "Stuck in the queue"
+  early_drop    | "Dropped too soon"
+  unfinished    | "Never finished"
+}
+
+pub data Delay {
+  id: AssetId,
+  cause: Cause,
+  // The load that was under way, or else the next one. It's none if there never was another.
+  load: Load?,
+  // When the asset was last dropped, if it had ever been loaded.
+  dropped: Ms?,
+}
+
+// Whether the asset would have been loaded at this time, had no request of its ever waited.
+pub spec fn is_loaded_without_queue(asset: Asset, time: Int) -> Bool {
+  any load in asset.loads {
+    load.loaded < load.dropped
+      and load.requested + (load.loaded - load.started) <= time < load.dropped
+  }
+}
+
+// Whether the asset had been loaded, and was dropped no more than `grace` before this time.
+pub spec fn was_just_dropped(asset: Asset, time: Int, grace: Int) -> Bool {
+  any load in asset.loads {
+    load.loaded < load.dropped and time - grace <= load.dropped <= time
+  }
+}
+
+// A recent drop comes before the other causes, since without it there'd have been nothing to load.
+pub fn find_delay(id: AssetId, asset: Asset, needed: Ms, grace: Ms) -> Delay {
+  claim result.id == id
+  claim (result.cause == :early_drop) == was_just_dropped(asset, needed, grace)
+  claim (result.cause == :queue)
+    == (is_loaded_without_queue(asset, needed) and not was_just_dropped(asset, needed, grace))
+
+  // A request is only called late if no load that was under way could have made it.
+  claim if result.cause == :late_request {
+    every load in asset.loads {
+      load.dropped <= needed or load.requested + (load.loaded - load.started) > needed
+    }
+  }
+
+  claim if result.load is some(load) { asset.loads.has(load) and needed < load.dropped }
+
+  load = asset.loads.first_where(it => it.dropped > needed)
+  dropped = asset.loads.last_where(it => it.is_finished() and it.dropped <= needed)?.dropped
+  is_recent = dropped is some(time) and needed - time <= grace
+  Delay { id, cause: if is_recent { :early_drop } else { judge(load, needed) }, load, dropped }
+}
+
+fn judge(request: Load?, needed: Ms) -> Cause {
+  load = request else return :late_request
+  if load.loaded_without_queue() > needed { return :late_request }
+  if load.is_finished() { :queue } else { :unfinished }
+}
+
+// The load that ended the wait, if any did.
+pub fn Delay.finished_load(self) -> Load? {
+  load = try @load
+  if load.is_finished() { load } else { none }
+}
