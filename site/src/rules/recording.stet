@@ -1,0 +1,57 @@
+// A recording that has been checked, with all that's worked out from it just once.
+import ./asset { Asset, AssetId, ByteCount }
+import ./catalog { Catalog }
+import ./curve { Curve, level }
+import ./memory { held_bytes }
+import ./route { Route }
+import ./spans { Ms }
+
+pub type Recording {
+  pub readonly name: Text,
+  // The first and last instants that the recording mentions.
+  pub readonly start: Ms,
+  pub readonly end: Ms,
+  pub readonly budget: ByteCount?,
+  pub readonly route: Route,
+  pub readonly catalog: Catalog,
+  pub readonly memory: Curve,
+  pub readonly memory_in_use: Curve,
+}
+  claim @start < @end
+  claim every time: Int {
+    level(@memory.steps, time) == held_bytes(@catalog.assets, time)
+  }
+
+pub fn Recording.new(
+  name: Str,
+  start: Ms,
+  end: Ms,
+  budget: ByteCount?,
+  take route: Route,
+  take catalog: Catalog,
+) -> Recording {
+  require start < end
+
+  Recording {
+    name,
+    start,
+    end,
+    budget,
+    route,
+    memory: memory.total_curve(catalog.assets),
+    memory_in_use: memory.in_use_curve(catalog),
+    catalog,
+  }
+}
+
+pub fn Recording.asset(self, id: AssetId) -> read Asset { @catalog.assets[id] }
+
+// The figure that the page shows for an instant.
+pub fn Recording.memory_at(self, time: Int) -> Int {
+  claim result == held_bytes(@catalog.assets, time)
+
+  @memory.at(time)
+}
+
+// The instant of the recording that's closest to this time.
+pub fn Recording.nearest_instant(self, time: Int) -> Ms { time.clamp(@start, @end) }
