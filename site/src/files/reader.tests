@@ -1,0 +1,109 @@
+const route_json = `"route": [{"time": 0, "x": 0, "y": 0}, {"time": 100, "x": 0, "y": 50}]`
+
+fn with_assets(assets: Str) -> Text { "\{{route_json}, \"assets\": [{assets}]}" }
+
+fn complaint(text: Str) -> Text {
+  _ = read(text, "run.json") catch error { return error.reason }
+  "It was read."
+}
+
+fn loads_of(loads: Str) -> List<(Int, Int, Int, Int)> {
+  recording = read(with_assets(`{"name": "a", "bytes": 1, "loads": [` + loads + "]}"), "run.json")
+  recording.asset(0).loads
+    .map(it => (Int(it.requested), Int(it.started), Int(it.loaded), Int(it.dropped)))
+}
+
+test "events that are left out are read as never having happened" {
+  expect loads_of(`{"requested": 1, "started": 2, "loaded": 3}`) == [(1, 2, 3, 101)]
+  expect loads_of(`{"requested": 1, "loaded": 3, "dropped": 4}`) == [(1, 1, 3, 4)]
+  expect loads_of(`{"requested": 1, "dropped": 4}`) == [(1, 4, 4, 4)]
+  expect loads_of(`{"requested": 1, "started": 2, "dropped": 4}`) == [(1, 2, 4, 4)]
+  expect loads_of(`{"requested": 1}`) == [(1, 101, 101, 101)]
+}
+
+test "loads may be listed in any order" {
+  expect loads_of(`{"requested": 4}, {"requested": 1, "dropped": 4}`)
+    == [(1, 4, 4, 4), (4, 101, 101, 101)]
+}
+
+test "an asset may be listed before what it needs, and name it twice" {
+  text = with_assets(`{"name": "a", "bytes": 1, "needs": ["b", "b"]}, {"name": "b", "bytes": 2}`)
+  assets = read(text, "run.json").catalog.assets
+  expect assets.map(asset => asset.name) == ["b", "a"] and assets[1].needs == [0, 0]
+}
+
+test "a recording runs from its first time to its last, and takes the file's name" {
+  recording = read(
+    `{"route": [{"time": 50, "x": 0, "y": 0}], "assets": [{"name": "a", "bytes": 1, "loads": [{"requested": 20}], "visible": [[60, 900]]}]}`,
+    "run.json",
+  )
+  expect (recording.name, recording.start, recording.end) == ("run.json", 20, 900)
+}
+
+test "the camera faces the way that it's going" {
+  expect read(with_assets(""), "run.json").route.pose_at(100).facing.sin() > 0.999
+}
+
+test "a loop is named, without the assets that only lead to it" {
+  expect complaint(
+    with_assets(
+      `{"name": "a", "bytes": 1, "needs": ["b"]}, {"name": "b", "bytes": 1, "needs": ["c"]}, {"name": "c", "bytes": 1, "needs": ["b"]}`
+    )
+  ) == "These assets need each other in a loop: “b” → “c” → “b”."
+}
+
+test "each mistake in an asset is refused by name" {
+  expect complaint(with_assets(`{"name": "a", "bytes": 1}, {"name": "a", "bytes": 2}`))
+    == "Two assets are named “a”."
+  expect complaint(with_assets(`{"name": "a", "bytes": 1, "needs": ["z"]}`))
+    == "“a” needs “z”, which isn't in the recording."
+  expect complaint(with_assets(`{"name": "a", "bytes": 1, "visible": [[5, 4]]}`))
+    == "“a” is visible from 5 to 4, which runs backward."
+  expect complaint(
+    with_assets(`{"name": "a", "bytes": 1, "loads": [{"requested": 5, "loaded": 4}]}`)
+  ) == "“a” has a request at 5 whose times aren't in the order requested, started, loaded, dropped."
+  expect complaint(
+    with_assets(`{"name": "a", "bytes": 1, "loads": [{"requested": 5}, {"requested": 9}]}`)
+  ) == "“a” is requested at 9, before its request at 5 was dropped."
+  expect complaint(with_assets(`{"name": "a", "bytes": -1}`)).contains("assets[0].bytes")
+  expect complaint(
+    with_assets(`{"name": "a", "bytes": 1, "loads": [{"requested": 5, "droped": 9}]}`)
+  ).contains("droped")
+}
+
+test "a route has to have points, in order, and take some time" {
+  expect complaint(`{"route": [], "assets": []}`) == "The route needs at least one point."
+  expect complaint(`{"route": [{"time": 5, "x": 0, "y": 0}], "assets": []}`)
+    == "No time passes in this recording."
+  expect complaint(
+    `{"route": [{"time": 5, "x": 0, "y": 0}, {"time": 5, "x": 1, "y": 0}], "assets": []}`
+  ) == "The route's times must rise, but 5 comes after 5."
+}
+
+type Few = Int where 0 <= it <= 3
+
+test "any file is read or refused, and never panics" (file: RecordingFile) {
+  _ = check(file) catch _ { return }
+}
+
+test "dependencies survive the reordering, unless they loop" (needs: [List<Few>; 4]) {
+  assets = List.filled_by(4, n => AssetEntry {
+    name: "{n}",
+    bytes: n,
+    needs: needs[n].map(need => "{need}"),
+  })
+
+  route: List<RoutePoint> = [
+    RoutePoint { time: 0, x: 0.0, y: 0.0 },
+    RoutePoint { time: 1, x: 0.0, y: 0.0 },
+  ]
+  recording = check(RecordingFile { route, assets }) catch error {
+    expect error.reason.contains("in a loop")
+    return
+  }
+
+  expect recording.catalog.assets.size == 4
+  for asset in recording.catalog.assets {
+    expect asset.needs.map(need => recording.asset(need).name) == assets[asset.bytes].needs
+  }
+}
