@@ -44,3 +44,5 @@ body { background: var(--page); color: var(--ink); font-variant-numeric: tabular
 .panel h2 { margin: 0; font-size: 1rem }
 
 .quiet { color: var(--faint-ink) }
+
+.app { display: flex; flex-direction: column; gap: 8px; height: 100dvh; min-height: 680px; padding: 10px }

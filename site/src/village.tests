@@ -50,3 +50,5 @@ pub fn open_with(recording: Str) -> BrowserTab {
   choose_file(tab, "run.json", recording)
   tab
 }
+
+pub fn seek(tab: BrowserTab, time: Int) { tab.type("Time", "{time}") }

@@ -1,6 +1,7 @@
 // Opening a recording. One that can't be read leaves the current one as it was.
 import ../files/reader
 import ../rules/recording { Recording }
+import ./playhead
 import ./session
 
 pub data Refusal { file_name: Text, reason: Text }
@@ -28,4 +29,5 @@ pub fn dismiss_refusal() { @refusal = none }
 fn show(take recording: Recording) {
   @refusal = none
   session.open(recording)
+  playhead.reset()
 }

@@ -1,0 +1,54 @@
+// The memory total over time, split into what's in use and what's unseen.
+import ../drawing/units
+import ../drawing/viewport
+import ../rules/curve { Curve }
+import ../state/playhead
+import ../state/session
+import ./track { ScrubTrack }
+
+const height = 100
+
+// The bytes that the top of the chart stands for. It doesn't change with the zoom.
+live most =
+  max(max(session.recording.memory.peak().bytes, session.recording.budget else 0) * 5 / 4, 1)
+
+pub view MemoryReadout() {
+  live total = session.recording.memory_at(playhead.now)
+  live in_use = session.recording.memory_in_use.at(playhead.now)
+  live excess = @total - (session.recording.budget else @total)
+
+  <div class="memory-readout">
+    <p class="total" data-tip="{@total.with_commas()} bytes">
+      <strong>{units.size(@total)}</strong>" held"
+    </p>
+    <p class="in-use">"{units.size(@in_use)} in use"</p>
+    <p class="unseen">"{units.size(@total - @in_use)} unseen"</p>
+    if @excess > 0 { <p class="excess">"{units.size(@excess)} over budget"</p> }
+  </div>
+}
+
+pub view MemoryChart() {
+  live total = outline(session.recording.memory)
+  live floor = "V{height}H0Z"
+
+  <div class="memory-chart">
+    <ScrubTrack height={height} role="img" aria-label="Memory over time">
+      <path class="unseen-area" d={@total + @floor}/>
+      <path class="in-use-area" d={outline(session.recording.memory_in_use) + @floor}/>
+      <path class="total-line" d={@total}/>
+      if session.recording.budget is some(budget) {
+        <path
+          class="budget-line"
+          d="M0 {viewport.level(budget, @most, F64(height))}H{viewport.width}"
+        />
+      }
+    </ScrubTrack>
+    if session.recording.budget is some(budget) {
+      <span class="budget" style.bottom="{F64(budget) / F64(@most) * 100.0}%">
+        "Budget {units.size(budget)}"
+      </span>
+    }
+  </div>
+}
+
+fn outline(curve: Curve) -> Text { playhead.shown.outline(curve, @most, F64(height)) }

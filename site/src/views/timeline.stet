@@ -1,0 +1,76 @@
+// The timeline: a ruler, the memory total and each asset's lifeline, all on one axis.
+import icons { Icon }
+import ../drawing/units
+import ../drawing/viewport
+import ../state/playhead
+import ../state/session
+import ./memory_chart { MemoryChart, MemoryReadout }
+import ./track { ScrubTrack }
+
+pub view Timeline() {
+  <section class="panel timeline" aria-label="Timeline">
+    <div class="toolbar">
+      <output class="clock" aria-live="off">{units.instant(playhead.now)}</output>
+      <input
+        class="seeker"
+        type="range"
+        aria-label="Time"
+        aria-valuetext={units.instant(playhead.now)}
+        min={session.recording.start}
+        max={session.recording.end}
+        value={Int(playhead.now)}
+        on.input={playhead.seek(value)}
+      />
+      <ZoomButtons/>
+    </div>
+    <div class="axis">
+      <div></div>
+      <Ruler/>
+      <MemoryReadout/>
+      <MemoryChart/>
+    </div>
+  </section>
+}
+
+view ZoomButtons() {
+  <div class="cluster">
+    <button
+      class="ghost icon small"
+      aria-label="Zoom out"
+      data-tip="Zoom out"
+      disabled={not playhead.is_zoomed}
+      on.click={playhead.zoom_at_playhead(0.5)}
+    >
+      <Icon name={icons.zoom_out}/>
+    </button>
+    <button
+      class="ghost icon small"
+      aria-label="Zoom in"
+      data-tip="Zoom in"
+      on.click={playhead.zoom_at_playhead(2.0)}
+    >
+      <Icon name={icons.zoom_in}/>
+    </button>
+    <button class="ghost small" disabled={not playhead.is_zoomed} on.click={playhead.show_all()}>
+      "Whole route"
+    </button>
+  </div>
+}
+
+view Ruler() {
+  live ticks = playhead.shown.ticks()
+
+  <div class="ruler">
+    <ScrubTrack height={20} aria-hidden="true">
+      <path
+        class="ticks"
+        d={@ticks.map(time => "M{viewport.number(playhead.shown.x(time))} 4V20").join("")}
+      />
+    </ScrubTrack>
+    for time in @ticks {
+      <span style.left="{playhead.shown.x(time) / viewport.width * 100.0}%">
+        {units.seconds(time)}
+      </span>
+    }
+  </div>
+}

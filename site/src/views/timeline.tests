@@ -1,0 +1,67 @@
+import test_tabs { BrowserTab, css }
+import ../village { choose_file, desert, open_with, seek, village }
+
+with test_tabs
+
+const chart = ".memory-chart svg"
+
+fn ticks(tab: BrowserTab) -> Text { tab.texts(css(".ruler span")).join(", ") }
+
+test "the readout gives the bytes held on each side of an event" {
+  tab = open_with(village)
+  seek(tab, 3000)
+  expect tab.texts(css(".memory-readout p"))
+    == ["58.0 MiB held", "24.0 MiB in use", "34.0 MiB unseen"]
+  expect tab.attribute(css(".memory-readout .total"), "data-tip") == "60,817,408 bytes"
+  seek(tab, 7900)
+  expect tab.texts(css(".memory-readout p"))
+    == ["63.0 MiB held", "4.0 MiB in use", "59.0 MiB unseen", "3.0 MiB over budget"]
+  seek(tab, 8100)
+  expect tab.texts(css(".memory-readout .total")) == ["31.0 MiB held"]
+}
+
+// The chart's top is 78.75 MiB, so 63 MiB is drawn at 20 and the budget of 60 MiB at 23.8.
+test "the chart steps through the totals" {
+  tab = open_with(village)
+  expect tab.attribute(css(".total-line"), "d")
+    == "M0 97.5H50V87.3H100V46.7H200V26.3H350V25.1H500V20H550V22.5H700V20H800V60.6H900V91.1H950V92.4H1000"
+  expect tab.attribute(css(".in-use-area"), "d")
+    == "M0 97.5H200V100H300V69.5H400V68.3H450V69.5H500V64.4H600V94.9H710V92.4H730V94.9H1000V100H1000V100H0Z"
+  expect tab.attribute(css(".budget-line"), "d") == "M0 23.8H1000"
+}
+
+test "zooming in keeps the playhead in place, and Whole route undoes it" {
+  tab = open_with(village)
+  expect ticks(tab) == "0 s, 2 s, 4 s, 6 s, 8 s, 10 s" and tab.is_disabled("Zoom out")
+  seek(tab, 5000)
+  tab.click("Zoom in")
+  expect ticks(tab) == "3 s, 4 s, 5 s, 6 s, 7 s"
+  expect tab.attribute(css("{chart} .playhead"), "d") == "M500 0V100"
+  tab.click("Whole route")
+  expect ticks(tab) == "0 s, 2 s, 4 s, 6 s, 8 s, 10 s"
+}
+
+test "the wheel zooms over the chart" {
+  tab = open_with(village)
+  tab.scroll_by(css(chart), 0.0, -300.0)
+  expect tab.is_enabled("Zoom out")
+}
+
+test "a drag past the end stops there, and the playhead stays once it's let go" {
+  tab = open_with(village)
+  tab.point_at(css(chart), 500.0, 50.0)
+  tab.pointer_down()
+  tab.point_at(css(chart), 1010.0, 50.0)
+  tab.pointer_up()
+  tab.point_at(css(chart), 100.0, 50.0)
+  expect tab.texts(css(".clock")) == ["10.000 s"]
+}
+
+test "another recording starts at its beginning, zoomed out" {
+  tab = open_with(village)
+  seek(tab, 5000)
+  tab.click("Zoom in")
+  choose_file(tab, "desert.json", desert)
+  expect tab.texts(css(".clock")) == ["0.000 s"] and tab.is_disabled("Whole route")
+  expect tab.texts(css(".memory-readout .total")) == ["0 B held"]
+}
