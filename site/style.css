@@ -45,4 +45,4 @@ body { background: var(--page); color: var(--ink); font-variant-numeric: tabular
 
 .quiet { color: var(--faint-ink) }
 
-.app { display: flex; flex-direction: column; gap: 8px; height: 100dvh; min-height: 680px; padding: 10px }
+.app { display: flex; flex-direction: column; gap: 8px; height: 100dvh; min-height: 680px; padding: 10px; background: var(--page) }

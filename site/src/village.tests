@@ -52,3 +52,5 @@ pub fn open_with(recording: Str) -> BrowserTab {
 }
 
 pub fn seek(tab: BrowserTab, time: Int) { tab.type("Time", "{time}") }
+
+pub fn track_of(name: Str) -> Text { "svg[aria-label='Lifeline of {name}']" }

@@ -2,6 +2,7 @@
 import ../files/reader
 import ../rules/recording { Recording }
 import ./playhead
+import ./rows
 import ./session
 
 pub data Refusal { file_name: Text, reason: Text }
@@ -30,4 +31,5 @@ fn show(take recording: Recording) {
   @refusal = none
   session.open(recording)
   playhead.reset()
+  rows.list_all()
 }

@@ -4,6 +4,7 @@ import ../drawing/units
 import ../drawing/viewport
 import ../state/playhead
 import ../state/session
+import ./lifelines { Legend, Lifelines, RowFilters }
 import ./memory_chart { MemoryChart, MemoryReadout }
 import ./track { ScrubTrack }
 
@@ -22,6 +23,7 @@ pub view Timeline() {
         on.input={playhead.seek(value)}
       />
       <ZoomButtons/>
+      <RowFilters/>
     </div>
     <div class="axis">
       <div></div>
@@ -29,6 +31,8 @@ pub view Timeline() {
       <MemoryReadout/>
       <MemoryChart/>
     </div>
+    <Lifelines/>
+    <Legend/>
   </section>
 }
 

@@ -30,6 +30,46 @@ pub view ScrubTrack(height: Int, children: view(), ...svg) {
   </svg>
 }
 
+// A click, and how many milliseconds to each side of it are close enough to count as hit.
+pub data Tap { time: Int, reach: Int }
+
+// The tracks share this, so that the two fingers of a pinch can be on different rows.
+var pointers = gestures.Pointers.new()
+
+// Dragging pans, and a pinch or Ctrl and the wheel zooms. The wheel alone scrolls the rows.
+pub view PanTrack(height: Int, children: view(), on.tap: Tap, ...svg) {
+  <svg
+    class="track"
+    viewBox="0 0 {viewport.width} {height}"
+    preserveAspectRatio="none"
+    on.pointerdown={@pointers.press(leveled(event))}
+    on.pointermove={
+      if @pointers.move(leveled(event)) is some(motion) { follow(motion, event.width) }
+    }
+    on.pointerup={if @pointers.lift(leveled(event)) { on.tap(tap_at(event)) }}
+    on.pointercancel={@pointers.cancel(leveled(event))}
+    on.wheel={
+      if event.ctrl or event.meta or event.shift or event.dx.abs() > event.dy.abs() {
+        event.prevent_default()
+        turn_wheel(event)
+      }
+    }
+    ...
+  >
+    children()
+    <PlayheadLine height={height}/>
+  </svg>
+}
+
+// Each row measures from its own top, so only the distance across means anything.
+fn leveled(event: PointerEvent) -> PointerEvent { PointerEvent { ..event, y: 0.0 } }
+
+fn tap_at(event: PointerEvent) -> Tap {
+  pixels = if event.touch { 14.0 } else { 5.0 }
+  reach = viewport.whole_ms(pixels / event.width * playhead.shown.length())
+  Tap { time: playhead.shown.time_at(event.x / event.width), reach }
+}
+
 view PlayheadLine(height: Int) {
   if playhead.shown.has(playhead.now) {
     <path class="playhead" d="M{viewport.number(playhead.shown.x(playhead.now))} 0V{height}"/>

@@ -1,0 +1,95 @@
+// One row for each asset: when it was needed above, and where it was in memory below.
+import ../drawing/units
+import ../rules/asset { AssetId }
+import ../rules/spans { Span }
+import ../state/playhead
+import ../state/rows { Scope }
+import ../state/session
+import ./track { PanTrack }
+
+const track_height = 24
+const need_y = 8
+const memory_y = 16
+
+pub view Lifelines() {
+  <ul id="lifelines" aria-label="Lifelines">
+    for id in rows.listed key id row_height 20 { <Lifeline id={id}/> }
+  </ul>
+  if rows.listed.is_empty() {
+    <p class="no-rows quiet">
+      if session.recording.catalog.assets.is_empty() {
+        "This recording has no assets."
+      } else {
+        "No assets match. " <button class="link" on.click={rows.list_all()}>"List them all"</button>
+      }
+    </p>
+  }
+}
+
+view Lifeline(id: AssetId) {
+  live asset = session.recording.asset(id)
+  live catalog = session.recording.catalog
+  live blocked = @asset.loaded_spans().without(@catalog.ready[id])
+  live late = session.arrivals.filter(arrival => arrival.id == id)
+
+  <li>
+    <span class="name">
+      <span>{@asset.name}</span>
+      <small>{units.size(@asset.bytes)}</small>
+    </span>
+    <PanTrack
+      height={track_height}
+      role="img"
+      aria-label="Lifeline of {@asset.name}"
+      on.tap={playhead.seek(value.time)}
+    >
+      <path class="queued" d={bars(@asset.loads.map(load => load.queued()), memory_y)}/>
+      <path class="loading" d={bars(@asset.loads.map(load => load.loading()), memory_y)}/>
+      <path class="ready" d={bars(@catalog.ready[id].list, memory_y)}/>
+      <path class="blocked" d={bars(@blocked.list, memory_y)}/>
+      <path class="seen" d={bars(@catalog.in_use[id].list, need_y)}/>
+      for i, arrival in @late key i {
+        <path class="missing cause-{arrival.cause().name}" d={bars([arrival.missing], need_y)}/>
+      }
+    </PanTrack>
+  </li>
+}
+
+fn bars(spans: [Span], y: Int) -> Text { playhead.shown.bars(spans, y) }
+
+pub view RowFilters() {
+  <div class="segmented" role="group" aria-label="Lifelines to list">
+    for scope in Scope.all {
+      <button class="small" aria-pressed={rows.scope == scope} on.click={rows.set_scope(scope)}>
+        {scope.label}
+      </button>
+    }
+  </div>
+  <input
+    type="search"
+    aria-label="Find an asset"
+    placeholder="Find an asset"
+    value={rows.search}
+    on.input={rows.set_search(value)}
+  />
+}
+
+table Mark | label: Str                | style: Literal {
+  queued   | "Queued"                  | "queued"
+  loading  | "Loading"                 | "loading"
+  blocked  | "Waiting on a dependency" | "blocked"
+  ready    | "Ready"                   | "ready"
+  seen     | "In view"                 | "seen"
+}
+
+pub view Legend() {
+  <p class="legend">
+    for mark in Mark.all {
+      <span>
+        <svg viewBox="0 0 18 10" aria-hidden="true"><path class={mark.style} d="M0 5H18"/></svg>
+        {mark.label}
+      </span>
+    }
+    <span class="hint">"Drag to pan. Ctrl and the wheel zoom."</span>
+  </p>
+}
