@@ -6,6 +6,7 @@
   --font-size: 14px;
   --spacing: 3.5px;
   --radius: 7px;
+  --side-width: clamp(300px, 25vw, 460px);
 
   --page: #0b0f16;
   --panel: #121823;
@@ -22,6 +23,9 @@
 
   background: var(--page);
 }
+
+/* The look's controls and tables take the panels' colors. */
+.dark { --background: var(--panel); --card: var(--panel); --popover: #1c2534; --muted: #1c2534; --border: var(--rule) }
 
 body { background: var(--page); color: var(--ink); font-variant-numeric: tabular-nums }
 
@@ -46,3 +50,10 @@ body { background: var(--page); color: var(--ink); font-variant-numeric: tabular
 .quiet { color: var(--faint-ink) }
 
 .app { display: flex; flex-direction: column; gap: 8px; height: 100dvh; min-height: 680px; padding: 10px; background: var(--page) }
+
+.cause { color: var(--cause); white-space: nowrap }
+.cause svg { display: inline; width: 1.1em; height: 1.1em; margin-right: 4px; vertical-align: -0.18em }
+
+/* A data table that fills what's left of its panel. */
+.panel .compact { flex: 1; min-height: 0; border: 0; border-radius: 0; font-size: 12px; scrollbar-width: thin }
+.panel .compact :is(th, td) { height: 24px; padding: 0 7px; font-size: inherit }

@@ -3,13 +3,13 @@ import uploads
 import widgets/tooltips
 import ./state/opening
 import ./views/masthead { Masthead }
-import ./views/timeline { Timeline }
+import ./views/workspace { Workspace }
 
 view Page() {
   <div class="dark">
     <uploads.DropZone class="app" on.files={opening.open_files(value)}>
       <Masthead/>
-      <Timeline/>
+      <Workspace/>
     </uploads.DropZone>
     <tooltips.Tooltips/>
   </div>

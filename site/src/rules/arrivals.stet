@@ -17,6 +17,17 @@ pub fn Arrival.culprit(self) -> read Delay { @delays[0] }
 
 pub fn Arrival.cause(self) -> Cause { @delays[0].cause }
 
+// From the first event that led to this, until the asset appeared or left the view.
+pub fn Arrival.story(self) -> Span {
+  var from = @missing.from
+  for delay in @delays {
+    if delay.load is some(load) { from = min(from, load.requested) }
+    if delay.cause == :early_drop and delay.dropped is some(dropped) { from = min(from, dropped) }
+  }
+
+  Span { from, to: @missing.to }
+}
+
 // With no queue, the asset and all that it depends on would have been loaded at this time.
 pub spec fn is_ready_without_queue(assets: [Asset], id: Int, time: Int) -> Bool {
   every part, asset in assets {

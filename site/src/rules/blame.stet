@@ -4,11 +4,11 @@ import ./spans { Ms }
 
 // `unfinished` is for a request that was canceled or cut off before it could show how long it
 // takes. It can't be known whether loading at once would have been in time, so nothing is blamed.
-pub table Cause | label: Str {
-  late_request  | "Requested too late"
-  queue         | "Stuck in the queue"
-  early_drop    | "Dropped too soon"
-  unfinished    | "Never finished"
+pub table Cause | label: Str           | short_label: Str {
+  late_request  | "Requested too late" | "Request"
+  queue         | "Stuck in the queue" | "Queue"
+  early_drop    | "Dropped too soon"   | "Drop"
+  unfinished    | "Never finished"     | "Unfinished"
 }
 
 pub data Delay {

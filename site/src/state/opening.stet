@@ -3,6 +3,7 @@ import ../files/reader
 import ../rules/recording { Recording }
 import ./playhead
 import ./rows
+import ./selection
 import ./session
 
 pub data Refusal { file_name: Text, reason: Text }
@@ -32,4 +33,5 @@ fn show(take recording: Recording) {
   session.open(recording)
   playhead.reset()
   rows.list_all()
+  selection.reset()
 }

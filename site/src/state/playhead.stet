@@ -1,6 +1,6 @@
 // The instant that the page is showing, and the stretch of time around it.
 import ../drawing/viewport { Viewport }
-import ../rules/spans { Ms }
+import ../rules/spans { Ms, Span }
 import ./session
 
 pub var now: Ms = session.recording.start
@@ -24,6 +24,12 @@ pub fn seek(time: Int) {
 }
 
 pub fn show_all() { @shown = whole() }
+
+// Shows a span with some room on each side.
+pub fn frame(span: Span) {
+  room = max(span.length() / 2, 1000)
+  @shown = Viewport.between(span.from - room, span.to + room).kept_inside(whole())
+}
 
 pub fn pan(share: F64) { @shown = @shown.shifted(share).kept_inside(whole()) }
 

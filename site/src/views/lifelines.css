@@ -11,7 +11,8 @@
 }
 
 li { display: grid; grid-template: 20px / var(--name-width) minmax(0, 1fr); margin: 0 }
-li:hover { background: #ffffff0a }
+li:hover, .involved { background: #ffffff0d }
+li.chosen { background: #5cc8ff1f; box-shadow: inset 3px 0 var(--primary) }
 
 .name {
   display: flex;
@@ -21,6 +22,7 @@ li:hover { background: #ffffff0a }
   min-width: 0;
   padding: 0 8px 0 12px;
   border-right: 1px solid var(--rule);
+  border-radius: 0;
   font-size: 12px;
   white-space: nowrap;
 }

@@ -4,14 +4,27 @@ import ../rules/asset { AssetId }
 import ../rules/spans { Span }
 import ../state/playhead
 import ../state/rows { Scope }
+import ../state/selection
 import ../state/session
-import ./track { PanTrack }
+import ./track { PanTrack, Tap }
 
 const track_height = 24
 const need_y = 8
 const memory_y = 16
 
 pub view Lifelines() {
+  // The rows above the chosen one are left in view, since they're what was requested before it.
+  task reveal_chosen {
+    restart on selection.reveals
+
+    await next_draw()
+    if selection.asset_id is some(id) {
+      Window.scroll_to_row("lifelines", "{id}", -100.0)
+    } else {
+      Window.scroll("lifelines", 0, 0)
+    }
+  }
+
   <ul id="lifelines" aria-label="Lifelines">
     for id in rows.listed key id row_height 20 { <Lifeline id={id}/> }
   </ul>
@@ -32,16 +45,23 @@ view Lifeline(id: AssetId) {
   live blocked = @asset.loaded_spans().without(@catalog.ready[id])
   live late = session.arrivals.filter(arrival => arrival.id == id)
 
-  <li>
-    <span class="name">
+  <li
+    class.chosen={selection.asset_id == id}
+    class.involved={selection.arrival is some(it) and it.delays.any(delay => delay.id == id)}
+  >
+    <button
+      class="plain name"
+      aria-label="Inspect {@asset.name}"
+      on.click={selection.pick_asset(id)}
+    >
       <span>{@asset.name}</span>
       <small>{units.size(@asset.bytes)}</small>
-    </span>
+    </button>
     <PanTrack
       height={track_height}
       role="img"
       aria-label="Lifeline of {@asset.name}"
-      on.tap={playhead.seek(value.time)}
+      on.tap={pick(id, value)}
     >
       <path class="queued" d={bars(@asset.loads.map(load => load.queued()), memory_y)}/>
       <path class="loading" d={bars(@asset.loads.map(load => load.loading()), memory_y)}/>
@@ -53,6 +73,15 @@ view Lifeline(id: AssetId) {
       }
     </PanTrack>
   </li>
+}
+
+fn pick(id: AssetId, tap: Tap) {
+  if selection.arrival_near(tap.time, tap.reach, id: id) is some(index) {
+    return selection.pick_arrival(index)
+  }
+
+  selection.pick_asset(id)
+  playhead.seek(tap.time)
 }
 
 fn bars(spans: [Span], y: Int) -> Text { playhead.shown.bars(spans, y) }

@@ -67,7 +67,7 @@ test "two fingers on different rows zoom, and a touch that's interrupted does no
   tab = open_with(village)
   tab.finger_down(css(track_of("inn")), 900.0, 12.0)
   tab.cancel_touch()
-  expect tab.texts(css(".clock")) == ["0.000 s"] and tab.is_disabled("Zoom out")
+  expect tab.texts(css(".clock")) == ["5.000 s"] and tab.is_disabled("Zoom out")
   tab.finger_down(css(track_of("inn")), 450.0, 12.0)
   tab.finger_down(css(track_of("crypt")), 550.0, 12.0, finger: 2)
   tab.finger_move(css(track_of("crypt")), 850.0, 12.0, finger: 2)

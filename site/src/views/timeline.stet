@@ -4,6 +4,7 @@ import ../drawing/units
 import ../drawing/viewport
 import ../state/playhead
 import ../state/session
+import ./late_strip { LateSteps, LateStrip }
 import ./lifelines { Legend, Lifelines, RowFilters }
 import ./memory_chart { MemoryChart, MemoryReadout }
 import ./track { ScrubTrack }
@@ -30,6 +31,8 @@ pub view Timeline() {
       <Ruler/>
       <MemoryReadout/>
       <MemoryChart/>
+      <LateSteps/>
+      <LateStrip/>
     </div>
     <Lifelines/>
     <Legend/>

@@ -1,0 +1,103 @@
+// The table of late arrivals, with a count for each cause.
+import fields
+import extra/data_table { column }
+import ../drawing/units
+import ../rules/blame { Cause }
+import ../state/selection
+import ../state/session
+import ./causes { CauseIcon }
+
+data ArrivalRow {
+  index: Size,
+  needed: Int,
+  name: Text,
+  cause: Cause,
+  missing: Int,
+  head_start: Int?,
+}
+
+ArrivalRow is fields.Fields
+
+pub view ArrivalList() {
+  live columns = [
+    column("needed", "Needed", width: 78),
+    column("name", "Asset", width: 148),
+    column("cause", "Cause", width: 78),
+    column("missing", "Missing", width: 70),
+    column("head_start", "Ask earlier", width: 84),
+  ]
+  live records = selection.listed.map(index => row_for(index))
+  live table = data_table.table(
+    @records,
+    row => "{row.index}",
+    @columns,
+    default_sort: "needed",
+    is_paged: false,
+  )
+
+  <div class="cause-counts" role="group" aria-label="Show one cause">
+    for cause in Cause.all { <CauseCount cause={cause}/> }
+  </div>
+  <data_table.Table
+    table={@table}
+    label="Late arrivals"
+    class="compact"
+    cards={false}
+    empty={
+      if session.arrivals.is_empty() {
+        "Nothing arrived late."
+      } else {
+        "Nothing was late for this reason."
+      }
+    }
+  >
+    view cell(row, field) { <Cell row={row} field={field}/> }
+  </data_table.Table>
+}
+
+fn row_for(index: Size) -> ArrivalRow {
+  arrival = session.arrivals[index]
+  ArrivalRow {
+    index,
+    needed: arrival.missing.from,
+    name: session.recording.asset(arrival.id).name,
+    cause: arrival.cause(),
+    missing: arrival.missing.length(),
+    head_start: arrival.head_start(),
+  }
+}
+
+view CauseCount(cause: Cause) {
+  live count = session.arrivals.count(arrival => arrival.cause() == cause)
+
+  if @count > 0 or cause != :unfinished {
+    <button
+      class="plain cause-{cause.name}"
+      aria-label="{cause.label}: {@count}"
+      aria-pressed={selection.only_cause == cause}
+      on.click={selection.toggle_cause(cause)}
+    >
+      <strong>"{@count}"</strong>
+      <span>{cause.label}</span>
+    </button>
+  }
+}
+
+view Cell(row: ArrivalRow, field: Str) {
+  match field {
+    "needed" => "{units.instant(row.needed)}"
+    "name" => <button
+      class="plain row-link"
+      aria-label="{row.name} at {units.instant(row.needed)}"
+      aria-current={if selection.chosen == :arrival(row.index) { "true" } else { none }}
+      on.click={selection.go_to_arrival(row.index)}
+    >
+      {row.name}
+    </button>
+    "cause" => <span class="cause cause-{row.cause.name}">
+      <CauseIcon cause={row.cause}/>{row.cause.short_label}
+    </span>
+    "missing" => "{units.duration(row.missing)}"
+    else => if row.head_start is some(ms) { {units.duration(ms)} } else { "unknown" }
+  }
+}

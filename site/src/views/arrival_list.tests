@@ -1,0 +1,79 @@
+import test_tabs { BrowserTab, css }
+import ../village { choose_file, desert, open_with, seek, track_of, village }
+
+with test_tabs
+
+fn listed(tab: BrowserTab) -> List<Text> {
+  tab.texts(css("[aria-label='Late arrivals'] tbody tr:has(.row-link)"))
+}
+
+fn current(tab: BrowserTab) -> List<Text> { tab.texts(css(".row-link[aria-current]")) }
+
+test "each late arrival is listed with its cause, its wait and how much earlier to ask" {
+  tab = open_with(village)
+  expect listed(tab) == [
+    "3.000 s inn Queue 500 ms 500 ms",
+    "5.000 s tower Request 1.2 s 1.2 s",
+    "7.100 s well Drop 200 ms 300 ms",
+  ]
+  expect tab.attribute(css(".late-strip .cause-queue"), "d") == "M300 8H350"
+  expect tab.attribute(css(".late-strip .cause-late_request"), "d") == "M500 4H620"
+}
+
+test "a cause's count narrows the table, until it's pressed again" {
+  tab = open_with(village.replace(`"dropped": 5500`, `"dropped": 2000`))
+  expect tab.is_visible("Dropped too soon: 0") and tab.is_visible("Stuck in the queue: 1")
+  tab.click("Requested too late: 2")
+  expect listed(tab) == ["5.000 s tower Request 1.2 s 1.2 s", "7.100 s well Request 200 ms 300 ms"]
+  tab.click("Dropped too soon: 0")
+  expect tab.is_visible("Nothing was late for this reason.")
+  tab.click("Dropped too soon: 0")
+  expect listed(tab).size == 3
+}
+
+test "a recording opens at its longest wait, with no filter left from the last one" {
+  tab = open_with(village)
+  expect current(tab) == ["tower"] and tab.texts(css(".clock")) == ["5.000 s"]
+  tab.click("Stuck in the queue: 1")
+  choose_file(tab, "again.json", village)
+  expect listed(tab).size == 3
+  choose_file(tab, "desert.json", desert)
+  expect tab.is_visible("Nothing arrived late.")
+}
+
+test "a row that's been sorted still leads to its own arrival, and to its lifeline" {
+  tab = open_with(village)
+  tab.type("Find an asset", "crypt")
+  tab.click("Missing")
+  expect listed(tab)[0].contains("well")
+  tab.click("well at 7.100 s")
+  expect current(tab) == ["well"] and tab.texts(css(".clock")) == ["7.100 s"]
+  expect tab.texts(css("#lifelines .chosen .name span")) == ["well"]
+    and tab.is_enabled("Whole route")
+}
+
+test "Next and Previous step from the chosen arrival, or from the playhead" {
+  tab = open_with(village)
+  tab.click("Next late arrival")
+  expect current(tab) == ["well"] and tab.is_disabled("Next late arrival")
+  tab.click("Stuck in the queue: 1")
+  tab.click("Previous late arrival")
+  expect current(tab) == ["inn"] and tab.is_disabled("Previous late arrival")
+  tab.click("Stuck in the queue: 1")
+  tab.click("Inspect cart")
+  seek(tab, 6000)
+  tab.click("Next late arrival")
+  expect current(tab) == ["well"]
+}
+
+test "a click on a lifeline picks the gap that's under it, and not another row's" {
+  tab = open_with(village)
+  tab.point_at(css(track_of("inn")), 325.0, 8.0)
+  tab.pointer_down()
+  tab.pointer_up()
+  expect current(tab) == ["inn"] and tab.texts(css(".clock")) == ["3.000 s"]
+  tab.point_at(css(track_of("inn")), 560.0, 8.0)
+  tab.pointer_down()
+  tab.pointer_up()
+  expect current(tab) == [] and tab.texts(css("#lifelines .chosen .name span")) == ["inn"]
+}
