@@ -25,7 +25,7 @@
 }
 
 /* The look's controls and tables take the panels' colors. */
-.dark { --background: var(--panel); --card: var(--panel); --popover: #1c2534; --muted: #1c2534; --border: var(--rule) }
+:root, .dark { --background: var(--panel); --card: var(--panel); --popover: #1c2534; --muted: #1c2534; --border: var(--rule) }
 
 body { background: var(--page); color: var(--ink); font-variant-numeric: tabular-nums }
 
@@ -57,3 +57,17 @@ body { background: var(--page); color: var(--ink); font-variant-numeric: tabular
 /* A data table that fills what's left of its panel. */
 .panel .compact { flex: 1; min-height: 0; border: 0; border-radius: 0; font-size: 12px; scrollbar-width: thin }
 .panel .compact :is(th, td) { height: 24px; padding: 0 7px; font-size: inherit }
+
+/* The inspector's articles, and their short lists. */
+.inspector article { display: grid; align-content: start; gap: 8px; padding: 10px 14px; overflow-y: auto; font-size: 13px; line-height: 1.4; scrollbar-width: thin }
+.inspector header { display: flex; flex-wrap: wrap; align-items: baseline; justify-content: space-between; gap: 0 12px }
+.inspector p { margin: 0; overflow-wrap: anywhere }
+.inspector h3 { margin: 2px 0 -6px; color: var(--faint-ink); font-size: 11px; letter-spacing: 0.05em; text-transform: uppercase }
+.inspector .empty { margin: auto; border: 0 }
+
+.lines { margin: 0; padding: 0; list-style: none; font-size: 12px }
+.lines li { display: flex; align-items: baseline; gap: 10px; margin: 0; padding: 1px 0 }
+.lines li > :first-child { margin-right: auto }
+.lines li > :not(:first-child) { white-space: nowrap }
+
+.wasted { color: #ff9f7a }

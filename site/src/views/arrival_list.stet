@@ -21,9 +21,9 @@ ArrivalRow is fields.Fields
 pub view ArrivalList() {
   live columns = [
     column("needed", "Needed", width: 78),
-    column("name", "Asset", width: 148),
+    column("name", "Asset", width: 140),
     column("cause", "Cause", width: 78),
-    column("missing", "Missing", width: 70),
+    column("missing", "Missing", width: 78),
     column("head_start", "Ask earlier", width: 84),
   ]
   live records = selection.listed.map(index => row_for(index))
@@ -35,11 +35,19 @@ pub view ArrivalList() {
     is_paged: false,
   )
 
+  task reveal_chosen {
+    restart on selection.chosen
+
+    await next_draw()
+    if selection.chosen is :arrival(index) { Window.reveal_row("arrivals", "{index}") }
+  }
+
   <div class="cause-counts" role="group" aria-label="Show one cause">
     for cause in Cause.all { <CauseCount cause={cause}/> }
   </div>
   <data_table.Table
     table={@table}
+    id="arrivals"
     label="Late arrivals"
     class="compact"
     cards={false}

@@ -1,6 +1,7 @@
 // How the panels are laid out: the route above, and what was found in it below.
 import extra/panes/divider { Divider }
 import ./arrival_list { ArrivalList }
+import ./inspector { Inspector }
 import ./timeline { Timeline }
 
 const least_height = 160
@@ -24,6 +25,7 @@ pub view Workspace() {
     />
     <div class="findings">
       <section class="panel" aria-label="Late arrivals"><ArrivalList/></section>
+      <Inspector/>
     </div>
   </main>
 }

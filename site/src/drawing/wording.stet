@@ -1,0 +1,105 @@
+// The sentences that explain a late arrival.
+import ../rules/arrivals { Arrival }
+import ../rules/asset { Load }
+import ../rules/blame { Delay }
+import ../rules/lead { latest_request }
+import ../rules/recording { Recording }
+import ../rules/route { Point }
+import ./units { duration, instant, meters }
+
+pub fn what_happened(arrival: Arrival) -> Text {
+  (needed, length) = (instant(arrival.missing.from), duration(arrival.missing.length()))
+  if arrival.has_appeared { return "Needed at {needed}, and appeared {length} later." }
+  "Needed at {needed}, and missing for all of the {length} that it had left in view."
+}
+
+pub fn why(recording: Recording, arrival: Arrival) -> Text {
+  delay = arrival.culprit()
+  reason = what_went_wrong(delay, arrival.missing.from)
+  if delay.id == arrival.id { return "It {reason}" }
+  "It needs {recording.asset(delay.id).name}, which {reason}"
+}
+
+fn what_went_wrong(delay: Delay, needed: Int) -> Text {
+  if delay.cause == :early_drop and delay.dropped is some(dropped) {
+    if dropped == needed { return "was dropped at the very moment that it was needed." }
+    return "was dropped only {duration(needed - dropped)} before it was needed. Keeping it would have saved loading it again."
+  }
+
+  load = delay.load
+    else return if delay.dropped is some(dropped) {
+      "was dropped at {instant(dropped)}, and never requested again."
+    } else {
+      "was never loaded, and had no request open then or later."
+    }
+
+  match delay.cause {
+    :queue => stuck_in_queue(load, needed)
+    :unfinished => "was requested {duration(needed - load.requested)} ahead, but never finished loading, so there's no telling whether loading at once would have been in time."
+    :late_request | :early_drop => requested_late(load, needed)
+  }
+}
+
+fn stuck_in_queue(load: Load, needed: Int) -> Text {
+  spare = needed - load.loaded_without_queue()
+  margin = if spare == 0 { "been just in time" } else { "left {duration(spare)} to spare" }
+  "was requested {duration(needed - load.requested)} ahead and loads in {duration(load.loading().length())}, "
+    + "but waited {duration(load.queued().length())} in the queue. Loading at once would have {margin}."
+}
+
+fn requested_late(load: Load, needed: Int) -> Text {
+  if load.requested == needed {
+    return "wasn't requested until the moment that it was needed."
+  }
+
+  if load.requested > needed {
+    return "wasn't requested until {duration(load.requested - needed)} after it was needed."
+  }
+
+  ahead = "was requested only {duration(needed - load.requested)} ahead"
+  work = duration(load.loading().length())
+  if not load.is_finished() {
+    return "{ahead}, and still hadn't finished after loading for {work}."
+  }
+
+  "{ahead} and loads in {work}, so even with no queue it would have been {duration(load.loaded_without_queue() - needed)} late."
+}
+
+pub fn remedy(recording: Recording, arrival: Arrival, load: Load) -> Text {
+  delay = arrival.culprit()
+  subject = if delay.id == arrival.id { "it" } else { recording.asset(delay.id).name }
+  earlier = duration(load.loaded - arrival.missing.from)
+  if delay.cause == :early_drop {
+    return "Keep {subject} in memory, or request it {earlier} earlier."
+  }
+
+  "Request {subject} {earlier} earlier."
+}
+
+// When and where the blamed request had to be made.
+pub fn advice(recording: Recording, arrival: Arrival, load: Load) -> Text {
+  latest = latest_request(load, arrival.missing.from)
+  ahead = "That's {duration(arrival.missing.from - latest)} ahead of the need"
+  if latest < recording.start { return "{ahead}, which is before the recording began." }
+  place = recording.asset(arrival.id).place else return "{ahead}, at {instant(latest)}."
+  middle = Point { x: place.x, y: place.y }
+  wanted = meters(recording.route.pose_at(latest).point.distance_to(middle))
+  actual = meters(recording.route.pose_at(load.requested).point.distance_to(middle))
+  difference = if wanted == actual { "" } else { " in place of {actual}" }
+  "{ahead}, at {instant(latest)}, with the camera {wanted} away{difference}."
+}
+
+// Joins each number to its unit, so that a line never breaks between them.
+pub fn typeset(text: Str) -> Text {
+  var joined = "", follows_number = false
+  for word in text.split(' ') {
+    if not joined.is_empty() {
+      joined.add(if follows_number { "\u{a0}" } else { " " })
+    }
+
+    joined.add(word)
+    follows_number = word.to_float() is not none
+  }
+
+  joined
+}

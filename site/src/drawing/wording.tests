@@ -1,0 +1,43 @@
+import ../rules/arrivals { find_arrivals }
+import ../rules/catalog { Catalog }
+import ../rules/fixtures { load, make }
+import ../rules/route { Pose, Route, Waypoint }
+
+// A recording of one asset, which is in view from 100 until 200.
+fn recording_of(loads: List<Load>) -> Recording {
+  pose = Pose { point: Point { x: 0.0, y: 0.0 }, facing: 0.0 }
+  route = Route { waypoints: [Waypoint { time: 0, pose }] }
+  Recording("", 0, 400, none, route, Catalog([make(loads, visible: [(100, 200)])]))
+}
+
+fn why_late(loads: List<Load>) -> Text {
+  recording = recording_of(loads)
+  why(recording, find_arrivals(recording.catalog, 20)[0])
+}
+
+test "each odd way of being late has a sentence that's true of it" {
+  expect why_late([]) == "It was never loaded, and had no request open then or later."
+  expect why_late([load(0, 0, 5, 50)]) == "It was dropped at 0.050 s, and never requested again."
+  expect why_late([load(0, 0, 5, 150)]) == "It was dropped at the very moment that it was needed."
+  expect why_late([load(100, 100, 105, 300)])
+    == "It wasn't requested until the moment that it was needed."
+  expect why_late([load(130, 130, 135, 300)])
+    == "It wasn't requested until 30 ms after it was needed."
+  expect why_late([load(90, 95, 150, 150)])
+    == "It was requested only 10 ms ahead, and still hadn't finished after loading for 55 ms."
+  expect why_late([load(70, 95, 125, 300)])
+    .ends_with("Loading at once would have been just in time.")
+  expect why_late([load(70, 150, 150, 150)])
+    .starts_with("It was requested 30 ms ahead, but never finished")
+}
+
+fn advice_for(request: Load) -> Text {
+  recording = recording_of([request])
+  advice(recording, find_arrivals(recording.catalog, 20)[0], request)
+}
+
+test "advice leaves out the distance to an asset with no place, and times that weren't recorded" {
+  expect advice_for(load(90, 95, 150, 300)) == "That's 60 ms ahead of the need, at 0.040 s."
+  expect advice_for(load(10, 95, 150, 300))
+    == "That's 140 ms ahead of the need, which is before the recording began."
+}

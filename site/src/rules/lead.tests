@@ -1,0 +1,12 @@
+import ./fixtures { load, make }
+
+test "only the part of a load that falls in the wait counts against it" {
+  assets: List<Asset> = [
+    make([load(0, 0, 12, 99)]),
+    make([load(0, 12, 50, 99)]),
+    make([load(0, 0, 10, 99)]),
+    make([load(10, 20, 30, 99)]),
+  ]
+  expect loading_during(assets, Span { from: 10, to: 20 })
+    == [Rival { id: 1, overlap: 8 }, Rival { id: 0, overlap: 2 }]
+}

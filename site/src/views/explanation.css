@@ -1,0 +1,5 @@
+.advice { padding: 5px 10px; border-left: 3px solid var(--seen); border-radius: 3px; background: #4fd6b814 }
+.advice strong { color: var(--seen) }
+
+.asset-link { min-width: 0; overflow-wrap: anywhere; font: inherit; text-align: left }
+.asset-link:hover { color: var(--primary-text); text-decoration: underline }

@@ -1,0 +1,83 @@
+// Why the chosen arrival was late, and how early its request needed to be.
+import ../drawing/units
+import ../drawing/wording { typeset }
+import ../rules/arrivals { Arrival }
+import ../rules/asset { AssetId, Load }
+import ../rules/blame { Delay }
+import ../rules/lead
+import ../state/selection
+import ../state/session
+import ./causes { CauseLabel }
+import ./replays { Replays }
+
+const most_rivals = 5
+
+pub view Explanation(arrival: Arrival) {
+  <article class="explanation cause-{arrival.cause().name}">
+    <header>
+      <h2><AssetLink id={arrival.id}/></h2>
+      <strong><CauseLabel cause={arrival.cause()}/></strong>
+    </header>
+    <p class="story">
+      {typeset("{wording.what_happened(arrival)} {wording.why(session.recording, arrival)}")}
+    </p>
+    if arrival.culprit().finished_load() is some(load) {
+      <Replays load={load} needed={arrival.missing.from}/>
+      <p class="advice">
+        <strong>"{typeset(wording.remedy(session.recording, arrival, load))} "</strong>
+        {typeset(wording.advice(session.recording, arrival, load))}
+      </p>
+    }
+    if arrival.delays.size > 1 {
+      <OtherDelays delays={arrival.delays[1..]} needed={arrival.missing.from}/>
+    }
+    if arrival.culprit().load is some(load) { <Rivals load={load}/> }
+  </article>
+}
+
+view OtherDelays(delays: [Delay], needed: Int) {
+  <h3>"Also missing"</h3>
+  <ul class="lines other-delays">
+    for delay in delays key delay.id {
+      <li>
+        <AssetLink id={delay.id}/>
+        <CauseLabel cause={delay.cause}/>
+        <span class="quiet">
+          if delay.finished_load() is some(load) {
+            "{units.duration(load.loaded - needed)} late"
+          } else {
+            "didn't load"
+          }
+        </span>
+      </li>
+    }
+  </ul>
+}
+
+view Rivals(load: Load) {
+  live rivals = lead.loading_during(session.recording.catalog.assets, load.queued())
+
+  if not @rivals.is_empty() {
+    <h3>"Loading while it waited"</h3>
+    <ul class="lines rivals">
+      for rival in @rivals[..min(@rivals.size, most_rivals)] key rival.id {
+        <li>
+          <AssetLink id={rival.id}/>
+          if session.recording.catalog.in_use[rival.id].is_empty() {
+            <span class="wasted">"never seen"</span>
+          }
+          <span class="quiet">{units.duration(rival.overlap)}</span>
+        </li>
+      }
+      if @rivals.size > most_rivals {
+        <li class="quiet">"and {@rivals.size - most_rivals} more"</li>
+      }
+    </ul>
+  }
+}
+
+pub view AssetLink(id: AssetId) {
+  <button class="plain asset-link" on.click={selection.go_to_asset(id)}>
+    {session.recording.asset(id).name}
+  </button>
+}

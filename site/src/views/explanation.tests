@@ -1,0 +1,65 @@
+import test_tabs { BrowserTab, css }
+import ../village { choose_file, open_with, village }
+
+with test_tabs
+
+fn told(tab: BrowserTab, part: Str) -> Text { tab.texts(css(".explanation {part}")).join(" | ") }
+
+test "the inn's wait is put down to the queue, and to the crypt that was in it" {
+  tab = open_with(village)
+  tab.click("inn at 3.000 s")
+  expect told(tab, "header > *") == "inn | Stuck in the queue"
+  expect told(tab, ".story")
+    == "Needed at 3.000 s, and appeared 500 ms later. It needs brick, which was requested "
+      + "2 s ahead and loads in 1.5 s, but waited 1 s in the queue. Loading at once would have left 500 ms to spare."
+  expect told(tab, ".advice")
+    == "Request brick 500 ms earlier. That's 2.5 s ahead of the need, at 0.500 s, "
+      + "with the camera 95 m away in place of 85 m."
+  expect told(tab, ".outcome") == "500 ms late | in time | in time"
+  expect told(tab, ".rivals li > *") == "crypt | never seen | 1 s"
+}
+
+// The replays run from 0.5 s to 3.5 s, so a second is a third of their width.
+test "the replays draw the load where it would have been" {
+  tab = open_with(village)
+  tab.click("inn at 3.000 s")
+  paths = [1, 2, 3].map(
+    row => tab.attribute(css(".replays svg:nth-of-type({row}) .loading"), "d") else ""
+  )
+  expect paths.join(" ") == "M500 9H1000 M166.7 9H666.7 M333.3 9H833.3"
+  expect tab.attribute(css(".replays svg:nth-of-type(1) .needed"), "d") == "M833.3 0V18"
+}
+
+test "the tower also queued, but an empty queue wouldn't have saved it" {
+  tab = open_with(village)
+  expect told(tab, ".story")
+    == "Needed at 5.000 s, and appeared 1.2 s later. It was requested only 200 ms ahead "
+      + "and loads in 1.2 s, so even with no queue it would have been 1 s late."
+  expect told(tab, ".outcome") == "1.2 s late | 1 s late | in time"
+}
+
+test "the well was dropped, and never made it back into view" {
+  tab = open_with(village)
+  tab.click("well at 7.100 s")
+  expect told(tab, ".story")
+    == "Needed at 7.100 s, and missing for all of the 200 ms that it had left in view. "
+      + "It was dropped only 1.6 s before it was needed. Keeping it would have saved loading it again."
+  expect told(tab, ".advice strong") == "Keep it in memory, or request it 300 ms earlier."
+}
+
+test "a late request takes the blame from the queue, and the queued part is still listed" {
+  tab = open_with(
+    village.replace(`500, "started": 500, "loaded": 1000`, `2900, "started": 2900, "loaded": 3200`)
+  )
+  tab.click("inn at 3.000 s")
+  expect told(tab, "header > *") == "inn | Requested too late"
+  expect told(tab, ".other-delays li > *") == "brick | Stuck in the queue | 500 ms late"
+}
+
+test "a request that never finished gets a count of its own, and no advice" {
+  tab = open_with(village)
+  expect not tab.has_text(css(".cause-counts"), "Never finished") and told(tab, ".advice") != ""
+  choose_file(tab, "cut.json", village.replace(`, "started": 5000, "loaded": 6200`, ""))
+  expect tab.is_visible("Never finished: 1") and told(tab, "header > *") == "tower | Never finished"
+  expect told(tab, ".advice") == "" and tab.is_visible("unknown")
+}
