@@ -89,6 +89,25 @@ pub fn advice(recording: Recording, arrival: Arrival, load: Load) -> Text {
   "{ahead}, at {instant(latest)}, with the camera {wanted} away{difference}."
 }
 
+// One load's events. `end` is the recording's last instant.
+pub fn history(load: Load, end: Int) -> Text {
+  var events: List<Text> = ["Requested at {instant(load.requested)}"]
+  if load.requested < load.started <= end {
+    events.push("queued for {duration(load.queued().length())}")
+  }
+
+  if load.is_finished() { events.push("loaded at {instant(load.loaded)}") }
+  events.push(ending(load, end))
+  "{events.join(", ")}."
+}
+
+fn ending(load: Load, end: Int) -> Text {
+  if load.started > end { return "still queued at the end" }
+  if load.loaded > end { return "still loading at the end" }
+  if load.dropped > end { return "held to the end" }
+  "{if load.is_finished() { "dropped" } else { "canceled" }} at {instant(load.dropped)}"
+}
+
 // Joins each number to its unit, so that a line never breaks between them.
 pub fn typeset(text: Str) -> Text {
   var joined = "", follows_number = false

@@ -41,3 +41,10 @@ test "advice leaves out the distance to an asset with no place, and times that w
   expect advice_for(load(10, 95, 150, 300))
     == "That's 140 ms ahead of the need, which is before the recording began."
 }
+
+test "a load that never finished says how it ended" {
+  expect history(load(1, 5, 5, 5), 9)
+    == "Requested at 0.001 s, queued for 4 ms, canceled at 0.005 s."
+  expect history(load(1, 1, 10, 10), 9) == "Requested at 0.001 s, still loading at the end."
+  expect history(load(1, 10, 10, 10), 9) == "Requested at 0.001 s, still queued at the end."
+}

@@ -17,6 +17,11 @@ pub fn Arrival.culprit(self) -> read Delay { @delays[0] }
 
 pub fn Arrival.cause(self) -> Cause { @delays[0].cause }
 
+// Whether this is the asset that was late, or one that it was waiting for.
+pub fn Arrival.involves(self, id: AssetId) -> Bool {
+  @id == id or @delays.any(delay => delay.id == id)
+}
+
 // From the first event that led to this, until the asset appeared or left the view.
 pub fn Arrival.story(self) -> Span {
   var from = @missing.from

@@ -47,7 +47,7 @@ view Lifeline(id: AssetId) {
 
   <li
     class.chosen={selection.asset_id == id}
-    class.involved={selection.arrival is some(it) and it.delays.any(delay => delay.id == id)}
+    class.involved={selection.arrival is some(it) and it.involves(id)}
   >
     <button
       class="plain name"

@@ -3,6 +3,7 @@ import extra/panes/divider { Divider }
 import ./arrival_list { ArrivalList }
 import ./inspector { Inspector }
 import ./timeline { Timeline }
+import ./unseen_list { UnseenList }
 
 const least_height = 160
 const most_height = 640
@@ -26,6 +27,7 @@ pub view Workspace() {
     <div class="findings">
       <section class="panel" aria-label="Late arrivals"><ArrivalList/></section>
       <Inspector/>
+      <UnseenList/>
     </div>
   </main>
 }

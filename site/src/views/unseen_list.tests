@@ -1,0 +1,37 @@
+import test_tabs { BrowserTab, css }
+import ../village { open_with, seek, village }
+
+with test_tabs
+
+fn listed(tab: BrowserTab) -> List<Text> {
+  tab.texts(css("section.unseen tbody tr:has(.row-link)"))
+}
+
+test "choosing an arrival shows what was held unseen just then, but not what it was waiting for" {
+  tab = open_with(village)
+  tab.click("inn at 3.000 s")
+  expect tab.texts(css("section.unseen header > *"))
+    == ["Unseen in memory at 3.000 s", "34.0 MiB in 2 assets, 32.0 MiB never seen"]
+  expect listed(tab) == ["crypt 32.0 MiB never", "well 2.0 MiB in 4.1 s"]
+}
+
+test "the list follows the playhead, largest first" {
+  tab = open_with(village)
+  seek(tab, 8200)
+  expect listed(tab) == [
+    "brick 16.0 MiB 2.2 s ago",
+    "inn 8.0 MiB 2.2 s ago",
+    "well 2.0 MiB 900 ms ago",
+    "cart 1.0 MiB 3.7 s ago",
+  ]
+  expect tab.texts(css("section.unseen header p")) == ["27.0 MiB in 4 assets"]
+  seek(tab, 100)
+  expect tab.is_visible("Nothing is held unseen.")
+}
+
+test "an unseen asset leads to its details" {
+  tab = open_with(village)
+  tab.click(css("section.unseen .row-link", text: "crypt"))
+  expect tab.texts(css(".asset-details .summary"))
+    == ["32.0 MiB interior. Never seen on this route."]
+}
