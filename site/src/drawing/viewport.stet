@@ -107,6 +107,6 @@ pub fn level(bytes: Int, most: Int, height: F64) -> Text {
 
 // A coordinate, to a tenth.
 pub fn number(value: F64) -> Text {
-  text = value.to_fixed(1)
+  text = if value.abs() < 0.05 { "0" } else { value.to_fixed(1) }
   text.strip_suffix(".0") else text
 }

@@ -4,7 +4,6 @@ import ../rules/asset { Load }
 import ../rules/blame { Delay }
 import ../rules/lead { latest_request }
 import ../rules/recording { Recording }
-import ../rules/route { Point }
 import ./units { duration, instant, meters }
 
 pub fn what_happened(arrival: Arrival) -> Text {
@@ -82,7 +81,7 @@ pub fn advice(recording: Recording, arrival: Arrival, load: Load) -> Text {
   ahead = "That's {duration(arrival.missing.from - latest)} ahead of the need"
   if latest < recording.start { return "{ahead}, which is before the recording began." }
   place = recording.asset(arrival.id).place else return "{ahead}, at {instant(latest)}."
-  middle = Point { x: place.x, y: place.y }
+  middle = place.middle()
   wanted = meters(recording.route.pose_at(latest).point.distance_to(middle))
   actual = meters(recording.route.pose_at(load.requested).point.distance_to(middle))
   difference = if wanted == actual { "" } else { " in place of {actual}" }

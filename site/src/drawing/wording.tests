@@ -1,7 +1,7 @@
 import ../rules/arrivals { find_arrivals }
 import ../rules/catalog { Catalog }
 import ../rules/fixtures { load, make }
-import ../rules/route { Pose, Route, Waypoint }
+import ../rules/route { Point, Pose, Route, Waypoint }
 
 // A recording of one asset, which is in view from 100 until 200.
 fn recording_of(loads: List<Load>) -> Recording {

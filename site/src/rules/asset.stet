@@ -1,4 +1,5 @@
 // One asset, and what the engine did with it during a recording.
+import ./route { Point }
 import ./spans { Ms, Span, Spans }
 
 // The limit, of about a petabyte, only keeps sums from overflowing.
@@ -33,6 +34,20 @@ pub type Loads = List<Load>
 
 // The box that an asset takes up in the world, in meters. `x` and `y` are the middle of its base.
 pub data Place { x: F64, y: F64, width: F64, depth: F64, height: F64 }
+
+pub fn Place.middle(self) -> Point { Point { x: @x, y: @y } }
+
+pub fn Place.has(self, point: Point) -> Bool {
+  (point.x - @x).abs() <= @width / 2.0 and (point.y - @y).abs() <= @depth / 2.0
+}
+
+// The corners of its base, counterclockwise from the southwest.
+pub fn Place.corners(self) -> List<Point> {
+  [(-0.5, -0.5), (0.5, -0.5), (0.5, 0.5), (-0.5, 0.5)].map(((east, north)) => Point {
+    x: @x + east * @width,
+    y: @y + north * @depth,
+  })
+}
 
 pub data Asset {
   name: Text,

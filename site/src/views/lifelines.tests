@@ -53,7 +53,7 @@ test "a recording with no assets says so" {
 test "a drag pans the lifelines and leaves the playhead, and a click moves it" {
   tab = open_with(village)
   seek(tab, 5000)
-  tab.click("Zoom in")
+  tab.click("Zoom in on the timeline")
   tab.point_at(css(track_of("crypt")), 100.0, 12.0)
   tab.pointer_down()
   tab.point_at(css(track_of("crypt")), 900.0, 12.0)
@@ -67,9 +67,9 @@ test "two fingers on different rows zoom, and a touch that's interrupted does no
   tab = open_with(village)
   tab.finger_down(css(track_of("inn")), 900.0, 12.0)
   tab.cancel_touch()
-  expect tab.texts(css(".clock")) == ["5.000 s"] and tab.is_disabled("Zoom out")
+  expect tab.texts(css(".clock")) == ["5.000 s"] and tab.is_disabled("Zoom out of the timeline")
   tab.finger_down(css(track_of("inn")), 450.0, 12.0)
   tab.finger_down(css(track_of("crypt")), 550.0, 12.0, finger: 2)
   tab.finger_move(css(track_of("crypt")), 850.0, 12.0, finger: 2)
-  expect tab.is_enabled("Zoom out")
+  expect tab.is_enabled("Zoom out of the timeline")
 }

@@ -43,7 +43,7 @@ view ZoomButtons() {
   <div class="cluster">
     <button
       class="ghost icon small"
-      aria-label="Zoom out"
+      aria-label="Zoom out of the timeline"
       data-tip="Zoom out"
       disabled={not playhead.is_zoomed}
       on.click={playhead.zoom_at_playhead(0.5)}
@@ -52,7 +52,7 @@ view ZoomButtons() {
     </button>
     <button
       class="ghost icon small"
-      aria-label="Zoom in"
+      aria-label="Zoom in on the timeline"
       data-tip="Zoom in"
       on.click={playhead.zoom_at_playhead(2.0)}
     >

@@ -32,9 +32,10 @@ test "the chart steps through the totals" {
 
 test "zooming in keeps the playhead in place, and Whole route undoes it" {
   tab = open_with(village)
-  expect ticks(tab) == "0 s, 2 s, 4 s, 6 s, 8 s, 10 s" and tab.is_disabled("Zoom out")
+  expect ticks(tab) == "0 s, 2 s, 4 s, 6 s, 8 s, 10 s"
+    and tab.is_disabled("Zoom out of the timeline")
   seek(tab, 5000)
-  tab.click("Zoom in")
+  tab.click("Zoom in on the timeline")
   expect ticks(tab) == "3 s, 4 s, 5 s, 6 s, 7 s"
   expect tab.attribute(css("{chart} .playhead"), "d") == "M500 0V100"
   tab.click("Whole route")
@@ -44,7 +45,7 @@ test "zooming in keeps the playhead in place, and Whole route undoes it" {
 test "the wheel zooms over the chart" {
   tab = open_with(village)
   tab.scroll_by(css(chart), 0.0, -300.0)
-  expect tab.is_enabled("Zoom out")
+  expect tab.is_enabled("Zoom out of the timeline")
 }
 
 test "a drag past the end stops there, and the playhead stays once it's let go" {
@@ -60,7 +61,7 @@ test "a drag past the end stops there, and the playhead stays once it's let go" 
 test "another recording starts at its beginning, zoomed out" {
   tab = open_with(village)
   seek(tab, 5000)
-  tab.click("Zoom in")
+  tab.click("Zoom in on the timeline")
   choose_file(tab, "desert.json", desert)
   expect tab.texts(css(".clock")) == ["0.000 s"] and tab.is_disabled("Whole route")
   expect tab.texts(css(".memory-readout .total")) == ["0 B held"]

@@ -2,6 +2,7 @@
 import extra/panes/divider { Divider }
 import ./arrival_list { ArrivalList }
 import ./inspector { Inspector }
+import ./plan { Plan }
 import ./timeline { Timeline }
 import ./unseen_list { UnseenList }
 
@@ -13,7 +14,10 @@ pub view Workspace() {
   var height_at_grab = 0
 
   <main style.--findings-height="{@findings_height}px">
-    <div class="route"><Timeline/></div>
+    <div class="route">
+      <Timeline/>
+      <div class="side"><div></div><Plan/></div>
+    </div>
     <Divider
       class="divider"
       label="Height of the findings"
