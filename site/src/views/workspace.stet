@@ -1,6 +1,7 @@
 // How the panels are laid out: the route above, and what was found in it below.
 import extra/panes/divider { Divider }
 import ./arrival_list { ArrivalList }
+import ./camera_view { CameraView }
 import ./inspector { Inspector }
 import ./plan { Plan }
 import ./timeline { Timeline }
@@ -16,7 +17,7 @@ pub view Workspace() {
   <main style.--findings-height="{@findings_height}px">
     <div class="route">
       <Timeline/>
-      <div class="side"><div></div><Plan/></div>
+      <div class="side"><CameraView/><Plan/></div>
     </div>
     <Divider
       class="divider"

@@ -1,0 +1,20 @@
+import test_tabs { css }
+import ../village { open_with, seek, village }
+
+with test_tabs
+
+test "the inn is an outline until the millisecond that it's ready" {
+  tab = open_with(village)
+  seek(tab, 3499)
+  expect tab.count(css(".camera-view .ghost.cause-queue")) == 1 and tab.count(css(".solid")) == 0
+  expect tab.texts(css(".caption")) == ["inn is missing"]
+  seek(tab, 3500)
+  expect tab.count(css(".camera-view .ghost")) == 0 and tab.count(css(".solid")) == 1
+  expect tab.texts(css(".caption")) == ["Nothing is missing"]
+}
+
+test "an asset with no place is still counted as missing" {
+  tab = open_with(village.replace("[[4000, 4500]]", "[[3100, 4500]]"))
+  seek(tab, 3200)
+  expect tab.texts(css(".caption")) == ["2 assets are missing"]
+}
