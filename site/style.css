@@ -25,7 +25,7 @@
 }
 
 /* The look's controls and tables take the panels' colors. */
-:root, .dark { --background: var(--panel); --card: var(--panel); --popover: #1c2534; --muted: #1c2534; --border: var(--rule) }
+:root, .dark { --background: var(--panel); --card: var(--panel); --popover: #1c2534; --muted: #1c2534; --secondary: #1c2534; --accent: #232c3b; --border: var(--rule) }
 
 body { background: var(--page); color: var(--ink); font-variant-numeric: tabular-nums }
 

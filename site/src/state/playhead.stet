@@ -3,9 +3,22 @@ import ../drawing/viewport { Viewport }
 import ../rules/spans { Ms, Span }
 import ./session
 
+pub table Speed | factor: F64 | label: Str {
+  crawl         | 0.1         | "0.1×"
+  slow          | 0.5         | "0.5×"
+  normal        | 1.0         | "1×"
+  fast          | 4.0         | "4×"
+}
+
 pub var now: Ms = session.recording.start
 pub var shown = whole()
 
+pub var speed = Speed.normal
+
+// While the route is playing, this is the time that it will stop at.
+var stop_at: Ms? = none
+
+pub live is_playing = @stop_at is not none
 pub live is_zoomed = @shown != whole()
 
 fn whole() -> Viewport {
@@ -13,14 +26,53 @@ fn whole() -> Viewport {
 }
 
 pub fn reset() {
-  @now = session.recording.start
   show_all()
+  go_to(session.recording.start)
+}
+
+pub fn go_to(time: Int) {
+  @stop_at = none
+  move_to(time)
 }
 
 // The timeline follows if the playhead would leave it.
-pub fn seek(time: Int) {
+fn move_to(time: Int) {
   @now = session.recording.nearest_instant(time)
   if not @shown.has(@now) { pan(@shown.x(@now) / viewport.width - 0.2) }
+}
+
+pub fn play(from: Int, to: Int) {
+  move_to(from)
+  @stop_at = session.recording.nearest_instant(to)
+}
+
+pub fn toggle_play() {
+  if @is_playing { return go_to(@now) }
+  play(
+    if @now == session.recording.end { session.recording.start } else { @now },
+    session.recording.end,
+  )
+}
+
+pub fn set_speed(chosen: Speed) { @speed = chosen }
+
+task advance {
+  run while @is_playing
+
+  // The playhead moves in whole milliseconds, so what's left over is carried to the next frame.
+  var last_frame = await Window.next_frame(), owed = 0.0
+  loop {
+    frame_time = await Window.next_frame()
+
+    // A hidden tab gets no frames, so a long gap counts as a short one.
+    owed += min(frame_time - last_frame, 200.0) * @speed.factor
+    last_frame = frame_time
+    step = viewport.whole_ms(owed.floor())
+    owed -= F64(step)
+    end = @stop_at else return
+    if @now + step >= end { return go_to(end) }
+    move_to(@now + step)
+  }
 }
 
 pub fn show_all() { @shown = whole() }

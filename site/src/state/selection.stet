@@ -66,7 +66,7 @@ pub fn toggle_cause(cause: Cause) {
 // Picking is for a click on the timeline, which mustn't move under the pointer.
 pub fn pick_arrival(index: Size) {
   @chosen = :arrival(index)
-  playhead.seek(needed_at(index))
+  playhead.go_to(needed_at(index))
 }
 
 pub fn pick_asset(id: AssetId) { @chosen = :asset(id) }

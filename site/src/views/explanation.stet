@@ -1,10 +1,12 @@
 // Why the chosen arrival was late, and how early its request needed to be.
+import icons { Icon }
 import ../drawing/units
 import ../drawing/wording { typeset }
 import ../rules/arrivals { Arrival }
 import ../rules/asset { AssetId, Load }
 import ../rules/blame { Delay }
 import ../rules/lead
+import ../state/playhead
 import ../state/selection
 import ../state/session
 import ./causes { CauseLabel }
@@ -17,6 +19,12 @@ pub view Explanation(arrival: Arrival) {
     <header>
       <h2><AssetLink id={arrival.id}/></h2>
       <strong><CauseLabel cause={arrival.cause()}/></strong>
+      <button
+        class="small"
+        on.click={playhead.play(arrival.missing.from - 1500, arrival.missing.to + 1000)}
+      >
+        <Icon name={icons.eye}/>"Watch"
+      </button>
     </header>
     <p class="story">
       {typeset("{wording.what_happened(arrival)} {wording.why(session.recording, arrival)}")}

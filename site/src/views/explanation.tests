@@ -8,7 +8,7 @@ fn told(tab: BrowserTab, part: Str) -> Text { tab.texts(css(".explanation {part}
 test "the inn's wait is put down to the queue, and to the crypt that was in it" {
   tab = open_with(village)
   tab.click("inn at 3.000 s")
-  expect told(tab, "header > *") == "inn | Stuck in the queue"
+  expect told(tab, "header > :not(button)") == "inn | Stuck in the queue"
   expect told(tab, ".story")
     == "Needed at 3.000 s, and appeared 500 ms later. It needs brick, which was requested "
       + "2 s ahead and loads in 1.5 s, but waited 1 s in the queue. Loading at once would have left 500 ms to spare."
@@ -52,7 +52,7 @@ test "a late request takes the blame from the queue, and the queued part is stil
     village.replace(`500, "started": 500, "loaded": 1000`, `2900, "started": 2900, "loaded": 3200`)
   )
   tab.click("inn at 3.000 s")
-  expect told(tab, "header > *") == "inn | Requested too late"
+  expect told(tab, "header > :not(button)") == "inn | Requested too late"
   expect told(tab, ".other-delays li > *") == "brick | Stuck in the queue | 500 ms late"
 }
 
@@ -60,6 +60,7 @@ test "a request that never finished gets a count of its own, and no advice" {
   tab = open_with(village)
   expect not tab.has_text(css(".cause-counts"), "Never finished") and told(tab, ".advice") != ""
   choose_file(tab, "cut.json", village.replace(`, "started": 5000, "loaded": 6200`, ""))
-  expect tab.is_visible("Never finished: 1") and told(tab, "header > *") == "tower | Never finished"
+  expect tab.is_visible("Never finished: 1")
+    and told(tab, "header > :not(button)") == "tower | Never finished"
   expect told(tab, ".advice") == "" and tab.is_visible("unknown")
 }

@@ -51,7 +51,7 @@ fn spans_of(cause: Cause) -> List<Span> {
 }
 
 fn pick(tap: Tap) {
-  index = selection.arrival_near(tap.time, tap.reach) else return playhead.seek(tap.time)
+  index = selection.arrival_near(tap.time, tap.reach) else return playhead.go_to(tap.time)
   selection.pick_arrival(index)
   selection.show_lifeline(session.arrivals[index].id)
 }

@@ -81,7 +81,7 @@ fn pick(id: AssetId, tap: Tap) {
   }
 
   selection.pick_asset(id)
-  playhead.seek(tap.time)
+  playhead.go_to(tap.time)
 }
 
 fn bars(spans: [Span], y: Int) -> Text { playhead.shown.bars(spans, y) }

@@ -4,7 +4,7 @@ svg { display: block; width: 100%; cursor: crosshair }
 
 path, circle { fill: none; stroke-linecap: round; stroke-linejoin: round; vector-effect: non-scaling-stroke }
 
-.absent { stroke: #273144 }
+.absent { stroke: #313d54 }
 .queued { stroke: var(--queued) }
 .loading { fill: var(--loading) }
 .blocked { stroke: #6f83a6; fill: #6f83a644 }
@@ -23,6 +23,8 @@ path, circle { fill: none; stroke-linecap: round; stroke-linejoin: round; vector
 .shortfall { stroke: var(--seen); stroke-width: 3 }
 .asked { stroke: var(--loading); stroke-width: 8 }
 .due { stroke: var(--seen); stroke-width: 8 }
+
+.plan :global(button) { width: 24px; height: 24px; min-width: 0; min-height: 0; padding: 4px }
 
 .scale-bar { stroke: var(--faint-ink) }
 text { fill: var(--faint-ink); font-size: 12px }

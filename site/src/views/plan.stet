@@ -30,8 +30,8 @@ pub view Plan() {
       >
         <Footprints/>
         <RouteLine/>
-        <Camera/>
         <Choice/>
+        <Camera/>
         <ScaleBar/>
       </svg>
     </Zoomable>
@@ -149,5 +149,5 @@ fn pick(event: PointerEvent) {
     return selection.go_to_asset(prop.id)
   }
 
-  playhead.seek(session.recording.route.time_nearest(point))
+  playhead.go_to(session.recording.route.time_nearest(point))
 }

@@ -1,10 +1,7 @@
 .timeline { --name-width: 196px; height: 100% }
 
-.toolbar { display: flex; flex-wrap: wrap; align-items: center; gap: 4px 10px; padding: 6px 10px }
+.toolbar { display: flex; flex-wrap: wrap; align-items: center; gap: 4px 8px; padding: 6px 10px }
 .cluster { display: flex; align-items: center; gap: 2px }
-
-.seeker { flex: 1 1 6rem; width: auto; min-width: 0 }
-.clock { min-width: 5.6em; font-size: 1.1rem; font-weight: 600 }
 
 /* The gutter keeps these tracks as wide as the lifelines, which have a scroll bar beside them. */
 .axis {

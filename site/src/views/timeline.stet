@@ -3,26 +3,16 @@ import icons { Icon }
 import ../drawing/units
 import ../drawing/viewport
 import ../state/playhead
-import ../state/session
 import ./late_strip { LateSteps, LateStrip }
 import ./lifelines { Legend, Lifelines, RowFilters }
 import ./memory_chart { MemoryChart, MemoryReadout }
 import ./track { ScrubTrack }
+import ./transport { Transport }
 
 pub view Timeline() {
   <section class="panel timeline" aria-label="Timeline">
     <div class="toolbar">
-      <output class="clock" aria-live="off">{units.instant(playhead.now)}</output>
-      <input
-        class="seeker"
-        type="range"
-        aria-label="Time"
-        aria-valuetext={units.instant(playhead.now)}
-        min={session.recording.start}
-        max={session.recording.end}
-        value={Int(playhead.now)}
-        on.input={playhead.seek(value)}
-      />
+      <Transport/>
       <ZoomButtons/>
       <RowFilters/>
     </div>
@@ -58,8 +48,14 @@ view ZoomButtons() {
     >
       <Icon name={icons.zoom_in}/>
     </button>
-    <button class="ghost small" disabled={not playhead.is_zoomed} on.click={playhead.show_all()}>
-      "Whole route"
+    <button
+      class="ghost icon small"
+      aria-label="Whole route"
+      data-tip="Whole route"
+      disabled={not playhead.is_zoomed}
+      on.click={playhead.show_all()}
+    >
+      <Icon name={icons.move_horizontal}/>
     </button>
   </div>
 }

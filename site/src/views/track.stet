@@ -77,7 +77,7 @@ view PlayheadLine(height: Int) {
 }
 
 fn scrub(event: PointerEvent) {
-  playhead.seek(playhead.shown.time_at((event.x / event.width).clamp(0.0, 1.0)))
+  playhead.go_to(playhead.shown.time_at((event.x / event.width).clamp(0.0, 1.0)))
 }
 
 fn turn_wheel(event: PointerEvent, always_zooms: Bool = false) {

@@ -12,7 +12,13 @@ data UnseenRow { id: AssetId, name: Text, bytes: Int, prospect: Text, is_wasted:
 UnseenRow is fields.Fields
 
 pub view UnseenList() {
-  live time = playhead.now
+  // A table that changed on every frame couldn't be read.
+  live time: Int = if playhead.is_playing {
+    playhead.now - (playhead.now - session.recording.start) % 250
+  } else {
+    playhead.now
+  }
+
   live records = unseen_at(session.recording.catalog, @time).map(unseen => row_for(unseen, @time))
   live total = @records.sum(row => row.bytes)
   live wasted = @records.sum(row => if row.is_wasted { row.bytes } else { 0 })
