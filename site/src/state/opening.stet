@@ -5,6 +5,7 @@ import ./playhead
 import ./rows
 import ./selection
 import ./session
+import ./trial
 
 pub data Refusal { file_name: Text, reason: Text }
 
@@ -34,4 +35,5 @@ fn show(take recording: Recording) {
   playhead.reset()
   rows.list_all()
   selection.reset()
+  trial.set_earlier(0)
 }

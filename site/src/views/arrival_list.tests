@@ -4,7 +4,7 @@ import ../village { choose_file, desert, open_with, seek, track_of, village }
 with test_tabs
 
 fn listed(tab: BrowserTab) -> List<Text> {
-  tab.texts(css("[aria-label='Late arrivals'] tbody tr:has(.row-link)"))
+  tab.texts(css("[aria-label=Findings] tbody tr:has(.row-link)"))
 }
 
 fn current(tab: BrowserTab) -> List<Text> { tab.texts(css(".row-link[aria-current]")) }

@@ -21,6 +21,8 @@ path { fill: none; vector-effect: non-scaling-stroke }
 .unseen-area { fill: var(--held) }
 .in-use-area { fill: #2b8f7f }
 .total-line { stroke: #b4c2d9 }
+.trial-line { stroke: #ffe08a }
+.trial-key { position: absolute; top: 0; right: 6px; color: #ffe08a; font-size: 11px; pointer-events: none }
 .budget-line { stroke: #ff8f8f; stroke-dasharray: 2 4 }
 
 .budget { position: absolute; left: 6px; color: #ff8f8f; font-size: 11px; line-height: 1.3; pointer-events: none }

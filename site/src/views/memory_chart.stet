@@ -4,13 +4,16 @@ import ../drawing/viewport
 import ../rules/curve { Curve }
 import ../state/playhead
 import ../state/session
+import ../state/trial
 import ./track { ScrubTrack }
 
 const height = 100
 
 // The bytes that the top of the chart stands for. It doesn't change with the zoom.
-live most =
-  max(max(session.recording.memory.peak().bytes, session.recording.budget else 0) * 5 / 4, 1)
+live most = max(@highest * 5 / 4, 1)
+
+live highest: Int =
+  max((trial.memory else session.recording.memory).peak().bytes, session.recording.budget else 0)
 
 pub view MemoryReadout() {
   live total = session.recording.memory_at(playhead.now)
@@ -36,6 +39,7 @@ pub view MemoryChart() {
       <path class="unseen-area" d={@total + @floor}/>
       <path class="in-use-area" d={outline(session.recording.memory_in_use) + @floor}/>
       <path class="total-line" d={@total}/>
+      if trial.memory is some(early) { <path class="trial-line" d={outline(early)}/> }
       if session.recording.budget is some(budget) {
         <path
           class="budget-line"
@@ -43,6 +47,9 @@ pub view MemoryChart() {
         />
       }
     </ScrubTrack>
+    if trial.earlier > 0 {
+      <span class="trial-key">"With requests {units.duration(trial.earlier)} earlier"</span>
+    }
     if session.recording.budget is some(budget) {
       <span class="budget" style.bottom="{F64(budget) / F64(@most) * 100.0}%">
         "Budget {units.size(budget)}"

@@ -1,7 +1,7 @@
 // How the panels are laid out: the route above, and what was found in it below.
 import extra/panes/divider { Divider }
-import ./arrival_list { ArrivalList }
 import ./camera_view { CameraView }
+import ./findings { Findings }
 import ./inspector { Inspector }
 import ./plan { Plan }
 import ./timeline { Timeline }
@@ -30,7 +30,7 @@ pub view Workspace() {
       on.move={@findings_height = (@height_at_grab - value).clamp(least_height, most_height)}
     />
     <div class="findings">
-      <section class="panel" aria-label="Late arrivals"><ArrivalList/></section>
+      <Findings/>
       <Inspector/>
       <UnseenList/>
     </div>

@@ -1,0 +1,30 @@
+import ./arrivals { find_arrivals }
+import ./catalog { Catalog }
+import ./fixtures { Sketch, from_sketches, load, make }
+
+test "a head start saves an arrival that needed exactly that much" {
+  expect [99, 100, 300].map(ms => count_saved([100, 100, 300], ms)) == [0, 2, 3]
+  expect [0, 2, 3, 4].map(count => least_to_save([100, 100, 300], count)) == [0, 100, 300, none]
+}
+
+test "an asset isn't counted twice where its early load meets its last one" {
+  asset = make([load(5, 5, 6, 20), load(25, 25, 26, 40), load(50, 60, 60, 60)], bytes: 7)
+  early = memory_with([asset], 10)
+  expect [0, 17, 22, 39, 40, 55].map(time => early.at(time)) == [7, 7, 7, 7, 0, 0]
+}
+
+fn is_ready_with(catalog: Catalog, arrival: Arrival, head_start: Int) -> Bool {
+  catalog.parts[arrival.id].all(
+    part => catalog.assets[part].loads.any(
+      it => it.is_finished() and it.loaded - head_start <= arrival.missing.from < it.dropped
+    )
+  )
+}
+
+test "an arrival's head start is enough, and a millisecond less isn't" (sketches: List<Sketch>) {
+  catalog = Catalog(from_sketches(sketches))
+  for arrival in find_arrivals(catalog, 2) {
+    ms = arrival.head_start() else continue
+    expect is_ready_with(catalog, arrival, ms) and not is_ready_with(catalog, arrival, ms - 1)
+  }
+}

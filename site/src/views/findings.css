@@ -1,0 +1,5 @@
+header { display: flex; flex-wrap: wrap; align-items: center; gap: 0 6px; padding: 0 6px 0 12px; border-bottom: 1px solid var(--rule) }
+header :global([role=tablist]) { flex: 1 0 auto; margin: 0; border: 0; box-shadow: none }
+header :global([role=tab]) { height: 34px; min-height: 0; padding-block: 0 }
+
+.contents { display: flex; flex: 1; flex-direction: column; min-height: 0; margin: 0; padding: 0 }

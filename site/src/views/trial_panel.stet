@@ -1,0 +1,107 @@
+// How many late arrivals an earlier request would save, and what it would cost in memory.
+import ../drawing/units
+import ../drawing/viewport { Viewport, number }
+import ../rules/head_start
+import ../state/session
+import ../state/trial
+
+table Goal | label: Str | tenths: Int {
+  half     | "Half"     | 5
+  most     | "9 in 10"  | 9
+  each     | "All"      | 10
+}
+
+pub view TrialPanel() {
+  live total = session.arrivals.size
+  live unknown = @total - trial.needed.size
+
+  <div class="trial">
+    if trial.needed.last() is some(longest) {
+      <p class="verdict">
+        "With every request " <strong>"{units.duration(trial.earlier)} earlier"</strong> ", "
+        <strong class="saved">"{trial.saved} of {@total}"</strong> " would be in time."
+      </p>
+      <SavedChart longest={longest} total={@total}/>
+      <input
+        type="range"
+        aria-label="Head start"
+        aria-valuetext={units.duration(trial.earlier)}
+        min="0"
+        max={longest}
+        value={Int(trial.earlier)}
+        on.input={trial.set_earlier(value)}
+      />
+      <div class="goals">
+        for goal in Goal.all { <GoalButton goal={goal} total={@total}/> }
+        <button class="small ghost" disabled={trial.earlier == 0} on.click={trial.set_earlier(0)}>
+          "Reset"
+        </button>
+      </div>
+      <Cost/>
+      <p class="quiet">
+        "This supposes that each load waits and takes as long as it did. "
+        if @unknown > 0 { "It can't save the {@unknown} that never loaded." }
+      </p>
+    } else {
+      <p class="empty">
+        if @total == 0 {
+          "Nothing arrived late."
+        } else {
+          "No late asset ever loaded, so there's nothing to measure."
+        }
+      </p>
+    }
+  </div>
+}
+
+view GoalButton(goal: Goal, total: Int) {
+  if head_start.least_to_save(trial.needed, (total * goal.tenths).ceil_div(10)) is some(ms) {
+    <button class="small" on.click={trial.set_earlier(ms)}>
+      "{goal.label}: {units.duration(ms)}"
+    </button>
+  }
+}
+
+// A staircase that rises by one at each head start that saves another arrival.
+view SavedChart(longest: Int, total: Int) {
+  live across = Viewport.between(0, longest)
+
+  <svg
+    viewBox="0 0 {viewport.width} 100"
+    preserveAspectRatio="none"
+    role="img"
+    aria-label="Arrivals saved by each head start"
+  >
+    <path class="possible" d={stairs(@across, longest, total)}/>
+    <path class="reached" d={stairs(@across, trial.earlier, total)}/>
+  </svg>
+}
+
+fn stairs(across: Viewport, up_to: Int, total: Int) -> Text {
+  var path = "M0 100"
+  for index, ms in trial.needed {
+    if ms <= up_to {
+      path.add("H{number(across.x(ms))}V{viewport.level(index + 1, total, 100.0)}")
+    }
+  }
+
+  "{path}H{number(across.x(up_to))}V100Z"
+}
+
+view Cost() {
+  live recorded = session.recording.memory.peak().bytes
+  live peak = trial.memory?.peak().bytes else @recorded
+  live excess = @peak - (session.recording.budget else @peak)
+
+  <p class="cost">
+    if @peak > @recorded {
+      "Peak memory would rise by {units.size(@peak - @recorded)}, to {units.size(@peak)}"
+    } else {
+      "Peak memory would stay at {units.size(@peak)}"
+    }
+    if @excess > 0 {
+      ", " <span class="excess">"{units.size(@excess)} over budget"</span>
+    }
+    "."
+  </p>
+}

@@ -1,0 +1,51 @@
+import test_tabs { BrowserTab, css }
+import ../village { choose_file, desert, open_with, village }
+
+with test_tabs
+
+fn open_trial(recording: Str) -> BrowserTab {
+  tab = open_with(recording)
+  tab.click("Ask earlier?")
+  tab
+}
+
+test "each head start saves the arrivals that needed no more" {
+  tab = open_trial(village)
+  expect tab.texts(css(".goals button"))
+    == ["Half: 500 ms", "9 in 10: 1.2 s", "All: 1.2 s", "Reset"]
+  tab.type("Head start", "499")
+  expect tab.texts(css(".verdict"))
+    == ["With every request 499 ms earlier, 1 of 3 would be in time."]
+  tab.click("Half: 500 ms")
+  expect tab.texts(css(".verdict"))
+    == ["With every request 500 ms earlier, 2 of 3 would be in time."]
+  expect tab.attribute(css(".reached"), "d") == "M0 100H250V66.7H416.7V33.3H416.7V100Z"
+}
+
+// With the crypt dropped at 4.5 s, the peak is 59 MiB. The tower's 4 MiB start loading at 5 s, so
+// they only overlap the crypt with a head start of over 500 ms.
+test "the cost in memory is given and drawn, until it's reset" {
+  tab = open_trial(village.replace(`"dropped": 8000`, `"dropped": 4500`))
+  tab.click("Half: 500 ms")
+  expect tab.texts(css(".cost")) == ["Peak memory would stay at 59.0 MiB."]
+  tab.click("All: 1.2 s")
+  expect tab.texts(css(".cost"))
+    == ["Peak memory would rise by 4.0 MiB, to 63.0 MiB, 3.0 MiB over budget."]
+  expect tab.attribute(css(".trial-line"), "d")
+    == "M0 46.7H80V26.3H230V25.1H380V20H450V60.6H550V63.2H580V60.6H900V91.1H950V92.4H1000"
+  tab.click("Reset")
+  expect tab.count(css(".trial-line")) == 0
+}
+
+test "an arrival that never loaded is never counted as saved" {
+  tab = open_trial(village.replace(`, "started": 5000, "loaded": 6200`, ""))
+  expect tab.texts(css(".goals button")) == ["Half: 500 ms", "Reset"]
+  expect tab.has_text(css(".trial"), "It can't save the 1 that never loaded.")
+}
+
+test "the head start doesn't carry over to another recording" {
+  tab = open_trial(village)
+  tab.click("All: 1.2 s")
+  choose_file(tab, "desert.json", desert)
+  expect tab.is_visible("Nothing arrived late.") and tab.count(css(".trial-line")) == 0
+}
