@@ -16,4 +16,6 @@ pub fn sample() -> Recording {
   reader.check(streamer.record()) catch _ { panic("the sample is tested to be valid") }
 }
 
+pub fn set_grace(ms: Ms) { @grace = ms }
+
 pub fn open(take opened: Recording) { @recording = opened }

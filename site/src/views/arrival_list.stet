@@ -78,7 +78,7 @@ fn row_for(index: Size) -> ArrivalRow {
 view CauseCount(cause: Cause) {
   live count = session.arrivals.count(arrival => arrival.cause() == cause)
 
-  if @count > 0 or cause != :unfinished {
+  if @count > 0 or cause != :unfinished or selection.only_cause == cause {
     <button
       class="plain cause-{cause.name}"
       aria-label="{cause.label}: {@count}"

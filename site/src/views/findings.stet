@@ -1,7 +1,14 @@
 // The panel about the late arrivals as a whole.
+import browser
+import icons { Icon }
 import widgets/tabs
+import ../drawing/units
+import ../files/report
+import ../state/session
 import ./arrival_list { ArrivalList }
 import ./trial_panel { TrialPanel }
+
+const graces = [0, 500, 1000, 2000, 5000, 10_000, 30_000, 60_000]
 
 table Tab  | label: Str {
   arrivals | "Late arrivals"
@@ -22,6 +29,8 @@ pub view Findings() {
       >
         view label(item) { {item.label} }
       </tabs.Tabs>
+      <GraceField/>
+      <DownloadButton/>
     </header>
     <tabs.Panel id="findings" class="contents">
       match @tab {
@@ -30,4 +39,27 @@ pub view Findings() {
       }
     </tabs.Panel>
   </section>
+}
+
+view GraceField() {
+  <label data-tip="A drop counts as too soon if the asset is needed again within this time.">
+    "Too soon: within"
+    <select value={Int(session.grace)} on.change={session.set_grace(value)}>
+      for ms in graces { <option value="{ms}">{units.seconds(ms)}</option> }
+    </select>
+  </label>
+}
+
+view DownloadButton() {
+  <button
+    class="ghost icon small"
+    aria-label="Download all late arrivals as CSV"
+    data-tip="Download all late arrivals as CSV"
+    disabled={session.arrivals.is_empty()}
+    on.click={Files.download(
+      File([report.as_csv(session.recording, session.arrivals)], "late-arrivals.csv")
+    )}
+  >
+    <Icon name={icons.download}/>
+  </button>
 }
