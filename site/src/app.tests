@@ -37,3 +37,15 @@ test "a file that isn't text is refused, until that's dismissed" {
   tab.click("Dismiss")
   expect tab.count(css(".refusal")) == 0
 }
+
+test "the keys step, zoom and pan, except while a name is being typed" {
+  tab = open_with(village)
+  for key in [".", ".", ","] { tab.press(key) }
+  expect tab.texts(css(".clock")) == ["5.016 s"]
+  for key in ["p", "p"] { tab.press(key) }
+  expect tab.texts(css(".explanation h2")) == ["inn"]
+  for key in ["n", "f", "w", "d", "d"] { tab.press(key) }
+  expect tab.texts(css(".ruler span")).join(", ") == "3 s, 4 s, 5 s, 6 s, 7 s, 8 s, 9 s"
+  tab.press_in("Find an asset", "n")
+  expect tab.texts(css(".explanation h2")) == ["tower"]
+}

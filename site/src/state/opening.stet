@@ -27,6 +27,11 @@ pub action open_files(files: List<File>) {
   })
 }
 
+pub fn open_sample() {
+  open_files.stop()
+  show(session.sample())
+}
+
 pub fn dismiss_refusal() { @refusal = none }
 
 fn show(take recording: Recording) {

@@ -2,6 +2,7 @@
 import icons { Icon }
 import uploads
 import ../drawing/units
+import ../state/keys
 import ../state/opening
 import ../state/session
 
@@ -13,8 +14,10 @@ pub view Masthead() {
       <span class="quiet">{facts()}</span>
     </p>
     <div class="buttons">
+      <button class="ghost" on.click={keys.show_guide(true)}>
+        <Icon name={icons.book_open}/>"Guide"
+      </button>
       <uploads.FileButton
-        class="primary"
         accept=".json,application/json"
         multiple={false}
         on.files={opening.open_files(value)}

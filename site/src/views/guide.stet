@@ -1,0 +1,90 @@
+// How to read the page, how to write a recording, and the keys.
+import browser
+import json
+import extra/code_view
+import widgets/dialog
+import widgets/shortcuts
+import ../sample/streamer
+import ../state/keys
+import ../state/opening
+import ./causes { CauseLabel }
+
+pub const example = `
+  {
+    "name": "Village",
+    "budget": 67108864,
+    "route": [{"time": 0, "x": 0, "y": 0}, {"time": 8000, "x": 160, "y": 0}],
+    "assets": [
+      {"name": "brick", "kind": "texture", "bytes": 16777216,
+       "loads": [{"requested": 1000, "started": 2000, "loaded": 3500}]},
+      {"name": "inn", "kind": "building", "bytes": 8388608, "needs": ["brick"],
+       "place": {"x": 130, "y": 20, "width": 20, "depth": 12, "height": 9},
+       "loads": [{"requested": 500, "loaded": 900, "dropped": 7500}],
+       "visible": [[3000, 6000]]}
+    ]
+  }
+  `
+
+pub view Guide() {
+  <dialog.Dialog class="guide" aria-label="Guide" on.close={keys.show_guide(false)}>
+    <header>
+      <h2>"Why was it late?"</h2>
+      <button class="small" on.click={keys.show_guide(false)}>"Close"</button>
+    </header>
+    <Verdicts/>
+    <Format/>
+    <h3>"Keys"</h3>
+    <shortcuts.Sheet commands={keys.commands}/>
+  </dialog.Dialog>
+}
+
+view Verdicts() {
+  <p>
+    "An asset is late whenever it's in view and isn't ready, and it's ready only when it and all that it depends on are loaded. "
+    "The blame goes to the missing part that came last, unless that was only queued and another part had a fault of its own."
+  </p>
+  <dl class="verdicts">
+    <dt><CauseLabel cause={:early_drop}/></dt>
+    <dd>
+      "It had been loaded, and was dropped shortly before it was needed. You choose how shortly."
+    </dd>
+    <dt><CauseLabel cause={:late_request}/></dt>
+    <dd>"It would have been late even with no queue."</dd>
+    <dt><CauseLabel cause={:queue}/></dt>
+    <dd>
+      "Every missing part would have been in time, had it loaded as soon as it was requested."
+    </dd>
+    <dt><CauseLabel cause={:unfinished}/></dt>
+    <dd>"Its request was canceled or cut off, so there's no load time to judge by."</dd>
+  </dl>
+  <p>
+    "An asset holds memory from the start of its load until it's dropped. It's unseen while nothing in view needs it."
+  </p>
+}
+
+view Format() {
+  <h3>"Your own recording"</h3>
+  <p>
+    "Have your engine write JSON like this, and open it or drop it on the page. It's read here, and is never sent anywhere. "
+    "Times are whole milliseconds, and distances are meters, with y to the north. Leave out any event that didn't happen. "
+    "A route's point may have a "
+    <code>"facing"</code>
+    ", in degrees counterclockwise from the east."
+  </p>
+  <code_view.Code text={example} language="json" line_numbers={false}/>
+  <div class="row">
+    <button on.click={download_sample()}>"Download the sample"</button>
+    <button
+      on.click={
+        opening.open_sample()
+        keys.show_guide(false)
+      }
+    >
+      "Open the sample"
+    </button>
+  </div>
+}
+
+fn download_sample() {
+  Files.download(File([json.encode(streamer.record())], "port-merrow.json"))
+}

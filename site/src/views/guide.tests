@@ -1,0 +1,27 @@
+import test_tabs { css, open_tab, role }
+import ../village { choose_file, open_with, village }
+
+with test_tabs
+
+test "the guide's example can be opened" {
+  expect open_with(example).texts(css(".recording span"))
+    == ["8 s · 2 assets · 1 late arrival · peak 24.0 MiB"]
+}
+
+test "the sample that's downloaded reads back as the one that's shown" {
+  tab = open_tab("/")
+  summary = tab.texts(css(".recording > *"))
+  choose_file(tab, "village.json", village)
+  tab.click("Guide")
+  tab.click("Download the sample")
+  tab.press("escape")
+  choose_file(tab, "sample.json", tab.downloads()[0].body)
+  expect tab.texts(css(".recording > *")) == summary
+}
+
+test "the guide leads back to the sample" {
+  tab = open_with(village)
+  tab.press("?")
+  tab.click("Open the sample")
+  expect tab.is_visible("Port Merrow (simulated sample)") and tab.count(role(:dialog)) == 0
+}
