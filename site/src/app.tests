@@ -1,4 +1,4 @@
-import test_tabs { css, open_tab, role }
+import test_tabs { css, open_blank_tab, open_tab, role, wait }
 import ./village { choose_file, desert, open_with, village }
 
 with test_tabs
@@ -48,4 +48,27 @@ test "the keys step, zoom and pan, except while a name is being typed" {
   expect tab.texts(css(".ruler span")).join(", ") == "3 s, 4 s, 5 s, 6 s, 7 s, 8 s, 9 s"
   tab.press_in("Find an asset", "n")
   expect tab.texts(css(".explanation h2")) == ["tower"]
+}
+
+test "the page fits a phone, a tablet and a laptop" {
+  tab = open_tab("/")
+  for (width, height) in [(390, 800), (820, 1100), (1280, 720)] {
+    tab.resize(width, height)
+    expect not tab.overflows_horizontally(css("html, .panel"))
+  }
+}
+
+test "a phone opens at the top of the page, and Watch scrolls to the camera" {
+  tab = open_blank_tab()
+  tab.resize(390, 800)
+  tab.visit("/")
+  wait(1s)
+  expect tab.bounding_box(css("h1")).y >= 0.0
+  tab.click("Watch")
+  expect tab.bounding_box(css("#camera")).y >= -1.0
+}
+
+test "nothing that a person does at random breaks the page" {
+  set_time_limit(120s)
+  open_with(village).run_random_steps(60)
 }

@@ -18,3 +18,12 @@
 .cause-counts button:hover { border-color: var(--cause) }
 .cause-counts button[aria-pressed=true] { background: var(--cause); color: var(--page) }
 .cause-counts strong { font-size: 1.1rem }
+
+/* The table gives its spare room to its last column, but here it's the names that need it. */
+.arrivals :global(table) { min-width: 0 }
+.arrivals :global(th:nth-child(2)) { width: auto }
+.arrivals :global(th:last-child) { width: 96px }
+
+@media (width < 600px) {
+  .arrivals :global(:is(th, td):nth-child(4)) { display: none }
+}

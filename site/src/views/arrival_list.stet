@@ -1,5 +1,6 @@
 // The table of late arrivals, with a count for each cause.
 import fields
+import page
 import extra/data_table { column }
 import ../drawing/units
 import ../rules/blame { Cause }
@@ -39,7 +40,11 @@ pub view ArrivalList() {
     restart on selection.chosen
 
     await next_draw()
-    if selection.chosen is :arrival(index) { Window.reveal_row("arrivals", "{index}") }
+    :arrival(index) = selection.chosen else return
+
+    // On a small screen the table is further down, and the whole page would jump to it.
+    box = page.rect("#arrivals") else return
+    if box.y + box.height <= F64(Window.size().1) { Window.reveal_row("arrivals", "{index}") }
   }
 
   <div class="cause-counts" role="group" aria-label="Show one cause">
@@ -49,7 +54,7 @@ pub view ArrivalList() {
     table={@table}
     id="arrivals"
     label="Late arrivals"
-    class="compact"
+    class="compact arrivals"
     cards={false}
     empty={
       if session.arrivals.is_empty() {

@@ -22,7 +22,7 @@ fn distance(prop: Prop) -> Int {
 pub view CameraView() {
   live ahead = session.recording.route.points_between(playhead.now, playhead.now + 6000)
 
-  <section class="panel camera-view" aria-label="Camera">
+  <section id="camera" class="panel camera-view" aria-label="Camera">
     <svg
       viewBox="0 0 {lens.width} {lens.height}"
       preserveAspectRatio="xMidYMid slice"

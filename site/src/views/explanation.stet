@@ -19,10 +19,7 @@ pub view Explanation(arrival: Arrival) {
     <header>
       <h2><AssetLink id={arrival.id}/></h2>
       <strong><CauseLabel cause={arrival.cause()}/></strong>
-      <button
-        class="small"
-        on.click={playhead.play(arrival.missing.from - 1500, arrival.missing.to + 1000)}
-      >
+      <button class="small" on.click={watch(arrival)}>
         <Icon name={icons.eye}/>"Watch"
       </button>
     </header>
@@ -41,6 +38,11 @@ pub view Explanation(arrival: Arrival) {
     }
     if arrival.culprit().load is some(load) { <Rivals load={load}/> }
   </article>
+}
+
+fn watch(arrival: Arrival) {
+  playhead.play(arrival.missing.from - 1500, arrival.missing.to + 1000)
+  Window.scroll_into_view("camera")
 }
 
 view OtherDelays(delays: [Delay], needed: Int) {

@@ -6,18 +6,18 @@ with test_tabs
 test "a shorter grace moves the well to another cause, and keeps it chosen" {
   tab = open_with(village)
   tab.click("well at 7.100 s")
-  tab.type("Too soon: within", "2 s")
+  tab.type("Too soon:", "2 s")
   expect tab.is_visible("Dropped too soon: 1")
-  tab.type("Too soon: within", "1 s")
+  tab.type("Too soon:", "1 s")
   expect tab.is_visible("Dropped too soon: 0") and tab.is_visible("Requested too late: 2")
   expect tab.texts(css(".explanation header > :not(button)")) == ["well", "Requested too late"]
 }
 
 test "a filter can still be turned off when a change of grace leaves it nothing" {
   tab = open_with(village.replace(`, "started": 7000, "loaded": 7400`, ""))
-  tab.type("Too soon: within", "1 s")
+  tab.type("Too soon:", "1 s")
   tab.click("Never finished: 1")
-  tab.type("Too soon: within", "5 s")
+  tab.type("Too soon:", "5 s")
   tab.click("Never finished: 0")
   expect tab.count(css("[aria-label=Findings] .row-link")) == 3
 }

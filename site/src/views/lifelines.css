@@ -40,7 +40,7 @@ path { fill: none; stroke-width: 7; vector-effect: non-scaling-stroke }
 
 .no-rows { flex: 99; margin: 0; padding: 24px; background: var(--well); text-align: center }
 
-input[type=search] { width: 9.5rem; min-height: 0; height: 28px; font-size: 12.5px }
+input[type=search] { flex: 0 1 9.5rem; width: 9.5rem; min-height: 0; height: 28px; font-size: 12.5px }
 
 .legend {
   display: flex;
@@ -59,4 +59,10 @@ input[type=search] { width: 9.5rem; min-height: 0; height: 28px; font-size: 12.5
 
 @media (hover: none) {
   .legend .hint { display: none }
+}
+
+@media (width < 600px) {
+  .name { padding-inline: 8px 4px; font-size: 11.5px }
+  .name small { display: none }
+  input[type=search] { flex: 1 1 4rem; width: 4rem }
 }

@@ -97,7 +97,7 @@ pub view RowFilters() {
   <input
     type="search"
     aria-label="Find an asset"
-    placeholder="Find an asset"
+    placeholder="Find"
     value={rows.search}
     on.input={rows.set_search(value)}
   />

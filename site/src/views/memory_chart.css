@@ -26,3 +26,8 @@ path { fill: none; vector-effect: non-scaling-stroke }
 .budget-line { stroke: #ff8f8f; stroke-dasharray: 2 4 }
 
 .budget { position: absolute; left: 6px; color: #ff8f8f; font-size: 11px; line-height: 1.3; pointer-events: none }
+
+@media (width < 600px) {
+  .memory-readout { padding: 0 8px; font-size: 11px }
+  .memory-readout strong { font-size: 1.1rem }
+}

@@ -22,17 +22,19 @@ pub view Plan() {
       fills
       wheel_zooms
     >
-      <svg
-        viewBox="0 0 {sheet.width} {sheet.height}"
-        role="img"
-        aria-label="The route from above"
-        on.click={pick(event)}
-      >
+      <svg viewBox="0 0 {sheet.width} {sheet.height}" role="img" aria-label="The route from above">
         <Footprints/>
         <RouteLine/>
         <Choice/>
         <Camera/>
         <ScaleBar/>
+        <rect
+          role="presentation"
+          width={sheet.width}
+          height={sheet.height}
+          fill="transparent"
+          on.click={pick(event)}
+        />
       </svg>
     </Zoomable>
     <p class="key">

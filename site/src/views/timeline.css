@@ -17,3 +17,10 @@
 .ruler { position: relative; height: 20px; overflow: hidden }
 .ruler span { position: absolute; top: 2px; padding-left: 4px; color: var(--faint-ink); font-size: 11px; white-space: nowrap; pointer-events: none }
 .ticks { stroke: var(--held); vector-effect: non-scaling-stroke }
+
+@media (width < 600px) {
+  .timeline { --name-width: 138px }
+
+  /* Every other label is left out, so that they don't run together. */
+  .ruler span:nth-of-type(even) { display: none }
+}

@@ -13,3 +13,22 @@ main {
 
 .divider { background: linear-gradient(var(--held) 0 0) center / 44px 3px no-repeat; cursor: row-resize }
 .divider:hover, .divider:focus-visible { background-image: linear-gradient(var(--loading) 0 0) }
+
+/* Without room for everything at once, the page scrolls and each panel has a height of its own. */
+@media (width < 1200px) {
+  main { display: flex; flex-direction: column; gap: 8px }
+  .divider { display: none }
+  .route { grid-template: 480px 240px / minmax(0, 1fr) }
+  .side { grid-template: minmax(0, 1fr) / repeat(2, minmax(0, 1fr)) }
+  .findings { grid-template: 380px 260px / repeat(2, minmax(0, 1fr)) }
+  .findings > :global(:last-child) { grid-column: 1 / -1 }
+}
+
+@media (width < 960px) {
+  .findings { grid-template: 360px auto 280px / minmax(0, 1fr) }
+}
+
+@media (width < 600px) {
+  .route { grid-template-rows: 520px auto }
+  .side { grid-template: 200px 260px / minmax(0, 1fr) }
+}
