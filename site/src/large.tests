@@ -1,0 +1,58 @@
+// A recording of a real game's size: ten minutes, with a route point on every other frame.
+import json
+import test_tabs { css, wait }
+import ./files/format { AssetEntry, LoadEntry, PlaceEntry, RecordingFile, RoutePoint }
+import ./village { open_with, seek }
+
+const textures = 500
+const buildings = 10_000
+
+// A building is needed every 60 ms, and every tenth one waits 2.5 s in the queue and is 600 ms
+// late.
+fn building(number: Int) -> AssetEntry {
+  requested = number * 60
+  started = requested + if number % 10 == 0 { 2500 } else { 0 }
+  AssetEntry {
+    name: "building_{number}",
+    bytes: 1 << 20,
+    needs: ["texture_{number % textures}", "texture_{number * 7 % textures}"],
+    place: PlaceEntry { x: F64(number) * 1.2 + 100.0, y: F64(number % 21 * 20 - 210) },
+    loads: [LoadEntry { requested, started, loaded: started + 100, dropped: requested + 30_000 }],
+    visible: [(requested + 2000, requested + 6000)],
+  }
+}
+
+fn texture(number: Int) -> AssetEntry {
+  AssetEntry {
+    name: "texture_{number}",
+    bytes: 1 << 20,
+    loads: [LoadEntry { requested: 0, loaded: 0 }],
+  }
+}
+
+fn large_recording() -> Text {
+  route = List.filled_by(18_000, n => RoutePoint {
+    time: n * 33,
+    x: F64(n) * 0.66,
+    y: (F64(n) / 99.0).sin(),
+  })
+
+  json.encode(RecordingFile {
+    route,
+    assets: List.filled_by(textures, n => texture(n)) + List.filled_by(buildings, n => building(n)),
+  })
+}
+
+test "ten thousand assets can be opened, played and zoomed" with test_tabs {
+  set_time_limit(180s)
+  tab = open_with(large_recording())
+  expect tab.is_visible("Stuck in the queue: 1000")
+
+  // The 500 textures are held, and so are the last 500 buildings, but for the 5 that are queued.
+  seek(tab, 300_000)
+  expect tab.texts(css(".memory-readout .total")) == ["995.0 MiB held"]
+  expect tab.count(css("#lifelines svg")) < 100
+  for key in ["w", "w", "w", "d", "a", "n", "k"] { tab.press(key) }
+  wait(2s)
+  expect tab.is_visible("Pause")
+}
