@@ -22,6 +22,14 @@ pub fn Arrival.involves(self, id: AssetId) -> Bool {
   @id == id or @delays.any(delay => delay.id == id)
 }
 
+// The part of the wait that goes on an asset's own lifeline, and the cause that it's marked with.
+pub fn Arrival.share_of(self, id: AssetId) -> (Cause, Span)? {
+  if id == @id { return (@cause(), @missing) }
+  delay = try @delays.first_where(it => it.id == id)
+  to = min(@missing.to, delay.finished_load()?.loaded else @missing.to)
+  (delay.cause, Span { from: @missing.from, to })
+}
+
 // From the first event that led to this, until the asset appeared or left the view.
 pub fn Arrival.story(self) -> Span {
   var from = @missing.from

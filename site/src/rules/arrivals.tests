@@ -58,12 +58,15 @@ test "the queue isn't blamed for the last part while another was requested too l
   arrival = find_arrivals(Catalog([queued, building]), grace)[0]
   expect arrival.delays.map(delay => (delay.id, delay.cause)) == [(1, :late_request), (0, :queue)]
   expect arrival.head_start() == 80
+  expect arrival.share_of(0) == (Cause.queue, Span { from: 100, to: 180 })
 }
 
 test "of two parts that were requested too late, the one that came last is blamed" {
   (first, last) = (make([load(99, 99, 110, 300)]), make([load(98, 110, 140, 300)]))
   building = make([load(0, 0, 1, 300)], visible: [(100, 200)], needs: [0, 1])
-  expect find_arrivals(Catalog([first, last, building]), grace)[0].culprit().id == 1
+  arrival = find_arrivals(Catalog([first, last, building]), grace)[0]
+  expect arrival.culprit().id == 1
+  expect arrival.share_of(0) == (Cause.late_request, Span { from: 100, to: 110 })
 }
 
 fn without_queue(asset: Asset) -> Asset {

@@ -88,11 +88,13 @@ pub fn show_lifeline(id: AssetId) {
   @reveals += 1
 }
 
-// The arrival that's nearest to a time, if one is within reach. `id` keeps to one asset's.
+// The arrival that's nearest to a time, if one is within reach. With an `id`, it's one that
+// involves that asset.
 pub fn arrival_near(time: Int, reach: Int, id: AssetId? = none) -> Size? {
   close = List.filled_by(session.arrivals.size, index => Size(index)).filter(index => {
     it = session.arrivals[index]
-    (id is none or id == it.id) and it.missing.from - reach <= time <= it.missing.to + reach
+    (if id is some(part) { it.involves(part) } else { true })
+      and it.missing.from - reach <= time <= it.missing.to + reach
   })
 
   close.min_by(index => (needed_at(index) - time).abs())

@@ -101,6 +101,7 @@ view Cell(row: ArrivalRow, field: Str) {
     "needed" => "{units.instant(row.needed)}"
     "name" => <button
       class="plain row-link"
+      title={row.name}
       aria-label="{row.name} at {units.instant(row.needed)}"
       aria-current={if selection.chosen == :arrival(row.index) { "true" } else { none }}
       on.click={selection.go_to_arrival(row.index)}

@@ -1,6 +1,8 @@
 // One row for each asset: when it was needed above, and where it was in memory below.
+import page
 import ../drawing/units
 import ../rules/asset { AssetId }
+import ../rules/blame { Cause }
 import ../rules/spans { Span }
 import ../state/playhead
 import ../state/rows { Scope }
@@ -13,16 +15,14 @@ const need_y = 8
 const memory_y = 16
 
 pub view Lifelines() {
-  // The rows above the chosen one are left in view, since they're what was requested before it.
+  // The chosen row goes in the middle, since those above it are what was requested just before.
   task reveal_chosen {
     restart on selection.reveals
 
     await next_draw()
-    if selection.asset_id is some(id) {
-      Window.scroll_to_row("lifelines", "{id}", -100.0)
-    } else {
-      Window.scroll("lifelines", 0, 0)
-    }
+    id = selection.asset_id else return Window.scroll("lifelines", 0, 0)
+    box = page.rect("#lifelines") else return
+    Window.scroll_to_row("lifelines", "{id}", -(box.height / 40.0).floor() * 20.0)
   }
 
   <ul id="lifelines" aria-label="Lifelines">
@@ -43,7 +43,7 @@ view Lifeline(id: AssetId) {
   live asset = session.recording.asset(id)
   live catalog = session.recording.catalog
   live blocked = @asset.loaded_spans().without(@catalog.ready[id])
-  live late = session.arrivals.filter(arrival => arrival.id == id)
+  live late = session.arrivals.filter_map(arrival => arrival.share_of(id))
 
   <li
     class.chosen={selection.asset_id == id}
@@ -54,7 +54,7 @@ view Lifeline(id: AssetId) {
       aria-label="Inspect {@asset.name}"
       on.click={selection.pick_asset(id)}
     >
-      <span>{@asset.name}</span>
+      <span title={@asset.name}>{@asset.name}</span>
       <small>{units.size(@asset.bytes)}</small>
     </button>
     <PanTrack
@@ -68,8 +68,12 @@ view Lifeline(id: AssetId) {
       <path class="ready" d={bars(@catalog.ready[id].list, memory_y)}/>
       <path class="blocked" d={bars(@blocked.list, memory_y)}/>
       <path class="seen" d={bars(@catalog.in_use[id].list, need_y)}/>
-      for i, arrival in @late key i {
-        <path class="missing cause-{arrival.cause().name}" d={bars([arrival.missing], need_y)}/>
+      for cause in Cause.all {
+        spans =
+          @late.filter_map(((its_cause, span)) => if its_cause == cause { span } else { none })
+        if not spans.is_empty() {
+          <path class="missing cause-{cause.name}" d={bars(spans, need_y)}/>
+        }
       }
     </PanTrack>
   </li>
@@ -109,6 +113,7 @@ table Mark | label: Str                | style: Literal {
   blocked  | "Waiting on a dependency" | "blocked"
   ready    | "Ready"                   | "ready"
   seen     | "In view"                 | "seen"
+  missing  | "Missing"                 | "missing cause-queue"
 }
 
 pub view Legend() {
@@ -119,6 +124,6 @@ pub view Legend() {
         {mark.label}
       </span>
     }
-    <span class="hint">"Drag to pan. Ctrl and the wheel zoom."</span>
+    <span class="hint">"Drag to pan, Ctrl+wheel to zoom"</span>
   </p>
 }

@@ -27,6 +27,12 @@ test "the inn is loaded early, but isn't ready until its texture is" {
     and drawn(tab, "brick", "seen") == "M300 8H600"
 }
 
+test "the wait is marked on the texture that caused it, and not on the asset that was in its way" {
+  tab = open_with(village)
+  expect drawn(tab, "brick", "cause-queue") == "M300 8H350"
+  expect tab.count(css("{track_of("crypt")} .missing")) == 0
+}
+
 test "the well's lifeline has both of its stays" {
   tab = open_with(village)
   expect drawn(tab, "well", "ready") == "M0 16H550M740 16H1000"

@@ -1,4 +1,4 @@
-.timeline { --name-width: 196px; height: 100% }
+.timeline { --name-width: clamp(196px, 15vw, 320px); height: 100% }
 
 .toolbar { display: flex; flex-wrap: wrap; align-items: center; gap: 4px 8px; padding: 6px 10px }
 .cluster { display: flex; align-items: center; gap: 2px }

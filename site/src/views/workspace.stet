@@ -11,7 +11,7 @@ const least_height = 160
 const most_height = 640
 
 pub view Workspace() {
-  var findings_height = 316
+  var findings_height: Int = (Window.size().1 * 39 / 100).clamp(280, 420)
   var height_at_grab = 0
 
   <main style.--findings-height="{@findings_height}px">
