@@ -34,7 +34,7 @@ fn what_went_wrong(delay: Delay, needed: Int) -> Text {
 
   match delay.cause {
     :queue => stuck_in_queue(load, needed)
-    :unfinished => "was requested {duration(needed - load.requested)} ahead, but never finished loading, so there's no telling whether loading at once would have been in time."
+    :unfinished => "was requested {duration(needed - load.requested)} ahead, but that request never finished, so there's no telling whether loading at once would have been in time."
     :late_request | :early_drop => requested_late(load, needed)
   }
 }
@@ -88,7 +88,7 @@ pub fn advice(recording: Recording, arrival: Arrival, load: Load) -> Text {
   "{ahead}, at {instant(latest)}, with the camera {wanted} away{difference}."
 }
 
-// One load's events. `end` is the recording's last instant.
+// One load's events. `end` is the recording's.
 pub fn history(load: Load, end: Int) -> Text {
   var events: List<Text> = ["Requested at {instant(load.requested)}"]
   if load.requested < load.started <= end {

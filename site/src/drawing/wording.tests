@@ -28,7 +28,7 @@ test "each odd way of being late has a sentence that's true of it" {
   expect why_late([load(70, 95, 125, 300)])
     .ends_with("Loading at once would have been just in time.")
   expect why_late([load(70, 150, 150, 150)])
-    .starts_with("It was requested 30 ms ahead, but never finished")
+    .starts_with("It was requested 30 ms ahead, but that request never finished")
 }
 
 fn advice_for(request: Load) -> Text {

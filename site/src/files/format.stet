@@ -1,7 +1,7 @@
 // A recording as it's written in a JSON file. README.md describes each field.
 import json { Json }
 
-// This leaves room for the instant after the last, which is where unfinished things end.
+// This leaves room for the millisecond after the end, which is where unfinished things stop.
 pub type Time = Int
   where 0 <= it < 1_000_000_000_000, "must be whole milliseconds since the recording began"
 

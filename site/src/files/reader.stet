@@ -114,7 +114,7 @@ fn read_loads(entry: AssetEntry, end: Int) -> Loads {
   loads
 }
 
-// What was never dropped is held through the recording's last instant. A load with no start began
+// What was never dropped is held until after the recording's end. A load with no start began
 // at once, so the queue is never blamed for it.
 fn read_load(name: Str, load: LoadEntry, end: Int) -> Load {
   requested: Ms = load.requested

@@ -8,7 +8,7 @@ import ./spans { Ms }
 
 pub type Recording {
   pub readonly name: Text,
-  // The first and last instants that the recording mentions.
+  // The first and last times that the recording mentions.
   pub readonly start: Ms,
   pub readonly end: Ms,
   pub readonly budget: ByteCount?,
@@ -53,5 +53,8 @@ pub fn Recording.memory_at(self, time: Int) -> Int {
   @memory.at(time)
 }
 
-// The instant of the recording that's closest to this time.
-pub fn Recording.nearest_instant(self, time: Int) -> Ms { time.clamp(@start, @end) }
+// Like any span, a recording leaves out its end. Every sighting has stopped by then, so all of
+// memory would seem to be unseen.
+pub fn Recording.last_instant(self) -> Ms { @end - 1 }
+
+pub fn Recording.nearest_instant(self, time: Int) -> Ms { time.clamp(@start, @last_instant()) }

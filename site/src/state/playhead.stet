@@ -49,7 +49,7 @@ pub fn play(from: Int, to: Int) {
 pub fn toggle_play() {
   if @is_playing { return go_to(@now) }
   play(
-    if @now == session.recording.end { session.recording.start } else { @now },
+    if @now == session.recording.last_instant() { session.recording.start } else { @now },
     session.recording.end,
   )
 }

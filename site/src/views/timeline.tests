@@ -55,7 +55,7 @@ test "a drag past the end stops there, and the playhead stays once it's let go" 
   tab.point_at(css(chart), 1010.0, 50.0)
   tab.pointer_up()
   tab.point_at(css(chart), 100.0, 50.0)
-  expect tab.texts(css(".clock")) == ["10.000 s"]
+  expect tab.texts(css(".clock")) == ["9.999 s"]
 }
 
 test "another recording starts at its beginning, zoomed out" {

@@ -21,7 +21,7 @@ pub view Transport() {
     aria-label="Time"
     aria-valuetext={units.instant(playhead.now)}
     min={session.recording.start}
-    max={session.recording.end}
+    max={session.recording.last_instant()}
     value={Int(playhead.now)}
     on.input={playhead.go_to(value)}
   />

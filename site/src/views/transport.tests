@@ -34,7 +34,8 @@ test "playing stops at the end, and starts over from there" {
   seek(tab, 9800)
   tab.click("Play")
   wait(1s)
-  expect now(tab) == 10_000
+  expect now(tab) == 9999
+  expect tab.count(css(".solid")) == 1  // The tower is in view to the very end.
   tab.click("Play")
   wait(300ms)
   expect 0 < now(tab) < 500

@@ -40,14 +40,16 @@ pub view TrialPanel() {
       <Cost/>
       <p class="quiet">
         "This supposes that each load waits and takes as long as it did. "
-        if @unknown > 0 { "It can't save the {@unknown} that never loaded." }
+        if @unknown > 0 {
+          "It leaves out the {@unknown} with no finished load to measure."
+        }
       </p>
     } else {
       <p class="empty">
         if @total == 0 {
           "Nothing arrived late."
         } else {
-          "No late asset ever loaded, so there's nothing to measure."
+          "No late arrival has a finished load to measure."
         }
       </p>
     }

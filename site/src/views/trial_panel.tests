@@ -40,7 +40,7 @@ test "the cost in memory is given and drawn, until it's reset" {
 test "an arrival that never loaded is never counted as saved" {
   tab = open_trial(village.replace(`, "started": 5000, "loaded": 6200`, ""))
   expect tab.texts(css(".goals button")) == ["Half: 500 ms", "Reset"]
-  expect tab.has_text(css(".trial"), "It can't save the 1 that never loaded.")
+  expect tab.has_text(css(".trial"), "It leaves out the 1 with no finished load to measure.")
 }
 
 test "the head start doesn't carry over to another recording" {
