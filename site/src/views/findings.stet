@@ -1,5 +1,4 @@
 // The panel about the late arrivals as a whole.
-import browser
 import icons { Icon }
 import widgets/tabs
 import ../drawing/units
@@ -56,10 +55,13 @@ view DownloadButton() {
     aria-label="Download all late arrivals as CSV"
     data-tip="Download all late arrivals as CSV"
     disabled={session.arrivals.is_empty()}
-    on.click={Files.download(
-      File([report.as_csv(session.recording, session.arrivals)], "late-arrivals.csv")
-    )}
+    on.click={download()}
   >
     <Icon name={icons.download}/>
   </button>
+}
+
+fn download() {
+  text = report.as_csv(session.recording, session.arrivals)
+  Files.download(Files.from_bytes("late-arrivals.csv", "text/csv", text))
 }

@@ -1,5 +1,4 @@
 // How to read the page, how to write a recording, and the keys.
-import browser
 import json
 import extra/code_view
 import widgets/dialog
@@ -86,5 +85,7 @@ view Format() {
 }
 
 fn download_sample() {
-  Files.download(File([json.encode(streamer.record())], "port-merrow.json"))
+  Files.download(
+    Files.from_bytes("port-merrow.json", "application/json", json.encode(streamer.record()))
+  )
 }
