@@ -1,6 +1,6 @@
 // The times when an asset should have been on the screen and wasn't, and what's to blame for each.
 import ./asset { Asset, AssetId }
-import ./blame { Cause, Delay, find_delay, is_loaded_without_queue }
+import ./blame { Cause, Delay, find_delay, is_just, is_loaded_without_queue }
 import ./catalog { Catalog, is_part, is_ready }
 import ./spans { Ms, Span, covers, end_of_time }
 
@@ -48,12 +48,37 @@ pub spec fn is_ready_without_queue(assets: [Asset], id: Int, time: Int) -> Bool 
   }
 }
 
-pub spec fn is_fair(assets: [Asset], arrival: Arrival) -> Bool {
-  if arrival.delays[0].cause == :queue {
-    is_ready_without_queue(assets, arrival.id, arrival.missing.from)
-  } else {
-    true
+// The queue is blamed only if loading at once would have been in time.
+pub spec fn is_fair_to_queue(assets: [Asset], arrival: Arrival) -> Bool {
+  arrival.cause() != :queue or is_ready_without_queue(assets, arrival.id, arrival.missing.from)
+}
+
+// Every part that was missing is named with its rightful cause, and no other asset is.
+pub spec fn names_the_missing(
+  assets: [Asset],
+  id: Int,
+  needed: Int,
+  grace: Int,
+  delays: [Delay],
+) -> Bool {
+  has_each_part = every part, asset in assets {
+    if is_part(assets, part, id) and not asset.is_loaded(needed) {
+      any delay in delays { delay.id == part }
+    }
   }
+
+  has_each_part and every delay in delays {
+    is_part(assets, delay.id, id)
+      and not assets[delay.id].is_loaded(needed)
+      and is_just(delay, assets[delay.id], needed, grace)
+  }
+}
+
+pub spec fn is_fair(assets: [Asset], arrival: Arrival, grace: Int) -> Bool {
+  opaque
+
+  is_fair_to_queue(assets, arrival)
+    and names_the_missing(assets, arrival.id, arrival.missing.from, grace, arrival.delays)
 }
 
 pub spec fn is_listed(arrivals: [Arrival], id: Int, time: Int) -> Bool {
@@ -69,11 +94,11 @@ pub fn find_arrivals(catalog: Catalog, grace: Ms) -> List<Arrival> {
     }
   }
 
-  claim every arrival in result { is_fair(catalog.assets, arrival) }
+  claim every arrival in result { is_fair(catalog.assets, arrival, grace) }
 
   var found = List<Arrival>()
   for id in 0..catalog.assets.size {
-    invariant every arrival in found { arrival.id < id and is_fair(catalog.assets, arrival) }
+    invariant every arrival in found { arrival.id < id and is_fair(catalog.assets, arrival, grace) }
     invariant every earlier in 0..id {
       every time: Int {
         is_listed(found, earlier, time)
@@ -90,7 +115,7 @@ pub fn find_arrivals(catalog: Catalog, grace: Ms) -> List<Arrival> {
 
 fn arrivals_of(catalog: Catalog, id: AssetId, grace: Ms) -> List<Arrival> {
   require id < catalog.assets.size
-  claim every arrival in result { arrival.id == id and is_fair(catalog.assets, arrival) }
+  claim every arrival in result { arrival.id == id and is_fair(catalog.assets, arrival, grace) }
   claim every time: Int {
     is_listed(result, id, time)
       == (catalog.assets[id].visible.has(time) and not is_ready(catalog.assets, id, time))
@@ -99,7 +124,10 @@ fn arrivals_of(catalog: Catalog, id: AssetId, grace: Ms) -> List<Arrival> {
   gaps = catalog.assets[id].visible.without(catalog.ready[id])
   var found = List<Arrival>()
   for done, missing in gaps.list {
-    invariant every arrival in found { arrival.id == id and is_fair(catalog.assets, arrival) }
+    invariant every arrival in found {
+      arrival.id == id and is_fair(catalog.assets, arrival, grace)
+    }
+
     invariant every time: Int {
       is_listed(found, id, time) == covers(gaps.list[..done], time)
     }
@@ -114,7 +142,7 @@ fn arrivals_of(catalog: Catalog, id: AssetId, grace: Ms) -> List<Arrival> {
 fn explain(catalog: Catalog, id: AssetId, missing: Span, grace: Ms) -> Arrival {
   proved require id < catalog.assets.size and not is_ready(catalog.assets, id, missing.from)
   claim result.id == id and result.missing == missing
-  claim is_fair(catalog.assets, result)
+  claim is_fair(catalog.assets, result, grace)
 
   delays = find_delays(catalog, id, missing.from, grace).sorted_by(delay => blame_order(delay))
   Arrival { id, missing, has_appeared: catalog.assets[id].visible.has(missing.to), delays }
@@ -122,16 +150,7 @@ fn explain(catalog: Catalog, id: AssetId, missing: Span, grace: Ms) -> Arrival {
 
 fn find_delays(catalog: Catalog, id: AssetId, needed: Ms, grace: Ms) -> List<Delay> {
   proved require id < catalog.assets.size
-  claim every part, asset in catalog.assets {
-    if is_part(catalog.assets, part, id) and not asset.is_loaded(needed) {
-      any delay in result { delay.id == part }
-    }
-  }
-
-  claim every delay in result {
-    delay.id < catalog.assets.size
-      and if delay.cause == :queue { is_loaded_without_queue(catalog.assets[delay.id], needed) }
-  }
+  claim names_the_missing(catalog.assets, id, needed, grace, result)
 
   var delays = List<Delay>()
   for part in catalog.parts[id] {

@@ -28,6 +28,14 @@ pub spec fn is_loaded_without_queue(asset: Asset, time: Int) -> Bool {
   }
 }
 
+// Whether no request that was still open, or was yet to come, could have been in time with no
+// queue.
+pub spec fn is_hopeless(asset: Asset, time: Int) -> Bool {
+  every load in asset.loads {
+    load.dropped <= time or load.requested + (load.loaded - load.started) > time
+  }
+}
+
 // Whether the asset had been loaded, and was dropped no more than `grace` before this time.
 pub spec fn was_just_dropped(asset: Asset, time: Int, grace: Int) -> Bool {
   any load in asset.loads {
@@ -35,20 +43,23 @@ pub spec fn was_just_dropped(asset: Asset, time: Int, grace: Int) -> Bool {
   }
 }
 
+// When each cause may be named for an asset that was missing. Just one of them fits any case.
+pub spec fn is_just(delay: Delay, asset: Asset, needed: Int, grace: Int) -> Bool {
+  could_have_made_it = is_loaded_without_queue(asset, needed)
+  match delay.cause {
+    :early_drop => was_just_dropped(asset, needed, grace)
+    :queue => could_have_made_it and not was_just_dropped(asset, needed, grace)
+    :late_request => is_hopeless(asset, needed) and not was_just_dropped(asset, needed, grace)
+    :unfinished => not could_have_made_it
+      and not is_hopeless(asset, needed)
+      and not was_just_dropped(asset, needed, grace)
+  }
+}
+
 // A recent drop comes before the other causes, since without it there'd have been nothing to load.
 pub fn find_delay(id: AssetId, asset: Asset, needed: Ms, grace: Ms) -> Delay {
   claim result.id == id
-  claim (result.cause == :early_drop) == was_just_dropped(asset, needed, grace)
-  claim (result.cause == :queue)
-    == (is_loaded_without_queue(asset, needed) and not was_just_dropped(asset, needed, grace))
-
-  // A request is only called late if no load that was under way could have made it.
-  claim if result.cause == :late_request {
-    every load in asset.loads {
-      load.dropped <= needed or load.requested + (load.loaded - load.started) > needed
-    }
-  }
-
+  claim is_just(result, asset, needed, grace)
   claim if result.load is some(load) { asset.loads.has(load) and needed < load.dropped }
 
   load = asset.loads.first_where(it => it.dropped > needed)
