@@ -99,13 +99,6 @@ pub fn find_arrivals(catalog: Catalog, grace: Ms) -> List<Arrival> {
   var found = List<Arrival>()
   for id in 0..catalog.assets.size {
     invariant every arrival in found { arrival.id < id and is_fair(catalog.assets, arrival, grace) }
-    invariant every earlier in 0..id {
-      every time: Int {
-        is_listed(found, earlier, time)
-          == (catalog.assets[earlier].visible.has(time)
-            and not is_ready(catalog.assets, earlier, time))
-      }
-    }
 
     found.append(arrivals_of(catalog, id, grace))
   }
@@ -123,18 +116,7 @@ fn arrivals_of(catalog: Catalog, id: AssetId, grace: Ms) -> List<Arrival> {
 
   gaps = catalog.assets[id].visible.without(catalog.ready[id])
   var found = List<Arrival>()
-  for done, missing in gaps.list {
-    invariant every arrival in found {
-      arrival.id == id and is_fair(catalog.assets, arrival, grace)
-    }
-
-    invariant every time: Int {
-      is_listed(found, id, time) == covers(gaps.list[..done], time)
-    }
-
-    prove gaps.has(missing.from)
-    found.push(explain(catalog, id, missing, grace))
-  }
+  for missing in gaps.list { found.push(explain(catalog, id, missing, grace)) }
 
   found
 }

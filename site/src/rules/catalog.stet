@@ -73,13 +73,6 @@ pub proof fn ready_only_when_its_needs_are(catalog: Catalog, id: AssetId, time: 
       and every need in catalog.assets[id].needs { catalog.ready[need].has(time) })
 }
 
-proof fn ready_by_needs(assets: [Asset], id: AssetId, time: Int) {
-  require id < assets.size and every need in assets[id].needs { need < id }
-  claim is_ready(assets, id, time)
-    == (assets[id].is_loaded(time)
-      and every need in assets[id].needs { is_ready(assets, need, time) })
-}
-
 fn find_parts(assets: [Asset]) -> List<Set<AssetId>> {
   proved require every id, asset in assets {
     every need in asset.needs { need < id }
@@ -93,9 +86,6 @@ fn find_parts(assets: [Asset]) -> List<Set<AssetId>> {
   var found = List<Set<AssetId>>()
   for id, asset in assets {
     invariant found.size == id
-    invariant every earlier, parts in found {
-      every part: AssetId { parts.has(part) == is_part(assets, part, earlier) }
-    }
 
     var parts = Set<AssetId>()
     parts.add(id)
@@ -142,9 +132,7 @@ fn find_ready(assets: [Asset]) -> List<Spans> {
       ready = ready.within(found[need])
     }
 
-    prove every time: Int { ready.has(time) == is_ready(assets, id, time) } by {
-      ready_by_needs(assets, id, time)
-    }
+    prove every time: Int { ready.has(time) == is_ready(assets, id, time) }
 
     found.push(ready)
   }

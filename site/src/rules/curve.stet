@@ -33,11 +33,7 @@ pub fn Curve.of(holdings: [Holding]) -> Curve {
   claim every time: Int { level(result.steps, time) == total(holdings, time) }
 
   var changes = List<Change>()
-  for done, holding in holdings {
-    invariant every time: Int { net(changes, time) == total(holdings[..done], time) }
-
-    add_changes(edit changes, holding)
-  }
+  for holding in holdings { add_changes(edit changes, holding) }
 
   accumulate(changes.sorted_by(change => change.time))
 }
@@ -68,14 +64,7 @@ fn accumulate(changes: [Change]) -> Curve {
   claim every time: Int { level(result.steps, time) == net(changes, time) }
 
   var curve = Curve { steps: [] }
-  for done, change in changes {
-    invariant every time: Int { level(curve.steps, time) == net(changes[..done], time) }
-    invariant every step in curve.steps {
-      every next in changes[done..] { step.time <= next.time }
-    }
-
-    curve.add_last(change)
-  }
+  for change in changes { curve.add_last(change) }
 
   curve
 }

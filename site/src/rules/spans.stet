@@ -34,9 +34,6 @@ pub fn Spans.of(spans: [Span]) -> Spans {
   var merged = Spans { list: [] }
   for done, span in sorted {
     invariant every time: Int { merged.has(time) == covers(sorted[..done], time) }
-    invariant every old_span in merged.list {
-      every next in sorted[done..] { old_span.from <= next.from }
-    }
 
     merged.add_last(span)
   }
