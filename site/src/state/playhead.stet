@@ -83,10 +83,14 @@ pub fn frame(span: Span) {
   @shown = Viewport.between(span.from - room, span.to + room).kept_inside(whole())
 }
 
-pub fn pan(share: F64) { @shown = @shown.shifted(share).kept_inside(whole()) }
+// The edges are applied once, at the end. A pinch often pans past one and then zooms back inside
+// it.
+pub fn pan_and_zoom(share: F64, scale: F64, about: F64) {
+  @shown = @shown.shifted(share).zoomed(scale, about).kept_inside(whole())
+}
 
-pub fn zoom(scale: F64, about: F64) { @shown = @shown.zoomed(scale, about).kept_inside(whole()) }
+pub fn pan(share: F64) { pan_and_zoom(share, 1.0, 0.0) }
 
 pub fn zoom_at_playhead(scale: F64) {
-  zoom(scale, if @shown.has(@now) { @shown.x(@now) / viewport.width } else { 0.5 })
+  pan_and_zoom(0.0, scale, if @shown.has(@now) { @shown.x(@now) / viewport.width } else { 0.5 })
 }

@@ -77,3 +77,18 @@ test "a click on a lifeline picks the gap that's under it, and not another row's
   tab.pointer_up()
   expect current(tab) == [] and tab.texts(css("#lifelines .chosen .name span")) == ["inn"]
 }
+
+test "going to an arrival shows its story, from a second before the drop" {
+  tab = open_with(village)
+  tab.click("well at 7.100 s")
+  ticks = tab.texts(css(".ruler span"))
+  expect ticks.first() == "4.5 s" and ticks.last() == "8 s"
+}
+
+test "a click on the strip of late arrivals picks the one that's under it" {
+  tab = open_with(village)
+  tab.point_at(css(".late-strip svg"), 720.0, 12.0)
+  tab.pointer_down()
+  tab.pointer_up()
+  expect current(tab) == ["well"] and tab.texts(css(".clock")) == ["7.100 s"]
+}

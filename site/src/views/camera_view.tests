@@ -18,3 +18,10 @@ test "an asset with no place is still counted as missing" {
   seek(tab, 3200)
   expect tab.texts(css(".caption")) == ["2 assets are missing"]
 }
+
+test "the nearer building is drawn over the farther one" {
+  tab = open_with(village.replace("[[3000, 6000]]", "[[3000, 7000]]"))
+  seek(tab, 6500)
+  tab.click("Inspect inn")
+  expect tab.count(css(".solid")) == 2 and tab.count(css(".solid + .solid.chosen")) == 1
+}

@@ -27,6 +27,7 @@ test "the replays draw the load where it would have been" {
     row => tab.attribute(css(".replays svg:nth-of-type({row}) .loading"), "d") else ""
   )
   expect paths.join(" ") == "M500 9H1000 M166.7 9H666.7 M333.3 9H833.3"
+  expect tab.attribute(css(".replays svg:nth-of-type(1) .queued"), "d") == "M166.7 9H500"
   expect tab.attribute(css(".replays svg:nth-of-type(1) .needed"), "d") == "M833.3 0V18"
 }
 

@@ -79,3 +79,15 @@ test "two fingers on different rows zoom, and a touch that's interrupted does no
   tab.finger_move(css(track_of("crypt")), 850.0, 12.0, finger: 2)
   expect tab.is_enabled("Zoom out of the timeline")
 }
+
+test "a pinch keeps each time under its finger" {
+  tab = open_with(village)
+  tab.finger_down(css(track_of("inn")), 100.0, 12.0)
+  tab.finger_down(css(track_of("crypt")), 200.0, 12.0, finger: 2)
+  tab.finger_move(css(track_of("crypt")), 500.0, 12.0, finger: 2)
+
+  // The crypt loads from 1 s to 2 s, which is where the fingers came down.
+  path = drawn(tab, "crypt", "loading") else ""
+  ends = path.replace("M", "").replace("16H", "").split(' ').list().map(x => x.to_float() else 0.0)
+  expect (ends[0] - 100.0).abs() < 8.0 and (ends[1] - 500.0).abs() < 8.0
+}

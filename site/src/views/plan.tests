@@ -70,3 +70,8 @@ test "a camera that never moves is drawn in the middle" {
   expect open_with(desert).attribute(css(".plan .camera"), "transform")
     == "translate(200 120) rotate(0)"
 }
+
+test "a camera that's going north points up" {
+  tab = open_with(desert.replace(`1000, "x": 0, "y": 0`, `1000, "x": 0, "y": 216`))
+  expect tab.attribute(css(".plan .camera"), "transform") == "translate(200 228) rotate(-90)"
+}

@@ -91,6 +91,5 @@ fn turn_wheel(event: PointerEvent, always_zooms: Bool = false) {
 }
 
 fn follow(motion: gestures.Motion, width: F64) {
-  playhead.pan(-motion.dx / width)
-  playhead.zoom(motion.scale, motion.x / width)
+  playhead.pan_and_zoom(-motion.dx / width, motion.scale, motion.x / width)
 }

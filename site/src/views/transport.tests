@@ -23,6 +23,9 @@ test "playing keeps time at the chosen speed, and pausing stops it" {
   expect 1850 <= paused_at <= 2100
   wait(1s)
   expect now(tab) == paused_at
+
+  // A frame is now worth less than 2 ms, so a lost fraction of one would show.
+  tab.set_frame_rate(60)
   tab.type("Speed", "0.1×")
   tab.click("Play")
   wait(2s)
