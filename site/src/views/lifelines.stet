@@ -113,7 +113,6 @@ table Mark | label: Str                | style: Literal {
   blocked  | "Waiting on a dependency" | "blocked"
   ready    | "Ready"                   | "ready"
   seen     | "In view"                 | "seen"
-  missing  | "Missing"                 | "missing cause-queue"
 }
 
 pub view Legend() {
@@ -124,6 +123,14 @@ pub view Legend() {
         {mark.label}
       </span>
     }
+    <span>
+      <svg viewBox="0 0 18 10" aria-hidden="true">
+        for cause in Cause.all[..3] {
+          <path class="missing cause-{cause.name}" d="M{6 * Int(cause)} 5h6"/>
+        }
+      </svg>
+      "Missing, by cause"
+    </span>
     <span class="hint">"Drag to pan, Ctrl+wheel to zoom"</span>
   </p>
 }
