@@ -25,7 +25,14 @@
 }
 
 /* The look's controls and tables take the panels' colors. */
-:root:has(.dark), .dark { --background: var(--panel); --card: var(--panel); --muted: #1c2534; --secondary: #1c2534; --accent: #232c3b; --border: var(--rule) }
+:root:has(.dark), .dark {
+  --background: var(--panel);
+  --card: var(--panel);
+  --muted: #1c2534;
+  --secondary: #1c2534;
+  --accent: #232c3b;
+  --border: var(--rule);
+}
 
 body { background: var(--page); color: var(--ink); font-variant-numeric: tabular-nums }
 
@@ -49,20 +56,71 @@ body { background: var(--page); color: var(--ink); font-variant-numeric: tabular
 
 .quiet { color: var(--faint-ink) }
 
-.app { display: flex; flex-direction: column; gap: 8px; height: 100dvh; min-height: 680px; padding: 10px; background: var(--page) }
+.app {
+  display: flex;
+  flex-direction: column;
+  gap: 8px;
+  height: 100dvh;
+  min-height: 680px;
+  padding: 10px;
+  background: var(--page);
+}
 
 .cause { color: var(--cause); white-space: nowrap }
-.cause svg { display: inline; width: 1.1em; height: 1.1em; margin-right: 4px; vertical-align: -0.18em }
+
+.cause svg {
+  display: inline;
+  width: 1.1em;
+  height: 1.1em;
+  margin-right: 4px;
+  vertical-align: -0.18em;
+}
 
 /* A data table that fills what's left of its panel. */
-.panel .compact { flex: 1; margin: 0; padding: 0; min-height: 0; border: 0; border-radius: 0; font-size: 12px; scrollbar-width: thin }
+.panel .compact {
+  flex: 1;
+  margin: 0;
+  padding: 0;
+  min-height: 0;
+  border: 0;
+  border-radius: 0;
+  font-size: 12px;
+  scrollbar-width: thin;
+}
+
 .panel .compact :is(th, td) { height: 24px; padding: 0 7px; font-size: inherit }
 
 /* The inspector's articles, and their short lists. */
-.inspector article { display: grid; grid-template-columns: minmax(0, 1fr); align-content: start; gap: 8px; padding: 10px 14px; overflow-y: auto; font-size: 13px; line-height: 1.4; scrollbar-width: thin }
-.inspector header { display: flex; flex-wrap: wrap; align-items: baseline; justify-content: space-between; gap: 0 12px }
+.inspector article {
+  display: grid;
+  grid-template-columns: minmax(0, 1fr);
+  align-content: start;
+  gap: 8px;
+  padding: 10px 14px;
+  overflow-y: auto;
+  font-size: 13px;
+  line-height: 1.4;
+  scrollbar-width: thin;
+}
+
+.inspector header {
+  display: flex;
+  flex-wrap: wrap;
+  align-items: baseline;
+  justify-content: space-between;
+  gap: 0 12px;
+}
+
 .inspector p { margin: 0; overflow-wrap: anywhere }
-.inspector h3 { margin: 2px 0 -6px; color: var(--faint-ink); font-size: 11px; letter-spacing: 0.05em; text-transform: uppercase }
+
+.inspector h3 {
+  margin: 2px 0 -6px;
+  color: var(--faint-ink);
+  font-size: 11px;
+  letter-spacing: 0.05em;
+  text-transform: uppercase;
+}
+
 .inspector .empty { margin: auto; border: 0 }
 
 .lines { margin: 0; padding: 0; list-style: none; font-size: 12px }

@@ -1,7 +1,7 @@
 // A recording for the page tests that's small enough to work out by hand. It lasts 10 s, so a time
 // of 3,000 ms is drawn at 300 of a track's 1,000 units. The camera goes east at 20 m a second.
 //
-//   The inn is late at 3 s, since its brick texture is queued behind the crypt, which is never seen.
+//   The inn is late at 3 s, since its brick texture queues behind the crypt, which is never seen.
 //   The tower is late at 5 s, since it's requested only 200 ms ahead and takes 1.2 s to load.
 //   The well is late at 7.1 s, since it was dropped at 5.5 s. It's out of view before it's back.
 //

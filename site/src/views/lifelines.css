@@ -40,7 +40,13 @@ path { fill: none; stroke-width: 7; vector-effect: non-scaling-stroke }
 
 .no-rows { flex: 99; margin: 0; padding: 24px; background: var(--well); text-align: center }
 
-input[type=search] { flex: 0 1 9.5rem; width: 9.5rem; min-height: 0; height: 28px; font-size: 12.5px }
+input[type=search] {
+  flex: 0 1 9.5rem;
+  width: 9.5rem;
+  min-height: 0;
+  height: 28px;
+  font-size: 12.5px;
+}
 
 .legend {
   display: flex;

@@ -1,4 +1,11 @@
-.memory-readout { align-self: center; padding: 0 12px; font-size: 12px; line-height: 1.45; white-space: nowrap }
+.memory-readout {
+  align-self: center;
+  padding: 0 12px;
+  font-size: 12px;
+  line-height: 1.45;
+  white-space: nowrap;
+}
+
 .memory-readout p { margin: 0; color: var(--faint-ink) }
 .memory-readout strong { color: var(--ink); font-size: 1.25rem }
 .memory-readout .excess { color: #ff8f8f }
@@ -22,10 +29,26 @@ path { fill: none; vector-effect: non-scaling-stroke }
 .in-use-area { fill: #2b8f7f }
 .total-line { stroke: #b4c2d9 }
 .trial-line { stroke: #ffe08a }
-.trial-key { position: absolute; top: 0; right: 6px; color: #ffe08a; font-size: 11px; pointer-events: none }
+
+.trial-key {
+  position: absolute;
+  top: 0;
+  right: 6px;
+  color: #ffe08a;
+  font-size: 11px;
+  pointer-events: none;
+}
+
 .budget-line { stroke: #ff8f8f; stroke-dasharray: 2 4 }
 
-.budget { position: absolute; left: 6px; color: #ff8f8f; font-size: 11px; line-height: 1.3; pointer-events: none }
+.budget {
+  position: absolute;
+  left: 6px;
+  color: #ff8f8f;
+  font-size: 11px;
+  line-height: 1.3;
+  pointer-events: none;
+}
 
 @media (width < 600px) {
   .memory-readout { padding: 0 8px; font-size: 11px }

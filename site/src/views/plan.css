@@ -2,7 +2,12 @@
 .plan > :global(:first-child) { flex: 1; min-height: 0 }
 svg { display: block; width: 100%; cursor: crosshair }
 
-path, circle { fill: none; stroke-linecap: round; stroke-linejoin: round; vector-effect: non-scaling-stroke }
+path, circle {
+  fill: none;
+  stroke-linecap: round;
+  stroke-linejoin: round;
+  vector-effect: non-scaling-stroke;
+}
 
 .absent { stroke: #313d54 }
 .queued { stroke: var(--queued) }
@@ -29,7 +34,18 @@ path, circle { fill: none; stroke-linecap: round; stroke-linejoin: round; vector
 .scale-bar { stroke: var(--faint-ink) }
 text { fill: var(--faint-ink); font-size: 12px }
 
-.key { display: flex; gap: 12px; margin: 0; padding: 4px 10px; border-top: 1px solid var(--rule); background: var(--panel); color: var(--faint-ink); font-size: 11.5px; white-space: nowrap }
+.key {
+  display: flex;
+  gap: 12px;
+  margin: 0;
+  padding: 4px 10px;
+  border-top: 1px solid var(--rule);
+  background: var(--panel);
+  color: var(--faint-ink);
+  font-size: 11.5px;
+  white-space: nowrap;
+}
+
 .key span::before { content: "● " }
 .key .camera-key::before { content: "➤ "; color: white }
 .asked-key::before { color: var(--loading) }

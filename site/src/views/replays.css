@@ -1,4 +1,10 @@
-.replays { display: grid; grid-template-columns: auto minmax(0, 1fr) auto; align-items: center; column-gap: 10px; font-size: 12px }
+.replays {
+  display: grid;
+  grid-template-columns: auto minmax(0, 1fr) auto;
+  align-items: center;
+  column-gap: 10px;
+  font-size: 12px;
+}
 
 svg { width: 100%; height: 18px; overflow: visible }
 path { vector-effect: non-scaling-stroke }
@@ -11,4 +17,11 @@ path { vector-effect: non-scaling-stroke }
 .outcome.late { color: var(--cause) }
 
 .axis { grid-column: 2; line-height: 1.1 }
-.axis span { display: inline-block; position: relative; left: var(--at); translate: -50%; font-size: 10.5px }
+
+.axis span {
+  display: inline-block;
+  position: relative;
+  left: var(--at);
+  translate: -50%;
+  font-size: 10.5px;
+}

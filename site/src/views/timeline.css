@@ -15,7 +15,17 @@
 }
 
 .ruler { position: relative; height: 20px; overflow: hidden }
-.ruler span { position: absolute; top: 2px; padding-left: 4px; color: var(--faint-ink); font-size: 11px; white-space: nowrap; pointer-events: none }
+
+.ruler span {
+  position: absolute;
+  top: 2px;
+  padding-left: 4px;
+  color: var(--faint-ink);
+  font-size: 11px;
+  white-space: nowrap;
+  pointer-events: none;
+}
+
 .ticks { stroke: var(--held); vector-effect: non-scaling-stroke }
 
 @media (width < 600px) {

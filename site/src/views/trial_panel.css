@@ -1,4 +1,14 @@
-.trial { display: flex; flex: 1; flex-direction: column; gap: 5px; min-height: 0; padding: 8px 14px; overflow-y: auto; font-size: 13px }
+.trial {
+  display: flex;
+  flex: 1;
+  flex-direction: column;
+  gap: 5px;
+  min-height: 0;
+  padding: 8px 14px;
+  overflow-y: auto;
+  font-size: 13px;
+}
+
 p { margin: 0 }
 .quiet { font-size: 11.5px }
 .empty { margin: auto; border: 0 }
@@ -6,7 +16,15 @@ p { margin: 0 }
 .excess { color: #ff8f8f }
 
 /* The margins line the chart up with the middle of the slider's thumb. */
-svg { flex: 1 1 0; width: calc(100% - 16px); min-height: 48px; margin: 0 8px -8px; border-radius: 4px; background: var(--well) }
+svg {
+  flex: 1 1 0;
+  width: calc(100% - 16px);
+  min-height: 48px;
+  margin: 0 8px -8px;
+  border-radius: 4px;
+  background: var(--well);
+}
+
 path { vector-effect: non-scaling-stroke }
 .possible { fill: #222c3d; stroke: #56678a }
 .reached { fill: #2b8f7f; stroke: var(--seen) }

@@ -11,7 +11,11 @@ main {
 
 .side { display: grid; grid-template: minmax(0, 4fr) minmax(0, 5fr) / minmax(0, 1fr); gap: 8px }
 
-.divider { background: linear-gradient(var(--held) 0 0) center / 44px 3px no-repeat; cursor: row-resize }
+.divider {
+  background: linear-gradient(var(--held) 0 0) center / 44px 3px no-repeat;
+  cursor: row-resize;
+}
+
 .divider:hover, .divider:focus-visible { background-image: linear-gradient(var(--loading) 0 0) }
 
 /* Without room for everything at once, the page scrolls and each panel has a height of its own. */
