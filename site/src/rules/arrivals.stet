@@ -85,6 +85,32 @@ pub spec fn is_listed(arrivals: [Arrival], id: Int, time: Int) -> Bool {
   any arrival in arrivals { arrival.id == id and arrival.missing.has(time) }
 }
 
+pub spec fn is_late(assets: [Asset], id: Int, time: Int) -> Bool {
+  0 <= id < assets.size and assets[id].visible.has(time) and not is_ready(assets, id, time)
+}
+
+// The wait runs from the first late instant to the last, and the asset appeared only if it was
+// then both in view and ready.
+pub spec fn is_whole_wait(assets: [Asset], arrival: Arrival) -> Bool {
+  (id, from, to) = (arrival.id, arrival.missing.from, arrival.missing.to)
+  id < assets.size
+    and from < to
+    and not is_late(assets, id, from - 1)
+    and not is_late(assets, id, to)
+    and arrival.has_appeared == (assets[id].visible.has(to) and is_ready(assets, id, to))
+}
+
+// Arrivals go by when they were needed, and then by asset. No arrival comes before itself.
+pub spec fn comes_before(first: Arrival, second: Arrival) -> Bool {
+  first.missing.from < second.missing.from
+    or (first.missing.from == second.missing.from and first.id < second.id)
+}
+
+// Two waits of one asset neither overlap nor touch.
+pub spec fn are_apart(a: Arrival, b: Arrival) -> Bool {
+  a.id != b.id or a.missing.to < b.missing.from or b.missing.to < a.missing.from
+}
+
 // The late arrivals, in order of time. A drop is too soon if it's within `grace` of the need.
 pub fn find_arrivals(catalog: Catalog, grace: Ms) -> List<Arrival> {
   claim every id, asset in catalog.assets {
@@ -95,20 +121,37 @@ pub fn find_arrivals(catalog: Catalog, grace: Ms) -> List<Arrival> {
   }
 
   claim every arrival in result { is_fair(catalog.assets, arrival, grace) }
+  claim every arrival in result { is_whole_wait(catalog.assets, arrival) }
+  claim every later in 0..result.size {
+    every earlier in 0..later { comes_before(result[earlier], result[later]) }
+  }
+
+  // No instant of an asset's lateness is counted twice.
+  claim every later in 0..result.size {
+    every earlier in 0..later { are_apart(result[earlier], result[later]) }
+  }
 
   var found = List<Arrival>()
   for id in 0..catalog.assets.size {
     invariant every arrival in found { arrival.id < id and is_fair(catalog.assets, arrival, grace) }
+    invariant every later in 0..found.size {
+      every earlier in 0..later { are_apart(found[earlier], found[later]) }
+    }
 
     found.append(arrivals_of(catalog, id, grace))
   }
 
-  found.sorted_by(arrival => arrival.missing.from)
+  found.sorted_by(arrival => (arrival.missing.from, arrival.id))
 }
 
 fn arrivals_of(catalog: Catalog, id: AssetId, grace: Ms) -> List<Arrival> {
   require id < catalog.assets.size
   claim every arrival in result { arrival.id == id and is_fair(catalog.assets, arrival, grace) }
+  claim every arrival in result { is_whole_wait(catalog.assets, arrival) }
+  claim every later in 0..result.size {
+    every earlier in 0..later { result[earlier].missing.to < result[later].missing.from }
+  }
+
   claim every time: Int {
     is_listed(result, id, time)
       == (catalog.assets[id].visible.has(time) and not is_ready(catalog.assets, id, time))
@@ -124,6 +167,7 @@ fn arrivals_of(catalog: Catalog, id: AssetId, grace: Ms) -> List<Arrival> {
 fn explain(catalog: Catalog, id: AssetId, missing: Span, grace: Ms) -> Arrival {
   proved require id < catalog.assets.size and not is_ready(catalog.assets, id, missing.from)
   claim result.id == id and result.missing == missing
+  claim result.has_appeared == catalog.assets[id].visible.has(missing.to)
   claim is_fair(catalog.assets, result, grace)
 
   delays = find_delays(catalog, id, missing.from, grace).sorted_by(delay => blame_order(delay))

@@ -1,5 +1,5 @@
 import ./asset { Load }
-import ./fixtures { Sketch, from_sketches, load, make }
+import ./fixtures { Sketch, from_sketches, last_sketched, load, make, slow_is_ready }
 
 const grace = 50
 
@@ -84,4 +84,46 @@ test "a replay with no queue is ready wherever the queue is blamed" (sketches: L
     is_in_time = replay.ready[arrival.id].has(arrival.missing.from)
     if arrival.cause() != :early_drop { expect is_in_time == (arrival.cause() == :queue) }
   }
+}
+
+test "a wait isn't cut where two sightings meet, or where one missing part follows another" {
+  texture = make([load(0, 0, 1, 120), load(125, 125, 170, 300)])
+  building = make([load(90, 90, 130, 300)], visible: [(100, 150), (150, 200)], needs: [0])
+  arrivals = find_arrivals(Catalog([texture, building]), grace)
+  expect arrivals.map(it => it.missing) == [Span { from: 100, to: 170 }]
+}
+
+test "an asset that loads in the millisecond that it leaves the view never appeared" {
+  expect late([load(90, 90, 199, 300)])[0].has_appeared
+  expect not late([load(90, 90, 200, 300)])[0].has_appeared
+}
+
+// Watches each millisecond in turn, and notes each asset that has just become late.
+fn slow_waits(assets: [Asset]) -> List<(Int, Int, Int, Bool)> {
+  var waits = List<(Int, Int, Int, Bool)>()
+  for from in 0..=last_sketched {
+    for id in 0..assets.size {
+      if not slow_is_late(assets, id, from) or slow_is_late(assets, id, from - 1) { continue }
+      var to = from
+      while slow_is_late(assets, id, to) { to += 1 }
+      waits.push((id, from, to, assets[id].visible.has(to)))
+    }
+  }
+
+  waits
+}
+
+fn slow_is_late(assets: [Asset], id: AssetId, time: Int) -> Bool {
+  assets[id].visible.has(time) and not slow_is_ready(assets, id, time)
+}
+
+// The chosen arrival is kept by its position, so the grace mustn't move any.
+test "the waits match watching each millisecond, whatever the grace" (
+  sketches: List<Sketch>,
+  any_grace: Ms,
+) {
+  assets = from_sketches(sketches)
+  waits = find_arrivals(Catalog(assets), any_grace)
+    .map(it => (Int(it.id), Int(it.missing.from), Int(it.missing.to), it.has_appeared))
+  expect waits == slow_waits(assets)
 }

@@ -1,4 +1,4 @@
-import ./fixtures { Sketch, during, from_sketches, last_sketched, load, make }
+import ./fixtures { Sketch, during, from_sketches, last_sketched, load, make, slow_is_ready }
 
 test "a building waits for its material's texture, and goes when that does" {
   texture = make([load(0, 10, 50, 80)])
@@ -12,11 +12,6 @@ test "a building waits for its material's texture, and goes when that does" {
 test "a texture is ready without the building that needs it" {
   catalog = Catalog([make([load(0, 0, 5, 9)]), make([], needs: [0])])
   expect catalog.ready[0] == during([(5, 9)]) and catalog.ready[1].is_empty()
-}
-
-fn slow_is_ready(assets: [Asset], id: AssetId, time: Int) -> Bool {
-  assets[id].is_loaded(time)
-    and Set.of(assets[id].needs).all(need => slow_is_ready(assets, need, time))
 }
 
 test "readiness matches following each dependency by hand" (sketches: List<Sketch>) {

@@ -68,3 +68,9 @@ fn sketched_sightings(sketch: Sketch) -> List<(Ms, Ms)> {
 
   sightings
 }
+
+// Follows each dependency by hand.
+pub fn slow_is_ready(assets: [Asset], id: AssetId, time: Int) -> Bool {
+  assets[id].is_loaded(time)
+    and Set.of(assets[id].needs).all(need => slow_is_ready(assets, need, time))
+}
