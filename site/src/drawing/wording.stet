@@ -14,7 +14,11 @@ pub fn what_happened(arrival: Arrival) -> Text {
 
 pub fn why(recording: Recording, arrival: Arrival) -> Text {
   delay = arrival.culprit()
-  reason = what_went_wrong(delay, arrival.missing.from)
+  var reason = what_went_wrong(delay, arrival.missing.from)
+  if delay.finished_load is some(retry) and delay.load != retry {
+    reason.add(" The request that did finish was made at {instant(retry.requested)}.")
+  }
+
   if delay.id == arrival.id { return "It {reason}" }
   "It needs {recording.asset(delay.id).name}, which {reason}"
 }

@@ -1,6 +1,6 @@
 // The times when an asset should have been on the screen and wasn't, and what's to blame for each.
 import ./asset { Asset, AssetId }
-import ./blame { Cause, Delay, find_delay, is_just, is_loaded_without_queue }
+import ./blame { Cause, Delay, explains, find_delay, is_loaded_without_queue }
 import ./catalog { Catalog, is_part, is_ready }
 import ./spans { Ms, Span, covers, end_of_time }
 
@@ -26,7 +26,7 @@ pub fn Arrival.involves(self, id: AssetId) -> Bool {
 pub fn Arrival.share_of(self, id: AssetId) -> (Cause, Span)? {
   if id == @id { return (@cause(), @missing) }
   delay = try @delays.first_where(it => it.id == id)
-  to = min(@missing.to, delay.finished_load()?.loaded else @missing.to)
+  to = min(@missing.to, delay.finished_load?.loaded else @missing.to)
   (delay.cause, Span { from: @missing.from, to })
 }
 
@@ -68,9 +68,7 @@ pub spec fn names_the_missing(
   }
 
   has_each_part and every delay in delays {
-    is_part(assets, delay.id, id)
-      and not assets[delay.id].is_loaded(needed)
-      and is_just(delay, assets[delay.id], needed, grace)
+    is_part(assets, delay.id, id) and explains(delay, assets[delay.id], needed, grace)
   }
 }
 
@@ -179,7 +177,20 @@ fn find_delays(catalog: Catalog, id: AssetId, needed: Ms, grace: Ms) -> List<Del
   claim names_the_missing(catalog.assets, id, needed, grace, result)
 
   var delays = List<Delay>()
-  for part in catalog.parts[id] {
+  parts = catalog.parts[id]
+  for part in parts {
+    invariant every other: AssetId {
+      not parts.has(other)
+        or _rest.has(other)
+        or catalog.assets[other].is_loaded(needed)
+        or any delay in delays { delay.id == other }
+    }
+
+    invariant every delay in delays {
+      is_part(catalog.assets, delay.id, id)
+        and explains(delay, catalog.assets[delay.id], needed, grace)
+    }
+
     asset = catalog.assets[part]
     if not asset.is_loaded(needed) { delays.push(find_delay(part, asset, needed, grace)) }
   }
@@ -190,29 +201,29 @@ fn find_delays(catalog: Catalog, id: AssetId, needed: Ms, grace: Ms) -> List<Del
 // The blame goes to the part that came last, but to the queue only if nothing else went wrong:
 // emptying it wouldn't have helped while another part was requested too late.
 fn blame_order(delay: Delay) -> (Bool, Int) {
-  arrived: Int = delay.finished_load()?.loaded else end_of_time
+  arrived: Int = delay.finished_load?.loaded else end_of_time
   (delay.cause == :queue, -arrived)
 }
 
 // How much earlier the requests had to be, with each taking as long as it did. It's none if some
 // part never loaded, since there's then nothing to measure.
 pub fn Arrival.head_start(self) -> Int? {
-  claim (result is none) == any delay in @delays { delay.finished_load() is none }
+  claim (result is none) == any delay in @delays { delay.finished_load is none }
   claim if result is some(earlier) {
     every delay in @delays {
-      if delay.load is some(load) { load.loaded - earlier <= @missing.from }
+      if delay.finished_load is some(load) { load.loaded - earlier <= @missing.from }
     }
   }
 
   claim if result is some(earlier) and earlier > 0 {
     any delay in @delays {
-      delay.load is some(load) and load.loaded - earlier == @missing.from
+      delay.finished_load is some(load) and load.loaded - earlier == @missing.from
     }
   }
 
   var earlier = 0
   for delay in @delays {
-    load = try delay.finished_load()
+    load = try delay.finished_load
     earlier = max(earlier, load.loaded - @missing.from)
   }
 

@@ -69,6 +69,20 @@ test "of two parts that were requested too late, the one that came last is blame
   expect arrival.share_of(0) == (Cause.late_request, Span { from: 100, to: 110 })
 }
 
+test "a part that was canceled and requested again is measured by the load that finished" {
+  retried = make([load(90, 110, 110, 110), load(115, 115, 130, 300)], visible: [(100, 200)])
+  arrival = find_arrivals(Catalog([retried]), grace)[0]
+  expect arrival.cause() == :unfinished and arrival.has_appeared and arrival.head_start() == 30
+}
+
+test "a part that was canceled and requested again isn't blamed if another came after it" {
+  retried = make([load(90, 110, 110, 110), load(115, 115, 130, 300)])
+  building = make([load(99, 99, 180, 300)], visible: [(100, 200)], needs: [0])
+  arrival = find_arrivals(Catalog([retried, building]), grace)[0]
+  expect arrival.culprit().id == 1 and arrival.cause() == :late_request
+  expect arrival.share_of(0) == (Cause.unfinished, Span { from: 100, to: 130 })
+}
+
 fn without_queue(asset: Asset) -> Asset {
   finished = asset.loads.filter(it => it.is_finished())
   loads = finished.map(

@@ -16,6 +16,8 @@ pub data Delay {
   cause: Cause,
   // The load that was under way, or else the next one. It's none if there never was another.
   load: Load?,
+  // The load that ended the wait, if any did. It's a later one than `load` if that was canceled.
+  finished_load: Load?,
   // When the asset was last dropped, if it had ever been loaded.
   dropped: Ms?,
 }
@@ -56,26 +58,47 @@ pub spec fn is_just(delay: Delay, asset: Asset, needed: Int, grace: Int) -> Bool
   }
 }
 
+// The delay's finished load is the first to bring the asset in after it was needed. It has none
+// only if the asset was never loaded again.
+pub spec fn ends_the_wait(delay: Delay, asset: Asset, needed: Int) -> Bool {
+  first = delay.finished_load
+    else return every load in asset.loads { load.loaded == load.dropped or load.dropped <= needed }
+
+  asset.loads.has(first) and needed < first.loaded < first.dropped and every load in asset.loads {
+    load.loaded == load.dropped or load.dropped <= needed or first.loaded <= load.loaded
+  }
+}
+
+// All that a delay says about a missing asset is true.
+pub spec fn explains(delay: Delay, asset: Asset, needed: Int, grace: Int) -> Bool {
+  opaque
+
+  not asset.is_loaded(needed)
+    and is_just(delay, asset, needed, grace)
+    and ends_the_wait(delay, asset, needed)
+}
+
 // A recent drop comes before the other causes, since without it there'd have been nothing to load.
 pub fn find_delay(id: AssetId, asset: Asset, needed: Ms, grace: Ms) -> Delay {
+  proved require not asset.is_loaded(needed)
   claim result.id == id
-  claim is_just(result, asset, needed, grace)
+  claim explains(result, asset, needed, grace)
   claim if result.load is some(load) { asset.loads.has(load) and needed < load.dropped }
 
   load = asset.loads.first_where(it => it.dropped > needed)
+  finished_load = asset.loads.first_where(it => it.is_finished() and it.dropped > needed)
   dropped = asset.loads.last_where(it => it.is_finished() and it.dropped <= needed)?.dropped
   is_recent = dropped is some(time) and needed - time <= grace
-  Delay { id, cause: if is_recent { :early_drop } else { judge(load, needed) }, load, dropped }
+  cause: Cause = if is_recent { :early_drop } else { judge(load, needed) }
+  delay = Delay { id, cause, load, finished_load, dropped }
+  prove is_just(delay, asset, needed, grace)
+  prove ends_the_wait(delay, asset, needed)
+
+  delay
 }
 
 fn judge(request: Load?, needed: Ms) -> Cause {
   load = request else return :late_request
   if load.loaded_without_queue() > needed { return :late_request }
   if load.is_finished() { :queue } else { :unfinished }
-}
-
-// The load that ended the wait, if any did.
-pub fn Delay.finished_load(self) -> Load? {
-  load = try @load
-  if load.is_finished() { load } else { none }
 }

@@ -26,7 +26,7 @@ pub view Explanation(arrival: Arrival) {
     <p class="story">
       {typeset("{wording.what_happened(arrival)} {wording.why(session.recording, arrival)}")}
     </p>
-    if arrival.culprit().finished_load() is some(load) {
+    if arrival.culprit().finished_load is some(load) {
       <Replays load={load} needed={arrival.missing.from}/>
       <p class="advice">
         <strong>"{typeset(wording.remedy(session.recording, arrival, load))} "</strong>
@@ -53,7 +53,7 @@ view OtherDelays(delays: [Delay], needed: Int) {
         <AssetLink id={delay.id}/>
         <CauseLabel cause={delay.cause}/>
         <span class="quiet">
-          if delay.finished_load() is some(load) {
+          if delay.finished_load is some(load) {
             "{units.duration(load.loaded - needed)} late"
           } else {
             "didn't load"

@@ -65,3 +65,16 @@ test "a request that never finished gets a count of its own, and no advice" {
     and told(tab, "header > :not(button)") == "tower | Never finished"
   expect told(tab, ".advice") == "" and tab.is_visible("unknown")
 }
+
+test "a request that was canceled and made again is advised on by the one that finished" {
+  tab = open_with(
+    village.replace(
+      `{"requested": 4800, "started": 5000, "loaded": 6200}`,
+      `{"requested": 4800, "dropped": 5100}, {"requested": 5200, "loaded": 6200}`,
+    )
+  )
+  expect told(tab, "header > :not(button)") == "tower | Never finished"
+  expect told(tab, ".story").ends_with("The request that did finish was made at 5.200 s.")
+  expect told(tab, ".advice strong") == "Request it 1.2 s earlier."
+  expect not tab.is_visible("unknown")
+}

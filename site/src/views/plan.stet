@@ -127,7 +127,7 @@ view Choice() {
 
 // Where the camera was at the blamed request, and where it had to be.
 view Requests(arrival: Arrival) {
-  if arrival.culprit().finished_load() is some(load) {
+  if arrival.culprit().finished_load is some(load) {
     due = latest_request(load, arrival.missing.from)
     <path class="shortfall" d={stretch(due, load.requested)}/>
     <path class="asked" d={dot_at(load.requested)}/>
