@@ -72,11 +72,37 @@ pub spec fn names_the_missing(
   }
 }
 
+// A part that never came counts as the last.
+spec fn came_no_later(delay: Delay, other: Delay) -> Bool {
+  last = other.finished_load else return true
+  delay.finished_load is some(load) and load.loaded <= last.loaded
+}
+
+// The blame goes to the part that came last, leaving out those that were only queued unless they
+// all were.
+pub spec fn blames_the_last(arrival: Arrival) -> Bool {
+  is_all_queue = every delay in arrival.delays { delay.cause == :queue }
+  (arrival.cause() == :queue) == is_all_queue and every delay in arrival.delays {
+    if is_all_queue or delay.cause != :queue { came_no_later(delay, arrival.delays[0]) }
+  }
+}
+
 pub spec fn is_fair(assets: [Asset], arrival: Arrival, grace: Int) -> Bool {
   opaque
 
   is_fair_to_queue(assets, arrival)
     and names_the_missing(assets, arrival.id, arrival.missing.from, grace, arrival.delays)
+    and arrival.delays.all_distinct(delay => delay.id)
+    and blames_the_last(arrival)
+}
+
+// The queue isn't let off either. If loading at once would have been in time, only a drop can take
+// the blame from it.
+pub proof fn queue_is_blamed_when_it_should_be(assets: [Asset], arrival: Arrival, grace: Ms) {
+  require is_fair(assets, arrival, grace)
+  claim if is_ready_without_queue(assets, arrival.id, arrival.missing.from) {
+    arrival.cause() is :queue | :early_drop
+  }
 }
 
 pub spec fn is_listed(arrivals: [Arrival], id: Int, time: Int) -> Bool {
@@ -169,12 +195,32 @@ fn explain(catalog: Catalog, id: AssetId, missing: Span, grace: Ms) -> Arrival {
   claim is_fair(catalog.assets, result, grace)
 
   delays = find_delays(catalog, id, missing.from, grace).sorted_by(delay => blame_order(delay))
-  Arrival { id, missing, has_appeared: catalog.assets[id].visible.has(missing.to), delays }
+  arrival = Arrival {
+    id,
+    missing,
+    has_appeared: catalog.assets[id].visible.has(missing.to),
+    delays,
+  }
+
+  prove names_the_missing(catalog.assets, id, missing.from, grace, arrival.delays)
+  prove arrival.delays.all_distinct(delay => delay.id)
+  prove every delay in arrival.delays { not (blame_order(delay) < blame_order(arrival.delays[0])) }
+  proof order_blames_the_last(arrival)
+  prove every delay in arrival.delays {
+    if delay.cause == :queue {
+      is_loaded_without_queue(catalog.assets[delay.id], missing.from)
+    }
+  }
+
+  prove is_fair_to_queue(catalog.assets, arrival)
+
+  arrival
 }
 
 fn find_delays(catalog: Catalog, id: AssetId, needed: Ms, grace: Ms) -> List<Delay> {
   proved require id < catalog.assets.size
   claim names_the_missing(catalog.assets, id, needed, grace, result)
+  claim result.all_distinct(delay => delay.id)
 
   var delays = List<Delay>()
   parts = catalog.parts[id]
@@ -186,8 +232,10 @@ fn find_delays(catalog: Catalog, id: AssetId, needed: Ms, grace: Ms) -> List<Del
         or any delay in delays { delay.id == other }
     }
 
+    invariant delays.all_distinct(delay => delay.id)
     invariant every delay in delays {
-      is_part(catalog.assets, delay.id, id)
+      not _rest.has(delay.id)
+        and is_part(catalog.assets, delay.id, id)
         and explains(delay, catalog.assets[delay.id], needed, grace)
     }
 
@@ -203,6 +251,14 @@ fn find_delays(catalog: Catalog, id: AssetId, needed: Ms, grace: Ms) -> List<Del
 fn blame_order(delay: Delay) -> (Bool, Int) {
   arrived: Int = delay.finished_load?.loaded else end_of_time
   (delay.cause == :queue, -arrived)
+}
+
+proof fn order_blames_the_last(arrival: Arrival) {
+  require every delay in arrival.delays {
+    not (blame_order(delay) < blame_order(arrival.delays[0]))
+  }
+
+  claim blames_the_last(arrival)
 }
 
 // How much earlier the requests had to be, with each taking as long as it did. It's none if some

@@ -69,6 +69,27 @@ test "of two parts that were requested too late, the one that came last is blame
   expect arrival.share_of(0) == (Cause.late_request, Span { from: 100, to: 110 })
 }
 
+test "a part that never came is blamed before one that did" {
+  building = make([load(99, 99, 190, 300)], visible: [(100, 200)], needs: [0])
+  expect find_arrivals(Catalog([make([]), building]), grace)[0].culprit().id == 0
+}
+
+test "of parts that came together, the asset itself is blamed, and then the first that it needs" {
+  (requested_late, dropped) = (load(99, 99, 130, 300), load(0, 0, 5, 90))
+  textures = [make([requested_late]), make([dropped, requested_late])]
+  blamed = [
+    (requested_late, [0, 1]),
+    (load(0, 0, 1, 300), [0, 1]),
+    (load(0, 0, 1, 300), [1, 0]),
+  ].map(((own, needs)) => {
+    building = make([own], visible: [(100, 200)], needs: needs.map(need => AssetId(need)))
+    arrival = find_arrivals(Catalog(textures + [building]), grace)[0]
+    (Int(arrival.culprit().id), arrival.cause())
+  })
+
+  expect blamed == [(2, :late_request), (0, :late_request), (1, :early_drop)]
+}
+
 test "a part that was canceled and requested again is measured by the load that finished" {
   retried = make([load(90, 110, 110, 110), load(115, 115, 130, 300)], visible: [(100, 200)])
   arrival = find_arrivals(Catalog([retried]), grace)[0]

@@ -20,7 +20,7 @@ pub data Delay {
   finished_load: Load?,
   // When the asset was last dropped, if it had ever been loaded.
   dropped: Ms?,
-}
+} where if finished_load is some(it) { it.loaded < it.dropped } else { true }
 
 // Whether the asset would have been loaded at this time, had no request of its ever waited.
 pub spec fn is_loaded_without_queue(asset: Asset, time: Int) -> Bool {
@@ -69,6 +69,26 @@ pub spec fn ends_the_wait(delay: Delay, asset: Asset, needed: Int) -> Bool {
   }
 }
 
+// The delay's load is the first request that was still open, or was yet to come.
+spec fn is_next_request(delay: Delay, asset: Asset, needed: Int) -> Bool {
+  next = delay.load else return every load in asset.loads { load.dropped <= needed }
+  asset.loads.has(next) and needed < next.dropped and every load in asset.loads {
+    load.dropped <= needed or next.dropped <= load.dropped and next.requested <= load.requested
+  }
+}
+
+// The delay's drop is the one that ended the asset's last stay in memory.
+spec fn is_last_drop(delay: Delay, asset: Asset, needed: Int) -> Bool {
+  last = delay.dropped
+    else return every load in asset.loads { load.loaded == load.dropped or needed < load.dropped }
+
+  last <= needed
+    and (any load in asset.loads { load.loaded < load.dropped and load.dropped == last })
+    and every load in asset.loads {
+      load.loaded == load.dropped or not last < load.dropped <= needed
+    }
+}
+
 // All that a delay says about a missing asset is true.
 pub spec fn explains(delay: Delay, asset: Asset, needed: Int, grace: Int) -> Bool {
   opaque
@@ -76,6 +96,8 @@ pub spec fn explains(delay: Delay, asset: Asset, needed: Int, grace: Int) -> Boo
   not asset.is_loaded(needed)
     and is_just(delay, asset, needed, grace)
     and ends_the_wait(delay, asset, needed)
+    and is_next_request(delay, asset, needed)
+    and is_last_drop(delay, asset, needed)
 }
 
 // A recent drop comes before the other causes, since without it there'd have been nothing to load.
@@ -83,7 +105,10 @@ pub fn find_delay(id: AssetId, asset: Asset, needed: Ms, grace: Ms) -> Delay {
   proved require not asset.is_loaded(needed)
   claim result.id == id
   claim explains(result, asset, needed, grace)
-  claim if result.load is some(load) { asset.loads.has(load) and needed < load.dropped }
+
+  prove every later in 0..asset.loads.size {
+    every earlier in 0..later { asset.loads[earlier].dropped <= asset.loads[later].requested }
+  }
 
   load = asset.loads.first_where(it => it.dropped > needed)
   finished_load = asset.loads.first_where(it => it.is_finished() and it.dropped > needed)
@@ -91,6 +116,8 @@ pub fn find_delay(id: AssetId, asset: Asset, needed: Ms, grace: Ms) -> Delay {
   is_recent = dropped is some(time) and needed - time <= grace
   cause: Cause = if is_recent { :early_drop } else { judge(load, needed) }
   delay = Delay { id, cause, load, finished_load, dropped }
+  prove is_next_request(delay, asset, needed)
+  prove is_last_drop(delay, asset, needed)
   prove is_just(delay, asset, needed, grace)
   prove ends_the_wait(delay, asset, needed)
 
