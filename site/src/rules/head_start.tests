@@ -1,6 +1,6 @@
 import ./arrivals { find_arrivals }
 import ./catalog { Catalog }
-import ./fixtures { Sketch, from_sketches, load, make }
+import ./fixtures { Sketch, from_sketches, last_sketched, load, make }
 
 test "a head start saves an arrival that needed exactly that much" {
   expect [99, 100, 300].map(ms => count_saved([100, 100, 300], ms)) == [0, 2, 3]
@@ -24,7 +24,18 @@ fn is_ready_with(catalog: Catalog, arrival: Arrival, head_start: Int) -> Bool {
 test "an arrival's head start is enough, and a millisecond less isn't" (sketches: List<Sketch>) {
   catalog = Catalog(from_sketches(sketches))
   for arrival in find_arrivals(catalog, 2) {
-    ms = arrival.head_start() else continue
+    ms = arrival.head_start() else {
+      expect not is_ready_with(catalog, arrival, last_sketched)
+      continue
+    }
+
     expect is_ready_with(catalog, arrival, ms) and not is_ready_with(catalog, arrival, ms - 1)
   }
+}
+
+test "a head start is for the moment of need, and leaves out a part that's dropped later" {
+  texture = make([load(0, 0, 1, 110), load(115, 115, 190, 300)])
+  building = make([load(90, 90, 120, 300)], visible: [(100, 200)], needs: [0])
+  arrival = find_arrivals(Catalog([texture, building]), 2)[0]
+  expect arrival.missing.length() == 90 and arrival.head_start() == 20
 }
