@@ -4,7 +4,8 @@
 import ./arrivals { Arrival, find_arrivals, is_fair }
 import ./asset { Asset }
 import ./catalog { Catalog, is_part }
-import ./curve { Curve, Holding }
+import ./curve { Curve, Holding, level }
+import ./memory { held_bytes }
 import ./spans { Ms, Span, Spans }
 
 pub spec fn is_loaded_if_earlier(asset: Asset, earlier: Int, time: Int) -> Bool {
@@ -81,11 +82,44 @@ pub proof fn goals_are_just_met(arrivals: [Arrival], count: Int) {
   }
 }
 
+pub spec fn is_held_if_earlier(asset: Asset, earlier: Int, time: Int) -> Bool {
+  any load in asset.loads {
+    load.started < load.dropped and load.started - earlier <= time < load.dropped
+  }
+}
+
 // A load that would then begin before the last was dropped finds the asset there, and adds nothing.
+pub spec fn held_bytes_if_earlier(assets: [Asset], earlier: Int, time: Int) -> Int {
+  assets.sum(asset => if is_held_if_earlier(asset, earlier, time) { asset.bytes } else { 0 })
+}
+
 pub fn memory_with(assets: [Asset], head_start: Ms) -> Curve {
-  Curve.of(assets.map(asset => {
-    held = asset.held_spans().list
-      .map(span => Span { from: max(span.from - head_start, 0), to: span.to })
-    Holding { bytes: asset.bytes, during: Spans.of(held) }
+  claim every time: Ms {
+    level(result.steps, time) == held_bytes_if_earlier(assets, head_start, time)
+  }
+
+  Curve.of(assets.map(asset => Holding {
+    bytes: asset.bytes,
+    during: held_with(asset, head_start),
   }))
+}
+
+fn held_with(asset: Asset, head_start: Ms) -> Spans {
+  claim every time: Int {
+    result.has(time) == (time >= 0 and is_held_if_earlier(asset, head_start, time))
+  }
+
+  Spans.of(asset.loads
+    .filter(load => load.started < load.dropped)
+    .map(load => Span { from: max(load.started - head_start, 0), to: load.dropped }))
+}
+
+// The peak that the trial gives is reached, and is never passed, even by a load that would begin
+// before the recording does. Asking earlier is never shown as saving memory.
+pub proof fn cost_is_the_true_peak(assets: [Asset], earlier: Ms, time: Int) {
+  claim if memory_with(assets, earlier) returns curve {
+    peak = curve.peak()
+    held_bytes(assets, time) <= held_bytes_if_earlier(assets, earlier, time) <= peak.bytes
+      and held_bytes_if_earlier(assets, earlier, peak.time) == peak.bytes
+  }
 }

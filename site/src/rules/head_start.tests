@@ -39,3 +39,16 @@ test "a head start is for the moment of need, and leaves out a part that's dropp
   arrival = find_arrivals(Catalog([texture, building]), 2)[0]
   expect arrival.missing.length() == 90 and arrival.head_start() == 20
 }
+
+test "the memory with a head start matches adding up each millisecond" (
+  sketches: List<Sketch>,
+  few: u8,
+) {
+  (assets, earlier) = (from_sketches(sketches), Int(few % 12))
+  early = memory_with(assets, earlier)
+  for time in 0..=last_sketched {
+    held =
+      assets.filter(asset => List.filled_by(earlier + 1, ms => asset.is_held(time + ms)).has(true))
+    expect early.at(time) == held.sum(asset => Int(asset.bytes))
+  }
+}
