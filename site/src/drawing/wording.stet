@@ -2,7 +2,7 @@
 import ../rules/arrivals { Arrival }
 import ../rules/asset { Load }
 import ../rules/blame { Delay }
-import ../rules/lead { latest_request }
+import ../rules/lead { Advice }
 import ../rules/recording { Recording }
 import ./units { duration, instant, meters }
 
@@ -68,10 +68,10 @@ fn requested_late(load: Load, needed: Int) -> Text {
   "{ahead} and loads in {work}, so even with no queue it would have been {duration(load.loaded_without_queue() - needed)} late."
 }
 
-pub fn remedy(recording: Recording, arrival: Arrival, load: Load) -> Text {
+pub fn remedy(recording: Recording, arrival: Arrival, advice: Advice) -> Text {
   delay = arrival.culprit()
   subject = if delay.id == arrival.id { "it" } else { recording.asset(delay.id).name }
-  earlier = duration(load.loaded - arrival.missing.from)
+  earlier = duration(advice.earlier)
   if delay.cause == :early_drop {
     return "Keep {subject} in memory, or request it {earlier} earlier."
   }
@@ -79,15 +79,28 @@ pub fn remedy(recording: Recording, arrival: Arrival, load: Load) -> Text {
   "Request {subject} {earlier} earlier."
 }
 
+// The blamed part alone wouldn't make the asset ready, if others were missing.
+pub fn remedy_for_others(recording: Recording, arrival: Arrival, advice: Advice) -> Text? {
+  others = arrival.delays[1..]
+  first = try others.first()
+  subject = if others.size == 1 {
+    recording.asset(first.id).name
+  } else {
+    "the {others.size} other missing parts"
+  }
+
+  "Also request {subject} {duration(advice.others_earlier)} earlier."
+}
+
 // When and where the blamed request had to be made.
-pub fn advice(recording: Recording, arrival: Arrival, load: Load) -> Text {
-  latest = latest_request(load, arrival.missing.from)
-  ahead = "That's {duration(arrival.missing.from - latest)} ahead of the need"
+pub fn deadline(recording: Recording, arrival: Arrival, advice: Advice) -> Text {
+  latest = advice.in_time.requested
+  ahead = "That's {duration(advice.needed - latest)} ahead of the need"
   if latest < recording.start { return "{ahead}, which is before the recording began." }
   place = recording.asset(arrival.id).place else return "{ahead}, at {instant(latest)}."
   middle = place.middle()
   wanted = meters(recording.route.pose_at(latest).point.distance_to(middle))
-  actual = meters(recording.route.pose_at(load.requested).point.distance_to(middle))
+  actual = meters(recording.route.pose_at(advice.recorded.requested).point.distance_to(middle))
   difference = if wanted == actual { "" } else { " in place of {actual}" }
   "{ahead}, at {instant(latest)}, with the camera {wanted} away{difference}."
 }

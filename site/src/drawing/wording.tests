@@ -1,6 +1,7 @@
 import ../rules/arrivals { find_arrivals }
 import ../rules/catalog { Catalog }
 import ../rules/fixtures { load, make }
+import ../rules/lead { advise }
 import ../rules/route { Point, Pose, Route, Waypoint }
 
 // A recording of one asset, which is in view from 100 until 200.
@@ -33,7 +34,8 @@ test "each odd way of being late has a sentence that's true of it" {
 
 fn advice_for(request: Load) -> Text {
   recording = recording_of([request])
-  advice(recording, find_arrivals(recording.catalog, 20)[0], request)
+  arrival = find_arrivals(recording.catalog, 20)[0]
+  deadline(recording, arrival, advise(arrival) else panic("the request finished"))
 }
 
 test "advice leaves out the distance to an asset with no place, and times that weren't recorded" {

@@ -277,11 +277,19 @@ pub fn Arrival.head_start(self) -> Int? {
     }
   }
 
-  var earlier = 0
-  for delay in @delays {
-    load = try delay.finished_load
-    earlier = max(earlier, load.loaded - @missing.from)
+  head_start_for(@delays, @missing.from)
+}
+
+pub fn head_start_for(delays: [Delay], needed: Ms) -> Int? {
+  claim (result is none) == any delay in delays { delay.finished_load is none }
+  claim if result is some(earlier) {
+    0 <= earlier
+      and (every delay in delays { delay.lateness(needed) is some(late) and late <= earlier })
+      and (earlier == 0 or any delay in delays { delay.lateness(needed) == earlier })
   }
+
+  var earlier = 0
+  for delay in delays { earlier = max(earlier, try delay.lateness(needed)) }
 
   earlier
 }

@@ -129,3 +129,6 @@ fn judge(request: Load?, needed: Ms) -> Cause {
   if load.loaded_without_queue() > needed { return :late_request }
   if load.is_finished() { :queue } else { :unfinished }
 }
+
+// How long after it was needed the asset came, if it ever did.
+pub fn Delay.lateness(self, needed: Ms) -> Int? { @finished_load.map(load => load.loaded - needed) }

@@ -6,6 +6,7 @@ import ../rules/arrivals { Arrival }
 import ../rules/asset { AssetId, Load }
 import ../rules/blame { Delay }
 import ../rules/lead
+import ../rules/spans { Ms }
 import ../state/playhead
 import ../state/selection
 import ../state/session
@@ -26,11 +27,14 @@ pub view Explanation(arrival: Arrival) {
     <p class="story">
       {typeset("{wording.what_happened(arrival)} {wording.why(session.recording, arrival)}")}
     </p>
-    if arrival.culprit().finished_load is some(load) {
-      <Replays load={load} needed={arrival.missing.from}/>
+    if lead.advise(arrival) is some(advice) {
+      <Replays advice={advice}/>
       <p class="advice">
-        <strong>"{typeset(wording.remedy(session.recording, arrival, load))} "</strong>
-        {typeset(wording.advice(session.recording, arrival, load))}
+        <strong>"{typeset(wording.remedy(session.recording, arrival, advice))} "</strong>
+        {typeset(wording.deadline(session.recording, arrival, advice))}
+        if wording.remedy_for_others(session.recording, arrival, advice) is some(more) {
+          <strong>" {typeset(more)}"</strong>
+        }
       </p>
     }
     if arrival.delays.size > 1 {
@@ -45,7 +49,7 @@ fn watch(arrival: Arrival) {
   Window.scroll_into_view("camera")
 }
 
-view OtherDelays(delays: [Delay], needed: Int) {
+view OtherDelays(delays: [Delay], needed: Ms) {
   <h3>"Also missing"</h3>
   <ul class="lines other-delays">
     for delay in delays key delay.id {
@@ -53,8 +57,8 @@ view OtherDelays(delays: [Delay], needed: Int) {
         <AssetLink id={delay.id}/>
         <CauseLabel cause={delay.cause}/>
         <span class="quiet">
-          if delay.finished_load is some(load) {
-            "{units.duration(load.loaded - needed)} late"
+          if delay.lateness(needed) is some(ms) {
+            "{units.duration(ms)} late"
           } else {
             "didn't load"
           }

@@ -55,6 +55,25 @@ test "a late request takes the blame from the queue, and the queued part is stil
   tab.click("inn at 3.000 s")
   expect told(tab, "header > :not(button)") == "inn | Requested too late"
   expect told(tab, ".other-delays li > *") == "brick | Stuck in the queue | 500 ms late"
+
+  // The inn alone, 200 ms earlier, would still wait for its brick. The table gives the larger.
+  expect told(tab, ".advice strong")
+    == "Request it 200 ms earlier. | Also request brick 500 ms earlier."
+  expect told(tab, ".outcome") == "200 ms late | 200 ms late | in time"
+  expect tab.texts(css(".arrivals tbody tr:has(.row-link)"))[0]
+    == "3.000 s inn Request 500 ms 500 ms"
+}
+
+test "several other missing parts are advised on together, by the one that came last" {
+  tab = open_with(
+    village
+      .replace(`500, "started": 500, "loaded": 1000`, `2900, "started": 2900, "loaded": 3200`)
+      .replace(`["brick"]`, `["brick", "cart"]`)
+  )
+  tab.click("inn at 3.000 s")
+  expect told(tab, ".advice strong")
+    == "Request it 200 ms earlier. | Also request the 2 other missing parts 600 ms earlier."
+  expect told(tab, ".other-delays .quiet") == "600 ms late | 500 ms late"
 }
 
 test "a request that never finished gets a count of its own, and no advice" {

@@ -4,7 +4,7 @@ import ../drawing/sheet { Sheet }
 import ../drawing/viewport { number, round_step, whole_ms }
 import ../rules/arrivals { Arrival }
 import ../rules/blame { Cause }
-import ../rules/lead { latest_request }
+import ../rules/lead { advise }
 import ../rules/phase { Phase }
 import ../rules/route { Point }
 import ../state/playhead
@@ -127,10 +127,10 @@ view Choice() {
 
 // Where the camera was at the blamed request, and where it had to be.
 view Requests(arrival: Arrival) {
-  if arrival.culprit().finished_load is some(load) {
-    due = latest_request(load, arrival.missing.from)
-    <path class="shortfall" d={stretch(due, load.requested)}/>
-    <path class="asked" d={dot_at(load.requested)}/>
+  if advise(arrival) is some(advice) {
+    (due, asked) = (advice.in_time.requested, advice.recorded.requested)
+    <path class="shortfall" d={stretch(due, asked)}/>
+    <path class="asked" d={dot_at(asked)}/>
     if due >= session.recording.start { <path class="due" d={dot_at(due)}/> }
   }
 }

@@ -2,26 +2,22 @@
 // gone with no queue, and as it would have gone if requested in time.
 import ../drawing/units
 import ../drawing/viewport { Viewport, number }
-import ../rules/asset { Load }
-import ../rules/lead { latest_request }
+import ../rules/lead { Advice }
 
-data Replay { label: Text, requested: Int, wait: Int }
-
-pub view Replays(load: Load, needed: Int) {
-  live wait = load.queued().length()
-  live earliest = latest_request(load, needed)
-  live shown = Viewport.between(@earliest, load.loaded)
+pub view Replays(advice: Advice) {
+  live shown = Viewport.between(advice.in_time.requested, advice.recorded.loaded)
   live replays = [
-    Replay { label: "As recorded", requested: load.requested, wait: @wait },
-    Replay { label: "With no queue", requested: load.requested, wait: 0 },
-    Replay { label: "Asked in time", requested: @earliest, wait: @wait },
+    ("As recorded", advice.recorded),
+    ("With no queue", advice.without_queue),
+    ("Asked in time", advice.in_time),
   ]
 
+  needed = advice.needed
+
   <div class="replays">
-    for replay in @replays key replay.label {
-      started = replay.requested + replay.wait
-      loaded = started + load.loading().length()
-      <span class="quiet">{replay.label}</span>
+    for (label, replay) in @replays key label {
+      (started, loaded) = (replay.started, replay.loaded)
+      <span class="quiet">{label}</span>
       <svg viewBox="0 0 {viewport.width} 18" preserveAspectRatio="none" aria-hidden="true">
         if loaded > needed { <path class="overdue" d={line(@shown, needed, loaded)}/> }
         <path class="queued" d={line(@shown, replay.requested, started)}/>
