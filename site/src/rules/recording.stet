@@ -2,7 +2,7 @@
 import ./asset { Asset, AssetId, ByteCount }
 import ./catalog { Catalog }
 import ./curve { Curve, level }
-import ./memory { held_bytes }
+import ./memory { held_bytes, in_use_bytes, unseen_at }
 import ./route { Route }
 import ./spans { Ms }
 
@@ -20,6 +20,9 @@ pub type Recording {
   claim @start < @end
   claim every time: Int {
     level(@memory.steps, time) == held_bytes(@catalog.assets, time)
+  }
+  claim every time: Int {
+    level(@memory_in_use.steps, time) == in_use_bytes(@catalog.assets, time)
   }
 
 pub fn Recording.new(
@@ -51,6 +54,15 @@ pub fn Recording.memory_at(self, time: Int) -> Int {
   claim result == held_bytes(@catalog.assets, time)
 
   @memory.at(time)
+}
+
+// The figure beside the chart, which is exactly what the list of unseen assets adds up to.
+pub fn Recording.unseen_bytes_at(self, time: Int) -> Int {
+  claim if unseen_at(@catalog, time) returns list {
+    result == list.sum(unseen => Int(unseen.bytes))
+  }
+
+  @memory.at(time) - @memory_in_use.at(time)
 }
 
 // Like any span, a recording leaves out its end. Every sighting has stopped by then, so all of

@@ -18,6 +18,7 @@ live highest: Int =
 pub view MemoryReadout() {
   live total = session.recording.memory_at(playhead.now)
   live in_use = session.recording.memory_in_use.at(playhead.now)
+  live unseen = session.recording.unseen_bytes_at(playhead.now)
   live excess = @total - (session.recording.budget else @total)
 
   <div class="memory-readout">
@@ -25,7 +26,7 @@ pub view MemoryReadout() {
       <strong>{units.size(@total)}</strong>" held"
     </p>
     <p class="in-use">"{units.size(@in_use)} in use"</p>
-    <p class="unseen">"{units.size(@total - @in_use)} unseen"</p>
+    <p class="unseen">"{units.size(@unseen)} unseen"</p>
     if @excess > 0 { <p class="excess">"{units.size(@excess)} over budget"</p> }
   </div>
 }

@@ -35,3 +35,14 @@ test "an unseen asset leads to its details" {
   expect tab.texts(css(".asset-details .summary"))
     == ["32.0 MiB interior. Never seen on this route."]
 }
+
+test "the figure beside the chart and the list agree, on each side of an event" {
+  tab = open_with(village)
+  for (time, size) in [
+    (2999, "58.0 MiB"), (3000, "34.0 MiB"), (7299, "57.0 MiB"), (7300, "59.0 MiB"),
+  ] {
+    seek(tab, time)
+    expect tab.texts(css(".memory-readout .unseen")) == ["{size} unseen"]
+    expect tab.texts(css("section.unseen header p"))[0].starts_with("{size} in ")
+  }
+}
