@@ -1,38 +1,84 @@
 // Puts a file's assets in an order in which each comes after those that it needs.
 import ./format { AssetEntry, Unreadable }
+import ./placing
+
+pub spec fn has_unique_names(entries: [AssetEntry]) -> Bool {
+  every later in 0..entries.size {
+    every earlier in 0..later { entries[earlier].name != entries[later].name }
+  }
+}
+
+pub spec fn has_every_need(entries: [AssetEntry]) -> Bool {
+  every entry in entries {
+    every need in entry.needs {
+      any other in entries { other.name == need }
+    }
+  }
+}
+
+// There's a loop just if there's a group of entries in which each needs one of the group.
+pub spec fn has_loop(entries: [AssetEntry]) -> Bool {
+  any group: List<Int> { is_tangled(entries, group) }
+}
+
+spec fn is_tangled(entries: [AssetEntry], group: [Int]) -> Bool {
+  group.size > 0 and every user in group { needs_one_of(entries, user, group) }
+}
+
+spec fn needs_one_of(entries: [AssetEntry], user: Int, group: [Int]) -> Bool {
+  0 <= user < entries.size
+    and any other, entry in entries { group.has(other) and entries[user].needs.has(entry.name) }
+}
+
+pub spec fn has_needs_first(entries: [AssetEntry]) -> Bool {
+  every later, entry in entries {
+    every need in entry.needs {
+      any earlier in 0..later { entries[earlier].name == need }
+    }
+  }
+}
 
 pub fn needs_first(entries: [AssetEntry]) -> List<AssetEntry> {
+  claim if succeeds { is_permutation(result, entries) }
+  claim if succeeds { has_unique_names(result) and has_needs_first(result) }
+  claim if fails {
+    not has_unique_names(entries) or not has_every_need(entries) or has_loop(entries)
+  }
+
   needs = find_needs(entries)
-  var users = List.filled(entries.size, List<Int>())
-  for user, its_needs in needs {
-    for need in its_needs { users[need].push(user) }
-  }
-
-  var unmet = needs.map(its_needs => Int(its_needs.size))
-  var order =
-    List.filled_by(entries.size, position => Int(position)).filter(position => unmet[position] == 0)
-  var done = 0
-  while done < order.size {
-    for user in users[order[done]] {
-      unmet[user] -= 1
-      if unmet[user] == 0 { order.push(user) }
-    }
-
-    done += 1
-  }
-
+  order = placing.place(needs)
   if order.size < entries.size {
-    names = find_loop(needs, unmet).map(position => "“{entries[position].name}”")
+    names = find_loop(needs, Set.of(order)).map(position => "“{entries[position].name}”")
+    proof what_is_left_has_a_loop(entries, needs, order)
     fail Unreadable { reason: "These assets need each other in a loop: {names.join(" → ")}." }
   }
 
-  order.map(position => entries[position])
+  ordered = order.map(position => entries[position])
+  prove every at, position in order { identical(ordered[at], entries[position]) }
+  proof whole_order_keeps_all(entries, order, ordered)
+  proof order_puts_needs_first(entries, needs, order, ordered)
+
+  ordered
+}
+
+spec fn are_positions_of_needs(entries: [AssetEntry], needs: [List<Int>]) -> Bool {
+  needs.size == entries.size and every user, positions in needs {
+    positions.size == entries[user].needs.size and every at, need in positions {
+      0 <= need < entries.size and entries[need].name == entries[user].needs[at]
+    }
+  }
 }
 
 // For each entry, the positions of those that it needs.
 fn find_needs(entries: [AssetEntry]) -> List<List<Int>> {
+  claim succeeds == (has_unique_names(entries) and has_every_need(entries))
+  claim if succeeds { are_positions_of_needs(entries, result) }
+
   var positions = Map<Text, Int>()
   for position, entry in entries {
+    invariant every name, at in positions { 0 <= at < position and entries[at].name == name }
+    invariant every at in 0..position { positions.get(entries[at].name) == at }
+
     if positions.has(entry.name) {
       fail Unreadable { reason: "Two assets are named “{entry.name}”." }
     }
@@ -46,13 +92,91 @@ fn find_needs(entries: [AssetEntry]) -> List<List<Int>> {
 }
 
 // An entry that couldn't be placed needs another that couldn't, so following those comes round.
-fn find_loop(needs: [List<Int>], unmet: [Int]) -> List<Int> {
-  var trail = List<Int>()
-  var position: Int = unmet.find_where(count => count > 0) else panic("some entry wasn't placed")
+fn find_loop(needs: [List<Int>], placed: Set<Int>) -> List<Int> {
+  var trail = List<Int>(), position = 0
+  while placed.has(position) { position += 1 }
   loop {
     if trail.find(position) is some(start) { return trail[start..] + [position] }
     trail.push(position)
     position =
-      needs[position].first_where(need => unmet[need] > 0) else panic("it has an unmet need")
+      needs[position].first_where(need => not placed.has(need)) else panic("it has an unmet need")
+  }
+}
+
+proof fn what_is_left_has_a_loop(entries: [AssetEntry], needs: [List<Int>], order: [Int]) {
+  require are_positions_of_needs(entries, needs) and order.size < entries.size
+  require placing.leaves_only_the_blocked(needs, order)
+  claim has_loop(entries)
+
+  all = range_list(0, entries.size)
+  left = all.filter(position => not order.has(position))
+  prove every position in 0..entries.size { all[position] == position and all.has(position) }
+  prove every position in 0..entries.size { order.has(position) or left.has(position) }
+  if left.size == 0 { pigeonhole(all, position => position, order) }
+  prove every user in left { needs_one_of(entries, user, left) } by {
+    if needs[user].find_where(need => not order.has(need)) is some(at) {
+      prove entries[user].needs[at] == entries[needs[user][at]].name
+      prove left.has(needs[user][at])
+    }
+  }
+
+  prove is_tangled(entries, left)
+}
+
+spec fn is_reordered(entries: [AssetEntry], order: [Int], ordered: [AssetEntry]) -> Bool {
+  ordered.size == order.size
+    and placing.has_no_repeats(order, entries.size)
+    and every at, position in order { identical(ordered[at], entries[position]) }
+}
+
+proof fn whole_order_keeps_all(entries: [AssetEntry], order: [Int], ordered: [AssetEntry]) {
+  require is_reordered(entries, order, ordered) and order.size >= entries.size
+  claim is_permutation(ordered, entries)
+
+  all = range_list(0, entries.size)
+  pigeonhole_in_range(order, position => position, 0, entries.size)
+  prove every position in 0..entries.size { all[position] == position and all.has(position) }
+  same_members(order, all)
+  permutation_map(order, all, position => entries[position])
+  prove identical(all.map(position => entries[position]), entries)
+  prove identical(order.map(position => entries[position]), ordered)
+}
+
+proof fn same_members(a: [Int], b: [Int]) {
+  require a.all_distinct(it => it) and b.all_distinct(it => it)
+  require (every it in a { b.has(it) }) and every it in b { a.has(it) }
+  claim is_permutation(a, b)
+
+  prove every it in a + b { a.count_of(it) == b.count_of(it) } by {
+    counted_once(a, it)
+    counted_once(b, it)
+  }
+}
+
+proof fn counted_once(positions: [Int], position: Int) {
+  require positions.all_distinct(it => it)
+  claim positions.count_of(position) == if positions.has(position) { 1 } else { 0 }
+
+  if positions.size > 0 { counted_once(positions[..positions.size - 1], position) }
+}
+
+proof fn order_puts_needs_first(
+  entries: [AssetEntry],
+  needs: [List<Int>],
+  order: [Int],
+  ordered: [AssetEntry],
+) {
+  require is_reordered(entries, order, ordered) and has_unique_names(entries)
+  require are_positions_of_needs(entries, needs) and placing.follows_its_needs(needs, order)
+  claim has_unique_names(ordered)
+  claim has_needs_first(ordered)
+
+  prove every later, entry in ordered {
+    every at, need in entry.needs {
+      any earlier in 0..later { ordered[earlier].name == need }
+    }
+  } by {
+    prove need == entries[needs[order[later]][at]].name
+    prove order[..later].has(needs[order[later]][at])
   }
 }
