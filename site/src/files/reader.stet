@@ -2,12 +2,13 @@
 // since a wrong guess would come out as a confident verdict.
 import json
 import math { tau }
-import ../rules/asset { Asset, AssetId, Load, Loads, Place }
+import ../rules/asset { Asset, AssetId, Place }
 import ../rules/catalog { Catalog }
 import ../rules/recording { Recording }
 import ../rules/route { Point, Pose, Route, Waypoint }
-import ../rules/spans { Ms, Span, Spans }
-import ./format { AssetEntry, LoadEntry, RecordingFile, RoutePoint, Unreadable }
+import ../rules/spans { Span, Spans }
+import ./format { AssetEntry, RecordingFile, RoutePoint, Time, Unreadable }
+import ./loads { read_loads }
 import ./ordering
 
 // An unknown field is refused, or a misspelled "dropped" would hold its asset forever.
@@ -75,7 +76,7 @@ fn read_route(points: [RoutePoint]) -> Route {
   Route { waypoints }
 }
 
-fn read_asset(entry: AssetEntry, ids: Map<Text, AssetId>, end: Int) -> Asset {
+fn read_asset(entry: AssetEntry, ids: Map<Text, AssetId>, end: Time) -> Asset {
   if entry.visible.first_where(((from, to)) => to < from) is some((from, to)) {
     fail Unreadable {
       reason: "“{entry.name}” is visible from {from} to {to}, which runs backward.",
@@ -97,35 +98,4 @@ fn read_asset(entry: AssetEntry, ids: Map<Text, AssetId>, end: Int) -> Asset {
       height: it.height,
     }),
   }
-}
-
-fn read_loads(entry: AssetEntry, end: Int) -> Loads {
-  loads = entry.loads
-    .map(load => read_load(entry.name, load, end))
-    .sorted_by(load => (load.requested, load.dropped))
-  for next in 1..loads.size {
-    if loads[next].requested < loads[next - 1].dropped {
-      fail Unreadable {
-        reason: "“{entry.name}” is requested at {loads[next].requested}, before its request at {loads[next - 1].requested} was dropped.",
-      }
-    }
-  }
-
-  loads
-}
-
-// What was never dropped is held until after the recording's end. A load with no start began
-// at once, so the queue is never blamed for it.
-fn read_load(name: Str, load: LoadEntry, end: Int) -> Load {
-  requested: Ms = load.requested
-  dropped: Ms = load.dropped else (end + 1)
-  loaded: Ms = load.loaded else dropped
-  started: Ms = load.started else (if load.loaded is none { dropped } else { requested })
-  if not requested <= started <= loaded <= dropped {
-    fail Unreadable {
-      reason: "“{name}” has a request at {requested} whose times aren't in the order requested, started, loaded, dropped.",
-    }
-  }
-
-  Load { requested, started, loaded, dropped }
 }

@@ -1,0 +1,60 @@
+// What a file means, as README.md describes it. These only look at the file's own fields, and the
+// reader's claims are stated in terms of them.
+import ./format { AssetEntry, LoadEntry }
+
+// A load that has `loaded` but no `started` is taken to have started at once.
+spec fn start_of(load: LoadEntry) -> Int? {
+  if load.started is some(started) { return started }
+  if load.loaded is none { none } else { load.requested }
+}
+
+// An event that's left out never happened.
+spec fn is_dropped(load: LoadEntry, time: Int) -> Bool { load.dropped is some(at) and at <= time }
+
+pub spec fn holds(load: LoadEntry, time: Int) -> Bool {
+  start_of(load) is some(at) and at <= time and not is_dropped(load, time)
+}
+
+pub spec fn provides(load: LoadEntry, time: Int) -> Bool {
+  load.loaded is some(at) and at <= time and not is_dropped(load, time)
+}
+
+// Whether this load would have been there at that time, had it started as soon as it was requested.
+// One that's dropped in the millisecond that it loads never finished.
+pub spec fn provides_without_queue(load: LoadEntry, time: Int) -> Bool {
+  load.loaded is some(loaded)
+    and start_of(load) is some(started)
+    and load.requested + (loaded - started) <= time
+    and not is_dropped(load, loaded)
+    and not is_dropped(load, time)
+}
+
+pub spec fn is_held(entry: AssetEntry, time: Int) -> Bool {
+  any load in entry.loads { holds(load, time) }
+}
+
+pub spec fn is_loaded(entry: AssetEntry, time: Int) -> Bool {
+  any load in entry.loads { provides(load, time) }
+}
+
+pub spec fn is_loaded_without_queue(entry: AssetEntry, time: Int) -> Bool {
+  any load in entry.loads { provides_without_queue(load, time) }
+}
+
+pub spec fn load_mentions(load: LoadEntry, time: Int) -> Bool {
+  load.requested == time or load.started == time or load.loaded == time or load.dropped == time
+}
+
+// The events that are given come in the order requested, started, loaded, dropped.
+pub spec fn is_in_order(load: LoadEntry) -> Bool {
+  started = load.started else load.requested
+  loaded = load.loaded else started
+  load.requested <= started <= loaded <= (load.dropped else loaded)
+}
+
+// An asset isn't requested again until it has been dropped. The loads may be listed in any order.
+pub spec fn has_valid_loads(entry: AssetEntry) -> Bool {
+  (every load in entry.loads { is_in_order(load) }) and every later, b in entry.loads {
+    every a in entry.loads[..later] { is_dropped(a, b.requested) or is_dropped(b, a.requested) }
+  }
+}
