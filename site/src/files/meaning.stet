@@ -1,6 +1,7 @@
 // What a file means, as README.md describes it. These only look at the file's own fields, and the
 // reader's claims are stated in terms of them.
-import ./format { AssetEntry, LoadEntry }
+import ./format { AssetEntry, LoadEntry, RecordingFile, RoutePoint }
+import ./ordering { has_every_need, has_loop, has_unique_names }
 
 // A load that has `loaded` but no `started` is taken to have started at once.
 spec fn start_of(load: LoadEntry) -> Int? {
@@ -41,8 +42,26 @@ pub spec fn is_loaded_without_queue(entry: AssetEntry, time: Int) -> Bool {
   any load in entry.loads { provides_without_queue(load, time) }
 }
 
+pub spec fn is_visible(entry: AssetEntry, time: Int) -> Bool {
+  any span in entry.visible { span.0 <= time < span.1 }
+}
+
+pub spec fn held_bytes(entries: [AssetEntry], time: Int) -> Int {
+  entries.sum(entry => if is_held(entry, time) { entry.bytes } else { 0 })
+}
+
 pub spec fn load_mentions(load: LoadEntry, time: Int) -> Bool {
   load.requested == time or load.started == time or load.loaded == time or load.dropped == time
+}
+
+pub spec fn asset_mentions(entry: AssetEntry, time: Int) -> Bool {
+  (any span in entry.visible { span.0 == time or span.1 == time })
+    or any load in entry.loads { load_mentions(load, time) }
+}
+
+pub spec fn mentions(file: RecordingFile, time: Int) -> Bool {
+  (any point in file.route { point.time == time })
+    or any entry in file.assets { asset_mentions(entry, time) }
 }
 
 // The events that are given come in the order requested, started, loaded, dropped.
@@ -57,4 +76,26 @@ pub spec fn has_valid_loads(entry: AssetEntry) -> Bool {
   (every load in entry.loads { is_in_order(load) }) and every later, b in entry.loads {
     every a in entry.loads[..later] { is_dropped(a, b.requested) or is_dropped(b, a.requested) }
   }
+}
+
+pub spec fn is_valid_asset(entry: AssetEntry) -> Bool {
+  has_valid_loads(entry) and every span in entry.visible { span.0 <= span.1 }
+}
+
+pub spec fn is_valid_route(points: [RoutePoint]) -> Bool {
+  points.size > 0 and every next in 1..points.size { points[next - 1].time < points[next].time }
+}
+
+// A file has none of the faults that it may be refused for.
+pub spec fn is_valid(file: RecordingFile) -> Bool {
+  is_valid_route(file.route)
+    and (any first: Int {
+      any last: Int {
+        first < last and mentions(file, first) and mentions(file, last)
+      }
+    })
+    and has_unique_names(file.assets)
+    and has_every_need(file.assets)
+    and not has_loop(file.assets)
+    and every entry in file.assets { is_valid_asset(entry) }
 }

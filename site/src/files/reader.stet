@@ -9,6 +9,7 @@ import ../rules/route { Point, Pose, Route, Waypoint }
 import ../rules/spans { Span, Spans }
 import ./format { AssetEntry, RecordingFile, RoutePoint, Time, Unreadable }
 import ./loads { read_loads }
+import ./meaning { mentions }
 import ./ordering
 
 // An unknown field is refused, or a misspelled "dropped" would hold its asset forever.
@@ -21,7 +22,52 @@ pub fn read(text: Str, file_name: Str) -> Recording fails Unreadable {
   check(file)
 }
 
+// The asset has the entry's name, size, sightings and loads, and needs the assets that it names.
+pub spec fn is_read_from(asset: Asset, entry: AssetEntry, assets: [Asset], end: Int) -> Bool {
+  has_own_facts(asset, entry, end)
+    and asset.needs.size == entry.needs.size
+    and every at, need in asset.needs {
+      need < assets.size and assets[need].name == entry.needs[at]
+    }
+}
+
+spec fn has_own_facts(asset: Asset, entry: AssetEntry, end: Int) -> Bool {
+  opaque
+
+  asset.name == entry.name
+    and asset.kind == entry.kind
+    and asset.bytes == entry.bytes
+    and loads.are_read_from(asset.loads, entry.loads, end)
+    and every time: Int { asset.visible.has(time) == meaning.is_visible(entry, time) }
+}
+
+// The assets are the file's entries, one for one, in some order.
+pub spec fn has_the_assets_of(recording: Recording, file: RecordingFile) -> Bool {
+  any entries: List<AssetEntry> {
+    is_permutation(entries, file.assets)
+      and are_read_in_order(recording.catalog.assets, entries, recording.end)
+  }
+}
+
+pub spec fn are_read_in_order(assets: [Asset], entries: [AssetEntry], end: Int) -> Bool {
+  assets.size == entries.size
+    and ordering.has_unique_names(entries)
+    and every id, asset in assets { is_read_from(asset, entries[id], assets, end) }
+}
+
 pub fn check(file: RecordingFile) -> Recording fails Unreadable {
+  claim if meaning.is_valid(file) { succeeds }
+  claim if succeeds {
+    has_the_assets_of(result, file) and result.budget == file.budget
+  }
+
+  claim if succeeds { mentions(file, result.start) and mentions(file, result.end) }
+  claim if succeeds {
+    every time: Int {
+      if mentions(file, time) { result.start <= time <= result.end }
+    }
+  }
+
   route = read_route(file.route)
   times = mentioned_times(file)
   (start, end) = (times.min() else 0, times.max() else 0)
@@ -29,28 +75,60 @@ pub fn check(file: RecordingFile) -> Recording fails Unreadable {
     fail Unreadable { reason: "No time passes in this recording." }
   }
 
+  proof is_over_by_the_last_mention(file, end)
   entries = ordering.needs_first(file.assets)
-  var ids = Map<Text, AssetId>()
-  for id, entry in entries { ids[entry.name] = id }
-  assets = entries.map(entry => read_asset(entry, ids, end))
-  Recording(file.name, start, end, file.budget, route, Catalog(assets))
+  assets = read_assets(entries, end)
+  recording = Recording(file.name, start, end, file.budget, route, Catalog(assets))
+  prove are_read_in_order(recording.catalog.assets, entries, recording.end)
+
+  recording
+}
+
+spec fn is_over_by(entry: AssetEntry, end: Int) -> Bool {
+  every load in entry.loads { loads.is_over_by(load, end) }
+}
+
+proof fn is_over_by_the_last_mention(file: RecordingFile, end: Time) {
+  require every time: Int {
+    if mentions(file, time) { time <= end }
+  }
+
+  claim every entry in file.assets { is_over_by(entry, end) }
+
+  prove every entry in file.assets {
+    every load in entry.loads { loads.is_over_by(load, end) }
+  } by {
+    prove mentions(file, load.requested)
+    if load.started is some(time) { prove mentions(file, time) }
+    if load.loaded is some(time) { prove mentions(file, time) }
+    if load.dropped is some(time) { prove mentions(file, time) }
+  }
 }
 
 fn mentioned_times(file: RecordingFile) -> List<Int> {
-  var times = file.route.map(point => Int(point.time))
-  for entry in file.assets {
-    for (from, to) in entry.visible { times.extend([from, to]) }
-    for load in entry.loads {
-      for event in [some(load.requested), load.started, load.loaded, load.dropped] {
-        if event is some(time) { times.push(time) }
-      }
-    }
+  claim every time: Int { result.has(time) == mentions(file, time) }
+
+  file.route.map(point => Int(point.time)) + file.assets.flat_map(entry => times_in(entry))
+}
+
+fn times_in(entry: AssetEntry) -> List<Int> {
+  claim every time: Int { result.has(time) == meaning.asset_mentions(entry, time) }
+
+  var times = List<Int>()
+  for (from, to) in entry.visible { times.extend([from, to]) }
+  for load in entry.loads {
+    times.push(load.requested)
+    if load.started is some(time) { times.push(time) }
+    if load.loaded is some(time) { times.push(time) }
+    if load.dropped is some(time) { times.push(time) }
   }
 
   times
 }
 
 fn read_route(points: [RoutePoint]) -> Route {
+  claim succeeds == meaning.is_valid_route(points)
+
   if points.is_empty() {
     fail Unreadable { reason: "The route needs at least one point." }
   }
@@ -76,7 +154,40 @@ fn read_route(points: [RoutePoint]) -> Route {
   Route { waypoints }
 }
 
+fn read_assets(entries: [AssetEntry], end: Time) -> List<Asset> {
+  proved require ordering.has_unique_names(entries) and ordering.has_needs_first(entries)
+  proved require every entry in entries { is_over_by(entry, end) }
+  claim succeeds == every entry in entries { meaning.is_valid_asset(entry) }
+  claim if succeeds { are_read_in_order(result, entries, end) }
+  claim if succeeds {
+    every id, asset in result {
+      every need in asset.needs { need < id }
+    }
+  }
+
+  var ids = Map<Text, AssetId>()
+  for id, entry in entries {
+    invariant every name, at in ids { at < id and entries[at].name == name }
+    invariant every at in 0..id { ids.get(entries[at].name) == at }
+
+    ids[entry.name] = id
+  }
+
+  entries.map(entry => read_asset(entry, ids, end))
+}
+
 fn read_asset(entry: AssetEntry, ids: Map<Text, AssetId>, end: Time) -> Asset {
+  proved require is_over_by(entry, end)
+  claim succeeds == meaning.is_valid_asset(entry)
+  claim if succeeds {
+    has_own_facts(result, entry, end) and result.name == entry.name
+  }
+
+  claim if succeeds {
+    result.needs.size == entry.needs.size
+      and every at, need in result.needs { ids.get(entry.needs[at]) == need }
+  }
+
   if entry.visible.first_where(((from, to)) => to < from) is some((from, to)) {
     fail Unreadable {
       reason: "“{entry.name}” is visible from {from} to {to}, which runs backward.",

@@ -34,6 +34,8 @@ pub fn Recording.new(
   take catalog: Catalog,
 ) -> Recording {
   require start < end
+  claim result.start == start and result.end == end and result.budget == budget
+  claim identical(result.catalog.assets, (old catalog).assets)
 
   Recording {
     name,
