@@ -14,6 +14,10 @@ import ./ordering
 
 // An unknown field is refused, or a misspelled "dropped" would hold its asset forever.
 pub fn read(text: Str, file_name: Str) -> Recording fails Unreadable {
+  claim if json.decode_strict<RecordingFile>(text) returns decoded {
+    if succeeds { has_the_assets_of(result, decoded) } else { not meaning.is_valid(decoded) }
+  }
+
   var file = json.decode_strict<RecordingFile>(text) catch error {
     fail Unreadable { reason: "{error}" }
   }
