@@ -38,6 +38,25 @@ test "a file that isn't text is refused, until that's dismissed" {
   expect tab.count(css(".refusal")) == 0
 }
 
+// A recording of this many assets of the largest size, all held at once.
+fn petabytes(count: Int) -> Text {
+  rest = `"bytes": 1125899906842624, "loads": [{"requested": 0, "loaded": 0}]}`
+  assets = List.filled_by(count, n => "\{\"name\": \"{n}\", {rest}")
+  desert.replace("[]", "[{assets.join(", ")}]")
+}
+
+test "the largest total is exact, and sizes that add up to more are refused" {
+  tab = open_with(petabytes(1024))
+  expect tab.attribute(css(".memory-readout .total"), "data-tip")
+    == "1,152,921,504,606,846,976 bytes"
+  expect tab.attribute(css(".total-line"), "d") == "M0 20H1000"
+  for count in [1025, 9000] {
+    choose_file(tab, "{count}.json", petabytes(count))
+    expect tab.texts(css(".refusal p"))
+      == ["{count}.json wasn't opened. The assets' sizes add up to more than an exabyte."]
+  }
+}
+
 test "the keys step, zoom and pan, except while a name is being typed" {
   tab = open_with(village)
   for key in [".", ".", ","] { tab.press(key) }

@@ -86,6 +86,10 @@ pub spec fn is_valid_route(points: [RoutePoint]) -> Bool {
   points.size > 0 and every next in 1..points.size { points[next - 1].time < points[next].time }
 }
 
+pub spec fn has_countable_bytes(entries: [AssetEntry]) -> Bool {
+  entries.sum(entry => Int(entry.bytes)) <= 1 << 60
+}
+
 // A file has none of the faults that it may be refused for.
 pub spec fn is_valid(file: RecordingFile) -> Bool {
   is_valid_route(file.route)
@@ -94,6 +98,7 @@ pub spec fn is_valid(file: RecordingFile) -> Bool {
         first < last and mentions(file, first) and mentions(file, last)
       }
     })
+    and has_countable_bytes(file.assets)
     and has_unique_names(file.assets)
     and has_every_need(file.assets)
     and not has_loop(file.assets)

@@ -79,6 +79,10 @@ pub fn check(file: RecordingFile) -> Recording fails Unreadable {
     fail Unreadable { reason: "No time passes in this recording." }
   }
 
+  if not can_be_added_up(file.assets) {
+    fail Unreadable { reason: "The assets' sizes add up to more than an exabyte." }
+  }
+
   proof is_over_by_the_last_mention(file, end)
   entries = ordering.needs_first(file.assets)
   assets = read_assets(entries, end)
@@ -107,6 +111,19 @@ proof fn is_over_by_the_last_mention(file: RecordingFile, end: Time) {
     if load.loaded is some(time) { prove mentions(file, time) }
     if load.dropped is some(time) { prove mentions(file, time) }
   }
+}
+
+// No total can be more than this one, and the limit leaves the chart room to scale it.
+fn can_be_added_up(entries: [AssetEntry]) -> Bool {
+  claim result == meaning.has_countable_bytes(entries)
+
+  var total = 0
+  for entry in entries {
+    total += entry.bytes
+    if total > 1 << 60 { return false }
+  }
+
+  true
 }
 
 fn mentioned_times(file: RecordingFile) -> List<Int> {

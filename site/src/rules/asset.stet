@@ -2,7 +2,7 @@
 import ./route { Point }
 import ./spans { Ms, Span, Spans }
 
-// The limit, of about a petabyte, only keeps sums from overflowing.
+// The limit is about a petabyte. The reader also limits the sum, so that it can't overflow.
 pub type ByteCount = Int where 0 <= it <= 1 << 50
 
 // An asset's position in its recording's list.
