@@ -1,6 +1,6 @@
 // The sentences that explain a late arrival.
 import ../rules/arrivals { Arrival }
-import ../rules/asset { Load }
+import ../rules/asset { Asset, Load }
 import ../rules/blame { Delay }
 import ../rules/lead { Advice }
 import ../rules/recording { Recording }
@@ -14,7 +14,7 @@ pub fn what_happened(arrival: Arrival) -> Text {
 
 pub fn why(recording: Recording, arrival: Arrival) -> Text {
   delay = arrival.culprit()
-  var reason = what_went_wrong(delay, arrival.missing.from)
+  var reason = what_went_wrong(recording.asset(delay.id), delay, arrival.missing.from)
   if delay.finished_load is some(retry) and delay.load != retry {
     reason.add(" The request that did finish was made at {instant(retry.requested)}.")
   }
@@ -23,24 +23,27 @@ pub fn why(recording: Recording, arrival: Arrival) -> Text {
   "It needs {recording.asset(delay.id).name}, which {reason}"
 }
 
-fn what_went_wrong(delay: Delay, needed: Int) -> Text {
+fn what_went_wrong(asset: Asset, delay: Delay, needed: Int) -> Text {
   if delay.cause == :early_drop and delay.dropped is some(dropped) {
     if dropped == needed { return "was dropped at the very moment that it was needed." }
     return "was dropped only {duration(needed - dropped)} before it was needed. Keeping it would have saved loading it again."
   }
 
-  load = delay.load
-    else return if delay.dropped is some(dropped) {
-      "was dropped at {instant(dropped)}, and never requested again."
-    } else {
-      "was never loaded, and had no request open then or later."
-    }
-
+  load = delay.load else return given_up(asset, delay)
   match delay.cause {
     :queue => stuck_in_queue(load, needed)
     :unfinished => "was requested {duration(needed - load.requested)} ahead, but that request never finished, so there's no telling whether loading at once would have been in time."
     :late_request | :early_drop => requested_late(load, needed)
   }
+}
+
+fn given_up(asset: Asset, delay: Delay) -> Text {
+  dropped = delay.dropped else return "was never loaded, and had no request open then or later."
+  if asset.loads.last() is some(last) and not last.is_finished() {
+    return "was dropped at {instant(dropped)}, and its last request was canceled at {instant(last.dropped)}."
+  }
+
+  "was dropped at {instant(dropped)}, and never requested again."
 }
 
 fn stuck_in_queue(load: Load, needed: Int) -> Text {

@@ -19,6 +19,8 @@ fn why_late(loads: List<Load>) -> Text {
 test "each odd way of being late has a sentence that's true of it" {
   expect why_late([]) == "It was never loaded, and had no request open then or later."
   expect why_late([load(0, 0, 5, 50)]) == "It was dropped at 0.050 s, and never requested again."
+  expect why_late([load(0, 0, 5, 50), load(60, 70, 70, 70)])
+    == "It was dropped at 0.050 s, and its last request was canceled at 0.070 s."
   expect why_late([load(0, 0, 5, 150)]) == "It was dropped at the very moment that it was needed."
   expect why_late([load(100, 100, 105, 300)])
     == "It wasn't requested until the moment that it was needed."
