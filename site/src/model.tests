@@ -1,0 +1,218 @@
+// The whole way from a file's text to the figures that are shown, against a slow model of
+// README.md. The model shares no code with the reader or the rules. The text is written by hand, so
+// that it also covers the JSON, where the proofs stop.
+import random
+import ./files/reader
+import ./rules/arrivals { find_arrivals }
+import ./rules/blame { Cause }
+import ./rules/head_start { count_saved, memory_with, needed_by }
+import ./rules/lead { advise }
+
+const last_instant = 59
+const grace = 3
+
+// This stands for the time of an event that never happened.
+const never_ms = 1000
+
+data Trip { requested: Int, started: Int, loaded: Int, dropped: Int }
+data Thing { bytes: Int, needs: List<Int>, trips: List<Trip>, sightings: List<(Int, Int)> }
+
+// What's said of a late arrival: its asset, its wait, the part that's blamed, and how early to ask.
+data Verdict { name: Text, from: Int, to: Int, blamed: Text, cause: Cause, head_start: Int? }
+
+// Five assets, with so few milliseconds between them that their events often coincide.
+fn make_world(edit rng: random.Rng) -> List<Thing> {
+  var world = List<Thing>()
+  for number in 0..5 {
+    var thing = Thing { bytes: 1 << number, needs: [], trips: make_trips(edit rng), sightings: [] }
+    for _ in 0..min(number, rng.below(3)) { thing.needs.push(rng.below(number)) }
+    for _ in 0..rng.below(4) {
+      from = rng.below(35)
+      thing.sightings.push((from, from + rng.below(12)))
+    }
+
+    world.push(thing)
+  }
+
+  world
+}
+
+fn make_trips(edit rng: random.Rng) -> List<Trip> {
+  var trips = List<Trip>(), time = 0
+  for _ in 0..3 {
+    requested = time + rng.below(4)
+    started = requested + rng.below(7)
+    loaded = started + rng.below(4)
+    time = if rng.below(5) == 0 { never_ms } else { loaded + rng.below(7) }
+    trips.push(match rng.below(8) {
+      0 => Trip { requested, started: never_ms, loaded: never_ms, dropped: time }
+      1 => Trip { requested, started, loaded: never_ms, dropped: time }
+      else => Trip { requested, started, loaded, dropped: time }
+    })
+
+    if time == never_ms { break }
+  }
+
+  trips
+}
+
+// The assets and their loads are written in any order.
+fn write(world: [Thing], edit rng: random.Rng) -> Text {
+  var assets = List<Text>()
+  for number, thing in world {
+    var loads = thing.trips.map(write_trip)
+    rng.shuffle(edit loads)
+    needs = thing.needs.map(need => "\"{need}\"").join(",")
+    visible = thing.sightings.map(((from, to)) => "[{from},{to}]").join(",")
+    assets.push(
+      "\{\"name\":\"{number}\",\"bytes\":{thing.bytes},\"needs\":[{needs}],"
+        + "\"visible\":[{visible}],\"loads\":[{loads.join(",")}]}"
+    )
+  }
+
+  rng.shuffle(edit assets)
+  route = `[{"time":0,"x":0,"y":0},{"time":60,"x":1,"y":0}]`
+  "\{\"route\":{route},\"assets\":[{assets.join(",")}]}"
+}
+
+fn write_trip(trip: Trip) -> Text {
+  var text = "\{\"requested\":{trip.requested}"
+  is_start_implied = trip.started == trip.requested and trip.loaded != never_ms
+  if trip.started != never_ms and not is_start_implied { text.add(",\"started\":{trip.started}") }
+  if trip.loaded != never_ms { text.add(",\"loaded\":{trip.loaded}") }
+  if trip.dropped != never_ms { text.add(",\"dropped\":{trip.dropped}") }
+  "{text}}"
+}
+
+// The asset and all that it needs, in the order that breaks a tie for the blame.
+fn parts(world: [Thing], number: Int) -> List<Int> {
+  [number] + world[number].needs.flat_map(need => parts(world, need))
+}
+
+fn is_held(thing: Thing, time: Int, earlier: Int = 0) -> Bool {
+  thing.trips.any(it => it.started < it.dropped and it.started - earlier <= time < it.dropped)
+}
+
+fn is_loaded(thing: Thing, time: Int, earlier: Int = 0) -> Bool {
+  thing.trips.any(it => it.loaded < it.dropped and it.loaded - earlier <= time < it.dropped)
+}
+
+fn is_ready(world: [Thing], number: Int, time: Int, earlier: Int = 0) -> Bool {
+  parts(world, number).all(part => is_loaded(world[part], time, earlier: earlier))
+}
+
+fn is_visible(thing: Thing, time: Int) -> Bool {
+  thing.sightings.any(((from, to)) => from <= time < to)
+}
+
+fn is_late(world: [Thing], number: Int, time: Int) -> Bool {
+  is_visible(world[number], time) and not is_ready(world, number, time)
+}
+
+fn first_time(from: Int, test_time: fn(Int) -> Bool) -> Int? {
+  for time in from..=last_instant {
+    if test_time(time) { return time }
+  }
+
+  none
+}
+
+fn cause_of(thing: Thing, needed: Int) -> Cause {
+  if thing.trips.any(it => it.loaded < it.dropped and 0 <= needed - it.dropped <= grace) {
+    return :early_drop
+  }
+
+  for trip in thing.trips {
+    stopped = min(trip.dropped, last_instant + 2)
+    work = min(trip.loaded, stopped) - min(trip.started, stopped)
+    if trip.requested + work <= needed < trip.dropped {
+      return if trip.loaded < trip.dropped { :queue } else { :unfinished }
+    }
+  }
+
+  :late_request
+}
+
+fn judge(world: [Thing], number: Int, from: Int) -> Verdict {
+  missing = parts(world, number).filter(part => not is_loaded(world[part], from))
+  at_fault = missing.filter(part => cause_of(world[part], from) != :queue)
+  blamed = (if at_fault.is_empty() { missing } else { at_fault }).sorted_by(
+    part => -(first_time(from, time => is_loaded(world[part], time)) else never_ms)
+  )[0]
+  Verdict {
+    name: "{number}",
+    from,
+    to: first_time(from, time => not is_late(world, number, time)) else never_ms,
+    blamed: "{blamed}",
+    cause: cause_of(world[blamed], from),
+    head_start: first_time(0, earlier => is_ready(world, number, from, earlier: earlier)),
+  }
+}
+
+fn model_verdicts(world: [Thing]) -> List<Verdict> {
+  var verdicts = List<Verdict>()
+  for time in 0..=last_instant {
+    for number in 0..world.size {
+      if is_late(world, number, time) and not is_late(world, number, time - 1) {
+        verdicts.push(judge(world, number, time))
+      }
+    }
+  }
+
+  verdicts
+}
+
+fn is_unseen(world: [Thing], part: Int, time: Int) -> Bool {
+  for number, thing in world {
+    if is_visible(thing, time) and parts(world, number).has(part) { return false }
+  }
+
+  is_held(world[part], time)
+}
+
+// Compares every figure for one world, and returns its verdicts.
+fn compare(seed: Int) -> List<Verdict> {
+  var rng = random.new(seed)
+  world = make_world(edit rng)
+  recording = reader.read(write(world, edit rng), "world.json")
+  arrivals = find_arrivals(recording.catalog, grace)
+  verdicts = model_verdicts(world)
+  expect verdicts
+    == arrivals
+      .map(it => Verdict {
+        name: recording.asset(it.id).name,
+        from: it.missing.from,
+        to: it.missing.to,
+        blamed: recording.asset(it.culprit().id).name,
+        cause: it.cause(),
+        head_start: advise(it).map(advice => max(advice.earlier, advice.others_earlier)),
+      })
+      .sorted_by(it => (it.from, it.name[..]))
+
+  earlier = rng.below(12)
+  expect count_saved(needed_by(arrivals), earlier)
+    == verdicts.count(it => (it.head_start else never_ms) <= earlier)
+
+  early = memory_with(recording.catalog.assets, earlier)
+  for time in 0..=last_instant {
+    expect recording.memory_at(time) == world.filter(it => is_held(it, time)).sum(it => it.bytes)
+    expect early.at(time)
+      == world.filter(it => is_held(it, time, earlier: earlier)).sum(it => it.bytes)
+    unseen = [0, 1, 2, 3, 4].filter(part => is_unseen(world, part, time))
+    expect recording.unseen_bytes_at(time) == unseen.sum(part => world[part].bytes)
+  }
+
+  verdicts
+}
+
+test "a file's figures match the model's" (seed: u32) { _ = compare(seed) }
+
+test "the worlds often have each cause, a part that's blamed for another, and one that never came" {
+  var verdicts = List<Verdict>()
+  for seed in 0..100 { verdicts.append(compare(seed)) }
+
+  for cause in Cause.all { expect verdicts.count(it => it.cause == cause) >= 20 }
+  expect verdicts.count(it => it.blamed != it.name) >= 20
+  expect verdicts.count(it => it.head_start is none) >= 20
+  expect verdicts.count(it => it.cause == :unfinished and it.head_start is not none) >= 20
+}
