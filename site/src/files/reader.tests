@@ -44,6 +44,26 @@ test "the camera faces the way that it's going" {
   expect read(with_assets(""), "run.json").route.pose_at(100).facing.sin() > 0.999
 }
 
+test "a facing is in degrees from the east, and a camera that stops keeps looking the same way" {
+  route = read(
+    `{"route": [{"time": 0, "x": 3, "y": 4, "facing": 270}, {"time": 1, "x": 3, "y": 5}, {"time": 2, "x": 2, "y": 5}, {"time": 3, "x": 2, "y": 5}], "assets": []}`,
+    "run.json",
+  ).route
+  expect route.pose_at(0).point == Point { x: 3.0, y: 4.0 }
+  expect [0, 1, 2, 3].map(time => (route.pose_at(time).facing * 360.0 / tau).to_fixed(0))
+    == ["270", "180", "180", "180"]
+}
+
+test "a place keeps each of its measures, and those that are left out are 10" {
+  full = `{"name": "a", "bytes": 1, "place": {"x": 1, "y": 2, "width": 3, "depth": 4, "height": 5}}`
+  plain = `{"name": "b", "bytes": 1, "place": {"x": 6, "y": 7}}`
+  expect read(with_assets("{full}, {plain}"), "run.json").catalog.assets.filter_map(it => it.place)
+    == [
+      Place { x: 1.0, y: 2.0, width: 3.0, depth: 4.0, height: 5.0 },
+      Place { x: 6.0, y: 7.0, width: 10.0, depth: 10.0, height: 10.0 },
+    ]
+}
+
 test "a loop is named, without the assets that only lead to it" {
   expect complaint(
     with_assets(

@@ -69,6 +69,12 @@ test "of two parts that were requested too late, the one that came last is blame
   expect arrival.share_of(0) == (Cause.late_request, Span { from: 100, to: 110 })
 }
 
+test "a part's lifeline is marked late only while the asset was in view" {
+  building = make([load(0, 0, 1, 300)], visible: [(100, 200)], needs: [0])
+  arrival = find_arrivals(Catalog([make([load(99, 99, 250, 300)]), building]), grace)[0]
+  expect arrival.share_of(0) == (Cause.late_request, Span { from: 100, to: 200 })
+}
+
 test "a part that never came is blamed before one that did" {
   building = make([load(99, 99, 190, 300)], visible: [(100, 200)], needs: [0])
   expect find_arrivals(Catalog([make([]), building]), grace)[0].culprit().id == 0

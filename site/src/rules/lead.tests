@@ -10,3 +10,8 @@ test "only the part of a load that falls in the wait counts against it" {
   expect loading_during(assets, Span { from: 10, to: 20 })
     == [Rival { id: 1, overlap: 8 }, Rival { id: 0, overlap: 2 }]
 }
+
+test "an asset that loaded twice during a wait counts both times" {
+  twice = make([load(0, 10, 12, 13), load(14, 15, 18, 99)])
+  expect loading_during([twice], Span { from: 10, to: 20 }) == [Rival { id: 0, overlap: 5 }]
+}

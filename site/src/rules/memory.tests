@@ -15,6 +15,11 @@ test "one asset that replaces another in the same millisecond makes no spike" {
   expect total.peak() == Step { time: 5, bytes: 30 }
 }
 
+test "a peak that's reached twice is given at the first time" {
+  total = total_curve([make([load(2, 2, 3, 4), load(7, 7, 8, 9)], bytes: 30)])
+  expect total.peak() == Step { time: 2, bytes: 30 }
+}
+
 test "the texture of a visible building isn't unseen, and the others say when they're used" {
   held = [load(0, 0, 1, 100)]
   catalog = Catalog([

@@ -33,3 +33,14 @@ test "the spreadsheet has every late arrival, whichever are listed" {
     "7100,well,Dropped too soon,well,200,300",
   ]
 }
+
+test "the spreadsheet gives the table's head start, and leaves an unknown one blank" {
+  tab = open_with(
+    village
+      .replace(`500, "started": 500, "loaded": 1000`, `2900, "started": 2900, "loaded": 3200`)
+      .replace(`, "started": 5000, "loaded": 6200`, "")
+  )
+  tab.click("Download all late arrivals as CSV")
+  expect tab.downloads()[0].text().lines()[1..3]
+    == ["3000,inn,Requested too late,inn,500,500", "5000,tower,Never finished,tower,5000,"]
+}
