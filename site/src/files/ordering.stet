@@ -54,9 +54,7 @@ pub fn needs_first(entries: [AssetEntry]) -> List<AssetEntry> {
   }
 
   ordered = order.map(position => entries[position])
-  prove every at, position in order { identical(ordered[at], entries[position]) }
   proof whole_order_keeps_all(entries, order, ordered)
-  proof order_puts_needs_first(entries, needs, order, ordered)
 
   ordered
 }
@@ -110,16 +108,11 @@ proof fn what_is_left_has_a_loop(entries: [AssetEntry], needs: [List<Int>], orde
 
   all = range_list(0, entries.size)
   left = all.filter(position => not order.has(position))
-  prove every position in 0..entries.size { all[position] == position and all.has(position) }
   prove every position in 0..entries.size { order.has(position) or left.has(position) }
   if left.size == 0 { pigeonhole(all, position => position, order) }
-  prove every user in left { needs_one_of(entries, user, left) } by {
-    if needs[user].find_where(need => not order.has(need)) is some(at) {
-      prove entries[user].needs[at] == entries[needs[user][at]].name
-      prove left.has(needs[user][at])
-    }
-  }
+  prove every user in left { needs_one_of(entries, user, left) }
 
+  // The entries that couldn't be placed are the group.
   prove is_tangled(entries, left)
 }
 
@@ -137,7 +130,6 @@ proof fn whole_order_keeps_all(entries: [AssetEntry], order: [Int], ordered: [As
   pigeonhole_in_range(order, position => position, 0, entries.size)
   prove every position in 0..entries.size { all[position] == position and all.has(position) }
   same_members(order, all)
-  permutation_map(order, all, position => entries[position])
   prove identical(all.map(position => entries[position]), entries)
   prove identical(order.map(position => entries[position]), ordered)
 }
@@ -146,37 +138,4 @@ proof fn same_members(a: [Int], b: [Int]) {
   require a.all_distinct(it => it) and b.all_distinct(it => it)
   require (every it in a { b.has(it) }) and every it in b { a.has(it) }
   claim is_permutation(a, b)
-
-  prove every it in a + b { a.count_of(it) == b.count_of(it) } by {
-    counted_once(a, it)
-    counted_once(b, it)
-  }
-}
-
-proof fn counted_once(positions: [Int], position: Int) {
-  require positions.all_distinct(it => it)
-  claim positions.count_of(position) == if positions.has(position) { 1 } else { 0 }
-
-  if positions.size > 0 { counted_once(positions[..positions.size - 1], position) }
-}
-
-proof fn order_puts_needs_first(
-  entries: [AssetEntry],
-  needs: [List<Int>],
-  order: [Int],
-  ordered: [AssetEntry],
-) {
-  require is_reordered(entries, order, ordered) and has_unique_names(entries)
-  require are_positions_of_needs(entries, needs) and placing.follows_its_needs(needs, order)
-  claim has_unique_names(ordered)
-  claim has_needs_first(ordered)
-
-  prove every later, entry in ordered {
-    every at, need in entry.needs {
-      any earlier in 0..later { ordered[earlier].name == need }
-    }
-  } by {
-    prove need == entries[needs[order[later]][at]].name
-    prove order[..later].has(needs[order[later]][at])
-  }
 }

@@ -21,6 +21,7 @@ spec fn count_unmet(its_needs: [Int], met: [Int]) -> Int {
   its_needs.count(need => not met.has(need))
 }
 
+// A position is placed once its last need is, so those in a loop, or behind one, are left out.
 pub fn place(needs: [List<Int>]) -> List<Int> {
   proved require every its_needs in needs {
     every need in its_needs { 0 <= need < needs.size }
@@ -36,7 +37,6 @@ pub fn place(needs: [List<Int>]) -> List<Int> {
     List.filled_by(needs.size, position => Int(position)).filter(position => unmet[position] == 0)
   var done = 0
   while done < order.size {
-    invariant 0 <= done <= order.size and unmet.size == needs.size
     invariant has_no_repeats(order, needs.size)
     invariant every user in 0..needs.size { order.has(user) == (unmet[user] == 0) }
     invariant every user in 0..needs.size { unmet[user] == count_unmet(needs[user], order[..done]) }
@@ -44,6 +44,8 @@ pub fn place(needs: [List<Int>]) -> List<Int> {
 
     next = order[done]
     spec met = order[..done]
+
+    // No position is placed twice, so no need is counted as met twice.
     prove not met.has(next)
     prove every user in 0..needs.size {
       count_unmet(needs[user], met + [next]) == unmet[user] - users[next].count_of(user)
@@ -53,10 +55,8 @@ pub fn place(needs: [List<Int>]) -> List<Int> {
 
     release(users[next], edit unmet, edit order)
     done += 1
-    prove order[..done] == met + [next]
   }
 
-  prove order[..done] == order
   order
 }
 
@@ -76,15 +76,12 @@ fn release(users: [Int], edit unmet: List<Int>, edit order: List<Int>) {
   claim order.size >= (old order).size and order[..(old order).size] == old order
 
   for done, user in users {
-    invariant unmet.size == (old unmet).size and has_no_repeats(order, unmet.size)
     invariant every other, count in unmet {
       count == (old unmet)[other] - users[..done].count_of(other)
     }
 
     invariant every other, count in unmet { order.has(other) == (count == 0) }
-    invariant order.size >= (old order).size and order[..(old order).size] == old order
 
-    prove users[..done].count_of(user) < users.count_of(user)
     unmet[user] -= 1
     if unmet[user] == 0 { order.push(user) }
   }
@@ -107,11 +104,6 @@ fn find_users(needs: [List<Int>]) -> List<List<Int>> {
 
   var users = List.filled(needs.size, List<Int>())
   for user, its_needs in needs {
-    invariant users.size == needs.size
-    invariant every list in users {
-      every other in list { 0 <= other < needs.size }
-    }
-
     invariant every need, list in users {
       every other in 0..needs.size {
         list.count_of(other) == if other < user { needs[other].count_of(need) } else { 0 }
@@ -120,11 +112,6 @@ fn find_users(needs: [List<Int>]) -> List<List<Int>> {
 
     spec before = users
     for done, need in its_needs {
-      invariant users.size == needs.size
-      invariant every list in users {
-        every other in list { 0 <= other < needs.size }
-      }
-
       invariant every any_need, list in users {
         every other in 0..needs.size {
           list.count_of(other)

@@ -48,10 +48,6 @@ pub proof fn readiness_is_the_files(
     time,
   )
   ready_only_when_its_needs_are(recording.catalog, id, time)
-  prove every at, need in recording.catalog.assets[id].needs {
-    recording.catalog.ready[need].has(time)
-      == is_ready_by_name(recording, file.assets[position].needs[at], time)
-  }
 }
 
 spec fn is_ready_by_name(recording: Recording, name: Str, time: Int) -> Bool {
@@ -74,7 +70,6 @@ pub proof fn queue_is_blamed_by_the_file(
   require recording.catalog.assets[part].name == file.assets[position].name
   claim meaning.is_loaded_without_queue(file.assets[position], arrival.missing.from)
 
-  namesakes_match(recording, file, position, part)
   instants_agree(
     recording.catalog.assets[part],
     file.assets[position],

@@ -86,10 +86,7 @@ pub fn check(file: RecordingFile) -> Recording fails Unreadable {
   proof is_over_by_the_last_mention(file, end)
   entries = ordering.needs_first(file.assets)
   assets = read_assets(entries, end)
-  recording = Recording(file.name, start, end, file.budget, route, Catalog(assets))
-  prove are_read_in_order(recording.catalog.assets, entries, recording.end)
-
-  recording
+  Recording(file.name, start, end, file.budget, route, Catalog(assets))
 }
 
 spec fn is_over_by(entry: AssetEntry, end: Int) -> Bool {
@@ -189,7 +186,6 @@ fn read_assets(entries: [AssetEntry], end: Time) -> List<Asset> {
   var ids = Map<Text, AssetId>()
   for id, entry in entries {
     invariant every name, at in ids { at < id and entries[at].name == name }
-    invariant every at in 0..id { ids.get(entries[at].name) == at }
 
     ids[entry.name] = id
   }

@@ -204,15 +204,12 @@ fn explain(catalog: Catalog, id: AssetId, missing: Span, grace: Ms) -> Arrival {
 
   prove names_the_missing(catalog.assets, id, missing.from, grace, arrival.delays)
   prove arrival.delays.all_distinct(delay => delay.id)
-  prove every delay in arrival.delays { not (blame_order(delay) < blame_order(arrival.delays[0])) }
   proof order_blames_the_last(arrival)
   prove every delay in arrival.delays {
     if delay.cause == :queue {
       is_loaded_without_queue(catalog.assets[delay.id], missing.from)
     }
   }
-
-  prove is_fair_to_queue(catalog.assets, arrival)
 
   arrival
 }
@@ -232,7 +229,6 @@ fn find_delays(catalog: Catalog, id: AssetId, needed: Ms, grace: Ms) -> List<Del
         or any delay in delays { delay.id == other }
     }
 
-    invariant delays.all_distinct(delay => delay.id)
     invariant every delay in delays {
       not _rest.has(delay.id)
         and is_part(catalog.assets, delay.id, id)

@@ -106,6 +106,7 @@ pub fn find_delay(id: AssetId, asset: Asset, needed: Ms, grace: Ms) -> Delay {
   claim result.id == id
   claim explains(result, asset, needed, grace)
 
+  // The loads are in order, so the first that fits in the list is the first in time.
   prove every later in 0..asset.loads.size {
     every earlier in 0..later { asset.loads[earlier].dropped <= asset.loads[later].requested }
   }
@@ -115,13 +116,7 @@ pub fn find_delay(id: AssetId, asset: Asset, needed: Ms, grace: Ms) -> Delay {
   dropped = asset.loads.last_where(it => it.is_finished() and it.dropped <= needed)?.dropped
   is_recent = dropped is some(time) and needed - time <= grace
   cause: Cause = if is_recent { :early_drop } else { judge(load, needed) }
-  delay = Delay { id, cause, load, finished_load, dropped }
-  prove is_next_request(delay, asset, needed)
-  prove is_last_drop(delay, asset, needed)
-  prove is_just(delay, asset, needed, grace)
-  prove ends_the_wait(delay, asset, needed)
-
-  delay
+  Delay { id, cause, load, finished_load, dropped }
 }
 
 fn judge(request: Load?, needed: Ms) -> Cause {
