@@ -15,7 +15,11 @@ import ./ordering
 // An unknown field is refused, or a misspelled "dropped" would hold its asset forever.
 pub fn read(text: Str, file_name: Str) -> Recording fails Unreadable {
   claim if json.decode_strict<RecordingFile>(text) returns decoded {
-    if succeeds { has_the_assets_of(result, decoded) } else { not meaning.is_valid(decoded) }
+    if succeeds {
+      has_the_assets_of(result, decoded) and has_the_bounds_of(result, decoded)
+    } else {
+      not meaning.is_valid(decoded)
+    }
   }
 
   var file = json.decode_strict<RecordingFile>(text) catch error {
@@ -59,18 +63,20 @@ pub spec fn are_read_in_order(assets: [Asset], entries: [AssetEntry], end: Int) 
     and every id, asset in assets { is_read_from(asset, entries[id], assets, end) }
 }
 
+// It has the file's budget, and runs from the first time that the file mentions to the last.
+pub spec fn has_the_bounds_of(recording: Recording, file: RecordingFile) -> Bool {
+  recording.budget == file.budget
+    and mentions(file, recording.start)
+    and mentions(file, recording.end)
+    and every time: Int {
+      if mentions(file, time) { recording.start <= time <= recording.end }
+    }
+}
+
 pub fn check(file: RecordingFile) -> Recording fails Unreadable {
   claim if meaning.is_valid(file) { succeeds }
-  claim if succeeds {
-    has_the_assets_of(result, file) and result.budget == file.budget
-  }
-
-  claim if succeeds { mentions(file, result.start) and mentions(file, result.end) }
-  claim if succeeds {
-    every time: Int {
-      if mentions(file, time) { result.start <= time <= result.end }
-    }
-  }
+  claim if succeeds { has_the_assets_of(result, file) }
+  claim if succeeds { has_the_bounds_of(result, file) }
 
   route = read_route(file.route)
   times = mentioned_times(file)
