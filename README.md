@@ -37,32 +37,88 @@ The brief leaves these open. This is what the page does today.
   load.
 - **What if a request never finished?** Its load time isn't known, so the queue can't be blamed.
   Unless it had already loaded for too long to have been in time, it goes under a fourth heading,
-  "Never finished", which shows only if there is one.
+  "Never finished", which shows only if there is one. If it was requested again, the cause is still
+  that of the first request, and how much earlier to ask is measured by the one that finished.
 - **What if several parts were missing?** All are listed. The blame goes to the one that came last,
-  leaving out those that were only queued unless they all were.
+  leaving out those that were only queued unless they all were. One that never came counts as last.
+  A tie goes to the asset itself, and then by the order of its `needs`. The replay bars are of the
+  blamed part alone. The advice has a figure for it and one for the others, and the table has the
+  larger.
 - **What does "earlier" suppose?** That each request would wait and load for as long as it did. The
   page doesn't simulate your queue, or know that one load has to finish before another is requested.
+  A request that never started, or never finished, still doesn't.
+- **What if another part is dropped partway through a wait?** The wait goes on as one late arrival,
+  which is explained by what was missing when it began. So that part isn't named, and "in time" only
+  means ready at the moment of need. With its head start, the asset would still vanish at that drop.
 
 ## The rules, and what's proved
 
-These are proved for every recording, of the functions in site/src/rules. A proof says nothing of a
-call that doesn't return, as when memory runs out.
+These are proved for every recording, of the functions in site/src/rules and site/src/files.
+
+The brief's rules, which files/promises.stet also proves in terms of the file's own fields:
 
 - **The memory total at any instant is exactly the sum of the sizes of the assets then held,** and
   is never above the peak that's given.
 - **An asset is ready exactly when it's loaded and everything that it depends on is ready.**
 - **The queue is blamed only if loading at once would have been in time,** for the asset and for all
-  that it depends on.
-- The late arrivals cover exactly the instants at which an asset is visible and isn't ready.
-- A late arrival names exactly the parts that weren't loaded when it was needed, and gives each the
-  one cause that fits it. Which of them heads the list is only tested, apart from the rule about the
-  queue.
-- The unseen assets at an instant are exactly those that are held while nothing visible needs them.
+  that it depends on. If it would have been, only a recent drop can take the blame instead.
 
-The rest is only tested: reading a file, how much earlier a request had to be, the trial of a head
-start, the "in use" share of the chart, the route's geometry, the wording, and all that's drawn. The
-rules are compared with slow, plain versions on generated recordings. The page tests read figures
-and drawings back from a small recording that's worked out by hand, and open one of 10,500 assets.
+Reading a file:
+
+- The recording has the file's assets, one for one, each with its name, kind, size, needs, sightings
+  and loads. An event that's left out means what "A recording" says below.
+- It has the file's budget, and runs from the first time that the file mentions to the last.
+- A file whose fields can be read is refused only for a fault that's listed below.
+
+The late arrivals:
+
+- They cover exactly the instants at which an asset is visible and isn't ready. Each wait is listed
+  once and whole, in order of time, and says rightly whether the asset appeared.
+- Each names exactly the parts that weren't loaded when it was needed, once each, with the one cause
+  that fits, its last drop, its next request and the load that ended its wait.
+- The part that's blamed, and so the cause that's counted, is the one that "Open questions" says.
+
+How early to ask, with "earlier" as it's supposed above:
+
+- With the table's head start, the asset is ready when it's needed, and with a millisecond less it
+  isn't. It's "unknown" only if no head start would do.
+- Following the advice has every part in time, neither of its figures could be smaller, and the
+  larger is the table's.
+- The replay bars are the blamed load as recorded, with no wait, and moved by the advised figure,
+  which lands it at the moment of need. Unless a drop is blamed, the second is in time exactly when
+  the queue is blamed.
+- "Ask earlier?" counts exactly the arrivals that would be in time, and the head start that it
+  offers for saving so many is the least that does. Its memory is exactly what would be held, and
+  its peak is the true one, which is never below the recorded one.
+
+What's unseen:
+
+- The unseen assets at an instant are exactly those that are held while nothing visible needs them,
+  and each says rightly when it's next used, when it was last used, or that it never is.
+- "In use" is exactly the rest of the total, and the "unseen" figure beside the chart is exactly
+  what the list adds up to for the same instant. During playback, the list moves only every 250 ms
+  of the recording, and its heading says which instant it's of.
+
+### Where the proofs stop
+
+They begin at the fields that Stet's JSON reader gives, and end at the figures that the views are
+handed. They say nothing of a call that doesn't return, as when memory runs out.
+
+The rest is only tested:
+
+- Reading the JSON, that each bad file is refused, and the reason that's given.
+- The route, the places and their geometry.
+- Which part is blamed in a tie, "Loading while it waited", and the advice to keep an asset in
+  memory.
+- That each view shows the right figure, and the sums that views do themselves: the counts by cause,
+  the total under "Unseen in memory", the excess over the budget, and how many arrivals make "Half".
+- The wording, the rounding, the spreadsheet, and all that's drawn.
+
+The ranges of the numbers in a file are checked at run time, as it's read.
+
+site/src/model.tests writes recordings as text, and compares their figures with those of a slow
+model that shares no code with the page. The page tests read figures and drawings back from a small
+recording that's worked out by hand, and open one of 10,500 assets.
 
 Some other rules that you'd notice:
 
@@ -90,16 +146,20 @@ Leave out an event that never happened, and give a canceled request a `dropped`.
 `loaded` but no `started` is taken to have started at once. Only an asset with a `place` is on the
 plan and in the camera's view.
 
-A file is refused, with the reason, if it has an unknown field, two assets of one name, a need that
-isn't there, a loop of needs, times out of order, or an asset that's requested again before it's
-dropped. The page keeps each asset's whole set of dependencies, so it suits the shallow graphs of
-real games, and would be slow on a chain that's thousands deep.
+A file is refused, with the reason, if a field is unknown, missing or out of range. So is one with
+an empty route, no time passing, two assets of one name, a need that isn't there, a loop of needs,
+times out of order, an asset that's requested again before it's dropped, or sizes that add up to
+more than an exabyte.
+
+The page keeps each asset's whole set of dependencies, so it suits the shallow graphs of real games,
+and would be slow on a chain that's thousands deep.
 
 ## The code
 
 Under site/src, rules/ has the analysis and its claims, files/ reads and writes files, and sample/
 has the toy streamer that records the sample. drawing/ has geometry and wording, state/ has the
-page's vars, and views/ has its markup.
+page's vars, and views/ has its markup. files/meaning.stet says what a file means, for the reader's
+claims, so keep it apart from the reader's code.
 
 It uses Stet's look, data_table, zoomable, gestures, code_view, uploads, icons, dialog, tabs,
 tooltips, shortcuts, and the divider of panes. It leaves these parts:
