@@ -97,3 +97,17 @@ test "a request that was canceled and made again is advised on by the one that f
   expect told(tab, ".advice strong") == "Request it 1.2 s earlier."
   expect not tab.is_visible("unknown")
 }
+
+// The inn waits for its brick until 3.5 s, but is itself gone from 3.2 s until 5.8 s.
+test "a part that's dropped partway through a wait is named, and the advice is to keep it" {
+  tab = open_with(
+    village.replace(
+      `"loaded": 1000, "dropped": 9000}`,
+      `"loaded": 1000, "dropped": 3200}, {"requested": 5000, "loaded": 5800}`,
+    )
+  )
+  expect told(tab, ".story").starts_with("Needed at 3.000 s, and appeared 2.8 s later.")
+  expect told(tab, ".advice strong")
+    == "Request brick 500 ms earlier. | Also keep inn in memory, since it was dropped during the wait."
+  expect told(tab, ".setbacks li > *") == "inn | at 3.200 s, for 2.6 s of it"
+}
