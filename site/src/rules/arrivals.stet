@@ -2,6 +2,7 @@
 import ./asset { Asset, AssetId }
 import ./blame { Cause, Delay, explains, find_delay, is_loaded_without_queue }
 import ./catalog { Catalog, is_part, is_ready }
+import ./setback { Setback }
 import ./spans { Ms, Span, covers, end_of_time }
 
 pub data Arrival {
@@ -11,6 +12,8 @@ pub data Arrival {
   has_appeared: Bool,
   // One for each part that wasn't loaded when it was needed, with the one that's blamed first.
   delays: List<Delay>,
+  // One for each time that a part was dropped while the wait went on, earliest first.
+  setbacks: List<Setback>,
 } where delays.size > 0
 
 pub fn Arrival.culprit(self) -> read Delay { @delays[0] }
@@ -124,6 +127,27 @@ pub spec fn is_whole_wait(assets: [Asset], arrival: Arrival) -> Bool {
     and arrival.has_appeared == (assets[id].visible.has(to) and is_ready(assets, id, to))
 }
 
+// Whether the arrival says that this part was missing at this instant of the wait.
+pub spec fn is_named(arrival: Arrival, part: Int, time: Int) -> Bool {
+  is_delayed = any delay in arrival.delays {
+    delay.id == part and if delay.finished_load is some(load) { time < load.loaded }
+  }
+
+  is_delayed or any setback in arrival.setbacks { setback.id == part and setback.gone.has(time) }
+}
+
+// At every instant of the wait, and not only its first, just the parts that were missing are named.
+pub spec fn accounts_for_the_wait(assets: [Asset], arrival: Arrival) -> Bool {
+  opaque
+
+  every part, asset in assets {
+    every time in arrival.missing.from..arrival.missing.to {
+      is_named(arrival, part, time)
+        == (is_part(assets, part, arrival.id) and not asset.is_loaded(time))
+    }
+  }
+}
+
 // Arrivals go by when they were needed, and then by asset. No arrival comes before itself.
 pub spec fn comes_before(first: Arrival, second: Arrival) -> Bool {
   first.missing.from < second.missing.from
@@ -146,6 +170,7 @@ pub fn find_arrivals(catalog: Catalog, grace: Ms) -> List<Arrival> {
 
   claim every arrival in result { is_fair(catalog.assets, arrival, grace) }
   claim every arrival in result { is_whole_wait(catalog.assets, arrival) }
+  claim every arrival in result { accounts_for_the_wait(catalog.assets, arrival) }
   claim every later in 0..result.size {
     every earlier in 0..later { comes_before(result[earlier], result[later]) }
   }
@@ -172,6 +197,7 @@ fn arrivals_of(catalog: Catalog, id: AssetId, grace: Ms) -> List<Arrival> {
   require id < catalog.assets.size
   claim every arrival in result { arrival.id == id and is_fair(catalog.assets, arrival, grace) }
   claim every arrival in result { is_whole_wait(catalog.assets, arrival) }
+  claim every arrival in result { accounts_for_the_wait(catalog.assets, arrival) }
   claim every later in 0..result.size {
     every earlier in 0..later { result[earlier].missing.to < result[later].missing.from }
   }
@@ -193,6 +219,7 @@ fn explain(catalog: Catalog, id: AssetId, missing: Span, grace: Ms) -> Arrival {
   claim result.id == id and result.missing == missing
   claim result.has_appeared == catalog.assets[id].visible.has(missing.to)
   claim is_fair(catalog.assets, result, grace)
+  claim accounts_for_the_wait(catalog.assets, result)
 
   delays = find_delays(catalog, id, missing.from, grace).sorted_by(delay => blame_order(delay))
   arrival = Arrival {
@@ -200,6 +227,7 @@ fn explain(catalog: Catalog, id: AssetId, missing: Span, grace: Ms) -> Arrival {
     missing,
     has_appeared: catalog.assets[id].visible.has(missing.to),
     delays,
+    setbacks: [],
   }
 
   prove names_the_missing(catalog.assets, id, missing.from, grace, arrival.delays)
