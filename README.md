@@ -47,9 +47,10 @@ The brief leaves these open. This is what the page does today.
 - **What does "earlier" suppose?** That each request would wait and load for as long as it did. The
   page doesn't simulate your queue, or know that one load has to finish before another is requested.
   A request that never started, or never finished, still doesn't.
-- **What if another part is dropped partway through a wait?** The wait goes on as one late arrival,
-  which is explained by what was missing when it began. So that part isn't named, and "in time" only
-  means ready at the moment of need. With its head start, the asset would still vanish at that drop.
+- **What if a part is dropped partway through a wait?** The wait goes on as one late arrival, whose
+  cause and head start are for the moment of need. The drop is listed with it and marked on that
+  part's lifeline, and the advice is also to keep that part. It isn't counted under "Dropped too
+  soon", or in the spreadsheet. The alternative is to begin a new arrival at each such drop.
 
 ## The rules, and what's proved
 
@@ -76,6 +77,8 @@ The late arrivals:
   once and whole, in order of time, and says rightly whether the asset appeared.
 - Each names exactly the parts that weren't loaded when it was needed, once each, with the one cause
   that fits, its last drop, its next request and the load that ended its wait.
+- With the parts that were dropped during the wait, each names exactly those that were missing at
+  every later instant of it too.
 - The part that's blamed, and so the cause that's counted, is the one that "Open questions" says.
 
 How early to ask, with "earlier" as it's supposed above:
@@ -83,7 +86,8 @@ How early to ask, with "earlier" as it's supposed above:
 - With the table's head start, the asset is ready when it's needed, and with a millisecond less it
   isn't. It's "unknown" only if no head start would do.
 - Following the advice has every part in time, neither of its figures could be smaller, and the
-  larger is the table's.
+  larger is the table's. Each part then stays for the whole of the wait, unless it's listed as
+  dropped during it.
 - The replay bars are the blamed load as recorded, with no wait, and moved by the advised figure,
   which lands it at the moment of need. Unless a drop is blamed, the second is in time exactly when
   the queue is blamed.
@@ -108,8 +112,8 @@ The rest is only tested:
 
 - Reading the JSON, that each bad file is refused, and the reason that's given.
 - The route, the places and their geometry.
-- Which part is blamed in a tie, "Loading while it waited", and the advice to keep an asset in
-  memory.
+- Which part is blamed in a tie, "Loading while it waited", the advice to keep an asset in memory,
+  and that each drop during a wait is listed just once, with its time.
 - That each view shows the right figure, and the sums that views do themselves: the counts by cause,
   the total under "Unseen in memory", the excess over the budget, and how many arrivals make "Half".
 - The wording, the rounding, the spreadsheet, and all that's drawn.
@@ -124,7 +128,7 @@ Some other rules that you'd notice:
 
 - A span includes its start and not its end. An asset that loads in the millisecond that it's needed
   is in time, and one that's dropped in the millisecond that it loads never finished.
-- An asset that's dropped while it's in view is late again from that moment.
+- An asset that's dropped while it's in view and ready is late again from that moment.
 - A texture counts as in view whenever something that depends on it is.
 - Sizes are shown rounded, in powers of 1,024. Point at the total for its exact bytes.
 - Nothing is saved, so a reload goes back to the sample.

@@ -18,7 +18,16 @@ data Trip { requested: Int, started: Int, loaded: Int, dropped: Int }
 data Thing { bytes: Int, needs: List<Int>, trips: List<Trip>, sightings: List<(Int, Int)> }
 
 // What's said of a late arrival: its asset, its wait, the part that's blamed, and how early to ask.
-data Verdict { name: Text, from: Int, to: Int, blamed: Text, cause: Cause, head_start: Int? }
+data Verdict {
+  name: Text,
+  from: Int,
+  to: Int,
+  blamed: Text,
+  cause: Cause,
+  head_start: Int?,
+  // When each part that was dropped during the wait went, its name, and how long it was gone for.
+  setbacks: List<(Int, Text, Int)>,
+}
 
 // Five assets, with so few milliseconds between them that their events often coincide.
 fn make_world(edit rng: random.Rng) -> List<Thing> {
@@ -133,19 +142,35 @@ fn cause_of(thing: Thing, needed: Int) -> Cause {
   :late_request
 }
 
+fn setbacks(world: [Thing], number: Int, from: Int, to: Int) -> List<(Int, Text, Int)> {
+  var found = List<(Int, Text, Int)>()
+  for time in from + 1..to {
+    for part, thing in world {
+      if not parts(world, number).has(part) { continue }
+      if is_loaded(thing, time) or not is_loaded(thing, time - 1) { continue }
+      back = first_time(time, later => is_loaded(thing, later)) else never_ms
+      found.push((time, "{part}", min(back, to) - time))
+    }
+  }
+
+  found
+}
+
 fn judge(world: [Thing], number: Int, from: Int) -> Verdict {
   missing = parts(world, number).filter(part => not is_loaded(world[part], from))
   at_fault = missing.filter(part => cause_of(world[part], from) != :queue)
   blamed = (if at_fault.is_empty() { missing } else { at_fault }).sorted_by(
     part => -(first_time(from, time => is_loaded(world[part], time)) else never_ms)
   )[0]
+  to = first_time(from, time => not is_late(world, number, time)) else never_ms
   Verdict {
     name: "{number}",
     from,
-    to: first_time(from, time => not is_late(world, number, time)) else never_ms,
+    to,
     blamed: "{blamed}",
     cause: cause_of(world[blamed], from),
     head_start: first_time(0, earlier => is_ready(world, number, from, earlier: earlier)),
+    setbacks: setbacks(world, number, from, to),
   }
 }
 
@@ -186,6 +211,15 @@ fn compare(seed: Int) -> List<Verdict> {
         blamed: recording.asset(it.culprit().id).name,
         cause: it.cause(),
         head_start: advise(it).map(advice => max(advice.earlier, advice.others_earlier)),
+        setbacks: it.setbacks
+          .map(
+            setback => (
+              Int(setback.gone.from),
+              recording.asset(setback.id).name,
+              setback.gone.length(),
+            )
+          )
+          .sorted(),
       })
       .sorted_by(it => (it.from, it.name[..]))
 
@@ -214,5 +248,6 @@ test "the worlds often have each cause, a part that's blamed for another, and on
   for cause in Cause.all { expect verdicts.count(it => it.cause == cause) >= 20 }
   expect verdicts.count(it => it.blamed != it.name) >= 20
   expect verdicts.count(it => it.head_start is none) >= 20
+  expect verdicts.count(it => it.setbacks.size > 1) >= 20
   expect verdicts.count(it => it.cause == :unfinished and it.head_start is not none) >= 20
 }

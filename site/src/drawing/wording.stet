@@ -95,6 +95,17 @@ pub fn remedy_for_others(recording: Recording, arrival: Arrival, advice: Advice)
   "Also request {subject} {duration(advice.others_earlier)} earlier."
 }
 
+// However early the requests were, the asset would vanish again with a part that's dropped.
+pub fn remedy_for_setbacks(recording: Recording, arrival: Arrival) -> Text? {
+  first = try arrival.setbacks.first()
+  count = Set.of(arrival.setbacks.map(setback => setback.id)).size
+  if count > 1 {
+    return "Also keep the {count} parts that were dropped during the wait in memory."
+  }
+
+  "Also keep {recording.asset(first.id).name} in memory, since it was dropped during the wait."
+}
+
 // When and where the blamed request had to be made.
 pub fn deadline(recording: Recording, arrival: Arrival, advice: Advice) -> Text {
   latest = advice.in_time.requested

@@ -2,7 +2,7 @@
 import ./asset { Asset, AssetId }
 import ./blame { Cause, Delay, explains, find_delay, is_loaded_without_queue }
 import ./catalog { Catalog, is_part, is_ready }
-import ./setback { Setback }
+import ./setback { Setback, find_setbacks, is_set_back, lists_each_setback }
 import ./spans { Ms, Span, covers, end_of_time }
 
 pub data Arrival {
@@ -12,7 +12,7 @@ pub data Arrival {
   has_appeared: Bool,
   // One for each part that wasn't loaded when it was needed, with the one that's blamed first.
   delays: List<Delay>,
-  // One for each time that a part was dropped while the wait went on, earliest first.
+  // One for each time that a part was dropped while the wait went on.
   setbacks: List<Setback>,
 } where delays.size > 0
 
@@ -22,11 +22,22 @@ pub fn Arrival.cause(self) -> Cause { @delays[0].cause }
 
 // Whether this is the asset that was late, or one that it was waiting for.
 pub fn Arrival.involves(self, id: AssetId) -> Bool {
-  @id == id or @delays.any(delay => delay.id == id)
+  @id == id or @delays.any(delay => delay.id == id) or @setbacks.any(setback => setback.id == id)
 }
 
-// The part of the wait that goes on an asset's own lifeline, and the cause that it's marked with.
-pub fn Arrival.share_of(self, id: AssetId) -> (Cause, Span)? {
+// What goes on an asset's own lifeline: its share of the wait, and each setback of its own.
+pub fn Arrival.marks_on(self, id: AssetId) -> List<(Cause, Span)> {
+  var marks = List<(Cause, Span)>()
+  if @share_of(id) is some(share) { marks.push(share) }
+  for setback in @setbacks {
+    if setback.id == id { marks.push((:early_drop, setback.gone)) }
+  }
+
+  marks
+}
+
+// The stretch from the start of the wait that an asset has a part in, and its cause.
+fn Arrival.share_of(self, id: AssetId) -> (Cause, Span)? {
   if id == @id { return (@cause(), @missing) }
   delay = try @delays.first_where(it => it.id == id)
   to = min(@missing.to, delay.finished_load?.loaded else @missing.to)
@@ -133,7 +144,7 @@ pub spec fn is_named(arrival: Arrival, part: Int, time: Int) -> Bool {
     delay.id == part and if delay.finished_load is some(load) { time < load.loaded }
   }
 
-  is_delayed or any setback in arrival.setbacks { setback.id == part and setback.gone.has(time) }
+  is_delayed or is_set_back(arrival.setbacks, part, time)
 }
 
 // At every instant of the wait, and not only its first, just the parts that were missing are named.
@@ -227,10 +238,11 @@ fn explain(catalog: Catalog, id: AssetId, missing: Span, grace: Ms) -> Arrival {
     missing,
     has_appeared: catalog.assets[id].visible.has(missing.to),
     delays,
-    setbacks: [],
+    setbacks: find_setbacks(catalog, id, missing),
   }
 
   prove names_the_missing(catalog.assets, id, missing.from, grace, arrival.delays)
+  proof delays_and_setbacks_are_all(catalog.assets, arrival, grace)
   prove arrival.delays.all_distinct(delay => delay.id)
   proof order_blames_the_last(arrival)
   prove every delay in arrival.delays {
@@ -240,6 +252,13 @@ fn explain(catalog: Catalog, id: AssetId, missing: Span, grace: Ms) -> Arrival {
   }
 
   arrival
+}
+
+// A part that's missing has either been so since the wait began, or been dropped during it.
+proof fn delays_and_setbacks_are_all(assets: [Asset], arrival: Arrival, grace: Ms) {
+  require names_the_missing(assets, arrival.id, arrival.missing.from, grace, arrival.delays)
+  require lists_each_setback(assets, arrival.id, arrival.missing, arrival.setbacks)
+  claim accounts_for_the_wait(assets, arrival)
 }
 
 fn find_delays(catalog: Catalog, id: AssetId, needed: Ms, grace: Ms) -> List<Delay> {

@@ -33,11 +33,12 @@ test "an arrival's head start is enough, and a millisecond less isn't" (sketches
   }
 }
 
-test "a head start is for the moment of need, and leaves out a part that's dropped later" {
+test "a head start is for the moment of need, and a part that's dropped later is a setback" {
   texture = make([load(0, 0, 1, 110), load(115, 115, 190, 300)])
   building = make([load(90, 90, 120, 300)], visible: [(100, 200)], needs: [0])
   arrival = find_arrivals(Catalog([texture, building]), 2)[0]
   expect arrival.missing.length() == 90 and arrival.head_start() == 20
+  expect arrival.setbacks.map(it => (it.id, it.gone)) == [(0, Span { from: 110, to: 190 })]
 }
 
 test "the memory with a head start matches adding up each millisecond" (

@@ -1,5 +1,5 @@
 // How early a request needed to be, and what it was waiting behind.
-import ./arrivals { Arrival, head_start_for, is_fair }
+import ./arrivals { Arrival, accounts_for_the_wait, head_start_for, is_fair }
 import ./asset { Asset, AssetId, Load }
 import ./catalog { is_part }
 import ./head_start { is_loaded_if_earlier }
@@ -73,6 +73,23 @@ pub proof fn advice_is_enough(assets: [Asset], arrival: Arrival, grace: Ms) {
       if is_part(assets, part, arrival.id) {
         earlier = if part == arrival.delays[0].id { advice.earlier } else { advice.others_earlier }
         asset.is_loaded(advice.needed) or is_loaded_if_earlier(asset, earlier, advice.needed)
+      }
+    }
+  }
+}
+
+// Nor does the asset vanish again before its wait would have ended, unless for a part that the
+// advice says to keep.
+pub proof fn advice_lasts(assets: [Asset], arrival: Arrival, grace: Ms, time: Ms) {
+  require is_fair(assets, arrival, grace) and accounts_for_the_wait(assets, arrival)
+  require arrival.missing.has(time)
+  claim if advise(arrival) is some(advice) {
+    every part, asset in assets {
+      if is_part(assets, part, arrival.id) {
+        earlier = if part == arrival.delays[0].id { advice.earlier } else { advice.others_earlier }
+        asset.is_loaded(time)
+          or is_loaded_if_earlier(asset, earlier, time)
+          or any setback in arrival.setbacks { setback.id == part }
       }
     }
   }

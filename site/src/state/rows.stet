@@ -18,8 +18,11 @@ live ordered: List<AssetId> = List
   .filled_by(session.recording.catalog.assets.size, id => AssetId(id))
   .sorted_by(id => first_mention(session.recording.asset(id)))
 
-live late_ids =
-  Set.of(session.arrivals.flat_map(arrival => arrival.delays.map(delay => delay.id) + [arrival.id]))
+live late_ids = Set.of(
+  session.arrivals.flat_map(
+    arrival => [arrival.id] + arrival.delays.map(it => it.id) + arrival.setbacks.map(it => it.id)
+  )
+)
 
 pub live listed = @ordered.filter(id => is_in_scope(id) and matches(session.recording.asset(id)))
 

@@ -6,6 +6,7 @@ import ../rules/arrivals { Arrival }
 import ../rules/asset { AssetId, Load }
 import ../rules/blame { Delay }
 import ../rules/lead
+import ../rules/setback { Setback }
 import ../rules/spans { Ms }
 import ../state/playhead
 import ../state/selection
@@ -35,11 +36,15 @@ pub view Explanation(arrival: Arrival) {
         if wording.remedy_for_others(session.recording, arrival, advice) is some(more) {
           <strong>" {typeset(more)}"</strong>
         }
+        if wording.remedy_for_setbacks(session.recording, arrival) is some(more) {
+          <strong>" {typeset(more)}"</strong>
+        }
       </p>
     }
     if arrival.delays.size > 1 {
       <OtherDelays delays={arrival.delays[1..]} needed={arrival.missing.from}/>
     }
+    if not arrival.setbacks.is_empty() { <Setbacks setbacks={arrival.setbacks}/> }
     if arrival.culprit().load is some(load) { <Rivals load={load}/> }
   </article>
 }
@@ -62,6 +67,20 @@ view OtherDelays(delays: [Delay], needed: Ms) {
           } else {
             "didn't load"
           }
+        </span>
+      </li>
+    }
+  </ul>
+}
+
+view Setbacks(setbacks: [Setback]) {
+  <h3>"Dropped during the wait"</h3>
+  <ul class="lines setbacks">
+    for i, setback in setbacks key i {
+      <li>
+        <AssetLink id={setback.id}/>
+        <span class="quiet">
+          "at {units.instant(setback.gone.from)}, for {units.duration(setback.gone.length())} of it"
         </span>
       </li>
     }

@@ -111,3 +111,17 @@ test "a part that's dropped partway through a wait is named, and the advice is t
     == "Request brick 500 ms earlier. | Also keep inn in memory, since it was dropped during the wait."
   expect told(tab, ".setbacks li > *") == "inn | at 3.200 s, for 2.6 s of it"
 }
+
+// The cart is there when the tower is needed, but goes at 5.5 s, and the crypt at 5.1 s.
+test "several parts that are dropped during a wait are listed in order, and advised on together" {
+  tab = open_with(
+    village
+      .replace(`"bytes": 4194304,`, `"bytes": 4194304, "needs": ["cart", "crypt"],`)
+      .replace(`"dropped": 9500`, `"dropped": 5500`)
+      .replace(`"dropped": 8000}`, `"dropped": 5100}, {"requested": 5200, "loaded": 5300}`)
+  )
+  expect told(tab, ".setbacks li > *")
+    == "crypt | at 5.100 s, for 200 ms of it | cart | at 5.500 s, for 4.5 s of it"
+  expect told(tab, ".advice strong")
+    == "Request it 1.2 s earlier. | Also keep the 2 parts that were dropped during the wait in memory."
+}

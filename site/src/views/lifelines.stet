@@ -43,7 +43,7 @@ view Lifeline(id: AssetId) {
   live asset = session.recording.asset(id)
   live catalog = session.recording.catalog
   live blocked = @asset.loaded_spans().without(@catalog.ready[id])
-  live late = session.arrivals.filter_map(arrival => arrival.share_of(id))
+  live late = session.arrivals.flat_map(arrival => arrival.marks_on(id))
 
   <li
     class.chosen={selection.asset_id == id}

@@ -91,3 +91,16 @@ test "a pinch keeps each time under its finger" {
   ends = path.replace("M", "").replace("16H", "").split(' ').list().map(x => x.to_float() else 0.0)
   expect (ends[0] - 100.0).abs() < 8.0 and (ends[1] - 500.0).abs() < 8.0
 }
+
+test "a part that's dropped during another's wait is marked, and is listed as late" {
+  tab = open_with(
+    village
+      .replace(`"bytes": 4194304,`, `"bytes": 4194304, "needs": ["cart"],`)
+      .replace(`"dropped": 9500`, `"dropped": 5500`)
+  )
+  tab.click("Late")
+  expect names(tab) == "well inn brick cart tower"
+  expect drawn(tab, "cart", "cause-early_drop") == "M550 8H1000"
+  tab.click("Inspect cart")
+  expect tab.is_visible("tower, 5.000 s")
+}

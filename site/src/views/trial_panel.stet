@@ -14,6 +14,7 @@ table Goal | label: Str | tenths: Int {
 pub view TrialPanel() {
   live total = session.arrivals.size
   live unknown = @total - trial.needed.size
+  live set_back = session.arrivals.count(arrival => not arrival.setbacks.is_empty())
 
   <div class="trial">
     if trial.needed.last() is some(longest) {
@@ -41,8 +42,9 @@ pub view TrialPanel() {
       <p class="quiet">
         "This supposes that each load waits and takes as long as it did. "
         if @unknown > 0 {
-          "It leaves out the {@unknown} with no finished load to measure."
+          "It leaves out the {@unknown} with no finished load to measure. "
         }
+        if @set_back > 0 { "It leaves out the drops during {@set_back} of the waits." }
       </p>
     } else {
       <p class="empty">

@@ -49,3 +49,14 @@ test "the head start doesn't carry over to another recording" {
   choose_file(tab, "desert.json", desert)
   expect tab.is_visible("Nothing arrived late.") and tab.count(css(".trial-line")) == 0
 }
+
+test "the trial says when a wait also had a drop, which it doesn't count" {
+  tab = open_trial(village)
+  expect not tab.has_text(css(".trial"), "drops during")
+  choose_file(
+    tab,
+    "dropped.json",
+    village.replace(`1000, "dropped": 9000`, `1000, "dropped": 3200`),
+  )
+  expect tab.has_text(css(".trial"), "It leaves out the drops during 1 of the waits.")
+}
