@@ -75,3 +75,13 @@ test "a camera that's going north points up" {
   tab = open_with(desert.replace(`1000, "x": 0, "y": 0`, `1000, "x": 0, "y": 216`))
   expect tab.attribute(css(".plan .camera"), "transform") == "translate(200 228) rotate(-90)"
 }
+
+test "a camera that will turn back looks ahead until it does" {
+  tab = open_with(
+    desert.replace(`1000, "x": 0, "y": 0`, `1000, "x": 376, "y": 0}, {"time": 2000, "x": 0, "y": 0`)
+  )
+  seek(tab, 750)
+  expect tab.attribute(css(".plan .camera"), "transform") == "translate(294 120) rotate(0)"
+  seek(tab, 1000)
+  expect tab.attribute(css(".plan .camera"), "transform") == "translate(388 120) rotate(-180)"
+}
