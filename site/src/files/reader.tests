@@ -54,6 +54,21 @@ test "a facing is in degrees from the east, and a camera that stops keeps lookin
     == ["270", "180", "180", "180"]
 }
 
+test "with no facings, the camera looks along each step that it takes" (stops: List<(i8, i8)>) {
+  corners = [(i8(0), i8(0)), (i8(1), i8(0))] + stops
+  points = List.filled_by(corners.size, n => RoutePoint {
+    time: n * 4,
+    x: F64(corners[n].0),
+    y: F64(corners[n].1),
+  })
+
+  route = check(RecordingFile { route: points, assets: [] }).route
+  for time in 0..corners.size * 4 {
+    (pose, next) = (route.pose_at(time), route.pose_at(time + 1).point)
+    expect pose.point.moved(pose.facing, pose.point.distance_to(next)).distance_to(next) < 1e-6
+  }
+}
+
 test "a place keeps each of its measures, and those that are left out are 10" {
   full = `{"name": "a", "bytes": 1, "place": {"x": 1, "y": 2, "width": 3, "depth": 4, "height": 5}}`
   plain = `{"name": "b", "bytes": 1, "place": {"x": 6, "y": 7}}`
