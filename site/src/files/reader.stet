@@ -172,7 +172,8 @@ fn read_route(points: [RoutePoint]) -> Route {
     }
 
     facing = point.facing.map(degrees => degrees * tau / 360.0) else heading
-    waypoints.push(Waypoint { time: point.time, pose: Pose { point: here, facing } })
+    keeps_facing = point.facing is none and points.get(index + 1)?.facing is none
+    waypoints.push(Waypoint { time: point.time, pose: Pose { point: here, facing }, keeps_facing })
   }
 
   Route { waypoints }

@@ -54,6 +54,15 @@ test "a facing is in degrees from the east, and a camera that stops keeps lookin
     == ["270", "180", "180", "180"]
 }
 
+test "the camera turns evenly to and from a facing that's given" {
+  route = read(
+    `{"route": [{"time": 0, "x": 0, "y": 0}, {"time": 2, "x": 1, "y": 0, "facing": 90}, {"time": 4, "x": 2, "y": 0}], "assets": []}`,
+    "run.json",
+  ).route
+  expect [0, 1, 2, 3, 4].map(time => (route.pose_at(time).facing * 360.0 / tau).to_fixed(0))
+    == ["0", "45", "90", "45", "0"]
+}
+
 test "with no facings, the camera looks along each step that it takes" (stops: List<(i8, i8)>) {
   corners = [(i8(0), i8(0)), (i8(1), i8(0))] + stops
   points = List.filled_by(corners.size, n => RoutePoint {

@@ -15,7 +15,8 @@ pub fn Point.moved(self, bearing: F64, distance: F64) -> Point {
 
 pub data Pose { point: Point, facing: F64 }
 
-pub data Waypoint { time: Ms, pose: Pose }
+// With `keeps_facing`, the camera doesn't begin to turn until it reaches the next waypoint.
+pub data Waypoint { time: Ms, pose: Pose, keeps_facing: Bool = false }
 
 pub data Route { waypoints: List<Waypoint> }
   where waypoints.size > 0
@@ -32,9 +33,10 @@ pub fn Route.pose_at(self, time: Int) -> Pose {
   next = @waypoints.get(passed) else return last.pose
   share = F64(time - last.time) / F64(next.time - last.time)
   (from, to) = (last.pose.point, next.pose.point)
+  swing = if last.keeps_facing { 0.0 } else { turn(last.pose.facing, next.pose.facing) }
   Pose {
     point: Point { x: from.x + (to.x - from.x) * share, y: from.y + (to.y - from.y) * share },
-    facing: last.pose.facing + turn(last.pose.facing, next.pose.facing) * share,
+    facing: last.pose.facing + swing * share,
   }
 }
 
