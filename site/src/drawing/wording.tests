@@ -34,6 +34,22 @@ test "each odd way of being late has a sentence that's true of it" {
     .starts_with("It was requested 30 ms ahead, but that request never finished")
 }
 
+test "a dropped asset isn't said to have loaded again if it never did" {
+  expect why_late([load(0, 0, 5, 90)])
+    == "It was dropped only 10 ms before it was needed, and never loaded again."
+}
+
+test "a request that follows another isn't told as if it were the first" {
+  expect why_late([load(0, 99, 99, 99), load(130, 130, 135, 300)])
+    == "It wasn't requested again until 30 ms after it was needed."
+  expect why_late([load(0, 0, 5, 50), load(100, 100, 135, 300)])
+    == "It wasn't requested again until the moment that it was needed."
+}
+
+test "a load that's cut off is timed to the recording's end" {
+  expect why_late([load(90, 95, 401, 401)]).ends_with("after loading for 305 ms.")
+}
+
 fn advice_for(request: Load) -> Text {
   recording = recording_of([request])
   arrival = find_arrivals(recording.catalog, 20)[0]

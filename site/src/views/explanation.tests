@@ -125,3 +125,10 @@ test "several parts that are dropped during a wait are listed in order, and advi
   expect told(tab, ".advice strong")
     == "Request it 1.2 s earlier. | Also keep the 2 parts that were dropped during the wait in memory."
 }
+
+test "a wait that's cut off is timed to the recording's end" {
+  tab = open_with(
+    village.replace(`, "started": 5000, "loaded": 6200`, "").replace(`, "loaded": 7400`, "")
+  )
+  expect told(tab, ".rivals li > *") == "well | 3 s"
+}
