@@ -2,6 +2,7 @@
 // README.md. The model shares no code with the reader or the rules. The text is written by hand, so
 // that it also covers the JSON, where the proofs stop.
 import random
+import ./drawing/wording
 import ./files/reader
 import ./rules/arrivals { find_arrivals }
 import ./rules/blame { Cause }
@@ -195,6 +196,38 @@ fn is_unseen(world: [Thing], part: Int, time: Int) -> Bool {
   is_held(world[part], time)
 }
 
+// The milliseconds that follow a phrase, if the sentence has it.
+fn figure_after(phrase: Str, said: Str) -> Int? {
+  (try said.cut_text(phrase).1).cut(' ').0.to_int()
+}
+
+// Whatever a sentence says of the blamed part has to be so in the world.
+fn check_sentence(said: Str, thing: Thing, needed: Int) {
+  is_back = first_time(needed, time => is_loaded(thing, time)) is not none
+  if said.contains("loading it again") { expect is_back }
+  if said.contains("never loaded") { expect not is_back }
+
+  trip = thing.trips.first_where(it => needed < it.dropped) else return
+  expect not said.contains("never requested") and not said.contains("no request")
+  if said.contains("wasn't requested") {
+    expect said.contains("requested again") == thing.trips.any(it => it.dropped <= needed)
+  }
+
+  work = min(min(trip.loaded, trip.dropped), last_instant + 1) - trip.started
+  for (phrase, ms) in [
+    ("was requested ", needed - trip.requested),
+    ("was requested only ", needed - trip.requested),
+    ("until ", trip.requested - needed),
+    ("waited ", trip.started - trip.requested),
+    ("loads in ", work),
+    ("after loading for ", work),
+    ("would have left ", needed - trip.requested - work),
+    ("would have been ", trip.requested + work - needed),
+  ] {
+    expect (figure_after(phrase, said) else ms) == ms
+  }
+}
+
 // Compares every figure for one world, and returns its verdicts.
 fn compare(seed: Int) -> List<Verdict> {
   var rng = random.new(seed)
@@ -222,6 +255,11 @@ fn compare(seed: Int) -> List<Verdict> {
           .sorted(),
       })
       .sorted_by(it => (it.from, it.name[..]))
+
+  for it in arrivals {
+    blamed = recording.asset(it.culprit().id).name.to_int() else panic("each name is a number")
+    check_sentence(wording.why(recording, it), world[blamed], it.missing.from)
+  }
 
   earlier = rng.below(12)
   expect count_saved(needed_by(arrivals), earlier)
