@@ -14,7 +14,7 @@ pub fn what_happened(arrival: Arrival) -> Text {
 
 pub fn why(recording: Recording, arrival: Arrival) -> Text {
   delay = arrival.culprit()
-  var reason = what_went_wrong(recording.asset(delay.id), delay, arrival.missing.from)
+  var reason = what_went_wrong(recording, delay, arrival.missing.from)
   if delay.finished_load is some(retry) and delay.load != retry {
     reason.add(" The request that did finish was made at {instant(retry.requested)}.")
   }
@@ -23,17 +23,20 @@ pub fn why(recording: Recording, arrival: Arrival) -> Text {
   "It needs {recording.asset(delay.id).name}, which {reason}"
 }
 
-fn what_went_wrong(asset: Asset, delay: Delay, needed: Int) -> Text {
+fn what_went_wrong(recording: Recording, delay: Delay, needed: Int) -> Text {
   if delay.cause == :early_drop and delay.dropped is some(dropped) {
     if dropped == needed { return "was dropped at the very moment that it was needed." }
-    return "was dropped only {duration(needed - dropped)} before it was needed. Keeping it would have saved loading it again."
+    too_soon = "was dropped only {duration(needed - dropped)} before it was needed"
+    if delay.finished_load is none { return "{too_soon}, and never loaded again." }
+    return "{too_soon}. Keeping it would have saved loading it again."
   }
 
+  asset = recording.asset(delay.id)
   load = delay.load else return given_up(asset, delay)
   match delay.cause {
     :queue => stuck_in_queue(load, needed)
     :unfinished => "was requested {duration(needed - load.requested)} ahead, but that request never finished, so there's no telling whether loading at once would have been in time."
-    :late_request | :early_drop => requested_late(load, needed)
+    :late_request | :early_drop => requested_late(recording, asset, load, needed)
   }
 }
 
@@ -53,17 +56,18 @@ fn stuck_in_queue(load: Load, needed: Int) -> Text {
     + "but waited {duration(load.queued().length())} in the queue. Loading at once would have {margin}."
 }
 
-fn requested_late(load: Load, needed: Int) -> Text {
+fn requested_late(recording: Recording, asset: Asset, load: Load, needed: Int) -> Text {
+  until = if asset.loads.first() == load { "until" } else { "again until" }
   if load.requested == needed {
-    return "wasn't requested until the moment that it was needed."
+    return "wasn't requested {until} the moment that it was needed."
   }
 
   if load.requested > needed {
-    return "wasn't requested until {duration(load.requested - needed)} after it was needed."
+    return "wasn't requested {until} {duration(load.requested - needed)} after it was needed."
   }
 
   ahead = "was requested only {duration(needed - load.requested)} ahead"
-  work = duration(load.loading().length())
+  work = duration(recording.recorded_part(load.loading()).length())
   if not load.is_finished() {
     return "{ahead}, and still hadn't finished after loading for {work}."
   }

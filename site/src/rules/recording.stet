@@ -4,7 +4,7 @@ import ./catalog { Catalog }
 import ./curve { Curve, level }
 import ./memory { held_bytes, in_use_bytes, unseen_at }
 import ./route { Route }
-import ./spans { Ms }
+import ./spans { Ms, Span }
 
 pub type Recording {
   pub readonly name: Text,
@@ -50,6 +50,11 @@ pub fn Recording.new(
 }
 
 pub fn Recording.asset(self, id: AssetId) -> read Asset { @catalog.assets[id] }
+
+// What's unfinished runs a millisecond past the end, which mustn't count toward how long it took.
+pub fn Recording.recorded_part(self, span: Span) -> Span {
+  span.overlap(Span { from: @start, to: @end })
+}
 
 // The figure that the page shows for an instant.
 pub fn Recording.memory_at(self, time: Int) -> Int {

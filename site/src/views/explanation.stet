@@ -88,7 +88,8 @@ view Setbacks(setbacks: [Setback]) {
 }
 
 view Rivals(load: Load) {
-  live rivals = lead.loading_during(session.recording.catalog.assets, load.queued())
+  live wait = session.recording.recorded_part(load.queued())
+  live rivals = lead.loading_during(session.recording.catalog.assets, @wait)
 
   if not @rivals.is_empty() {
     <h3>"Loading while it waited"</h3>
