@@ -91,3 +91,16 @@ test "nothing that a person does at random breaks the page" {
   set_time_limit(120s)
   open_with(village).run_random_steps(60)
 }
+
+test "the keyboard can get at the exact total, and at what too soon means" {
+  tab = open_with(village)
+  tab.focus("Find an asset")
+  tab.press("tab")
+  wait(1s)
+  expect tab.texts(role(:tooltip)) == ["66,060,288 bytes"]
+  tab.focus(role(:tab, "Late arrivals"))
+  tab.press("tab")
+  wait(1s)
+  expect tab.texts(role(:tooltip))
+    == ["A drop counts as too soon if the asset is needed again within this time."]
+}
