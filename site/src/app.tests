@@ -104,3 +104,12 @@ test "the keyboard can get at the exact total, and at what too soon means" {
   expect tab.texts(role(:tooltip))
     == ["A drop counts as too soon if the asset is needed again within this time."]
 }
+
+test "every tooltip is on something that Tab reaches" {
+  tab = open_with(village)
+  for control in ["inn at 3.000 s", "Inspect inn", "Ask earlier?", "Guide"] {
+    tab.click(control)
+    expect tab.count(css("[data-tip]")) > 0
+    expect tab.count(css("[data-tip]:not(button, input, select, [tabindex='0'])")) == 0
+  }
+}
