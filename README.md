@@ -130,7 +130,8 @@ Some other rules that you'd notice:
   is in time, and one that's dropped in the millisecond that it loads never finished.
 - An asset that's dropped while it's in view and ready is late again from that moment.
 - A texture counts as in view whenever something that depends on it is.
-- Sizes are shown rounded, in powers of 1,024. Point at the total for its exact bytes.
+- Sizes are shown rounded, in powers of 1,024. Point at the total, or tab to it, for its exact
+  bytes.
 - Nothing is saved, so a reload goes back to the sample.
 
 ## A recording

@@ -41,9 +41,13 @@ pub view Findings() {
 }
 
 view GraceField() {
-  <label data-tip="A drop counts as too soon if the asset is needed again within this time.">
+  <label>
     "Too soon:"
-    <select value={Int(session.grace)} on.change={session.set_grace(value)}>
+    <select
+      data-tip="A drop counts as too soon if the asset is needed again within this time."
+      value={Int(session.grace)}
+      on.change={session.set_grace(value)}
+    >
       for ms in graces { <option value="{ms}">{units.seconds(ms)}</option> }
     </select>
   </label>

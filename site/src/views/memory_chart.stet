@@ -22,7 +22,7 @@ pub view MemoryReadout() {
   live excess = @total - (session.recording.budget else @total)
 
   <div class="memory-readout">
-    <p class="total" data-tip="{@total.with_commas()} bytes">
+    <p class="total" tabindex="0" data-tip="{@total.with_commas()} bytes">
       <strong>{units.size(@total)}</strong>" held"
     </p>
     <p class="in-use">"{units.size(@in_use)} in use"</p>
