@@ -19,6 +19,17 @@ test "the sample that's downloaded reads back as the one that's shown" {
   expect tab.texts(css(".recording > *")) == summary
 }
 
+test "a file that's dropped on the guide is opened or refused, and the guide gets out of the way" {
+  tab = open_tab("/")
+  tab.add_file("village.json", "application/json", village)
+  tab.add_file("empty.json", "application/json", "")
+  for (name, shown) in [("village.json", "Village"), ("empty.json", "Dismiss")] {
+    tab.click("Guide")
+    tab.drop_files(role(:dialog), [name])
+    expect tab.is_visible(shown) and tab.count(role(:dialog)) == 0
+  }
+}
+
 test "the guide leads back to the sample" {
   tab = open_with(village)
   tab.press("?")
