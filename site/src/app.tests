@@ -20,6 +20,15 @@ test "a recording can be dropped on the page" {
     == ["desert.json", "1 s · 0 assets · 0 late arrivals · peak 0 B"]
 }
 
+test "nothing that the page draws is outside the part that takes a dropped file" {
+  tab = open_with("not a recording")
+  for control in ["Guide", "Close", "Ask earlier?"] {
+    tab.click(control)
+    expect tab.count(css(".dark > :not(.drop-zone)")) == 0
+      and tab.count(css(".dark > .drop-zone")) == 1
+  }
+}
+
 test "a bad file is explained and changes nothing, and can be opened once it's mended" {
   tab = open_with(village)
   choose_file(tab, "next.json", village.replace(`["brick"]`, `["slate"]`))
