@@ -9,11 +9,17 @@ import ./views/workspace { Workspace }
 
 view Page() {
   <div class="dark" on.keydown={keys.press(event)}>
-    <uploads.DropZone class="app" on.files={opening.open_files(value)}>
+    <uploads.DropZone class="app" on.files={take_drop(value)}>
       <Masthead/>
       <Workspace/>
+      if keys.is_guide_open { <Guide/> }
+      <tooltips.Tooltips/>
     </uploads.DropZone>
-    if keys.is_guide_open { <Guide/> }
-    <tooltips.Tooltips/>
   </div>
+}
+
+// The guide would hide the recording, or the reason that it was refused.
+fn take_drop(files: List<File>) {
+  keys.show_guide(false)
+  opening.open_files(files)
 }
