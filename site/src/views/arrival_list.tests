@@ -9,6 +9,12 @@ fn listed(tab: BrowserTab) -> List<Text> {
 
 fn current(tab: BrowserTab) -> List<Text> { tab.texts(css(".row-link[aria-current]")) }
 
+fn click_at(tab: BrowserTab, track: Str, x: F64, y: F64) {
+  tab.point_at(css(track), x, y)
+  tab.pointer_down()
+  tab.pointer_up()
+}
+
 test "each late arrival is listed with its cause, its wait and how much earlier to ask" {
   tab = open_with(village)
   expect listed(tab) == [
@@ -68,13 +74,9 @@ test "Next and Previous step from the chosen arrival, or from the playhead" {
 
 test "a click on a lifeline picks the gap that's under it, and not another row's" {
   tab = open_with(village)
-  tab.point_at(css(track_of("inn")), 325.0, 8.0)
-  tab.pointer_down()
-  tab.pointer_up()
+  click_at(tab, track_of("inn"), 325.0, 8.0)
   expect current(tab) == ["inn"] and tab.texts(css(".clock")) == ["3.000 s"]
-  tab.point_at(css(track_of("inn")), 560.0, 8.0)
-  tab.pointer_down()
-  tab.pointer_up()
+  click_at(tab, track_of("inn"), 560.0, 8.0)
   expect current(tab) == [] and tab.texts(css("#lifelines .chosen .name span")) == ["inn"]
 }
 
@@ -87,8 +89,30 @@ test "going to an arrival shows its story, from a second before the drop" {
 
 test "a click on the strip of late arrivals picks the one that's under it" {
   tab = open_with(village)
-  tab.point_at(css(".late-strip svg"), 720.0, 12.0)
-  tab.pointer_down()
-  tab.pointer_up()
+  click_at(tab, ".late-strip svg", 720.0, 12.0)
   expect current(tab) == ["well"] and tab.texts(css(".clock")) == ["7.100 s"]
+}
+
+// The inn is now missing from 3 s to 5.8 s, which overlaps the tower's wait and outlasts its brick.
+fn open_overlapping() -> BrowserTab {
+  open_with(
+    village.replace(
+      `"loaded": 1000, "dropped": 9000}`,
+      `"loaded": 1000, "dropped": 3200}, {"requested": 5000, "loaded": 5800}`,
+    )
+  )
+}
+
+test "where two waits overlap on the strip, a click picks the one whose bar it's on" {
+  tab = open_overlapping()
+  click_at(tab, ".late-strip svg", 550.0, 4.0)
+  expect current(tab) == ["tower"]
+  click_at(tab, ".late-strip svg", 550.0, 8.0)
+  expect current(tab) == ["inn"]
+}
+
+test "a click on a part's lifeline after it has come goes to that time" {
+  tab = open_overlapping()
+  click_at(tab, track_of("brick"), 500.0, 8.0)
+  expect current(tab) == [] and ((tab.value("Time").to_int() else 0) - 5000).abs() < 20
 }
