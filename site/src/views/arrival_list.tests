@@ -1,4 +1,4 @@
-import test_tabs { BrowserTab, css }
+import test_tabs { BrowserTab, css, open_tab }
 import ../village { choose_file, desert, open_with, seek, track_of, village }
 
 with test_tabs
@@ -115,4 +115,40 @@ test "a click on a part's lifeline after it has come goes to that time" {
   tab = open_overlapping()
   click_at(tab, track_of("brick"), 500.0, 8.0)
   expect current(tab) == [] and ((tab.value("Time").to_int() else 0) - 5000).abs() < 20
+}
+
+// Where each bar of a path starts, its height, and where it ends.
+fn bars_of(tab: BrowserTab, path: Str) -> List<List<F64>> {
+  if tab.count(css(path)) == 0 { return [] }
+  (tab.attribute(css(path), "d") else "").replace("H", " ")
+    .split('M')
+    .list()[1..]
+    .map(bar => bar.split(' ').list().filter_map(number => number.to_float()))
+}
+
+test "each bar on the sample's strip leads to a wait of its own cause, that's under way there" {
+  set_time_limit(120s)
+  tab = open_tab("/")
+  for cause in Cause.all[..3] {
+    bars = bars_of(tab, ".late-strip .cause-{cause.name}").filter(bar => bar[2] - bar[0] > 4.0)
+    expect not bars.is_empty()
+    for bar in bars {
+      click_at(tab, ".late-strip svg", bar[2] - 2.0, bar[1])
+      expect tab.texts(css(".explanation header .cause")) == [cause.label]
+      playhead = tab.attribute(css(".late-strip .playhead"), "d") else ""
+      expect playhead.strip_prefix("M")?.cut(' ').0.to_float() is some(x) and x < bar[2]
+    }
+  }
+}
+
+test "along each lifeline, a click picks a wait just where one is marked" {
+  set_time_limit(120s)
+  tab = open_overlapping()
+  for name in ["inn", "brick", "tower", "well"] {
+    marks = Cause.all.flat_map(cause => bars_of(tab, "{track_of(name)} .cause-{cause.name}"))
+    for x in [280.0, 335.0, 400.0, 560.0, 600.0, 720.0] {
+      click_at(tab, track_of(name), x, 8.0)
+      expect current(tab).size == if marks.any(bar => bar[0] < x < bar[2]) { 1 } else { 0 }
+    }
+  }
 }
