@@ -2,6 +2,7 @@
 import ../rules/arrivals { Arrival }
 import ../rules/asset { AssetId }
 import ../rules/blame { Cause }
+import ../rules/spans { Span }
 import ./playhead
 import ./rows
 import ./session
@@ -88,14 +89,16 @@ pub fn show_lifeline(id: AssetId) {
   @reveals += 1
 }
 
-// The arrival that's nearest to a time, if one is within reach. With an `id`, it's one that
-// involves that asset.
-pub fn arrival_near(time: Int, reach: Int, id: AssetId? = none) -> Size? {
-  close = List.filled_by(session.arrivals.size, index => Size(index)).filter(index => {
-    it = session.arrivals[index]
-    (if id is some(part) { it.involves(part) } else { true })
-      and it.missing.from - reach <= time <= it.missing.to + reach
-  })
+// The arrival with the nearest mark to a time, if one is within reach. Of those that are under it,
+// it's the one that began nearest.
+pub fn arrival_near(time: Int, reach: Int, marks_of: fn(Arrival) -> List<Span>) -> Size? {
+  var close = List<(Int, Int, Size)>()
+  for index, it in session.arrivals {
+    for mark in marks_of(it) {
+      distance = max(max(mark.from - time, time - mark.to), 0)
+      if distance <= reach { close.push((distance, (mark.from - time).abs(), index)) }
+    }
+  }
 
-  close.min_by(index => (needed_at(index) - time).abs())
+  close.min()?.2
 }

@@ -152,3 +152,11 @@ test "along each lifeline, a click picks a wait just where one is marked" {
     }
   }
 }
+
+test "a click on the strip that's above a bar picks it, and one that's far from any moves the time" {
+  tab = open_with(village)
+  click_at(tab, ".late-strip svg", 720.0, 2.0)
+  expect current(tab) == ["well"]
+  click_at(tab, ".late-strip svg", 900.0, 12.0)
+  expect current(tab) == ["well"] and ((tab.value("Time").to_int() else 0) - 9000).abs() < 20
+}

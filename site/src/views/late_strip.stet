@@ -1,5 +1,6 @@
 // Every late arrival on one strip, so that clusters show at a glance.
 import icons { Icon }
+import ../rules/arrivals { Arrival }
 import ../rules/blame { Cause }
 import ../rules/spans { Span }
 import ../state/playhead
@@ -35,23 +36,32 @@ pub view LateStrip() {
       for cause in Cause.all {
         <path
           class="cause-{cause.name}"
-          d={playhead.shown.bars(spans_of(cause), 4 + 4 * Int(cause))}
+          d={playhead.shown.bars(spans_of(cause), row_y(cause))}
         />
       }
     </PanTrack>
   </div>
 }
 
-fn spans_of(cause: Cause) -> List<Span> {
-  session.arrivals.filter_map(arrival => if arrival.cause() == cause {
-    arrival.missing
-  } else {
-    none
-  })
+fn row_y(cause: Cause) -> Int { 4 + 4 * Int(cause) }
+
+fn bars_in_row(cause: Cause, arrival: Arrival) -> List<Span> {
+  if arrival.cause() == cause { [arrival.missing] } else { [] }
 }
 
+fn spans_of(cause: Cause) -> List<Span> {
+  session.arrivals.flat_map(arrival => bars_in_row(cause, arrival))
+}
+
+// The rows are thin, so a click that misses in its own row tries the next nearest.
 fn pick(tap: Tap) {
-  index = selection.arrival_near(tap.time, tap.reach) else return playhead.go_to(tap.time)
-  selection.pick_arrival(index)
-  selection.show_lifeline(session.arrivals[index].id)
+  var rows: List<Cause> = Cause.all
+  rows.sort_with((a, b) => (F64(row_y(a)) - tap.y).abs() < (F64(row_y(b)) - tap.y).abs())
+  for cause in rows {
+    index = selection.arrival_near(tap.time, tap.reach, it => bars_in_row(cause, it)) else continue
+    selection.pick_arrival(index)
+    return selection.show_lifeline(session.arrivals[index].id)
+  }
+
+  playhead.go_to(tap.time)
 }

@@ -80,9 +80,8 @@ view Lifeline(id: AssetId) {
 }
 
 fn pick(id: AssetId, tap: Tap) {
-  if selection.arrival_near(tap.time, tap.reach, id: id) is some(index) {
-    return selection.pick_arrival(index)
-  }
+  near = selection.arrival_near(tap.time, tap.reach, it => it.marks_on(id).map(mark => mark.1))
+  if near is some(index) { return selection.pick_arrival(index) }
 
   selection.pick_asset(id)
   playhead.go_to(tap.time)

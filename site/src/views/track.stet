@@ -30,8 +30,9 @@ pub view ScrubTrack(height: Int, children: view(), ...svg) {
   </svg>
 }
 
-// A click, and how many milliseconds to each side of it are close enough to count as hit.
-pub data Tap { time: Int, reach: Int }
+// A click, and how many milliseconds to each side of it are close enough to count as hit. `y` is
+// in the track's own units.
+pub data Tap { time: Int, reach: Int, y: F64 }
 
 // The tracks share this, so that the two fingers of a pinch can be on different rows.
 var pointers = gestures.Pointers.new()
@@ -46,7 +47,7 @@ pub view PanTrack(height: Int, children: view(), on.tap: Tap, ...svg) {
     on.pointermove={
       if @pointers.move(leveled(event)) is some(motion) { follow(motion, event.width) }
     }
-    on.pointerup={if @pointers.lift(leveled(event)) { on.tap(tap_at(event)) }}
+    on.pointerup={if @pointers.lift(leveled(event)) { on.tap(tap_at(event, height)) }}
     on.pointercancel={@pointers.cancel(leveled(event))}
     on.wheel={
       if event.ctrl or event.meta or event.shift or event.dx.abs() > event.dy.abs() {
@@ -64,10 +65,11 @@ pub view PanTrack(height: Int, children: view(), on.tap: Tap, ...svg) {
 // Each row measures from its own top, so only the distance across means anything.
 fn leveled(event: PointerEvent) -> PointerEvent { PointerEvent { ..event, y: 0.0 } }
 
-fn tap_at(event: PointerEvent) -> Tap {
+fn tap_at(event: PointerEvent, height: Int) -> Tap {
   pixels = if event.touch { 14.0 } else { 5.0 }
   reach = viewport.whole_ms(pixels / event.width * playhead.shown.length())
-  Tap { time: playhead.shown.time_at(event.x / event.width), reach }
+  y = event.y / event.height * F64(height)
+  Tap { time: playhead.shown.time_at(event.x / event.width), reach, y }
 }
 
 view PlayheadLine(height: Int) {
