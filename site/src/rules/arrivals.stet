@@ -93,12 +93,16 @@ spec fn came_no_later(delay: Delay, other: Delay) -> Bool {
 }
 
 // The blame goes to the part that came last, leaving out those that were only queued unless they
-// all were.
+// all were. The page is given that part, and its cause.
 pub spec fn blames_the_last(arrival: Arrival) -> Bool {
+  blamed = arrival.delays[0]
   is_all_queue = every delay in arrival.delays { delay.cause == :queue }
-  (arrival.cause() == :queue) == is_all_queue and every delay in arrival.delays {
-    if is_all_queue or delay.cause != :queue { came_no_later(delay, arrival.delays[0]) }
-  }
+  arrival.culprit() == blamed
+    and arrival.cause() == blamed.cause
+    and (blamed.cause == :queue) == is_all_queue
+    and every delay in arrival.delays {
+      if is_all_queue or delay.cause != :queue { came_no_later(delay, blamed) }
+    }
 }
 
 pub spec fn is_fair(assets: [Asset], arrival: Arrival, grace: Int) -> Bool {
