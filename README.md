@@ -39,6 +39,12 @@ The brief leaves these open. This is what the page does today.
   Unless it had already loaded for too long to have been in time, it goes under a fourth heading,
   "Never finished", which shows only if there is one. If it was requested again, the cause is still
   that of the first request, and how much earlier to ask is measured by the one that finished.
+- **What if a request was canceled before the need?** Canceling isn't counted as a drop, however
+  recent. The asset is judged by its next request, so it's usually "Requested too late". The
+  alternative is to count it as dropped too soon.
+- **What if the engine doesn't record when a load starts?** Then each load is taken to have started
+  at once, so time in the queue counts as loading and as held, and a queue's fault comes out as
+  "Requested too late". The page doesn't warn of this. The alternative is to require `started`.
 - **What if several parts were missing?** All are listed. The blame goes to the one that came last,
   leaving out those that were only queued unless they all were. One that never came counts as last.
   A tie goes to the asset itself, and then by the order of its `needs`. The replay bars are of the
@@ -47,6 +53,11 @@ The brief leaves these open. This is what the page does today.
 - **What does "earlier" suppose?** That each request would wait and load for as long as it did. The
   page doesn't simulate your queue, or know that one load has to finish before another is requested.
   A request that never started, or never finished, still doesn't.
+- **What if "earlier" is before the last drop?** The figure is still given, and "Ask earlier?"
+  counts the arrival as saved, with the asset held once. That supposes that a request for an asset
+  that's still in memory keeps it there. In an engine that ignores such a request, only keeping the
+  asset would help. Three of the sample's arrivals are like this. The alternative is to give them no
+  figure.
 - **What if a part is dropped partway through a wait?** The wait goes on as one late arrival, whose
   cause and head start are for the moment of need. The drop is listed with it and marked on that
   part's lifeline, and the advice is also to keep that part. It isn't counted under "Dropped too
@@ -121,8 +132,9 @@ The rest is only tested:
 The ranges of the numbers in a file are checked at run time, as it's read.
 
 site/src/model.tests writes recordings as text, and compares their figures with those of a slow
-model that shares no code with the page. The page tests read figures and drawings back from a small
-recording that's worked out by hand, and open one of 10,500 assets.
+model that shares no code with the page. It checks the explanations against that model too. The page
+tests read figures and drawings back from a small recording that's worked out by hand, and open one
+of 10,500 assets.
 
 Some other rules that you'd notice:
 
@@ -130,6 +142,8 @@ Some other rules that you'd notice:
   is in time, and one that's dropped in the millisecond that it loads never finished.
 - An asset that's dropped while it's in view and ready is late again from that moment.
 - A texture counts as in view whenever something that depends on it is.
+- The playhead stops a millisecond before the last time in the file. A load that starts at that very
+  time counts toward the peak, though you can't step to it.
 - Sizes are shown rounded, in powers of 1,024. Point at the total, or tab to it, for its exact
   bytes.
 - Nothing is saved, so a reload goes back to the sample.
@@ -157,7 +171,9 @@ times out of order, an asset that's requested again before it's dropped, or size
 more than an exabyte.
 
 The page keeps each asset's whole set of dependencies, so it suits the shallow graphs of real games,
-and would be slow on a chain that's thousands deep.
+and not long chains. In Chromium, 10,500 assets opened in 0.3 s, a chain of 3,000 in 2 s, and a
+chain of 10,000 in 31 s and 4 GB. With 40,000 late arrivals, a step of the playhead takes over half
+a second.
 
 ## The code
 
