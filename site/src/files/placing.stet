@@ -40,6 +40,8 @@ pub fn place(needs: [List<Int>]) -> List<Int> {
     invariant has_no_repeats(order, needs.size)
     invariant every user in 0..needs.size { order.has(user) == (unmet[user] == 0) }
     invariant every user in 0..needs.size { unmet[user] == count_unmet(needs[user], order[..done]) }
+
+    // A position is only added once all of its needs are in the part that's done.
     invariant follows_its_needs(needs, order)
 
     next = order[done]

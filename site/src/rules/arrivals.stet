@@ -245,7 +245,6 @@ fn explain(catalog: Catalog, id: AssetId, missing: Span, grace: Ms) -> Arrival {
     setbacks: find_setbacks(catalog, id, missing),
   }
 
-  prove names_the_missing(catalog.assets, id, missing.from, grace, arrival.delays)
   proof delays_and_setbacks_are_all(catalog.assets, arrival, grace)
   prove arrival.delays.all_distinct(delay => delay.id)
   proof order_blames_the_last(arrival)

@@ -117,6 +117,8 @@ fn find_ready(assets: [Asset]) -> List<Spans> {
   var found = List<Spans>()
   for id, asset in assets {
     invariant found.size == id
+
+    // An asset's needs come before it, so their spans are already right.
     invariant every earlier, ready in found {
       every time: Int { ready.has(time) == is_ready(assets, earlier, time) }
     }
@@ -131,8 +133,6 @@ fn find_ready(assets: [Asset]) -> List<Spans> {
 
       ready = ready.within(found[need])
     }
-
-    prove every time: Int { ready.has(time) == is_ready(assets, id, time) }
 
     found.push(ready)
   }

@@ -34,10 +34,7 @@ pub view LateStrip() {
   <div class="late-strip">
     <PanTrack height={20} role="img" aria-label="Late arrivals over time" on.tap={pick(value)}>
       for cause in Cause.all {
-        <path
-          class="cause-{cause.name}"
-          d={playhead.shown.bars(spans_of(cause), row_y(cause))}
-        />
+        <path class="cause-{cause.name}" d={playhead.shown.bars(spans_of(cause), row_y(cause))}/>
       }
     </PanTrack>
   </div>
