@@ -132,3 +132,16 @@ test "a wait that's cut off is timed to the recording's end" {
   )
   expect told(tab, ".rivals li > *") == "well | 3 s"
 }
+
+test "a part that's dropped twice during a wait is listed twice, and advised on once" {
+  tab = open_with(
+    village.replace(
+      `"loaded": 1000, "dropped": 9000}`,
+      `"loaded": 1000, "dropped": 3100}, {"requested": 3100, "loaded": 3200, "dropped": 3300}`,
+    )
+  )
+  expect told(tab, ".setbacks .quiet")
+    == "at 3.100 s, for 100 ms of it | at 3.300 s, for 2.7 s of it"
+  expect told(tab, ".advice")
+    .ends_with("Also keep inn in memory, since it was dropped during the wait.")
+}
