@@ -26,44 +26,38 @@ drop it on the page.
   what it costs in memory.
 - **Guide** has the other keys, an example of a recording, and the sample to download.
 
-## Open questions
+## The rules
 
-The brief leaves these open. This is what the page does today.
+The brief leaves these open, and the owner has settled them.
 
-- **When is an asset held?** From the start of its load until it's dropped. A request that's still
-  in the queue holds nothing.
-- **How soon is too soon?** A drop is blamed if the asset was needed again within 5 seconds, which
-  you can change. It comes before the other causes, since without it there'd have been nothing to
-  load.
-- **What if a request never finished?** Its load time isn't known, so the queue can't be blamed.
+- **An asset is held from the start of its load until it's dropped.** A request that's still in the
+  queue holds nothing.
+- **A drop is too soon if the asset is needed again within 5 seconds,** which you can change. It
+  comes before the other causes, since without it there'd have been nothing to load.
+- **The queue isn't blamed for a request that never finished,** since its load time isn't known.
   Unless it had already loaded for too long to have been in time, it goes under a fourth heading,
   "Never finished", which shows only if there is one. If it was requested again, the cause is still
   that of the first request, and how much earlier to ask is measured by the one that finished.
-- **What if a request was canceled before the need?** Canceling isn't counted as a drop, however
-  recent. The asset is judged by its next request, so it's usually "Requested too late". The
-  alternative is to count it as dropped too soon.
-- **What if the engine doesn't record when a load starts?** Then each load is taken to have started
-  at once, so time in the queue counts as loading and as held, and a queue's fault comes out as
-  "Requested too late". The page doesn't warn of this. The alternative is to require `started`.
-- **What if several parts were missing?** All are listed. The blame goes to the one that came last,
-  leaving out those that were only queued unless they all were. One that never came counts as last.
-  A tie goes to the asset itself, and then by the order of its `needs`. The replay bars are of the
-  blamed part alone. The advice has a figure for it and one for the others, and the table has the
-  larger.
-- **What does "earlier" suppose?** That each request would wait and load for as long as it did. The
-  page doesn't simulate your queue, or know that one load has to finish before another is requested.
-  A request that never started, or never finished, still doesn't.
-- **What if "earlier" is before the last drop?** The figure is still given, and "Ask earlier?"
-  counts the arrival as saved, with the asset held once. That supposes that a request for an asset
-  that's still in memory keeps it there. In an engine that ignores such a request, only keeping the
-  asset would help. Three of the sample's arrivals are like this. The alternative is to give them no
-  figure.
-- **What if a part is dropped partway through a wait?** The wait goes on as one late arrival, whose
-  cause and head start are for the moment of need. The drop is listed with it and marked on that
-  part's lifeline, and the advice is also to keep that part. It isn't counted under "Dropped too
-  soon", or in the spreadsheet. The alternative is to begin a new arrival at each such drop.
+- **A cancel isn't a drop,** however recent. The asset is judged by its next request, so it's
+  usually "Requested too late".
+- **A load with no recorded start is taken to have started at once.** So its time in the queue
+  counts as loading and as held, and a queue's fault comes out as "Requested too late".
+- **Of several missing parts, the one that came last is blamed,** leaving out those that were only
+  queued unless they all were. All are listed. One that never came counts as last. A tie goes to the
+  asset itself, and then by the order of its `needs`. The replay bars are of the blamed part alone.
+  The advice has a figure for it and one for the others, and the table has the larger.
+- **"Earlier" supposes that each request would wait and load for as long as it did.** The page
+  doesn't simulate your queue, or know that one load has to finish before another is requested. A
+  request that never started, or never finished, still doesn't.
+- **A request for an asset that's still in memory keeps it there.** So where "earlier" is before the
+  last drop, the figure is still given, and "Ask earlier?" counts the arrival as saved, with the
+  asset held once. Three of the sample's arrivals are like this.
+- **A wait stays whole when a part is dropped during it.** It's one late arrival, whose cause and
+  head start are for the moment of need. The drop is listed with it and marked on that part's
+  lifeline, and the advice is also to keep that part. It isn't counted under "Dropped too soon", or
+  in the spreadsheet.
 
-## The rules, and what's proved
+## What's proved
 
 These are proved for every recording, of the functions in site/src/rules and site/src/files.
 
@@ -90,7 +84,7 @@ The late arrivals:
   that fits, its last drop, its next request and the load that ended its wait.
 - With the parts that were dropped during the wait, each names exactly those that were missing at
   every later instant of it too.
-- The part that's blamed, and so the cause that's counted, is the one that "Open questions" says.
+- The part that's blamed, and so the cause that's counted, is the one that "The rules" says.
 
 How early to ask, with "earlier" as it's supposed above:
 
