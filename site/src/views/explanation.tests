@@ -1,4 +1,5 @@
 import test_tabs { BrowserTab, css }
+import ../house { house }
 import ../village { choose_file, open_with, village }
 
 with test_tabs
@@ -144,4 +145,39 @@ test "a part that's dropped twice during a wait is listed twice, and advised on 
     == "at 3.100 s, for 100 ms of it | at 3.300 s, for 2.7 s of it"
   expect told(tab, ".advice")
     .ends_with("Also keep inn in memory, since it was dropped during the wait.")
+}
+
+fn bars(tab: BrowserTab) -> Text { told(tab, ".replays > .quiet") }
+
+test "a load with no recorded start is timed from its request, and isn't replayed with no queue" {
+  tab = open_with(house(`{"requested": 8000, "loaded": 10500}`))
+  expect told(tab, "header > :not(button)") == "house | Requested too late"
+  expect told(tab, ".story")
+    == "Needed at 10.000 s, and appeared 500 ms later. It was requested 2 s ahead, and took 2.5 s "
+      + "from request to loaded. Its start wasn't recorded, so some of that may have been in the queue."
+  expect told(tab, ".advice strong") == "Request it 500 ms earlier."
+  expect bars(tab) == "As recorded | Asked in time"
+  expect told(tab, ".outcome") == "500 ms late | in time"
+}
+
+test "a start that equals the request is a recorded one" {
+  tab = open_with(house(`{"requested": 8000, "started": 8000, "loaded": 10500}`))
+  expect told(tab, ".story")
+    == "Needed at 10.000 s, and appeared 500 ms later. It was requested only 2 s ahead "
+      + "and loads in 2.5 s, so even with no queue it would have been 500 ms late."
+  expect bars(tab) == "As recorded | With no queue | Asked in time"
+}
+
+test "the queue isn't suggested for a request that came after the need" {
+  tab = open_with(house(`{"requested": 10200, "loaded": 10500}`))
+  expect told(tab, ".story")
+    == "Needed at 10.000 s, and appeared 500 ms later. It wasn't requested until 200 ms after it was needed."
+  expect bars(tab) == "As recorded | Asked in time"
+}
+
+// The inn's brick waits from 1 s until 2 s, which is when the crypt is loaded.
+test "a load with no recorded start may have spent less of another's wait loading" {
+  tab = open_with(village.replace(`900, "started": 1000,`, "900,"))
+  tab.click("inn at 3.000 s")
+  expect told(tab, ".rivals li > *") == "crypt | never seen | up to 1 s"
 }

@@ -1,5 +1,9 @@
-import test_tabs { css }
-import ../village { open_with, village }
+import json
+import test_tabs { BrowserTab, css }
+import ../house { house }
+import ../sample/streamer
+import ../village { choose_file, open_with, village }
+import ./guide
 
 with test_tabs
 
@@ -43,4 +47,45 @@ test "the spreadsheet gives the table's head start, and leaves an unknown one bl
   tab.click("Download all late arrivals as CSV")
   expect tab.downloads()[0].text().lines()[1..3]
     == ["3000,inn,Requested too late,inn,500,500", "5000,tower,Never finished,tower,5000,"]
+}
+
+fn notice(tab: BrowserTab) -> Text { tab.texts(css(".unrecorded")).join(" | ") }
+
+test "a notice counts the loads with no recorded start, whichever tab or cause is chosen" {
+  tab = open_with(house(`{"requested": 8000, "loaded": 10500}`))
+  for control in ["Stuck in the queue: 0", "Ask earlier?", "Late arrivals"] {
+    tab.click(control)
+    expect notice(tab)
+      == "Loads with no recorded start: 1 of 1. Their time in the queue is being counted as loading and as held."
+  }
+
+  choose_file(tab, "after.json", house(`{"requested": 10200, "loaded": 10500}`))
+  expect notice(tab).contains(" 1 of 1.")
+  choose_file(tab, "example.json", guide.example)
+  expect notice(tab).contains(" 1 of 2.")
+}
+
+test "there's no notice if each load that has `loaded` has `started`" {
+  for (loads, counted) in [
+    (`{"requested": 8000, "started": 8000, "loaded": 10500}`, "Requested too late: 1"),
+    (`{"requested": 8000, "started": 10000, "loaded": 10500}`, "Stuck in the queue: 1"),
+    (`{"requested": 8000}`, "Never finished: 1"),
+  ] {
+    tab = open_with(house(loads))
+    expect tab.is_visible(counted) and notice(tab) == ""
+  }
+}
+
+test "the sample with no starts has a notice, until the sample itself is opened" {
+  var file = streamer.record()
+  for edit asset in file.assets {
+    for edit load in asset.loads { load.started = none }
+  }
+
+  tab = open_with(json.encode(file))
+  expect tab.texts(css(".cause-counts strong")) == ["26", "0", "17"]
+  expect notice(tab).contains(" 154 of 154.")
+  tab.click("Guide")
+  tab.click("Open the sample")
+  expect tab.texts(css(".cause-counts strong")) == ["3", "23", "17"] and notice(tab) == ""
 }

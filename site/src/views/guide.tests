@@ -36,3 +36,10 @@ test "the guide leads back to the sample" {
   tab.click("Open the sample")
   expect tab.is_visible("Port Merrow (simulated sample)") and tab.count(role(:dialog)) == 0
 }
+
+test "the guide says why a start is worth recording, and doesn't clear the queue without one" {
+  tab = open_tab("/")
+  tab.click("Guide")
+  expect tab.has_text(role(:dialog), "Without it, time in the queue can't be told from loading")
+  expect tab.has_text(css(".verdicts"), "If its start wasn't recorded, the queue may still be")
+}
