@@ -15,7 +15,8 @@ const grace = 3
 // This stands for the time of an event that never happened.
 const never_ms = 1000
 
-data Trip { requested: Int, started: Int, loaded: Int, dropped: Int }
+// A trip whose start is left out of the file counts as having started when it was requested.
+data Trip { requested: Int, started: Int, loaded: Int, dropped: Int, lacks_start: Bool = false }
 data Thing { bytes: Int, needs: List<Int>, trips: List<Trip>, sightings: List<(Int, Int)> }
 
 // What's said of a late arrival: its asset, its wait, the part that's blamed, and how early to ask.
@@ -26,6 +27,7 @@ data Verdict {
   blamed: Text,
   cause: Cause,
   head_start: Int?,
+  is_replayed_without_queue: Bool,
   // When each part that was dropped during the wait went, its name, and how long it was gone for.
   setbacks: List<(Int, Text, Int)>,
 }
@@ -57,6 +59,7 @@ fn make_trips(edit rng: random.Rng) -> List<Trip> {
     trips.push(match rng.below(8) {
       0 => Trip { requested, started: never_ms, loaded: never_ms, dropped: time }
       1 => Trip { requested, started, loaded: never_ms, dropped: time }
+      2 | 3 => Trip { requested, started: requested, loaded, dropped: time, lacks_start: true }
       else => Trip { requested, started, loaded, dropped: time }
     })
 
@@ -87,8 +90,7 @@ fn write(world: [Thing], edit rng: random.Rng) -> Text {
 
 fn write_trip(trip: Trip) -> Text {
   var text = "\{\"requested\":{trip.requested}"
-  is_start_implied = trip.started == trip.requested and trip.loaded != never_ms
-  if trip.started != never_ms and not is_start_implied { text.add(",\"started\":{trip.started}") }
+  if trip.started != never_ms and not trip.lacks_start { text.add(",\"started\":{trip.started}") }
   if trip.loaded != never_ms { text.add(",\"loaded\":{trip.loaded}") }
   if trip.dropped != never_ms { text.add(",\"dropped\":{trip.dropped}") }
   "{text}}"
@@ -164,13 +166,16 @@ fn judge(world: [Thing], number: Int, from: Int) -> Verdict {
     part => -(first_time(from, time => is_loaded(world[part], time)) else never_ms)
   )[0]
   to = first_time(from, time => not is_late(world, number, time)) else never_ms
+  head_start = first_time(0, earlier => is_ready(world, number, from, earlier: earlier))
+  replayed = world[blamed].trips.first_where(it => from < it.loaded < it.dropped)
   Verdict {
     name: "{number}",
     from,
     to,
     blamed: "{blamed}",
     cause: cause_of(world[blamed], from),
-    head_start: first_time(0, earlier => is_ready(world, number, from, earlier: earlier)),
+    head_start,
+    is_replayed_without_queue: head_start is not none and replayed?.lacks_start == false,
     setbacks: setbacks(world, number, from, to),
   }
 }
@@ -213,19 +218,31 @@ fn check_sentence(said: Str, thing: Thing, needed: Int) {
     expect said.contains("requested again") == thing.trips.any(it => it.dropped <= needed)
   }
 
-  work = min(min(trip.loaded, trip.dropped), last_instant + 1) - trip.started
-  for (phrase, ms) in [
+  is_in_doubt =
+    trip.lacks_start and trip.requested < needed and cause_of(thing, needed) == :late_request
+  expect said.contains("start wasn't recorded") == is_in_doubt
+  expect said.contains("from request to loaded") == is_in_doubt
+  if trip.lacks_start { expect said.contains("queue") == is_in_doubt }
+
+  figures: List<(Str, Int)> = [
     ("was requested ", needed - trip.requested),
     ("was requested only ", needed - trip.requested),
     ("until ", trip.requested - needed),
+    ("took ", trip.loaded - trip.requested),
+  ]
+  work = min(min(trip.loaded, trip.dropped), last_instant + 1) - trip.started
+  by_the_start: List<(Str, Int)> = [
     ("waited ", trip.started - trip.requested),
     ("loads in ", work),
     ("after loading for ", work),
     ("would have left ", needed - trip.requested - work),
     ("would have been ", trip.requested + work - needed),
-  ] {
-    expect (figure_after(phrase, said) else ms) == ms
+  ]
+  if trip.lacks_start {
+    for (phrase, _) in by_the_start { expect not said.contains(phrase) }
   }
+
+  for (phrase, ms) in figures + by_the_start { expect (figure_after(phrase, said) else ms) == ms }
 }
 
 // Compares every figure for one world, and returns its verdicts.
@@ -244,6 +261,7 @@ fn compare(seed: Int) -> List<Verdict> {
         blamed: recording.asset(it.culprit().id).name,
         cause: it.cause(),
         head_start: advise(it).map(advice => max(advice.earlier, advice.others_earlier)),
+        is_replayed_without_queue: advise(it)?.without_queue is not none,
         setbacks: it.setbacks
           .map(
             setback => (
@@ -286,6 +304,7 @@ test "the worlds often have each cause, a part that's blamed for another, and on
   for cause in Cause.all { expect verdicts.count(it => it.cause == cause) >= 20 }
   expect verdicts.count(it => it.blamed != it.name) >= 20
   expect verdicts.count(it => it.head_start is none) >= 20
+  expect verdicts.count(it => it.head_start is not none and not it.is_replayed_without_queue) >= 20
   expect verdicts.count(it => it.setbacks.size > 1) >= 20
   expect verdicts.count(it => it.cause == :unfinished and it.head_start is not none) >= 20
 }

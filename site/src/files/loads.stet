@@ -11,6 +11,7 @@ pub spec fn is_read_from(load: Load, entry: LoadEntry, end: Int) -> Bool {
 
   load.requested == entry.requested
     and load.started == (entry.started else load.started)
+    and load.is_start_assumed == (entry.loaded is not none and entry.started is none)
     and load.loaded == (entry.loaded else load.loaded)
     and load.dropped == (entry.dropped else (end + 1))
     and every time in 0..=end {
@@ -79,5 +80,6 @@ fn read_load(name: Str, load: LoadEntry, end: Time) -> Load {
     }
   }
 
-  Load { requested, started, loaded, dropped }
+  is_start_assumed = load.started is none and load.loaded is not none
+  Load { requested, started, loaded, dropped, is_start_assumed }
 }

@@ -10,8 +10,14 @@ pub type AssetId = Size
 
 // One trip through memory. A phase that was never reached is empty, so a request that was canceled
 // in the queue has `started == loaded == dropped`.
-pub data Load { requested: Ms, started: Ms, loaded: Ms, dropped: Ms }
-  where requested <= started <= loaded <= dropped
+pub data Load {
+  requested: Ms,
+  started: Ms,
+  loaded: Ms,
+  dropped: Ms,
+  // The file has `loaded` and no `started`, so what counts as loading may have been the queue.
+  is_start_assumed: Bool = false,
+} where requested <= started <= loaded <= dropped
 
 pub fn Load.queued(self) -> Span { Span { from: @requested, to: @started } }
 

@@ -15,9 +15,9 @@ pub data Advice {
   earlier: Int,
   // The same for the other missing parts, taken together. It's 0 if there were none.
   others_earlier: Int,
-  // The blamed part's load, three ways.
+  // The blamed part's load, three ways. Only a recorded start tells the queue from the loading.
   recorded: Replay,
-  without_queue: Replay,
+  without_queue: Replay?,
   in_time: Replay,
 }
 
@@ -51,14 +51,18 @@ fn replay(requested: Int, wait: Int, work: Int) -> Replay {
   Replay { requested, started: requested + wait, loaded: requested + wait + work }
 }
 
-// The first replay is the load itself, and the second has no wait. The third is the first, moved by
-// the advised figure, and it lands in the very millisecond of the need.
+// The first replay is the load itself. The second has no wait, and is there just if the start was
+// recorded. The third is the first, moved by the advised figure, and it lands in the very
+// millisecond of the need.
 pub spec fn replays(advice: Advice, load: Load) -> Bool {
-  (recorded, unqueued, in_time) = (advice.recorded, advice.without_queue, advice.in_time)
+  (recorded, in_time) = (advice.recorded, advice.in_time)
   recorded == Replay { requested: load.requested, started: load.started, loaded: load.loaded }
-    and unqueued.requested == load.requested
-    and unqueued.started == load.requested
-    and unqueued.loaded - unqueued.started == load.loaded - load.started
+    and (advice.without_queue is none) == load.is_start_assumed
+    and (if advice.without_queue is some(unqueued) {
+      unqueued.requested == load.requested
+        and unqueued.started == load.requested
+        and unqueued.loaded - unqueued.started == load.loaded - load.started
+    })
     and in_time.requested == load.requested - advice.earlier
     and in_time.started == load.started - advice.earlier
     and in_time.loaded == load.loaded - advice.earlier
@@ -114,7 +118,9 @@ pub proof fn advice_is_least(assets: [Asset], arrival: Arrival, grace: Ms) {
 pub proof fn replay_agrees_with_the_cause(assets: [Asset], arrival: Arrival, grace: Ms) {
   require is_fair(assets, arrival, grace)
   claim if advise(arrival) is some(advice) and arrival.cause() != :early_drop {
-    (advice.without_queue.loaded <= advice.needed) == (arrival.cause() == :queue)
+    if advice.without_queue is some(unqueued) {
+      (unqueued.loaded <= advice.needed) == (arrival.cause() == :queue)
+    }
   }
 }
 

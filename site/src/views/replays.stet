@@ -2,11 +2,11 @@
 // gone with no queue, and as it would have gone if requested in time.
 import ../drawing/units
 import ../drawing/viewport { Viewport, number }
-import ../rules/lead { Advice }
+import ../rules/lead { Advice, Replay }
 
 pub view Replays(advice: Advice) {
   live shown = Viewport.between(advice.in_time.requested, advice.recorded.loaded)
-  live replays = [
+  live replays: List<(Str, Replay?)> = [
     ("As recorded", advice.recorded),
     ("With no queue", advice.without_queue),
     ("Asked in time", advice.in_time),
@@ -15,7 +15,8 @@ pub view Replays(advice: Advice) {
   needed = advice.needed
 
   <div class="replays">
-    for (label, replay) in @replays key label {
+    for (label, known) in @replays key label {
+      replay = known else continue
       (started, loaded) = (replay.started, replay.loaded)
       <span class="quiet">{label}</span>
       <svg viewBox="0 0 {viewport.width} 18" preserveAspectRatio="none" aria-hidden="true">
