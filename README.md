@@ -41,7 +41,13 @@ The brief leaves these open, and the owner has settled them.
 - **A cancel isn't a drop,** however recent. The asset is judged by its next request, so it's
   usually "Requested too late".
 - **A load with no recorded start is taken to have started at once.** So its time in the queue
-  counts as loading and as held, and a queue's fault comes out as "Requested too late".
+  counts as loading and as held, and a queue's fault comes out as "Requested too late". A notice
+  above the counts of causes says how many of the loads that have `loaded` have no `started`. A
+  `started` that equals `requested` is a recorded start.
+- **The page never gives such a load's load time, or its outcome with no queue.** It has no "With no
+  queue" bar. If it's blamed as "Requested too late", and was requested before the need, the
+  explanation gives the time from request to loaded, and says that some may have been in the queue.
+  Under "Loading while it waited", its time is given as "up to" so much.
 - **Of several missing parts, the one that came last is blamed,** leaving out those that were only
   queued unless they all were. All are listed. One that never came counts as last. A tie goes to the
   asset itself, and then by the order of its `needs`. The replay bars are of the blamed part alone.
@@ -94,8 +100,8 @@ How early to ask, with "earlier" as it's supposed above:
   larger is the table's. Each part then stays for the whole of the wait, unless it's listed as
   dropped during it.
 - The replay bars are the blamed load as recorded, with no wait, and moved by the advised figure,
-  which lands it at the moment of need. Unless a drop is blamed, the second is in time exactly when
-  the queue is blamed.
+  which lands it at the moment of need. The second is there exactly when that load's start was
+  recorded. Unless a drop is blamed, it's in time exactly when the queue is blamed.
 - "Ask earlier?" counts exactly the arrivals that would be in time, and the head start that it
   offers for saving so many is the least that does. Its memory is exactly what would be held, and
   its peak is the true one, which is never below the recorded one.
@@ -121,6 +127,7 @@ The rest is only tested:
   and that each drop during a wait is listed just once, with its time.
 - That each view shows the right figure, and the sums that views do themselves: the counts by cause,
   the total under "Unseen in memory", the excess over the budget, and how many arrivals make "Half".
+- The counts in the notice of unrecorded starts, and that no sentence gives such a load's load time.
 - The wording, the rounding, the spreadsheet, and all that's drawn.
 
 The ranges of the numbers in a file are checked at run time, as it's read.

@@ -279,6 +279,10 @@ fn compare(seed: Int) -> List<Verdict> {
     check_sentence(wording.why(recording, it), world[blamed], it.missing.from)
   }
 
+  trips = world.flat_map(thing => thing.trips)
+  expect recording.load_counts.loaded == trips.count(it => it.loaded != never_ms)
+  expect recording.load_counts.without_start == trips.count(it => it.lacks_start)
+
   earlier = rng.below(12)
   expect count_saved(needed_by(arrivals), earlier)
     == verdicts.count(it => (it.head_start else never_ms) <= earlier)

@@ -66,6 +66,8 @@ fn requested_late(recording: Recording, asset: Asset, load: Load, needed: Int) -
     return "wasn't requested {until} {duration(load.requested - needed)} after it was needed."
   }
 
+  if load.is_start_assumed { return start_unknown(load, needed) }
+
   ahead = "was requested only {duration(needed - load.requested)} ahead"
   work = duration(recording.recorded_part(load.loading()).length())
   if not load.is_finished() {
@@ -73,6 +75,12 @@ fn requested_late(recording: Recording, asset: Asset, load: Load, needed: Int) -
   }
 
   "{ahead} and loads in {work}, so even with no queue it would have been {duration(load.loaded_without_queue() - needed)} late."
+}
+
+fn start_unknown(load: Load, needed: Int) -> Text {
+  lost = if load.is_finished() { "" } else { " It was dropped the moment that it loaded." }
+  "was requested {duration(needed - load.requested)} ahead, and took {duration(load.loaded - load.requested)} from request to loaded. "
+    + "Its start wasn't recorded, so some of that may have been in the queue.{lost}"
 }
 
 pub fn remedy(recording: Recording, arrival: Arrival, advice: Advice) -> Text {

@@ -2,13 +2,14 @@ import ../rules/arrivals { find_arrivals }
 import ../rules/catalog { Catalog }
 import ../rules/fixtures { load, make }
 import ../rules/lead { advise }
+import ../rules/recording { LoadCounts }
 import ../rules/route { Point, Pose, Route, Waypoint }
 
 // A recording of one asset, which is in view from 100 until 200.
 fn recording_of(loads: List<Load>) -> Recording {
   pose = Pose { point: Point { x: 0.0, y: 0.0 }, facing: 0.0 }
   route = Route { waypoints: [Waypoint { time: 0, pose }] }
-  Recording("", 0, 400, none, route, Catalog([make(loads, visible: [(100, 200)])]))
+  Recording("", 0, 400, none, route, Catalog([make(loads, visible: [(100, 200)])]), LoadCounts {})
 }
 
 fn why_late(loads: List<Load>) -> Text {
@@ -48,6 +49,12 @@ test "a request that follows another isn't told as if it were the first" {
 
 test "a load that's cut off is timed to the recording's end" {
   expect why_late([load(90, 95, 401, 401)]).ends_with("after loading for 305 ms.")
+}
+
+test "a load with no recorded start has no load time, even if it's dropped as it loads" {
+  expect why_late([Load { ..load(90, 90, 150, 150), is_start_assumed: true }])
+    == "It was requested 10 ms ahead, and took 60 ms from request to loaded. Its start wasn't recorded, "
+      + "so some of that may have been in the queue. It was dropped the moment that it loaded."
 }
 
 fn advice_for(request: Load) -> Text {

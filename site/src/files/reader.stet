@@ -4,7 +4,7 @@ import json
 import math { tau }
 import ../rules/asset { Asset, AssetId, Place }
 import ../rules/catalog { Catalog }
-import ../rules/recording { Recording }
+import ../rules/recording { LoadCounts, Recording }
 import ../rules/route { Point, Pose, Route, Waypoint }
 import ../rules/spans { Span, Spans }
 import ./format { AssetEntry, RecordingFile, RoutePoint, Time, Unreadable }
@@ -92,7 +92,12 @@ pub fn check(file: RecordingFile) -> Recording fails Unreadable {
   proof is_over_by_the_last_mention(file, end)
   entries = ordering.needs_first(file.assets)
   assets = read_assets(entries, end)
-  Recording(file.name, start, end, file.budget, route, Catalog(assets))
+  Recording(file.name, start, end, file.budget, route, Catalog(assets), count_loads(entries))
+}
+
+fn count_loads(entries: [AssetEntry]) -> LoadCounts {
+  loaded = entries.flat_map(entry => entry.loads.filter(load => load.loaded is not none))
+  LoadCounts { loaded: loaded.size, without_start: loaded.count(load => load.started is none) }
 }
 
 spec fn is_over_by(entry: AssetEntry, end: Int) -> Bool {

@@ -17,7 +17,7 @@ pub data Load {
   dropped: Ms,
   // The file has `loaded` and no `started`, so what counts as loading may have been the queue.
   is_start_assumed: Bool = false,
-} where requested <= started <= loaded <= dropped
+} where requested <= started <= loaded <= dropped and (started == requested or not is_start_assumed)
 
 pub fn Load.queued(self) -> Span { Span { from: @requested, to: @started } }
 

@@ -105,6 +105,7 @@ pub fn find_delay(id: AssetId, asset: Asset, needed: Ms, grace: Ms) -> Delay {
   proved require not asset.is_loaded(needed)
   claim result.id == id
   claim explains(result, asset, needed, grace)
+  claim if result.cause == :queue { result.load is some(it) and not it.is_start_assumed }
 
   // The loads are in order, so the first that fits in the list is the first in time.
   prove every later in 0..asset.loads.size {

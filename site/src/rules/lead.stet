@@ -42,7 +42,7 @@ pub fn advise(arrival: Arrival) -> Advice? {
     earlier: try arrival.culprit().lateness(needed),
     others_earlier: try head_start_for(arrival.delays[1..], needed),
     recorded: replay(load.requested, wait, work),
-    without_queue: replay(load.requested, 0, work),
+    without_queue: if load.is_start_assumed { none } else { replay(load.requested, 0, work) },
     in_time: replay(latest_request(load, needed), wait, work),
   }
 }
@@ -132,15 +132,19 @@ fn latest_request(load: Load, needed: Int) -> Int {
   needed - (load.loaded - load.requested)
 }
 
-// Another asset, and how much of a wait it spent loading.
-pub data Rival { id: AssetId, overlap: Int }
+// Another asset, and how much of a wait it spent loading. If a start wasn't recorded, it may have
+// spent some of that in the queue.
+pub data Rival { id: AssetId, overlap: Int, may_be_less: Bool = false }
 
 // The assets that were loading during a wait, longest first.
 pub fn loading_during(assets: [Asset], wait: Span) -> List<Rival> {
   var rivals = List<Rival>()
   for id, asset in assets {
     overlap = asset.loads.sum(load => load.loading().overlap(wait).length())
-    if overlap > 0 { rivals.push(Rival { id, overlap }) }
+    if overlap == 0 { continue }
+    may_be_less =
+      asset.loads.any(load => load.is_start_assumed and load.loading().overlap(wait).length() > 0)
+    rivals.push(Rival { id, overlap, may_be_less })
   }
 
   rivals.sorted_by(rival => -rival.overlap)

@@ -15,3 +15,10 @@ test "an asset that loaded twice during a wait counts both times" {
   twice = make([load(0, 10, 12, 13), load(14, 15, 18, 99)])
   expect loading_during([twice], Span { from: 10, to: 20 }) == [Rival { id: 0, overlap: 5 }]
 }
+
+test "a rival's time is in doubt only if a load with no recorded start falls in the wait" {
+  asset = make([Load { ..load(0, 0, 10, 12), is_start_assumed: true }, load(12, 15, 18, 99)])
+  expect loading_during([asset], Span { from: 10, to: 20 }) == [Rival { id: 0, overlap: 3 }]
+  expect loading_during([asset], Span { from: 9, to: 20 })
+    == [Rival { id: 0, overlap: 4, may_be_less: true }]
+}

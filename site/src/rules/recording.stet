@@ -6,6 +6,9 @@ import ./memory { held_bytes, in_use_bytes, unseen_at }
 import ./route { Route }
 import ./spans { Ms, Span }
 
+// How many of a file's loads have `loaded`, and how many of those have no `started`.
+pub data LoadCounts { loaded: Int = 0, without_start: Int = 0 }
+
 pub type Recording {
   pub readonly name: Text,
   // The first and last times that the recording mentions.
@@ -14,6 +17,7 @@ pub type Recording {
   pub readonly budget: ByteCount?,
   pub readonly route: Route,
   pub readonly catalog: Catalog,
+  pub readonly load_counts: LoadCounts,
   pub readonly memory: Curve,
   pub readonly memory_in_use: Curve,
 }
@@ -32,6 +36,7 @@ pub fn Recording.new(
   budget: ByteCount?,
   take route: Route,
   take catalog: Catalog,
+  load_counts: LoadCounts,
 ) -> Recording {
   require start < end
   claim result.start == start and result.end == end and result.budget == budget
@@ -46,6 +51,7 @@ pub fn Recording.new(
     memory: memory.total_curve(catalog.assets),
     memory_in_use: memory.in_use_curve(catalog),
     catalog,
+    load_counts,
   }
 }
 

@@ -36,8 +36,9 @@ pub view ArrivalList() {
     is_paged: false,
   )
 
+  // The notice of unrecorded starts takes its room from the table.
   task reveal_chosen {
-    restart on selection.chosen
+    restart on selection.chosen, session.recording.load_counts
 
     await next_draw()
     :arrival(index) = selection.chosen else return

@@ -100,7 +100,10 @@ view Rivals(load: Load) {
           if session.recording.catalog.in_use[rival.id].is_empty() {
             <span class="wasted">"never seen"</span>
           }
-          <span class="quiet">{units.duration(rival.overlap)}</span>
+          <span class="quiet">
+            if rival.may_be_less { "up to " }
+            {units.duration(rival.overlap)}
+          </span>
         </li>
       }
       if @rivals.size > most_rivals {

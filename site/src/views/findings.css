@@ -22,4 +22,6 @@ label {
 
 select { width: auto; height: 26px; min-height: 0; padding-block: 0; font-size: 12px }
 
+.unrecorded { display: block; margin: 8px 10px 0; padding: 4px 8px; font-size: 12px }
+
 .contents { display: flex; flex: 1; flex-direction: column; min-height: 0; margin: 0; padding: 0 }

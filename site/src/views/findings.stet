@@ -31,6 +31,7 @@ pub view Findings() {
       <GraceField/>
       <DownloadButton/>
     </header>
+    <UnrecordedStarts/>
     <tabs.Panel id="findings" class="contents">
       match @tab {
         :arrivals => <ArrivalList/>
@@ -38,6 +39,20 @@ pub view Findings() {
       }
     </tabs.Panel>
   </section>
+}
+
+// This is outside the tabs, since it bears on the trial's memory as well as on the causes.
+view UnrecordedStarts() {
+  live counts = session.recording.load_counts
+
+  if @counts.without_start > 0 {
+    <p class="alert warning unrecorded" role="status">
+      <strong>
+        "Loads with no recorded start: {@counts.without_start.with_commas()} of {@counts.loaded.with_commas()}. "
+      </strong>
+      "Their time in the queue is being counted as loading and as held."
+    </p>
+  }
 }
 
 view GraceField() {

@@ -1,5 +1,5 @@
 import json
-import test_tabs { BrowserTab, css }
+import test_tabs { BrowserTab, css, wait }
 import ../house { house }
 import ../sample/streamer
 import ../village { choose_file, open_with, village }
@@ -76,16 +76,28 @@ test "there's no notice if each load that has `loaded` has `started`" {
   }
 }
 
-test "the sample with no starts has a notice, until the sample itself is opened" {
+fn sample_without_starts() -> Text {
   var file = streamer.record()
   for edit asset in file.assets {
     for edit load in asset.loads { load.started = none }
   }
 
-  tab = open_with(json.encode(file))
+  json.encode(file)
+}
+
+test "the sample with no starts has a notice, until the sample itself is opened" {
+  tab = open_with(sample_without_starts())
   expect tab.texts(css(".cause-counts strong")) == ["26", "0", "17"]
   expect notice(tab).contains(" 154 of 154.")
   tab.click("Guide")
   tab.click("Open the sample")
   expect tab.texts(css(".cause-counts strong")) == ["3", "23", "17"] and notice(tab) == ""
+}
+
+test "the notice doesn't push the chosen arrival out of the table" {
+  tab = open_with(sample_without_starts())
+  wait(1s)
+  (row, table) =
+    (tab.bounding_box(css(".row-link[aria-current]")), tab.bounding_box(css("#arrivals")))
+  expect table.y < row.y and row.y + row.height <= table.y + table.height
 }

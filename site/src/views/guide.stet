@@ -48,7 +48,9 @@ view Verdicts() {
       "It had been loaded, and was dropped shortly before it was needed. You choose how shortly."
     </dd>
     <dt><CauseLabel cause={:late_request}/></dt>
-    <dd>"It would have been late even with no queue."</dd>
+    <dd>
+      "It would have been late even with no queue, as far as the recording shows. If its start wasn't recorded, the queue may still be at fault."
+    </dd>
     <dt><CauseLabel cause={:queue}/></dt>
     <dd>
       "Every missing part would have been in time, had it loaded as soon as it was requested."
@@ -69,6 +71,12 @@ view Format() {
     "A route's point may have a "
     <code>"facing"</code>
     ", in degrees counterclockwise from the east."
+  </p>
+  <p>
+    "Record when each load "
+    <code>"started"</code>
+    ". Without it, time in the queue can't be told from loading, so it counts as loading and as held, "
+    "and an asset that was stuck in the queue comes out as requested too late."
   </p>
   <code_view.Code text={example} language="json" line_numbers={false}/>
   <div class="row">

@@ -1,5 +1,5 @@
-// One load drawn three times against the moment that it was needed: as it went, as it would have
-// gone with no queue, and as it would have gone if requested in time.
+// One load drawn against the moment that it was needed: as it went, as it would have gone with no
+// queue if that's known, and as it would have gone if requested in time.
 import ../drawing/units
 import ../drawing/viewport { Viewport, number }
 import ../rules/lead { Advice, Replay }
