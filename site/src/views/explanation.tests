@@ -181,3 +181,33 @@ test "a load with no recorded start may have spent less of another's wait loadin
   tab.click("inn at 3.000 s")
   expect told(tab, ".rivals li > *") == "crypt | never seen | up to 1 s"
 }
+
+test "a request that was canceled just before the need is named, whether or not another came" {
+  canceled = `{"requested": 5000, "started": 9000, "dropped": 9800}`
+  named = "A request made at 5.000 s was canceled at 9.800 s, and letting it finish might have been enough."
+  tab = open_with(house(canceled + `, {"requested": 10000, "started": 10000, "loaded": 11000}`))
+  expect told(tab, "header > :not(button)") == "house | Requested too late"
+  expect told(tab, ".story")
+    == "Needed at 10.000 s, and appeared 1 s later. It wasn't requested again until the moment that it was needed. {named}"
+  expect told(tab, ".advice strong") == "Request it 1 s earlier."
+  choose_file(tab, "once.json", house(canceled))
+  expect told(tab, "header > :not(button)") == "house | Requested too late"
+  expect told(tab, ".story")
+    .ends_with("It was never loaded, and had no request open then or later. {named}")
+  expect told(tab, ".advice") == "" and tab.is_visible("unknown")
+}
+
+test "a cancel is named up to the last millisecond of Too soon, and follows a change of it" {
+  loads =
+    `{"requested": 1000, "dropped": 5000}, {"requested": 8000, "started": 10000, "loaded": 10500}`
+  queued = "Needed at 10.000 s, and appeared 500 ms later. It was requested 2 s ahead and loads in 500 ms, "
+    + "but waited 2 s in the queue. Loading at once would have left 1.5 s to spare."
+  tab = open_with(house(loads))
+  expect told(tab, "header > :not(button)") == "house | Stuck in the queue"
+  expect told(tab, ".story")
+    == "{queued} A request made at 1.000 s was canceled at 5.000 s, and letting it finish might have been enough."
+  choose_file(tab, "sooner.json", house(loads.replace("5000", "4999")))
+  expect told(tab, ".story") == queued
+  tab.type("Too soon:", "10 s")
+  expect told(tab, ".story").contains("canceled at 4.999 s")
+}
