@@ -28,6 +28,7 @@ data Verdict {
   cause: Cause,
   head_start: Int?,
   is_replayed_without_queue: Bool,
+  tells_of_a_cancel: Bool,
   // When each part that was dropped during the wait went, its name, and how long it was gone for.
   setbacks: List<(Int, Text, Int)>,
 }
@@ -145,6 +146,12 @@ fn cause_of(thing: Thing, needed: Int) -> Cause {
   :late_request
 }
 
+// The last request to have ended by the need, if it never finished and ended within the grace.
+fn recent_cancel(thing: Thing, needed: Int) -> Trip? {
+  last = try thing.trips.filter(it => it.dropped <= needed).last()
+  if last.loaded >= last.dropped and needed - last.dropped <= grace { last } else { none }
+}
+
 fn setbacks(world: [Thing], number: Int, from: Int, to: Int) -> List<(Int, Text, Int)> {
   var found = List<(Int, Text, Int)>()
   for time in from + 1..to {
@@ -176,6 +183,7 @@ fn judge(world: [Thing], number: Int, from: Int) -> Verdict {
     cause: cause_of(world[blamed], from),
     head_start,
     is_replayed_without_queue: head_start is not none and replayed?.lacks_start == false,
+    tells_of_a_cancel: recent_cancel(world[blamed], from) is not none,
     setbacks: setbacks(world, number, from, to),
   }
 }
@@ -208,6 +216,12 @@ fn figure_after(phrase: Str, said: Str) -> Int? {
 
 // Whatever a sentence says of the blamed part has to be so in the world.
 fn check_sentence(said: Str, thing: Thing, needed: Int) {
+  if recent_cancel(thing, needed) is some(it) {
+    expect said.contains(
+      "made at 0.{it.requested.zero_pad(3)} s was canceled at 0.{it.dropped.zero_pad(3)} s"
+    )
+  }
+
   is_back = first_time(needed, time => is_loaded(thing, time)) is not none
   if said.contains("loading it again") { expect is_back }
   if said.contains("never loaded") { expect not is_back }
@@ -262,6 +276,7 @@ fn compare(seed: Int) -> List<Verdict> {
         cause: it.cause(),
         head_start: advise(it).map(advice => max(advice.earlier, advice.others_earlier)),
         is_replayed_without_queue: advise(it)?.without_queue is not none,
+        tells_of_a_cancel: wording.why(recording, it).contains("letting it finish"),
         setbacks: it.setbacks
           .map(
             setback => (
@@ -305,7 +320,11 @@ test "the worlds often have each cause, a part that's blamed for another, and on
   var verdicts = List<Verdict>()
   for seed in 0..100 { verdicts.append(compare(seed)) }
 
-  for cause in Cause.all { expect verdicts.count(it => it.cause == cause) >= 20 }
+  for cause in Cause.all {
+    expect verdicts.count(it => it.cause == cause) >= 20
+    expect verdicts.any(it => it.cause == cause and it.tells_of_a_cancel)
+  }
+
   expect verdicts.count(it => it.blamed != it.name) >= 20
   expect verdicts.count(it => it.head_start is none) >= 20
   expect verdicts.count(it => it.head_start is not none and not it.is_replayed_without_queue) >= 20
