@@ -39,7 +39,10 @@ The brief leaves these open, and the owner has settled them.
   "Never finished", which shows only if there is one. If it was requested again, the cause is still
   that of the first request, and how much earlier to ask is measured by the one that finished.
 - **A cancel isn't a drop,** however recent. The asset is judged by its next request, so it's
-  usually "Requested too late".
+  usually "Requested too late". But take the blamed part's last request to have ended at or before
+  the need. If it never finished, and was canceled within "Too soon" of the need, the explanation
+  says when it was made and canceled, and that letting it finish might have been enough, whatever
+  the cause.
 - **A load with no recorded start is taken to have started at once.** So its time in the queue
   counts as loading and as held, and a queue's fault comes out as "Requested too late". A notice
   above the counts of causes says how many of the loads that have `loaded` have no `started`. A
@@ -87,7 +90,7 @@ The late arrivals:
 - They cover exactly the instants at which an asset is visible and isn't ready. Each wait is listed
   once and whole, in order of time, and says rightly whether the asset appeared.
 - Each names exactly the parts that weren't loaded when it was needed, once each, with the one cause
-  that fits, its last drop, its next request and the load that ended its wait.
+  that fits, its last drop, any recent cancel, its next request and the load that ended its wait.
 - With the parts that were dropped during the wait, each names exactly those that were missing at
   every later instant of it too.
 - The part that's blamed, and so the cause that's counted, is the one that "The rules" says.

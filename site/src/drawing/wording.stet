@@ -19,6 +19,12 @@ pub fn why(recording: Recording, arrival: Arrival) -> Text {
     reason.add(" The request that did finish was made at {instant(retry.requested)}.")
   }
 
+  if delay.canceled is some(request) {
+    reason.add(
+      " A request made at {instant(request.requested)} was canceled at {instant(request.dropped)}, and letting it finish might have been enough."
+    )
+  }
+
   if delay.id == arrival.id { return "It {reason}" }
   "It needs {recording.asset(delay.id).name}, which {reason}"
 }
@@ -42,6 +48,12 @@ fn what_went_wrong(recording: Recording, delay: Delay, needed: Int) -> Text {
 
 fn given_up(asset: Asset, delay: Delay) -> Text {
   dropped = delay.dropped else return "was never loaded, and had no request open then or later."
+
+  // A recent cancel gets a sentence of its own.
+  if delay.canceled is not none {
+    return "was dropped at {instant(dropped)}, and never loaded again."
+  }
+
   if asset.loads.last() is some(last) and not last.is_finished() {
     return "was dropped at {instant(dropped)}, and its last request was canceled at {instant(last.dropped)}."
   }

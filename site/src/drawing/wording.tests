@@ -42,9 +42,18 @@ test "a dropped asset isn't said to have loaded again if it never did" {
 
 test "a request that follows another isn't told as if it were the first" {
   expect why_late([load(0, 99, 99, 99), load(130, 130, 135, 300)])
-    == "It wasn't requested again until 30 ms after it was needed."
+    == "It wasn't requested again until 30 ms after it was needed. "
+      + "A request made at 0.000 s was canceled at 0.099 s, and letting it finish might have been enough."
   expect why_late([load(0, 0, 5, 50), load(100, 100, 135, 300)])
     == "It wasn't requested again until the moment that it was needed."
+}
+
+test "only the last request to have ended is told as a cancel, and just once" {
+  expect why_late([load(0, 0, 5, 50), load(60, 100, 100, 100)])
+    == "It was dropped at 0.050 s, and never loaded again. "
+      + "A request made at 0.060 s was canceled at 0.100 s, and letting it finish might have been enough."
+  expect why_late([load(0, 85, 85, 85), load(85, 85, 88, 90)])
+    == "It was dropped only 10 ms before it was needed, and never loaded again."
 }
 
 test "a load that's cut off is timed to the recording's end" {

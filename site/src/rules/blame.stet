@@ -20,6 +20,8 @@ pub data Delay {
   finished_load: Load?,
   // When the asset was last dropped, if it had ever been loaded.
   dropped: Ms?,
+  // The last request to have ended by the need, if it never finished and ended within the grace.
+  canceled: Load?,
 } where if finished_load is some(it) { it.loaded < it.dropped } else { true }
 
 // Whether the asset would have been loaded at this time, had no request of its ever waited.
@@ -89,6 +91,17 @@ spec fn is_last_drop(delay: Delay, asset: Asset, needed: Int) -> Bool {
     }
 }
 
+// The delay has a canceled request just if the last to have ended was a recent cancel.
+spec fn is_recent_cancel(delay: Delay, asset: Asset, needed: Int, grace: Int) -> Bool {
+  if every load in asset.loads { needed < load.dropped } { return delay.canceled is none }
+  every at, load in asset.loads {
+    if load.dropped <= needed and every later in asset.loads[at + 1..] { needed < later.dropped } {
+      was_just_canceled = load.loaded == load.dropped and needed - grace <= load.dropped
+      delay.canceled == if was_just_canceled { some(load) } else { none }
+    }
+  }
+}
+
 // All that a delay says about a missing asset is true.
 pub spec fn explains(delay: Delay, asset: Asset, needed: Int, grace: Int) -> Bool {
   opaque
@@ -98,6 +111,7 @@ pub spec fn explains(delay: Delay, asset: Asset, needed: Int, grace: Int) -> Boo
     and ends_the_wait(delay, asset, needed)
     and is_next_request(delay, asset, needed)
     and is_last_drop(delay, asset, needed)
+    and is_recent_cancel(delay, asset, needed, grace)
 }
 
 // A recent drop comes before the other causes, since without it there'd have been nothing to load.
@@ -117,7 +131,12 @@ pub fn find_delay(id: AssetId, asset: Asset, needed: Ms, grace: Ms) -> Delay {
   dropped = asset.loads.last_where(it => it.is_finished() and it.dropped <= needed)?.dropped
   is_recent = dropped is some(time) and needed - time <= grace
   cause: Cause = if is_recent { :early_drop } else { judge(load, needed) }
-  Delay { id, cause, load, finished_load, dropped }
+  Delay { id, cause, load, finished_load, dropped, canceled: recent_cancel(asset, needed, grace) }
+}
+
+fn recent_cancel(asset: Asset, needed: Ms, grace: Ms) -> Load? {
+  last = try asset.loads.last_where(it => it.dropped <= needed)
+  if not last.is_finished() and needed - last.dropped <= grace { last } else { none }
 }
 
 fn judge(request: Load?, needed: Ms) -> Cause {
