@@ -1,5 +1,6 @@
 import test_tabs { BrowserTab, css }
-import ../village { choose_file, desert, open_with, village }
+import ../house { house }
+import ../village { choose_file, desert, open_with, seek, village }
 
 with test_tabs
 
@@ -59,4 +60,28 @@ test "the trial says when a wait also had a drop, which it doesn't count" {
     village.replace(`1000, "dropped": 9000`, `1000, "dropped": 3200`),
   )
   expect tab.has_text(css(".trial"), "It leaves out the drops during 1 of the waits.")
+}
+
+fn with_tower_started_at(time: Int) -> Text {
+  house(
+    `{"requested": 8000, "started": 10000, "loaded": 10500}`,
+    others: `, {"name": "tower", "bytes": 104857600, "loads": [{"requested": 59000, "started": `
+      + "{time}}]}",
+  )
+}
+
+test "a load that starts at the recording's last time is in no peak, until it's made earlier" {
+  tab = open_trial(with_tower_started_at(60_000))
+  expect tab.texts(css(".recording span")) == ["60 s · 2 assets · 1 late arrival · peak 1.0 MiB"]
+  expect tab.texts(css(".cost")) == ["Peak memory would stay at 1.0 MiB."]
+  expect tab.attribute(css(".total-line"), "d") == "M0 100H166.7V20H1000"
+  tab.click("All: 500 ms")
+  expect tab.texts(css(".cost")) == ["Peak memory would rise by 100.0 MiB, to 101.0 MiB."]
+}
+
+test "a load that starts a millisecond before the end is in the peak, and can be stepped to" {
+  tab = open_with(with_tower_started_at(59_999))
+  expect tab.texts(css(".recording span")) == ["60 s · 2 assets · 1 late arrival · peak 101.0 MiB"]
+  seek(tab, 59_999)
+  expect tab.texts(css(".memory-readout .total")) == ["101.0 MiB held"]
 }
