@@ -64,7 +64,13 @@ fn make_trips(edit rng: random.Rng) -> List<Trip> {
       else => Trip { requested, started, loaded, dropped: time }
     })
 
-    if time == never_ms { break }
+    if time == never_ms { return trips }
+  }
+
+  // This one starts in the recording's last instant, or at its last time, which it leaves out.
+  if rng.below(2) == 0 {
+    started = last_instant + rng.below(2)
+    trips.push(Trip { requested: time, started, loaded: never_ms, dropped: never_ms })
   }
 
   trips
@@ -209,6 +215,15 @@ fn is_unseen(world: [Thing], part: Int, time: Int) -> Bool {
   is_held(world[part], time)
 }
 
+fn peak(world: [Thing], earlier: Int) -> Int {
+  var most = 0
+  for time in 0..=last_instant {
+    most = max(most, world.filter(it => is_held(it, time, earlier: earlier)).sum(it => it.bytes))
+  }
+
+  most
+}
+
 // The milliseconds that follow a phrase, if the sentence has it.
 fn figure_after(phrase: Str, said: Str) -> Int? {
   (try said.cut_text(phrase).1).cut(' ').0.to_int()
@@ -303,6 +318,8 @@ fn compare(seed: Int) -> List<Verdict> {
     == verdicts.count(it => (it.head_start else never_ms) <= earlier)
 
   early = memory_with(recording.catalog.assets, earlier)
+  expect recording.peak().bytes == peak(world, 0)
+  expect recording.peak_of(early).bytes == peak(world, earlier)
   for time in 0..=last_instant {
     expect recording.memory_at(time) == world.filter(it => is_held(it, time)).sum(it => it.bytes)
     expect early.at(time)

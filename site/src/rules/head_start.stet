@@ -6,6 +6,7 @@ import ./asset { Asset }
 import ./catalog { Catalog, is_part }
 import ./curve { Curve, Holding, level }
 import ./memory { held_bytes }
+import ./recording { Recording }
 import ./spans { Ms, Span, Spans }
 
 pub spec fn is_loaded_if_earlier(asset: Asset, earlier: Int, time: Int) -> Bool {
@@ -114,12 +115,15 @@ fn held_with(asset: Asset, head_start: Ms) -> Spans {
     .map(load => Span { from: max(load.started - head_start, 0), to: load.dropped }))
 }
 
-// The peak that the trial gives is reached, and is never passed, even by a load that would begin
-// before the recording does. Asking earlier is never shown as saving memory.
-pub proof fn cost_is_the_true_peak(assets: [Asset], earlier: Ms, time: Int) {
+// The peak that the trial gives is reached at an instant of the recording, and is passed at none.
+// Asking earlier is never shown as saving memory.
+pub proof fn cost_is_the_true_peak(recording: Recording, earlier: Ms, time: Int) {
+  require recording.start <= time < recording.end
+  spec assets = recording.catalog.assets
   claim if memory_with(assets, earlier) returns curve {
-    peak = curve.peak()
+    peak = recording.peak_of(curve)
     held_bytes(assets, time) <= held_bytes_if_earlier(assets, earlier, time) <= peak.bytes
+      and recording.start <= peak.time < recording.end
       and held_bytes_if_earlier(assets, earlier, peak.time) == peak.bytes
   }
 }

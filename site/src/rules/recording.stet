@@ -1,7 +1,7 @@
 // A recording that has been checked, with all that's worked out from it just once.
 import ./asset { Asset, AssetId, ByteCount }
 import ./catalog { Catalog }
-import ./curve { Curve, level }
+import ./curve { Curve, Step, level }
 import ./memory { held_bytes, in_use_bytes, unseen_at }
 import ./route { Route }
 import ./spans { Ms, Span }
@@ -82,4 +82,21 @@ pub fn Recording.unseen_bytes_at(self, time: Int) -> Int {
 // memory would seem to be unseen.
 pub fn Recording.last_instant(self) -> Ms { @end - 1 }
 
-pub fn Recording.nearest_instant(self, time: Int) -> Ms { time.clamp(@start, @last_instant()) }
+// Where the playhead goes for a time. It reaches each instant of the recording, and no other.
+pub fn Recording.nearest_instant(self, time: Int) -> Ms {
+  claim @start <= result < @end
+  claim if @start <= time < @end { result == time }
+
+  time.clamp(@start, @last_instant())
+}
+
+// The highest that a total gets at an instant that the playhead can reach.
+pub fn Recording.peak_of(self, curve: Curve) -> Step { curve.peak() }
+
+// The figure in the heading.
+pub fn Recording.peak(self) -> Step {
+  claim @start <= result.time < @end and held_bytes(@catalog.assets, result.time) == result.bytes
+  claim every time in @start..@end { held_bytes(@catalog.assets, time) <= result.bytes }
+
+  @peak_of(@memory)
+}

@@ -15,4 +15,7 @@ pub live memory: Curve? = if @earlier == 0 {
   head_start.memory_with(session.recording.catalog.assets, @earlier)
 }
 
+// With no head start, this is the recorded peak.
+pub live peak = session.recording.peak_of(@memory else session.recording.memory).bytes
+
 pub fn set_earlier(ms: Int) { @earlier = ms }

@@ -38,5 +38,5 @@ fn facts() -> Text {
   length = units.duration(session.recording.end - session.recording.start)
   assets = session.recording.catalog.assets.size.with_noun("asset", "assets")
   late = session.arrivals.size.with_noun("late arrival", "late arrivals")
-  "{length} · {assets} · {late} · peak {units.size(session.recording.memory.peak().bytes)}"
+  "{length} · {assets} · {late} · peak {units.size(session.recording.peak().bytes)}"
 }

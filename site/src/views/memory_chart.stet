@@ -12,8 +12,7 @@ const height = 100
 // The bytes that the top of the chart stands for. It doesn't change with the zoom.
 live most = max(@highest * 5 / 4, 1)
 
-live highest: Int =
-  max((trial.memory else session.recording.memory).peak().bytes, session.recording.budget else 0)
+live highest: Int = max(trial.peak, session.recording.budget else 0)
 
 pub view MemoryReadout() {
   live total = session.recording.memory_at(playhead.now)

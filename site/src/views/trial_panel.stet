@@ -93,8 +93,8 @@ fn stairs(across: Viewport, up_to: Int, total: Int) -> Text {
 }
 
 view Cost() {
-  live recorded = session.recording.memory.peak().bytes
-  live peak = trial.memory?.peak().bytes else @recorded
+  live recorded = session.recording.peak().bytes
+  live peak = trial.peak
   live excess = @peak - (session.recording.budget else @peak)
 
   <p class="cost">
