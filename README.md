@@ -72,8 +72,8 @@ These are proved for every recording, of the functions in site/src/rules and sit
 
 The brief's rules, which files/promises.stet also proves in terms of the file's own fields:
 
-- **The memory total at any instant is exactly the sum of the sizes of the assets then held,** and
-  is never above the peak that's given.
+- **The memory total at any instant is exactly the sum of the sizes of the assets then held.** The
+  peak is the total at some instant that the playhead can reach, and no such instant has more.
 - **An asset is ready exactly when it's loaded and everything that it depends on is ready.**
 - **The queue is blamed only if loading at once would have been in time,** for the asset and for all
   that it depends on. If it would have been, only a recent drop can take the blame instead.
@@ -107,7 +107,8 @@ How early to ask, with "earlier" as it's supposed above:
   recorded. Unless a drop is blamed, it's in time exactly when the queue is blamed.
 - "Ask earlier?" counts exactly the arrivals that would be in time, and the head start that it
   offers for saving so many is the least that does. Its memory is exactly what would be held, and
-  its peak is the true one, which is never below the recorded one.
+  its peak is the most of that at an instant that the playhead can reach, which is never below the
+  recorded peak.
 
 What's unseen:
 
@@ -146,8 +147,9 @@ Some other rules that you'd notice:
   is in time, and one that's dropped in the millisecond that it loads never finished.
 - An asset that's dropped while it's in view and ready is late again from that moment.
 - A texture counts as in view whenever something that depends on it is.
-- The playhead stops a millisecond before the last time in the file. A load that starts at that very
-  time counts toward the peak, though you can't step to it.
+- A recording, like any span, doesn't include its last time, so the playhead stops a millisecond
+  before it. A load that starts at that very time isn't on the chart or in the peak, unless "Ask
+  earlier?" moves it.
 - Sizes are shown rounded, in powers of 1,024. Point at the total, or tab to it, for its exact
   bytes.
 - Nothing is saved, so a reload goes back to the sample.

@@ -65,6 +65,13 @@ fn make_trips(edit rng: random.Rng) -> List<Trip> {
     })
 
     if time == never_ms { return trips }
+
+    // A cancel has to be quick to fall between a recent drop and the need.
+    if rng.below(6) == 0 {
+      dropped = time + rng.below(2)
+      trips.push(Trip { requested: time, started: never_ms, loaded: never_ms, dropped })
+      time = dropped
+    }
   }
 
   // This one starts in the recording's last instant, or at its last time, which it leaves out.
@@ -335,16 +342,16 @@ test "a file's figures match the model's" (seed: u32) { _ = compare(seed) }
 
 test "the worlds often have each cause, a part that's blamed for another, and one that never came" {
   var verdicts = List<Verdict>()
-  for seed in 0..100 { verdicts.append(compare(seed)) }
+  for seed in 0..300 { verdicts.append(compare(seed)) }
 
   for cause in Cause.all {
-    expect verdicts.count(it => it.cause == cause) >= 20
-    expect verdicts.any(it => it.cause == cause and it.tells_of_a_cancel)
+    expect verdicts.count(it => it.cause == cause) >= 60
+    expect verdicts.count(it => it.cause == cause and it.tells_of_a_cancel) >= 10
   }
 
-  expect verdicts.count(it => it.blamed != it.name) >= 20
-  expect verdicts.count(it => it.head_start is none) >= 20
-  expect verdicts.count(it => it.head_start is not none and not it.is_replayed_without_queue) >= 20
-  expect verdicts.count(it => it.setbacks.size > 1) >= 20
-  expect verdicts.count(it => it.cause == :unfinished and it.head_start is not none) >= 20
+  expect verdicts.count(it => it.blamed != it.name) >= 60
+  expect verdicts.count(it => it.head_start is none) >= 60
+  expect verdicts.count(it => it.head_start is not none and not it.is_replayed_without_queue) >= 60
+  expect verdicts.count(it => it.setbacks.size > 1) >= 60
+  expect verdicts.count(it => it.cause == :unfinished and it.head_start is not none) >= 60
 }

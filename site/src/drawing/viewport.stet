@@ -80,16 +80,16 @@ pub fn Viewport.bars(self, spans: [Span], y: Int) -> Text {
 
 // A path that steps along a curve, in a box of this height whose top stands for `most` bytes.
 // Where many steps fall in one unit of width, it goes to their highest, so no spike is hidden.
-pub fn Viewport.outline(self, curve: Curve, most: Int, height: F64) -> Text {
+// Steps from `end` on are left out.
+pub fn Viewport.outline(self, curve: Curve, end: Int, most: Int, height: F64) -> Text {
+  steps = curve.steps[..curve.steps.partition_point(step => step.time < end)]
   first = whole_ms(@from.floor())
   var path = "M0 {level(curve.at(first), most, height)}"
-  var next = curve.steps.partition_point(step => step.time <= first)
-  while curve.steps.get(next) is some(step) and @has(step.time) {
+  var next = steps.partition_point(step => step.time <= first)
+  while steps.get(next) is some(step) and @has(step.time) {
     left = @x(step.time)
     var highest = step.bytes, last = step.bytes
-    while curve.steps.get(next) is some(close)
-        and @x(close.time) < left + 1.0
-        and @has(close.time) {
+    while steps.get(next) is some(close) and @x(close.time) < left + 1.0 and @has(close.time) {
       (highest, last) = (max(highest, close.bytes), close.bytes)
       next += 1
     }

@@ -34,5 +34,14 @@ test "an outline starts at the level that it finds, and keeps a spike that's too
     Holding { bytes: 20, during: during([(6000, 6003)]) },
     Holding { bytes: 50, during: during([(6001, 6002)]) },
   ])
-  expect Viewport.between(5000, 10_000).outline(curve, 100, 100.0) == "M0 90H200V20V90H600V100H1000"
+  expect Viewport.between(5000, 10_000).outline(curve, 10_000, 100, 100.0)
+    == "M0 90H200V20V90H600V100H1000"
+}
+
+test "an outline leaves out a step at the recording's end, however near the one before it is" {
+  curve = Curve.of([
+    Holding { bytes: 10, during: during([(9999, 10_001)]) },
+    Holding { bytes: 50, during: during([(10_000, 10_001)]) },
+  ])
+  expect whole.outline(curve, 10_000, 100, 100.0) == "M0 100H999.9V90H1000"
 }

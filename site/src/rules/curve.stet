@@ -90,14 +90,21 @@ pub fn Curve.at(self, time: Int) -> Int {
   if passed == 0 { 0 } else { @steps[passed - 1].bytes }
 }
 
-// The first time that the total is at its highest.
-pub fn Curve.peak(self) -> Step {
-  claim every time: Int { level(@steps, time) <= result.bytes }
-  claim result.bytes == 0 or level(@steps, result.time) == result.bytes
+// The first time in a span that the total is at its highest.
+pub fn Curve.peak(self, during: Span) -> Step {
+  require during.from < during.to
+  claim every time in during.from..during.to { level(@steps, time) <= result.bytes }
+  claim during.has(result.time) and level(@steps, result.time) == result.bytes
 
-  var peak = Step { time: 0, bytes: 0 }
-  for step in @steps {
-    if step.bytes > peak.bytes { peak = step }
+  var peak = Step { time: during.from, bytes: @at(during.from) }
+  for done, step in @steps {
+    invariant during.has(peak.time) and level(@steps, peak.time) == peak.bytes
+    invariant level(@steps, during.from) <= peak.bytes
+    invariant every seen in @steps[..done] {
+      if during.has(seen.time) { seen.bytes <= peak.bytes }
+    }
+
+    if during.has(step.time) and step.bytes > peak.bytes { peak = step }
   }
 
   peak

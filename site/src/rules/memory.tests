@@ -1,5 +1,8 @@
 import ./curve { Step }
 import ./fixtures { Sketch, from_sketches, last_sketched, load, make }
+import ./spans { Span }
+
+const whole = Span { from: 0, to: 100 }
 
 test "memory is taken when a load starts, and freed at the drop" {
   total = total_curve([make([load(1, 3, 5, 8)], bytes: 70)])
@@ -7,17 +10,23 @@ test "memory is taken when a load starts, and freed at the drop" {
 }
 
 test "a request that's canceled in the queue takes no memory" {
-  expect total_curve([make([load(1, 6, 6, 6)], bytes: 70)]).peak().bytes == 0
+  expect total_curve([make([load(1, 6, 6, 6)], bytes: 70)]).peak(whole).bytes == 0
 }
 
 test "one asset that replaces another in the same millisecond makes no spike" {
   total = total_curve([make([load(5, 5, 6, 9)], bytes: 30), make([load(0, 0, 1, 5)], bytes: 20)])
-  expect total.peak() == Step { time: 5, bytes: 30 }
+  expect total.peak(whole) == Step { time: 5, bytes: 30 }
 }
 
 test "a peak that's reached twice is given at the first time" {
   total = total_curve([make([load(2, 2, 3, 4), load(7, 7, 8, 9)], bytes: 30)])
-  expect total.peak() == Step { time: 2, bytes: 30 }
+  expect total.peak(whole) == Step { time: 2, bytes: 30 }
+}
+
+test "a span's peak counts what's held as it begins, and not what's taken as it ends" {
+  total = total_curve([make([load(2, 2, 3, 9)], bytes: 30), make([load(0, 7, 8, 9)], bytes: 20)])
+  expect total.peak(Span { from: 4, to: 7 }) == Step { time: 4, bytes: 30 }
+  expect total.peak(Span { from: 4, to: 8 }) == Step { time: 7, bytes: 50 }
 }
 
 test "the texture of a visible building isn't unseen, and the others say when they're used" {

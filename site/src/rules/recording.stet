@@ -91,7 +91,7 @@ pub fn Recording.nearest_instant(self, time: Int) -> Ms {
 }
 
 // The highest that a total gets at an instant that the playhead can reach.
-pub fn Recording.peak_of(self, curve: Curve) -> Step { curve.peak() }
+pub fn Recording.peak_of(self, curve: Curve) -> Step { curve.peak(Span { from: @start, to: @end }) }
 
 // The figure in the heading.
 pub fn Recording.peak(self) -> Step {

@@ -58,4 +58,4 @@ pub view MemoryChart() {
   </div>
 }
 
-fn outline(curve: Curve) -> Text { playhead.shown.outline(curve, @most, F64(height)) }
+fn outline(curve: Curve) -> Text { playhead.shown.outline(curve, session.recording.end, @most, F64(height)) }

@@ -26,7 +26,7 @@ test "the chart steps through the totals" {
   expect tab.attribute(css(".total-line"), "d")
     == "M0 97.5H50V87.3H100V46.7H200V26.3H350V25.1H500V20H550V22.5H700V20H800V60.6H900V91.1H950V92.4H1000"
   expect tab.attribute(css(".in-use-area"), "d")
-    == "M0 97.5H200V100H300V69.5H400V68.3H450V69.5H500V64.4H600V94.9H710V92.4H730V94.9H1000V100H1000V100H0Z"
+    == "M0 97.5H200V100H300V69.5H400V68.3H450V69.5H500V64.4H600V94.9H710V92.4H730V94.9H1000V100H0Z"
   expect tab.attribute(css(".budget-line"), "d") == "M0 23.8H1000"
 }
 

@@ -94,14 +94,13 @@ fn stairs(across: Viewport, up_to: Int, total: Int) -> Text {
 
 view Cost() {
   live recorded = session.recording.peak().bytes
-  live peak = trial.peak
-  live excess = @peak - (session.recording.budget else @peak)
+  live excess = trial.peak - (session.recording.budget else trial.peak)
 
   <p class="cost">
-    if @peak > @recorded {
-      "Peak memory would rise by {units.size(@peak - @recorded)}, to {units.size(@peak)}"
+    if trial.peak > @recorded {
+      "Peak memory would rise by {units.size(trial.peak - @recorded)}, to {units.size(trial.peak)}"
     } else {
-      "Peak memory would stay at {units.size(@peak)}"
+      "Peak memory would stay at {units.size(trial.peak)}"
     }
     if @excess > 0 {
       ", " <span class="excess">"{units.size(@excess)} over budget"</span>
