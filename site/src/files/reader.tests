@@ -96,6 +96,22 @@ test "a loop is named, without the assets that only lead to it" {
   ) == "These assets need each other in a loop: “b” → “c” → “b”."
 }
 
+// Assets from a0 on, which each need the next, and the last of which needs a0.
+fn with_loop_of(count: Int) -> Text {
+  assets = List.filled_by(
+    count,
+    n => "\{\"name\": \"a{n}\", \"bytes\": 1, \"needs\": [\"a{(n + 1) % count}\"]}",
+  )
+  with_assets(assets.join(", "))
+}
+
+test "a loop of ten is named in full, and a longer one by its first ten and its length" {
+  ten = "These assets need each other in a loop: "
+    + "“a0” → “a1” → “a2” → “a3” → “a4” → “a5” → “a6” → “a7” → “a8” → “a9”"
+  expect complaint(with_loop_of(10)) == "{ten} → “a0”."
+  expect complaint(with_loop_of(2000)) == "{ten}, and so on. The loop has 2,000 assets."
+}
+
 test "each mistake in an asset is refused by name" {
   expect complaint(with_assets(`{"name": "a", "bytes": 1}, {"name": "a", "bytes": 2}`))
     == "Two assets are named “a”."
