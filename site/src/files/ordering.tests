@@ -21,3 +21,23 @@ test "every graph of three assets is ordered, or refused by naming a loop that i
   // There are 25 ways for three things to depend on each other with no loop.
   expect ordered == 25
 }
+
+type Few = Int where 0 <= it <= 30
+
+// The assets before `lead_in` only lead to the loop, so they're neither named nor counted.
+test "a refusal names at most ten of a loop, and counts one that has more" (
+  lead_in: Few,
+  more: Few,
+) {
+  (length, last) = (more + 1, lead_in + more)
+  entries = List.filled_by(last + 1, n => entry(n, [if n == last { lead_in } else { n + 1 }]))
+  _ = needs_first(entries) catch error {
+    named = error.reason.split_text("“").filter_map(rest => rest.cut_text("”").0.to_int())
+    first_ten = List.filled_by(min(length, 10), n => lead_in + n)
+    expect named == if length > 10 { first_ten } else { first_ten + [lead_in] }
+    expect error.reason.contains("has {length} assets") == (length > 10)
+    return
+  }
+
+  panic("the loop wasn't refused")
+}
