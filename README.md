@@ -174,7 +174,8 @@ plan and in the camera's view.
 A file is refused, with the reason, if a field is unknown, missing or out of range. So is one with
 an empty route, no time passing, two assets of one name, a need that isn't there, a loop of needs,
 times out of order, an asset that's requested again before it's dropped, or sizes that add up to
-more than an exabyte.
+more than an exabyte. For a loop of more than ten assets, the reason names the first ten, and says
+how many it has.
 
 The page keeps each asset's whole set of dependencies, so it suits the shallow graphs of real games,
 and not long chains. In Chromium, 10,500 assets opened in 0.3 s, a chain of 3,000 in 2 s, and a

@@ -2,6 +2,8 @@
 import ./format { AssetEntry, Unreadable }
 import ./placing
 
+const most_named = 10
+
 pub spec fn has_unique_names(entries: [AssetEntry]) -> Bool {
   every later in 0..entries.size {
     every earlier in 0..later { entries[earlier].name != entries[later].name }
@@ -50,7 +52,7 @@ pub fn needs_first(entries: [AssetEntry]) -> List<AssetEntry> {
   if order.size < entries.size {
     names = find_loop(needs, Set.of(order)).map(position => "“{entries[position].name}”")
     proof what_is_left_has_a_loop(entries, needs, order)
-    fail Unreadable { reason: "These assets need each other in a loop: {names.join(" → ")}." }
+    fail Unreadable { reason: describe_loop(names) }
   }
 
   ordered = order.map(position => entries[position])
@@ -94,11 +96,22 @@ fn find_loop(needs: [List<Int>], placed: Set<Int>) -> List<Int> {
   var trail = List<Int>(), position = 0
   while placed.has(position) { position += 1 }
   loop {
-    if trail.find(position) is some(start) { return trail[start..] + [position] }
+    if trail.find(position) is some(start) { return trail[start..] }
     trail.push(position)
     position =
       needs[position].first_where(need => not placed.has(need)) else panic("it has an unmet need")
   }
+}
+
+fn describe_loop(names: [Text]) -> Text {
+  chain = names[..min(names.size, most_named)].join(" → ")
+  ending = if names.size > most_named {
+    ", and so on. The loop has {names.size.with_commas()} assets."
+  } else {
+    " → {names[0]}."
+  }
+
+  "These assets need each other in a loop: {chain}{ending}"
 }
 
 proof fn what_is_left_has_a_loop(entries: [AssetEntry], needs: [List<Int>], order: [Int]) {
