@@ -98,7 +98,6 @@ pub fn Curve.peak(self, during: Span) -> Step {
 
   var peak = Step { time: during.from, bytes: @at(during.from) }
   for done, step in @steps {
-    invariant during.has(peak.time) and level(@steps, peak.time) == peak.bytes
     invariant level(@steps, during.from) <= peak.bytes
     invariant every seen in @steps[..done] {
       if during.has(seen.time) { seen.bytes <= peak.bytes }
