@@ -43,10 +43,10 @@ The brief leaves these open, and the owner has settled them.
   the need. If it never finished, and was canceled within "Too soon" of the need, the explanation
   says when it was made and canceled, and that letting it finish might have been enough, whatever
   the cause.
-- **A load with no recorded start is taken to have started at once.** So its time in the queue
-  counts as loading and as held, and a queue's fault comes out as "Requested too late". A notice
-  above the counts of causes says how many of the loads that have `loaded` have no `started`. A
-  `started` that equals `requested` is a recorded start.
+- **A load that has `loaded` and no `started` is taken to have started at once.** So its time in the
+  queue counts as loading and as held, and a queue's fault comes out as "Requested too late". A
+  notice above the counts of causes says how many such loads there are, out of all that have
+  `loaded`. A `started` that equals `requested` is a recorded start.
 - **The page never gives such a load's load time, or its outcome with no queue.** It has no "With no
   queue" bar. If it's blamed as "Requested too late", and was requested before the need, the
   explanation gives the time from request to loaded, and says that some may have been in the queue.
@@ -72,16 +72,18 @@ These are proved for every recording, of the functions in site/src/rules and sit
 
 The brief's rules, which files/promises.stet also proves in terms of the file's own fields:
 
-- **The memory total at any instant is exactly the sum of the sizes of the assets then held.** The
-  peak is the total at some instant that the playhead can reach, and no such instant has more.
+- **The memory total at any instant is exactly the sum of the sizes of the assets then held.**
 - **An asset is ready exactly when it's loaded and everything that it depends on is ready.**
 - **The queue is blamed only if loading at once would have been in time,** for the asset and for all
   that it depends on. If it would have been, only a recent drop can take the blame instead.
 
+The peak is the memory total at some instant that the playhead can reach, and no such instant has
+more.
+
 Reading a file:
 
 - The recording has the file's assets, one for one, each with its name, kind, size, needs, sightings
-  and loads. An event that's left out means what "A recording" says below.
+  and loads. An event that's left out means what "The rules" and "A recording" say.
 - It has the file's budget, and runs from the first time that the file mentions to the last.
 - A file whose fields can be read is refused only for a fault that's listed below.
 
@@ -167,9 +169,9 @@ y to the north. A field marked ? may be left out.
 | Each of `loads` | `requested`, `started`?, `loaded`?, `dropped`? |
 | `place` | `x`, `y`, and `width`?, `depth`? and `height`?, which are otherwise 10 |
 
-Leave out an event that never happened, and give a canceled request a `dropped`. A load that has
-`loaded` but no `started` is taken to have started at once. Only an asset with a `place` is on the
-plan and in the camera's view.
+Leave out an event that never happened, and give a canceled request a `dropped`. Record `started` if
+you can, since without it time in the queue can't be told from loading. Only an asset with a `place`
+is on the plan and in the camera's view.
 
 A file is refused, with the reason, if a field is unknown, missing or out of range. So is one with
 an empty route, no time passing, two assets of one name, a need that isn't there, a loop of needs,

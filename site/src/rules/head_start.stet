@@ -119,6 +119,7 @@ fn held_with(asset: Asset, head_start: Ms) -> Spans {
 // Asking earlier is never shown as saving memory.
 pub proof fn cost_is_the_true_peak(recording: Recording, earlier: Ms, time: Int) {
   require recording.start <= time < recording.end
+
   spec assets = recording.catalog.assets
   claim if memory_with(assets, earlier) returns curve {
     peak = recording.peak_of(curve)

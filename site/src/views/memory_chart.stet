@@ -58,4 +58,6 @@ pub view MemoryChart() {
   </div>
 }
 
-fn outline(curve: Curve) -> Text { playhead.shown.outline(curve, session.recording.end, @most, F64(height)) }
+fn outline(curve: Curve) -> Text {
+  playhead.shown.outline(curve, session.recording.end, @most, F64(height))
+}
