@@ -19,11 +19,14 @@ It opens on a simulated sample, at the asset that was missing longest. Open your
 drop it on the page.
 
 - **Choose a late arrival** from the table or the timeline, or step through them with N and P.
-  **Watch** replays it.
+  The plan zooms until its marks are apart, and the timeline takes in any canceled request that its
+  explanation names. **Watch** replays it.
 - **Drag along the memory chart** to move through time, and turn the wheel there to zoom. Drag the
   lifelines to pan. Click the plan to choose an asset, or to go to that part of the route.
 - **Ask earlier?** tries one head start on every request, and shows how many arrivals it saves and
   what it costs in memory.
+- **Fixes** tries a set of changes together, each to its own assets, against the budget. It shows
+  which arrivals they cure, and gives a spreadsheet of what each asset gets.
 - **Guide** has the other keys, an example of a recording, and the sample to download.
 
 ## The rules
@@ -65,6 +68,28 @@ The brief leaves these open, and the owner has settled them.
   head start are for the moment of need. The drop is listed with it and marked on that part's
   lifeline, and the advice is also to keep that part. It isn't counted under "Dropped too soon", or
   in the spreadsheet.
+
+### Fixes
+
+- **A target is everything, a kind, a folder or one asset.** A folder, at any depth, has the names
+  that begin with it and a "/". A fix covers its target's assets and all that they depend on. A
+  target's count is of the arrivals in which one of its own assets was late or missing.
+- **Request earlier** moves loads as "Ask earlier?" does.
+- **Keep longer** puts off the drop of each finished load, but not a cancel. If the next request, at
+  its recorded time, comes before the put-off drop, the asset stays loaded. That request then counts
+  as finished, even if it was canceled, so its drop is put off too.
+- **Skip if never seen** removes every load of a covered asset that's never in view, nor needed by
+  anything in view.
+- **Where fixes overlap, an asset gets the largest amount of each action,** and a skip outranks
+  both. It's held, or loaded, whenever any of its changed loads has it so.
+- **An arrival is cured if its asset is ready for the whole of the recorded wait.** That asks more
+  than "Ask earlier?", which looks only at the moment of need.
+- **"Fit the budget" sets the least amount that cures as many arrivals as any can** without the peak
+  going over the budget, and leaves the other fixes alone. With no budget there's no ceiling. If
+  even 0 is over, it says so and changes nothing.
+- **The fixes stay when another recording is opened.** One whose target isn't there is marked, and
+  does nothing.
+- **Fixes never change the recorded figures, the explanations or "Ask earlier?".**
 
 ## What's proved
 
