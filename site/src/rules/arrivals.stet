@@ -25,6 +25,11 @@ pub fn Arrival.involves(self, id: AssetId) -> Bool {
   @id == id or @delays.any(delay => delay.id == id) or @setbacks.any(setback => setback.id == id)
 }
 
+// All the assets that it involves, some of them more than once.
+pub fn Arrival.involved(self) -> List<AssetId> {
+  [@id] + @delays.map(delay => delay.id) + @setbacks.map(setback => setback.id)
+}
+
 // What goes on an asset's own lifeline: its share of the wait, and each setback of its own.
 pub fn Arrival.marks_on(self, id: AssetId) -> List<(Cause, Span)> {
   var marks = List<(Cause, Span)>()

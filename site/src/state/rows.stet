@@ -18,11 +18,7 @@ live ordered: List<AssetId> = List
   .filled_by(session.recording.catalog.assets.size, id => AssetId(id))
   .sorted_by(id => first_mention(session.recording.asset(id)))
 
-live late_ids = Set.of(
-  session.arrivals.flat_map(
-    arrival => [arrival.id] + arrival.delays.map(it => it.id) + arrival.setbacks.map(it => it.id)
-  )
-)
+live late_ids = Set.of(session.arrivals.flat_map(arrival => arrival.involved()))
 
 pub live listed = @ordered.filter(id => is_in_scope(id) and matches(session.recording.asset(id)))
 
