@@ -1,0 +1,81 @@
+// A set of fixes, and what each asset gets from it.
+import ./asset { Asset }
+import ./catalog { Catalog, is_in_use }
+import ./targets { Target, covered_by, is_covered }
+
+pub table Action | label: Str {
+  earlier        | "Request earlier"
+  keep           | "Keep longer"
+  skip           | "Skip if never seen"
+}
+
+// Whole milliseconds.
+pub type Amount = Int where it >= 0
+
+// A skip makes no use of its amount.
+pub data Fix { target: Target, action: Action, amount: Amount = 0 }
+
+// What one asset gets. If it's skipped, its amounts are 0.
+pub data Treatment { earlier: Amount = 0, keep: Amount = 0, is_skipped: Bool = false }
+
+pub spec fn is_never_seen(assets: [Asset], id: Int) -> Bool {
+  every time: Int { not is_in_use(assets, id, time) }
+}
+
+pub spec fn applies(assets: [Asset], fix: Fix, action: Action, id: Int) -> Bool {
+  fix.action == action and is_covered(assets, fix.target, id)
+}
+
+pub spec fn is_skipped(assets: [Asset], fixes: [Fix], id: Int) -> Bool {
+  is_never_seen(assets, id) and any fix in fixes { applies(assets, fix, :skip, id) }
+}
+
+// The largest amount of an action among the fixes that cover an asset, or 0 if none does.
+pub spec fn largest(assets: [Asset], fixes: [Fix], action: Action, id: Int) -> Int {
+  claim every fix in fixes {
+    if applies(assets, fix, action, id) { fix.amount <= result }
+  }
+
+  claim result == 0
+    or any fix in fixes { applies(assets, fix, action, id) and fix.amount == result }
+
+  last = fixes.last() else return 0
+  before = largest(assets, fixes[..fixes.size - 1], action, id)
+  if applies(assets, last, action, id) { max(before, last.amount) } else { before }
+}
+
+// An asset gets the largest amount of each action, and a skip outranks both.
+pub spec fn is_given(assets: [Asset], fixes: [Fix], id: Int, given: Treatment) -> Bool {
+  given.is_skipped == is_skipped(assets, fixes, id)
+    and given.earlier == (if given.is_skipped { 0 } else { largest(assets, fixes, :earlier, id) })
+    and given.keep == (if given.is_skipped { 0 } else { largest(assets, fixes, :keep, id) })
+}
+
+// There's a treatment for each of the catalog's assets.
+pub fn treatments(catalog: Catalog, fixes: [Fix]) -> List<Treatment> {
+  claim result.size == catalog.assets.size
+  claim every id, given in result { is_given(catalog.assets, fixes, id, given) }
+
+  var found = List.filled(catalog.assets.size, Treatment {})
+  for fix in fixes {
+    for id in covered_by(catalog, fix.target) {
+      found[id] = found[id].with_fix(fix, catalog.in_use[id].is_empty())
+    }
+  }
+
+  found
+}
+
+fn Treatment.with_fix(self, fix: Fix, is_unseen: Bool) -> Treatment {
+  if @is_skipped { return self }
+  match fix.action {
+    :earlier => Treatment { ..self, earlier: max(@earlier, fix.amount) }
+    :keep => Treatment { ..self, keep: max(@keep, fix.amount) }
+    :skip => if is_unseen { Treatment { is_skipped: true } } else { self }
+  }
+}
+
+// How many assets a skip of this target skips.
+pub fn count_skipped(catalog: Catalog, target: Target) -> Int {
+  treatments(catalog, [Fix { target, action: :skip }]).count(given => given.is_skipped)
+}
