@@ -6,8 +6,11 @@ import ./drawing/wording
 import ./files/reader
 import ./rules/arrivals { find_arrivals }
 import ./rules/blame { Cause }
+import ./rules/fixes { Action, Fix }
 import ./rules/head_start { count_saved, memory_with, needed_by }
 import ./rules/lead { advise }
+import ./rules/outcome { memory_with_fixes, waits_left }
+import ./rules/targets { Target }
 
 const last_instant = 59
 const grace = 3
@@ -354,4 +357,111 @@ test "the worlds often have each cause, a part that's blamed for another, and on
   expect verdicts.count(it => it.head_start is not none and not it.is_replayed_without_queue) >= 60
   expect verdicts.count(it => it.setbacks.size > 1) >= 60
   expect verdicts.count(it => it.cause == :unfinished and it.head_start is not none) >= 60
+}
+
+// A fix of one asset, or of everything if it has no number. There's no asset 5.
+data Remedy { number: Int?, action: Action, amount: Int }
+
+fn make_remedies(edit rng: random.Rng) -> List<Remedy> {
+  List.filled_by(rng.below(5), _ => Remedy {
+    number: if rng.below(3) == 0 { none } else { rng.below(6) },
+    action: Action.all[rng.below(3)],
+    amount: rng.below(9),
+  })
+}
+
+fn as_fix(remedy: Remedy) -> Fix {
+  target: Target = if remedy.number is some(number) { :asset("{number}") } else { :everything }
+  Fix { target, action: remedy.action, amount: remedy.amount }
+}
+
+fn amounts(world: [Thing], remedies: [Remedy], action: Action, part: Int) -> List<Int> {
+  remedies
+    .filter(it => it.action == action and it.number != 5)
+    .filter(it => parts(world, it.number else part).has(part))
+    .map(it => it.amount)
+}
+
+fn is_ever_needed(world: [Thing], part: Int) -> Bool {
+  for number, thing in world {
+    if parts(world, number).has(part) and thing.sightings.any(((from, to)) => from < to) {
+      return true
+    }
+  }
+
+  false
+}
+
+// A request that finds the asset there makes no trip of its own, and only lengthens the last one.
+fn kept_longer(trips: [Trip], keep: Int) -> List<Trip> {
+  var kept = List<Trip>()
+  for trip in trips {
+    if kept.last() is some(last) and last.loaded < last.dropped and trip.requested < last.dropped {
+      kept[kept.size - 1].dropped = trip.dropped + keep
+    } else if trip.loaded < trip.dropped {
+      kept.push(Trip { ..trip, dropped: trip.dropped + keep })
+    } else {
+      kept.push(trip)
+    }
+  }
+
+  kept
+}
+
+fn moved(trip: Trip, earlier: Int) -> Trip {
+  Trip {
+    ..trip,
+    started: if trip.started < trip.dropped { trip.started - earlier } else { trip.started },
+    loaded: if trip.loaded < trip.dropped { trip.loaded - earlier } else { trip.loaded },
+  }
+}
+
+fn remedied(world: [Thing], remedies: [Remedy]) -> List<Thing> {
+  List.filled_by(world.size, part => {
+    earlier = amounts(world, remedies, :earlier, part).max() else 0
+    keep = amounts(world, remedies, :keep, part).max() else 0
+    trips = kept_longer(world[part].trips, keep).map(trip => moved(trip, earlier))
+    is_skipped =
+      not amounts(world, remedies, :skip, part).is_empty() and not is_ever_needed(world, part)
+    Thing { ..world[part], trips: if is_skipped { [] } else { trips } }
+  })
+}
+
+fn time_missing(world: [Thing], name: Str, from: Int, to: Int) -> Int {
+  number = name.to_int() else panic("each name is a number")
+  List.filled_by(to - from, ms => from + ms).count(time => not is_ready(world, number, time))
+}
+
+// Compares what some fixes do in one world, and returns how long each wait was and would be.
+fn compare_fixes(seed: Int) -> List<(Int, Int)> {
+  var rng = random.new(seed)
+  world = make_world(edit rng)
+  recording = reader.read(write(world, edit rng), "world.json")
+  remedies = make_remedies(edit rng)
+  (fixed, chosen) = (remedied(world, remedies), remedies.map(as_fix))
+
+  memory = memory_with_fixes(recording.catalog, chosen)
+  expect recording.peak_of(memory).bytes == peak(fixed, 0)
+  for time in 0..=last_instant {
+    expect memory.at(time) == fixed.filter(it => is_held(it, time)).sum(it => it.bytes)
+    for number in 0..world.size {
+      if is_late(fixed, number, time) { expect is_late(world, number, time) }
+    }
+  }
+
+  arrivals = find_arrivals(recording.catalog, grace)
+  left = waits_left(recording.catalog, arrivals, chosen).map(wait => wait.length())
+  expect left == arrivals.map(
+    it => time_missing(fixed, recording.asset(it.id).name, it.missing.from, it.missing.to)
+  )
+  List.filled_by(left.size, at => (arrivals[at].missing.length(), left[at]))
+}
+
+test "what a set of fixes does matches the model" (seed: u32) { _ = compare_fixes(seed) }
+
+test "the fixes often cure a wait, shorten one, and leave one as it was" {
+  waits = List.filled_by(300, seed => compare_fixes(seed)).flat_map(it => it)
+  expect waits.count(((_, left)) => left == 0) >= 60
+  expect waits.count(((recorded, left)) => 0 < left < recorded) >= 60
+  expect waits.count(((recorded, left)) => left == recorded) >= 60
 }

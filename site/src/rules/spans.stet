@@ -58,6 +58,9 @@ pub fn Spans.has(self, time: Int) -> Bool { covers(@list, time) }
 
 pub fn Spans.is_empty(self) -> Bool { @list.is_empty() }
 
+// How many instants it has.
+pub fn Spans.length(self) -> Int { @list.sum(span => span.length()) }
+
 // The instants that are in both sets.
 pub fn Spans.within(self, other: Spans) -> Spans {
   claim every time: Int { result.has(time) == (@has(time) and other.has(time)) }
