@@ -5,6 +5,13 @@ import ./catalog { Catalog, is_part }
 
 pub type Target = everything | kind(Text) | folder(Text) | asset(Text)
 
+pub fn Target.name(self) -> Str {
+  match self {
+    :everything => "everything"
+    :kind(name) | :folder(name) | :asset(name) => name
+  }
+}
+
 // Whether this is one of the target's own assets.
 pub fn Target.has(self, asset: Asset) -> Bool {
   match self {
@@ -54,7 +61,7 @@ pub fn offers(assets: [Asset], arrivals: [Arrival]) -> List<Offer> {
 
   counts
     .map((target, count) => Offer { target, arrivals: count })
-    .sorted_by(offer => (-offer.arrivals, tie_order(offer.target)))
+    .sorted_by(offer => (-offer.arrivals, tie_order(offer.target), offer.target.name()))
 }
 
 // A kind or a folder with no name isn't one.
@@ -68,11 +75,11 @@ fn targets_of(asset: Asset) -> List<Target> {
   targets
 }
 
-fn tie_order(target: Target) -> (Int, Text) {
+fn tie_order(target: Target) -> Int {
   match target {
-    :everything => (0, "")
-    :kind(name) => (1, name)
-    :folder(name) => (2, name)
-    :asset(name) => (3, name)
+    :everything => 0
+    :kind(_) => 1
+    :folder(_) => 2
+    :asset(_) => 3
   }
 }
