@@ -48,7 +48,8 @@ pub fn waits_left(catalog: Catalog, arrivals: [Arrival], fixes: [Fix]) -> List<S
   claim every at, arrival in arrivals {
     every time: Int {
       result[at].has(time)
-        == (arrival.missing.has(time) and not is_ready_with(catalog.assets, fixes, arrival.id, time))
+        == (arrival.missing.has(time)
+          and not is_ready_with(catalog.assets, fixes, arrival.id, time))
     }
   }
 

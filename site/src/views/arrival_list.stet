@@ -100,19 +100,23 @@ view CauseCount(cause: Cause) {
 view Cell(row: ArrivalRow, field: Str) {
   match field {
     "needed" => "{units.instant(row.needed)}"
-    "name" => <button
-      class="plain row-link"
-      title={row.name}
-      aria-label="{row.name} at {units.instant(row.needed)}"
-      aria-current={if selection.chosen == :arrival(row.index) { "true" } else { none }}
-      on.click={selection.go_to_arrival(row.index)}
-    >
-      {row.name}
-    </button>
+    "name" => <ArrivalLink index={row.index} name={row.name} needed={row.needed}/>
     "cause" => <span class="cause cause-{row.cause.name}">
       <CauseIcon cause={row.cause}/>{row.cause.short_label}
     </span>
     "missing" => "{units.duration(row.missing)}"
     else => if row.head_start is some(ms) { {units.duration(ms)} } else { "unknown" }
   }
+}
+
+pub view ArrivalLink(index: Size, name: Str, needed: Int) {
+  <button
+    class="plain row-link"
+    title={name}
+    aria-label="{name} at {units.instant(needed)}"
+    aria-current={if selection.chosen == :arrival(index) { "true" } else { none }}
+    on.click={selection.go_to_arrival(index)}
+  >
+    {name}
+  </button>
 }

@@ -5,6 +5,7 @@ import ../drawing/units
 import ../files/report
 import ../state/session
 import ./arrival_list { ArrivalList }
+import ./fixes_panel { FixesPanel }
 import ./trial_panel { TrialPanel }
 
 const graces = [0, 500, 1000, 2000, 5000, 10_000, 30_000, 60_000]
@@ -12,6 +13,7 @@ const graces = [0, 500, 1000, 2000, 5000, 10_000, 30_000, 60_000]
 table Tab  | label: Str {
   arrivals | "Late arrivals"
   trial    | "Ask earlier?"
+  fixes    | "Fixes"
 }
 
 pub view Findings() {
@@ -36,6 +38,7 @@ pub view Findings() {
       match @tab {
         :arrivals => <ArrivalList/>
         :trial => <TrialPanel/>
+        :fixes => <FixesPanel/>
       }
     </tabs.Panel>
   </section>

@@ -1,0 +1,31 @@
+// The fixes that are being tried, and what they would do. They stay when a recording is opened.
+import ../rules/fixes { Fix }
+import ../rules/outcome
+import ../rules/targets
+import ./session
+
+pub data Row { key id: Int, fix: Fix }
+
+pub var rows: List<Row> = []
+var last_id = 0
+
+pub live offers = targets.offers(session.recording.catalog.assets, session.arrivals)
+
+live chosen = @rows.map(row => row.fix)
+
+pub live memory = outcome.memory_with_fixes(session.recording.catalog, @chosen)
+pub live peak = session.recording.peak_of(@memory).bytes
+pub live waits = outcome.waits_left(session.recording.catalog, session.arrivals, @chosen)
+
+pub fn add() {
+  @last_id += 1
+  @rows.push(Row { id: @last_id, fix: Fix { target: :everything, action: :earlier } })
+}
+
+pub fn change(id: Int, fix: Fix) { @rows[position_of(id)].fix = fix }
+
+pub fn remove(id: Int) { @rows.retain(row => row.id != id) }
+
+fn position_of(id: Int) -> Size {
+  @rows.find_where(row => row.id == id) else panic("only a listed fix has controls")
+}

@@ -1,0 +1,29 @@
+.fix { display: flex; flex-wrap: wrap; align-items: center; gap: 2px 4px; margin: 0; padding: 2px 0 }
+
+.fix :global(:is(input, select)) {
+  height: 26px;
+  min-height: 0;
+  padding-block: 0;
+  padding-left: 6px;
+  font-size: 12px;
+}
+
+.fix :global(.target) { flex: 1 1 120px; width: 0; text-overflow: ellipsis }
+.absent :global(.target:not(:focus)) { color: var(--faint-ink); text-decoration: line-through }
+
+select { width: 134px; padding-right: 20px }
+
+.amount, .skips { color: var(--faint-ink); white-space: nowrap }
+.amount input { display: inline-block; width: 58px; margin-right: 3px; padding-right: 6px; text-align: right }
+.skips { width: 176px }
+
+/* A remark has a line of its own, under the controls. */
+.remark { flex-basis: 100%; order: 1; margin: 0; color: #ff9f7a }
+
+/* The list sets a height of its own, which is taller than the room above or below a fix. */
+.fix :global(.targets) { width: min(380px, 90vw); max-height: 280px !important }
+
+.fix :global(.targets [role=option]) { display: flex; gap: 12px; min-height: 24px; font-size: 12px }
+.target-name { flex: 1; overflow-wrap: anywhere }
+.target-count, .left-out { color: var(--faint-ink); white-space: nowrap }
+.left-out { margin: 2px 8px }

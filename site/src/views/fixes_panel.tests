@@ -1,0 +1,173 @@
+import test_tabs { BrowserTab, css, open_tab }
+import ../village { choose_file, desert, village }
+import ./fixes_steps {
+  add_fix, asset, in_view, left, minute_of, open_fixes, said, set_amount, set_target,
+}
+
+with test_tabs
+
+test "with no fixes, the result is what was recorded, and the tab says what it supposes" {
+  tab = open_tab("/")
+  tab.click("Fixes")
+  expect tab.texts(css(".result > p"))[..2] == [
+    "0 of 43 cured. Missing 35.017 s as recorded, 35.017 s with the fixes.",
+    "Peak 371.1 MiB, 21.1 MiB over budget.",
+  ]
+  expect tab.has_text(css(".fixes"), "The queue isn't simulated")
+  choose_file(tab, "desert.json", desert)
+  expect said(tab, ".cured") == "0 of 0 cured." and said(tab, ".peak") == "Peak 0 B."
+  expect tab.is_visible("Nothing arrived late.")
+}
+
+test "the arrivals that are left come longest first, and choosing one opens its explanation" {
+  tab = open_fixes(village)
+  add_fix(tab, "Asset: tower", "Request earlier", 900)
+  expect left(tab) == ["inn 500 ms", "tower 300 ms", "well 200 ms"]
+  expect said(tab, ".time-missing") == "Missing 1.9 s as recorded, 1 s with the fixes."
+  tab.click("well at 7.100 s")
+  expect said(tab, ".explanation h2") == "well" and left(tab).size == 3
+}
+
+test "an asset that's ready when it's needed isn't cured unless it stays" {
+  tab = open_fixes(minute_of([
+    asset("house", ["0/0/100/9000", "12000/12000/13000/-"], more: in_view),
+  ]))
+  expect left(tab) == ["house 3 s"]
+  add_fix(tab, "Everything", "Keep longer", 2000)
+  expect said(tab, ".cured") == "0 of 1 cured." and left(tab) == ["house 2 s"]
+  set_amount(tab, 1, "3000")
+  expect left(tab) == ["house 1 s"]
+  set_amount(tab, 1, "3001")
+  expect said(tab, ".cured") == "1 of 1 cured." and tab.is_visible("All are cured.")
+}
+
+test "a cancel isn't put off, but an asset that's kept stays through it" {
+  later = ["5000/9000/-/9800", "10000/10000/11000/-"]
+  tab = open_fixes(minute_of([asset("house", later, more: in_view)]))
+  add_fix(tab, "Everything", "Keep longer", 5000)
+  expect left(tab) == ["house 1 s"]
+  choose_file(tab, "2.json", minute_of([asset("house", ["0/0/100/4000"] + later, more: in_view)]))
+  set_amount(tab, 1, "1000")
+  expect left(tab) == ["house 1 s"]
+  set_amount(tab, 1, "1001")
+  expect said(tab, ".cured") == "1 of 1 cured."
+}
+
+fn town() -> List<Text> {
+  [
+    asset("town/east/house", ["9000/9000/10200/-"], more: in_view + `, "needs": ["brick"]`),
+    asset("brick", ["9000/9000/10500/-"], mebibytes: 16, more: `, "kind": "texture"`),
+    asset("township/hut", ["9000/9000/10300/-"], more: in_view),
+  ]
+}
+
+fn offered(tab: BrowserTab) -> List<Text> {
+  (names, counts) = (tab.texts(css(".target-name")), tab.texts(css(".target-count")))
+  List.filled_by(names.size, at => "{names[at]}, {counts[at]}")
+}
+
+test "the targets are offered with their arrivals, and a search that's given up changes nothing" {
+  tab = open_fixes(minute_of(town()))
+  tab.click("Add a fix")
+  tab.click("Target of fix 1")
+  expect offered(tab) == [
+    "Everything, 2 arrivals",
+    "Kind: texture, 1 arrival",
+    "Folder: town, 1 arrival",
+    "Folder: town/east, 1 arrival",
+    "Folder: township, 1 arrival",
+    "Asset: brick, 1 arrival",
+    "Asset: town/east/house, 1 arrival",
+    "Asset: township/hut, 1 arrival",
+  ]
+  tab.type("Target of fix 1", "ship")
+  expect offered(tab) == ["Folder: township, 1 arrival", "Asset: township/hut, 1 arrival"]
+  tab.press("enter")
+  tab.type("Target of fix 1", "brick")
+  tab.focus("Amount of fix 1")
+  expect tab.value("Target of fix 1") == "Folder: township"
+}
+
+test "a fix covers its target and what that depends on, and two fixes don't add up" {
+  tab = open_fixes(minute_of(town()))
+  add_fix(tab, "Kind: texture", "Request earlier", 500)
+  expect left(tab) == ["township/hut 300 ms", "town/east/house 200 ms"]
+  set_target(tab, 1, "Folder: town")
+  expect left(tab) == ["township/hut 300 ms"]
+  set_amount(tab, 1, "300")
+  add_fix(tab, "Kind: texture", "Request earlier", 300)
+  expect left(tab) == ["township/hut 300 ms", "town/east/house 200 ms"]
+}
+
+test "removing a fix leaves the others as they were" {
+  tab = open_fixes(minute_of(town()))
+  add_fix(tab, "Folder: town", "Request earlier", 500)
+  add_fix(tab, "Folder: township", "Request earlier", 100)
+  tab.click("Remove fix 1")
+  expect tab.value("Target of fix 1") == "Folder: township"
+    and tab.value("Amount of fix 1") == "100"
+  expect left(tab) == ["town/east/house 500 ms", "township/hut 200 ms"]
+}
+
+fn town_with_cellar() -> Text {
+  facts = `, "kind": "interior", "needs": ["brick", "moss"]`
+  minute_of(
+    town() + [
+      asset("cellar", ["0/0/100/-"], mebibytes: 50, more: facts),
+      asset("moss", ["0/0/100/-"], mebibytes: 8),
+    ]
+  )
+}
+
+test "a skip outranks keeping, and is marked in a recording that doesn't have its target" {
+  tab = open_fixes(town_with_cellar())
+  expect said(tab, ".peak") == "Peak 76.0 MiB."
+  add_fix(tab, "Kind: interior", "Skip if never seen")
+  expect said(tab, ".skips") == "Skips 2 assets" and said(tab, ".peak") == "Peak 18.0 MiB."
+  add_fix(tab, "Everything", "Keep longer", 1000)
+  expect said(tab, ".peak") == "Peak 18.0 MiB."
+
+  choose_file(tab, "town.json", minute_of(town()))
+  expect said(tab, ".no-target") == "This target isn't in the recording, so the fix does nothing."
+  expect said(tab, ".skips") == "Skips 0 assets" and tab.value("Amount of fix 2") == "1000"
+  choose_file(tab, "cellar.json", town_with_cellar())
+  expect said(tab, ".no-target") == "" and said(tab, ".skips") == "Skips 2 assets"
+  expect said(tab, ".peak") == "Peak 18.0 MiB."
+}
+
+test "a bad amount is pointed out, and the result stays as it was" {
+  tab = open_fixes(village)
+  add_fix(tab, "Everything", "Request earlier", 500)
+  result = said(tab, ".result")
+  for text in ["-5", "1.5", ""] {
+    set_amount(tab, 1, text)
+    expect said(tab, ".bad-amount")
+      == "An amount is whole milliseconds, from 0. Still using 500 ms."
+    expect said(tab, ".result") == result
+  }
+
+  set_amount(tab, 1, "1200")
+  expect said(tab, ".bad-amount") == "" and said(tab, ".cured") == "3 of 3 cured."
+}
+
+fn recorded(tab: BrowserTab) -> List<Text> {
+  tab.click("Late arrivals")
+  table = said(tab, "[aria-label=Findings]")
+  tab.click("Ask earlier?")
+  parts = [".recording", ".memory-readout", ".explanation", ".trial", "section.unseen"]
+  [table] + parts.map(part => said(tab, part))
+}
+
+test "fixes change no recorded figure or explanation, nor “Ask earlier?”, and outlast the tab" {
+  tab = open_fixes(village)
+  tab.click("Ask earlier?")
+  tab.click("Half: 500 ms")
+  before = recorded(tab)
+  tab.click("Fixes")
+  add_fix(tab, "Everything", "Request earlier", 2000)
+  add_fix(tab, "Everything", "Keep longer", 2000)
+  add_fix(tab, "Everything", "Skip if never seen")
+  expect recorded(tab) == before and not before.has("")
+  tab.click("Fixes")
+  expect said(tab, ".cured") == "3 of 3 cured." and tab.value("Amount of fix 2") == "2000"
+}
