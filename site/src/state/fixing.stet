@@ -1,5 +1,6 @@
 // The fixes that are being tried, and what they would do. They stay when a recording is opened.
-import ../rules/fixes { Fix }
+import ../rules/fit { fit }
+import ../rules/fixes { Amount, Fix }
 import ../rules/outcome
 import ../rules/targets
 import ./session
@@ -8,6 +9,9 @@ pub data Row { key id: Int, fix: Fix }
 
 pub var rows: List<Row> = []
 var last_id = 0
+
+// The fix that was over the budget even at 0, for as long as nothing has changed since.
+pub var unfit_id: Int? = none
 
 pub live offers = targets.offers(session.recording.catalog.assets, session.arrivals)
 
@@ -22,9 +26,29 @@ pub fn add() {
   @rows.push(Row { id: @last_id, fix: Fix { target: :everything, action: :earlier } })
 }
 
-pub fn change(id: Int, fix: Fix) { @rows[position_of(id)].fix = fix }
+pub fn change(id: Int, fix: Fix) {
+  @rows[position_of(id)].fix = fix
+  forget_unfit()
+}
 
-pub fn remove(id: Int) { @rows.retain(row => row.id != id) }
+pub fn remove(id: Int) {
+  @rows.retain(row => row.id != id)
+  forget_unfit()
+}
+
+// Returns the amount that it set, if any.
+pub fn fit_budget(id: Int) -> Amount? {
+  at = position_of(id)
+  amount = fit(session.recording, session.arrivals, @chosen, at) else {
+    @unfit_id = id
+    return none
+  }
+
+  change(id, Fix { ..@rows[at].fix, amount })
+  amount
+}
+
+pub fn forget_unfit() { @unfit_id = none }
 
 fn position_of(id: Int) -> Size {
   @rows.find_where(row => row.id == id) else panic("only a listed fix has controls")

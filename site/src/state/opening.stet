@@ -1,6 +1,7 @@
 // Opening a recording. One that can't be read leaves the current one as it was.
 import ../files/reader
 import ../rules/recording { Recording }
+import ./fixing
 import ./playhead
 import ./rows
 import ./selection
@@ -41,4 +42,5 @@ fn show(take recording: Recording) {
   rows.list_all()
   selection.reset()
   trial.set_earlier(0)
+  fixing.forget_unfit()
 }

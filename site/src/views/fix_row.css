@@ -15,6 +15,10 @@ select { width: 134px; padding-right: 20px }
 
 .amount, .skips { color: var(--faint-ink); white-space: nowrap }
 .amount input { display: inline-block; width: 58px; margin-right: 3px; padding-right: 6px; text-align: right }
+.amount { width: 80px }
+.fit { width: 92px; padding-inline: 0; font-size: 12px }
+
+/* This takes the place of both, so that the fixes line up. */
 .skips { width: 176px }
 
 /* A remark has a line of its own, under the controls. */

@@ -27,7 +27,7 @@ pub view FixRow(id: Int, name: Str, fix: Fix) {
     if fix.action == :skip {
       <SkipCount target={fix.target}/>
     } else {
-      <AmountField id={id} name={name} fix={fix}/>
+      <AmountField id={id} name={name} fix={fix} can_fit={@is_there}/>
     }
     <button class="ghost icon small" aria-label="Remove {name}" on.click={fixing.remove(id)}>
       <Icon name={icons.x}/>
@@ -79,7 +79,8 @@ view SkipCount(target: Target) {
   <span class="skips">"Skips {@count.with_noun("asset", "assets")}"</span>
 }
 
-view AmountField(id: Int, name: Str, fix: Fix) {
+// A fix with no target can't be fitted, or it would lose the amount that suits another route.
+view AmountField(id: Int, name: Str, fix: Fix, can_fit: Bool) {
   var entry = AmountEntry(fix.amount)
 
   <span class="amount">
@@ -97,6 +98,17 @@ view AmountField(id: Int, name: Str, fix: Fix) {
     />
     "ms"
   </span>
+  <button
+    class="small fit"
+    aria-label="Fit the budget with {name}"
+    disabled={not can_fit}
+    on.click={@entry = AmountEntry(fixing.fit_budget(id) else return)}
+  >
+    "Fit the budget"
+  </button>
+  if fixing.unfit_id == id {
+    <p class="remark unfit" role="alert">"Even 0 ms is over the budget, so nothing was changed."</p>
+  }
   if @entry.is_bad() {
     <p class="remark bad-amount" role="alert">
       "An amount is whole milliseconds, from 0. Still using {fix.amount.with_commas()} ms."

@@ -47,6 +47,12 @@ pub fn set_target(tab: BrowserTab, number: Int, target: Str) {
 
 pub fn set_amount(tab: BrowserTab, number: Int, text: Str) { tab.type("Amount of fix {number}", text) }
 
+// Returns the amount that the fix then shows.
+pub fn fit(tab: BrowserTab, number: Int) -> Text {
+  tab.click("Fit the budget with fix {number}")
+  tab.value("Amount of fix {number}")
+}
+
 pub fn said(tab: BrowserTab, part: Str) -> Text { tab.texts(css(part)).join(" | ") }
 
 // Each arrival that's left, with how long it would still be missing.

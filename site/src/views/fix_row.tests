@@ -1,0 +1,89 @@
+import test_tabs { css, open_tab }
+import ../village { choose_file, village }
+import ./fixes_steps { add_fix, asset, fit, in_view, left, minute_of, open_fixes, said, set_amount }
+
+with test_tabs
+
+const over = "Even 0 ms is over the budget, so nothing was changed."
+
+test "three fixes cure all of the sample within its budget" {
+  tab = open_tab("/")
+  tab.click("Fixes")
+  add_fix(tab, "Everything", "Request earlier", 40)
+  expect fit(tab, 1) == "40" and said(tab, ".unfit") == over
+
+  set_amount(tab, 1, "0")
+  add_fix(tab, "Kind: interior", "Skip if never seen")
+  expect said(tab, ".skips") == "Skips 4 assets" and said(tab, ".unfit") == ""
+  expect said(tab, ".peak") == "Peak 246.9 MiB, 103.1 MiB under budget."
+
+  expect fit(tab, 1) == "2881" and said(tab, ".cured") == "42 of 43 cured."
+  expect said(tab, ".peak strong") == "328.2 MiB" and left(tab) == ["market/arcade_08 350 ms"]
+
+  add_fix(tab, "Folder: market", "Keep longer")
+  expect fit(tab, 3) == "101" and tab.value("Amount of fix 1") == "2881"
+  expect said(tab, ".cured") == "43 of 43 cured." and said(tab, ".peak strong") == "330.4 MiB"
+  expect said(tab, ".recording span") == "54.15 s · 97 assets · 43 late arrivals · peak 371.1 MiB"
+}
+
+test "Fit keeps an asset just until its next request, and replaces a bad amount" {
+  house = asset("house", ["0/0/100/9000", "12000/12000/13000/-"], more: in_view)
+  tab = open_fixes(minute_of([house]))
+  add_fix(tab, "Everything", "Keep longer", 9000)
+  set_amount(tab, 1, "soon")
+  expect fit(tab, 1) == "3001" and said(tab, ".bad-amount") == ""
+}
+
+test "a part that's dropped during the wait has to be kept, though “Ask earlier?” is content" {
+  tab = open_fixes(minute_of([
+    asset("house", ["9000/9900/10400/-"], more: in_view + `, "needs": ["tex"]`),
+    asset("tex", ["0/0/100/10200", "18000/18000/18100/-"]),
+  ]))
+  add_fix(tab, "Everything", "Request earlier", 400)
+  expect said(tab, ".cured") == "0 of 1 cured."
+  expect said(tab, ".time-missing") == "Missing 8.1 s as recorded, 7.5 s with the fixes."
+  add_fix(tab, "Asset: tex", "Keep longer")
+  expect fit(tab, 2) == "7500" and said(tab, ".cured") == "1 of 1 cured."
+  tab.click("Ask earlier?")
+  tab.type("Head start", "400")
+  expect said(tab, ".verdict") == "With every request 400 ms earlier, 1 of 1 would be in time."
+}
+
+fn beside_a_tower(budget_mebibytes: Int?) -> Text {
+  minute_of(
+    [
+      asset("house", ["9500/9500/10500/-"], more: in_view),
+      asset("shed", ["30000/30000/31000/-"], more: `, "visible": [[30000, 40000]]`),
+      asset("tower", ["0/0/100/9000"], mebibytes: 100),
+    ],
+    budget_mebibytes: budget_mebibytes,
+  )
+}
+
+test "Fit may reach the budget and not pass it, and with no budget there's no ceiling" {
+  tab = open_fixes(beside_a_tower(100))
+  add_fix(tab, "Everything", "Request earlier")
+  expect fit(tab, 1) == "500" and said(tab, ".cured") == "1 of 2 cured."
+  expect said(tab, ".peak") == "Peak 100.0 MiB, exactly the budget."
+  for budget in [some(101), none] {
+    set_amount(tab, 1, "7")
+    choose_file(tab, "{budget else 0}.json", beside_a_tower(budget))
+    expect fit(tab, 1) == "1000" and said(tab, ".cured") == "2 of 2 cured."
+  }
+}
+
+test "that even 0 is over isn't said of the next recording" {
+  tab = open_fixes(beside_a_tower(99))
+  add_fix(tab, "Everything", "Keep longer", 5)
+  expect fit(tab, 1) == "5" and said(tab, ".unfit") == over
+  choose_file(tab, "roomy.json", beside_a_tower(100))
+  expect said(tab, ".unfit") == ""
+}
+
+test "a fix whose target isn't there keeps its amount for the other route" {
+  tab = open_fixes(beside_a_tower(none))
+  add_fix(tab, "Asset: shed", "Request earlier", 1000)
+  choose_file(tab, "village.json", village)
+  expect tab.is_disabled("Fit the budget with fix 1") and tab.count(css(".no-target")) == 1
+  expect said(tab, ".cured") == "0 of 3 cured." and tab.value("Amount of fix 1") == "1000"
+}
