@@ -21,6 +21,9 @@
   --held: #3a4860;
   --seen: #4fd6b8;
 
+  /* The memory total with the fixes. */
+  --fixed: #b8f56a;
+
   background: var(--page);
 }
 

@@ -3,6 +3,7 @@ import icons { Icon }
 import widgets/tabs
 import ../drawing/units
 import ../files/report
+import ../state/findings_tab { Tab }
 import ../state/session
 import ./arrival_list { ArrivalList }
 import ./fixes_panel { FixesPanel }
@@ -10,23 +11,15 @@ import ./trial_panel { TrialPanel }
 
 const graces = [0, 500, 1000, 2000, 5000, 10_000, 30_000, 60_000]
 
-table Tab  | label: Str {
-  arrivals | "Late arrivals"
-  trial    | "Ask earlier?"
-  fixes    | "Fixes"
-}
-
 pub view Findings() {
-  var tab = Tab.arrivals
-
   <section class="panel" aria-label="Findings">
     <header>
       <tabs.Tabs
         id="findings"
         aria-label="Findings"
         items={Tab.all}
-        selected={@tab}
-        on.select={@tab = value}
+        selected={findings_tab.chosen}
+        on.select={findings_tab.choose(value)}
       >
         view label(item) { {item.label} }
       </tabs.Tabs>
@@ -35,7 +28,7 @@ pub view Findings() {
     </header>
     <UnrecordedStarts/>
     <tabs.Panel id="findings" class="contents">
-      match @tab {
+      match findings_tab.chosen {
         :arrivals => <ArrivalList/>
         :trial => <TrialPanel/>
         :fixes => <FixesPanel/>

@@ -1,6 +1,7 @@
 .result { padding: 5px 12px; border-bottom: 1px solid var(--rule); font-size: 12px; line-height: 1.5 }
 p { margin: 0 }
 .cured { color: var(--seen) }
+.at-playhead strong { color: var(--fixed) }
 .excess { color: #ff8f8f }
 
 /* The result stays in sight while the fixes scroll. */

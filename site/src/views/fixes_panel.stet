@@ -5,6 +5,7 @@ import extra/data_table { column }
 import ../drawing/units
 import ../rules/outcome { count_cured }
 import ../state/fixing
+import ../state/playhead
 import ../state/session
 import ./arrival_list { ArrivalLink }
 import ./fix_row { FixRow }
@@ -26,9 +27,10 @@ pub view FixesPanel() {
 view Result() {
   live recorded = session.arrivals.sum(arrival => arrival.missing.length())
   live left = fixing.waits.sum(wait => wait.length())
+  live held = fixing.memory.at(playhead.now)
 
-  <div class="result" role="status">
-    <p>
+  <div class="result">
+    <p role="status">
       <strong class="cured">
         "{count_cured(fixing.waits)} of {session.arrivals.size} cured. "
       </strong>
@@ -40,6 +42,11 @@ view Result() {
       "Peak " <strong>{units.size(fixing.peak)}</strong>
       if session.recording.budget is some(budget) { ", " <Margin spare={budget - fixing.peak}/> }
       "."
+    </p>
+    <p class="at-playhead">
+      "At {units.instant(playhead.now)}, "
+      <strong>{units.size(@held)}</strong>
+      " would be held ({@held.with_commas()} bytes)."
     </p>
   </div>
 }

@@ -1,7 +1,7 @@
 import test_tabs { BrowserTab, css, open_tab }
-import ../village { choose_file, desert, village }
+import ../village { choose_file, desert, seek, village }
 import ./fixes_steps {
-  add_fix, asset, in_view, left, minute_of, open_fixes, said, set_amount, set_target,
+  add_fix, asset, held_at, in_view, left, minute_of, open_fixes, said, set_amount, set_target,
 }
 
 with test_tabs
@@ -39,18 +39,21 @@ test "an asset that's ready when it's needed isn't cured unless it stays" {
   expect left(tab) == ["house 1 s"]
   set_amount(tab, 1, "3001")
   expect said(tab, ".cured") == "1 of 1 cured." and tab.is_visible("All are cured.")
+  set_amount(tab, 1, "5000")
+  seek(tab, 12_500)
+  expect said(tab, ".at-playhead") == "At 12.500 s, 1.0 MiB would be held (1,048,576 bytes)."
 }
 
 test "a cancel isn't put off, but an asset that's kept stays through it" {
   later = ["5000/9000/-/9800", "10000/10000/11000/-"]
   tab = open_fixes(minute_of([asset("house", later, more: in_view)]))
   add_fix(tab, "Everything", "Keep longer", 5000)
-  expect left(tab) == ["house 1 s"]
+  expect left(tab) == ["house 1 s"] and held_at(tab, 9900) == "0 B"
   choose_file(tab, "2.json", minute_of([asset("house", ["0/0/100/4000"] + later, more: in_view)]))
   set_amount(tab, 1, "1000")
   expect left(tab) == ["house 1 s"]
   set_amount(tab, 1, "1001")
-  expect said(tab, ".cured") == "1 of 1 cured."
+  expect said(tab, ".cured") == "1 of 1 cured." and held_at(tab, 9900) == "1.0 MiB"
 }
 
 fn town() -> List<Text> {
@@ -170,4 +173,15 @@ test "fixes change no recorded figure or explanation, nor “Ask earlier?”, an
   expect recorded(tab) == before and not before.has("")
   tab.click("Fixes")
   expect said(tab, ".cured") == "3 of 3 cured." and tab.value("Amount of fix 2") == "2000"
+}
+
+// Kept 12 s longer, the first asset is still there when the second comes, which doubles the peak.
+test "the total with the fixes is on the chart, and has room there, only while the tab is open" {
+  tab = open_fixes(minute_of([asset("a", ["0/0/0/6000"]), asset("b", ["12000/12000/12000/30000"])]))
+  add_fix(tab, "Asset: a", "Keep longer", 12_000)
+  expect tab.attribute(css(".fixes-line"), "d") == "M0 60H200V20H300V60H500V100H1000"
+  expect tab.attribute(css(".total-line"), "d") == "M0 60H100V100H200V60H500V100H1000"
+  tab.click("Late arrivals")
+  expect tab.count(css(".fixes-line, .fixes-key")) == 0
+  expect tab.attribute(css(".total-line"), "d") == "M0 20H100V100H200V20H500V100H1000"
 }

@@ -1,6 +1,6 @@
 // Short ways for the tests of the Fixes tab to write recordings, set fixes and read the result.
 import test_tabs { BrowserTab, css }
-import ../village { open_with }
+import ../village { open_with, seek }
 
 pub const in_view = `, "visible": [[10000, 20000]]`
 
@@ -54,6 +54,11 @@ pub fn fit(tab: BrowserTab, number: Int) -> Text {
 }
 
 pub fn said(tab: BrowserTab, part: Str) -> Text { tab.texts(css(part)).join(" | ") }
+
+pub fn held_at(tab: BrowserTab, time: Int) -> Text {
+  seek(tab, time)
+  said(tab, ".at-playhead strong")
+}
 
 // Each arrival that's left, with how long it would still be missing.
 pub fn left(tab: BrowserTab) -> List<Text> {

@@ -29,15 +29,22 @@ path { fill: none; vector-effect: non-scaling-stroke }
 .in-use-area { fill: #2b8f7f }
 .total-line { stroke: #b4c2d9 }
 .trial-line { stroke: #ffe08a }
+.fixes-line { stroke: var(--fixed); stroke-width: 1.5 }
 
-.trial-key {
+.keys {
   position: absolute;
   top: 0;
   right: 6px;
-  color: #ffe08a;
+  display: flex;
+  flex-wrap: wrap;
+  justify-content: end;
+  gap: 0 12px;
   font-size: 11px;
   pointer-events: none;
 }
+
+.trial-key { color: #ffe08a }
+.fixes-key { color: var(--fixed) }
 
 .budget-line { stroke: #ff8f8f; stroke-dasharray: 2 4 }
 

@@ -2,6 +2,8 @@
 import ../drawing/units
 import ../drawing/viewport
 import ../rules/curve { Curve }
+import ../state/findings_tab
+import ../state/fixing
 import ../state/playhead
 import ../state/session
 import ../state/trial
@@ -12,7 +14,12 @@ const height = 100
 // The bytes that the top of the chart stands for. It doesn't change with the zoom.
 live most = max(@highest * 5 / 4, 1)
 
-live highest: Int = max(trial.peak, session.recording.budget else 0)
+live highest: Int = max(
+  max(trial.peak, session.recording.budget else 0),
+  if @shows_fixes { fixing.peak } else { 0 },
+)
+
+live shows_fixes = findings_tab.chosen == :fixes
 
 pub view MemoryReadout() {
   live total = session.recording.memory_at(playhead.now)
@@ -40,6 +47,7 @@ pub view MemoryChart() {
       <path class="in-use-area" d={outline(session.recording.memory_in_use) + @floor}/>
       <path class="total-line" d={@total}/>
       if trial.memory is some(early) { <path class="trial-line" d={outline(early)}/> }
+      if @shows_fixes { <path class="fixes-line" d={outline(fixing.memory)}/> }
       if session.recording.budget is some(budget) {
         <path
           class="budget-line"
@@ -47,9 +55,12 @@ pub view MemoryChart() {
         />
       }
     </ScrubTrack>
-    if trial.earlier > 0 {
-      <span class="trial-key">"With requests {units.duration(trial.earlier)} earlier"</span>
-    }
+    <div class="keys">
+      if trial.earlier > 0 {
+        <span class="trial-key">"With requests {units.duration(trial.earlier)} earlier"</span>
+      }
+      if @shows_fixes { <span class="fixes-key">"With the fixes"</span> }
+    </div>
     if session.recording.budget is some(budget) {
       <span class="budget" style.bottom="{F64(budget) / F64(@most) * 100.0}%">
         "Budget {units.size(budget)}"
