@@ -15,7 +15,7 @@ pub var unfit_id: Int? = none
 
 pub live offers = targets.offers(session.recording.catalog.assets, session.arrivals)
 
-live chosen = @rows.map(row => row.fix)
+pub live chosen = @rows.map(row => row.fix)
 
 pub live memory = outcome.memory_with_fixes(session.recording.catalog, @chosen)
 pub live peak = session.recording.peak_of(@memory).bytes

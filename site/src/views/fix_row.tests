@@ -1,6 +1,8 @@
 import test_tabs { css, open_tab }
 import ../village { choose_file, village }
-import ./fixes_steps { add_fix, asset, fit, in_view, left, minute_of, open_fixes, said, set_amount }
+import ./fixes_steps {
+  add_fix, asset, fit, in_view, left, minute_of, open_fixes, said, set_amount, spreadsheet,
+}
 
 with test_tabs
 
@@ -24,6 +26,8 @@ test "three fixes cure all of the sample within its budget" {
   expect fit(tab, 3) == "101" and tab.value("Amount of fix 1") == "2881"
   expect said(tab, ".cured") == "43 of 43 cured." and said(tab, ".peak strong") == "330.4 MiB"
   expect said(tab, ".recording span") == "54.15 s · 97 assets · 43 late arrivals · peak 371.1 MiB"
+  rows = spreadsheet(tab)[1..]
+  expect rows.size == 97 and rows.count(row => row.ends_with(",0,0,yes")) == 4
 }
 
 test "Fit keeps an asset just until its next request, and replaces a bad amount" {

@@ -3,6 +3,7 @@ import fields
 import icons { Icon }
 import extra/data_table { column }
 import ../drawing/units
+import ../files/report
 import ../rules/outcome { count_cured }
 import ../state/fixing
 import ../state/playhead
@@ -18,10 +19,18 @@ pub view FixesPanel() {
     </ul>
     <div class="buttons">
       <button class="small" on.click={fixing.add()}><Icon name={icons.plus}/>"Add a fix"</button>
+      <button class="small" aria-label="Download the fixes as a spreadsheet" on.click={download()}>
+        <Icon name={icons.download}/>"Spreadsheet"
+      </button>
       <p class="quiet">"The queue isn't simulated: each load waits and takes as long as it did."</p>
     </div>
     <ArrivalsLeft/>
   </div>
+}
+
+fn download() {
+  text = report.fixes_as_csv(session.recording, fixing.chosen)
+  Files.download(Files.from_bytes("fixes.csv", "text/csv", text))
 }
 
 view Result() {

@@ -2,6 +2,7 @@ import test_tabs { BrowserTab, css, open_tab }
 import ../village { choose_file, desert, seek, village }
 import ./fixes_steps {
   add_fix, asset, held_at, in_view, left, minute_of, open_fixes, said, set_amount, set_target,
+  spreadsheet,
 }
 
 with test_tabs
@@ -100,6 +101,7 @@ test "a fix covers its target and what that depends on, and two fixes don't add 
   set_amount(tab, 1, "300")
   add_fix(tab, "Kind: texture", "Request earlier", 300)
   expect left(tab) == ["township/hut 300 ms", "town/east/house 200 ms"]
+  expect spreadsheet(tab)[1..] == ["brick,300,0,no", "town/east/house,300,0,no"]
 }
 
 test "removing a fix leaves the others as they were" {
@@ -136,6 +138,17 @@ test "a skip outranks keeping, and is marked in a recording that doesn't have it
   choose_file(tab, "cellar.json", town_with_cellar())
   expect said(tab, ".no-target") == "" and said(tab, ".skips") == "Skips 2 assets"
   expect said(tab, ".peak") == "Peak 18.0 MiB."
+}
+
+test "the spreadsheet has each asset that's skipped or given more than 0, in order of name" {
+  tab = open_fixes(town_with_cellar())
+  add_fix(tab, "Everything", "Request earlier", 0)
+  expect spreadsheet(tab) == ["asset,earlier_ms,keep_ms,skipped"]
+  add_fix(tab, "Kind: interior", "Keep longer", 1500)
+  add_fix(tab, "Asset: moss", "Skip if never seen")
+  add_fix(tab, "Folder: town", "Request earlier", 20)
+  expect spreadsheet(tab)[1..]
+    == ["brick,20,1500,no", "cellar,0,1500,no", "moss,0,0,yes", "town/east/house,20,0,no"]
 }
 
 test "a bad amount is pointed out, and the result stays as it was" {

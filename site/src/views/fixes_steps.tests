@@ -60,6 +60,12 @@ pub fn held_at(tab: BrowserTab, time: Int) -> Text {
   said(tab, ".at-playhead strong")
 }
 
+pub fn spreadsheet(tab: BrowserTab) -> List<Text> {
+  tab.click("Download the fixes as a spreadsheet")
+  files = tab.downloads()
+  files[files.size - 1].text().replace("\u{feff}", "").lines().map(line => "{line}")
+}
+
 // Each arrival that's left, with how long it would still be missing.
 pub fn left(tab: BrowserTab) -> List<Text> {
   names = tab.texts(css(".left .row-link"))

@@ -3,6 +3,7 @@ import json
 import extra/code_view
 import widgets/dialog
 import widgets/shortcuts
+import ../rules/fixes { Action }
 import ../sample/streamer
 import ../state/keys
 import ../state/opening
@@ -31,6 +32,7 @@ pub view Guide() {
       <button class="small" on.click={keys.show_guide(false)}>"Close"</button>
     </header>
     <Verdicts/>
+    <Fixes/>
     <Format/>
     <h3>"Keys"</h3>
     <shortcuts.Sheet commands={keys.commands}/>
@@ -60,6 +62,36 @@ view Verdicts() {
   </dl>
   <p>
     "An asset holds memory from the start of its load until it's dropped. It's unseen while nothing in view needs it."
+  </p>
+}
+
+view Fixes() {
+  <h3>"Trying fixes"</h3>
+  <p>
+    "In the Fixes tab, each fix has an action and a target: everything, a kind, a folder or one asset. "
+    "It covers the target's assets and all that they depend on. "
+    "Beside each target is how many arrivals had one of its own assets late or missing."
+  </p>
+  <dl class="verdicts actions">
+    <dt>{Action.earlier.label}</dt>
+    <dd>
+      "Each load is made that much earlier, and waits and takes as long as it did. The queue isn't simulated."
+    </dd>
+    <dt>{Action.keep.label}</dt>
+    <dd>
+      "Each finished load is dropped that much later, but a cancel isn't put off. "
+      "If the next request was recorded before the new drop, the asset just stays loaded, and that request's drop is put off too."
+    </dd>
+    <dt>{Action.skip.label}</dt>
+    <dd>"An asset isn't loaded at all if it's never in view, nor needed by anything in view."</dd>
+  </dl>
+  <p>
+    "Where fixes overlap, an asset gets the largest amount of each action, and a skip outranks both. "
+    "An arrival is cured only if it's ready for the whole of its recorded wait. "
+    "“Fit the budget” sets the least amount that cures as many as any can without the peak going over, and leaves the other fixes alone."
+  </p>
+  <p>
+    "The spreadsheet lists what each asset gets. The fixes stay when you open another recording, and they never change the recorded figures."
   </p>
 }
 

@@ -43,3 +43,10 @@ test "the guide says why a start is worth recording, and doesn't clear the queue
   expect tab.has_text(role(:dialog), "Without it, time in the queue can't be told from loading")
   expect tab.has_text(css(".verdicts"), "If its start wasn't recorded, the queue may still be")
 }
+
+test "the guide explains the Fixes tab" {
+  tab = open_tab("/")
+  tab.click("Guide")
+  expect tab.texts(css(".actions dt")) == ["Request earlier", "Keep longer", "Skip if never seen"]
+  expect tab.has_text(role(:dialog), "“Fit the budget” sets the least amount")
+}
