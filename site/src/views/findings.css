@@ -25,3 +25,8 @@ select { width: auto; height: 26px; min-height: 0; padding-block: 0; font-size: 
 .unrecorded { display: block; margin: 8px 10px 0; padding: 4px 8px; font-size: 12px }
 
 .contents { display: flex; flex: 1; flex-direction: column; min-height: 0; margin: 0; padding: 0 }
+
+@media (width < 600px) {
+  header :global([role=tablist]) { gap: 10px }
+  header :global([role=tab]) { font-size: 12px }
+}

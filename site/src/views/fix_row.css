@@ -8,7 +8,7 @@
   font-size: 12px;
 }
 
-.fix :global(.target) { flex: 1 1 120px; width: 0; text-overflow: ellipsis }
+.fix :global(.target) { flex: 1 1 70px; width: 0; text-overflow: ellipsis }
 .absent :global(.target:not(:focus)) { color: var(--faint-ink); text-decoration: line-through }
 
 select { width: 134px; padding-right: 20px }
@@ -24,10 +24,16 @@ select { width: 134px; padding-right: 20px }
 /* A remark has a line of its own, under the controls. */
 .remark { flex-basis: 100%; order: 1; margin: 0; color: #ff9f7a }
 
-/* The list sets a height of its own, which is taller than the room above or below a fix. */
-.fix :global(.targets) { width: min(380px, 90vw); max-height: 280px !important }
+.fix :global(.targets) { width: min(380px, 90vw) }
+.fix :global(.targets [role=listbox]) { max-height: 280px; overflow-y: auto }
 
 .fix :global(.targets [role=option]) { display: flex; gap: 12px; min-height: 24px; font-size: 12px }
 .target-name { flex: 1; overflow-wrap: anywhere }
 .target-count, .left-out { color: var(--faint-ink); white-space: nowrap }
 .left-out { margin: 2px 8px }
+
+@media (width < 600px) {
+  .fix { padding-block: 5px }
+  .fix :global(.target) { flex-basis: 100% }
+  select { flex: 1 1 90px; width: 0 }
+}

@@ -91,3 +91,25 @@ test "a fix whose target isn't there keeps its amount for the other route" {
   expect tab.is_disabled("Fit the budget with fix 1") and tab.count(css(".no-target")) == 1
   expect said(tab, ".cured") == "0 of 3 cured." and tab.value("Amount of fix 1") == "1000"
 }
+
+test "a fix fits a phone and a laptop, and the list of targets doesn't cover its field" {
+  tab = open_tab("/")
+  tab.click("Fixes")
+  add_fix(tab, "Asset: market/clock_tower_facade", "Keep longer", 100)
+  for (width, height) in [(390, 800), (1280, 720)] {
+    tab.resize(width, height)
+    expect not tab.overflows_horizontally(css("html, .panel, .fixes"))
+  }
+
+  tab.click("Target of fix 1")
+  (list, field) = (tab.bounding_box(css("[role=listbox]")), tab.bounding_box("Target of fix 1"))
+  expect 0.0 <= list.y and list.y + list.height <= field.y
+}
+
+test "nothing that a person does at random breaks the page while it has fixes" {
+  set_time_limit(120s)
+  tab = open_fixes(village)
+  add_fix(tab, "Kind: interior", "Skip if never seen")
+  add_fix(tab, "Everything", "Keep longer", 100)
+  tab.run_random_steps(40)
+}

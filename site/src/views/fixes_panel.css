@@ -17,9 +17,9 @@ p { margin: 0 }
 
 ul { margin: 0; padding: 3px 6px 0 12px; list-style: none; outline: 0 }
 
-.buttons { display: flex; align-items: center; gap: 6px; padding: 2px 12px 4px }
+.buttons { display: flex; flex-wrap: wrap; align-items: center; gap: 2px 6px; padding: 2px 12px 4px }
 .buttons button { flex: none }
-.buttons p { font-size: 11.5px; line-height: 1.2 }
+.buttons p { flex: 1 1 200px; font-size: 11.5px; line-height: 1.2 }
 
 .fixes > :global(.compact.left) { flex: 1 0 120px }
 
