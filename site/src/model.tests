@@ -285,6 +285,20 @@ fn check_sentence(said: Str, thing: Thing, needed: Int) {
   for (phrase, ms) in figures + by_the_start { expect (figure_after(phrase, said) else ms) == ms }
 }
 
+// The canceled requests that a sentence speaks of, by the time of their cancel or as the next one.
+fn cancels_told(said: Str, thing: Thing, needed: Int) -> List<(Int, Int)> {
+  ended = thing.trips.filter(it => it.dropped <= needed).last()
+  next = thing.trips.first_where(it => needed < it.dropped)
+  told = [
+    if said.contains("was canceled at") { ended } else { none },
+    if said.contains("was requested") or said.contains("wasn't requested") { next } else { none },
+  ]
+  told
+    .filter_map(it => it)
+    .filter(it => it.loaded >= it.dropped and it.dropped != never_ms)
+    .map(it => (it.requested, it.dropped))
+}
+
 // Compares every figure for one world, and returns its verdicts.
 fn compare(seed: Int) -> List<Verdict> {
   var rng = random.new(seed)
@@ -317,7 +331,10 @@ fn compare(seed: Int) -> List<Verdict> {
 
   for it in arrivals {
     blamed = recording.asset(it.culprit().id).name.to_int() else panic("each name is a number")
-    check_sentence(wording.why(recording, it), world[blamed], it.missing.from)
+    said = wording.why(recording, it)
+    check_sentence(said, world[blamed], it.missing.from)
+    expect Set.of(wording.named_cancels(recording, it).map(span => (Int(span.from), Int(span.to))))
+      == Set.of(cancels_told(said, world[blamed], it.missing.from))
   }
 
   trips = world.flat_map(thing => thing.trips)

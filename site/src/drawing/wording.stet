@@ -4,6 +4,7 @@ import ../rules/asset { Asset, Load }
 import ../rules/blame { Delay }
 import ../rules/lead { Advice }
 import ../rules/recording { Recording }
+import ../rules/spans { Span }
 import ./units { duration, instant, meters }
 
 pub fn what_happened(arrival: Arrival) -> Text {
@@ -27,6 +28,21 @@ pub fn why(recording: Recording, arrival: Arrival) -> Text {
 
   if delay.id == arrival.id { return "It {reason}" }
   "It needs {recording.asset(delay.id).name}, which {reason}"
+}
+
+// The canceled requests that `why` tells of, each from when it was made until it was canceled.
+pub fn named_cancels(recording: Recording, arrival: Arrival) -> List<Span> {
+  delay = arrival.culprit()
+  var named: List<Load?> = [delay.canceled]
+  if delay.cause != :early_drop {
+    is_given_up = delay.load is none and delay.dropped is not none
+    named.push(if is_given_up { recording.asset(delay.id).loads.last() } else { delay.load })
+  }
+
+  named
+    .filter_map(load => load)
+    .filter(load => not load.is_finished() and load.dropped <= recording.end)
+    .map(load => Span { from: load.requested, to: load.dropped })
 }
 
 fn what_went_wrong(recording: Recording, delay: Delay, needed: Int) -> Text {

@@ -83,6 +83,13 @@ pub fn frame(span: Span) {
   @shown = Viewport.between(span.from - room, span.to + room).kept_inside(whole())
 }
 
+// Widens what's shown to have all of a span, unless it does already.
+pub fn take_in(span: Span) {
+  if @shown.has(span.from) and @shown.has(span.to) { return }
+  both = Viewport { from: min(@shown.from, F64(span.from)), to: max(@shown.to, F64(span.to)) }
+  @shown = both.zoomed(0.9, 0.5).kept_inside(whole())
+}
+
 // The edges are applied once, at the end. A pinch often pans past one and then zooms back inside
 // it.
 pub fn pan_and_zoom(share: F64, scale: F64, about: F64) {

@@ -1,4 +1,5 @@
 // The late arrival or the asset that's being looked into.
+import ../drawing/wording
 import ../rules/arrivals { Arrival }
 import ../rules/asset { AssetId }
 import ../rules/blame { Cause }
@@ -64,10 +65,14 @@ pub fn toggle_cause(cause: Cause) {
   @only_cause = if @only_cause == cause { none } else { cause }
 }
 
-// Picking is for a click on the timeline, which mustn't move under the pointer.
+// Picking is for a click on the timeline, which mustn't move under the pointer, except to take in
+// a canceled request that the explanation names.
 pub fn pick_arrival(index: Size) {
   @chosen = :arrival(index)
   playhead.go_to(needed_at(index))
+  for request in wording.named_cancels(session.recording, session.arrivals[index]) {
+    playhead.take_in(request)
+  }
 }
 
 pub fn pick_asset(id: AssetId) { @chosen = :asset(id) }

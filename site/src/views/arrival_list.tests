@@ -1,4 +1,5 @@
 import test_tabs { BrowserTab, css, open_tab }
+import ../house { house }
 import ../village { choose_file, desert, open_with, seek, track_of, village }
 
 with test_tabs
@@ -85,6 +86,34 @@ test "going to an arrival shows its story, from a second before the drop" {
   tab.click("well at 7.100 s")
   ticks = tab.texts(css(".ruler span"))
   expect ticks.first() == "4.5 s" and ticks.last() == "8 s"
+}
+
+fn ticks_at_ends(tab: BrowserTab) -> List<Text?> {
+  ticks = tab.texts(css(".ruler span"))
+  [ticks.first(), ticks.last()]
+}
+
+const canceled_then_late =
+  `{"requested": 2000, "dropped": 6000}, {"requested": 10000, "loaded": 11000}`
+
+test "going to an arrival takes in the canceled request that its explanation names, and no other" {
+  tab = open_with(house(canceled_then_late))
+  tab.click("house at 10.000 s")
+  expect ticks_at_ends(tab) == ["2 s", "12 s"]
+  tab.type("Too soon:", "2 s")
+  tab.click("house at 10.000 s")
+  expect ticks_at_ends(tab) == ["9 s", "12 s"]
+}
+
+test "a click on the timeline moves it only if such a request is out of sight" {
+  tab = open_with(house(canceled_then_late))
+  click_at(tab, ".late-strip svg", 175.0, 4.0)
+  expect ticks_at_ends(tab) == ["0 s", "60 s"]
+  for _ in 0..4 { tab.click("Zoom in on the timeline") }
+
+  expect ticks_at_ends(tab) == ["9.5 s", "13 s"]
+  click_at(tab, ".late-strip svg", 300.0, 4.0)
+  expect ticks_at_ends(tab) == ["2 s", "12 s"]
 }
 
 test "a click on the strip of late arrivals picks the one that's under it" {
