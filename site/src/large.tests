@@ -1,4 +1,5 @@
-// A recording of a real game's size: ten minutes, with a route point on every other frame.
+// A recording of a real game's size: ten minutes and 15 km, with a route point on every other
+// frame.
 import json
 import test_tabs { css, wait }
 import ./files/format { AssetEntry, LoadEntry, PlaceEntry, RecordingFile, RoutePoint }
@@ -16,7 +17,7 @@ fn building(number: Int) -> AssetEntry {
     name: "building_{number}",
     bytes: 1 << 20,
     needs: ["texture_{number % textures}", "texture_{number * 7 % textures}"],
-    place: PlaceEntry { x: F64(number) * 1.2 + 100.0, y: F64(number % 21 * 20 - 210) },
+    place: PlaceEntry { x: F64(number) * 1.5 + 100.0, y: F64(number % 21 * 20 - 210) },
     loads: [LoadEntry { requested, started, loaded: started + 100, dropped: requested + 30_000 }],
     visible: [(requested + 2000, requested + 6000)],
   }
@@ -31,9 +32,9 @@ fn texture(number: Int) -> AssetEntry {
 }
 
 fn large_recording() -> Text {
-  route = List.filled_by(18_000, n => RoutePoint {
+  route = List.filled_by(18_182, n => RoutePoint {
     time: n * 33,
-    x: F64(n) * 0.66,
+    x: F64(n) * 0.825,
     y: (F64(n) / 99.0).sin(),
   })
 

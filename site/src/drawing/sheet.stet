@@ -7,6 +7,12 @@ import ./viewport { number }
 pub const width = 400.0
 pub const height = 240.0
 const margin = 12.0
+const least_meters = 10.0
+
+// A close-up aims for this gap between its marks, and lifts them clear of the plan's buttons.
+const clear_gap = 40.0
+const close_margin = 38.0
+const lift = 18.0
 
 // `scale` is the plan's units to a meter.
 pub data Sheet { middle: Point, scale: F64 }
@@ -15,6 +21,10 @@ pub data Sheet { middle: Point, scale: F64 }
 pub fn Sheet.fitting(recording: Recording) -> Sheet {
   points = recording.route.waypoints.map(waypoint => waypoint.pose.point)
     + recording.catalog.assets.filter_map(asset => asset.place).flat_map(place => place.corners())
+  Sheet.around(points, margin)
+}
+
+fn Sheet.around(points: [Point], room: F64) -> Sheet {
   var (west, south) = (points[0].x, points[0].y)
   var (east, north) = (west, south)
   for point in points {
@@ -22,13 +32,35 @@ pub fn Sheet.fitting(recording: Recording) -> Sheet {
     (south, north) = (min(south, point.y), max(north, point.y))
   }
 
-  across = (width - 2.0 * margin) / max(east - west, 10.0)
-  down = (height - 2.0 * margin) / max(north - south, 10.0)
+  across = (width - 2.0 * room) / max(east - west, least_meters)
+  down = (height - 2.0 * room) / max(north - south, least_meters)
   Sheet {
     middle: Point { x: (west + east) / 2.0, y: (south + north) / 2.0 },
     scale: min(across, down),
   }
 }
+
+// How far to enlarge the plan, and the spot to have in the middle.
+pub data CloseUp { times: F64, middle: Point }
+
+// It enlarges until the nearest two marks are clearly apart, but never so far as to lose one. No
+// zoom would part two that are at the same point.
+pub fn Sheet.close_up(self, marks: [Point]) -> CloseUp {
+  closest = Sheet.around(marks, close_margin)
+  var wanted = 0.0
+  for at, mark in marks {
+    for other in marks[..at] {
+      if mark != other { wanted = max(wanted, clear_gap / mark.distance_to(other)) }
+    }
+  }
+
+  times = max(min(wanted, closest.scale) / @scale, 1.0)
+  spot = @spot(closest.middle)
+  CloseUp { times, middle: Point { ..spot, y: spot.y + lift / times } }
+}
+
+// However long the route, the plan can be enlarged until it's only a few meters high.
+pub fn Sheet.most_zoom(self) -> F64 { max(height / least_meters / @scale, 8.0) }
 
 pub fn Sheet.spot(self, point: Point) -> Point {
   Point {
@@ -44,7 +76,22 @@ pub fn Sheet.point_under(self, spot: Point) -> Point {
   }
 }
 
-pub fn Sheet.line(self, points: [Point]) -> Text { path_through(points.map(point => @spot(point))) }
+pub fn Sheet.line(self, points: [Point]) -> Text {
+  "M" + points.map(point => @written(point)).join("L")
+}
+
+// A point's spot, as a path or a transform has it.
+pub fn Sheet.written(self, point: Point) -> Text {
+  spot = @spot(point)
+  "{@number(spot.x)} {@number(spot.y)}"
+}
+
+// A length on the plan, to the nearest few centimeters of the world, so that it bears enlarging.
+pub fn Sheet.number(self, length: F64) -> Text {
+  var text = length.to_fixed((1.0 - @scale.log10()).ceil().to_int_clamped(1, 9))
+  while text.ends_with("0") { text.truncate(text.size - 1) }
+  text.strip_suffix(".") else text
+}
 
 pub fn Sheet.footprint(self, place: Place) -> Text { "{@line(place.corners())}Z" }
 

@@ -51,7 +51,7 @@ pub fn press(event: KeyEvent) {
     :zoom_out => playhead.zoom_at_playhead(1.0 / 1.5)
     :left => playhead.pan(-0.1)
     :right => playhead.pan(0.1)
-    :whole => playhead.show_all()
+    :whole => selection.show_whole_route()
     :help => show_guide(true)
   }
 }

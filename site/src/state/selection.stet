@@ -19,6 +19,9 @@ pub var only_cause: Cause? = none
 // This counts the times that a choice has asked for its lifeline to be scrolled into view.
 pub var reveals = 0
 
+// The plan zooms to the chosen arrival each time that this goes up, and back out when it's 0 again.
+pub var picks = 0
+
 pub live arrival: Arrival? = if @chosen is :arrival(index) { session.arrivals[index] } else { none }
 
 pub live asset_id: AssetId? = match @chosen {
@@ -58,6 +61,7 @@ task open_sample_at_worst { reset() }
 pub fn reset() {
   (@chosen, @only_cause) = (:nothing, none)
   if worst() is :arrival(index) { pick_arrival(index) }
+  @picks = 0
   @reveals += 1
 }
 
@@ -69,6 +73,7 @@ pub fn toggle_cause(cause: Cause) {
 // a canceled request that the explanation names.
 pub fn pick_arrival(index: Size) {
   @chosen = :arrival(index)
+  @picks += 1
   playhead.go_to(needed_at(index))
   for request in wording.named_cancels(session.recording, session.arrivals[index]) {
     playhead.take_in(request)
@@ -82,6 +87,12 @@ pub fn go_to_arrival(index: Size) {
   playhead.frame(session.arrivals[index].story())
   pick_arrival(index)
   show_lifeline(session.arrivals[index].id)
+}
+
+// This undoes the zooms that going to an arrival made, of the timeline and of the plan.
+pub fn show_whole_route() {
+  playhead.show_all()
+  @picks = 0
 }
 
 pub fn go_to_asset(id: AssetId) {

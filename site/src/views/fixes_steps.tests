@@ -45,7 +45,9 @@ pub fn set_target(tab: BrowserTab, number: Int, target: Str) {
   tab.click(css(".target-name", text: target))
 }
 
-pub fn set_amount(tab: BrowserTab, number: Int, text: Str) { tab.type("Amount of fix {number}", text) }
+pub fn set_amount(tab: BrowserTab, number: Int, text: Str) {
+  tab.type("Amount of fix {number}", text)
+}
 
 // Returns the amount that the fix then shows.
 pub fn fit(tab: BrowserTab, number: Int) -> Text {

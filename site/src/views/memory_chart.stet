@@ -14,10 +14,8 @@ const height = 100
 // The bytes that the top of the chart stands for. It doesn't change with the zoom.
 live most = max(@highest * 5 / 4, 1)
 
-live highest: Int = max(
-  max(trial.peak, session.recording.budget else 0),
-  if @shows_fixes { fixing.peak } else { 0 },
-)
+live highest: Int =
+  max(max(trial.peak, session.recording.budget else 0), if @shows_fixes { fixing.peak } else { 0 })
 
 live shows_fixes = findings_tab.chosen == :fixes
 

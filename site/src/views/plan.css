@@ -1,9 +1,16 @@
 .plan { background: var(--well) }
-.plan > :global(:first-child) { flex: 1; min-height: 0 }
-svg { display: block; width: 100%; cursor: crosshair }
+.drawing { position: relative; flex: 1; min-height: 0; container-type: size }
+.drawing > :global(:first-child) { height: 100% }
 
+/* The zoom's middle is a share of the picture, so the picture has to have the sheet's own shape. */
+.drawing :global(:has(> .world)), svg { width: min(100cqw, 100cqh * 400 / 240) }
+.drawing :global(:has(> .world)) { margin-inline: auto }
+svg { display: block; cursor: crosshair }
+
+/* The zoom enlarges even a stroke that doesn't scale, so each is made that much thinner. */
 path, circle {
   fill: none;
+  stroke-width: calc(var(--pen, 1px) / var(--zoom, 1));
   stroke-linecap: round;
   stroke-linejoin: round;
   vector-effect: non-scaling-stroke;
@@ -17,22 +24,25 @@ path, circle {
 .seen { fill: #2b8f7f }
 .missing { fill: var(--cause) }
 
-.route { stroke: #3a4860; stroke-width: 1.5 }
+.route { stroke: #3a4860; --pen: 1.5px }
 .route.shown { stroke: #9fb0cb }
-.dots { stroke: var(--cause); stroke-width: 4 }
+.dots { stroke: var(--cause); --pen: 4px }
 
 .cone { fill: #ffffff1c }
 .arrow { fill: white; stroke: var(--well) }
-.ring { stroke: var(--primary); stroke-width: 1.5 }
+.ring { stroke: var(--primary); --pen: 1.5px }
 
-.shortfall { stroke: var(--seen); stroke-width: 3 }
-.asked { stroke: var(--loading); stroke-width: 8 }
-.due { stroke: var(--seen); stroke-width: 8 }
+.shortfall { stroke: var(--seen); --pen: 3px }
+
+/* One is smaller and on top, so that both show even when they're at one spot. */
+.due { stroke: var(--seen); --pen: 10px }
+.asked { stroke: var(--loading); --pen: 6px }
 
 .plan :global(button) { width: 24px; height: 24px; min-width: 0; min-height: 0; padding: 4px }
 
+.scale { position: absolute; top: 0; left: 0; pointer-events: none }
 .scale-bar { stroke: var(--faint-ink) }
-text { fill: var(--faint-ink); font-size: 12px }
+text { fill: var(--faint-ink); stroke: var(--well); stroke-width: 3; paint-order: stroke; font-size: 12px }
 
 .key {
   display: flex;

@@ -1,5 +1,5 @@
 // The route from above, with each asset colored by where it stands at the playhead.
-import extra/zoomable { Zoomable }
+import extra/zoomable { Zoom, Zoomable }
 import ../drawing/sheet { Sheet }
 import ../drawing/viewport { number, round_step, whole_ms }
 import ../rules/arrivals { Arrival }
@@ -16,18 +16,48 @@ live paper = Sheet.fitting(session.recording)
 
 pub view Plan() {
   <section class="panel plan" aria-label="Plan">
+    <Drawing key={"{session.recording.name} {@paper.scale}"}/>
+    <p class="key">
+      <span class="camera-key">"Camera"</span>
+      <span class="asked-key">"Requested"</span>
+      <span class="due-key">"Had to be requested"</span>
+    </p>
+  </section>
+}
+
+// The world is enlarged by the zoom, and the marks on it keep their size.
+view Drawing() {
+  var zoom = Zoom()
+
+  task follow_choice {
+    restart on selection.picks
+
+    @zoom = if selection.picks > 0 and selection.arrival is some(arrival) {
+      zoom_for(arrival)
+    } else {
+      Zoom()
+    }
+  }
+
+  <div class="drawing">
     <Zoomable
-      key={"{session.recording.name} {@paper.scale}"}
       label="Plan of the route"
+      zoom={edit @zoom}
+      most={@paper.most_zoom()}
       fills
       wheel_zooms
     >
-      <svg viewBox="0 0 {sheet.width} {sheet.height}" role="img" aria-label="The route from above">
+      <svg
+        class="world"
+        viewBox="0 0 {sheet.width} {sheet.height}"
+        role="img"
+        aria-label="The route from above"
+        style.--zoom="{@zoom.scale}"
+      >
         <Footprints/>
         <RouteLine/>
-        <Choice/>
-        <Camera/>
-        <ScaleBar/>
+        <Choice zoom={@zoom.scale}/>
+        <Camera zoom={@zoom.scale}/>
         <rect
           role="presentation"
           width={sheet.width}
@@ -37,12 +67,20 @@ pub view Plan() {
         />
       </svg>
     </Zoomable>
-    <p class="key">
-      <span class="camera-key">"Camera"</span>
-      <span class="asked-key">"Requested"</span>
-      <span class="due-key">"Had to be requested"</span>
-    </p>
-  </section>
+    <ScaleBar zoom={@zoom.scale}/>
+  </div>
+}
+
+fn zoom_for(arrival: Arrival) -> Zoom {
+  var times: List<Int> = [arrival.missing.from]
+  if advise(arrival) is some(advice) {
+    times.extend([advice.recorded.requested, advice.in_time.requested])
+  }
+
+  var marks = times.map(time => session.recording.route.pose_at(time).point)
+  if session.recording.asset(arrival.id).place is some(place) { marks.push(place.middle()) }
+  close = @paper.close_up(marks)
+  Zoom(scale: close.times, x: close.middle.x / sheet.width, y: close.middle.y / sheet.height)
 }
 
 // All the footprints of one color are one path, so that thousands of them stay quick.
@@ -100,26 +138,26 @@ fn dots(cause: Cause) -> Text {
     .join("")
 }
 
-view Camera() {
-  live spot = @paper.spot(scene.camera.point)
-
+view Camera(zoom: F64) {
   <g
     class="camera"
-    transform="translate({number(@spot.x)} {number(@spot.y)}) rotate({number(-scene.camera.facing.to_degrees())})"
+    transform="translate({@paper.written(scene.camera.point)}) rotate({number(-scene.camera.facing.to_degrees())})"
   >
-    <path class="cone" d="M0 0L34 -34A48 48 0 0 1 34 34Z"/>
-    <path class="arrow" d="M7 0L-5 5L-2 0L-5 -5Z"/>
+    <g transform="scale({1.0 / zoom})">
+      <path class="cone" d="M0 0L34 -34A48 48 0 0 1 34 34Z"/>
+      <path class="arrow" d="M7 0L-5 5L-2 0L-5 -5Z"/>
+    </g>
   </g>
 }
 
-view Choice() {
+view Choice(zoom: F64) {
   if selection.asset_id is some(id) and session.recording.asset(id).place is some(place) {
     spot = @paper.spot(place.middle())
     <circle
       class="ring"
-      cx={number(spot.x)}
-      cy={number(spot.y)}
-      r={number(max(place.width, place.depth) * 0.7 * @paper.scale + 3.0)}
+      cx={@paper.number(spot.x)}
+      cy={@paper.number(spot.y)}
+      r={@paper.number(max(place.width, place.depth) * 0.7 * @paper.scale + 3.0 / zoom)}
     />
   }
   if selection.arrival is some(arrival) { <Requests arrival={arrival}/> }
@@ -130,16 +168,20 @@ view Requests(arrival: Arrival) {
   if advise(arrival) is some(advice) {
     (due, asked) = (advice.in_time.requested, advice.recorded.requested)
     <path class="shortfall" d={stretch(due, asked)}/>
-    <path class="asked" d={dot_at(asked)}/>
     if due >= session.recording.start { <path class="due" d={dot_at(due)}/> }
+    <path class="asked" d={dot_at(asked)}/>
   }
 }
 
-view ScaleBar() {
-  live meters = round_step(30.0 / @paper.scale)
+// This lies over the plan at the plan's own size, so that it stays in the corner.
+view ScaleBar(zoom: F64) {
+  live scale = @paper.scale * zoom
+  live meters = round_step(30.0 / @scale)
 
-  <path class="scale-bar" d="M8 18v4h{number(F64(@meters) * @paper.scale)}v-4"/>
-  <text x="8" y="14">"{@meters.with_commas()} m"</text>
+  <svg class="scale" viewBox="0 0 {sheet.width} {sheet.height}" aria-hidden="true">
+    <path class="scale-bar" d="M8 18v4h{number(F64(@meters) * @scale)}v-4"/>
+    <text x="8" y="14">"{@meters.with_commas()} m"</text>
+  </svg>
 }
 
 // A click on an asset chooses it, and one anywhere else goes to the nearest part of the route.

@@ -1,5 +1,5 @@
-import test_tabs { BrowserTab, css }
-import ../village { desert, open_with, seek, village }
+import test_tabs { BrowserTab, css, wait }
+import ../village { choose_file, desert, open_with, seek, village }
 
 with test_tabs
 
@@ -38,6 +38,7 @@ test "an arrival shows where it was needed and requested, and where it had to be
   expect drawn(tab, ".dots.cause-queue") == "M72 120h0"
   expect drawn(tab, ".asked") == "M32 120h0" and drawn(tab, ".due") == "M22 120h0"
   expect tab.attribute(css(".plan .ring"), "cx") == "112"
+  tab.click("Show all")
   expect drawn(tab, ".scale-bar") == "M8 18v4h50v-4" and tab.texts(css(".plan text")) == ["50 m"]
 }
 
@@ -84,4 +85,79 @@ test "a camera that will turn back looks ahead until it does" {
   expect tab.attribute(css(".plan .camera"), "transform") == "translate(294 120) rotate(0)"
   seek(tab, 1000)
   expect tab.attribute(css(".plan .camera"), "transform") == "translate(388 120) rotate(-180)"
+}
+
+// The camera goes 15 km east at 25 m a second. The barn is 100 m ahead of it when it's needed, was
+// requested 50 m before that, and had to be requested 15 m sooner.
+fn drive(needed: Int) -> Text {
+  route = `[{"time": 0, "x": 0, "y": 0}, {"time": 600000, "x": 15000, "y": 0}]`
+  barn = `"name": "barn", "bytes": 1, ` + "\"place\": \{\"x\": {needed / 40 + 100}, \"y\": -60}"
+  load = "\{\"requested\": {needed - 2000}, \"loaded\": {needed + 600}}"
+  seen = "[{needed}, {needed + 4000}]"
+  "\{\"route\": {route}, \"assets\": [\{{barn}, \"loads\": [{load}], \"visible\": [{seen}]}]}"
+}
+
+fn on_screen(tab: BrowserTab, mark: Str) -> Point {
+  box = tab.bounding_box(css(".plan {mark}"))
+  Point { x: box.x + box.width / 2.0, y: box.y + box.height / 2.0 }
+}
+
+fn scale(tab: BrowserTab) -> List<Text> { tab.texts(css(".plan text")) }
+
+test "choosing an arrival on a long route shows its marks apart, at their own size" {
+  set_time_limit(120s)
+  for needed in [3000, 300_000, 595_000] {
+    tab = open_with(drive(needed))
+    for (width, height) in [(1280, 720), (1440, 1100), (390, 800)] {
+      tab.resize(width, height)
+      tab.click(css("#arrivals .row-link"))
+      wait(1s)
+      (frame, buttons) = (tab.bounding_box(css(".drawing")), tab.bounding_box("Zoom in"))
+      spots = [".ring", ".arrow", ".asked", ".due"].map(mark => on_screen(tab, mark))
+      for at, spot in spots {
+        expect frame.x + 10.0 < spot.x < frame.x + frame.width - 10.0
+        expect frame.y + 10.0 < spot.y < buttons.y
+        expect spots[..at].all(other => other.distance_to(spot) > 15.0)
+      }
+
+      expect 7.0 < tab.bounding_box(css(".plan .arrow")).width < 15.0
+    }
+  }
+}
+
+test "the whole route is one click or key away, and choosing the arrival again zooms again" {
+  tab = open_with(drive(300_000))
+  expect scale(tab) == ["2,000 m"]
+  for control in ["Show all", "Whole route"] {
+    tab.click("barn at 300.000 s")
+    expect scale(tab) == ["20 m"]
+    tab.click(control)
+    expect scale(tab) == ["2,000 m"]
+  }
+
+  tab.click("barn at 300.000 s")
+  tab.press("f")
+  expect scale(tab) == ["2,000 m"]
+}
+
+test "a click on the timeline zooms the plan too, until a recording is opened" {
+  tab = open_with(drive(300_000))
+  tab.point_at(css(".late-strip svg"), 500.0, 4.0)
+  tab.pointer_down()
+  tab.pointer_up()
+  expect scale(tab) == ["20 m"]
+  choose_file(tab, "run.json", drive(100_000))
+  expect scale(tab) == ["2,000 m"]
+}
+
+test "a click on the zoomed plan chooses the asset under it" {
+  tab = open_with(drive(300_000))
+  tab.resize(1280, 720)
+  tab.click("barn at 300.000 s")
+  wait(1s)
+  (barn, frame) = (on_screen(tab, ".ring"), tab.bounding_box(css(".drawing")))
+  tab.point_at(css(".drawing"), barn.x - frame.x, barn.y - frame.y)
+  tab.pointer_down()
+  tab.pointer_up()
+  expect tab.texts(css(".asset-details h2")) == ["barn"]
 }

@@ -3,6 +3,7 @@ import icons { Icon }
 import ../drawing/units
 import ../drawing/viewport
 import ../state/playhead
+import ../state/selection
 import ./late_strip { LateSteps, LateStrip }
 import ./lifelines { Legend, Lifelines, RowFilters }
 import ./memory_chart { MemoryChart, MemoryReadout }
@@ -53,7 +54,7 @@ view ZoomButtons() {
       aria-label="Whole route"
       data-tip="Whole route"
       disabled={not playhead.is_zoomed}
-      on.click={playhead.show_all()}
+      on.click={selection.show_whole_route()}
     >
       <Icon name={icons.move_horizontal}/>
     </button>
