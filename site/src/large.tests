@@ -2,7 +2,8 @@
 // frame.
 import json
 import test_tabs { css, wait }
-import ./files/format { AssetEntry, LoadEntry, PlaceEntry, RecordingFile, RoutePoint }
+import ./files/format { AssetEntry, Bytes, LoadEntry, PlaceEntry, RecordingFile, RoutePoint }
+import ./views/fixes_steps { add_fix, fit, open_fixes, said }
 import ./village { open_with, seek }
 
 const textures = 500
@@ -31,7 +32,7 @@ fn texture(number: Int) -> AssetEntry {
   }
 }
 
-fn large_recording() -> Text {
+fn large_recording(budget: Bytes? = none) -> Text {
   route = List.filled_by(18_182, n => RoutePoint {
     time: n * 33,
     x: F64(n) * 0.825,
@@ -39,6 +40,7 @@ fn large_recording() -> Text {
   })
 
   json.encode(RecordingFile {
+    budget,
     route,
     assets: List.filled_by(textures, n => texture(n)) + List.filled_by(buildings, n => building(n)),
   })
@@ -56,4 +58,22 @@ test "ten thousand assets can be opened, played and zoomed" with test_tabs {
   for key in ["w", "w", "w", "d", "a", "n", "k"] { tab.press(key) }
   wait(2s)
   expect tab.is_visible("Pause")
+}
+
+// Every 60 ms of head start holds one more building at the peak, so 600 ms just fits.
+test "fixes can be fitted to ten thousand assets, and an arrival found on the plan" with test_tabs {
+  set_time_limit(180s)
+  tab = open_fixes(large_recording(budget: 1006 << 20))
+  add_fix(tab, "Everything", "Request earlier", 599)
+  expect said(tab, ".time-missing") == "Missing 600 s as recorded, 1 s with the fixes."
+
+  tab.click(css(".left .row-link", text: "building_10"))
+  expect said(tab, ".explanation h2") == "building_10" and said(tab, ".plan text") == "20 m"
+  tab.click("Show all")
+  expect said(tab, ".plan text") == "2,000 m"
+
+  expect fit(tab, 1) == "600" and said(tab, ".cured") == "1000 of 1000 cured."
+  expect said(tab, ".peak") == "Peak 1006.0 MiB, exactly the budget."
+  add_fix(tab, "Asset: texture_499", "Keep longer", 5)
+  expect fit(tab, 2) == "0"
 }
