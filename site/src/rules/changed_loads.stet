@@ -1,6 +1,7 @@
 // When one asset is held and loaded, once its loads are requested earlier and kept longer.
-import ./asset { Load }
+import ./asset { Asset, Load }
 import ./fixes { Amount, Treatment }
+import ./head_start { is_held_if_earlier, is_loaded_if_earlier }
 import ./spans { Ms, Span, Spans, end_of_time }
 
 // Whether a request, at its recorded time, comes before the put-off drop of the one before. The
@@ -43,7 +44,7 @@ pub fn loaded_spans(loads: [Load], given: Treatment) -> Spans {
       == (not given.is_skipped and is_loaded_if_changed(loads, given.earlier, given.keep, time))
   }
 
-  Spans.of(kept(loads, given).map(load => begun_earlier(load.usable(), given.earlier)))
+  Spans.of(changed(loads, given).map(load => load.loaded))
 }
 
 pub fn held_spans(loads: [Load], given: Treatment) -> Spans {
@@ -52,34 +53,88 @@ pub fn held_spans(loads: [Load], given: Treatment) -> Spans {
       == (not given.is_skipped and is_held_if_changed(loads, given.earlier, given.keep, time))
   }
 
-  Spans.of(kept(loads, given).map(load => begun_earlier(load.held(), given.earlier)))
+  Spans.of(changed(loads, given).map(load => load.held))
 }
 
-// A phase that was never reached is empty, and stays so.
-fn begun_earlier(phase: Span, earlier: Amount) -> Span {
-  if phase.from >= phase.to { return phase }
-  Span { from: max(phase.from - earlier, 0), to: phase.to }
-}
+// When one changed load has the asset held, and loaded. It may overlap another.
+data Changed { held: Span, loaded: Span }
 
-// The loads that aren't skipped, with their drops put off. They may now overlap.
-fn kept(loads: [Load], given: Treatment) -> List<Load> {
+fn changed(loads: [Load], given: Treatment) -> List<Changed> {
   if given.is_skipped { return [] }
-  var changed = List<Load>(), is_last_finished = false
+  var found = List<Changed>(), is_last_finished = false
   for at, load in loads {
+    invariant found.size == at
+    invariant is_last_finished
+      == (at > 0 and (loads[at - 1].is_finished() or finds_it_kept(loads, given.keep, at - 1)))
+    invariant every done, it in found {
+      it == change(loads[done], finds_it_kept(loads, given.keep, done), given)
+    }
+
     stays = is_last_finished and load.requested - loads[at - 1].dropped < given.keep
+    found.push(change(load, stays, given))
     is_last_finished = stays or load.is_finished()
-    dropped = if is_last_finished { put_off(load.dropped, given.keep) } else { load.dropped }
-    changed.push(
-      if stays {
-        Load { requested: load.requested, started: load.requested, loaded: load.requested, dropped }
-      } else {
-        Load { ..load, dropped }
-      }
-    )
   }
 
-  changed
+  found
 }
 
-// No recording reaches the end of time, so a drop needn't be put off past it.
-fn put_off(drop: Ms, keep: Amount) -> Ms { drop + min(keep, end_of_time - drop) }
+fn change(load: Load, stays: Bool, given: Treatment) -> Changed {
+  // No recording reaches the end of time, so a drop needn't be put off past it.
+  put_off = load.dropped + min(given.keep, end_of_time - load.dropped)
+  if stays {
+    whole = moved(load.requested, put_off, given)
+    return Changed { held: whole, loaded: whole }
+  }
+
+  if load.is_finished() {
+    return Changed {
+      held: moved(load.started, put_off, given),
+      loaded: moved(load.loaded, put_off, given),
+    }
+  }
+
+  // A phase that was never reached is empty, and stays so.
+  has_started = load.started < load.dropped
+  Changed {
+    held: if has_started { moved(load.started, load.dropped, given) } else { load.held() },
+    loaded: load.usable(),
+  }
+}
+
+fn moved(from: Ms, to: Ms, given: Treatment) -> Span {
+  Span { from: max(from - given.earlier, 0), to }
+}
+
+// With nothing kept longer, the loads are moved just as "Ask earlier?" moves them.
+pub proof fn earlier_is_as_in_the_trial(asset: Asset, earlier: Amount, time: Int) {
+  claim is_loaded_if_changed(asset.loads, earlier, 0, time)
+    == is_loaded_if_earlier(asset, earlier, time)
+  claim is_held_if_changed(asset.loads, earlier, 0, time)
+    == is_held_if_earlier(asset, earlier, time)
+}
+
+// More of either action takes nothing away.
+pub proof fn more_takes_nothing_away(loads: [Load], less: (Int, Int), more: (Int, Int), time: Int) {
+  require 0 <= less.0 <= more.0 and 0 <= less.1 <= more.1
+  claim if is_loaded_if_changed(loads, less.0, less.1, time) {
+    is_loaded_if_changed(loads, more.0, more.1, time)
+  }
+
+  claim if is_held_if_changed(loads, less.0, less.1, time) {
+    is_held_if_changed(loads, more.0, more.1, time)
+  }
+
+  prove every at in 0..loads.size {
+    if finds_it_kept(loads, less.1, at) { finds_it_kept(loads, more.1, at) }
+  } by {
+    is_still_kept(loads, less.1, more.1, at)
+  }
+}
+
+proof fn is_still_kept(loads: [Load], less: Int, more: Int, at: Int) {
+  require less <= more
+  claim if finds_it_kept(loads, less, at) { finds_it_kept(loads, more, at) }
+  decreases at
+
+  if at > 0 { is_still_kept(loads, less, more, at - 1) }
+}

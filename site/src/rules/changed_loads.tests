@@ -1,4 +1,3 @@
-import ./asset { Asset }
 import ./fixtures { Sketch, during, from_sketches, last_sketched, load }
 import ./head_start { memory_with }
 

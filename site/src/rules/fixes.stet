@@ -57,13 +57,49 @@ pub fn treatments(catalog: Catalog, fixes: [Fix]) -> List<Treatment> {
   claim every id, given in result { is_given(catalog.assets, fixes, id, given) }
 
   var found = List.filled(catalog.assets.size, Treatment {})
-  for fix in fixes {
-    for id in covered_by(catalog, fix.target) {
-      found[id] = found[id].with_fix(fix, catalog.in_use[id].is_empty())
+  for done, fix in fixes {
+    invariant found.size == catalog.assets.size
+    invariant every id, given in found { is_given(catalog.assets, fixes[..done], id, given) }
+
+    spec before = found
+    apply(edit found, catalog, fix)
+    prove every id, given in found { is_given(catalog.assets, fixes[..done + 1], id, given) } by {
+      one_more_fix(catalog, fixes[..done + 1], id, before[id])
     }
   }
 
   found
+}
+
+fn apply(edit found: List<Treatment>, catalog: Catalog, fix: Fix) {
+  proved require found.size == catalog.assets.size
+  claim found.size == catalog.assets.size
+  claim every id, given in old found { found[id] == after_fix(catalog, fix, id, given) }
+
+  covered = covered_by(catalog, fix.target)
+  for id in covered {
+    invariant found.size == catalog.assets.size
+    invariant every other, given in old found {
+      found[other] == if _rest.has(other) { given } else { after_fix(catalog, fix, other, given) }
+    }
+
+    found[id] = found[id].with_fix(fix, catalog.in_use[id].is_empty())
+  }
+}
+
+spec fn after_fix(catalog: Catalog, fix: Fix, id: Int, given: Treatment) -> Treatment {
+  if not is_covered(catalog.assets, fix.target, id) { return given }
+  given.with_fix(fix, catalog.in_use[id].is_empty())
+}
+
+proof fn one_more_fix(catalog: Catalog, fixes: [Fix], id: Size, given: Treatment) {
+  require id < catalog.assets.size and fixes.size > 0
+  require is_given(catalog.assets, fixes[..fixes.size - 1], id, given)
+  claim is_given(catalog.assets, fixes, id, after_fix(catalog, fixes[fixes.size - 1], id, given))
+
+  uses = catalog.in_use[id]
+  if not uses.is_empty() { prove uses.has(uses.list[0].from) }
+  prove uses.is_empty() == is_never_seen(catalog.assets, id)
 }
 
 fn Treatment.with_fix(self, fix: Fix, is_unseen: Bool) -> Treatment {
@@ -77,5 +113,8 @@ fn Treatment.with_fix(self, fix: Fix, is_unseen: Bool) -> Treatment {
 
 // How many assets a skip of this target skips.
 pub fn count_skipped(catalog: Catalog, target: Target) -> Int {
+  claim result == range_list(0, catalog.assets.size)
+    .count(id => is_covered(catalog.assets, target, id) and is_never_seen(catalog.assets, id))
+
   treatments(catalog, [Fix { target, action: :skip }]).count(given => given.is_skipped)
 }

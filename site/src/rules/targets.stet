@@ -14,6 +14,8 @@ pub fn Target.name(self) -> Str {
 
 // Whether this is one of the target's own assets.
 pub fn Target.has(self, asset: Asset) -> Bool {
+  claim if self is :folder(folder) { result == asset.name.starts_with("{folder}/") }
+
   match self {
     :everything => true
     :kind(kind) => asset.kind == kind
@@ -36,6 +38,12 @@ pub fn covered_by(catalog: Catalog, target: Target) -> Set<AssetId> {
 
   var covered = Set<AssetId>()
   for id, asset in catalog.assets {
+    invariant every part: AssetId {
+      covered.has(part) == any done in 0..id {
+        target.has(catalog.assets[done]) and is_part(catalog.assets, part, done)
+      }
+    }
+
     if target.has(asset) { covered.add_all(catalog.parts[id]) }
   }
 
