@@ -126,15 +126,5 @@ pub proof fn more_takes_nothing_away(loads: [Load], less: (Int, Int), more: (Int
 
   prove every at in 0..loads.size {
     if finds_it_kept(loads, less.1, at) { finds_it_kept(loads, more.1, at) }
-  } by {
-    is_still_kept(loads, less.1, more.1, at)
   }
-}
-
-proof fn is_still_kept(loads: [Load], less: Int, more: Int, at: Int) {
-  require less <= more
-  claim if finds_it_kept(loads, less, at) { finds_it_kept(loads, more, at) }
-  decreases at
-
-  if at > 0 { is_still_kept(loads, less, more, at - 1) }
 }

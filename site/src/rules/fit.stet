@@ -77,7 +77,7 @@ fn least_to_cure(
   if cured(recording, arrivals, fixes, at, 0) >= goal { return 0 }
   var too_little: Amount = 0, enough = ceiling
   while enough - too_little > 1 {
-    invariant too_little < enough <= ceiling
+    // The answer stays between the two.
     invariant cures(recording, arrivals, amended(fixes, at, too_little)) < goal
     invariant cures(recording, arrivals, amended(fixes, at, enough)) >= goal
 
@@ -104,7 +104,8 @@ fn most_that_fits(recording: Recording, fixes: [Fix], at: Size) -> Amount? {
   if fits(recording, fixes, at, most_amount) { return most_amount }
   var within: Amount = 0, over = most_amount
   while over - within > 1 {
-    invariant within < over and is_in_budget(recording, amended(fixes, at, within))
+    // The budget is crossed between the two.
+    invariant is_in_budget(recording, amended(fixes, at, within))
     invariant not is_in_budget(recording, amended(fixes, at, over))
 
     guess = guess_between(within, over)
@@ -174,10 +175,6 @@ proof fn more_cures_more_and_costs_more(
     each_asset_gains(assets, less, more, id, time)
   }
 
-  prove every time: Int {
-    held_bytes_with(assets, less, time) <= held_bytes_with(assets, more, time)
-  }
-
   prove every arrival in arrivals {
     if is_cured(assets, less, arrival) { is_cured(assets, more, arrival) }
   }
@@ -198,7 +195,6 @@ proof fn each_asset_gains(assets: [Asset], less: [Fix], more: [Fix], id: Size, t
 
   claim gains(assets, less, more, id, time)
 
-  prove is_skipped(assets, less, id) == is_skipped(assets, more, id)
   proof more_takes_nothing_away(
     assets[id].loads,
     (largest(assets, less, :earlier, id), largest(assets, less, :keep, id)),

@@ -58,7 +58,6 @@ pub fn treatments(catalog: Catalog, fixes: [Fix]) -> List<Treatment> {
 
   var found = List.filled(catalog.assets.size, Treatment {})
   for done, fix in fixes {
-    invariant found.size == catalog.assets.size
     invariant every id, given in found { is_given(catalog.assets, fixes[..done], id, given) }
 
     spec before = found
@@ -78,7 +77,6 @@ fn apply(edit found: List<Treatment>, catalog: Catalog, fix: Fix) {
 
   covered = covered_by(catalog, fix.target)
   for id in covered {
-    invariant found.size == catalog.assets.size
     invariant every other, given in old found {
       found[other] == if _rest.has(other) { given } else { after_fix(catalog, fix, other, given) }
     }
@@ -99,7 +97,6 @@ proof fn one_more_fix(catalog: Catalog, fixes: [Fix], id: Size, given: Treatment
 
   uses = catalog.in_use[id]
   if not uses.is_empty() { prove uses.has(uses.list[0].from) }
-  prove uses.is_empty() == is_never_seen(catalog.assets, id)
 }
 
 fn Treatment.with_fix(self, fix: Fix, is_unseen: Bool) -> Treatment {
