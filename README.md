@@ -91,6 +91,28 @@ The brief leaves these open, and the owner has settled them.
   does nothing.
 - **Fixes never change the recorded figures, the explanations or "Ask earlier?".**
 
+The ticket left these open, and the owner hasn't seen them yet:
+
+- **A good amount is in force as it's typed.** If the next keys make it bad, as when 1 becomes 1.5,
+  the amount goes back to what it was before those keys began. It may have commas, as in 2,881.
+- **Fit is disabled on a fix whose target isn't there,** since it would set 0, and lose the amount
+  that suits the other route.
+- **A covered asset that's never seen counts as skipped even if it has no loads.**
+- **A kind or a folder with an empty name isn't a target.** Targets with the same count come as
+  everything, kinds, folders and assets, and then by name. The list has the first hundred matches,
+  and always one whose whole name was typed. Names are ordered by their characters' codes, here and
+  in the spreadsheet, so capitals come first.
+
+### Zooming to an arrival
+
+- **The plan zooms until the asset, the camera and the two request marks are apart,** but never so
+  far that one is out of sight. So two that are very close, beside one that's far off, can still
+  overlap. The request is a smaller dot on top of the other, so that both show.
+- **It stays there until another is chosen.** The plan's "Show all" goes back, and "Whole route" or
+  F takes the timeline back too. A recording opens on the whole route.
+- **A click on the timeline moves it only to take in a canceled request** that the explanation names
+  and that's out of sight.
+
 ## What's proved
 
 These are proved for every recording, of the functions in site/src/rules and site/src/files.
@@ -145,6 +167,20 @@ What's unseen:
   what the list adds up to for the same instant. During playback, the list moves only every 250 ms
   of the recording, and its heading says which instant it's of.
 
+What a set of fixes does, with the actions as "Fixes" gives them:
+
+- **No set of fixes makes an asset missing at an instant when it was in view and ready.**
+- **The total with the fixes is exactly the sizes of the assets then held, each counted once.**
+- **An arrival counts as cured exactly when its asset, and all that it depends on, would be loaded
+  for the whole wait.** They're all in the total then, too. What's left of any other wait is exactly
+  the instants at which one of them wouldn't be.
+- Each asset gets the largest amount of each action among the fixes that cover it. It's skipped
+  exactly when a skip covers it and nothing in view ever needs it, and a skip's count is of those.
+- With nothing kept longer, an asset is held and loaded just when "Ask earlier?" would have it so.
+  With no fixes, the total and what's ready are as recorded.
+- Fit's amount is within the budget, no amount within the budget cures more, and every smaller one
+  cures fewer. It gives none exactly when 0 is over.
+
 ### Where the proofs stop
 
 They begin at the fields that Stet's JSON reader gives, and end at the figures that the views are
@@ -159,14 +195,18 @@ The rest is only tested:
 - That each view shows the right figure, and the sums that views do themselves: the counts by cause,
   the total under "Unseen in memory", the excess over the budget, and how many arrivals make "Half".
 - The counts in the notice of unrecorded starts, and that no sentence gives such a load's load time.
-- The wording, the rounding, the spreadsheet, and all that's drawn.
+- For the fixes: which targets are offered, with their counts and order, the search, reading an
+  amount, adding up the time missing, the order of the arrivals that are left, and that the page's
+  recorded figures stay as they were.
+- The plan's zoom, and which canceled requests the timeline takes in.
+- The wording, the rounding, the spreadsheets, and all that's drawn.
 
 The ranges of the numbers in a file are checked at run time, as it's read.
 
 site/src/model.tests writes recordings as text, and compares their figures with those of a slow
-model that shares no code with the page. It checks the explanations against that model too. The page
-tests read figures and drawings back from a small recording that's worked out by hand, and open one
-of 10,500 assets.
+model that shares no code with the page. It checks the explanations and random sets of fixes
+against that model too, and Fit against trying every amount. The page tests read figures and
+drawings back from small recordings that are worked out by hand, and open one of 10,500 assets.
 
 Some other rules that you'd notice:
 
@@ -176,10 +216,10 @@ Some other rules that you'd notice:
 - A texture counts as in view whenever something that depends on it is.
 - A recording, like any span, doesn't include its last time, so the playhead stops a millisecond
   before it. A load that starts at that very time isn't on the chart or in the peak, unless "Ask
-  earlier?" moves it.
+  earlier?" or a fix moves it.
 - Sizes are shown rounded, in powers of 1,024. Point at the total, or tab to it, for its exact
   bytes.
-- Nothing is saved, so a reload goes back to the sample.
+- Nothing is saved, so a reload goes back to the sample, with no fixes.
 
 ## A recording
 
@@ -209,6 +249,9 @@ and not long chains. In Chromium, 10,500 assets opened in 0.3 s, a chain of 3,00
 chain of 10,000 in 31 s and 4 GB. With 40,000 late arrivals, a step of the playhead takes over half
 a second.
 
+On a 15 km drive with 10,000 assets, 37,000 loads and 1,000 late arrivals, a change of amount showed
+in 0.1 s, and Fit took 0.6 s. With ten fixes that each covered everything, Fit took 2 s.
+
 ## The code
 
 Under site/src, rules/ has the analysis and its claims, files/ reads and writes files, and sample/
@@ -217,11 +260,12 @@ page's vars, and views/ has its markup. files/meaning.stet says what a file mean
 claims, so keep it apart from the reader's code.
 
 It uses Stet's look, data_table, zoomable, gestures, code_view, uploads, icons, dialog, tabs,
-tooltips, shortcuts, and the divider of panes. It leaves these parts:
+combobox, tooltips, shortcuts, and the divider of panes. It leaves these parts:
 
 - **data_table and zoomable for the lifelines,** which are a drawing that zooms along one axis while
   its names stay still. They use gestures and a long list.
 - **Panes,** since on a small screen the panels have to become one scrolling column.
 - **tree_view,** since dependencies are shared, and a tree would repeat them. They're a flat list.
+  So are the targets, which go by their counts and not by their folders.
 - **range_slider,** since its two thumbs can't choose 20 ms out of ten minutes.
 - **toasts,** since the reason that a file was refused should stay while it's being mended.

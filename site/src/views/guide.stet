@@ -75,7 +75,7 @@ view Fixes() {
   <dl class="verdicts actions">
     <dt>{Action.earlier.label}</dt>
     <dd>
-      "Each load is made that much earlier, and waits and takes as long as it did. The queue isn't simulated."
+      "Each request is made that much earlier, and waits and takes as long as it did. The queue isn't simulated."
     </dd>
     <dt>{Action.keep.label}</dt>
     <dd>
