@@ -13,6 +13,14 @@ no server, and a recording never leaves the browser.
     stet prove          # proves the claims
     stet release        # writes the site to site/dist
 
+## A question for the owner
+
+**Should "Drop sooner" be able to take away what's on screen?** Take a house that's in view until
+20,000 and dropped at 22,000. Dropping it 4,000 sooner, as the ticket words it, would have it vanish
+at 18,000. But no set of fixes may make an asset missing when it was in view and ready, and the
+ticket doesn't lift that rule. So the page drops it at 20,000. The spreadsheet still says 4,000, so
+an engine has to hold back in the same way to get the page's figures.
+
 ## Using it
 
 It opens on a simulated sample, at the asset that was missing longest. Open your own recording, or
@@ -80,19 +88,24 @@ The brief leaves these open, and the owner has settled them.
   as finished, even if it was canceled, so its drop is put off too.
 - **Skip if never seen** removes every load of a covered asset that's never in view, nor needed by
   anything in view.
-- **Where fixes overlap, an asset gets the largest amount of each action,** and a skip outranks
-  both. It's held, or loaded, whenever any of its changed loads has it so.
+- **Drop sooner** brings forward the drop of each finished load, but not to before that load
+  finished in the recording. A cancel doesn't move, and a load that's never dropped stays so.
+- **No set of fixes makes an asset missing at an instant when it was in view and ready.** So a drop
+  that's brought forward also waits out that load's last such instant in the recording, whether of
+  the asset itself or of one that depends on it. What was in view but missing holds no drop back.
+- **Where fixes overlap, an asset gets the largest amount of each action,** and a skip outranks them
+  all. Being kept longer by more than 0 outranks being dropped sooner, and "Request earlier" applies
+  beside either. An asset is held, or loaded, whenever any of its changed loads has it so.
 - **An arrival is cured if its asset is ready for the whole of the recorded wait.** That asks more
   than "Ask earlier?", which looks only at the moment of need.
 - **"Fit the budget" sets the least amount that cures as many arrivals as any can** without the peak
   going over the budget, and leaves the other fixes alone. With no budget there's no ceiling. If
-  even 0 is over, it says so and changes nothing.
+  even 0 is over, it says so and changes nothing. "Drop sooner" has no Fit of its own.
+- **The spreadsheet has a row for each asset that's skipped or given more than 0.** Its last column,
+  `sooner_ms`, is 0 where that's outranked.
 - **The fixes stay when another recording is opened.** One whose target isn't there is marked, and
   does nothing.
 - **Fixes never change the recorded figures, the explanations or "Ask earlier?".**
-
-The ticket left these open, and the owner hasn't seen them yet:
-
 - **A good amount is in force as it's typed.** If the next keys make it bad, as when 1 becomes 1.5,
   the amount goes back to what it was before those keys began. It may have commas, as in 2,881.
 - **Fit is disabled on a fix whose target isn't there,** since it would set 0, and lose the amount
@@ -108,8 +121,12 @@ The ticket left these open, and the owner hasn't seen them yet:
 - **The plan zooms until the asset, the camera and the two request marks are apart,** but never so
   far that one is out of sight. So two that are very close, beside one that's far off, can still
   overlap. The request is a smaller dot on top of the other, so that both show.
-- **It stays there until another is chosen.** The plan's "Show all" goes back, and "Whole route" or
-  F takes the timeline back too. A recording opens on the whole route.
+- **It keeps the camera in sight as the playhead moves,** however it came to be zoomed. It slides
+  without zooming, only when the camera nears an edge, and slides back when the camera returns.
+- **Choosing an asset brings it into sight beside the camera,** and zooms out if both wouldn't fit.
+  One that's clicked on the plan is in sight already, so that moves nothing.
+- **The plan's "Show all" goes back to the whole route,** and "Whole route" or F takes the timeline
+  back too. A recording opens on the whole route.
 - **A click on the timeline moves it only to take in a canceled request** that the explanation names
   and that's out of sight.
 
