@@ -1,5 +1,5 @@
-// A recording's assets, with what follows from their dependencies: when each one is ready, and
-// when it's in use.
+// A recording's assets, with what follows from their dependencies: when each one is ready, when
+// it's in use, and when it's on screen.
 import ./asset { Asset, AssetId }
 import ./spans { Span, Spans, covers }
 
@@ -38,8 +38,11 @@ pub type Catalog {
   pub readonly ready: List<Spans>,
   // When the asset is visible, or something that depends on it is. Nobody sees a texture by itself.
   pub readonly in_use: List<Spans>,
+  // When the asset is visible and ready, or something that depends on it is.
+  pub readonly on_screen: List<Spans>,
 }
   claim @parts.size == @assets.size and @ready.size == @assets.size and @in_use.size == @assets.size
+  claim @on_screen.size == @assets.size
   claim every id, asset in @assets {
     every need in asset.needs { need < id }
   }
@@ -52,9 +55,18 @@ pub type Catalog {
   claim every part, in_use in @in_use {
     every time: Int { in_use.has(time) == is_in_use(@assets, part, time) }
   }
+  claim every part, on_screen in @on_screen {
+    every time: Int { on_screen.has(time) == is_on_screen(@assets, part, time) }
+  }
 
 pub spec fn is_in_use(assets: [Asset], part: Int, time: Int) -> Bool {
   any id, asset in assets { is_part(assets, part, id) and asset.visible.has(time) }
+}
+
+pub spec fn is_on_screen(assets: [Asset], part: Int, time: Int) -> Bool {
+  any id, asset in assets {
+    is_part(assets, part, id) and asset.visible.has(time) and is_ready(assets, id, time)
+  }
 }
 
 pub fn Catalog.new(take assets: List<Asset>) -> Catalog {
@@ -62,7 +74,16 @@ pub fn Catalog.new(take assets: List<Asset>) -> Catalog {
   claim identical(result.assets, old assets)
 
   parts = find_parts(assets)
-  Catalog { ready: find_ready(assets), in_use: find_in_use(assets, parts), parts, assets }
+  ready = find_ready(assets)
+  visible = assets.map(asset => asset.visible)
+  drawn = List.filled_by(assets.size, id => visible[id].within(ready[id]))
+  Catalog {
+    in_use: share_with_parts(visible, parts),
+    on_screen: share_with_parts(drawn, parts),
+    ready,
+    parts,
+    assets,
+  }
 }
 
 // The brief's rule, in its own words, about the very spans that the page draws.
@@ -140,43 +161,44 @@ fn find_ready(assets: [Asset]) -> List<Spans> {
   found
 }
 
-fn find_in_use(assets: [Asset], parts: [Set<AssetId>]) -> List<Spans> {
-  proved require parts.size == assets.size
-  proved require every id, own in parts {
-    every part: AssetId { own.has(part) == is_part(assets, part, id) }
+// Gives each asset its own times, and those of all that depend on it.
+fn share_with_parts(times: [Spans], parts: [Set<AssetId>]) -> List<Spans> {
+  proved require parts.size == times.size
+  proved require every own in parts {
+    every part in own { part < times.size }
   }
 
-  claim result.size == assets.size
-  claim every part, in_use in result {
-    every time: Int { in_use.has(time) == is_in_use(assets, part, time) }
+  claim result.size == times.size
+  claim every part, shared in result {
+    every time: Int {
+      shared.has(time) == any id, spans in times { parts[id].has(part) and spans.has(time) }
+    }
   }
 
-  var sightings = List.filled(assets.size, List<Span>())
-  for id, asset in assets {
-    invariant sightings.size == assets.size
-    invariant every part, list in sightings {
+  var found = List.filled(times.size, List<Span>())
+  for id, spans in times {
+    invariant found.size == times.size
+    invariant every part, list in found {
       every time: Int {
-        covers(list, time) == any user in 0..id {
-          is_part(assets, part, user) and assets[user].visible.has(time)
-        }
+        covers(list, time) == any user in 0..id { parts[user].has(part) and times[user].has(time) }
       }
     }
 
     own = parts[id]
-    spec before = sightings
+    spec before = found
     for part in own {
-      invariant sightings.size == assets.size
-      invariant every other, list in sightings {
+      invariant found.size == times.size
+      invariant every other, list in found {
         every time: Int {
           covers(list, time)
             == (covers(before[other], time)
-              or (own.has(other) and not _rest.has(other) and asset.visible.has(time)))
+              or (own.has(other) and not _rest.has(other) and spans.has(time)))
         }
       }
 
-      sightings[part].extend(asset.visible.list)
+      found[part].extend(spans.list)
     }
   }
 
-  sightings.map(list => Spans.of(list))
+  found.map(list => Spans.of(list))
 }

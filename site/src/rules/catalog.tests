@@ -7,6 +7,15 @@ test "a building waits for its material's texture, and goes when that does" {
   catalog = Catalog([texture, material, building])
   expect catalog.ready[2] == during([(50, 80)])
   expect catalog.in_use[0] == during([(30, 90)])
+  expect catalog.on_screen == List.filled(3, during([(50, 80)]))
+}
+
+test "a texture is on screen with each building that is, and not with one that's missing" {
+  texture = make([load(0, 0, 5, 100)])
+  inn = make([load(0, 0, 5, 100)], visible: [(10, 20)], needs: [0])
+  barn = make([load(0, 0, 45, 100)], visible: [(30, 50)], needs: [0])
+  expect Catalog([texture, inn, barn]).on_screen
+    == [during([(10, 20), (45, 50)]), during([(10, 20)]), during([(45, 50)])]
 }
 
 test "a texture is ready without the building that needs it" {

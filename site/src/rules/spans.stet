@@ -61,6 +61,15 @@ pub fn Spans.is_empty(self) -> Bool { @list.is_empty() }
 // How many instants it has.
 pub fn Spans.length(self) -> Int { @list.sum(span => span.length()) }
 
+// The time from which it has no instant until `limit`.
+pub fn Spans.clear_from(self, limit: Ms) -> Ms {
+  claim result <= limit and every time in result..limit { not @has(time) }
+  claim result == 0 or @has(result - 1)
+
+  begun = @list.partition_point(span => span.from < limit)
+  if begun == 0 { 0 } else { min(@list[begun - 1].to, limit) }
+}
+
 // The instants that are in both sets.
 pub fn Spans.within(self, other: Spans) -> Spans {
   claim every time: Int { result.has(time) == (@has(time) and other.has(time)) }

@@ -14,6 +14,12 @@ test "a span has its start but not its end" {
   expect [1, 2, 3, 4].map(time => set.has(time)) == [false, true, true, false]
 }
 
+test "a set is clear from the end of its last span before a limit" {
+  set = set_of([(2, 4), (7, 9)])
+  limits: List<Ms> = [2, 3, 4, 7, 8, 12]
+  expect limits.map(limit => set.clear_from(limit)) == [0, 3, 4, 4, 8, 9]
+}
+
 test "sets combine instant by instant" (left: List<(Early, Early)>, right: List<(Early, Early)>) {
   (both, only_left) = (set_of(left).within(set_of(right)), set_of(left).without(set_of(right)))
   for time in 0..=13 {
