@@ -14,6 +14,7 @@ pub spec fn is_read_from(load: Load, entry: LoadEntry, end: Int) -> Bool {
     and load.is_start_assumed == (entry.loaded is not none and entry.started is none)
     and load.loaded == (entry.loaded else load.loaded)
     and load.dropped == (entry.dropped else (end + 1))
+    and load.is_never_dropped == (entry.dropped is none)
     and every time in 0..=end {
       (load.started <= time < load.dropped) == meaning.holds(entry, time)
         and (load.loaded <= time < load.dropped) == meaning.provides(entry, time)
@@ -81,5 +82,6 @@ fn read_load(name: Str, load: LoadEntry, end: Time) -> Load {
   }
 
   is_start_assumed = load.started is none and load.loaded is not none
-  Load { requested, started, loaded, dropped, is_start_assumed }
+  is_never_dropped = load.dropped is none
+  Load { requested, started, loaded, dropped, is_start_assumed, is_never_dropped }
 }

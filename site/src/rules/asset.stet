@@ -17,6 +17,8 @@ pub data Load {
   dropped: Ms,
   // The file has `loaded` and no `started`, so what counts as loading may have been the queue.
   is_start_assumed: Bool = false,
+  // The file has no `dropped`, so the one here is only a time after the recording's end.
+  is_never_dropped: Bool = false,
 } where requested <= started <= loaded <= dropped and (started == requested or not is_start_assumed)
 
 pub fn Load.queued(self) -> Span { Span { from: @requested, to: @started } }

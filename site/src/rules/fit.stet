@@ -3,7 +3,7 @@
 import ./arrivals { Arrival }
 import ./asset { Asset }
 import ./changed_loads { more_takes_nothing_away }
-import ./fixes { Amount, Fix, is_skipped, largest }
+import ./fixes { Amount, Fix, amounts_for }
 import ./outcome {
   count_cured, cured_are_those_ready_throughout, held_bytes_with, is_cured, is_held_with,
   is_loaded_with, memory_with_fixes, waits_left,
@@ -196,9 +196,10 @@ proof fn each_asset_gains(assets: [Asset], less: [Fix], more: [Fix], id: Size, t
   claim gains(assets, less, more, id, time)
 
   proof more_takes_nothing_away(
-    assets[id].loads,
-    (largest(assets, less, :earlier, id), largest(assets, less, :keep, id)),
-    (largest(assets, more, :earlier, id), largest(assets, more, :keep, id)),
+    assets,
+    id,
+    amounts_for(assets, less, id),
+    amounts_for(assets, more, id),
     time,
   )
 }

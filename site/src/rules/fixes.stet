@@ -16,7 +16,19 @@ pub type Amount = Int where it >= 0
 pub data Fix { target: Target, action: Action, amount: Amount = 0 }
 
 // What one asset gets. If it's skipped, its amounts are 0.
-pub data Treatment { earlier: Amount = 0, keep: Amount = 0, is_skipped: Bool = false }
+pub data Treatment {
+  earlier: Amount = 0,
+  keep: Amount = 0,
+  sooner: Amount = 0,
+  is_skipped: Bool = false,
+}
+
+// How far an asset's loads are moved by each action.
+pub spec data Amounts { earlier: Int = 0, keep: Int = 0, sooner: Int = 0 }
+
+pub spec fn amounts_of(given: Treatment) -> Amounts {
+  Amounts { earlier: given.earlier, keep: given.keep, sooner: given.sooner }
+}
 
 pub spec fn is_never_seen(assets: [Asset], id: Int) -> Bool {
   every time: Int { not is_in_use(assets, id, time) }
@@ -44,11 +56,16 @@ pub spec fn largest(assets: [Asset], fixes: [Fix], action: Action, id: Int) -> I
   if applies(assets, last, action, id) { max(before, last.amount) } else { before }
 }
 
-// An asset gets the largest amount of each action, and a skip outranks both.
+// An asset gets the largest amount of each action.
+pub spec fn amounts_for(assets: [Asset], fixes: [Fix], id: Int) -> Amounts {
+  Amounts { earlier: largest(assets, fixes, :earlier, id), keep: largest(assets, fixes, :keep, id) }
+}
+
+// A skip outranks every amount.
 pub spec fn is_given(assets: [Asset], fixes: [Fix], id: Int, given: Treatment) -> Bool {
   given.is_skipped == is_skipped(assets, fixes, id)
-    and given.earlier == (if given.is_skipped { 0 } else { largest(assets, fixes, :earlier, id) })
-    and given.keep == (if given.is_skipped { 0 } else { largest(assets, fixes, :keep, id) })
+    and amounts_of(given)
+      == (if given.is_skipped { Amounts {} } else { amounts_for(assets, fixes, id) })
 }
 
 // There's a treatment for each of the catalog's assets.

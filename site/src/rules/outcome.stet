@@ -4,18 +4,16 @@ import ./asset { Asset, AssetId }
 import ./catalog { Catalog, is_part, is_ready }
 import ./changed_loads { held_spans, is_held_if_changed, is_loaded_if_changed, loaded_spans }
 import ./curve { Curve, Holding, level }
-import ./fixes { Fix, is_skipped, largest, treatments }
+import ./fixes { Fix, amounts_for, is_skipped, treatments }
 import ./memory { held_bytes }
 import ./spans { Span, Spans, end_of_time }
 
 pub spec fn is_held_with(assets: [Asset], fixes: [Fix], id: Int, time: Int) -> Bool {
-  (earlier, keep) = (largest(assets, fixes, :earlier, id), largest(assets, fixes, :keep, id))
-  not is_skipped(assets, fixes, id) and is_held_if_changed(assets[id].loads, earlier, keep, time)
+  not is_skipped(assets, fixes, id) and is_held_if_changed(assets, id, amounts_for(assets, fixes, id), time)
 }
 
 pub spec fn is_loaded_with(assets: [Asset], fixes: [Fix], id: Int, time: Int) -> Bool {
-  (earlier, keep) = (largest(assets, fixes, :earlier, id), largest(assets, fixes, :keep, id))
-  not is_skipped(assets, fixes, id) and is_loaded_if_changed(assets[id].loads, earlier, keep, time)
+  not is_skipped(assets, fixes, id) and is_loaded_if_changed(assets, id, amounts_for(assets, fixes, id), time)
 }
 
 pub spec fn is_ready_with(assets: [Asset], fixes: [Fix], id: Int, time: Int) -> Bool {
@@ -37,8 +35,7 @@ pub fn memory_with_fixes(catalog: Catalog, fixes: [Fix]) -> Curve {
 
   given = treatments(catalog, fixes)
   Curve.of(List.filled_by(catalog.assets.size, id => {
-    asset = catalog.assets[id]
-    Holding { bytes: asset.bytes, during: held_spans(asset.loads, given[id]) }
+    Holding { bytes: catalog.assets[id].bytes, during: held_spans(catalog, id, given[id]) }
   }))
 }
 
@@ -55,7 +52,7 @@ pub fn waits_left(catalog: Catalog, arrivals: [Arrival], fixes: [Fix]) -> List<S
   }
 
   given = treatments(catalog, fixes)
-  loaded = List.filled_by(given.size, id => loaded_spans(catalog.assets[id].loads, given[id]))
+  loaded = List.filled_by(given.size, id => loaded_spans(catalog, id, given[id]))
   prove every id, spans in loaded {
     every time in 0..end_of_time {
       spans.has(time) == is_loaded_with(catalog.assets, fixes, id, time)
