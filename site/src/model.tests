@@ -383,7 +383,7 @@ data Remedy { number: Int?, action: Action, amount: Int }
 fn make_remedies(edit rng: random.Rng) -> List<Remedy> {
   List.filled_by(rng.below(5), _ => Remedy {
     number: if rng.below(3) == 0 { none } else { rng.below(6) },
-    action: Action.all[rng.below(3)],
+    action: Action.all[rng.below(4)],
     amount: rng.below(9),
   })
 }
@@ -434,11 +434,39 @@ fn moved(trip: Trip, earlier: Int) -> Trip {
   }
 }
 
+fn is_on_screen(world: [Thing], part: Int, time: Int) -> Bool {
+  [0, 1, 2, 3, 4].any(
+    number => parts(world, number).has(part)
+      and is_visible(world[number], time)
+      and is_ready(world, number, time)
+  )
+}
+
+// A recorded trip's drop comes forward a millisecond at a time, until something stops it.
+fn sooner_drop(world: [Thing], part: Int, trip: Trip, sooner: Int) -> Int {
+  var dropped = trip.dropped
+  if dropped == never_ms { return dropped }
+  for _ in 0..sooner {
+    if dropped > trip.loaded and not is_on_screen(world, part, dropped - 1) { dropped -= 1 }
+  }
+
+  dropped
+}
+
 fn remedied(world: [Thing], remedies: [Remedy]) -> List<Thing> {
   List.filled_by(world.size, part => {
     earlier = amounts(world, remedies, :earlier, part).max() else 0
     keep = amounts(world, remedies, :keep, part).max() else 0
-    trips = kept_longer(world[part].trips, keep).map(trip => moved(trip, earlier))
+    sooner = amounts(world, remedies, :sooner, part).max() else 0
+    trips = if keep > 0 {
+      kept_longer(world[part].trips, keep).map(trip => moved(trip, earlier))
+    } else {
+      world[part].trips.map(trip => Trip {
+        ..moved(trip, earlier),
+        dropped: sooner_drop(world, part, trip, sooner),
+      })
+    }
+
     is_skipped =
       not amounts(world, remedies, :skip, part).is_empty() and not is_ever_needed(world, part)
     Thing { ..world[part], trips: if is_skipped { [] } else { trips } }
@@ -459,8 +487,10 @@ fn compare_fixes(seed: Int) -> List<(Int, Int)> {
   (fixed, chosen) = (remedied(world, remedies), remedies.map(as_fix))
 
   memory = memory_with_fixes(recording.catalog, chosen)
+  undropped = memory_with_fixes(recording.catalog, chosen.filter(fix => fix.action != :sooner))
   expect recording.peak_of(memory).bytes == peak(fixed, 0)
   for time in 0..=last_instant {
+    expect memory.at(time) <= undropped.at(time)
     expect memory.at(time) == fixed.filter(it => is_held(it, time)).sum(it => it.bytes)
     for number in 0..world.size {
       if is_late(fixed, number, time) { expect is_late(world, number, time) }
@@ -482,6 +512,28 @@ test "the fixes often cure a wait, shorten one, and leave one as it was" {
   expect waits.count(((_, left)) => left == 0) >= 60
   expect waits.count(((recorded, left)) => 0 < left < recorded) >= 60
   expect waits.count(((recorded, left)) => left == recorded) >= 60
+}
+
+test "a sooner drop often goes all the way, stops where its load finished, and stops for the screen" {
+  var (whole, at_loaded, for_screen) = (0, 0, 0)
+  for seed in 0..300 {
+    var rng = random.new(seed)
+    world = make_world(edit rng)
+    for part, thing in world {
+      for trip in thing.trips.filter(it => it.loaded < it.dropped < never_ms) {
+        dropped = sooner_drop(world, part, trip, 4)
+        if dropped == trip.dropped - 4 {
+          whole += 1
+        } else if dropped == trip.loaded {
+          at_loaded += 1
+        } else {
+          for_screen += 1
+        }
+      }
+    }
+  }
+
+  expect whole >= 60 and at_loaded >= 60 and for_screen >= 60
 }
 
 // Tries every amount that could matter for the last fix, and returns the one that Fit should set.

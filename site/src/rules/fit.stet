@@ -1,5 +1,5 @@
-// "Fit the budget". More of an action never cures fewer arrivals or holds less memory, so the
-// amount can be found by halving.
+// "Fit the budget". Requesting earlier or keeping longer never cures fewer arrivals or holds less
+// memory, so the amount can be found by halving. Dropping sooner works the other way, and has no Fit.
 import ./arrivals { Arrival }
 import ./asset { Asset }
 import ./changed_loads { more_takes_nothing_away }
@@ -31,7 +31,7 @@ spec fn cures(recording: Recording, arrivals: [Arrival], fixes: [Fix]) -> Int {
 // The least amount for the fix at `at` that cures as many arrivals as any can within the budget.
 // It's none if even 0 is over.
 pub fn fit(recording: Recording, arrivals: [Arrival], fixes: [Fix], at: Size) -> Amount? {
-  require at < fixes.size
+  require at < fixes.size and fixes[at].action != :sooner
   require every arrival in arrivals { arrival.id < recording.catalog.assets.size }
   claim (result is none) == not is_in_budget(recording, amended(fixes, at, 0))
   claim if result is some(amount) { is_in_budget(recording, amended(fixes, at, amount)) }
@@ -161,7 +161,7 @@ proof fn more_cures_more_and_costs_more(
   low: Amount,
   high: Amount,
 ) {
-  require at < fixes.size
+  require at < fixes.size and fixes[at].action != :sooner
 
   spec less = amended(fixes, at, low)
   spec more = amended(fixes, at, high)
@@ -190,7 +190,7 @@ proof fn each_asset_gains(assets: [Asset], less: [Fix], more: [Fix], id: Size, t
   require every at, fix in less {
     fix.target == more[at].target
       and fix.action == more[at].action
-      and fix.amount <= more[at].amount
+      and if fix.action == :sooner { fix.amount >= more[at].amount } else { fix.amount <= more[at].amount }
   }
 
   claim gains(assets, less, more, id, time)

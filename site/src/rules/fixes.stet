@@ -7,6 +7,7 @@ pub table Action | label: Str {
   earlier        | "Request earlier"
   keep           | "Keep longer"
   skip           | "Skip if never seen"
+  sooner         | "Drop sooner"
 }
 
 // Whole milliseconds.
@@ -15,7 +16,7 @@ pub type Amount = Int where it >= 0
 // A skip makes no use of its amount.
 pub data Fix { target: Target, action: Action, amount: Amount = 0 }
 
-// What one asset gets. If it's skipped, its amounts are 0.
+// What one asset gets. An amount that's outranked is 0.
 pub data Treatment {
   earlier: Amount = 0,
   keep: Amount = 0,
@@ -56,9 +57,11 @@ pub spec fn largest(assets: [Asset], fixes: [Fix], action: Action, id: Int) -> I
   if applies(assets, last, action, id) { max(before, last.amount) } else { before }
 }
 
-// An asset gets the largest amount of each action.
+// An asset gets the largest amount of each action, but isn't dropped sooner if it's kept longer.
 pub spec fn amounts_for(assets: [Asset], fixes: [Fix], id: Int) -> Amounts {
-  Amounts { earlier: largest(assets, fixes, :earlier, id), keep: largest(assets, fixes, :keep, id) }
+  keep = largest(assets, fixes, :keep, id)
+  sooner = if keep > 0 { 0 } else { largest(assets, fixes, :sooner, id) }
+  Amounts { earlier: largest(assets, fixes, :earlier, id), keep, sooner }
 }
 
 // A skip outranks every amount.
@@ -120,7 +123,9 @@ fn Treatment.with_fix(self, fix: Fix, is_unseen: Bool) -> Treatment {
   if @is_skipped { return self }
   match fix.action {
     :earlier => Treatment { ..self, earlier: max(@earlier, fix.amount) }
-    :keep => Treatment { ..self, keep: max(@keep, fix.amount) }
+    :keep if fix.amount > 0 => Treatment { ..self, keep: max(@keep, fix.amount), sooner: 0 }
+    :sooner if @keep == 0 => Treatment { ..self, sooner: max(@sooner, fix.amount) }
+    :keep | :sooner => self
     :skip => if is_unseen { Treatment { is_skipped: true } } else { self }
   }
 }

@@ -35,7 +35,20 @@ test "a skip leaves alone what's needed in view, and outranks a fix before it or
   expect count_skipped(town(), :folder("town")) == 0
 }
 
+test "being kept by more than 0 outranks dropping sooner, and so does a skip, in either order" {
+  fixes = [
+    Fix { target: :everything, action: :sooner, amount: 40 },
+    Fix { target: :asset("cellar"), action: :sooner, amount: 60 },
+    Fix { target: :kind("texture"), action: :keep, amount: 1 },
+    Fix { target: :folder("town"), action: :keep, amount: 0 },
+    Fix { target: :asset("moss"), action: :skip },
+  ]
+  expect treatments(town(), fixes).map(it => it.sooner) == [0, 0, 40, 60]
+  expect treatments(town(), fixes.reversed()) == treatments(town(), fixes)
+}
+
 test "a fix whose target isn't there does nothing" {
   fixes = Action.all.map(action => Fix { target: :folder("cellar"), action, amount: 5 })
-  expect given(fixes) == given([]) and given([]) == List.filled(4, (0, 0, false))
+  expect treatments(town(), fixes) == List.filled(4, Treatment {})
+  expect given([]) == List.filled(4, (0, 0, false))
 }

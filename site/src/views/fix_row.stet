@@ -98,14 +98,19 @@ view AmountField(id: Int, name: Str, fix: Fix, can_fit: Bool) {
     />
     "ms"
   </span>
-  <button
-    class="small fit"
-    aria-label="Fit the budget with {name}"
-    disabled={not can_fit}
-    on.click={@entry = AmountEntry(fixing.fit_budget(id) else return)}
-  >
-    "Fit the budget"
-  </button>
+  if fix.action == :sooner {
+    // This keeps the button's place, so that the fixes line up.
+    <span class="fit"></span>
+  } else {
+    <button
+      class="small fit"
+      aria-label="Fit the budget with {name}"
+      disabled={not can_fit}
+      on.click={@entry = AmountEntry(fixing.fit_budget(id) else return)}
+    >
+      "Fit the budget"
+    </button>
+  }
   if fixing.unfit_id == id {
     <p class="remark unfit" role="alert">"Even 0 ms is over the budget, so nothing was changed."</p>
   }

@@ -76,6 +76,31 @@ test "Fit may reach the budget and not pass it, and with no budget there's no ce
   }
 }
 
+test "dropping the sample's interiors sooner makes room for earlier requests" {
+  tab = open_tab("/")
+  tab.click("Fixes")
+  add_fix(tab, "Kind: interior", "Drop sooner", 3000)
+  expect said(tab, ".peak strong") == "319.1 MiB"
+  add_fix(tab, "Everything", "Request earlier")
+  expect fit(tab, 2) == "684" and said(tab, ".cured") == "22 of 43 cured."
+  expect said(tab, ".peak strong") == "342.0 MiB"
+  set_amount(tab, 1, "5000")
+  expect fit(tab, 2) == "1515" and said(tab, ".cured") == "35 of 43 cured."
+  expect said(tab, ".peak strong") == "348.6 MiB"
+  expect said(tab, ".recording span") == "54.15 s · 97 assets · 43 late arrivals · peak 371.1 MiB"
+}
+
+test "a sooner drop has no Fit of its own, and another fix's Fit counts it to the millisecond" {
+  tab = open_fixes(beside_a_tower(100))
+  add_fix(tab, "Asset: tower", "Drop sooner", 499)
+  add_fix(tab, "Everything", "Request earlier")
+  expect tab.count("Fit the budget with fix 1") == 0
+  expect fit(tab, 2) == "500" and said(tab, ".cured") == "1 of 2 cured."
+  set_amount(tab, 1, "500")
+  expect fit(tab, 2) == "1000" and said(tab, ".cured") == "2 of 2 cured."
+  expect said(tab, ".peak") == "Peak 100.0 MiB, exactly the budget."
+}
+
 test "that even 0 is over isn't said of the next recording" {
   tab = open_fixes(beside_a_tower(99))
   add_fix(tab, "Everything", "Keep longer", 5)
