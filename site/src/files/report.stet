@@ -30,13 +30,14 @@ pub fn fixes_as_csv(recording: Recording, fixes: [Fix]) -> Text {
   }
 
   var sheet = csv.Writer.for_people(',')
-  sheet.write_row(["asset", "earlier_ms", "keep_ms", "skipped"])
+  sheet.write_row(["asset", "earlier_ms", "keep_ms", "skipped", "sooner_ms"])
   for (name, given) in rows.sorted_by(row => row.0[..]) {
     sheet.write_row([
       name,
       "{given.earlier}",
       "{given.keep}",
       if given.is_skipped { "yes" } else { "no" },
+      "{given.sooner}",
     ])
   }
 

@@ -27,7 +27,7 @@ test "three fixes cure all of the sample within its budget" {
   expect said(tab, ".cured") == "43 of 43 cured." and said(tab, ".peak strong") == "330.4 MiB"
   expect said(tab, ".recording span") == "54.15 s · 97 assets · 43 late arrivals · peak 371.1 MiB"
   rows = spreadsheet(tab)[1..]
-  expect rows.size == 97 and rows.count(row => row.ends_with(",0,0,yes")) == 4
+  expect rows.size == 97 and rows.count(row => row.ends_with(",0,0,yes,0")) == 4
 }
 
 test "Fit keeps an asset just until its next request, and replaces a bad amount" {

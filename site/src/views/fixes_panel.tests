@@ -101,7 +101,7 @@ test "a fix covers its target and what that depends on, and two fixes don't add 
   set_amount(tab, 1, "300")
   add_fix(tab, "Kind: texture", "Request earlier", 300)
   expect left(tab) == ["township/hut 300 ms", "town/east/house 200 ms"]
-  expect spreadsheet(tab)[1..] == ["brick,300,0,no", "town/east/house,300,0,no"]
+  expect spreadsheet(tab)[1..] == ["brick,300,0,no,0", "town/east/house,300,0,no,0"]
 }
 
 test "removing a fix leaves the others as they were" {
@@ -143,12 +143,81 @@ test "a skip outranks keeping, and is marked in a recording that doesn't have it
 test "the spreadsheet has each asset that's skipped or given more than 0, in order of name" {
   tab = open_fixes(town_with_cellar())
   add_fix(tab, "Everything", "Request earlier", 0)
-  expect spreadsheet(tab) == ["asset,earlier_ms,keep_ms,skipped"]
+  expect spreadsheet(tab) == ["asset,earlier_ms,keep_ms,skipped,sooner_ms"]
   add_fix(tab, "Kind: interior", "Keep longer", 1500)
   add_fix(tab, "Asset: moss", "Skip if never seen")
   add_fix(tab, "Folder: town", "Request earlier", 20)
   expect spreadsheet(tab)[1..]
-    == ["brick,20,1500,no", "cellar,0,1500,no", "moss,0,0,yes", "town/east/house,20,0,no"]
+    == ["brick,20,1500,no,0", "cellar,0,1500,no,0", "moss,0,0,yes,0", "town/east/house,20,0,no,0"]
+}
+
+fn totals(tab: BrowserTab, times: [Int]) -> List<Text> { times.map(time => held_at(tab, time)) }
+
+fn house_of_brick() -> Text {
+  minute_of([
+    asset("town/house", ["1000/1000/2000/30000"], more: in_view + `, "needs": ["brick"]`),
+    asset("brick", ["1000/1000/1500/35000"], mebibytes: 16, more: `, "kind": "texture"`),
+  ])
+}
+
+test "a sooner drop covers what its target depends on, and an asset gets the largest" {
+  tab = open_fixes(house_of_brick())
+  add_fix(tab, "Folder: town", "Drop sooner", 4000)
+  expect totals(tab, [25_999, 26_000, 30_999, 31_000])
+    == ["17.0 MiB", "16.0 MiB", "16.0 MiB", "0 B"]
+  add_fix(tab, "Kind: texture", "Drop sooner", 6000)
+  expect totals(tab, [28_999, 29_000]) == ["16.0 MiB", "0 B"]
+  expect spreadsheet(tab)[1..] == ["brick,0,0,no,6000", "town/house,0,0,no,4000"]
+}
+
+test "being kept longer outranks a sooner drop, unless it's by 0" {
+  tab = open_fixes(house_of_brick())
+  add_fix(tab, "Everything", "Drop sooner", 4000)
+  add_fix(tab, "Kind: texture", "Keep longer", 1000)
+  expect totals(tab, [26_000, 35_999, 36_000]) == ["16.0 MiB", "16.0 MiB", "0 B"]
+  expect spreadsheet(tab)[1] == "brick,0,1000,no,0"
+  set_amount(tab, 2, "0")
+  expect held_at(tab, 31_000) == "0 B"
+}
+
+test "a sooner drop stops where its load finished, and moves no cancel, nor what's never dropped" {
+  tab = open_fixes(minute_of([
+    asset("cellar", ["1000/2000/3000/8000"], mebibytes: 50),
+    asset("attic", ["1000/2000/-/8000"], mebibytes: 8),
+    asset("sky", ["0/0/100/-"], mebibytes: 2),
+  ]))
+  add_fix(tab, "Everything", "Drop sooner", 9000)
+  expect totals(tab, [2999, 3000, 7999, 8000, 59_999])
+    == ["60.0 MiB", "10.0 MiB", "10.0 MiB", "2.0 MiB", "2.0 MiB"]
+  add_fix(tab, "Everything", "Request earlier", 500)
+  expect totals(tab, [1500, 2999]) == ["60.0 MiB", "60.0 MiB"]
+  add_fix(tab, "Asset: cellar", "Skip if never seen")
+  expect spreadsheet(tab)[2] == "cellar,0,0,yes,0"
+}
+
+test "a drop at the recording's last time comes sooner, on the chart too" {
+  tab = open_fixes(minute_of([asset("sky", ["0/0/100/60000"])]))
+  add_fix(tab, "Everything", "Drop sooner", 6000)
+  expect totals(tab, [53_999, 54_000]) == ["1.0 MiB", "0 B"]
+  expect tab.attribute(css(".fixes-line"), "d") == "M0 20H900V100H1000"
+}
+
+test "no sooner drop takes away a house that's on screen, or the brick that it's made of" {
+  tab = open_fixes(house_of_brick())
+  add_fix(tab, "Everything", "Drop sooner", 60_000)
+  expect totals(tab, [19_999, 20_000]) == ["17.0 MiB", "0 B"]
+}
+
+test "a part is dropped sooner while its house is missing anyway, which can undo a cure" {
+  tab = open_fixes(minute_of([
+    asset("house", ["19000/19000/21000/-"], more: in_view + `, "needs": ["brick"]`),
+    asset("brick", ["0/0/100/22000"]),
+  ]))
+  add_fix(tab, "Asset: house", "Request earlier", 11_000)
+  add_fix(tab, "Asset: brick", "Drop sooner", 2000)
+  expect said(tab, ".cured") == "1 of 1 cured."
+  set_amount(tab, 2, "2001")
+  expect left(tab) == ["house 1 ms"]
 }
 
 test "a bad amount is pointed out, and the result stays as it was" {
@@ -186,6 +255,8 @@ test "fixes change no recorded figure or explanation, nor “Ask earlier?”, an
   expect recorded(tab) == before and not before.has("")
   tab.click("Fixes")
   expect said(tab, ".cured") == "3 of 3 cured." and tab.value("Amount of fix 2") == "2000"
+  tab.type("Action of fix 2", "Drop sooner")
+  expect recorded(tab) == before
 }
 
 // Kept 12 s longer, the first asset is still there when the second comes, which doubles the peak.

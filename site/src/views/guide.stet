@@ -84,11 +84,19 @@ view Fixes() {
     </dd>
     <dt>{Action.skip.label}</dt>
     <dd>"An asset isn't loaded at all if it's never in view, nor needed by anything in view."</dd>
+    <dt>{Action.sooner.label}</dt>
+    <dd>
+      "Each finished load is dropped that much sooner, but not before it finished in the recording. "
+      "A cancel doesn't move, and a load that's never dropped stays so. "
+      "Nothing is made to vanish: a load stays until the last time that it, or anything that needs it, was in view and ready."
+    </dd>
   </dl>
   <p>
-    "Where fixes overlap, an asset gets the largest amount of each action, and a skip outranks both. "
+    "Where fixes overlap, an asset gets the largest amount of each action, and a skip outranks them all. "
+    "An asset that's kept longer by more than 0 isn't dropped sooner. "
     "An arrival is cured only if it's ready for the whole of its recorded wait. "
-    "“Fit the budget” sets the least amount that cures as many as any can without the peak going over, and leaves the other fixes alone."
+    "“Fit the budget” sets the least amount that cures as many as any can without the peak going over, and leaves the other fixes alone. "
+    "“Drop sooner” has no Fit of its own, but the others can spend the memory that it frees."
   </p>
   <p>
     "The spreadsheet lists what each asset gets. The fixes stay when you open another recording, and they never change the recorded figures."

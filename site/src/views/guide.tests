@@ -47,6 +47,8 @@ test "the guide says why a start is worth recording, and doesn't clear the queue
 test "the guide explains the Fixes tab" {
   tab = open_tab("/")
   tab.click("Guide")
-  expect tab.texts(css(".actions dt")) == ["Request earlier", "Keep longer", "Skip if never seen"]
+  expect tab.texts(css(".actions dt"))
+    == ["Request earlier", "Keep longer", "Skip if never seen", "Drop sooner"]
+  expect tab.has_text(css(".actions"), "Nothing is made to vanish")
   expect tab.has_text(role(:dialog), "“Fit the budget” sets the least amount")
 }
