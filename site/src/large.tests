@@ -64,6 +64,7 @@ test "ten thousand assets can be opened, played and zoomed" with test_tabs {
 test "fixes can be fitted to ten thousand assets, and an arrival found on the plan" with test_tabs {
   set_time_limit(180s)
   tab = open_fixes(large_recording(budget: 1006 << 20))
+  expect said(tab, ".cured") == "0 of 1,000 cured."
   add_fix(tab, "Everything", "Request earlier", 599)
   expect said(tab, ".time-missing") == "Missing 600 s as recorded, 1 s with the fixes."
 
@@ -72,7 +73,7 @@ test "fixes can be fitted to ten thousand assets, and an arrival found on the pl
   tab.click("Show all")
   expect said(tab, ".plan text") == "2,000 m"
 
-  expect fit(tab, 1) == "600" and said(tab, ".cured") == "1000 of 1000 cured."
+  expect fit(tab, 1) == "600" and said(tab, ".cured") == "1,000 of 1,000 cured."
   expect said(tab, ".peak") == "Peak 1006.0 MiB, exactly the budget."
   add_fix(tab, "Asset: texture_499", "Keep longer", 5)
   expect fit(tab, 2) == "0"

@@ -21,6 +21,8 @@ ul { margin: 0; padding: 3px 6px 0 12px; list-style: none; outline: 0 }
 .buttons button { flex: none }
 .buttons p { flex: 1 1 200px; font-size: 11.5px; line-height: 1.2 }
 
+.none-left { padding: 4px 12px; border-top: 1px solid var(--rule); color: var(--seen); font-weight: 600 }
+
 .fixes > :global(.compact.left) { flex: 1 0 120px }
 
 /* The table gives its spare room to its last column, but here it's the names that need it. */

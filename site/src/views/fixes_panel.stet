@@ -26,6 +26,13 @@ pub view FixesPanel() {
     </div>
     <ArrivalsLeft/>
   </div>
+
+  // This is outside what scrolls, so that no number of fixes can push it out of sight.
+  if fixing.waits.all(wait => wait.is_empty()) {
+    <p class="none-left">
+      if session.arrivals.is_empty() { "Nothing arrived late." } else { "All are cured." }
+    </p>
+  }
 }
 
 fn download() {
@@ -41,7 +48,7 @@ view Result() {
   <div class="result">
     <p role="status">
       <strong class="cured">
-        "{count_cured(fixing.waits)} of {session.arrivals.size} cured. "
+        "{count_cured(fixing.waits).with_commas()} of {session.arrivals.size.with_commas()} cured. "
       </strong>
       <span class="time-missing">
         "Missing {units.duration(@recorded)} as recorded, {units.duration(@left)} with the fixes."
@@ -89,12 +96,12 @@ view ArrivalsLeft() {
     is_paged: false,
   )
 
+  if @records.is_empty() { return }
   <data_table.Table
     table={@table}
     label="Arrivals that are left"
     class="compact left"
     cards={false}
-    empty={if session.arrivals.is_empty() { "Nothing arrived late." } else { "All are cured." }}
   >
     view cell(row, field) {
       match field {

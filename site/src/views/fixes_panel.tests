@@ -29,6 +29,29 @@ test "the arrivals that are left come longest first, and choosing one opens its 
   expect said(tab, ".explanation h2") == "well" and left(tab).size == 3
 }
 
+test "that all are cured can be read under three fixes in a small window" {
+  tab = open_tab("/")
+  tab.resize(1280, 720)
+  tab.reload()
+  tab.click("Fixes")
+  add_fix(tab, "Everything", "Request earlier", 2881)
+  add_fix(tab, "Kind: interior", "Skip if never seen")
+  add_fix(tab, "Folder: market", "Keep longer", 101)
+  expect said(tab, ".none-left") == "All are cured."
+  words = tab.bounding_box(css(".none-left"))
+  panel = tab.bounding_box(css("section[aria-label=Findings]"))
+  expect panel.y < words.y and words.y + words.height <= panel.y + panel.height <= 720.0
+}
+
+test "the arrivals that are left keep their order through a moment when all are cured" {
+  tab = open_fixes(village)
+  tab.click(css(".left th button", text: "Needed"))
+  add_fix(tab, "Everything", "Request earlier", 1200)
+  expect said(tab, ".none-left") == "All are cured."
+  set_amount(tab, 1, "0")
+  expect left(tab) == ["inn 500 ms", "tower 1.2 s", "well 200 ms"] and said(tab, ".none-left") == ""
+}
+
 test "an asset that's ready when it's needed isn't cured unless it stays" {
   tab = open_fixes(minute_of([
     asset("house", ["0/0/100/9000", "12000/12000/13000/-"], more: in_view),
