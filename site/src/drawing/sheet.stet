@@ -59,6 +59,21 @@ pub fn Sheet.close_up(self, marks: [Point]) -> CloseUp {
   CloseUp { times, middle: Point { ..spot, y: spot.y + lift / times } }
 }
 
+// Slides a close-up to have a point clear of its edges and buttons, unless it does already.
+pub fn Sheet.following(self, close: CloseUp, point: Point) -> CloseUp {
+  if close.times <= 1.0 { return close }
+  (spot, middle) = (@spot(point), close.middle)
+  across = slide(spot.x - middle.x, (width / 2.0 - close_margin) / close.times)
+  down = slide(spot.y + lift / close.times - middle.y, (height / 2.0 - close_margin) / close.times)
+  CloseUp { ..close, middle: Point { x: middle.x + across, y: middle.y + down } }
+}
+
+// It slides twice as far as it has to, until the point is in the middle. So there's no jump, and a
+// camera that goes on doesn't ride the edge with all that's ahead of it out of sight.
+fn slide(offset: F64, reach: F64) -> F64 {
+  (2.0 * (offset - offset.clamp(-reach, reach))).clamp(-offset.abs(), offset.abs())
+}
+
 // However long the route, the plan can be enlarged until it's only a few meters high.
 pub fn Sheet.most_zoom(self) -> F64 { max(height / least_meters / @scale, 8.0) }
 

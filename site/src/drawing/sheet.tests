@@ -22,3 +22,36 @@ test "marks that are at one point are no reason to enlarge" {
 test "a long route is written with more places, so that near points stay apart" {
   expect paper.line([Point { x: 0.0, y: 0.0 }, Point { x: 0.1, y: 1.0 }]) == "M200 120L200.01 119.9"
 }
+
+// It has 81 units clear to each side of x = 200, which is 810 m.
+const doubled = CloseUp { times: 2.0, middle: Point { x: 200.0, y: 129.0 } }
+
+test "a close-up stays until a point nears its edge, and then slides until that's in the middle" {
+  eastings = [800.0, -800.0, 900.0, -900.0, 1700.0]
+  expect eastings.map(x => paper.following(doubled, Point { x, y: 0.0 }).middle.x.to_fixed(1))
+    == ["200.0", "200.0", "218.0", "182.0", "370.0"]
+}
+
+test "the whole plan has no need to slide" {
+  whole = CloseUp { ..doubled, times: 1.0 }
+  expect paper.following(whole, Point { x: 1880.0, y: 0.0 }) == whole
+}
+
+// The bottom 50 units are left to the buttons.
+fn is_in_sight(close: CloseUp, point: Point) -> Bool {
+  spot = paper.spot(point)
+  (spot.x - close.middle.x).abs() * close.times < 170.0
+    and -105.0 < (spot.y - close.middle.y) * close.times < 70.0
+}
+
+fn somewhere(at: (i8, i8)) -> Point { Point { x: F64(at.0) * 12.0, y: F64(at.1) * 6.0 } }
+
+test "a point that's followed is in sight, at the same zoom" (
+  from: (i8, i8),
+  to: (i8, i8),
+  more: u8,
+) {
+  close = CloseUp { times: 1.1 + F64(more) / 8.0, middle: paper.spot(somewhere(from)) }
+  slid = paper.following(close, somewhere(to))
+  expect is_in_sight(slid, somewhere(to)) and slid.times == close.times
+}

@@ -1,6 +1,6 @@
 // The route from above, with each asset colored by where it stands at the playhead.
 import extra/zoomable { Zoom, Zoomable }
-import ../drawing/sheet { Sheet }
+import ../drawing/sheet { CloseUp, Sheet }
 import ../drawing/viewport { number, round_step, whole_ms }
 import ../rules/arrivals { Arrival }
 import ../rules/blame { Cause }
@@ -29,6 +29,11 @@ pub view Plan() {
 view Drawing() {
   var zoom = Zoom()
 
+  // The plan slides away from `home` to follow the camera, so it's back there when the camera is.
+  // Any zoom but the one that it last slid to is a new home.
+  var home = Zoom()
+  var slid: Zoom? = none
+
   task follow_choice {
     restart on selection.picks
 
@@ -37,6 +42,14 @@ view Drawing() {
     } else {
       Zoom()
     }
+  }
+
+  task follow_camera {
+    restart on playhead.now
+
+    if @slid != @zoom { @home = @zoom }
+    @zoom = as_zoom(@paper.following(as_close_up(@home), scene.camera.point))
+    @slid = @zoom
   }
 
   <div class="drawing">
@@ -79,8 +92,15 @@ fn zoom_for(arrival: Arrival) -> Zoom {
 
   var marks = times.map(time => session.recording.route.pose_at(time).point)
   if session.recording.asset(arrival.id).place is some(place) { marks.push(place.middle()) }
-  close = @paper.close_up(marks)
+  as_zoom(@paper.close_up(marks))
+}
+
+fn as_zoom(close: CloseUp) -> Zoom {
   Zoom(scale: close.times, x: close.middle.x / sheet.width, y: close.middle.y / sheet.height)
+}
+
+fn as_close_up(zoom: Zoom) -> CloseUp {
+  CloseUp { times: zoom.scale, middle: Point { x: zoom.x * sheet.width, y: zoom.y * sheet.height } }
 }
 
 // All the footprints of one color are one path, so that thousands of them stay quick.

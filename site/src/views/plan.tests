@@ -1,4 +1,4 @@
-import test_tabs { BrowserTab, css, wait }
+import test_tabs { BrowserTab, css, open_tab, wait }
 import ../village { choose_file, desert, open_with, seek, village }
 
 with test_tabs
@@ -160,4 +160,48 @@ test "a click on the zoomed plan chooses the asset under it" {
   tab.pointer_down()
   tab.pointer_up()
   expect tab.texts(css(".asset-details h2")) == ["barn"]
+}
+
+// This is from the plan's corner, since a phone's page scrolls.
+fn in_frame(tab: BrowserTab, mark: Str) -> Point {
+  (spot, frame) = (on_screen(tab, mark), tab.bounding_box(css(".drawing")))
+  Point { x: spot.x - frame.x, y: spot.y - frame.y }
+}
+
+fn is_in_sight(tab: BrowserTab, mark: Str) -> Bool {
+  (spot, frame) = (in_frame(tab, mark), tab.bounding_box(css(".drawing")))
+  0.0 < spot.x < frame.width and 0.0 < spot.y < frame.height
+}
+
+test "the camera stays in sight at the same zoom, and the arrival is back when the camera is" {
+  set_time_limit(120s)
+  tab = open_with(drive(300_000))
+  for (width, height) in [(1280, 720), (1440, 1100), (390, 800)] {
+    tab.resize(width, height)
+    tab.click("barn at 300.000 s")
+    wait(1s)
+    barn = in_frame(tab, ".ring")
+    for time in [306_000, 310_000, 599_999, 0, 295_000] {
+      seek(tab, time)
+      expect is_in_sight(tab, ".arrow") and scale(tab) == ["20 m"]
+    }
+
+    expect not is_in_sight(tab, ".ring")
+    seek(tab, 300_000)
+    expect in_frame(tab, ".ring").distance_to(barn) < 2.0
+  }
+}
+
+test "the camera stays in sight while the route plays, on a plan that was zoomed by hand" {
+  set_time_limit(120s)
+  tab = open_tab("/")
+  tab.resize(1280, 720)
+  for _ in 0..3 { tab.click("Zoom in") }
+  zoomed = scale(tab)
+  tab.type("Speed", "4×")
+  tab.click("Play")
+  for _ in 0..6 {
+    wait(500ms)
+    expect is_in_sight(tab, ".arrow") and scale(tab) == zoomed
+  }
 }
