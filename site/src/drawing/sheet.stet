@@ -46,7 +46,6 @@ pub data CloseUp { times: F64, middle: Point }
 // It enlarges until the nearest two marks are clearly apart, but never so far as to lose one. No
 // zoom would part two that are at the same point.
 pub fn Sheet.close_up(self, marks: [Point]) -> CloseUp {
-  closest = Sheet.around(marks, close_margin)
   var wanted = 0.0
   for at, mark in marks {
     for other in marks[..at] {
@@ -54,9 +53,21 @@ pub fn Sheet.close_up(self, marks: [Point]) -> CloseUp {
     }
   }
 
-  times = max(min(wanted, closest.scale) / @scale, 1.0)
+  @close_up_within(marks, wanted / @scale)
+}
+
+// A close-up of all the points, which is enlarged by no more than `most`.
+fn Sheet.close_up_within(self, points: [Point], most: F64) -> CloseUp {
+  closest = Sheet.around(points, close_margin)
+  times = max(min(most, closest.scale / @scale), 1.0)
   spot = @spot(closest.middle)
   CloseUp { times, middle: Point { ..spot, y: spot.y + lift / times } }
+}
+
+// Moves a close-up to have all the points, unless it does already. It zooms out only if it must.
+pub fn Sheet.taking_in(self, close: CloseUp, points: [Point]) -> CloseUp {
+  if points.all(point => @following(close, point) == close) { return close }
+  @close_up_within(points, close.times)
 }
 
 // Slides a close-up to have a point clear of its edges and buttons, unless it does already.

@@ -55,3 +55,21 @@ test "a point that's followed is in sight, at the same zoom" (
   slid = paper.following(close, somewhere(to))
   expect is_in_sight(slid, somewhere(to)) and slid.times == close.times
 }
+
+fn taken_in(eastings: [F64]) -> Text {
+  close = paper.taking_in(doubled, eastings.map(x => Point { x, y: 0.0 }))
+  "{close.times.to_fixed(1)} at {close.middle.x.to_fixed(0)}"
+}
+
+test "to take points in, a close-up moves only if it must, and zooms out only if that won't do" {
+  expect taken_in([0.0, 800.0]) == "2.0 at 200"
+  expect taken_in([0.0, 1600.0]) == "2.0 at 280"
+  expect taken_in([-560.0, 1600.0]) == "1.5 at 252"
+}
+
+test "points that are taken in are in sight" (from: (i8, i8), a: (i8, i8), b: (i8, i8), more: u8) {
+  close = CloseUp { times: 1.1 + F64(more) / 8.0, middle: paper.spot(somewhere(from)) }
+  moved = paper.taking_in(close, [somewhere(a), somewhere(b)])
+  expect is_in_sight(moved, somewhere(a)) and is_in_sight(moved, somewhere(b))
+  expect moved.times <= close.times
+}

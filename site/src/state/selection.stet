@@ -22,6 +22,9 @@ pub var reveals = 0
 // The plan zooms to the chosen arrival each time that this goes up, and back out when it's 0 again.
 pub var picks = 0
 
+// The plan brings the chosen asset into sight each time that this goes up.
+pub var asset_picks = 0
+
 pub live arrival: Arrival? = if @chosen is :arrival(index) { session.arrivals[index] } else { none }
 
 pub live asset_id: AssetId? = match @chosen {
@@ -80,7 +83,16 @@ pub fn pick_arrival(index: Size) {
   }
 }
 
-pub fn pick_asset(id: AssetId) { @chosen = :asset(id) }
+pub fn pick_asset(id: AssetId) {
+  @chosen = :asset(id)
+  @asset_picks += 1
+}
+
+// An asset that's clicked on the plan is in sight already, and mustn't move from under the pointer.
+pub fn pick_on_plan(id: AssetId) {
+  @chosen = :asset(id)
+  show_lifeline(id)
+}
 
 // Going to an arrival also zooms to its story, and brings its lifeline into view.
 pub fn go_to_arrival(index: Size) {

@@ -52,6 +52,16 @@ view Drawing() {
     @slid = @zoom
   }
 
+  // The camera is taken in too, since one click on a lifeline chooses and moves the playhead.
+  task follow_asset {
+    restart on selection.asset_picks
+
+    id = selection.asset_id else return
+    place = session.recording.asset(id).place else return
+    @zoom = as_zoom(@paper.taking_in(as_close_up(@zoom), [place.middle(), scene.camera.point]))
+    @slid = none
+  }
+
   <div class="drawing">
     <Zoomable
       label="Plan of the route"
@@ -210,7 +220,7 @@ fn pick(event: PointerEvent) {
   point = @paper.point_under(spot)
   under = scene.props.filter(prop => prop.place.has(point))
   if under.min_by(prop => prop.place.width * prop.place.depth) is some(prop) {
-    return selection.go_to_asset(prop.id)
+    return selection.pick_on_plan(prop.id)
   }
 
   playhead.go_to(session.recording.route.time_nearest(point))

@@ -1,5 +1,5 @@
 import test_tabs { BrowserTab, css, open_tab, wait }
-import ../village { choose_file, desert, open_with, seek, village }
+import ../village { choose_file, desert, open_with, seek, track_of, village }
 
 with test_tabs
 
@@ -160,6 +160,7 @@ test "a click on the zoomed plan chooses the asset under it" {
   tab.pointer_down()
   tab.pointer_up()
   expect tab.texts(css(".asset-details h2")) == ["barn"]
+  expect on_screen(tab, ".ring").distance_to(barn) < 1.0
 }
 
 // This is from the plan's corner, since a phone's page scrolls.
@@ -204,4 +205,39 @@ test "the camera stays in sight while the route plays, on a plan that was zoomed
     wait(500ms)
     expect is_in_sight(tab, ".arrow") and scale(tab) == zoomed
   }
+}
+
+test "on the zoomed sample, the camera stays in sight, and a chosen asset is brought there" {
+  set_time_limit(120s)
+  tab = open_tab("/")
+  tab.resize(1280, 720)
+  whole = scale(tab)
+  tab.press("n")
+  wait(1s)
+  expect scale(tab) != whole
+  seek(tab, 40_000)
+  expect is_in_sight(tab, ".arrow")
+  tab.type("Find an asset", "smugglers")
+  tab.click("Inspect harbor/smugglers_cellar")
+  expect is_in_sight(tab, ".ring") and is_in_sight(tab, ".arrow")
+}
+
+test "choosing the same asset brings it back, and a click on its lifeline loses neither mark" {
+  set_time_limit(120s)
+  tab = open_with(drive(300_000))
+  tab.resize(1280, 720)
+  tab.click("barn at 300.000 s")
+  tab.click("Inspect barn")
+  expect scale(tab) == ["20 m"]
+  seek(tab, 330_000)
+  expect not is_in_sight(tab, ".ring")
+  tab.click("Inspect barn")
+  expect is_in_sight(tab, ".ring") and is_in_sight(tab, ".arrow") and scale(tab) == ["100 m"]
+
+  for _ in 0..12 { tab.press("s") }
+  tab.point_at(css(track_of("barn")), 10.0, 12.0)
+  tab.pointer_down()
+  tab.pointer_up()
+  expect (tab.value("Time").to_int() else 300_000) < 290_000
+  expect is_in_sight(tab, ".ring") and is_in_sight(tab, ".arrow")
 }
