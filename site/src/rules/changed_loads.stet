@@ -63,6 +63,7 @@ pub fn loaded_spans(catalog: Catalog, id: AssetId, given: Treatment) -> Spans {
         and is_loaded_if_changed(catalog.assets, id, amounts_of(given), time))
   }
 
+  proof is_let_go_from_the_new_drop(catalog, id, given.sooner)
   Spans.of(changed(catalog.assets[id].loads, catalog.on_screen[id], given).map(load => load.loaded))
 }
 
@@ -73,6 +74,7 @@ pub fn held_spans(catalog: Catalog, id: AssetId, given: Treatment) -> Spans {
       == (not given.is_skipped and is_held_if_changed(catalog.assets, id, amounts_of(given), time))
   }
 
+  proof is_let_go_from_the_new_drop(catalog, id, given.sooner)
   Spans.of(changed(catalog.assets[id].loads, catalog.on_screen[id], given).map(load => load.held))
 }
 
@@ -126,6 +128,17 @@ fn change(load: Load, stays: Bool, on_screen: Spans, given: Treatment) -> Change
 // The drop stops short of the load's last instant on screen, since no fix may make an asset vanish.
 fn brought_forward(load: Load, on_screen: Spans, sooner: Amount) -> Ms {
   max(load.dropped - sooner, max(load.loaded, on_screen.clear_from(load.dropped)))
+}
+
+proof fn is_let_go_from_the_new_drop(catalog: Catalog, id: AssetId, sooner: Amount) {
+  require id < catalog.assets.size
+  claim every load in catalog.assets[id].loads {
+    dropped = brought_forward(load, catalog.on_screen[id], sooner)
+    every time in 0..end_of_time {
+      is_let_go(catalog.assets, id, load, sooner, time)
+        == (sooner > 0 and not load.is_never_dropped and time >= dropped)
+    }
+  }
 }
 
 fn moved(from: Ms, to: Ms, given: Treatment) -> Span {

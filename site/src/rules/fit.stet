@@ -1,5 +1,6 @@
 // "Fit the budget". Requesting earlier or keeping longer never cures fewer arrivals or holds less
-// memory, so the amount can be found by halving. Dropping sooner works the other way, and has no Fit.
+// memory, so the amount can be found by halving. Dropping sooner works the other way, and has no
+// Fit.
 import ./arrivals { Arrival }
 import ./asset { Asset }
 import ./changed_loads { more_takes_nothing_away }
@@ -190,7 +191,11 @@ proof fn each_asset_gains(assets: [Asset], less: [Fix], more: [Fix], id: Size, t
   require every at, fix in less {
     fix.target == more[at].target
       and fix.action == more[at].action
-      and if fix.action == :sooner { fix.amount >= more[at].amount } else { fix.amount <= more[at].amount }
+      and if fix.action == :sooner {
+        fix.amount >= more[at].amount
+      } else {
+        fix.amount <= more[at].amount
+      }
   }
 
   claim gains(assets, less, more, id, time)

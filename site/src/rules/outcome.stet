@@ -2,18 +2,22 @@
 import ./arrivals { Arrival }
 import ./asset { Asset, AssetId }
 import ./catalog { Catalog, is_part, is_ready }
-import ./changed_loads { held_spans, is_held_if_changed, is_loaded_if_changed, loaded_spans }
+import ./changed_loads {
+  held_spans, is_held_if_changed, is_loaded_if_changed, loaded_spans, more_takes_nothing_away,
+}
 import ./curve { Curve, Holding, level }
 import ./fixes { Fix, amounts_for, is_skipped, treatments }
 import ./memory { held_bytes }
 import ./spans { Span, Spans, end_of_time }
 
 pub spec fn is_held_with(assets: [Asset], fixes: [Fix], id: Int, time: Int) -> Bool {
-  not is_skipped(assets, fixes, id) and is_held_if_changed(assets, id, amounts_for(assets, fixes, id), time)
+  not is_skipped(assets, fixes, id)
+    and is_held_if_changed(assets, id, amounts_for(assets, fixes, id), time)
 }
 
 pub spec fn is_loaded_with(assets: [Asset], fixes: [Fix], id: Int, time: Int) -> Bool {
-  not is_skipped(assets, fixes, id) and is_loaded_if_changed(assets, id, amounts_for(assets, fixes, id), time)
+  not is_skipped(assets, fixes, id)
+    and is_loaded_if_changed(assets, id, amounts_for(assets, fixes, id), time)
 }
 
 pub spec fn is_ready_with(assets: [Asset], fixes: [Fix], id: Int, time: Int) -> Bool {
@@ -110,6 +114,26 @@ pub proof fn cured_are_those_ready_throughout(catalog: Catalog, arrivals: [Arriv
 pub proof fn fixes_do_no_harm(assets: [Asset], fixes: [Fix], id: AssetId, time: Int) {
   require id < assets.size and assets[id].visible.has(time) and is_ready(assets, id, time)
   claim is_ready_with(assets, fixes, id, time)
+}
+
+// Dropping sooner never raises the total at any instant, wherever it comes among the other fixes.
+pub proof fn dropping_sooner_raises_no_total(assets: [Asset], fixes: [Fix], at: Size, time: Int) {
+  require at < fixes.size and fixes[at].action == :sooner
+
+  spec others = fixes[..at] + fixes[at + 1..]
+  claim held_bytes_with(assets, fixes, time) <= held_bytes_with(assets, others, time)
+
+  prove every id in 0..assets.size {
+    if is_held_with(assets, fixes, id, time) { is_held_with(assets, others, id, time) }
+  } by {
+    more_takes_nothing_away(
+      assets,
+      id,
+      amounts_for(assets, fixes, id),
+      amounts_for(assets, others, id),
+      time,
+    )
+  }
 }
 
 // A cure is never had for free. All through the wait, the asset and all that it depends on are
