@@ -78,8 +78,10 @@ fn least_to_cure(
   if cured(recording, arrivals, fixes, at, 0) >= goal { return 0 }
   var too_little: Amount = 0, enough = ceiling
   while enough - too_little > 1 {
-    // The answer stays between the two.
+    // The answer stays above the one.
     invariant cures(recording, arrivals, amended(fixes, at, too_little)) < goal
+
+    // And it's never above the other.
     invariant cures(recording, arrivals, amended(fixes, at, enough)) >= goal
 
     guess = guess_between(too_little, enough)

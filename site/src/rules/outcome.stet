@@ -2,9 +2,7 @@
 import ./arrivals { Arrival }
 import ./asset { Asset, AssetId }
 import ./catalog { Catalog, is_part, is_ready }
-import ./changed_loads {
-  held_spans, is_held_if_changed, is_loaded_if_changed, loaded_spans, more_takes_nothing_away,
-}
+import ./changed_loads { held_spans, is_held_if_changed, is_loaded_if_changed, loaded_spans }
 import ./curve { Curve, Holding, level }
 import ./fixes { Fix, amounts_for, is_skipped, treatments }
 import ./memory { held_bytes }
@@ -122,18 +120,6 @@ pub proof fn dropping_sooner_raises_no_total(assets: [Asset], fixes: [Fix], at: 
 
   spec others = fixes[..at] + fixes[at + 1..]
   claim held_bytes_with(assets, fixes, time) <= held_bytes_with(assets, others, time)
-
-  prove every id in 0..assets.size {
-    if is_held_with(assets, fixes, id, time) { is_held_with(assets, others, id, time) }
-  } by {
-    more_takes_nothing_away(
-      assets,
-      id,
-      amounts_for(assets, fixes, id),
-      amounts_for(assets, others, id),
-      time,
-    )
-  }
 }
 
 // A cure is never had for free. All through the wait, the asset and all that it depends on are
