@@ -27,8 +27,8 @@ It opens on a simulated sample, at the asset that was missing longest. Open your
 drop it on the page.
 
 - **Choose a late arrival** from the table or the timeline, or step through them with N and P.
-  The plan zooms until its marks are apart, and the timeline takes in any canceled request that its
-  explanation names. **Watch** replays it.
+  The plan zooms until its marks are apart, and then follows the camera. The timeline takes in any
+  canceled request that its explanation names. **Watch** replays it.
 - **Drag along the memory chart** to move through time, and turn the wheel there to zoom. Drag the
   lifelines to pan. Click the plan to choose an asset, or to go to that part of the route.
 - **Ask earlier?** tries one head start on every request, and shows how many arrivals it saves and
@@ -188,13 +188,17 @@ What a set of fixes does, with the actions as "Fixes" gives them:
 
 - **No set of fixes makes an asset missing at an instant when it was in view and ready.**
 - **The total with the fixes is exactly the sizes of the assets then held, each counted once.**
+- **Dropping sooner never raises the total at any instant,** whatever the other fixes are.
 - **An arrival counts as cured exactly when its asset, and all that it depends on, would be loaded
   for the whole wait.** They're all in the total then, too. What's left of any other wait is exactly
   the instants at which one of them wouldn't be.
-- Each asset gets the largest amount of each action among the fixes that cover it. It's skipped
-  exactly when a skip covers it and nothing in view ever needs it, and a skip's count is of those.
-- With nothing kept longer, an asset is held and loaded just when "Ask earlier?" would have it so.
-  With no fixes, the total and what's ready are as recorded.
+- Each asset gets the largest amount of each action among the fixes that cover it, but no sooner
+  drop if it's kept longer. It's skipped exactly when a skip covers it and nothing in view ever
+  needs it, and a skip's count is of those.
+- A sooner drop comes forward by the whole amount, unless the load hadn't finished by then, or was
+  still to be on screen. It moves no cancel, nor a load whose file gives it no `dropped`.
+- With nothing kept longer or dropped sooner, an asset is held and loaded just when "Ask earlier?"
+  would have it so. With no fixes, the total and what's ready are as recorded.
 - Fit's amount is within the budget, no amount within the budget cures more, and every smaller one
   cures fewer. It gives none exactly when 0 is over.
 
@@ -215,7 +219,7 @@ The rest is only tested:
 - For the fixes: which targets are offered, with their counts and order, the search, reading an
   amount, adding up the time missing, the order of the arrivals that are left, and that the page's
   recorded figures stay as they were.
-- The plan's zoom, and which canceled requests the timeline takes in.
+- The plan's zoom and what it keeps in sight, and which canceled requests the timeline takes in.
 - The wording, the rounding, the spreadsheets, and all that's drawn.
 
 The ranges of the numbers in a file are checked at run time, as it's read.
@@ -267,7 +271,8 @@ chain of 10,000 in 31 s and 4 GB. With 40,000 late arrivals, a step of the playh
 a second.
 
 On a 15 km drive with 10,000 assets, 37,000 loads and 1,000 late arrivals, a change of amount showed
-in 0.1 s, and Fit took 0.6 s. With ten fixes that each covered everything, Fit took 2 s.
+in 0.1 s, and Fit took 0.6 s. With ten fixes that each covered everything, Fit took 2 s, and beside
+one that dropped everything sooner, about 1 s.
 
 ## The code
 
@@ -281,6 +286,7 @@ combobox, tooltips, shortcuts, and the divider of panes. It leaves these parts:
 
 - **data_table and zoomable for the lifelines,** which are a drawing that zooms along one axis while
   its names stay still. They use gestures and a long list.
+- **data_table's empty state in the Fixes tab,** whose picture left no room for "All are cured."
 - **Panes,** since on a small screen the panels have to become one scrolling column.
 - **tree_view,** since dependencies are shared, and a tree would repeat them. They're a flat list.
   So are the targets, which go by their counts and not by their folders.
