@@ -132,7 +132,9 @@ The brief leaves these open, and the owner has settled them.
 
 ## What's proved
 
-These are proved for every recording, of the functions in site/src/rules and site/src/files.
+These are proved for every recording, of the functions in site/src/rules and site/src/files. They
+take the file at its word, so a load with no `started` counts as having spent no time in the queue.
+An asset's *parts* are the asset itself and all that it depends on.
 
 The brief's rules, which files/promises.stet also proves in terms of the file's own fields:
 
@@ -157,20 +159,25 @@ The late arrivals:
   once and whole, in order of time, and says rightly whether the asset appeared.
 - Each names exactly the parts that weren't loaded when it was needed, once each, with the one cause
   that fits, its last drop, any recent cancel, its next request and the load that ended its wait.
-- With the parts that were dropped during the wait, each names exactly those that were missing at
-  every later instant of it too.
+- Later in the wait, a part is missing exactly when it's one of those and hasn't come yet, or is
+  listed as dropped during the wait and isn't back yet.
 - The part that's blamed, and so the cause that's counted, is the one that "The rules" says.
 
-How early to ask, with "earlier" as it's supposed above:
+For head starts and fixes alike, "earlier" means that a load begins that much sooner, and waits and
+takes as long as it did. Of the rule that a request keeps an asset that's still in memory, only this
+is proved: loads that overlap hold the asset once. The earlier request doesn't call off the drop
+before it. In an engine where it does, a smaller head start may do, and more memory may be held.
+
+How early to ask:
 
 - With the table's head start, the asset is ready when it's needed, and with a millisecond less it
   isn't. It's "unknown" only if no head start would do.
 - Following the advice has every part in time, neither of its figures could be smaller, and the
   larger is the table's. Each part then stays for the whole of the wait, unless it's listed as
   dropped during it.
-- The replay bars are the blamed load as recorded, with no wait, and moved by the advised figure,
-  which lands it at the moment of need. The second is there exactly when that load's start was
-  recorded. Unless a drop is blamed, it's in time exactly when the queue is blamed.
+- The three replay bars show the blamed load as recorded, with no queue, and moved by the advised
+  figure, which lands it at the moment of need. "With no queue" is there exactly when that load's
+  start was recorded. Unless a drop is blamed, that bar is in time exactly when the queue is blamed.
 - "Ask earlier?" counts exactly the arrivals that would be in time, and the head start that it
   offers for saving so many is the least that does. Its memory is exactly what would be held, and
   its peak is the most of that at an instant that the playhead can reach, which is never below the
@@ -186,7 +193,10 @@ What's unseen:
 
 What a set of fixes does, with the actions as "Fixes" gives them:
 
-- **No set of fixes makes an asset missing at an instant when it was in view and ready.**
+- **No set of fixes makes an asset missing at an instant when it was in view and ready in the
+  recording.** For "Drop sooner", that's because the page holds drops back. The spreadsheet doesn't,
+  so applying its `sooner_ms` as written can make assets vanish. Nor is a cure protected: a sooner
+  drop can undo one, and the result then shows it.
 - **The total with the fixes is exactly the sizes of the assets then held, each counted once.**
 - **Dropping sooner never raises the total at any instant,** whatever the other fixes are.
 - **An arrival counts as cured exactly when its asset, and all that it depends on, would be loaded
@@ -195,10 +205,11 @@ What a set of fixes does, with the actions as "Fixes" gives them:
 - Each asset gets the largest amount of each action among the fixes that cover it, but no sooner
   drop if it's kept longer. It's skipped exactly when a skip covers it and nothing in view ever
   needs it, and a skip's count is of those.
-- A sooner drop comes forward by the whole amount, unless the load hadn't finished by then, or was
-  still to be on screen. It moves no cancel, nor a load whose file gives it no `dropped`.
-- With nothing kept longer or dropped sooner, an asset is held and loaded just when "Ask earlier?"
-  would have it so. With no fixes, the total and what's ready are as recorded.
+- A sooner drop comes forward by the whole amount, but stops at the time that the load finished, or
+  at the end of its last time on screen, by itself or as a part, if that's later. A cancel doesn't
+  move, and a load that's never dropped stays so.
+- An asset that's only requested earlier is held and loaded just when "Ask earlier?" would have it
+  so. With no fixes, the total and what's ready are as recorded.
 - Fit's amount is within the budget, no amount within the budget cures more, and every smaller one
   cures fewer. It gives none exactly when 0 is over.
 
