@@ -63,3 +63,61 @@ page, press the plan's + twice, and press F.
    at 18,000. The result does show it, as "0 of 1 cured" with 2 s missing.
 4. **A long chain can be much slower than README's 2 s.** One of 3,000 assets, each in view at its
    own time, took 14 s and 1.2 GB to open.
+
+## 2027-01-09, a second look, of 2b1e116
+
+Two more bugs, both in the controls. I found no wrong figure or verdict, and no panic. The code is
+the same as in the review above, so its bugs still stand, and I didn't try them again.
+
+I drove the built page in Chromium, mostly at 1,280 by 720, and kept to what that review left out.
+
+- 200 random recordings with 640 late arrivals, against a model of my own. They had cancels, missing
+  starts, unsorted loads, repeated needs and four settings of "Too soon". The causes, blamed parts
+  and head starts in the spreadsheet agreed, and so did "Ask earlier?" and the unseen assets. I read
+  one of each form of explanation that they gave.
+- About 4,000 random clicks, keys, drags and turns of the wheel, with recordings opened among them.
+- Sorting the arrivals by each column, clicking a zoomed plan, editing and removing fixes, opening
+  the downloaded sample, and pinching and tapping at a phone's size.
+- Routes with a point for every frame, a file padded to 300 MiB, a texture that holds up 10,000
+  assets, and an asset that waits for 10,000 parts.
+
+### Bugs
+
+**1. Dragging just past either end of a zoomed memory chart can throw the playhead far along the
+route.** Load the page and press W three times, so that it shows about 9.8 to 25.8 s. Press in the
+middle of the chart, drag to its right edge, and go on a pixel at a time.
+
+- Right: the playhead stops at the edge, at 25.826 s, or goes on smoothly. Inside the chart a pixel
+  is 22 ms. It does stop at other zooms, such as after one W, or after N.
+- Seen: at 1, 2, 3 and 4 pixels past the edge, the clock reads 25.826, 38.662, 51.498 and 54.149 s,
+  which is the end of the route. The timeline goes with it, so the stretch that was being studied
+  is lost. Past the left edge it reads 9.781, 6.572, 3.363 and 0.154 s. After two or four presses
+  of W, it jumps once at the right edge, by 19 s or 9 s.
+
+**2. A fix's target can't be searched for again straight after one is picked.** On the sample, add a
+fix, click its target, type "market", and pick "Folder: market". Click the middle of the field
+again, and type "harbor".
+
+- Right: the list has "Folder: harbor". The first click empties the field for a search, and the
+  second looks like it, since it opens the list of all targets.
+- Seen: the old label stays and the letters go into it, so the field reads "Folder:harbor market"
+  and the list says "No matches". The fix keeps its old target. Leaving the field and coming back
+  gets round it.
+
+### For the owner to decide
+
+1. **A route with a point for every frame makes a long recording slow to move through.** With a
+   point each 16 ms and 2,000 assets, a step of the playhead took 0.04 s on a route of ten minutes,
+   0.35 s on one of an hour, and 3 s on one of four hours. At 1×, the last played 0.4 s in about
+   3 s. That's with no GPU. Neither README nor the Guide says to thin a route.
+2. **Terrain with a `place` stops clicks on the plan from going to the route.** Take a route from
+   (0, 0) to (900, 0), and an asset at (450, 0) that's 1,000 wide and 400 deep. A click on the
+   route's line chooses that asset, and the playhead stays where it was. An open world may well
+   have such tiles under all of its route.
+3. **A camera that starts at rest, with no `facing`, looks east until it moves.** Let it stand for
+   5 s and then go north, toward a tower that's late at 1,000. The caption says "tower is missing",
+   but the sketch looks away from it, and has no outline in sight.
+4. **Long paths all look alike in the lists.** With names such as
+   Content/Environment/Harbor/Buildings/Warehouses/SM_Warehouse_Large_Brick_02.uasset, each lifeline
+   reads "Content/Environment/…", and the tables cut off the end too. It takes pointing at a name,
+   or choosing it, to tell which it is.
