@@ -231,6 +231,41 @@ test "no sooner drop takes away a house that's on screen, or the brick that it's
   expect totals(tab, [19_999, 20_000]) == ["17.0 MiB", "0 B"]
 }
 
+// The house's drops come 2,000 and 10,000 after it was last in view, and the brick's 3,000 after.
+fn house_seen_twice() -> Text {
+  facts = `, "visible": [[10000, 20000], [35000, 40000]], "needs": ["brick"]`
+  minute_of([
+    asset("house", ["0/0/100/22000", "30000/30000/31000/50000"], more: facts),
+    asset("brick", ["0/0/100/43000"], mebibytes: 16, more: `, "kind": "texture"`),
+    asset("cellar", ["1000/2000/3000/5000"], mebibytes: 50),
+  ])
+}
+
+test "an asset gets one amount for all of its drops, which takes nothing off the screen" {
+  tab = open_fixes(house_seen_twice())
+  add_fix(tab, "Everything", "Drop sooner", 4000)
+  expect spreadsheet(tab)[1..] == ["brick,0,0,no,3000", "cellar,0,0,no,4000", "house,0,0,no,2000"]
+  expect totals(tab, [2999, 3000, 19_999, 20_000, 39_999, 40_000, 47_999, 48_000])
+    == ["67.0 MiB", "17.0 MiB", "17.0 MiB", "16.0 MiB", "17.0 MiB", "1.0 MiB", "1.0 MiB", "0 B"]
+}
+
+test "an asset that's on screen until it's dropped gets nothing, and has no row" {
+  tab = open_fixes(minute_of([asset("house", ["0/0/100/20000"], more: in_view)]))
+  add_fix(tab, "Everything", "Drop sooner", 4000)
+  expect spreadsheet(tab).size == 1 and held_at(tab, 19_999) == "1.0 MiB"
+}
+
+test "each of the sample's assets is dropped only as much sooner as it can be" {
+  tab = open_tab("/")
+  tab.click("Fixes")
+  add_fix(tab, "Everything", "Drop sooner", 4000)
+  rows = spreadsheet(tab)
+  expect rows.has("market/clock_tower,0,0,no,850") and rows.has("harbor/brick,0,0,no,2050")
+  expect rows.has("market/catacombs,0,0,no,4000") and said(tab, ".peak strong") == "308.1 MiB"
+  set_amount(tab, 1, "500")
+  expect spreadsheet(tab)[1..].map(row => row.ends_with(",0,0,no,500")) == List.filled(97, true)
+}
+
 test "a part is dropped sooner while its house is missing anyway, which can undo a cure" {
   tab = open_fixes(minute_of([
     asset("house", ["19000/19000/21000/-"], more: in_view + `, "needs": ["brick"]`),
