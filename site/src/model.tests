@@ -4,6 +4,7 @@
 import random
 import ./drawing/wording
 import ./files/reader
+import ./files/report
 import ./rules/arrivals { find_arrivals }
 import ./rules/blame { Cause }
 import ./rules/fit { fit }
@@ -453,6 +454,30 @@ fn sooner_drop(world: [Thing], part: Int, trip: Trip, sooner: Int) -> Int {
   dropped
 }
 
+// What a row of the spreadsheet tells an engine to do with one asset.
+data Orders { earlier: Int = 0, keep: Int = 0, is_skipped: Bool = false, sooner: Int = 0 }
+
+fn read_orders(sheet: Str, part: Int) -> Orders {
+  row = sheet.lines().first_where(line => line.starts_with("{part},")) else return Orders {}
+  cells = row.split(',').list()
+  ms = [1, 2, 4].map(at => cells[at].to_int() else panic("each amount is a number"))
+  Orders { earlier: ms[0], keep: ms[1], is_skipped: cells[3] == "yes", sooner: ms[2] }
+}
+
+// The engine has only the asset's own trips to go by, and not what's on screen.
+fn followed(thing: Thing, orders: Orders) -> Thing {
+  trips = kept_longer(thing.trips, orders.keep).map(trip => Trip {
+    ..moved(trip, orders.earlier),
+    dropped: if trip.loaded < trip.dropped < never_ms {
+      max(trip.dropped - orders.sooner, trip.loaded)
+    } else {
+      trip.dropped
+    },
+  })
+
+  Thing { ..thing, trips: if orders.is_skipped { [] } else { trips } }
+}
+
 fn remedied(world: [Thing], remedies: [Remedy]) -> List<Thing> {
   List.filled_by(world.size, part => {
     earlier = amounts(world, remedies, :earlier, part).max() else 0
@@ -506,6 +531,31 @@ fn compare_fixes(seed: Int) -> List<(Int, Int)> {
 }
 
 test "what a set of fixes does matches the model" (seed: u32) { _ = compare_fixes(seed) }
+
+test "doing just what the spreadsheet says makes nothing vanish, and gives the page's figures" (
+  seed: u32,
+) {
+  var rng = random.new(seed)
+  world = make_world(edit rng)
+  recording = reader.read(write(world, edit rng), "world.json")
+  chosen = make_remedies(edit rng).map(as_fix)
+  sheet = report.fixes_as_csv(recording, chosen)
+  fixed = List.filled_by(world.size, part => followed(world[part], read_orders(sheet, part)))
+
+  memory = memory_with_fixes(recording.catalog, chosen)
+  for time in 0..=last_instant {
+    for number in 0..world.size {
+      if is_late(fixed, number, time) { expect is_late(world, number, time) }
+    }
+
+    expect memory.at(time) == fixed.filter(it => is_held(it, time)).sum(it => it.bytes)
+  }
+
+  arrivals = find_arrivals(recording.catalog, grace)
+  expect waits_left(recording.catalog, arrivals, chosen).map(wait => wait.length()) == arrivals.map(
+    it => time_missing(fixed, recording.asset(it.id).name, it.missing.from, it.missing.to)
+  )
+}
 
 test "the fixes often cure a wait, shorten one, and leave one as it was" {
   waits = List.filled_by(300, seed => compare_fixes(seed)).flat_map(it => it)

@@ -1,6 +1,7 @@
 // A set of fixes, and what each asset gets from it.
 import ./asset { Asset }
 import ./catalog { Catalog, is_in_use }
+import ./sooner { is_safe }
 import ./targets { Target, covered_by, is_covered }
 
 pub table Action | label: Str {
@@ -75,6 +76,9 @@ pub spec fn is_given(assets: [Asset], fixes: [Fix], id: Int, given: Treatment) -
 pub fn treatments(catalog: Catalog, fixes: [Fix]) -> List<Treatment> {
   claim result.size == catalog.assets.size
   claim every id, given in result { is_given(catalog.assets, fixes, id, given) }
+
+  // These are the spreadsheet's rows, so each has to be safe to follow as it stands.
+  claim every id, given in result { is_safe(catalog.assets, id, given.sooner) }
 
   var found = List.filled(catalog.assets.size, Treatment {})
   for done, fix in fixes {
