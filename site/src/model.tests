@@ -443,17 +443,6 @@ fn is_on_screen(world: [Thing], part: Int, time: Int) -> Bool {
   )
 }
 
-// A recorded trip's drop comes forward a millisecond at a time, until something stops it.
-fn sooner_drop(world: [Thing], part: Int, trip: Trip, sooner: Int) -> Int {
-  var dropped = trip.dropped
-  if dropped == never_ms { return dropped }
-  for _ in 0..sooner {
-    if dropped > trip.loaded and not is_on_screen(world, part, dropped - 1) { dropped -= 1 }
-  }
-
-  dropped
-}
-
 // What a row of the spreadsheet tells an engine to do with one asset.
 data Orders { earlier: Int = 0, keep: Int = 0, is_skipped: Bool = false, sooner: Int = 0 }
 
@@ -478,24 +467,30 @@ fn followed(thing: Thing, orders: Orders) -> Thing {
   Thing { ..thing, trips: if orders.is_skipped { [] } else { trips } }
 }
 
-fn remedied(world: [Thing], remedies: [Remedy]) -> List<Thing> {
-  List.filled_by(world.size, part => {
-    earlier = amounts(world, remedies, :earlier, part).max() else 0
-    keep = amounts(world, remedies, :keep, part).max() else 0
-    sooner = amounts(world, remedies, :sooner, part).max() else 0
-    trips = if keep > 0 {
-      kept_longer(world[part].trips, keep).map(trip => moved(trip, earlier))
-    } else {
-      world[part].trips.map(trip => Trip {
-        ..moved(trip, earlier),
-        dropped: sooner_drop(world, part, trip, sooner),
-      })
-    }
+// The amount comes down a millisecond at a time, until it takes nothing off the screen.
+fn harmless_sooner(world: [Thing], part: Int, asked: Int) -> Int {
+  for sooner in reverse 1..=asked {
+    dropped = followed(world[part], Orders { sooner })
+    lost = first_time(0, time => not is_loaded(dropped, time) and is_on_screen(world, part, time))
+    if lost is none { return sooner }
+  }
 
-    is_skipped =
-      not amounts(world, remedies, :skip, part).is_empty() and not is_ever_needed(world, part)
-    Thing { ..world[part], trips: if is_skipped { [] } else { trips } }
-  })
+  0
+}
+
+fn orders_for(world: [Thing], remedies: [Remedy], part: Int) -> Orders {
+  if not amounts(world, remedies, :skip, part).is_empty() and not is_ever_needed(world, part) {
+    return Orders { is_skipped: true }
+  }
+
+  earlier = amounts(world, remedies, :earlier, part).max() else 0
+  keep = amounts(world, remedies, :keep, part).max() else 0
+  asked = amounts(world, remedies, :sooner, part).max() else 0
+  Orders { earlier, keep, sooner: if keep > 0 { 0 } else { harmless_sooner(world, part, asked) } }
+}
+
+fn remedied(world: [Thing], remedies: [Remedy]) -> List<Thing> {
+  List.filled_by(world.size, part => followed(world[part], orders_for(world, remedies, part)))
 }
 
 fn time_missing(world: [Thing], name: Str, from: Int, to: Int) -> Int {
@@ -538,9 +533,12 @@ test "doing just what the spreadsheet says makes nothing vanish, and gives the p
   var rng = random.new(seed)
   world = make_world(edit rng)
   recording = reader.read(write(world, edit rng), "world.json")
-  chosen = make_remedies(edit rng).map(as_fix)
+  remedies = make_remedies(edit rng)
+  chosen = remedies.map(as_fix)
   sheet = report.fixes_as_csv(recording, chosen)
-  fixed = List.filled_by(world.size, part => followed(world[part], read_orders(sheet, part)))
+  orders = List.filled_by(world.size, part => read_orders(sheet, part))
+  expect orders == List.filled_by(world.size, part => orders_for(world, remedies, part))
+  fixed = List.filled_by(world.size, part => followed(world[part], orders[part]))
 
   memory = memory_with_fixes(recording.catalog, chosen)
   for time in 0..=last_instant {
@@ -570,13 +568,13 @@ test "a sooner drop often goes all the way, stops where its load finished, and s
     var rng = random.new(seed)
     world = make_world(edit rng)
     for part, thing in world {
+      sooner = harmless_sooner(world, part, 4)
       for trip in thing.trips.filter(it => it.loaded < it.dropped < never_ms) {
-        dropped = sooner_drop(world, part, trip, 4)
-        if dropped == trip.dropped - 4 {
-          whole += 1
-        } else if dropped == trip.loaded {
+        if trip.dropped - sooner < trip.loaded {
           at_loaded += 1
-        } else {
+        } else if sooner == 4 {
+          whole += 1
+        } else if sooner > 0 {
           for_screen += 1
         }
       }

@@ -5,13 +5,9 @@ const dropped_and_back = [load(0, 0, 1, 90), load(120, 125, 130, 200)]
 
 fn keeping(keep: Amount) -> Treatment { Treatment { keep } }
 
-fn when_held(loads: [Load], given: Treatment, visible: [(Ms, Ms)] = []) -> Spans {
-  held_spans(Catalog([make(loads, visible: visible)]), 0, given)
-}
+fn when_held(loads: [Load], given: Treatment) -> Spans { held_spans(make(loads), given) }
 
-fn when_loaded(loads: [Load], given: Treatment) -> Spans {
-  loaded_spans(Catalog([make(loads)]), 0, given)
-}
+fn when_loaded(loads: [Load], given: Treatment) -> Spans { loaded_spans(make(loads), given) }
 
 test "an asset stays only if its next request comes before the put-off drop" {
   expect when_loaded(dropped_and_back, keeping(30)) == during([(1, 120), (130, 230)])
@@ -42,13 +38,6 @@ test "a drop comes sooner, but not before its load finished in the recording" {
 test "a cancel doesn't come sooner, and a load that's never dropped stays so" {
   loads = [load(0, 5, 40, 40), Load { ..load(50, 50, 60, 100), is_never_dropped: true }]
   expect when_held(loads, Treatment { sooner: 10 }) == during([(5, 40), (50, 100)])
-}
-
-test "a drop waits out its own load's last instant on screen, and no other's" {
-  given = Treatment { sooner: 60 }
-  expect when_held(dropped_and_back, given, visible: [(10, 20), (70, 71), (100, 135)])
-    == during([(0, 71), (125, 140)])
-  expect when_held(dropped_and_back, given, visible: [(80, 150)]) == during([(0, 90), (125, 150)])
 }
 
 test "a skip removes every load" {

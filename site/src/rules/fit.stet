@@ -203,8 +203,7 @@ proof fn each_asset_gains(assets: [Asset], less: [Fix], more: [Fix], id: Size, t
   claim gains(assets, less, more, id, time)
 
   proof more_takes_nothing_away(
-    assets,
-    id,
+    assets[id],
     amounts_for(assets, less, id),
     amounts_for(assets, more, id),
     time,

@@ -1,7 +1,7 @@
 // A set of fixes, and what each asset gets from it.
 import ./asset { Asset }
 import ./catalog { Catalog, is_in_use }
-import ./sooner { is_safe }
+import ./sooner { is_safe, most_safe, safe_amount }
 import ./targets { Target, covered_by, is_covered }
 
 pub table Action | label: Str {
@@ -58,18 +58,31 @@ pub spec fn largest(assets: [Asset], fixes: [Fix], action: Action, id: Int) -> I
   if applies(assets, last, action, id) { max(before, last.amount) } else { before }
 }
 
-// An asset gets the largest amount of each action, but isn't dropped sooner if it's kept longer.
-pub spec fn amounts_for(assets: [Asset], fixes: [Fix], id: Int) -> Amounts {
+// An asset is asked for the largest amount of each action, but not to be dropped sooner if it's
+// kept longer.
+spec fn asked_for(assets: [Asset], fixes: [Fix], id: Int) -> Amounts {
   keep = largest(assets, fixes, :keep, id)
   sooner = if keep > 0 { 0 } else { largest(assets, fixes, :sooner, id) }
   Amounts { earlier: largest(assets, fixes, :earlier, id), keep, sooner }
 }
 
+// It gets all of that, but for a sooner drop that would take something off the screen.
+pub spec fn amounts_for(assets: [Asset], fixes: [Fix], id: Int) -> Amounts {
+  asked = asked_for(assets, fixes, id)
+  Amounts { ..asked, sooner: most_safe(assets, id, asked.sooner) }
+}
+
 // A skip outranks every amount.
+spec fn stands_for(given: Treatment, skips: Bool, amounts: Amounts) -> Bool {
+  given.is_skipped == skips and amounts_of(given) == (if skips { Amounts {} } else { amounts })
+}
+
+spec fn is_asked(assets: [Asset], fixes: [Fix], id: Int, given: Treatment) -> Bool {
+  stands_for(given, is_skipped(assets, fixes, id), asked_for(assets, fixes, id))
+}
+
 pub spec fn is_given(assets: [Asset], fixes: [Fix], id: Int, given: Treatment) -> Bool {
-  given.is_skipped == is_skipped(assets, fixes, id)
-    and amounts_of(given)
-      == (if given.is_skipped { Amounts {} } else { amounts_for(assets, fixes, id) })
+  stands_for(given, is_skipped(assets, fixes, id), amounts_for(assets, fixes, id))
 }
 
 // There's a treatment for each of the catalog's assets.
@@ -80,13 +93,24 @@ pub fn treatments(catalog: Catalog, fixes: [Fix]) -> List<Treatment> {
   // These are the spreadsheet's rows, so each has to be safe to follow as it stands.
   claim every id, given in result { is_safe(catalog.assets, id, given.sooner) }
 
+  asked = as_asked(catalog, fixes)
+  List.filled_by(asked.size, id => Treatment {
+    ..asked[id],
+    sooner: safe_amount(catalog, id, asked[id].sooner),
+  })
+}
+
+fn as_asked(catalog: Catalog, fixes: [Fix]) -> List<Treatment> {
+  claim result.size == catalog.assets.size
+  claim every id, given in result { is_asked(catalog.assets, fixes, id, given) }
+
   var found = List.filled(catalog.assets.size, Treatment {})
   for done, fix in fixes {
-    invariant every id, given in found { is_given(catalog.assets, fixes[..done], id, given) }
+    invariant every id, given in found { is_asked(catalog.assets, fixes[..done], id, given) }
 
     spec before = found
     apply(edit found, catalog, fix)
-    prove every id, given in found { is_given(catalog.assets, fixes[..done + 1], id, given) } by {
+    prove every id, given in found { is_asked(catalog.assets, fixes[..done + 1], id, given) } by {
       one_more_fix(catalog, fixes[..done + 1], id, before[id])
     }
   }
@@ -116,8 +140,8 @@ spec fn after_fix(catalog: Catalog, fix: Fix, id: Int, given: Treatment) -> Trea
 
 proof fn one_more_fix(catalog: Catalog, fixes: [Fix], id: Size, given: Treatment) {
   require id < catalog.assets.size and fixes.size > 0
-  require is_given(catalog.assets, fixes[..fixes.size - 1], id, given)
-  claim is_given(catalog.assets, fixes, id, after_fix(catalog, fixes[fixes.size - 1], id, given))
+  require is_asked(catalog.assets, fixes[..fixes.size - 1], id, given)
+  claim is_asked(catalog.assets, fixes, id, after_fix(catalog, fixes[fixes.size - 1], id, given))
 
   uses = catalog.in_use[id]
   if not uses.is_empty() { prove uses.has(uses.list[0].from) }

@@ -10,12 +10,12 @@ import ./spans { Span, Spans, end_of_time }
 
 pub spec fn is_held_with(assets: [Asset], fixes: [Fix], id: Int, time: Int) -> Bool {
   not is_skipped(assets, fixes, id)
-    and is_held_if_changed(assets, id, amounts_for(assets, fixes, id), time)
+    and is_held_if_changed(assets[id], amounts_for(assets, fixes, id), time)
 }
 
 pub spec fn is_loaded_with(assets: [Asset], fixes: [Fix], id: Int, time: Int) -> Bool {
   not is_skipped(assets, fixes, id)
-    and is_loaded_if_changed(assets, id, amounts_for(assets, fixes, id), time)
+    and is_loaded_if_changed(assets[id], amounts_for(assets, fixes, id), time)
 }
 
 pub spec fn is_ready_with(assets: [Asset], fixes: [Fix], id: Int, time: Int) -> Bool {
@@ -37,7 +37,7 @@ pub fn memory_with_fixes(catalog: Catalog, fixes: [Fix]) -> Curve {
 
   given = treatments(catalog, fixes)
   Curve.of(List.filled_by(catalog.assets.size, id => {
-    Holding { bytes: catalog.assets[id].bytes, during: held_spans(catalog, id, given[id]) }
+    Holding { bytes: catalog.assets[id].bytes, during: held_spans(catalog.assets[id], given[id]) }
   }))
 }
 
@@ -54,7 +54,7 @@ pub fn waits_left(catalog: Catalog, arrivals: [Arrival], fixes: [Fix]) -> List<S
   }
 
   given = treatments(catalog, fixes)
-  loaded = List.filled_by(given.size, id => loaded_spans(catalog, id, given[id]))
+  loaded = List.filled_by(given.size, id => loaded_spans(catalog.assets[id], given[id]))
   prove every id, spans in loaded {
     every time in 0..end_of_time {
       spans.has(time) == is_loaded_with(catalog.assets, fixes, id, time)
