@@ -13,14 +13,6 @@ no server, and a recording never leaves the browser.
     stet prove          # proves the claims
     stet release        # writes the site to site/dist
 
-## A question for the owner
-
-**Should "Drop sooner" be able to take away what's on screen?** Take a house that's in view until
-20,000 and dropped at 22,000. Dropping it 4,000 sooner, as the ticket words it, would have it vanish
-at 18,000. But no set of fixes may make an asset missing when it was in view and ready, and the
-ticket doesn't lift that rule. So the page drops it at 20,000. The spreadsheet still says 4,000, so
-an engine has to hold back in the same way to get the page's figures.
-
 ## Using it
 
 It opens on a simulated sample, at the asset that was missing longest. Open your own recording, or
@@ -90,9 +82,13 @@ The brief leaves these open, and the owner has settled them.
   anything in view.
 - **Drop sooner** brings forward the drop of each finished load, but not to before that load
   finished in the recording. A cancel doesn't move, and a load that's never dropped stays so.
-- **No set of fixes makes an asset missing at an instant when it was in view and ready.** So a drop
-  that's brought forward also waits out that load's last such instant in the recording, whether of
-  the asset itself or of one that depends on it. What was in view but missing holds no drop back.
+- **No set of fixes makes an asset missing at an instant when it was in view and ready.** So each
+  asset gets one amount for all of its sooner drops. It's the most, up to the amount asked for, that
+  takes nothing away at such an instant in the recording, whether of the asset itself or of one that
+  depends on it. The tab says how many get less, leaving out those that are kept longer.
+- **That amount goes by the recording alone.** What was in view but missing holds no drop back, so a
+  sooner drop may undo another fix's cure, and the result then shows it. Nor is the amount larger
+  where an earlier request would have the asset back in time.
 - **Where fixes overlap, an asset gets the largest amount of each action,** and a skip outranks them
   all. Being kept longer by more than 0 outranks being dropped sooner, and "Request earlier" applies
   beside either. An asset is held, or loaded, whenever any of its changed loads has it so.
@@ -102,7 +98,8 @@ The brief leaves these open, and the owner has settled them.
   going over the budget, and leaves the other fixes alone. With no budget there's no ceiling. If
   even 0 is over, it says so and changes nothing. "Drop sooner" has no Fit of its own.
 - **The spreadsheet has a row for each asset that's skipped or given more than 0.** Its last column,
-  `sooner_ms`, is 0 where that's outranked.
+  `sooner_ms`, is the amount that the asset gets, and is 0 where that's outranked. Doing just what
+  the rows say, with the actions as they're given above, gives the page's totals and cures.
 - **The fixes stay when another recording is opened.** One whose target isn't there is marked, and
   does nothing.
 - **Fixes never change the recorded figures, the explanations or "Ask earlier?".**
@@ -194,9 +191,10 @@ What's unseen:
 What a set of fixes does, with the actions as "Fixes" gives them:
 
 - **No set of fixes makes an asset missing at an instant when it was in view and ready in the
-  recording.** For "Drop sooner", that's because the page holds drops back. The spreadsheet doesn't,
-  so applying its `sooner_ms` as written can make assets vanish. Nor is a cure protected: a sooner
-  drop can undo one, and the result then shows it.
+  recording.**
+- **The totals and cures are those of applying each asset's amounts to its own loads,** with nothing
+  else held back. So the rule above holds for an engine that's given those amounts. Writing them
+  into the spreadsheet is only tested.
 - **The total with the fixes is exactly the sizes of the assets then held, each counted once.**
 - **Dropping sooner never raises the total at any instant,** whatever the other fixes are.
 - **An arrival counts as cured exactly when its asset, and all that it depends on, would be loaded
@@ -205,9 +203,10 @@ What a set of fixes does, with the actions as "Fixes" gives them:
 - Each asset gets the largest amount of each action among the fixes that cover it, but no sooner
   drop if it's kept longer. It's skipped exactly when a skip covers it and nothing in view ever
   needs it, and a skip's count is of those.
-- A sooner drop comes forward by the whole amount, but stops at the time that the load finished, or
-  at the end of its last time on screen, by itself or as a part, if that's later. A cancel doesn't
-  move, and a load that's never dropped stays so.
+- But of a sooner drop it gets the most, up to that amount, that takes nothing off the screen. The
+  count of those that get less is of exactly the assets for which the whole amount would.
+- A sooner drop comes forward by all that the asset gets, but stops at the time that the load
+  finished. A cancel doesn't move, and a load that's never dropped stays so.
 - An asset that's only requested earlier is held and loaded just when "Ask earlier?" would have it
   so. With no fixes, the total and what's ready are as recorded.
 - Fit's amount is within the budget, no amount within the budget cures more, and every smaller one
@@ -237,8 +236,9 @@ The ranges of the numbers in a file are checked at run time, as it's read.
 
 site/src/model.tests writes recordings as text, and compares their figures with those of a slow
 model that shares no code with the page. It checks the explanations and random sets of fixes
-against that model too, and Fit against trying every amount. The page tests read figures and
-drawings back from small recordings that are worked out by hand, and open one of 10,500 assets.
+against that model too, and Fit against trying every amount. It also does just what the fixes'
+spreadsheet says, and expects the page's figures. The page tests read figures and drawings back from
+small recordings that are worked out by hand, and open one of 10,500 assets.
 
 Some other rules that you'd notice:
 

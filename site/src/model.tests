@@ -8,7 +8,7 @@ import ./files/report
 import ./rules/arrivals { find_arrivals }
 import ./rules/blame { Cause }
 import ./rules/fit { fit }
-import ./rules/fixes { Action, Fix }
+import ./rules/fixes { Action, Fix, count_given_less }
 import ./rules/head_start { count_saved, memory_with, needed_by }
 import ./rules/lead { advise }
 import ./rules/outcome { memory_with_fixes, waits_left }
@@ -538,6 +538,11 @@ test "doing just what the spreadsheet says makes nothing vanish, and gives the p
   sheet = report.fixes_as_csv(recording, chosen)
   orders = List.filled_by(world.size, part => read_orders(sheet, part))
   expect orders == List.filled_by(world.size, part => orders_for(world, remedies, part))
+  expect count_given_less(recording.catalog, chosen) == [0, 1, 2, 3, 4].count(part => {
+    asked = amounts(world, remedies, :sooner, part).max() else 0
+    orders[part].sooner < asked and orders[part].keep == 0 and not orders[part].is_skipped
+  })
+
   fixed = List.filled_by(world.size, part => followed(world[part], orders[part]))
 
   memory = memory_with_fixes(recording.catalog, chosen)

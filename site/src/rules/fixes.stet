@@ -165,3 +165,12 @@ pub fn count_skipped(catalog: Catalog, target: Target) -> Int {
 
   treatments(catalog, [Fix { target, action: :skip }]).count(given => given.is_skipped)
 }
+
+// How many assets get less of a sooner drop than was asked, for the sake of what's on screen.
+pub fn count_given_less(catalog: Catalog, fixes: [Fix]) -> Int {
+  claim result == range_list(0, catalog.assets.size)
+    .count(id => not is_safe(catalog.assets, id, asked_for(catalog.assets, fixes, id).sooner))
+
+  asked = as_asked(catalog, fixes)
+  List.filled_by(asked.size, id => safe_amount(catalog, id, asked[id].sooner) < asked[id].sooner).count(is_less => is_less)
+}

@@ -1,6 +1,6 @@
 // The fixes that are being tried, and what they would do. They stay when a recording is opened.
 import ../rules/fit { fit }
-import ../rules/fixes { Amount, Fix }
+import ../rules/fixes { Amount, Fix, count_given_less }
 import ../rules/outcome
 import ../rules/targets
 import ./session
@@ -20,6 +20,7 @@ pub live chosen = @rows.map(row => row.fix)
 pub live memory = outcome.memory_with_fixes(session.recording.catalog, @chosen)
 pub live peak = session.recording.peak_of(@memory).bytes
 pub live waits = outcome.waits_left(session.recording.catalog, session.arrivals, @chosen)
+pub live given_less = count_given_less(session.recording.catalog, @chosen)
 
 pub fn add() {
   @last_id += 1

@@ -64,6 +64,11 @@ view Result() {
       <strong>{units.size(@held)}</strong>
       " would be held ({@held.with_commas()} bytes)."
     </p>
+    if fixing.given_less > 0 {
+      <p class="given-less" role="status">
+        "{fixing.given_less.with_noun("asset gets", "assets get")} less than was asked, since dropping that soon would take something off the screen while it's in view."
+      </p>
+    }
   </div>
 }
 

@@ -249,10 +249,27 @@ test "an asset gets one amount for all of its drops, which takes nothing off the
     == ["67.0 MiB", "17.0 MiB", "17.0 MiB", "16.0 MiB", "17.0 MiB", "1.0 MiB", "1.0 MiB", "0 B"]
 }
 
+// How many assets the tab says get less, if it says anything.
+fn given_less(tab: BrowserTab) -> Text { said(tab, ".given-less").cut_text(" less than").0 }
+
+test "the tab says how many get less than was asked, but not of one that's kept longer" {
+  tab = open_fixes(house_seen_twice())
+  add_fix(tab, "Everything", "Drop sooner", 2000)
+  expect tab.count(css(".given-less")) == 0
+  set_amount(tab, 1, "2001")
+  expect said(tab, ".given-less")
+    == "1 asset gets less than was asked, since dropping that soon would take something off the screen while it's in view."
+  set_amount(tab, 1, "4000")
+  expect given_less(tab) == "2 assets get"
+  add_fix(tab, "Kind: texture", "Keep longer", 1000)
+  expect spreadsheet(tab)[1] == "brick,0,1000,no,0" and given_less(tab) == "1 asset gets"
+}
+
 test "an asset that's on screen until it's dropped gets nothing, and has no row" {
   tab = open_fixes(minute_of([asset("house", ["0/0/100/20000"], more: in_view)]))
   add_fix(tab, "Everything", "Drop sooner", 4000)
   expect spreadsheet(tab).size == 1 and held_at(tab, 19_999) == "1.0 MiB"
+  expect given_less(tab) == "1 asset gets"
 }
 
 test "each of the sample's assets is dropped only as much sooner as it can be" {
@@ -262,7 +279,11 @@ test "each of the sample's assets is dropped only as much sooner as it can be" {
   rows = spreadsheet(tab)
   expect rows.has("market/clock_tower,0,0,no,850") and rows.has("harbor/brick,0,0,no,2050")
   expect rows.has("market/catacombs,0,0,no,4000") and said(tab, ".peak strong") == "308.1 MiB"
+  expect given_less(tab) == "82 assets get"
+  set_amount(tab, 1, "1000")
+  expect given_less(tab) == "26 assets get"
   set_amount(tab, 1, "500")
+  expect given_less(tab) == ""
   expect spreadsheet(tab)[1..].map(row => row.ends_with(",0,0,no,500")) == List.filled(97, true)
 }
 

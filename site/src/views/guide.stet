@@ -88,7 +88,9 @@ view Fixes() {
     <dd>
       "Each finished load is dropped that much sooner, but not before it finished in the recording. "
       "A cancel doesn't move, and a load that's never dropped stays so. "
-      "Nothing is made to vanish: a load stays until the last time that it, or anything that needs it, was in view and ready."
+      "Nothing is made to vanish: each asset gets one amount for all of its drops. "
+      "That's the most, up to what you asked for, that takes nothing away while it, or anything that needs it, was in view and ready in the recording. "
+      "The spreadsheet has that amount, and the tab says how many assets get less."
     </dd>
   </dl>
   <p>

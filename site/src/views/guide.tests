@@ -49,6 +49,6 @@ test "the guide explains the Fixes tab" {
   tab.click("Guide")
   expect tab.texts(css(".actions dt"))
     == ["Request earlier", "Keep longer", "Skip if never seen", "Drop sooner"]
-  expect tab.has_text(css(".actions"), "Nothing is made to vanish")
+  expect tab.has_text(css(".actions"), "Nothing is made to vanish: each asset gets one amount")
   expect tab.has_text(role(:dialog), "“Fit the budget” sets the least amount")
 }
