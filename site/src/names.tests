@@ -1,0 +1,56 @@
+// Long names, in each place where the page shows one.
+import test_tabs { BrowserTab, css }
+import ./views/fixes_steps { add_fix, asset, in_view, minute_of, said, spreadsheet }
+import ./village { open_with, seek }
+
+with test_tabs
+
+const warehouse = "Content/Environment/Harbor/Buildings/Warehouses/SM_Warehouse_Large_Brick_"
+const first = "{warehouse}01.uasset"
+const second = "{warehouse}02.uasset"
+const oak = "/Game/Oak_(2)"
+
+fn open_late(names: [Str]) -> BrowserTab {
+  tab = open_with(minute_of(names.map(name => asset(name, ["9000/9000/10500/-"], more: in_view))))
+  tab.resize(1280, 720)
+  tab
+}
+
+// Whether the last pixels of some text are inside all that's around it in one part of the page.
+fn shows_end(tab: BrowserTab, part: Str, text: Str, pixels: F64 = 60.0) -> Bool {
+  if tab.overflows_horizontally(css("{part} :not(:has(*))", showing: text)) { return false }
+  boxes = tab.bounding_boxes(css("{part}, {part} *", showing: text))
+  end = boxes[boxes.size - 1].x + boxes[boxes.size - 1].width
+  boxes.all(box => box.x <= end - pixels and end <= box.x + box.width + 0.5)
+}
+
+test "two long names can be told apart in the lifelines and the tables" {
+  tab = open_late([first, second, oak])
+  seek(tab, 30_000)
+  for (control, part) in [
+    ("Late arrivals", "#lifelines"),
+    ("Late arrivals", "#arrivals"),
+    ("Late arrivals", "section.unseen"),
+    ("Fixes", ".left"),
+  ] {
+    tab.click(control)
+    for name in [first, second, oak] { expect shows_end(tab, part, name) }
+  }
+}
+
+test "the caption ends in the name of what's missing" {
+  tab = open_late([first])
+  expect said(tab, ".caption") == "{first} is missing"
+  expect shows_end(tab, ".camera-view", "01.uasset is missing", pixels: 130.0)
+}
+
+test "searching, sorting and the spreadsheet use the whole name" {
+  tab = open_late([second, "A/{second}", first])
+  tab.click(css("#arrivals th button", text: "Asset"))
+  expect tab.texts(css("#arrivals .row-link")) == ["A/{second}", first, second]
+  tab.type("Find an asset", "a/content/env")
+  expect tab.texts(css("#lifelines .name span")) == ["A/{second}"]
+  tab.click("Fixes")
+  add_fix(tab, "Asset: {first}", "Request earlier", 500)
+  expect spreadsheet(tab)[1..] == ["{first},500,0,no,0"]
+}
