@@ -54,3 +54,42 @@ test "searching, sorting and the spreadsheet use the whole name" {
   add_fix(tab, "Asset: {first}", "Request earlier", 500)
   expect spreadsheet(tab)[1..] == ["{first},500,0,no,0"]
 }
+
+// The first is late for two parts, one of which queues behind the last, and loses a third
+// meanwhile.
+fn long_names_in_every_role() -> Text {
+  needs = [2, 3, 4].map(number => "\"{warehouse}{number}\"").join(", ")
+  minute_of([
+    asset(first, ["0/0/100/-"], more: "{in_view}, \"needs\": [{needs}]"),
+    asset("{warehouse}2", ["9000/10500/11000/-"]),
+    asset("{warehouse}3", ["9000/10100/10200/-"]),
+    asset("{warehouse}4", ["0/0/100/10300", "10400/10400/10500/-"]),
+    asset("{warehouse}5", ["9000/9000/10100/-"]),
+  ])
+}
+
+// Whatever has a name in it has room for all of it, but for the one kind of box that keeps its end.
+fn cuts_an_end(tab: BrowserTab) -> Bool {
+  tab.overflows_horizontally(css(":not(.keeps-end)", showing: warehouse))
+}
+
+test "no part of the page cuts the end off a name, in any size of window" {
+  set_time_limit(120s)
+  tab = open_with(long_names_in_every_role())
+  for (width, height) in [(1280, 720), (820, 1100), (390, 800)] {
+    tab.resize(width, height)
+    for control in ["Late arrivals", "Inspect {first}", "Fixes", "{first} at 10.000 s"] {
+      tab.click(control)
+      expect not cuts_an_end(tab)
+    }
+
+    expect tab.count(css(".other-delays, .setbacks, .rivals")) == 3
+    add_fix(tab, "Asset: {first}", "Keep longer")
+    expect not cuts_an_end(tab) and shows_end(tab, ".fix", first)
+    tab.focus("Amount of fix 1")
+    tab.click("Target of fix 1")
+    expect not cuts_an_end(tab)
+    tab.press("escape")
+    tab.click("Remove fix 1")
+  }
+}
