@@ -251,6 +251,8 @@ Some other rules that you'd notice:
   earlier?" or a fix moves it.
 - Sizes are shown rounded, in powers of 1,024. Point at the total, or tab to it, for its exact
   bytes.
+- A name that doesn't fit on its line loses its beginning, and pointing at it gives all of it. So
+  does a fix's target, of any sort. Headings and sentences wrap instead.
 - Nothing is saved, so a reload goes back to the sample, with no fixes.
 
 ## A recording

@@ -92,6 +92,7 @@ body { background: var(--page); color: var(--ink); font-variant-numeric: tabular
 }
 
 .panel .compact :is(th, td) { height: 24px; padding: 0 7px; font-size: inherit }
+.panel .compact .row-link { display: block; max-width: 100% }
 
 /* The inspector's articles, and their short lists. */
 .inspector article {
@@ -128,7 +129,7 @@ body { background: var(--page); color: var(--ink); font-variant-numeric: tabular
 
 .lines { margin: 0; padding: 0; list-style: none; font-size: 12px }
 .lines li { display: flex; align-items: baseline; gap: 10px; margin: 0; padding: 1px 0 }
-.lines li > :first-child { margin-right: auto }
+.lines li > :first-child { flex: 0 1 auto; min-width: 0; margin-right: auto }
 .lines li > :not(:first-child) { white-space: nowrap }
 
 .wasted { color: #ff9f7a }

@@ -93,3 +93,14 @@ test "no part of the page cuts the end off a name, in any size of window" {
     tab.click("Remove fix 1")
   }
 }
+
+test "a name that fits starts at the left and isn't cut, and each gives its whole self when pointed at" {
+  tab = open_late([first, oak])
+  (cut, whole) =
+    (css("#lifelines .keeps-end", text: first), css("#lifelines .keeps-end", text: oak))
+  expect tab.overflows_horizontally(cut) and not tab.overflows_horizontally(whole)
+  expect tab.bounding_box(css("#lifelines bdi[dir=ltr]", text: oak)).x == tab.bounding_box(cut).x
+  expect tab.attribute(cut, "title") == first
+  expect tab.attribute("{first} at 10.000 s", "title") == first
+  expect open_late([first]).attribute(css(".caption span"), "title") == first
+}

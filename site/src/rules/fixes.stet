@@ -172,5 +172,7 @@ pub fn count_given_less(catalog: Catalog, fixes: [Fix]) -> Int {
     .count(id => not is_safe(catalog.assets, id, asked_for(catalog.assets, fixes, id).sooner))
 
   asked = as_asked(catalog, fixes)
-  List.filled_by(asked.size, id => safe_amount(catalog, id, asked[id].sooner) < asked[id].sooner).count(is_less => is_less)
+  List
+    .filled_by(asked.size, id => safe_amount(catalog, id, asked[id].sooner) < asked[id].sooner)
+    .count(is_less => is_less)
 }

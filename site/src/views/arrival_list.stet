@@ -7,6 +7,7 @@ import ../rules/blame { Cause }
 import ../state/selection
 import ../state/session
 import ./causes { CauseIcon }
+import ./name { Name }
 
 data ArrivalRow {
   index: Size,
@@ -117,6 +118,6 @@ pub view ArrivalLink(index: Size, name: Str, needed: Int) {
     aria-current={if selection.chosen == :arrival(index) { "true" } else { none }}
     on.click={selection.go_to_arrival(index)}
   >
-    {name}
+    <Name name={name}/>
   </button>
 }

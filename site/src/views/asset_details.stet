@@ -8,6 +8,7 @@ import ../state/selection
 import ../state/session
 import ./causes { CauseLabel }
 import ./explanation { AssetLink }
+import ./name { Name }
 
 pub view AssetDetails(id: AssetId) {
   live asset = session.recording.asset(id)
@@ -57,7 +58,10 @@ view LateTimes(id: AssetId) {
         arrival = session.arrivals[index]
         <li>
           <button class="link" on.click={selection.go_to_arrival(index)}>
-            "{session.recording.asset(arrival.id).name}, {instant(arrival.missing.from)}"
+            <Name
+              name={session.recording.asset(arrival.id).name}
+              after=", {instant(arrival.missing.from)}"
+            />
           </button>
           <CauseLabel cause={arrival.cause()}/>
         </li>

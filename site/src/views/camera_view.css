@@ -33,10 +33,8 @@ path { fill: none; stroke-linejoin: round }
   max-width: calc(100% - 12px);
   margin: 0;
   padding: 1px 8px;
-  overflow: hidden;
   border-radius: 5px;
   background: #0b0f16c0;
   font-size: 12px;
-  text-overflow: ellipsis;
   white-space: nowrap;
 }

@@ -4,6 +4,7 @@ import ../state/playhead
 import ../state/scene { Prop }
 import ../state/selection
 import ../state/session
+import ./name { Name }
 
 const most_props = 80
 const haze_meters = 190.0
@@ -45,14 +46,18 @@ pub view CameraView() {
         }
       }
     </svg>
-    <p class="caption">{caption()}</p>
+    <Caption/>
   </section>
 }
 
-fn caption() -> Text {
-  first = scene.missing.first() else return "Nothing is missing"
-  if scene.missing.size > 1 { return "{scene.missing.size} assets are missing" }
-  "{session.recording.asset(first.id).name} is missing"
+view Caption() {
+  <p class="caption">
+    match scene.missing {
+      [] => "Nothing is missing"
+      [only] => <Name name={session.recording.asset(only.id).name} after=" is missing"/>
+      else => "{scene.missing.size} assets are missing"
+    }
+  </p>
 }
 
 view Backdrop() {

@@ -12,6 +12,7 @@ import ../state/playhead
 import ../state/selection
 import ../state/session
 import ./causes { CauseLabel }
+import ./name { Name }
 import ./replays { Replays }
 
 const most_rivals = 5
@@ -19,7 +20,11 @@ const most_rivals = 5
 pub view Explanation(arrival: Arrival) {
   <article class="explanation cause-{arrival.cause().name}">
     <header>
-      <h2><AssetLink id={arrival.id}/></h2>
+      <h2>
+        <button class="plain asset-link" on.click={selection.go_to_asset(arrival.id)}>
+          {session.recording.asset(arrival.id).name}
+        </button>
+      </h2>
       <strong><CauseLabel cause={arrival.cause()}/></strong>
       <button class="small" on.click={watch(arrival)}>
         <Icon name={icons.eye}/>"Watch"
@@ -115,6 +120,6 @@ view Rivals(load: Load) {
 
 pub view AssetLink(id: AssetId) {
   <button class="plain asset-link" on.click={selection.go_to_asset(id)}>
-    {session.recording.asset(id).name}
+    <Name name={session.recording.asset(id).name}/>
   </button>
 }

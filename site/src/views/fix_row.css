@@ -8,8 +8,13 @@
   font-size: 12px;
 }
 
-.fix :global(.target) { flex: 1 1 70px; width: 0; text-overflow: ellipsis }
-.absent :global(.target:not(:focus)) { color: var(--faint-ink); text-decoration: line-through }
+.target-field { position: relative; flex: 1 1 70px; width: 0 }
+.target-field :global(.target) { display: block; width: 100% }
+.target-field:not(.searching) :global(.target) { color: transparent }
+
+.target-label { position: absolute; inset: 0 7px; line-height: 26px; pointer-events: none }
+.searching .target-label { color: var(--faint-ink) }
+.absent :not(:focus-within) > .target-label { color: var(--faint-ink); text-decoration: line-through }
 
 select { width: 134px; padding-right: 20px }
 
@@ -27,13 +32,20 @@ select { width: 134px; padding-right: 20px }
 .fix :global(.targets) { width: min(380px, 90vw) }
 .fix :global(.targets [role=listbox]) { max-height: 280px; overflow-y: auto }
 
-.fix :global(.targets [role=option]) { display: flex; gap: 12px; min-height: 24px; font-size: 12px }
-.target-name { flex: 1; overflow-wrap: anywhere }
+.fix :global(.targets [role=option]) {
+  display: flex;
+  gap: 12px;
+  min-width: 0;
+  min-height: 24px;
+  font-size: 12px;
+}
+
+.target-name { flex: 1; min-width: 0 }
 .target-count, .left-out { color: var(--faint-ink); white-space: nowrap }
 .left-out { margin: 2px 8px }
 
 @media (width < 600px) {
   .fix { padding-block: 5px }
-  .fix :global(.target) { flex-basis: 100% }
+  .target-field { flex-basis: 100% }
   select { flex: 1 1 90px; width: 0 }
 }

@@ -7,6 +7,7 @@ import ../rules/fixes { Action, Fix, count_skipped }
 import ../rules/targets { Target }
 import ../state/fixing
 import ../state/session
+import ./name { Name }
 
 pub view FixRow(id: Int, name: Str, fix: Fix) {
   live is_there = fix.target.is_in(session.recording.catalog.assets)
@@ -43,34 +44,40 @@ view TargetField(name: Str, target: Target, on.pick: Target) {
   var typed: Text? = none
   live matches = search(fixing.offers, @typed else "")
 
-  <combobox.Combobox
-    class="target"
-    aria-label="Target of {name}"
-    placeholder={label(target)}
-    title={label(target)}
-    text={@typed else label(target)}
-    options={@matches.listed}
-    mode={:auto_highlight}
-    popup_class="targets"
-    popup_label="Targets"
-    on.focus={@typed = ""}
-    on.blur={@typed = none}
-    on.input={@typed = value}
-    on.pick={
-      @typed = none
-      on.pick(value.target)
-    }
-  >
-    view heading(_, index) {
-      if index == 0 and @matches.left_out > 0 {
-        <p class="left-out">"Type to search these and {@matches.left_out.with_commas()} more."</p>
+  <div class="target-field" class.searching={@typed is not none}>
+    <combobox.Combobox
+      class="target"
+      aria-label="Target of {name}"
+      title={label(target)}
+      text={@typed else label(target)}
+      options={@matches.listed}
+      mode={:auto_highlight}
+      popup_class="targets"
+      popup_label="Targets"
+      on.focus={@typed = ""}
+      on.blur={@typed = none}
+      on.input={@typed = value}
+      on.pick={
+        @typed = none
+        on.pick(value.target)
       }
+    >
+      view heading(_, index) {
+        if index == 0 and @matches.left_out > 0 {
+          <p class="left-out">"Type to search these and {@matches.left_out.with_commas()} more."</p>
+        }
+      }
+      view row(offer) {
+        <span class="target-name"><Name name={label(offer.target)}/></span>
+        <span class="target-count">{offer.arrivals.with_noun("arrival", "arrivals")}</span>
+      }
+    </combobox.Combobox>
+
+    // A field can only cut the end of its text, so the label is drawn over it.
+    if (@typed else "").is_empty() {
+      <span class="target-label" aria-hidden="true"><Name name={label(target)}/></span>
     }
-    view row(offer) {
-      <span class="target-name">{label(offer.target)}</span>
-      <span class="target-count">{offer.arrivals.with_noun("arrival", "arrivals")}</span>
-    }
-  </combobox.Combobox>
+  </div>
 }
 
 view SkipCount(target: Target) {

@@ -27,7 +27,6 @@ li.chosen { background: #5cc8ff1f; box-shadow: inset 3px 0 var(--primary) }
   white-space: nowrap;
 }
 
-.name span { overflow: hidden; text-overflow: ellipsis }
 .name small { color: var(--faint-ink); font-size: 10.5px }
 
 path { fill: none; stroke-width: 7; vector-effect: non-scaling-stroke }

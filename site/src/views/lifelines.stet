@@ -8,6 +8,7 @@ import ../state/playhead
 import ../state/rows { Scope }
 import ../state/selection
 import ../state/session
+import ./name { Name }
 import ./track { PanTrack, Tap }
 
 const track_height = 24
@@ -54,7 +55,7 @@ view Lifeline(id: AssetId) {
       aria-label="Inspect {@asset.name}"
       on.click={selection.pick_asset(id)}
     >
-      <span title={@asset.name}>{@asset.name}</span>
+      <Name name={@asset.name}/>
       <small>{units.size(@asset.bytes)}</small>
     </button>
     <PanTrack

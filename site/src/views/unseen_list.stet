@@ -7,6 +7,7 @@ import ../rules/memory { Unseen, unseen_at }
 import ../state/playhead
 import ../state/selection
 import ../state/session
+import ./name { Name }
 
 data UnseenRow { id: AssetId, name: Text, bytes: Int, prospect: Text, is_wasted: Bool }
 UnseenRow is fields.Fields
@@ -54,7 +55,7 @@ pub view UnseenList() {
             title={row.name}
             on.click={selection.go_to_asset(row.id)}
           >
-            {row.name}
+            <Name name={row.name}/>
           </button>
           "bytes" => "{units.size(row.bytes)}"
           else => <span class.wasted={row.is_wasted}>{row.prospect}</span>
