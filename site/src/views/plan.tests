@@ -1,4 +1,4 @@
-import test_tabs { BrowserTab, css, open_tab, wait }
+import test_tabs { BoundingBox, BrowserTab, css, open_tab, wait }
 import ../village { choose_file, desert, open_with, seek, track_of, village }
 
 with test_tabs
@@ -171,7 +171,17 @@ fn in_frame(tab: BrowserTab, mark: Str) -> Point {
 
 fn is_in_sight(tab: BrowserTab, mark: Str) -> Bool {
   (spot, frame) = (in_frame(tab, mark), tab.bounding_box(css(".drawing")))
-  0.0 < spot.x < frame.width and 0.0 < spot.y < frame.height
+  box = tab.bounding_box(css(".plan {mark}"))
+  middle = BoundingBox {
+    x: box.x + box.width / 2.0 - 2.0,
+    y: box.y + box.height / 2.0 - 2.0,
+    width: 4.0,
+    height: 4.0,
+  }
+
+  0.0 < spot.x < frame.width
+    and 0.0 < spot.y < frame.height
+    and not tab.bounding_boxes(css(".plan button")).any(button => button.overlaps(middle))
 }
 
 test "the camera stays in sight at the same zoom, and the arrival is back when the camera is" {
@@ -240,4 +250,44 @@ test "choosing the same asset brings it back, and a click on its lifeline loses 
   tab.pointer_up()
   expect (tab.value("Time").to_int() else 300_000) < 290_000
   expect is_in_sight(tab, ".ring") and is_in_sight(tab, ".arrow")
+}
+
+// The tower is so far from the route that no zoom has room for both. The barn is in a corner.
+const tower_and_barn = `
+  {"route": [{"time": 0, "x": 0, "y": 0}, {"time": 60000, "x": 900, "y": 0}],
+   "assets": [
+    {"name": "tower", "bytes": 1048576, "place": {"x": 150, "y": 400}, "visible": [[10000, 20000]],
+     "loads": [{"requested": 9000, "started": 9000, "loaded": 10500}]},
+    {"name": "barn", "bytes": 1048576, "place": {"x": 900, "y": 0},
+     "loads": [{"requested": 0, "started": 0, "loaded": 100}]}]}
+  `
+
+test "at its widest, the plan has the camera and a chosen asset in sight" {
+  set_time_limit(120s)
+  tab = open_with(tower_and_barn)
+  for (width, height) in [(1280, 720), (1440, 1100), (390, 800)] {
+    tab.resize(width, height)
+    tab.click("tower at 10.000 s")
+    wait(1s)
+    for time in [0, 45_000, 59_999, 50_000] {
+      seek(tab, time)
+      expect is_in_sight(tab, ".arrow") and tab.is_disabled("Show all")
+    }
+
+    tab.click("Inspect barn")
+    expect is_in_sight(tab, ".ring") and is_in_sight(tab, ".arrow")
+  }
+}
+
+test "on the sample, an asset is brought into sight after another has zoomed the plan right out" {
+  tab = open_tab("/")
+  tab.resize(1280, 720)
+  tab.press("n")
+  seek(tab, 0)
+  for name in ["gardens/villa_19", "market/clock_tower"] {
+    tab.type("Find an asset", name)
+    tab.click("Inspect {name}")
+    wait(1s)
+    expect is_in_sight(tab, ".ring") and is_in_sight(tab, ".arrow")
+  }
 }
