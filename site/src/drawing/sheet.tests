@@ -73,3 +73,38 @@ test "points that are taken in are in sight" (from: (i8, i8), a: (i8, i8), b: (i
   expect is_in_sight(moved, somewhere(a)) and is_in_sight(moved, somewhere(b))
   expect moved.times <= close.times
 }
+
+// Anywhere that a fitted plan can have a point, right up to its margins.
+fn anywhere(at: (i8, i8)) -> Point {
+  Point { x: F64(at.0) / 128.0 * 1880.0, y: F64(at.1) / 128.0 * 1080.0 }
+}
+
+fn is_in_frame(close: CloseUp, point: Point) -> Bool {
+  spot = paper.spot(point)
+  (spot.x - close.middle.x).abs() * close.times < 189.0
+    and (spot.y - close.middle.y).abs() * close.times < 109.0
+}
+
+type Step = arrival((i8, i8)) | asset((i8, i8)) | move
+
+// "Show all" is gray whenever the plan isn't enlarged.
+test "after any steps the camera and the choice are in the frame, and so is all if “Show all” is gray" (
+  steps: List<(Step, (i8, i8))>,
+) {
+  var close = CloseUp { times: 1.0, middle: Point { x: 200.0, y: 120.0 } }
+  for (step, at) in steps {
+    camera = anywhere(at)
+    close = match step {
+      :arrival(chosen) =>
+        paper.close_up([anywhere(chosen), camera, Point { ..camera, x: camera.x * 0.99 }])
+      :asset(chosen) => paper.taking_in(close, [anywhere(chosen), camera])
+      :move => paper.following(close, camera)
+    }
+
+    expect is_in_frame(close, camera)
+    if step is :arrival(chosen) | :asset(chosen) { expect is_in_frame(close, anywhere(chosen)) }
+    if close.times <= 1.0 {
+      expect is_in_frame(close, anywhere((-128, -128))) and is_in_frame(close, anywhere((127, 127)))
+    }
+  }
+}

@@ -291,3 +291,16 @@ test "on the sample, an asset is brought into sight after another has zoomed the
     expect is_in_sight(tab, ".ring") and is_in_sight(tab, ".arrow")
   }
 }
+
+test "no button covers any of the whole plan, in any size of window" {
+  tab = open_with(tower_and_barn)
+  for (width, height) in [
+    (1280, 680), (1280, 720), (1440, 1100), (1920, 1080), (820, 1100), (390, 800),
+  ] {
+    tab.resize(width, height)
+    (frame, whole) = (tab.bounding_box(css(".drawing")), tab.bounding_box(css(picture)))
+    for button in tab.bounding_boxes(css(".plan button")) {
+      expect not button.overlaps(whole) and button.y >= frame.y
+    }
+  }
+}
