@@ -120,6 +120,8 @@ The brief leaves these open, and the owner has settled them.
   overlap. The request is a smaller dot on top of the other, so that both show.
 - **It keeps the camera in sight as the playhead moves,** however it came to be zoomed. It slides
   without zooming, only when the camera nears an edge, and slides back when the camera returns.
+- **At its widest it's always the whole route,** which has the camera and every asset, and only then
+  is "Show all" gray. Its buttons are beside it, so that they cover nothing.
 - **Choosing an asset brings it into sight beside the camera,** and zooms out if both wouldn't fit.
   One that's clicked on the plan is in sight already, so that moves nothing.
 - **The plan's "Show all" goes back to the whole route,** and "Whole route" or F takes the timeline

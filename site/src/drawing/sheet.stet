@@ -9,10 +9,9 @@ pub const height = 240.0
 const margin = 12.0
 const least_meters = 10.0
 
-// A close-up aims for this gap between its marks, and lifts them clear of the plan's buttons.
+// A close-up aims for this gap between its marks.
 const clear_gap = 40.0
 const close_margin = 38.0
-const lift = 18.0
 
 // `scale` is the plan's units to a meter.
 pub data Sheet { middle: Point, scale: F64 }
@@ -43,6 +42,8 @@ fn Sheet.around(points: [Point], room: F64) -> Sheet {
 // How far to enlarge the plan, and the spot to have in the middle.
 pub data CloseUp { times: F64, middle: Point }
 
+const whole_plan = CloseUp { times: 1.0, middle: Point { x: width / 2.0, y: height / 2.0 } }
+
 // It enlarges until the nearest two marks are clearly apart, but never so far as to lose one. No
 // zoom would part two that are at the same point.
 pub fn Sheet.close_up(self, marks: [Point]) -> CloseUp {
@@ -56,12 +57,12 @@ pub fn Sheet.close_up(self, marks: [Point]) -> CloseUp {
   @close_up_within(marks, wanted / @scale)
 }
 
-// A close-up of all the points, which is enlarged by no more than `most`.
+// A close-up of all the points, which is enlarged by no more than `most`. If it isn't enlarged at
+// all, it's the whole plan, which has every point and never slides.
 fn Sheet.close_up_within(self, points: [Point], most: F64) -> CloseUp {
   closest = Sheet.around(points, close_margin)
-  times = max(min(most, closest.scale / @scale), 1.0)
-  spot = @spot(closest.middle)
-  CloseUp { times, middle: Point { ..spot, y: spot.y + lift / times } }
+  times = min(most, closest.scale / @scale)
+  if times <= 1.0 { whole_plan } else { CloseUp { times, middle: @spot(closest.middle) } }
 }
 
 // Moves a close-up to have all the points, unless it does already. It zooms out only if it must.
@@ -70,12 +71,12 @@ pub fn Sheet.taking_in(self, close: CloseUp, points: [Point]) -> CloseUp {
   @close_up_within(points, close.times)
 }
 
-// Slides a close-up to have a point clear of its edges and buttons, unless it does already.
+// Slides a close-up to have a point clear of its edges, unless it does already.
 pub fn Sheet.following(self, close: CloseUp, point: Point) -> CloseUp {
   if close.times <= 1.0 { return close }
   (spot, middle) = (@spot(point), close.middle)
   across = slide(spot.x - middle.x, (width / 2.0 - close_margin) / close.times)
-  down = slide(spot.y + lift / close.times - middle.y, (height / 2.0 - close_margin) / close.times)
+  down = slide(spot.y - middle.y, (height / 2.0 - close_margin) / close.times)
   CloseUp { ..close, middle: Point { x: middle.x + across, y: middle.y + down } }
 }
 

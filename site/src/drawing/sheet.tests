@@ -24,7 +24,7 @@ test "a long route is written with more places, so that near points stay apart" 
 }
 
 // It has 81 units clear to each side of x = 200, which is 810 m.
-const doubled = CloseUp { times: 2.0, middle: Point { x: 200.0, y: 129.0 } }
+const doubled = CloseUp { times: 2.0, middle: Point { x: 200.0, y: 120.0 } }
 
 test "a close-up stays until a point nears its edge, and then slides until that's in the middle" {
   eastings = [800.0, -800.0, 900.0, -900.0, 1700.0]
@@ -33,15 +33,13 @@ test "a close-up stays until a point nears its edge, and then slides until that'
 }
 
 test "the whole plan has no need to slide" {
-  whole = CloseUp { ..doubled, times: 1.0 }
-  expect paper.following(whole, Point { x: 1880.0, y: 0.0 }) == whole
+  expect paper.following(whole_plan, Point { x: 1880.0, y: 0.0 }) == whole_plan
 }
 
-// The bottom 50 units are left to the buttons.
 fn is_in_sight(close: CloseUp, point: Point) -> Bool {
   spot = paper.spot(point)
   (spot.x - close.middle.x).abs() * close.times < 170.0
-    and -105.0 < (spot.y - close.middle.y) * close.times < 70.0
+    and (spot.y - close.middle.y).abs() * close.times < 87.5
 }
 
 fn somewhere(at: (i8, i8)) -> Point { Point { x: F64(at.0) * 12.0, y: F64(at.1) * 6.0 } }
@@ -91,7 +89,7 @@ type Step = arrival((i8, i8)) | asset((i8, i8)) | move
 test "after any steps the camera and the choice are in the frame, and so is all if “Show all” is gray" (
   steps: List<(Step, (i8, i8))>,
 ) {
-  var close = CloseUp { times: 1.0, middle: Point { x: 200.0, y: 120.0 } }
+  var close = whole_plan
   for (step, at) in steps {
     camera = anywhere(at)
     close = match step {

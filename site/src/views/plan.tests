@@ -115,8 +115,8 @@ test "choosing an arrival on a long route shows its marks apart, at their own si
       (frame, buttons) = (tab.bounding_box(css(".drawing")), tab.bounding_box("Zoom in"))
       spots = [".ring", ".arrow", ".asked", ".due"].map(mark => on_screen(tab, mark))
       for at, spot in spots {
-        expect frame.x + 10.0 < spot.x < frame.x + frame.width - 10.0
-        expect frame.y + 10.0 < spot.y < buttons.y
+        expect frame.x + 10.0 < spot.x < buttons.x - 10.0
+        expect frame.y + 10.0 < spot.y < frame.y + frame.height - 10.0
         expect spots[..at].all(other => other.distance_to(spot) > 15.0)
       }
 
