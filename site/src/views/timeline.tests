@@ -1,4 +1,4 @@
-import test_tabs { BrowserTab, css }
+import test_tabs { BrowserTab, css, open_tab }
 import ../village { choose_file, desert, open_with, seek, village }
 
 with test_tabs
@@ -56,6 +56,32 @@ test "a drag past the end stops there, and the playhead stays once it's let go" 
   tab.pointer_up()
   tab.point_at(css(chart), 100.0, 50.0)
   expect tab.texts(css(".clock")) == ["9.999 s"]
+}
+
+// The ruler's labels, and where they are.
+fn ruler(tab: BrowserTab) -> (Text, Text?) { (ticks(tab), tab.attribute(css(".ticks"), "d")) }
+
+test "a drag past either edge of a zoomed chart stops there, and the timeline stays still" {
+  set_time_limit(120s)
+  for (presses, left, right) in [
+    (3, "9.782 s", "25.825 s"), (1, "4.634 s", "40.733 s"), (2, "7.723 s", "31.788 s"),
+    (4, "11.155 s", "21.850 s"),
+  ] {
+    tab = open_tab("/")
+    tab.resize(1280, 720)
+    for _ in 0..presses { tab.press("w") }
+    (before, pixel) = (ruler(tab), 1000.0 / tab.bounding_box(css(chart)).width)
+    tab.point_at(css(chart), 500.0, 50.0)
+    tab.pointer_down()
+    for (edge, outward, clock) in [(1000.0, pixel, right), (0.0, -pixel, left)] {
+      for past in [1.0, 2.0, 3.0, 4.0, 40.0] {
+        tab.point_at(css(chart), edge + past * outward, 50.0)
+        expect ruler(tab) == before and tab.texts(css(".clock")) == [clock]
+      }
+    }
+
+    tab.pointer_up()
+  }
 }
 
 test "another recording starts at its beginning, zoomed out" {
