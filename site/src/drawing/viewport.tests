@@ -19,6 +19,26 @@ test "no run of zooms and pans leaves the recording, or shrinks to nothing" (
   }
 }
 
+// The timeline moves to follow a playhead that it doesn't have, so no pointer may put one there.
+test "the time at any point, on the track or off it, is the nearest that's shown" (
+  moves: List<(u8, u8, i8)>,
+  across: i8,
+) {
+  var shown = whole
+  for (scale, about, shift) in moves {
+    shown = shown.zoomed(F64(scale) / 8.0, F64(about) / 255.0)
+      .shifted(F64(shift) / 50.0)
+      .kept_inside(whole)
+    for share in [0.0, 1.0, 0.5 + F64(across) / 100.0] {
+      (time, exact) = (shown.time_at(share), shown.from + share * shown.length())
+      expect shown.has(time)
+      for other in [time - 1, time + 1].filter(it => shown.has(it)) {
+        expect (F64(time) - exact).abs() <= (F64(other) - exact).abs()
+      }
+    }
+  }
+}
+
 test "ticks fall on round times" {
   expect Viewport.between(1230, 4100).ticks() == [1500, 2000, 2500, 3000, 3500, 4000]
 }
