@@ -21,8 +21,9 @@ drop it on the page.
 - **Choose a late arrival** from the table or the timeline, or step through them with N and P.
   The plan zooms until its marks are apart, and then follows the camera. The timeline takes in any
   canceled request that its explanation names. **Watch** replays it.
-- **Drag along the memory chart** to move through time, and turn the wheel there to zoom. Drag the
-  lifelines to pan. Click the plan to choose an asset, or to go to that part of the route.
+- **Drag along the memory chart** to move through time, as far as its edges, and turn the wheel
+  there to zoom. Drag the lifelines to pan. Click the plan to choose an asset, or to go to that part
+  of the route.
 - **Ask earlier?** tries one head start on every request, and shows how many arrivals it saves and
   what it costs in memory.
 - **Fixes** tries a set of changes together, each to its own assets, against the budget. It shows

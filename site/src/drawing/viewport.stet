@@ -18,8 +18,10 @@ pub fn Viewport.has(self, time: Int) -> Bool { @from <= F64(time) <= @to }
 
 pub fn Viewport.x(self, time: Int) -> F64 { (F64(time) - @from) / @length() * width }
 
-// The time that's this share of the way across.
-pub fn Viewport.time_at(self, share: F64) -> Int { whole_ms(@from + share * @length()) }
+// Of the whole milliseconds that are shown, the nearest to this share of the way across.
+pub fn Viewport.time_at(self, share: F64) -> Int {
+  whole_ms((@from + share * @length()).clamp(@from.ceil(), @to.floor()))
+}
 
 pub fn whole_ms(time: F64) -> Int { time.round().to_int_clamped(-(1 << 50), 1 << 50) }
 

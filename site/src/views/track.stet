@@ -79,7 +79,7 @@ view PlayheadLine(height: Int) {
 }
 
 fn scrub(event: PointerEvent) {
-  playhead.go_to(playhead.shown.time_at((event.x / event.width).clamp(0.0, 1.0)))
+  playhead.go_to(playhead.shown.time_at(event.x / event.width))
 }
 
 fn turn_wheel(event: PointerEvent, always_zooms: Bool = false) {
