@@ -140,6 +140,14 @@ test "the whole route is one click or key away, and choosing the arrival again z
   expect scale(tab) == ["2,000 m"]
 }
 
+test "F undoes a zoom that was made by hand" {
+  tab = open_tab("/")
+  for _ in 0..2 { tab.click("Zoom in") }
+  expect scale(tab) == ["20 m"]
+  tab.press("f")
+  expect scale(tab) == ["100 m"]
+}
+
 test "a click on the timeline zooms the plan too, until a recording is opened" {
   tab = open_with(drive(300_000))
   tab.point_at(css(".late-strip svg"), 500.0, 4.0)
