@@ -312,3 +312,58 @@ test "no button covers any of the whole plan, in any size of window" {
     }
   }
 }
+
+type Zooming = buttons | keys | wheel | double_click | drag | arrival | playhead | asset
+type Return = key | button | sample | new_run
+
+fn zoom_by(tab: BrowserTab, way: Zooming) {
+  frame = css(".zoomable-frame")
+  match way {
+    :keys => tab.press_in(frame, "+")
+    :wheel => tab.scroll_by(frame, 0.0, -300.0)
+    :double_click => tab.double_click(frame)
+    :arrival => tab.click("Next late arrival")
+    :buttons | :drag | :playhead | :asset => for _ in 0..2 { tab.click("Zoom in") }
+  }
+
+  if way == :playhead { seek(tab, 50_000) }
+  if way == :asset {
+    tab.click(css("section.unseen tbody tr:nth-child(2) .row-link"))
+  }
+
+  if way == :drag {
+    tab.point_at(frame, 150.0, 80.0)
+    tab.pointer_down()
+    tab.point_at(frame, 50.0, 40.0)
+    tab.pointer_up()
+  }
+}
+
+test "each way back shows the whole route, however the plan was zoomed or moved" (
+  way_back: Return,
+) {
+  set_time_limit(180s)
+  tab = open_tab("/")
+  tab.resize(1280, 720)
+  tab.click("Guide")
+  tab.click("Download the sample")
+  tab.press("escape")
+  whole = tab.bounding_box(css(picture))
+  for way in Zooming.all {
+    zoom_by(tab, way)
+    wait(500ms)
+    expect tab.bounding_box(css(picture)).width > whole.width
+    match way_back {
+      :key => tab.press("f")
+      :button => tab.click("Whole route")
+      :sample => for control in ["Guide", "Open the sample"] { tab.click(control) }
+      :new_run => choose_file(tab, "{way.name}.json", tab.downloads()[0].body)
+    }
+
+    // The plan mustn't slide back to where it was, once the camera moves.
+    tab.press(".")
+    wait(500ms)
+    expect tab.bounding_box(css(picture)) == whole and scale(tab) == ["100 m"]
+    expect tab.is_disabled("Show all") and tab.is_disabled("Whole route")
+  }
+}
