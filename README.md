@@ -126,7 +126,8 @@ The brief leaves these open, and the owner has settled them.
 - **Choosing an asset brings it into sight beside the camera,** and zooms out if both wouldn't fit.
   One that's clicked on the plan is in sight already, so that moves nothing.
 - **The plan's "Show all" goes back to the whole route,** and "Whole route" or F takes the timeline
-  back too. A recording opens on the whole route.
+  back too. A recording opens on the whole route. Each does so however the plan came to be zoomed,
+  so "Whole route" is disabled only while neither the plan nor the timeline is.
 - **A click on the timeline moves it only to take in a canceled request** that the explanation names
   and that's out of sight.
 

@@ -19,8 +19,11 @@ pub var only_cause: Cause? = none
 // This counts the times that a choice has asked for its lifeline to be scrolled into view.
 pub var reveals = 0
 
-// The plan zooms to the chosen arrival each time that this goes up, and back out when it's 0 again.
-pub var picks = 0
+// What the plan was last asked to show. It goes there each time that `framings` goes up, even if
+// that's the same again, since it may have been zoomed by hand in between.
+pub type Framing = whole_route | arrival(Size)
+pub var framing = Framing.whole_route
+pub var framings = 0
 
 // The plan brings the chosen asset into sight each time that this goes up.
 pub var asset_picks = 0
@@ -64,7 +67,7 @@ task open_sample_at_worst { reset() }
 pub fn reset() {
   (@chosen, @only_cause) = (:nothing, none)
   if worst() is :arrival(index) { pick_arrival(index) }
-  @picks = 0
+  frame_plan(:whole_route)
   @reveals += 1
 }
 
@@ -76,7 +79,7 @@ pub fn toggle_cause(cause: Cause) {
 // a canceled request that the explanation names.
 pub fn pick_arrival(index: Size) {
   @chosen = :arrival(index)
-  @picks += 1
+  frame_plan(:arrival(index))
   playhead.go_to(needed_at(index))
   for request in wording.named_cancels(session.recording, session.arrivals[index]) {
     playhead.take_in(request)
@@ -101,10 +104,15 @@ pub fn go_to_arrival(index: Size) {
   show_lifeline(session.arrivals[index].id)
 }
 
-// This undoes the zooms that going to an arrival made, of the timeline and of the plan.
+// This undoes any zoom, of the timeline and of the plan.
 pub fn show_whole_route() {
   playhead.show_all()
-  @picks = 0
+  frame_plan(:whole_route)
+}
+
+fn frame_plan(wanted: Framing) {
+  @framing = wanted
+  @framings += 1
 }
 
 pub fn go_to_asset(id: AssetId) {

@@ -14,9 +14,12 @@ import ../state/session
 
 live paper = Sheet.fitting(session.recording)
 
+var zoom = Zoom()
+pub live is_zoomed = @zoom.scale > 1.0
+
 pub view Plan() {
   <section class="panel plan" aria-label="Plan">
-    <Drawing key={"{session.recording.name} {@paper.scale}"}/>
+    <Drawing/>
     <p class="key">
       <span class="camera-key">"Camera"</span>
       <span class="asked-key">"Requested"</span>
@@ -27,20 +30,17 @@ pub view Plan() {
 
 // The world is enlarged by the zoom, and the marks on it keep their size.
 view Drawing() {
-  var zoom = Zoom()
-
   // The plan slides away from `home` to follow the camera, so it's back there when the camera is.
   // Any zoom but the one that it last slid to is a new home.
   var home = Zoom()
   var slid: Zoom? = none
 
   task follow_choice {
-    restart on selection.picks
+    restart on selection.framings
 
-    @zoom = if selection.picks > 0 and selection.arrival is some(arrival) {
-      zoom_for(arrival)
-    } else {
-      Zoom()
+    @zoom = match selection.framing {
+      :whole_route => Zoom()
+      :arrival(index) => zoom_for(session.arrivals[index])
     }
   }
 

@@ -339,10 +339,9 @@ fn zoom_by(tab: BrowserTab, way: Zooming) {
   }
 }
 
-test "each way back shows the whole route, however the plan was zoomed or moved" (
-  way_back: Return,
-) {
+test "each way back shows the whole route, however the plan was zoomed or moved" {
   set_time_limit(180s)
+  way_back = each(Return.key, Return.button, Return.sample, Return.new_run)
   tab = open_tab("/")
   tab.resize(1280, 720)
   tab.click("Guide")
