@@ -1,13 +1,12 @@
 .plan { background: var(--well) }
-.drawing { position: relative; flex: 1; min-height: 0; container-type: size }
 
 /* The buttons have a strip of their own, since the whole plan can't slide out from under them. */
-.drawing { --strip: 30px }
-.drawing > :global(.zoomable) { height: 100%; padding-right: var(--strip) }
+.drawing { position: relative; flex: 1; min-height: 0; padding-right: 30px; container-type: size }
+.drawing > :global(.zoomable) { position: static; height: 100% }
 .drawing :global(.zoomable-buttons) { right: 3px; bottom: 3px; flex-direction: column }
 
 /* The zoom's middle is a share of the picture, so the picture has to have the sheet's own shape. */
-.drawing :global(:has(> .world)), svg { width: min(100cqw - var(--strip), 100cqh * 400 / 240) }
+.drawing :global(:has(> .world)), svg { width: min(100cqw, 100cqh * 400 / 240) }
 .drawing :global(:has(> .world)) { margin-inline: auto }
 svg { display: block; cursor: crosshair }
 

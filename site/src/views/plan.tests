@@ -300,13 +300,14 @@ test "on the sample, an asset is brought into sight after another has zoomed the
   }
 }
 
-test "no button covers any of the whole plan, in any size of window" {
+test "in any size of window, the whole plan is clear of its buttons, and at its scale bar's size" {
   tab = open_with(tower_and_barn)
   for (width, height) in [
     (1280, 680), (1280, 720), (1440, 1100), (1920, 1080), (820, 1100), (390, 800),
   ] {
     tab.resize(width, height)
     (frame, whole) = (tab.bounding_box(css(".drawing")), tab.bounding_box(css(picture)))
+    expect (tab.bounding_box(css("svg.scale")).width - whole.width).abs() < 0.1
     for button in tab.bounding_boxes(css(".plan button")) {
       expect not button.overlaps(whole) and button.y >= frame.y
     }
