@@ -62,9 +62,10 @@ The brief leaves these open, and the owner has settled them.
 - **"Earlier" supposes that each request would wait and load for as long as it did.** The page
   doesn't simulate your queue, or know that one load has to finish before another is requested. A
   request that never started, or never finished, still doesn't.
-- **A request for an asset that's still in memory keeps it there.** So where "earlier" is before the
-  last drop, the figure is still given, and "Ask earlier?" counts the arrival as saved, with the
-  asset held once. Three of the sample's arrivals are like this.
+- **A request that's moved to before the last drop doesn't call that drop off.** It still waits and
+  loads for as long as it did, and the asset is gone from the drop until it finishes. So the figure
+  is what has it finish by the need, and "Ask earlier?" counts the arrival as saved only then. While
+  the two loads overlap, the asset is held once. Three of the sample's arrivals are like this.
 - **A wait stays whole when a part is dropped during it.** It's one late arrival, whose cause and
   head start are for the moment of need. The drop is listed with it and marked on that part's
   lifeline, and the advice is also to keep that part. It isn't counted under "Dropped too soon", or
@@ -165,9 +166,8 @@ The late arrivals:
 - The part that's blamed, and so the cause that's counted, is the one that "The rules" says.
 
 For head starts and fixes alike, "earlier" means that a load begins that much sooner, and waits and
-takes as long as it did. Of the rule that a request keeps an asset that's still in memory, only this
-is proved: loads that overlap hold the asset once. The earlier request doesn't call off the drop
-before it. In an engine where it does, a smaller head start may do, and more memory may be held.
+takes as long as it did. It doesn't call off the drop before it, and loads that overlap hold the
+asset once. In an engine where it does, a smaller head start may do, and more memory may be held.
 
 How early to ask:
 
@@ -234,7 +234,7 @@ The rest is only tested:
   amount, adding up the time missing, the order of the arrivals that are left, and that the page's
   recorded figures stay as they were.
 - The plan's zoom and what it keeps in sight, and which canceled requests the timeline takes in.
-- The wording, the rounding, the spreadsheets, and all that's drawn.
+- The wording, the rounding, the spreadsheets, how names are cut, dragging, and all that's drawn.
 
 The ranges of the numbers in a file are checked at run time, as it's read.
 
@@ -282,10 +282,20 @@ times out of order, an asset that's requested again before it's dropped, or size
 more than an exabyte. For a loop of more than ten assets, the reason names the first ten, and says
 how many it has.
 
-The page keeps each asset's whole set of dependencies, so it suits the shallow graphs of real games,
-and not long chains. In Chromium, 10,500 assets opened in 0.3 s, a chain of 3,000 in 2 s, and a
-chain of 10,000 in 31 s and 4 GB. With 40,000 late arrivals, a step of the playhead takes over half
-a second.
+## Limits
+
+- **A long chain of dependencies is slow to open,** since the page keeps each asset's whole set of
+  them. In Chromium, 10,500 assets in a shallow graph opened in 0.3 s. A chain of 3,000 took 10 s
+  with each asset in view, and a chain of 10,000 took at least 31 s and 4 GB.
+- **A long route with a point for every frame is slow to move through,** so thin it. With no GPU, a
+  step of the playhead took 0.35 s on an hour's route, and 3 s on one of four hours. With 40,000
+  late arrivals, it takes over half a second.
+- **Terrain that has a `place` takes every click on the plan over it,** so those can't go to the
+  route.
+- **A camera that starts at rest with no `facing` looks east until it moves,** so the sketch can
+  miss a late asset.
+- **Straight after a fix's target is picked, typing goes into the old label,** and finds nothing.
+  Leave the field and come back to search again.
 
 On a 15 km drive with 10,000 assets, 37,000 loads and 1,000 late arrivals, a change of amount showed
 in 0.1 s, and Fit took 0.6 s. With ten fixes that each covered everything, Fit took 2 s, and beside

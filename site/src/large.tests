@@ -3,7 +3,7 @@
 import json
 import test_tabs { css, wait }
 import ./files/format { AssetEntry, Bytes, LoadEntry, PlaceEntry, RecordingFile, RoutePoint }
-import ./views/fixes_steps { add_fix, fit, open_fixes, said }
+import ./views/fixes_steps { add_fix, fit, open_fixes, said, spreadsheet }
 import ./village { open_with, seek }
 
 const textures = 500
@@ -77,4 +77,15 @@ test "fixes can be fitted to ten thousand assets, and an arrival found on the pl
   expect said(tab, ".peak") == "Peak 1006.0 MiB, exactly the budget."
   add_fix(tab, "Asset: texture_499", "Keep longer", 5)
   expect fit(tab, 2) == "0"
+}
+
+// Each building is dropped 24 s after it was last in view, and the textures never are.
+test "ten thousand assets can each be given less of a sooner drop" with test_tabs {
+  set_time_limit(180s)
+  tab = open_fixes(large_recording())
+  add_fix(tab, "Everything", "Drop sooner", 24_001)
+  expect said(tab, ".given-less").starts_with("10,000 assets get less")
+  expect spreadsheet(tab).count(row => row.ends_with(",no,24000")) == buildings
+  add_fix(tab, "Everything", "Request earlier")
+  expect fit(tab, 2) == "600" and said(tab, ".cured") == "1,000 of 1,000 cured."
 }
