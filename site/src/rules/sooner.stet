@@ -39,8 +39,9 @@ pub fn safe_amount(catalog: Catalog, id: AssetId, asked: Amount) -> Amount {
   loads = catalog.assets[id].loads
   var amount = asked
   for done, load in loads {
-    invariant amount <= asked
     invariant every other in loads[..done] { is_safe_for(catalog.assets, id, other, amount) }
+
+    // It has come down no further than some load required.
     invariant amount == asked or not is_safe(catalog.assets, id, amount + 1)
 
     if room_before_drop(catalog, id, load) is some(room) { amount = min(amount, room) }
