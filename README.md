@@ -63,9 +63,10 @@ The brief leaves these open, and the owner has settled them.
   doesn't simulate your queue, or know that one load has to finish before another is requested. A
   request that never started, or never finished, still doesn't.
 - **A request that's moved to before the last drop doesn't call that drop off.** It still waits and
-  loads for as long as it did, and the asset is gone from the drop until it finishes. So the figure
-  is what has it finish by the need, and "Ask earlier?" counts the arrival as saved only then. While
-  the two loads overlap, the asset is held once. Three of the sample's arrivals are like this.
+  loads for as long as it did, and the asset isn't ready between the drop and the end of that load.
+  So the figure is what has it finish by the need, and "Ask earlier?" counts the arrival as saved
+  only then. While the two loads overlap, the asset is held once. Three of the sample's arrivals are
+  like this.
 - **A wait stays whole when a part is dropped during it.** It's one late arrival, whose cause and
   head start are for the moment of need. The drop is listed with it and marked on that part's
   lifeline, and the advice is also to keep that part. It isn't counted under "Dropped too soon", or
