@@ -1,5 +1,6 @@
 import test_tabs { css, open_blank_tab, open_tab, role, wait }
-import ./village { choose_file, desert, open_with, village }
+import ./testing/steps { choose_file, open_with }
+import ./testing/village { desert, village }
 
 with test_tabs
 

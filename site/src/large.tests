@@ -3,8 +3,8 @@
 import json
 import test_tabs { css, wait }
 import ./files/format { AssetEntry, Bytes, LoadEntry, PlaceEntry, RecordingFile, RoutePoint }
-import ./views/fixes_steps { add_fix, fit, open_fixes, said, spreadsheet }
-import ./village { open_with, seek }
+import ./testing/fixes_steps { add_fix, fit, open_fixes, spreadsheet }
+import ./testing/steps { open_with, said, seek }
 
 const textures = 500
 const buildings = 10_000

@@ -1,7 +1,8 @@
 // Long names, in each place where the page shows one.
 import test_tabs { BrowserTab, css }
-import ./views/fixes_steps { add_fix, asset, in_view, minute_of, said, spreadsheet }
-import ./village { open_with, seek }
+import ./testing/fixes_steps { add_fix, spreadsheet }
+import ./testing/recordings { asset, in_view, minute_of }
+import ./testing/steps { open_with, said, seek }
 
 with test_tabs
 

@@ -1,6 +1,7 @@
 import test_tabs { BrowserTab, css, open_tab }
-import ../house { house }
-import ../village { choose_file, desert, open_with, seek, track_of, village }
+import ../testing/house { house }
+import ../testing/steps { choose_file, click_at, open_with, seek, track_of }
+import ../testing/village { desert, village }
 
 with test_tabs
 
@@ -9,12 +10,6 @@ fn listed(tab: BrowserTab) -> List<Text> {
 }
 
 fn current(tab: BrowserTab) -> List<Text> { tab.texts(css(".row-link[aria-current]")) }
-
-fn click_at(tab: BrowserTab, track: Str, x: F64, y: F64) {
-  tab.point_at(css(track), x, y)
-  tab.pointer_down()
-  tab.pointer_up()
-}
 
 test "each late arrival is listed with its cause, its wait and how much earlier to ask" {
   tab = open_with(village)

@@ -1,5 +1,6 @@
 import test_tabs { css }
-import ../village { open_with, seek, village }
+import ../testing/steps { open_with, seek }
+import ../testing/village { village }
 
 with test_tabs
 

@@ -1,23 +1,22 @@
 import test_tabs { BrowserTab, css }
-import ../house { house }
-import ../village { choose_file, open_with, village }
+import ../testing/house { house }
+import ../testing/steps { choose_file, open_with, said }
+import ../testing/village { village }
 
 with test_tabs
-
-fn told(tab: BrowserTab, part: Str) -> Text { tab.texts(css(".explanation {part}")).join(" | ") }
 
 test "the inn's wait is put down to the queue, and to the crypt that was in it" {
   tab = open_with(village)
   tab.click("inn at 3.000 s")
-  expect told(tab, "header > :not(button)") == "inn | Stuck in the queue"
-  expect told(tab, ".story")
+  expect said(tab, ".explanation header > :not(button)") == "inn | Stuck in the queue"
+  expect said(tab, ".explanation .story")
     == "Needed at 3.000 s, and appeared 500 ms later. It needs brick, which was requested "
       + "2 s ahead and loads in 1.5 s, but waited 1 s in the queue. Loading at once would have left 500 ms to spare."
-  expect told(tab, ".advice")
+  expect said(tab, ".explanation .advice")
     == "Request brick 500 ms earlier. That's 2.5 s ahead of the need, at 0.500 s, "
       + "with the camera 95 m away in place of 85 m."
-  expect told(tab, ".outcome") == "500 ms late | in time | in time"
-  expect told(tab, ".rivals li > *") == "crypt | never seen | 1 s"
+  expect said(tab, ".explanation .outcome") == "500 ms late | in time | in time"
+  expect said(tab, ".explanation .rivals li > *") == "crypt | never seen | 1 s"
 }
 
 // The replays run from 0.5 s to 3.5 s, so a second is a third of their width.
@@ -34,19 +33,20 @@ test "the replays draw the load where it would have been" {
 
 test "the tower also queued, but an empty queue wouldn't have saved it" {
   tab = open_with(village)
-  expect told(tab, ".story")
+  expect said(tab, ".explanation .story")
     == "Needed at 5.000 s, and appeared 1.2 s later. It was requested only 200 ms ahead "
       + "and loads in 1.2 s, so even with no queue it would have been 1 s late."
-  expect told(tab, ".outcome") == "1.2 s late | 1 s late | in time"
+  expect said(tab, ".explanation .outcome") == "1.2 s late | 1 s late | in time"
 }
 
 test "the well was dropped, and never made it back into view" {
   tab = open_with(village)
   tab.click("well at 7.100 s")
-  expect told(tab, ".story")
+  expect said(tab, ".explanation .story")
     == "Needed at 7.100 s, and missing for all of the 200 ms that it had left in view. "
       + "It was dropped only 1.6 s before it was needed. Keeping it would have saved loading it again."
-  expect told(tab, ".advice strong") == "Keep it in memory, or request it 300 ms earlier."
+  expect said(tab, ".explanation .advice strong")
+    == "Keep it in memory, or request it 300 ms earlier."
 }
 
 test "a late request takes the blame from the queue, and the queued part is still listed" {
@@ -54,13 +54,14 @@ test "a late request takes the blame from the queue, and the queued part is stil
     village.replace(`500, "started": 500, "loaded": 1000`, `2900, "started": 2900, "loaded": 3200`)
   )
   tab.click("inn at 3.000 s")
-  expect told(tab, "header > :not(button)") == "inn | Requested too late"
-  expect told(tab, ".other-delays li > *") == "brick | Stuck in the queue | 500 ms late"
+  expect said(tab, ".explanation header > :not(button)") == "inn | Requested too late"
+  expect said(tab, ".explanation .other-delays li > *")
+    == "brick | Stuck in the queue | 500 ms late"
 
   // The inn alone, 200 ms earlier, would still wait for its brick. The table gives the larger.
-  expect told(tab, ".advice strong")
+  expect said(tab, ".explanation .advice strong")
     == "Request it 200 ms earlier. | Also request brick 500 ms earlier."
-  expect told(tab, ".outcome") == "200 ms late | 200 ms late | in time"
+  expect said(tab, ".explanation .outcome") == "200 ms late | 200 ms late | in time"
   expect tab.texts(css(".arrivals tbody tr:has(.row-link)"))[0]
     == "3.000 s inn Request 500 ms 500 ms"
 }
@@ -72,18 +73,19 @@ test "several other missing parts are advised on together, by the one that came 
       .replace(`["brick"]`, `["brick", "cart"]`)
   )
   tab.click("inn at 3.000 s")
-  expect told(tab, ".advice strong")
+  expect said(tab, ".explanation .advice strong")
     == "Request it 200 ms earlier. | Also request the 2 other missing parts 600 ms earlier."
-  expect told(tab, ".other-delays .quiet") == "600 ms late | 500 ms late"
+  expect said(tab, ".explanation .other-delays .quiet") == "600 ms late | 500 ms late"
 }
 
 test "a request that never finished gets a count of its own, and no advice" {
   tab = open_with(village)
-  expect not tab.has_text(css(".cause-counts"), "Never finished") and told(tab, ".advice") != ""
+  expect not tab.has_text(css(".cause-counts"), "Never finished")
+    and said(tab, ".explanation .advice") != ""
   choose_file(tab, "cut.json", village.replace(`, "started": 5000, "loaded": 6200`, ""))
   expect tab.is_visible("Never finished: 1")
-    and told(tab, "header > :not(button)") == "tower | Never finished"
-  expect told(tab, ".advice") == "" and tab.is_visible("unknown")
+    and said(tab, ".explanation header > :not(button)") == "tower | Never finished"
+  expect said(tab, ".explanation .advice") == "" and tab.is_visible("unknown")
 }
 
 test "a request that was canceled and made again is advised on by the one that finished" {
@@ -93,9 +95,10 @@ test "a request that was canceled and made again is advised on by the one that f
       `{"requested": 4800, "dropped": 5100}, {"requested": 5200, "loaded": 6200}`,
     )
   )
-  expect told(tab, "header > :not(button)") == "tower | Never finished"
-  expect told(tab, ".story").ends_with("The request that did finish was made at 5.200 s.")
-  expect told(tab, ".advice strong") == "Request it 1.2 s earlier."
+  expect said(tab, ".explanation header > :not(button)") == "tower | Never finished"
+  expect said(tab, ".explanation .story")
+    .ends_with("The request that did finish was made at 5.200 s.")
+  expect said(tab, ".explanation .advice strong") == "Request it 1.2 s earlier."
   expect not tab.is_visible("unknown")
 }
 
@@ -107,10 +110,11 @@ test "a part that's dropped partway through a wait is named, and the advice is t
       `"loaded": 1000, "dropped": 3200}, {"requested": 5000, "loaded": 5800}`,
     )
   )
-  expect told(tab, ".story").starts_with("Needed at 3.000 s, and appeared 2.8 s later.")
-  expect told(tab, ".advice strong")
+  expect said(tab, ".explanation .story")
+    .starts_with("Needed at 3.000 s, and appeared 2.8 s later.")
+  expect said(tab, ".explanation .advice strong")
     == "Request brick 500 ms earlier. | Also keep inn in memory, since it was dropped during the wait."
-  expect told(tab, ".setbacks li > *") == "inn | at 3.200 s, for 2.6 s of it"
+  expect said(tab, ".explanation .setbacks li > *") == "inn | at 3.200 s, for 2.6 s of it"
 }
 
 // The cart is there when the tower is needed, but goes at 5.5 s, and the crypt at 5.1 s.
@@ -121,9 +125,9 @@ test "several parts that are dropped during a wait are listed in order, and advi
       .replace(`"dropped": 9500`, `"dropped": 5500`)
       .replace(`"dropped": 8000}`, `"dropped": 5100}, {"requested": 5200, "loaded": 5300}`)
   )
-  expect told(tab, ".setbacks li > *")
+  expect said(tab, ".explanation .setbacks li > *")
     == "crypt | at 5.100 s, for 200 ms of it | cart | at 5.500 s, for 4.5 s of it"
-  expect told(tab, ".advice strong")
+  expect said(tab, ".explanation .advice strong")
     == "Request it 1.2 s earlier. | Also keep the 2 parts that were dropped during the wait in memory."
 }
 
@@ -131,7 +135,7 @@ test "a wait that's cut off is timed to the recording's end" {
   tab = open_with(
     village.replace(`, "started": 5000, "loaded": 6200`, "").replace(`, "loaded": 7400`, "")
   )
-  expect told(tab, ".rivals li > *") == "well | 3 s"
+  expect said(tab, ".explanation .rivals li > *") == "well | 3 s"
 }
 
 test "a part that's dropped twice during a wait is listed twice, and advised on once" {
@@ -141,28 +145,28 @@ test "a part that's dropped twice during a wait is listed twice, and advised on 
       `"loaded": 1000, "dropped": 3100}, {"requested": 3100, "loaded": 3200, "dropped": 3300}`,
     )
   )
-  expect told(tab, ".setbacks .quiet")
+  expect said(tab, ".explanation .setbacks .quiet")
     == "at 3.100 s, for 100 ms of it | at 3.300 s, for 2.7 s of it"
-  expect told(tab, ".advice")
+  expect said(tab, ".explanation .advice")
     .ends_with("Also keep inn in memory, since it was dropped during the wait.")
 }
 
-fn bars(tab: BrowserTab) -> Text { told(tab, ".replays > .quiet") }
+fn bars(tab: BrowserTab) -> Text { said(tab, ".explanation .replays > .quiet") }
 
 test "a load with no recorded start is timed from its request, and isn't replayed with no queue" {
   tab = open_with(house(`{"requested": 8000, "loaded": 10500}`))
-  expect told(tab, "header > :not(button)") == "house | Requested too late"
-  expect told(tab, ".story")
+  expect said(tab, ".explanation header > :not(button)") == "house | Requested too late"
+  expect said(tab, ".explanation .story")
     == "Needed at 10.000 s, and appeared 500 ms later. It was requested 2 s ahead, and took 2.5 s "
       + "from request to loaded. Its start wasn't recorded, so some of that may have been in the queue."
-  expect told(tab, ".advice strong") == "Request it 500 ms earlier."
+  expect said(tab, ".explanation .advice strong") == "Request it 500 ms earlier."
   expect bars(tab) == "As recorded | Asked in time"
-  expect told(tab, ".outcome") == "500 ms late | in time"
+  expect said(tab, ".explanation .outcome") == "500 ms late | in time"
 }
 
 test "a start that equals the request is a recorded one" {
   tab = open_with(house(`{"requested": 8000, "started": 8000, "loaded": 10500}`))
-  expect told(tab, ".story")
+  expect said(tab, ".explanation .story")
     == "Needed at 10.000 s, and appeared 500 ms later. It was requested only 2 s ahead "
       + "and loads in 2.5 s, so even with no queue it would have been 500 ms late."
   expect bars(tab) == "As recorded | With no queue | Asked in time"
@@ -170,7 +174,7 @@ test "a start that equals the request is a recorded one" {
 
 test "the queue isn't suggested for a request that came after the need" {
   tab = open_with(house(`{"requested": 10200, "loaded": 10500}`))
-  expect told(tab, ".story")
+  expect said(tab, ".explanation .story")
     == "Needed at 10.000 s, and appeared 500 ms later. It wasn't requested until 200 ms after it was needed."
   expect bars(tab) == "As recorded | Asked in time"
 }
@@ -179,22 +183,22 @@ test "the queue isn't suggested for a request that came after the need" {
 test "a load with no recorded start may have spent less of another's wait loading" {
   tab = open_with(village.replace(`900, "started": 1000,`, "900,"))
   tab.click("inn at 3.000 s")
-  expect told(tab, ".rivals li > *") == "crypt | never seen | up to 1 s"
+  expect said(tab, ".explanation .rivals li > *") == "crypt | never seen | up to 1 s"
 }
 
 test "a request that was canceled just before the need is named, whether or not another came" {
   canceled = `{"requested": 5000, "started": 9000, "dropped": 9800}`
   named = "A request made at 5.000 s was canceled at 9.800 s, and letting it finish might have been enough."
   tab = open_with(house(canceled + `, {"requested": 10000, "started": 10000, "loaded": 11000}`))
-  expect told(tab, "header > :not(button)") == "house | Requested too late"
-  expect told(tab, ".story")
+  expect said(tab, ".explanation header > :not(button)") == "house | Requested too late"
+  expect said(tab, ".explanation .story")
     == "Needed at 10.000 s, and appeared 1 s later. It wasn't requested again until the moment that it was needed. {named}"
-  expect told(tab, ".advice strong") == "Request it 1 s earlier."
+  expect said(tab, ".explanation .advice strong") == "Request it 1 s earlier."
   choose_file(tab, "once.json", house(canceled))
-  expect told(tab, "header > :not(button)") == "house | Requested too late"
-  expect told(tab, ".story")
+  expect said(tab, ".explanation header > :not(button)") == "house | Requested too late"
+  expect said(tab, ".explanation .story")
     .ends_with("It was never loaded, and had no request open then or later. {named}")
-  expect told(tab, ".advice") == "" and tab.is_visible("unknown")
+  expect said(tab, ".explanation .advice") == "" and tab.is_visible("unknown")
 }
 
 test "a cancel is named up to the last millisecond of Too soon, and follows a change of it" {
@@ -203,11 +207,11 @@ test "a cancel is named up to the last millisecond of Too soon, and follows a ch
   queued = "Needed at 10.000 s, and appeared 500 ms later. It was requested 2 s ahead and loads in 500 ms, "
     + "but waited 2 s in the queue. Loading at once would have left 1.5 s to spare."
   tab = open_with(house(loads))
-  expect told(tab, "header > :not(button)") == "house | Stuck in the queue"
-  expect told(tab, ".story")
+  expect said(tab, ".explanation header > :not(button)") == "house | Stuck in the queue"
+  expect said(tab, ".explanation .story")
     == "{queued} A request made at 1.000 s was canceled at 5.000 s, and letting it finish might have been enough."
   choose_file(tab, "sooner.json", house(loads.replace("5000", "4999")))
-  expect told(tab, ".story") == queued
+  expect said(tab, ".explanation .story") == queued
   tab.type("Too soon:", "10 s")
-  expect told(tab, ".story").contains("canceled at 4.999 s")
+  expect said(tab, ".explanation .story").contains("canceled at 4.999 s")
 }

@@ -1,8 +1,9 @@
 import json
 import test_tabs { BrowserTab, css, wait }
-import ../house { house }
 import ../sample/streamer
-import ../village { choose_file, open_with, village }
+import ../testing/house { house }
+import ../testing/steps { choose_file, download_rows, open_with, said }
+import ../testing/village { village }
 import ./guide
 
 with test_tabs
@@ -26,11 +27,14 @@ test "a filter can still be turned off when a change of grace leaves it nothing"
   expect tab.count(css("[aria-label=Findings] .row-link")) == 3
 }
 
+fn spreadsheet_of_arrivals(tab: BrowserTab) -> List<Text> {
+  download_rows(tab, "Download all late arrivals as CSV")
+}
+
 test "the spreadsheet has every late arrival, whichever are listed" {
   tab = open_with(village)
   tab.click("Stuck in the queue: 1")
-  tab.click("Download all late arrivals as CSV")
-  expect tab.downloads()[0].text().replace("\u{feff}", "").lines() == [
+  expect spreadsheet_of_arrivals(tab) == [
     "needed_ms,asset,cause,blamed_asset,missing_ms,ask_earlier_ms",
     "3000,inn,Stuck in the queue,brick,500,500",
     "5000,tower,Requested too late,tower,1200,1200",
@@ -44,25 +48,22 @@ test "the spreadsheet gives the table's head start, and leaves an unknown one bl
       .replace(`500, "started": 500, "loaded": 1000`, `2900, "started": 2900, "loaded": 3200`)
       .replace(`, "started": 5000, "loaded": 6200`, "")
   )
-  tab.click("Download all late arrivals as CSV")
-  expect tab.downloads()[0].text().lines()[1..3]
+  expect spreadsheet_of_arrivals(tab)[1..3]
     == ["3000,inn,Requested too late,inn,500,500", "5000,tower,Never finished,tower,5000,"]
 }
-
-fn notice(tab: BrowserTab) -> Text { tab.texts(css(".unrecorded")).join(" | ") }
 
 test "a notice counts the loads with no recorded start, whichever tab or cause is chosen" {
   tab = open_with(house(`{"requested": 8000, "loaded": 10500}`))
   for control in ["Stuck in the queue: 0", "Ask earlier?", "Late arrivals"] {
     tab.click(control)
-    expect notice(tab)
+    expect said(tab, ".unrecorded")
       == "Loads with no recorded start: 1 of 1. Their time in the queue is being counted as loading and as held."
   }
 
   choose_file(tab, "after.json", house(`{"requested": 10200, "loaded": 10500}`))
-  expect notice(tab).contains(" 1 of 1.")
+  expect said(tab, ".unrecorded").contains(" 1 of 1.")
   choose_file(tab, "example.json", guide.example)
-  expect notice(tab).contains(" 1 of 2.")
+  expect said(tab, ".unrecorded").contains(" 1 of 2.")
 }
 
 test "there's no notice if each load that has `loaded` has `started`" {
@@ -72,7 +73,7 @@ test "there's no notice if each load that has `loaded` has `started`" {
     (`{"requested": 8000}`, "Never finished: 1"),
   ] {
     tab = open_with(house(loads))
-    expect tab.is_visible(counted) and notice(tab) == ""
+    expect tab.is_visible(counted) and said(tab, ".unrecorded") == ""
   }
 }
 
@@ -88,10 +89,11 @@ fn sample_without_starts() -> Text {
 test "the sample with no starts has a notice, until the sample itself is opened" {
   tab = open_with(sample_without_starts())
   expect tab.texts(css(".cause-counts strong")) == ["26", "0", "17"]
-  expect notice(tab).contains(" 154 of 154.")
+  expect said(tab, ".unrecorded").contains(" 154 of 154.")
   tab.click("Guide")
   tab.click("Open the sample")
-  expect tab.texts(css(".cause-counts strong")) == ["3", "23", "17"] and notice(tab) == ""
+  expect tab.texts(css(".cause-counts strong")) == ["3", "23", "17"]
+    and said(tab, ".unrecorded") == ""
 }
 
 test "the notice doesn't push the chosen arrival out of the table" {

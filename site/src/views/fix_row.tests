@@ -1,8 +1,8 @@
 import test_tabs { css, open_tab }
-import ../village { choose_file, village }
-import ./fixes_steps {
-  add_fix, asset, fit, in_view, left, minute_of, open_fixes, said, set_amount, spreadsheet,
-}
+import ../testing/fixes_steps { add_fix, fit, left, open_fixes, set_amount, spreadsheet }
+import ../testing/recordings { asset, in_view, minute_of }
+import ../testing/steps { choose_file, said }
+import ../testing/village { village }
 
 with test_tabs
 

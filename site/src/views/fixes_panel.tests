@@ -1,9 +1,10 @@
 import test_tabs { BrowserTab, css, open_tab }
-import ../village { choose_file, desert, seek, village }
-import ./fixes_steps {
-  add_fix, asset, held_at, in_view, left, minute_of, open_fixes, said, set_amount, set_target,
-  spreadsheet,
+import ../testing/fixes_steps {
+  add_fix, held_at, left, open_fixes, set_amount, set_target, spreadsheet,
 }
+import ../testing/recordings { asset, in_view, minute_of }
+import ../testing/steps { choose_file, said, seek }
+import ../testing/village { desert, village }
 
 with test_tabs
 

@@ -1,5 +1,6 @@
 import test_tabs { css, open_tab, role }
-import ../village { choose_file, open_with, village }
+import ../testing/steps { choose_file, open_with }
+import ../testing/village { village }
 
 with test_tabs
 

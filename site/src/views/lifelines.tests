@@ -1,5 +1,6 @@
 import test_tabs { BrowserTab, css }
-import ../village { desert, open_with, seek, track_of, village }
+import ../testing/steps { drag_along, open_with, seek, track_of }
+import ../testing/village { desert, village }
 
 with test_tabs
 
@@ -60,10 +61,7 @@ test "a drag pans the lifelines and leaves the playhead, and a click moves it" {
   tab = open_with(village)
   seek(tab, 5000)
   tab.click("Zoom in on the timeline")
-  tab.point_at(css(track_of("crypt")), 100.0, 12.0)
-  tab.pointer_down()
-  tab.point_at(css(track_of("crypt")), 900.0, 12.0)
-  tab.pointer_up()
+  drag_along(tab, track_of("crypt"), (100.0, 12.0), (900.0, 12.0))
   expect drawn(tab, "crypt", "loading") == "M200 16H400" and tab.texts(css(".clock")) == ["5.000 s"]
   tab.click(css(track_of("crypt")))
   expect ((tab.value("Time").to_int() else 0) - 2500).abs() < 10

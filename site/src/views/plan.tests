@@ -1,5 +1,6 @@
 import test_tabs { BoundingBox, BrowserTab, css, open_tab, wait }
-import ../village { choose_file, desert, open_with, seek, track_of, village }
+import ../testing/steps { choose_file, click_at, drag_along, open_with, seek, track_of }
+import ../testing/village { desert, village }
 
 with test_tabs
 
@@ -14,12 +15,6 @@ const inn = "M107 95L117 95L117 85L107 85Z"
 const crypt = "M67 165L77 165L77 155L67 155Z"
 
 fn drawn(tab: BrowserTab, mark: Str) -> Text { tab.attribute(css(".plan {mark}"), "d") else "" }
-
-fn click_at(tab: BrowserTab, x: F64, y: F64) {
-  tab.point_at(css(picture), x, y)
-  tab.pointer_down()
-  tab.pointer_up()
-}
 
 test "each footprint is colored by where its asset stands" {
   tab = open_village()
@@ -51,19 +46,16 @@ test "the brighter stretch of the route is the one that the timeline shows" {
 
 test "a click chooses the asset under it, or else goes to that part of the route" {
   tab = open_village()
-  click_at(tab, 72.0, 160.0)
+  click_at(tab, picture, 72.0, 160.0)
   expect tab.texts(css(".asset-details h2")) == ["crypt"]
     and tab.texts(css(".clock")) == ["5.000 s"]
-  click_at(tab, 172.0, 100.0)
+  click_at(tab, picture, 172.0, 100.0)
   expect ((tab.value("Time").to_int() else 0) - 8000).abs() < 100
 }
 
 test "dragging the plan chooses nothing" {
   tab = open_village()
-  tab.point_at(css(picture), 172.0, 100.0)
-  tab.pointer_down()
-  tab.point_at(css(picture), 72.0, 160.0)
-  tab.pointer_up()
+  drag_along(tab, picture, (172.0, 100.0), (72.0, 160.0))
   expect tab.texts(css(".explanation h2")) == ["tower"] and tab.texts(css(".clock")) == ["5.000 s"]
 }
 
@@ -150,9 +142,7 @@ test "F undoes a zoom that was made by hand" {
 
 test "a click on the timeline zooms the plan too, until a recording is opened" {
   tab = open_with(drive(300_000))
-  tab.point_at(css(".late-strip svg"), 500.0, 4.0)
-  tab.pointer_down()
-  tab.pointer_up()
+  click_at(tab, ".late-strip svg", 500.0, 4.0)
   expect scale(tab) == ["20 m"]
   choose_file(tab, "run.json", drive(100_000))
   expect scale(tab) == ["2,000 m"]
@@ -164,9 +154,7 @@ test "a click on the zoomed plan chooses the asset under it" {
   tab.click("barn at 300.000 s")
   wait(1s)
   (barn, frame) = (on_screen(tab, ".ring"), tab.bounding_box(css(".drawing")))
-  tab.point_at(css(".drawing"), barn.x - frame.x, barn.y - frame.y)
-  tab.pointer_down()
-  tab.pointer_up()
+  click_at(tab, ".drawing", barn.x - frame.x, barn.y - frame.y)
   expect tab.texts(css(".asset-details h2")) == ["barn"]
   expect on_screen(tab, ".ring").distance_to(barn) < 1.0
 }
@@ -253,9 +241,7 @@ test "choosing the same asset brings it back, and a click on its lifeline loses 
   expect is_in_sight(tab, ".ring") and is_in_sight(tab, ".arrow") and scale(tab) == ["100 m"]
 
   for _ in 0..12 { tab.press("s") }
-  tab.point_at(css(track_of("barn")), 10.0, 12.0)
-  tab.pointer_down()
-  tab.pointer_up()
+  click_at(tab, track_of("barn"), 10.0, 12.0)
   expect (tab.value("Time").to_int() else 300_000) < 290_000
   expect is_in_sight(tab, ".ring") and is_in_sight(tab, ".arrow")
 }
@@ -333,10 +319,7 @@ fn zoom_by(tab: BrowserTab, way: Zooming) {
   }
 
   if way == :drag {
-    tab.point_at(frame, 150.0, 80.0)
-    tab.pointer_down()
-    tab.point_at(frame, 50.0, 40.0)
-    tab.pointer_up()
+    drag_along(tab, ".zoomable-frame", (150.0, 80.0), (50.0, 40.0))
   }
 }
 

@@ -1,5 +1,6 @@
 import test_tabs { BrowserTab, css, open_tab }
-import ../village { choose_file, desert, open_with, seek, village }
+import ../testing/steps { choose_file, drag_along, open_with, seek }
+import ../testing/village { desert, village }
 
 with test_tabs
 
@@ -50,10 +51,7 @@ test "the wheel zooms over the chart" {
 
 test "a drag past the end stops there, and the playhead stays once it's let go" {
   tab = open_with(village)
-  tab.point_at(css(chart), 500.0, 50.0)
-  tab.pointer_down()
-  tab.point_at(css(chart), 1010.0, 50.0)
-  tab.pointer_up()
+  drag_along(tab, chart, (500.0, 50.0), (1010.0, 50.0))
   tab.point_at(css(chart), 100.0, 50.0)
   expect tab.texts(css(".clock")) == ["9.999 s"]
 }

@@ -1,5 +1,6 @@
 import test_tabs { BrowserTab, css, wait }
-import ../village { choose_file, desert, open_with, seek, village }
+import ../testing/steps { choose_file, open_with, seek }
+import ../testing/village { desert, village }
 
 with test_tabs
 

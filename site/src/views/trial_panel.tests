@@ -1,6 +1,7 @@
 import test_tabs { BrowserTab, css }
-import ../house { house }
-import ../village { choose_file, desert, open_with, seek, village }
+import ../testing/house { house }
+import ../testing/steps { choose_file, open_with, seek }
+import ../testing/village { desert, village }
 
 with test_tabs
 

@@ -7,7 +7,6 @@
 //
 //   From (s)    0   0.5    1    2   3.5    5   5.5    7    8    9   9.5
 //   Held (MiB)  2    10   42   58    59   63    61   63   31    7     6
-import test_tabs { BrowserTab, css, open_tab }
 
 pub const village = `
   {
@@ -39,18 +38,3 @@ pub const village = `
 // A route with nothing along it.
 pub const desert =
   `{"route": [{"time": 0, "x": 0, "y": 0}, {"time": 1000, "x": 0, "y": 0}], "assets": []}`
-
-pub fn choose_file(tab: BrowserTab, name: Str, contents: [u8]) {
-  tab.add_file(name, "application/json", contents)
-  tab.type(css("input[type=file]"), name)
-}
-
-pub fn open_with(recording: Str) -> BrowserTab {
-  tab = open_tab("/")
-  choose_file(tab, "run.json", recording)
-  tab
-}
-
-pub fn seek(tab: BrowserTab, time: Int) { tab.type("Time", "{time}") }
-
-pub fn track_of(name: Str) -> Text { "svg[aria-label='Lifeline of {name}']" }
