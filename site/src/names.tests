@@ -12,7 +12,9 @@ const second = "{warehouse}02.uasset"
 const oak = "/Game/Oak_(2)"
 
 fn open_late(names: [Str]) -> BrowserTab {
-  tab = open_with(minute_of(names.map(name => asset(name, ["9000/9000/10500/-"], more: in_view))))
+  tab = open_with(
+    minute_of(names.map(name => asset(name, ["9000/9000/10500/-"], visible: in_view)))
+  )
   tab.resize(1280, 720)
   tab
 }
@@ -59,9 +61,9 @@ test "searching, sorting and the spreadsheet use the whole name" {
 // The first is late for two parts, one of which queues behind the last, and loses a third
 // meanwhile.
 fn long_names_in_every_role() -> Text {
-  needs = [2, 3, 4].map(number => "\"{warehouse}{number}\"").join(", ")
+  needs: [Str] = ["{warehouse}2", "{warehouse}3", "{warehouse}4"]
   minute_of([
-    asset(first, ["0/0/100/-"], more: "{in_view}, \"needs\": [{needs}]"),
+    asset(first, ["0/0/100/-"], needs: needs, visible: in_view),
     asset("{warehouse}2", ["9000/10500/11000/-"]),
     asset("{warehouse}3", ["9000/10100/10200/-"]),
     asset("{warehouse}4", ["0/0/100/10300", "10400/10400/10500/-"]),

@@ -1,25 +1,64 @@
-// Short ways to write a small recording.
+// The one way in which the page tests write a small recording.
+import json
+import ../files/format { AssetEntry, LoadEntry, PlaceEntry, RecordingFile, RoutePoint, Time }
 
-pub const in_view = `, "visible": [[10000, 20000]]`
+// A load is written as "requested/started/loaded/dropped", with a dash for what's left out.
+fn load(written: Str) -> LoadEntry {
+  [requested, started, loaded, dropped] =
+    written.split('/').list() else panic("a load has four events")
 
-// A load is written as "requested/started/loaded/dropped", with a dash for what's left out. `more`
-// is any more fields, each with a comma before it.
-pub fn asset(name: Str, loads: [Str], mebibytes: Int = 1, more: Str = "") -> Text {
-  events = ["requested", "started", "loaded", "dropped"]
-  written = loads.map(load => {
-    var fields = List<Text>()
-    for at, time in load.split('/').list() {
-      if time != "-" { fields.push("\"{events[at]}\": {time}") }
-    }
-
-    "\{{fields.join(", ")}}"
-  })
-
-  "\{\"name\": \"{name}\", \"bytes\": {mebibytes << 20}, \"loads\": [{written.join(", ")}]{more}}"
+  LoadEntry {
+    requested: time_of(requested) else panic("a load has a request"),
+    started: time_of(started),
+    loaded: time_of(loaded),
+    dropped: time_of(dropped),
+  }
 }
 
-pub fn minute_of(assets: [Text], budget_mebibytes: Int? = none) -> Text {
-  route = `[{"time": 0, "x": 0, "y": 0}, {"time": 60000, "x": 600, "y": 0}]`
-  budget = budget_mebibytes.map(size => "\"budget\": {size << 20}, ") else ""
-  "\{{budget}\"route\": {route}, \"assets\": [{assets.join(", ")}]}"
+fn time_of(event: Str) -> Time? {
+  if event == "-" { return none }
+  Time(event.to_int() else panic("an event is a time or a dash"))
+}
+
+pub fn asset(
+  name: Str,
+  loads: [Str],
+  mebibytes: Int = 1,
+  kind: Str = "",
+  needs: [Str] = [],
+  visible: [(Time, Time)] = [],
+  place: PlaceEntry? = none,
+) -> AssetEntry {
+  AssetEntry {
+    name,
+    kind,
+    bytes: mebibytes << 20,
+    needs: needs.map(need => "{need}"),
+    place,
+    loads: loads.map(load),
+    visible,
+  }
+}
+
+pub const in_view: List<(Time, Time)> = [(10_000, 20_000)]
+
+// It takes 1 MiB, and is in view from 10 s until 20 s.
+pub fn house(loads: [Str], needs: [Str] = []) -> AssetEntry {
+  asset("house", loads, needs: needs, visible: in_view)
+}
+
+pub fn place_at(x: Int, y: Int) -> PlaceEntry { PlaceEntry { x: F64(x), y: F64(y) } }
+
+// Each stop is a time, and the camera's x and y then.
+pub fn route_through(stops: [(Time, Int, Int)]) -> List<RoutePoint> {
+  stops.map(((time, x, y)) => RoutePoint { time, x: F64(x), y: F64(y) })
+}
+
+// The camera goes east for a minute, at 10 m a second.
+pub fn minute_of(assets: [AssetEntry], budget_mebibytes: Int? = none) -> Text {
+  json.encode(RecordingFile {
+    budget: budget_mebibytes.map(size => size << 20),
+    route: route_through([(0, 0, 0), (60_000, 600, 0)]),
+    assets,
+  })
 }

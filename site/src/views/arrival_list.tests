@@ -1,5 +1,5 @@
 import test_tabs { BrowserTab, css, open_tab }
-import ../testing/house { house }
+import ../testing/recordings { house, minute_of }
 import ../testing/steps { choose_file, click_at, open_with, seek, track_of }
 import ../testing/village { desert, village }
 
@@ -88,11 +88,10 @@ fn ticks_at_ends(tab: BrowserTab) -> List<Text?> {
   [ticks.first(), ticks.last()]
 }
 
-const canceled_then_late =
-  `{"requested": 2000, "dropped": 6000}, {"requested": 10000, "loaded": 11000}`
+const canceled_then_late = minute_of([house(["2000/-/-/6000", "10000/-/11000/-"])])
 
 test "going to an arrival takes in the canceled request that its explanation names, and no other" {
-  tab = open_with(house(canceled_then_late))
+  tab = open_with(canceled_then_late)
   tab.click("house at 10.000 s")
   expect ticks_at_ends(tab) == ["2 s", "12 s"]
   tab.type("Too soon:", "2 s")
@@ -101,7 +100,7 @@ test "going to an arrival takes in the canceled request that its explanation nam
 }
 
 test "a click on the timeline moves it only if such a request is out of sight" {
-  tab = open_with(house(canceled_then_late))
+  tab = open_with(canceled_then_late)
   click_at(tab, ".late-strip svg", 175.0, 4.0)
   expect ticks_at_ends(tab) == ["0 s", "60 s"]
   for _ in 0..4 { tab.click("Zoom in on the timeline") }

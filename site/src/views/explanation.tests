@@ -1,5 +1,5 @@
 import test_tabs { BrowserTab, css }
-import ../testing/house { house }
+import ../testing/recordings { house, minute_of }
 import ../testing/steps { choose_file, open_with, said }
 import ../testing/village { village }
 
@@ -154,7 +154,7 @@ test "a part that's dropped twice during a wait is listed twice, and advised on 
 fn bars(tab: BrowserTab) -> Text { said(tab, ".explanation .replays > .quiet") }
 
 test "a load with no recorded start is timed from its request, and isn't replayed with no queue" {
-  tab = open_with(house(`{"requested": 8000, "loaded": 10500}`))
+  tab = open_with(minute_of([house(["8000/-/10500/-"])]))
   expect said(tab, ".explanation header > :not(button)") == "house | Requested too late"
   expect said(tab, ".explanation .story")
     == "Needed at 10.000 s, and appeared 500 ms later. It was requested 2 s ahead, and took 2.5 s "
@@ -165,7 +165,7 @@ test "a load with no recorded start is timed from its request, and isn't replaye
 }
 
 test "a start that equals the request is a recorded one" {
-  tab = open_with(house(`{"requested": 8000, "started": 8000, "loaded": 10500}`))
+  tab = open_with(minute_of([house(["8000/8000/10500/-"])]))
   expect said(tab, ".explanation .story")
     == "Needed at 10.000 s, and appeared 500 ms later. It was requested only 2 s ahead "
       + "and loads in 2.5 s, so even with no queue it would have been 500 ms late."
@@ -173,7 +173,7 @@ test "a start that equals the request is a recorded one" {
 }
 
 test "the queue isn't suggested for a request that came after the need" {
-  tab = open_with(house(`{"requested": 10200, "loaded": 10500}`))
+  tab = open_with(minute_of([house(["10200/-/10500/-"])]))
   expect said(tab, ".explanation .story")
     == "Needed at 10.000 s, and appeared 500 ms later. It wasn't requested until 200 ms after it was needed."
   expect bars(tab) == "As recorded | Asked in time"
@@ -187,14 +187,14 @@ test "a load with no recorded start may have spent less of another's wait loadin
 }
 
 test "a request that was canceled just before the need is named, whether or not another came" {
-  canceled = `{"requested": 5000, "started": 9000, "dropped": 9800}`
+  canceled = "5000/9000/-/9800"
   named = "A request made at 5.000 s was canceled at 9.800 s, and letting it finish might have been enough."
-  tab = open_with(house(canceled + `, {"requested": 10000, "started": 10000, "loaded": 11000}`))
+  tab = open_with(minute_of([house([canceled, "10000/10000/11000/-"])]))
   expect said(tab, ".explanation header > :not(button)") == "house | Requested too late"
   expect said(tab, ".explanation .story")
     == "Needed at 10.000 s, and appeared 1 s later. It wasn't requested again until the moment that it was needed. {named}"
   expect said(tab, ".explanation .advice strong") == "Request it 1 s earlier."
-  choose_file(tab, "once.json", house(canceled))
+  choose_file(tab, "once.json", minute_of([house([canceled])]))
   expect said(tab, ".explanation header > :not(button)") == "house | Requested too late"
   expect said(tab, ".explanation .story")
     .ends_with("It was never loaded, and had no request open then or later. {named}")
@@ -202,15 +202,14 @@ test "a request that was canceled just before the need is named, whether or not 
 }
 
 test "a cancel is named up to the last millisecond of Too soon, and follows a change of it" {
-  loads =
-    `{"requested": 1000, "dropped": 5000}, {"requested": 8000, "started": 10000, "loaded": 10500}`
+  next = "8000/10000/10500/-"
   queued = "Needed at 10.000 s, and appeared 500 ms later. It was requested 2 s ahead and loads in 500 ms, "
     + "but waited 2 s in the queue. Loading at once would have left 1.5 s to spare."
-  tab = open_with(house(loads))
+  tab = open_with(minute_of([house(["1000/-/-/5000", next])]))
   expect said(tab, ".explanation header > :not(button)") == "house | Stuck in the queue"
   expect said(tab, ".explanation .story")
     == "{queued} A request made at 1.000 s was canceled at 5.000 s, and letting it finish might have been enough."
-  choose_file(tab, "sooner.json", house(loads.replace("5000", "4999")))
+  choose_file(tab, "sooner.json", minute_of([house(["1000/-/-/4999", next])]))
   expect said(tab, ".explanation .story") == queued
   tab.type("Too soon:", "10 s")
   expect said(tab, ".explanation .story").contains("canceled at 4.999 s")

@@ -1,7 +1,7 @@
 import json
 import test_tabs { BrowserTab, css, wait }
 import ../sample/streamer
-import ../testing/house { house }
+import ../testing/recordings { house, minute_of }
 import ../testing/steps { choose_file, download_rows, open_with, said }
 import ../testing/village { village }
 import ./guide
@@ -53,26 +53,26 @@ test "the spreadsheet gives the table's head start, and leaves an unknown one bl
 }
 
 test "a notice counts the loads with no recorded start, whichever tab or cause is chosen" {
-  tab = open_with(house(`{"requested": 8000, "loaded": 10500}`))
+  tab = open_with(minute_of([house(["8000/-/10500/-"])]))
   for control in ["Stuck in the queue: 0", "Ask earlier?", "Late arrivals"] {
     tab.click(control)
     expect said(tab, ".unrecorded")
       == "Loads with no recorded start: 1 of 1. Their time in the queue is being counted as loading and as held."
   }
 
-  choose_file(tab, "after.json", house(`{"requested": 10200, "loaded": 10500}`))
+  choose_file(tab, "after.json", minute_of([house(["10200/-/10500/-"])]))
   expect said(tab, ".unrecorded").contains(" 1 of 1.")
   choose_file(tab, "example.json", guide.example)
   expect said(tab, ".unrecorded").contains(" 1 of 2.")
 }
 
 test "there's no notice if each load that has `loaded` has `started`" {
-  for (loads, counted) in [
-    (`{"requested": 8000, "started": 8000, "loaded": 10500}`, "Requested too late: 1"),
-    (`{"requested": 8000, "started": 10000, "loaded": 10500}`, "Stuck in the queue: 1"),
-    (`{"requested": 8000}`, "Never finished: 1"),
+  for (load, counted) in [
+    ("8000/8000/10500/-", "Requested too late: 1"),
+    ("8000/10000/10500/-", "Stuck in the queue: 1"),
+    ("8000/-/-/-", "Never finished: 1"),
   ] {
-    tab = open_with(house(loads))
+    tab = open_with(minute_of([house([load])]))
     expect tab.is_visible(counted) and said(tab, ".unrecorded") == ""
   }
 }

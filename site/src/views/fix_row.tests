@@ -1,6 +1,6 @@
 import test_tabs { css, open_tab }
 import ../testing/fixes_steps { add_fix, fit, left, open_fixes, set_amount, spreadsheet }
-import ../testing/recordings { asset, in_view, minute_of }
+import ../testing/recordings { asset, house, minute_of }
 import ../testing/steps { choose_file, said }
 import ../testing/village { village }
 
@@ -31,8 +31,7 @@ test "three fixes cure all of the sample within its budget" {
 }
 
 test "Fit keeps an asset just until its next request, and replaces a bad amount" {
-  house = asset("house", ["0/0/100/9000", "12000/12000/13000/-"], more: in_view)
-  tab = open_fixes(minute_of([house]))
+  tab = open_fixes(minute_of([house(["0/0/100/9000", "12000/12000/13000/-"])]))
   add_fix(tab, "Everything", "Keep longer", 9000)
   set_amount(tab, 1, "soon")
   expect fit(tab, 1) == "3001" and said(tab, ".bad-amount") == ""
@@ -40,7 +39,7 @@ test "Fit keeps an asset just until its next request, and replaces a bad amount"
 
 test "a part that's dropped during the wait has to be kept, though “Ask earlier?” is content" {
   tab = open_fixes(minute_of([
-    asset("house", ["9000/9900/10400/-"], more: in_view + `, "needs": ["tex"]`),
+    house(["9000/9900/10400/-"], needs: ["tex"]),
     asset("tex", ["0/0/100/10200", "18000/18000/18100/-"]),
   ]))
   add_fix(tab, "Everything", "Request earlier", 400)
@@ -56,8 +55,8 @@ test "a part that's dropped during the wait has to be kept, though “Ask earlie
 fn beside_a_tower(budget_mebibytes: Int?) -> Text {
   minute_of(
     [
-      asset("house", ["9500/9500/10500/-"], more: in_view),
-      asset("shed", ["30000/30000/31000/-"], more: `, "visible": [[30000, 40000]]`),
+      house(["9500/9500/10500/-"]),
+      asset("shed", ["30000/30000/31000/-"], visible: [(30_000, 40_000)]),
       asset("tower", ["0/0/100/9000"], mebibytes: 100),
     ],
     budget_mebibytes: budget_mebibytes,

@@ -1,8 +1,9 @@
 import test_tabs { BrowserTab, css, open_tab }
+import ../files/format { AssetEntry }
 import ../testing/fixes_steps {
   add_fix, held_at, left, open_fixes, set_amount, set_target, spreadsheet,
 }
-import ../testing/recordings { asset, in_view, minute_of }
+import ../testing/recordings { asset, house, in_view, minute_of }
 import ../testing/steps { choose_file, said, seek }
 import ../testing/village { desert, village }
 
@@ -54,9 +55,7 @@ test "the arrivals that are left keep their order through a moment when all are 
 }
 
 test "an asset that's ready when it's needed isn't cured unless it stays" {
-  tab = open_fixes(minute_of([
-    asset("house", ["0/0/100/9000", "12000/12000/13000/-"], more: in_view),
-  ]))
+  tab = open_fixes(minute_of([house(["0/0/100/9000", "12000/12000/13000/-"])]))
   expect left(tab) == ["house 3 s"]
   add_fix(tab, "Everything", "Keep longer", 2000)
   expect said(tab, ".cured") == "0 of 1 cured." and left(tab) == ["house 2 s"]
@@ -71,21 +70,21 @@ test "an asset that's ready when it's needed isn't cured unless it stays" {
 
 test "a cancel isn't put off, but an asset that's kept stays through it" {
   later = ["5000/9000/-/9800", "10000/10000/11000/-"]
-  tab = open_fixes(minute_of([asset("house", later, more: in_view)]))
+  tab = open_fixes(minute_of([house(later)]))
   add_fix(tab, "Everything", "Keep longer", 5000)
   expect left(tab) == ["house 1 s"] and held_at(tab, 9900) == "0 B"
-  choose_file(tab, "2.json", minute_of([asset("house", ["0/0/100/4000"] + later, more: in_view)]))
+  choose_file(tab, "2.json", minute_of([house(["0/0/100/4000"] + later)]))
   set_amount(tab, 1, "1000")
   expect left(tab) == ["house 1 s"]
   set_amount(tab, 1, "1001")
   expect said(tab, ".cured") == "1 of 1 cured." and held_at(tab, 9900) == "1.0 MiB"
 }
 
-fn town() -> List<Text> {
+fn town() -> List<AssetEntry> {
   [
-    asset("town/east/house", ["9000/9000/10200/-"], more: in_view + `, "needs": ["brick"]`),
-    asset("brick", ["9000/9000/10500/-"], mebibytes: 16, more: `, "kind": "texture"`),
-    asset("township/hut", ["9000/9000/10300/-"], more: in_view),
+    asset("town/east/house", ["9000/9000/10200/-"], needs: ["brick"], visible: in_view),
+    asset("brick", ["9000/9000/10500/-"], mebibytes: 16, kind: "texture"),
+    asset("township/hut", ["9000/9000/10300/-"], visible: in_view),
   ]
 }
 
@@ -139,10 +138,9 @@ test "removing a fix leaves the others as they were" {
 }
 
 fn town_with_cellar() -> Text {
-  facts = `, "kind": "interior", "needs": ["brick", "moss"]`
   minute_of(
     town() + [
-      asset("cellar", ["0/0/100/-"], mebibytes: 50, more: facts),
+      asset("cellar", ["0/0/100/-"], mebibytes: 50, kind: "interior", needs: ["brick", "moss"]),
       asset("moss", ["0/0/100/-"], mebibytes: 8),
     ]
   )
@@ -179,8 +177,8 @@ fn totals(tab: BrowserTab, times: [Int]) -> List<Text> { times.map(time => held_
 
 fn house_of_brick() -> Text {
   minute_of([
-    asset("town/house", ["1000/1000/2000/30000"], more: in_view + `, "needs": ["brick"]`),
-    asset("brick", ["1000/1000/1500/35000"], mebibytes: 16, more: `, "kind": "texture"`),
+    asset("town/house", ["1000/1000/2000/30000"], needs: ["brick"], visible: in_view),
+    asset("brick", ["1000/1000/1500/35000"], mebibytes: 16, kind: "texture"),
   ])
 }
 
@@ -234,10 +232,11 @@ test "no sooner drop takes away a house that's on screen, or the brick that it's
 
 // The house's drops come 2,000 and 10,000 after it was last in view, and the brick's 3,000 after.
 fn house_seen_twice() -> Text {
-  facts = `, "visible": [[10000, 20000], [35000, 40000]], "needs": ["brick"]`
   minute_of([
-    asset("house", ["0/0/100/22000", "30000/30000/31000/50000"], more: facts),
-    asset("brick", ["0/0/100/43000"], mebibytes: 16, more: `, "kind": "texture"`),
+    asset("house", ["0/0/100/22000", "30000/30000/31000/50000"], needs: ["brick"], visible: [
+      (10_000, 20_000), (35_000, 40_000),
+    ]),
+    asset("brick", ["0/0/100/43000"], mebibytes: 16, kind: "texture"),
     asset("cellar", ["1000/2000/3000/5000"], mebibytes: 50),
   ])
 }
@@ -267,7 +266,7 @@ test "the tab says how many get less than was asked, but not of one that's kept 
 }
 
 test "an asset that's on screen until it's dropped gets nothing, and has no row" {
-  tab = open_fixes(minute_of([asset("house", ["0/0/100/20000"], more: in_view)]))
+  tab = open_fixes(minute_of([house(["0/0/100/20000"])]))
   add_fix(tab, "Everything", "Drop sooner", 4000)
   expect spreadsheet(tab).size == 1 and held_at(tab, 19_999) == "1.0 MiB"
   expect given_less(tab) == "1 asset gets"
@@ -290,7 +289,7 @@ test "each of the sample's assets is dropped only as much sooner as it can be" {
 
 test "a part is dropped sooner while its house is missing anyway, which can undo a cure" {
   tab = open_fixes(minute_of([
-    asset("house", ["19000/19000/21000/-"], more: in_view + `, "needs": ["brick"]`),
+    house(["19000/19000/21000/-"], needs: ["brick"]),
     asset("brick", ["0/0/100/22000"]),
   ]))
   add_fix(tab, "Asset: house", "Request earlier", 11_000)

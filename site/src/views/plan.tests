@@ -1,4 +1,7 @@
+import json
 import test_tabs { BoundingBox, BrowserTab, css, open_tab, wait }
+import ../files/format { RecordingFile }
+import ../testing/recordings { asset, in_view, place_at, route_through }
 import ../testing/steps { choose_file, click_at, drag_along, open_with, seek, track_of }
 import ../testing/village { desert, village }
 
@@ -82,11 +85,16 @@ test "a camera that will turn back looks ahead until it does" {
 // The camera goes 15 km east at 25 m a second. The barn is 100 m ahead of it when it's needed, was
 // requested 50 m before that, and had to be requested 15 m sooner.
 fn drive(needed: Int) -> Text {
-  route = `[{"time": 0, "x": 0, "y": 0}, {"time": 600000, "x": 15000, "y": 0}]`
-  barn = `"name": "barn", "bytes": 1, ` + "\"place\": \{\"x\": {needed / 40 + 100}, \"y\": -60}"
-  load = "\{\"requested\": {needed - 2000}, \"loaded\": {needed + 600}}"
-  seen = "[{needed}, {needed + 4000}]"
-  "\{\"route\": {route}, \"assets\": [\{{barn}, \"loads\": [{load}], \"visible\": [{seen}]}]}"
+  barn = asset(
+    "barn",
+    ["{needed - 2000}/-/{needed + 600}/-"],
+    visible: [(needed, needed + 4000)],
+    place: place_at(needed / 40 + 100, -60),
+  )
+  json.encode(RecordingFile {
+    route: route_through([(0, 0, 0), (600_000, 15_000, 0)]),
+    assets: [barn],
+  })
 }
 
 fn on_screen(tab: BrowserTab, mark: Str) -> Point {
@@ -247,14 +255,13 @@ test "choosing the same asset brings it back, and a click on its lifeline loses 
 }
 
 // The tower is so far from the route that no zoom has room for both. The barn is in a corner.
-const tower_and_barn = `
-  {"route": [{"time": 0, "x": 0, "y": 0}, {"time": 60000, "x": 900, "y": 0}],
-   "assets": [
-    {"name": "tower", "bytes": 1048576, "place": {"x": 150, "y": 400}, "visible": [[10000, 20000]],
-     "loads": [{"requested": 9000, "started": 9000, "loaded": 10500}]},
-    {"name": "barn", "bytes": 1048576, "place": {"x": 900, "y": 0},
-     "loads": [{"requested": 0, "started": 0, "loaded": 100}]}]}
-  `
+const tower_and_barn = json.encode(RecordingFile {
+  route: route_through([(0, 0, 0), (60_000, 900, 0)]),
+  assets: [
+    asset("tower", ["9000/9000/10500/-"], visible: in_view, place: place_at(150, 400)),
+    asset("barn", ["0/0/100/-"], place: place_at(900, 0)),
+  ],
+})
 
 test "at its widest, the plan has the camera and a chosen asset in sight" {
   set_time_limit(120s)

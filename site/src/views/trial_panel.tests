@@ -1,5 +1,5 @@
 import test_tabs { BrowserTab, css }
-import ../testing/house { house }
+import ../testing/recordings { asset, house, minute_of }
 import ../testing/steps { choose_file, open_with, seek }
 import ../testing/village { desert, village }
 
@@ -64,11 +64,7 @@ test "the trial says when a wait also had a drop, which it doesn't count" {
 }
 
 fn with_tower_started_at(time: Int) -> Text {
-  house(
-    `{"requested": 8000, "started": 10000, "loaded": 10500}`,
-    others: `, {"name": "tower", "bytes": 104857600, "loads": [{"requested": 59000, "started": `
-      + "{time}}]}",
-  )
+  minute_of([house(["8000/10000/10500/-"]), asset("tower", ["59000/{time}/-/-"], mebibytes: 100)])
 }
 
 test "a load that starts at the recording's last time is in no peak, until it's made earlier" {
