@@ -1,5 +1,8 @@
+import json
 import test_tabs { css, open_blank_tab, open_tab, role, wait }
-import ./testing/steps { choose_file, open_with }
+import ./files/format { RecordingFile }
+import ./testing/recordings { asset, with_needs }
+import ./testing/steps { choose_file, choose_recording, open_with }
 import ./testing/village { desert, village }
 
 with test_tabs
@@ -15,14 +18,15 @@ test "an opened recording is summed up" {
 
 test "a recording can be dropped on the page" {
   tab = open_tab("/")
-  tab.add_file("desert.json", "application/json", desert)
+  tab.add_file("desert.json", "application/json", json.encode(desert))
   tab.drop_files(css("h1"), ["desert.json"])
   expect tab.texts(css(".recording > *"))
     == ["desert.json", "1 s · 0 assets · 0 late arrivals · peak 0 B"]
 }
 
 test "nothing that the page draws is outside the part that takes a dropped file" {
-  tab = open_with("not a recording")
+  tab = open_tab("/")
+  choose_file(tab, "run.json", "not a recording")
   for control in ["Guide", "Close", "Ask earlier?"] {
     tab.click(control)
     expect tab.count(css(".dark > :not(.drop-zone)")) == 0
@@ -32,11 +36,11 @@ test "nothing that the page draws is outside the part that takes a dropped file"
 
 test "a bad file is explained and changes nothing, and can be opened once it's mended" {
   tab = open_with(village)
-  choose_file(tab, "next.json", village.replace(`["brick"]`, `["slate"]`))
+  choose_recording(tab, "next.json", with_needs(village, "inn", ["slate"]))
   expect tab.texts(css(".refusal p"))
     == ["next.json wasn't opened. “inn” needs “slate”, which isn't in the recording."]
   expect tab.is_visible("Village")
-  choose_file(tab, "next.json", village.replace("Village", "Hamlet"))
+  choose_recording(tab, "next.json", RecordingFile { ..village, name: "Hamlet" })
   expect tab.is_visible("Hamlet") and tab.count(css(".refusal")) == 0
 }
 
@@ -49,10 +53,11 @@ test "a file that isn't text is refused, until that's dismissed" {
 }
 
 // A recording of this many assets of the largest size, all held at once.
-fn petabytes(count: Int) -> Text {
-  rest = `"bytes": 1125899906842624, "loads": [{"requested": 0, "loaded": 0}]}`
-  assets = List.filled_by(count, n => "\{\"name\": \"{n}\", {rest}")
-  desert.replace("[]", "[{assets.join(", ")}]")
+fn petabytes(count: Int) -> RecordingFile {
+  RecordingFile {
+    ..desert,
+    assets: List.filled_by(count, n => asset("{n}", ["0/-/0/-"], mebibytes: 1 << 30)),
+  }
 }
 
 test "the largest total is exact, and sizes that add up to more are refused" {
@@ -61,7 +66,7 @@ test "the largest total is exact, and sizes that add up to more are refused" {
     == "1,152,921,504,606,846,976 bytes"
   expect tab.attribute(css(".total-line"), "d") == "M0 20H1000"
   for count in [1025, 9000] {
-    choose_file(tab, "{count}.json", petabytes(count))
+    choose_recording(tab, "{count}.json", petabytes(count))
     expect tab.texts(css(".refusal p"))
       == ["{count}.json wasn't opened. The assets' sizes add up to more than an exabyte."]
   }

@@ -1,6 +1,5 @@
 // A recording of a real game's size: ten minutes and 15 km, with a route point on every other
 // frame.
-import json
 import test_tabs { css, wait }
 import ./files/format { AssetEntry, Bytes, LoadEntry, PlaceEntry, RecordingFile, RoutePoint }
 import ./testing/fixes_steps { add_fix, fit, open_fixes, spreadsheet }
@@ -32,18 +31,18 @@ fn texture(number: Int) -> AssetEntry {
   }
 }
 
-fn large_recording(budget: Bytes? = none) -> Text {
+fn large_recording(budget: Bytes? = none) -> RecordingFile {
   route = List.filled_by(18_182, n => RoutePoint {
     time: n * 33,
     x: F64(n) * 0.825,
     y: (F64(n) / 99.0).sin(),
   })
 
-  json.encode(RecordingFile {
+  RecordingFile {
     budget,
     route,
     assets: List.filled_by(textures, n => texture(n)) + List.filled_by(buildings, n => building(n)),
-  })
+  }
 }
 
 test "ten thousand assets can be opened, played and zoomed" with test_tabs {

@@ -1,5 +1,6 @@
 // Long names, in each place where the page shows one.
 import test_tabs { BrowserTab, css }
+import ./files/format { RecordingFile }
 import ./testing/fixes_steps { add_fix, spreadsheet }
 import ./testing/recordings { asset, in_view, minute_of }
 import ./testing/steps { open_with, said, seek }
@@ -60,7 +61,7 @@ test "searching, sorting and the spreadsheet use the whole name" {
 
 // The first is late for two parts, one of which queues behind the last, and loses a third
 // meanwhile.
-fn long_names_in_every_role() -> Text {
+fn long_names_in_every_role() -> RecordingFile {
   needs: [Str] = ["{warehouse}2", "{warehouse}3", "{warehouse}4"]
   minute_of([
     asset(first, ["0/0/100/-"], needs: needs, visible: in_view),

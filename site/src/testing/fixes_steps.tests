@@ -1,8 +1,9 @@
 // Steps that set fixes in the Fixes tab, and read their result.
 import test_tabs { BrowserTab, css }
+import ../files/format { RecordingFile }
 import ./steps { download_rows, open_with, said, seek }
 
-pub fn open_fixes(recording: Str) -> BrowserTab {
+pub fn open_fixes(recording: RecordingFile) -> BrowserTab {
   tab = open_with(recording)
   tab.click("Fixes")
   tab

@@ -1,5 +1,4 @@
 // The one way in which the page tests write a small recording.
-import json
 import ../files/format { AssetEntry, LoadEntry, PlaceEntry, RecordingFile, RoutePoint, Time }
 
 // A load is written as "requested/started/loaded/dropped", with a dash for what's left out.
@@ -55,10 +54,36 @@ pub fn route_through(stops: [(Time, Int, Int)]) -> List<RoutePoint> {
 }
 
 // The camera goes east for a minute, at 10 m a second.
-pub fn minute_of(assets: [AssetEntry], budget_mebibytes: Int? = none) -> Text {
-  json.encode(RecordingFile {
+pub fn minute_of(assets: [AssetEntry], budget_mebibytes: Int? = none) -> RecordingFile {
+  RecordingFile {
     budget: budget_mebibytes.map(size => size << 20),
     route: route_through([(0, 0, 0), (60_000, 600, 0)]),
     assets,
-  })
+  }
+}
+
+// Each of these makes a copy that differs in one field of one asset, which has to be there.
+
+pub fn with_loads(take file: RecordingFile, name: Str, loads: [Str]) -> RecordingFile {
+  named(edit file, name).loads = loads.map(load)
+  file
+}
+
+pub fn with_needs(take file: RecordingFile, name: Str, needs: [Str]) -> RecordingFile {
+  named(edit file, name).needs = needs.map(need => "{need}")
+  file
+}
+
+pub fn with_visible(take file: RecordingFile, name: Str, visible: [(Time, Time)]) -> RecordingFile {
+  named(edit file, name).visible = visible
+  file
+}
+
+pub fn with_place(take file: RecordingFile, name: Str, place: PlaceEntry) -> RecordingFile {
+  named(edit file, name).place = place
+  file
+}
+
+fn named(file: RecordingFile, name: Str) -> edit AssetEntry {
+  file.assets[file.assets.find_where(it => it.name == name) else panic("no asset has that name")]
 }

@@ -1,14 +1,20 @@
 // Steps that any page test may take, whichever part of the page it's about.
+import json
 import test_tabs { BrowserTab, css, open_tab }
+import ../files/format { RecordingFile }
 
 pub fn choose_file(tab: BrowserTab, name: Str, contents: [u8]) {
   tab.add_file(name, "application/json", contents)
   tab.type(css("input[type=file]"), name)
 }
 
-pub fn open_with(recording: Str) -> BrowserTab {
+pub fn choose_recording(tab: BrowserTab, name: Str, recording: RecordingFile) {
+  choose_file(tab, name, json.encode(recording))
+}
+
+pub fn open_with(recording: RecordingFile) -> BrowserTab {
   tab = open_tab("/")
-  choose_file(tab, "run.json", recording)
+  choose_recording(tab, "run.json", recording)
   tab
 }
 

@@ -7,34 +7,61 @@
 //
 //   From (s)    0   0.5    1    2   3.5    5   5.5    7    8    9   9.5
 //   Held (MiB)  2    10   42   58    59   63    61   63   31    7     6
+import ../files/format { PlaceEntry, RecordingFile }
+import ./recordings { asset, place_at, route_through, with_loads }
 
-pub const village = `
-  {
-    "name": "Village",
-    "budget": 62914560,
-    "route": [{"time": 0, "x": 0, "y": 0}, {"time": 10000, "x": 200, "y": 0}],
-    "assets": [
-      {"name": "inn", "kind": "building", "bytes": 8388608, "needs": ["brick"],
-        "place": {"x": 100, "y": 30}, "visible": [[3000, 6000]],
-        "loads": [{"requested": 500, "started": 500, "loaded": 1000, "dropped": 9000}]},
-      {"name": "brick", "kind": "texture", "bytes": 16777216,
-        "loads": [{"requested": 1000, "started": 2000, "loaded": 3500, "dropped": 9000}]},
-      {"name": "crypt", "kind": "interior", "bytes": 33554432, "place": {"x": 60, "y": -40},
-        "loads": [{"requested": 900, "started": 1000, "loaded": 2000, "dropped": 8000}]},
-      {"name": "tower", "kind": "building", "bytes": 4194304,
-        "place": {"x": 200, "y": 40, "height": 40}, "visible": [[5000, 10000]],
-        "loads": [{"requested": 4800, "started": 5000, "loaded": 6200}]},
-      {"name": "well", "kind": "prop", "bytes": 2097152,
-        "place": {"x": 160, "y": -20}, "visible": [[0, 2000], [7100, 7300]],
-        "loads": [
-          {"requested": 0, "started": 0, "loaded": 0, "dropped": 5500},
-          {"requested": 7000, "started": 7000, "loaded": 7400}]},
-      {"name": "cart", "kind": "prop", "bytes": 1048576, "visible": [[4000, 4500]],
-        "loads": [{"requested": 2500, "started": 3500, "loaded": 3600, "dropped": 9500}]}
-    ]
-  }
-  `
+pub const village = RecordingFile {
+  name: "Village",
+  budget: 60 << 20,
+  route: route_through([(0, 0, 0), (10_000, 200, 0)]),
+  assets: [
+    asset(
+      "inn",
+      ["500/500/1000/9000"],
+      mebibytes: 8,
+      kind: "building",
+      needs: ["brick"],
+      visible: [(3000, 6000)],
+      place: place_at(100, 30),
+    ),
+    asset("brick", ["1000/2000/3500/9000"], mebibytes: 16, kind: "texture"),
+    asset(
+      "crypt",
+      ["900/1000/2000/8000"],
+      mebibytes: 32,
+      kind: "interior",
+      place: place_at(60, -40),
+    ),
+    asset(
+      "tower",
+      ["4800/5000/6200/-"],
+      mebibytes: 4,
+      kind: "building",
+      visible: [(5000, 10_000)],
+      place: PlaceEntry { ..place_at(200, 40), height: 40.0 },
+    ),
+    asset(
+      "well",
+      ["0/0/0/5500", "7000/7000/7400/-"],
+      mebibytes: 2,
+      kind: "prop",
+      visible: [(0, 2000), (7100, 7300)],
+      place: place_at(160, -20),
+    ),
+    asset("cart", ["2500/3500/3600/9500"], kind: "prop", visible: [(4000, 4500)]),
+  ],
+}
+
+// The inn is itself requested too late, and comes at 3.2 s, while its brick is still loading.
+pub const inn_requested_late = with_loads(village, "inn", ["2900/2900/3200/9000"])
+
+// The inn waits for its brick until 3.5 s, but is itself gone from 3.2 s until 5.8 s. So its wait
+// overlaps the tower's.
+pub const inn_dropped_in_its_wait =
+  with_loads(village, "inn", ["500/500/1000/3200", "5000/-/5800/-"])
+
+// The tower is still in the queue when the recording ends.
+pub const tower_never_started = with_loads(village, "tower", ["4800/-/-/-"])
 
 // A route with nothing along it.
-pub const desert =
-  `{"route": [{"time": 0, "x": 0, "y": 0}, {"time": 1000, "x": 0, "y": 0}], "assets": []}`
+pub const desert = RecordingFile { route: route_through([(0, 0, 0), (1000, 0, 0)]), assets: [] }

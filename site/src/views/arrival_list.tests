@@ -1,7 +1,7 @@
 import test_tabs { BrowserTab, css, open_tab }
-import ../testing/recordings { house, minute_of }
-import ../testing/steps { choose_file, click_at, open_with, seek, track_of }
-import ../testing/village { desert, village }
+import ../testing/recordings { house, minute_of, with_loads }
+import ../testing/steps { choose_recording, click_at, open_with, seek, track_of }
+import ../testing/village { desert, inn_dropped_in_its_wait, village }
 
 with test_tabs
 
@@ -23,7 +23,7 @@ test "each late arrival is listed with its cause, its wait and how much earlier 
 }
 
 test "a cause's count narrows the table, until it's pressed again" {
-  tab = open_with(village.replace(`"dropped": 5500`, `"dropped": 2000`))
+  tab = open_with(with_loads(village, "well", ["0/0/0/2000", "7000/7000/7400/-"]))
   expect tab.is_visible("Dropped too soon: 0") and tab.is_visible("Stuck in the queue: 1")
   tab.click("Requested too late: 2")
   expect listed(tab) == ["5.000 s tower Request 1.2 s 1.2 s", "7.100 s well Request 200 ms 300 ms"]
@@ -37,9 +37,9 @@ test "a recording opens at its longest wait, with no filter left from the last o
   tab = open_with(village)
   expect current(tab) == ["tower"] and tab.texts(css(".clock")) == ["5.000 s"]
   tab.click("Stuck in the queue: 1")
-  choose_file(tab, "again.json", village)
+  choose_recording(tab, "again.json", village)
   expect listed(tab).size == 3
-  choose_file(tab, "desert.json", desert)
+  choose_recording(tab, "desert.json", desert)
   expect tab.is_visible("Nothing arrived late.")
 }
 
@@ -116,18 +116,8 @@ test "a click on the strip of late arrivals picks the one that's under it" {
   expect current(tab) == ["well"] and tab.texts(css(".clock")) == ["7.100 s"]
 }
 
-// The inn is now missing from 3 s to 5.8 s, which overlaps the tower's wait and outlasts its brick.
-fn open_overlapping() -> BrowserTab {
-  open_with(
-    village.replace(
-      `"loaded": 1000, "dropped": 9000}`,
-      `"loaded": 1000, "dropped": 3200}, {"requested": 5000, "loaded": 5800}`,
-    )
-  )
-}
-
 test "where two waits overlap on the strip, a click picks the one whose bar it's on" {
-  tab = open_overlapping()
+  tab = open_with(inn_dropped_in_its_wait)
   click_at(tab, ".late-strip svg", 550.0, 4.0)
   expect current(tab) == ["tower"]
   click_at(tab, ".late-strip svg", 550.0, 8.0)
@@ -135,7 +125,7 @@ test "where two waits overlap on the strip, a click picks the one whose bar it's
 }
 
 test "a click on a part's lifeline after it has come goes to that time" {
-  tab = open_overlapping()
+  tab = open_with(inn_dropped_in_its_wait)
   click_at(tab, track_of("brick"), 500.0, 8.0)
   expect current(tab) == [] and ((tab.value("Time").to_int() else 0) - 5000).abs() < 20
 }
@@ -166,7 +156,7 @@ test "each bar on the sample's strip leads to a wait of its own cause, that's un
 
 test "along each lifeline, a click picks a wait just where one is marked" {
   set_time_limit(120s)
-  tab = open_overlapping()
+  tab = open_with(inn_dropped_in_its_wait)
   for name in ["inn", "brick", "tower", "well"] {
     marks = Cause.all.flat_map(cause => bars_of(tab, "{track_of(name)} .cause-{cause.name}"))
     for x in [280.0, 335.0, 400.0, 560.0, 600.0, 720.0] {

@@ -1,4 +1,5 @@
 import test_tabs { css }
+import ../testing/recordings { with_visible }
 import ../testing/steps { open_with, seek }
 import ../testing/village { village }
 
@@ -15,13 +16,13 @@ test "the inn is an outline until the millisecond that it's ready" {
 }
 
 test "an asset with no place is still counted as missing" {
-  tab = open_with(village.replace("[[4000, 4500]]", "[[3100, 4500]]"))
+  tab = open_with(with_visible(village, "cart", [(3100, 4500)]))
   seek(tab, 3200)
   expect tab.texts(css(".caption")) == ["2 assets are missing"]
 }
 
 test "the nearer building is drawn over the farther one" {
-  tab = open_with(village.replace("[[3000, 6000]]", "[[3000, 7000]]"))
+  tab = open_with(with_visible(village, "inn", [(3000, 7000)]))
   seek(tab, 6500)
   tab.click("Inspect inn")
   expect tab.count(css(".solid")) == 2 and tab.count(css(".solid + .solid.chosen")) == 1

@@ -1,7 +1,9 @@
 import test_tabs { BrowserTab, css }
-import ../testing/recordings { house, minute_of }
-import ../testing/steps { choose_file, open_with, said }
-import ../testing/village { village }
+import ../testing/recordings { house, minute_of, with_loads, with_needs }
+import ../testing/steps { choose_recording, open_with, said }
+import ../testing/village {
+  inn_dropped_in_its_wait, inn_requested_late, tower_never_started, village,
+}
 
 with test_tabs
 
@@ -50,9 +52,7 @@ test "the well was dropped, and never made it back into view" {
 }
 
 test "a late request takes the blame from the queue, and the queued part is still listed" {
-  tab = open_with(
-    village.replace(`500, "started": 500, "loaded": 1000`, `2900, "started": 2900, "loaded": 3200`)
-  )
+  tab = open_with(inn_requested_late)
   tab.click("inn at 3.000 s")
   expect said(tab, ".explanation header > :not(button)") == "inn | Requested too late"
   expect said(tab, ".explanation .other-delays li > *")
@@ -67,11 +67,7 @@ test "a late request takes the blame from the queue, and the queued part is stil
 }
 
 test "several other missing parts are advised on together, by the one that came last" {
-  tab = open_with(
-    village
-      .replace(`500, "started": 500, "loaded": 1000`, `2900, "started": 2900, "loaded": 3200`)
-      .replace(`["brick"]`, `["brick", "cart"]`)
-  )
+  tab = open_with(with_needs(inn_requested_late, "inn", ["brick", "cart"]))
   tab.click("inn at 3.000 s")
   expect said(tab, ".explanation .advice strong")
     == "Request it 200 ms earlier. | Also request the 2 other missing parts 600 ms earlier."
@@ -82,19 +78,14 @@ test "a request that never finished gets a count of its own, and no advice" {
   tab = open_with(village)
   expect not tab.has_text(css(".cause-counts"), "Never finished")
     and said(tab, ".explanation .advice") != ""
-  choose_file(tab, "cut.json", village.replace(`, "started": 5000, "loaded": 6200`, ""))
+  choose_recording(tab, "cut.json", tower_never_started)
   expect tab.is_visible("Never finished: 1")
     and said(tab, ".explanation header > :not(button)") == "tower | Never finished"
   expect said(tab, ".explanation .advice") == "" and tab.is_visible("unknown")
 }
 
 test "a request that was canceled and made again is advised on by the one that finished" {
-  tab = open_with(
-    village.replace(
-      `{"requested": 4800, "started": 5000, "loaded": 6200}`,
-      `{"requested": 4800, "dropped": 5100}, {"requested": 5200, "loaded": 6200}`,
-    )
-  )
+  tab = open_with(with_loads(village, "tower", ["4800/-/-/5100", "5200/-/6200/-"]))
   expect said(tab, ".explanation header > :not(button)") == "tower | Never finished"
   expect said(tab, ".explanation .story")
     .ends_with("The request that did finish was made at 5.200 s.")
@@ -102,14 +93,8 @@ test "a request that was canceled and made again is advised on by the one that f
   expect not tab.is_visible("unknown")
 }
 
-// The inn waits for its brick until 3.5 s, but is itself gone from 3.2 s until 5.8 s.
 test "a part that's dropped partway through a wait is named, and the advice is to keep it" {
-  tab = open_with(
-    village.replace(
-      `"loaded": 1000, "dropped": 9000}`,
-      `"loaded": 1000, "dropped": 3200}, {"requested": 5000, "loaded": 5800}`,
-    )
-  )
+  tab = open_with(inn_dropped_in_its_wait)
   expect said(tab, ".explanation .story")
     .starts_with("Needed at 3.000 s, and appeared 2.8 s later.")
   expect said(tab, ".explanation .advice strong")
@@ -119,12 +104,10 @@ test "a part that's dropped partway through a wait is named, and the advice is t
 
 // The cart is there when the tower is needed, but goes at 5.5 s, and the crypt at 5.1 s.
 test "several parts that are dropped during a wait are listed in order, and advised on together" {
-  tab = open_with(
-    village
-      .replace(`"bytes": 4194304,`, `"bytes": 4194304, "needs": ["cart", "crypt"],`)
-      .replace(`"dropped": 9500`, `"dropped": 5500`)
-      .replace(`"dropped": 8000}`, `"dropped": 5100}, {"requested": 5200, "loaded": 5300}`)
-  )
+  var changed = with_needs(village, "tower", ["cart", "crypt"])
+  changed = with_loads(changed, "cart", ["2500/3500/3600/5500"])
+  changed = with_loads(changed, "crypt", ["900/1000/2000/5100", "5200/-/5300/-"])
+  tab = open_with(changed)
   expect said(tab, ".explanation .setbacks li > *")
     == "crypt | at 5.100 s, for 200 ms of it | cart | at 5.500 s, for 4.5 s of it"
   expect said(tab, ".explanation .advice strong")
@@ -132,19 +115,12 @@ test "several parts that are dropped during a wait are listed in order, and advi
 }
 
 test "a wait that's cut off is timed to the recording's end" {
-  tab = open_with(
-    village.replace(`, "started": 5000, "loaded": 6200`, "").replace(`, "loaded": 7400`, "")
-  )
+  tab = open_with(with_loads(tower_never_started, "well", ["0/0/0/5500", "7000/7000/-/-"]))
   expect said(tab, ".explanation .rivals li > *") == "well | 3 s"
 }
 
 test "a part that's dropped twice during a wait is listed twice, and advised on once" {
-  tab = open_with(
-    village.replace(
-      `"loaded": 1000, "dropped": 9000}`,
-      `"loaded": 1000, "dropped": 3100}, {"requested": 3100, "loaded": 3200, "dropped": 3300}`,
-    )
-  )
+  tab = open_with(with_loads(village, "inn", ["500/500/1000/3100", "3100/-/3200/3300"]))
   expect said(tab, ".explanation .setbacks .quiet")
     == "at 3.100 s, for 100 ms of it | at 3.300 s, for 2.7 s of it"
   expect said(tab, ".explanation .advice")
@@ -181,7 +157,7 @@ test "the queue isn't suggested for a request that came after the need" {
 
 // The inn's brick waits from 1 s until 2 s, which is when the crypt is loaded.
 test "a load with no recorded start may have spent less of another's wait loading" {
-  tab = open_with(village.replace(`900, "started": 1000,`, "900,"))
+  tab = open_with(with_loads(village, "crypt", ["900/-/2000/8000"]))
   tab.click("inn at 3.000 s")
   expect said(tab, ".explanation .rivals li > *") == "crypt | never seen | up to 1 s"
 }
@@ -194,7 +170,7 @@ test "a request that was canceled just before the need is named, whether or not 
   expect said(tab, ".explanation .story")
     == "Needed at 10.000 s, and appeared 1 s later. It wasn't requested again until the moment that it was needed. {named}"
   expect said(tab, ".explanation .advice strong") == "Request it 1 s earlier."
-  choose_file(tab, "once.json", minute_of([house([canceled])]))
+  choose_recording(tab, "once.json", minute_of([house([canceled])]))
   expect said(tab, ".explanation header > :not(button)") == "house | Requested too late"
   expect said(tab, ".explanation .story")
     .ends_with("It was never loaded, and had no request open then or later. {named}")
@@ -209,7 +185,7 @@ test "a cancel is named up to the last millisecond of Too soon, and follows a ch
   expect said(tab, ".explanation header > :not(button)") == "house | Stuck in the queue"
   expect said(tab, ".explanation .story")
     == "{queued} A request made at 1.000 s was canceled at 5.000 s, and letting it finish might have been enough."
-  choose_file(tab, "sooner.json", minute_of([house(["1000/-/-/4999", next])]))
+  choose_recording(tab, "sooner.json", minute_of([house(["1000/-/-/4999", next])]))
   expect said(tab, ".explanation .story") == queued
   tab.type("Too soon:", "10 s")
   expect said(tab, ".explanation .story").contains("canceled at 4.999 s")

@@ -1,9 +1,9 @@
-import json
 import test_tabs { BrowserTab, css, wait }
+import ../files/format { RecordingFile }
 import ../sample/streamer
-import ../testing/recordings { house, minute_of }
-import ../testing/steps { choose_file, download_rows, open_with, said }
-import ../testing/village { village }
+import ../testing/recordings { house, minute_of, with_loads }
+import ../testing/steps { choose_file, choose_recording, download_rows, open_with, said }
+import ../testing/village { inn_requested_late, village }
 import ./guide
 
 with test_tabs
@@ -19,7 +19,7 @@ test "a shorter grace moves the well to another cause, and keeps it chosen" {
 }
 
 test "a filter can still be turned off when a change of grace leaves it nothing" {
-  tab = open_with(village.replace(`, "started": 7000, "loaded": 7400`, ""))
+  tab = open_with(with_loads(village, "well", ["0/0/0/5500", "7000/-/-/-"]))
   tab.type("Too soon:", "1 s")
   tab.click("Never finished: 1")
   tab.type("Too soon:", "5 s")
@@ -43,11 +43,7 @@ test "the spreadsheet has every late arrival, whichever are listed" {
 }
 
 test "the spreadsheet gives the table's head start, and leaves an unknown one blank" {
-  tab = open_with(
-    village
-      .replace(`500, "started": 500, "loaded": 1000`, `2900, "started": 2900, "loaded": 3200`)
-      .replace(`, "started": 5000, "loaded": 6200`, "")
-  )
+  tab = open_with(with_loads(inn_requested_late, "tower", ["4800/-/-/-"]))
   expect spreadsheet_of_arrivals(tab)[1..3]
     == ["3000,inn,Requested too late,inn,500,500", "5000,tower,Never finished,tower,5000,"]
 }
@@ -60,7 +56,7 @@ test "a notice counts the loads with no recorded start, whichever tab or cause i
       == "Loads with no recorded start: 1 of 1. Their time in the queue is being counted as loading and as held."
   }
 
-  choose_file(tab, "after.json", minute_of([house(["10200/-/10500/-"])]))
+  choose_recording(tab, "after.json", minute_of([house(["10200/-/10500/-"])]))
   expect said(tab, ".unrecorded").contains(" 1 of 1.")
   choose_file(tab, "example.json", guide.example)
   expect said(tab, ".unrecorded").contains(" 1 of 2.")
@@ -77,13 +73,13 @@ test "there's no notice if each load that has `loaded` has `started`" {
   }
 }
 
-fn sample_without_starts() -> Text {
+fn sample_without_starts() -> RecordingFile {
   var file = streamer.record()
   for edit asset in file.assets {
     for edit load in asset.loads { load.started = none }
   }
 
-  json.encode(file)
+  file
 }
 
 test "the sample with no starts has a notice, until the sample itself is opened" {

@@ -1,7 +1,8 @@
 import test_tabs { css, open_tab }
+import ../files/format { RecordingFile }
 import ../testing/fixes_steps { add_fix, fit, left, open_fixes, set_amount, spreadsheet }
 import ../testing/recordings { asset, house, minute_of }
-import ../testing/steps { choose_file, said }
+import ../testing/steps { choose_recording, said }
 import ../testing/village { village }
 
 with test_tabs
@@ -52,7 +53,7 @@ test "a part that's dropped during the wait has to be kept, though “Ask earlie
   expect said(tab, ".verdict") == "With every request 400 ms earlier, 1 of 1 would be in time."
 }
 
-fn beside_a_tower(budget_mebibytes: Int?) -> Text {
+fn beside_a_tower(budget_mebibytes: Int?) -> RecordingFile {
   minute_of(
     [
       house(["9500/9500/10500/-"]),
@@ -70,7 +71,7 @@ test "Fit may reach the budget and not pass it, and with no budget there's no ce
   expect said(tab, ".peak") == "Peak 100.0 MiB, exactly the budget."
   for budget in [some(101), none] {
     set_amount(tab, 1, "7")
-    choose_file(tab, "{budget else 0}.json", beside_a_tower(budget))
+    choose_recording(tab, "{budget else 0}.json", beside_a_tower(budget))
     expect fit(tab, 1) == "1000" and said(tab, ".cured") == "2 of 2 cured."
   }
 }
@@ -104,14 +105,14 @@ test "that even 0 is over isn't said of the next recording" {
   tab = open_fixes(beside_a_tower(99))
   add_fix(tab, "Everything", "Keep longer", 5)
   expect fit(tab, 1) == "5" and said(tab, ".unfit") == over
-  choose_file(tab, "roomy.json", beside_a_tower(100))
+  choose_recording(tab, "roomy.json", beside_a_tower(100))
   expect said(tab, ".unfit") == ""
 }
 
 test "a fix whose target isn't there keeps its amount for the other route" {
   tab = open_fixes(beside_a_tower(none))
   add_fix(tab, "Asset: shed", "Request earlier", 1000)
-  choose_file(tab, "village.json", village)
+  choose_recording(tab, "village.json", village)
   expect tab.is_disabled("Fit the budget with fix 1") and tab.count(css(".no-target")) == 1
   expect said(tab, ".cured") == "0 of 3 cured." and tab.value("Amount of fix 1") == "1000"
 }

@@ -1,10 +1,10 @@
 import test_tabs { BrowserTab, css, open_tab }
-import ../files/format { AssetEntry }
+import ../files/format { AssetEntry, RecordingFile }
 import ../testing/fixes_steps {
   add_fix, held_at, left, open_fixes, set_amount, set_target, spreadsheet,
 }
 import ../testing/recordings { asset, house, in_view, minute_of }
-import ../testing/steps { choose_file, said, seek }
+import ../testing/steps { choose_recording, said, seek }
 import ../testing/village { desert, village }
 
 with test_tabs
@@ -17,7 +17,7 @@ test "with no fixes, the result is what was recorded, and the tab says what it s
     "Peak 371.1 MiB, 21.1 MiB over budget.",
   ]
   expect tab.has_text(css(".fixes"), "The queue isn't simulated")
-  choose_file(tab, "desert.json", desert)
+  choose_recording(tab, "desert.json", desert)
   expect said(tab, ".cured") == "0 of 0 cured." and said(tab, ".peak") == "Peak 0 B."
   expect tab.is_visible("Nothing arrived late.")
 }
@@ -73,7 +73,7 @@ test "a cancel isn't put off, but an asset that's kept stays through it" {
   tab = open_fixes(minute_of([house(later)]))
   add_fix(tab, "Everything", "Keep longer", 5000)
   expect left(tab) == ["house 1 s"] and held_at(tab, 9900) == "0 B"
-  choose_file(tab, "2.json", minute_of([house(["0/0/100/4000"] + later)]))
+  choose_recording(tab, "2.json", minute_of([house(["0/0/100/4000"] + later)]))
   set_amount(tab, 1, "1000")
   expect left(tab) == ["house 1 s"]
   set_amount(tab, 1, "1001")
@@ -137,7 +137,7 @@ test "removing a fix leaves the others as they were" {
   expect left(tab) == ["town/east/house 500 ms", "township/hut 200 ms"]
 }
 
-fn town_with_cellar() -> Text {
+fn town_with_cellar() -> RecordingFile {
   minute_of(
     town() + [
       asset("cellar", ["0/0/100/-"], mebibytes: 50, kind: "interior", needs: ["brick", "moss"]),
@@ -154,10 +154,10 @@ test "a skip outranks keeping, and is marked in a recording that doesn't have it
   add_fix(tab, "Everything", "Keep longer", 1000)
   expect said(tab, ".peak") == "Peak 18.0 MiB."
 
-  choose_file(tab, "town.json", minute_of(town()))
+  choose_recording(tab, "town.json", minute_of(town()))
   expect said(tab, ".no-target") == "This target isn't in the recording, so the fix does nothing."
   expect said(tab, ".skips") == "Skips 0 assets" and tab.value("Amount of fix 2") == "1000"
-  choose_file(tab, "cellar.json", town_with_cellar())
+  choose_recording(tab, "cellar.json", town_with_cellar())
   expect said(tab, ".no-target") == "" and said(tab, ".skips") == "Skips 2 assets"
   expect said(tab, ".peak") == "Peak 18.0 MiB."
 }
@@ -175,7 +175,7 @@ test "the spreadsheet has each asset that's skipped or given more than 0, in ord
 
 fn totals(tab: BrowserTab, times: [Int]) -> List<Text> { times.map(time => held_at(tab, time)) }
 
-fn house_of_brick() -> Text {
+fn house_of_brick() -> RecordingFile {
   minute_of([
     asset("town/house", ["1000/1000/2000/30000"], needs: ["brick"], visible: in_view),
     asset("brick", ["1000/1000/1500/35000"], mebibytes: 16, kind: "texture"),
@@ -231,11 +231,10 @@ test "no sooner drop takes away a house that's on screen, or the brick that it's
 }
 
 // The house's drops come 2,000 and 10,000 after it was last in view, and the brick's 3,000 after.
-fn house_seen_twice() -> Text {
+fn house_seen_twice() -> RecordingFile {
+  loads = ["0/0/100/22000", "30000/30000/31000/50000"]
   minute_of([
-    asset("house", ["0/0/100/22000", "30000/30000/31000/50000"], needs: ["brick"], visible: [
-      (10_000, 20_000), (35_000, 40_000),
-    ]),
+    asset("house", loads, needs: ["brick"], visible: [(10_000, 20_000), (35_000, 40_000)]),
     asset("brick", ["0/0/100/43000"], mebibytes: 16, kind: "texture"),
     asset("cellar", ["1000/2000/3000/5000"], mebibytes: 50),
   ])

@@ -1,18 +1,20 @@
+import json
 import test_tabs { css, open_tab, role }
-import ../testing/steps { choose_file, open_with }
+import ../testing/steps { choose_file, choose_recording, open_with }
 import ../testing/village { village }
 
 with test_tabs
 
 test "the guide's example can be opened" {
-  expect open_with(example).texts(css(".recording span"))
-    == ["8 s · 2 assets · 1 late arrival · peak 24.0 MiB"]
+  tab = open_tab("/")
+  choose_file(tab, "example.json", example)
+  expect tab.texts(css(".recording span")) == ["8 s · 2 assets · 1 late arrival · peak 24.0 MiB"]
 }
 
 test "the sample that's downloaded reads back as the one that's shown" {
   tab = open_tab("/")
   summary = tab.texts(css(".recording > *"))
-  choose_file(tab, "village.json", village)
+  choose_recording(tab, "village.json", village)
   tab.click("Guide")
   tab.click("Download the sample")
   tab.press("escape")
@@ -22,7 +24,7 @@ test "the sample that's downloaded reads back as the one that's shown" {
 
 test "a file that's dropped on the guide is opened or refused, and the guide gets out of the way" {
   tab = open_tab("/")
-  tab.add_file("village.json", "application/json", village)
+  tab.add_file("village.json", "application/json", json.encode(village))
   tab.add_file("empty.json", "application/json", "")
   for (name, shown) in [("village.json", "Village"), ("empty.json", "Dismiss")] {
     tab.click("Guide")

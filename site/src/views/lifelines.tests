@@ -1,4 +1,5 @@
 import test_tabs { BrowserTab, css }
+import ../testing/recordings { with_loads, with_needs }
 import ../testing/steps { drag_along, open_with, seek, track_of }
 import ../testing/village { desert, village }
 
@@ -91,11 +92,8 @@ test "a pinch keeps each time under its finger" {
 }
 
 test "a part that's dropped during another's wait is marked, and is listed as late" {
-  tab = open_with(
-    village
-      .replace(`"bytes": 4194304,`, `"bytes": 4194304, "needs": ["cart"],`)
-      .replace(`"dropped": 9500`, `"dropped": 5500`)
-  )
+  needs_cart = with_needs(village, "tower", ["cart"])
+  tab = open_with(with_loads(needs_cart, "cart", ["2500/3500/3600/5500"]))
   tab.click("Late")
   expect names(tab) == "well inn brick cart tower"
   expect drawn(tab, "cart", "cause-early_drop") == "M550 8H1000"

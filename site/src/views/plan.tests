@@ -1,17 +1,16 @@
-import json
 import test_tabs { BoundingBox, BrowserTab, css, open_tab, wait }
 import ../files/format { RecordingFile }
-import ../testing/recordings { asset, in_view, place_at, route_through }
-import ../testing/steps { choose_file, click_at, drag_along, open_with, seek, track_of }
+import ../testing/recordings { asset, in_view, place_at, route_through, with_place }
+import ../testing/steps {
+  choose_file, choose_recording, click_at, drag_along, open_with, seek, track_of,
+}
 import ../testing/village { desert, village }
 
 with test_tabs
 
-// The tower is moved east, so that the village runs
-// from x = 0 to 376, so that a meter is one unit, and (x, y) is drawn at (x + 12, 120 - y).
-fn open_village() -> BrowserTab {
-  open_with(village.replace(`"x": 200, "y": 40`, `"x": 371, "y": 40`))
-}
+// With its tower moved east, the village runs from x = 0 to 376. A meter is then one unit of the
+// plan, and (x, y) is drawn at (x + 12, 120 - y).
+fn open_village() -> BrowserTab { open_with(with_place(village, "tower", place_at(371, 40))) }
 
 const picture = "svg[aria-label='The route from above']"
 const inn = "M107 95L117 95L117 85L107 85Z"
@@ -68,14 +67,13 @@ test "a camera that never moves is drawn in the middle" {
 }
 
 test "a camera that's going north points up" {
-  tab = open_with(desert.replace(`1000, "x": 0, "y": 0`, `1000, "x": 0, "y": 216`))
+  tab = open_with(RecordingFile { ..desert, route: route_through([(0, 0, 0), (1000, 0, 216)]) })
   expect tab.attribute(css(".plan .camera"), "transform") == "translate(200 228) rotate(-90)"
 }
 
 test "a camera that will turn back looks ahead until it does" {
-  tab = open_with(
-    desert.replace(`1000, "x": 0, "y": 0`, `1000, "x": 376, "y": 0}, {"time": 2000, "x": 0, "y": 0`)
-  )
+  there_and_back = route_through([(0, 0, 0), (1000, 376, 0), (2000, 0, 0)])
+  tab = open_with(RecordingFile { ..desert, route: there_and_back })
   seek(tab, 750)
   expect tab.attribute(css(".plan .camera"), "transform") == "translate(294 120) rotate(0)"
   seek(tab, 1000)
@@ -84,17 +82,14 @@ test "a camera that will turn back looks ahead until it does" {
 
 // The camera goes 15 km east at 25 m a second. The barn is 100 m ahead of it when it's needed, was
 // requested 50 m before that, and had to be requested 15 m sooner.
-fn drive(needed: Int) -> Text {
+fn drive(needed: Int) -> RecordingFile {
   barn = asset(
     "barn",
     ["{needed - 2000}/-/{needed + 600}/-"],
     visible: [(needed, needed + 4000)],
     place: place_at(needed / 40 + 100, -60),
   )
-  json.encode(RecordingFile {
-    route: route_through([(0, 0, 0), (600_000, 15_000, 0)]),
-    assets: [barn],
-  })
+  RecordingFile { route: route_through([(0, 0, 0), (600_000, 15_000, 0)]), assets: [barn] }
 }
 
 fn on_screen(tab: BrowserTab, mark: Str) -> Point {
@@ -152,7 +147,7 @@ test "a click on the timeline zooms the plan too, until a recording is opened" {
   tab = open_with(drive(300_000))
   click_at(tab, ".late-strip svg", 500.0, 4.0)
   expect scale(tab) == ["20 m"]
-  choose_file(tab, "run.json", drive(100_000))
+  choose_recording(tab, "run.json", drive(100_000))
   expect scale(tab) == ["2,000 m"]
 }
 
@@ -255,13 +250,13 @@ test "choosing the same asset brings it back, and a click on its lifeline loses 
 }
 
 // The tower is so far from the route that no zoom has room for both. The barn is in a corner.
-const tower_and_barn = json.encode(RecordingFile {
+const tower_and_barn = RecordingFile {
   route: route_through([(0, 0, 0), (60_000, 900, 0)]),
   assets: [
     asset("tower", ["9000/9000/10500/-"], visible: in_view, place: place_at(150, 400)),
     asset("barn", ["0/0/100/-"], place: place_at(900, 0)),
   ],
-})
+}
 
 test "at its widest, the plan has the camera and a chosen asset in sight" {
   set_time_limit(120s)

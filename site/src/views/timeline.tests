@@ -1,5 +1,5 @@
 import test_tabs { BrowserTab, css, open_tab }
-import ../testing/steps { choose_file, drag_along, open_with, seek }
+import ../testing/steps { choose_recording, drag_along, open_with, seek }
 import ../testing/village { desert, village }
 
 with test_tabs
@@ -86,7 +86,7 @@ test "another recording starts at its beginning, zoomed out" {
   tab = open_with(village)
   seek(tab, 5000)
   tab.click("Zoom in on the timeline")
-  choose_file(tab, "desert.json", desert)
+  choose_recording(tab, "desert.json", desert)
   expect tab.texts(css(".clock")) == ["0.000 s"] and tab.is_disabled("Whole route")
   expect tab.texts(css(".memory-readout .total")) == ["0 B held"]
 }

@@ -1,5 +1,5 @@
 import test_tabs { BrowserTab, css, wait }
-import ../testing/steps { choose_file, open_with, seek }
+import ../testing/steps { choose_recording, open_with, seek }
 import ../testing/village { desert, village }
 
 with test_tabs
@@ -64,7 +64,7 @@ test "choosing a time, an arrival or another recording stops the playing" {
   wait(300ms)
   expect now(tab) == 3000
   tab.click("Play")
-  choose_file(tab, "desert.json", desert)
+  choose_recording(tab, "desert.json", desert)
   wait(300ms)
   expect now(tab) == 0
 }

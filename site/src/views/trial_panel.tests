@@ -1,11 +1,12 @@
 import test_tabs { BrowserTab, css }
-import ../testing/recordings { asset, house, minute_of }
-import ../testing/steps { choose_file, open_with, seek }
-import ../testing/village { desert, village }
+import ../files/format { RecordingFile }
+import ../testing/recordings { asset, house, minute_of, with_loads }
+import ../testing/steps { choose_recording, open_with, seek }
+import ../testing/village { desert, tower_never_started, village }
 
 with test_tabs
 
-fn open_trial(recording: Str) -> BrowserTab {
+fn open_trial(recording: RecordingFile) -> BrowserTab {
   tab = open_with(recording)
   tab.click("Ask earlier?")
   tab
@@ -27,7 +28,7 @@ test "each head start saves the arrivals that needed no more" {
 // With the crypt dropped at 4.5 s, the peak is 59 MiB. The tower's 4 MiB start loading at 5 s, so
 // they only overlap the crypt with a head start of over 500 ms.
 test "the cost in memory is given and drawn, until it's reset" {
-  tab = open_trial(village.replace(`"dropped": 8000`, `"dropped": 4500`))
+  tab = open_trial(with_loads(village, "crypt", ["900/1000/2000/4500"]))
   tab.click("Half: 500 ms")
   expect tab.texts(css(".cost")) == ["Peak memory would stay at 59.0 MiB."]
   tab.click("All: 1.2 s")
@@ -40,7 +41,7 @@ test "the cost in memory is given and drawn, until it's reset" {
 }
 
 test "an arrival that never loaded is never counted as saved" {
-  tab = open_trial(village.replace(`, "started": 5000, "loaded": 6200`, ""))
+  tab = open_trial(tower_never_started)
   expect tab.texts(css(".goals button")) == ["Half: 500 ms", "Reset"]
   expect tab.has_text(css(".trial"), "It leaves out the 1 with no finished load to measure.")
 }
@@ -48,22 +49,18 @@ test "an arrival that never loaded is never counted as saved" {
 test "the head start doesn't carry over to another recording" {
   tab = open_trial(village)
   tab.click("All: 1.2 s")
-  choose_file(tab, "desert.json", desert)
+  choose_recording(tab, "desert.json", desert)
   expect tab.is_visible("Nothing arrived late.") and tab.count(css(".trial-line")) == 0
 }
 
 test "the trial says when a wait also had a drop, which it doesn't count" {
   tab = open_trial(village)
   expect not tab.has_text(css(".trial"), "drops during")
-  choose_file(
-    tab,
-    "dropped.json",
-    village.replace(`1000, "dropped": 9000`, `1000, "dropped": 3200`),
-  )
+  choose_recording(tab, "dropped.json", with_loads(village, "inn", ["500/500/1000/3200"]))
   expect tab.has_text(css(".trial"), "It leaves out the drops during 1 of the waits.")
 }
 
-fn with_tower_started_at(time: Int) -> Text {
+fn with_tower_started_at(time: Int) -> RecordingFile {
   minute_of([house(["8000/10000/10500/-"]), asset("tower", ["59000/{time}/-/-"], mebibytes: 100)])
 }
 
