@@ -1,9 +1,9 @@
-// Long names, in each place where the page shows one.
+// Long and odd names, in each place where the page shows one.
 import test_tabs { BrowserTab, css }
 import ./files/format { RecordingFile }
 import ./testing/fixes_steps { add_fix, spreadsheet }
 import ./testing/recordings { asset, in_view, minute_of }
-import ./testing/steps { open_with, said, seek }
+import ./testing/steps { download_rows, open_with, said, seek }
 
 with test_tabs
 
@@ -107,4 +107,19 @@ test "a name that fits starts at the left and isn't cut, and each gives its whol
   expect tab.attribute(cut, "title") == first
   expect tab.attribute("{first} at 10.000 s", "title") == first
   expect open_late([first]).attribute(css(".caption span"), "title") == first
+}
+
+// Every cell is quoted in a row that has a mark, which changes nothing for a reader.
+test "both spreadsheets quote an odd name, and mark one that would be taken for a formula" {
+  tab = open_with(minute_of([
+    asset(`rock, "big"`, ["9000/9000/10500/-"], visible: in_view),
+    asset("=café", ["9000/9000/10200/-"], visible: in_view),
+  ]))
+  expect download_rows(tab, "Download all late arrivals as CSV")[1..] == [
+    `10000,"rock, ""big""",Requested too late,"rock, ""big""",500,500`,
+    `"10000","'=café","Requested too late","'=café","200","200"`,
+  ]
+  tab.click("Fixes")
+  add_fix(tab, "Everything", "Request earlier", 500)
+  expect spreadsheet(tab)[1..] == [`"'=café","500","0","no","0"`, `"rock, ""big""",500,0,no,0`]
 }

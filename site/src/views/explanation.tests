@@ -1,5 +1,6 @@
 import test_tabs { BrowserTab, css }
-import ../testing/recordings { house, minute_of, with_loads, with_needs }
+import ../files/format { AssetEntry }
+import ../testing/recordings { asset, house, minute_of, with_loads, with_needs }
 import ../testing/steps { choose_recording, open_with, said }
 import ../testing/village {
   inn_dropped_in_its_wait, inn_requested_late, tower_never_started, village,
@@ -189,4 +190,38 @@ test "a cancel is named up to the last millisecond of Too soon, and follows a ch
   expect said(tab, ".explanation .story") == queued
   tab.type("Too soon:", "10 s")
   expect said(tab, ".explanation .story").contains("canceled at 4.999 s")
+}
+
+// The rocks load one after another while the house waits, and take 100 ms, 200 ms and so on.
+test "the five that loaded for longest during a wait are listed, and the rest are counted" {
+  var assets: List<AssetEntry> = [house(["8000/10800/11000/-"])], started = 8000
+  for number in 1..=7 {
+    assets.push(asset("rock{number}", ["8000/{started}/{started + number * 100}/-"]))
+    started += number * 100
+  }
+
+  tab = open_with(minute_of(assets))
+  expect said(tab, ".explanation header > :not(button)") == "house | Stuck in the queue"
+  expect said(tab, ".explanation h3") == "Loading while it waited"
+  expect tab.texts(css(".rivals li")) == [
+    "rock7 never seen 700 ms",
+    "rock6 never seen 600 ms",
+    "rock5 never seen 500 ms",
+    "rock4 never seen 400 ms",
+    "rock3 never seen 300 ms",
+    "and 2 more",
+  ]
+}
+
+test "a house and its door that were never requested have a cause, and nothing to measure" {
+  tab = open_with(minute_of([house([], needs: ["door"]), asset("door", [])]))
+  expect said(tab, ".explanation header > :not(button)") == "house | Requested too late"
+  expect said(tab, ".arrivals tbody tr:has(.row-link)") == "10.000 s house Request 10 s unknown"
+  expect said(tab, ".explanation h3") == "Also missing"
+  expect said(tab, ".other-delays li > *") == "door | Requested too late | didn't load"
+  tab.click(css(".other-delays .asset-link"))
+  expect said(tab, ".summary") == "1.0 MiB asset. First needed at 10.000 s, and for 10 s in all."
+  expect said(tab, ".asset-details .loads li") == "It was never requested."
+  tab.click("Ask earlier?")
+  expect said(tab, ".trial") == "No late arrival has a finished load to measure."
 }

@@ -138,3 +138,19 @@ test "nothing that a person does at random breaks the page while it has fixes" {
   add_fix(tab, "Everything", "Keep longer", 100)
   tab.run_random_steps(40)
 }
+
+fn labels_of_assets(from: Int, count: Int) -> List<Text> {
+  List.filled_by(count, at => "Asset: a{(from + at).zero_pad(3)}")
+}
+
+test "a hundred targets are listed, and the rest are counted until a search leaves none out" {
+  tab = open_fixes(minute_of(List.filled_by(150, number => asset("a{number.zero_pad(3)}", []))))
+  expect said(tab, ".inspector") == "Choose a late arrival or a lifeline to see its story."
+  tab.click("Add a fix")
+  tab.click("Target of fix 1")
+  expect tab.texts(css(".target-name")) == ["Everything"] + labels_of_assets(0, 99)
+  expect said(tab, ".left-out") == "Type to search these and 51 more."
+  tab.type("Target of fix 1", "a14")
+  expect tab.texts(css(".target-name")) == labels_of_assets(140, 10)
+  expect tab.count(css(".left-out")) == 0
+}

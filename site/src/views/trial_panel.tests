@@ -1,7 +1,8 @@
 import test_tabs { BrowserTab, css }
 import ../files/format { RecordingFile }
+import ../testing/fixes_steps { add_fix, set_amount }
 import ../testing/recordings { asset, house, minute_of, with_loads }
-import ../testing/steps { choose_recording, open_with, seek }
+import ../testing/steps { choose_recording, open_with, said, seek }
 import ../testing/village { desert, tower_never_started, village }
 
 with test_tabs
@@ -78,4 +79,21 @@ test "a load that starts a millisecond before the end is in the peak, and can be
   expect tab.texts(css(".recording span")) == ["60 s · 2 assets · 1 late arrival · peak 101.0 MiB"]
   seek(tab, 59_999)
   expect tab.texts(css(".memory-readout .total")) == ["101.0 MiB held"]
+}
+
+// The house starts loading 300 ms after the tower is dropped.
+test "a head start and a fix both reach the budget, and pass it a millisecond later" {
+  assets = [house(["9500/9500/10500/-"]), asset("tower", ["0/0/100/9200"], mebibytes: 100)]
+  tab = open_trial(minute_of(assets, budget_mebibytes: 100))
+  tab.type("Head start", "300")
+  expect said(tab, ".cost") == "Peak memory would stay at 100.0 MiB."
+  tab.type("Head start", "301")
+  expect said(tab, ".cost")
+    == "Peak memory would rise by 1.0 MiB, to 101.0 MiB, 1.0 MiB over budget."
+
+  tab.click("Fixes")
+  add_fix(tab, "Everything", "Request earlier", 300)
+  expect said(tab, ".peak") == "Peak 100.0 MiB, exactly the budget."
+  set_amount(tab, 1, "301")
+  expect said(tab, ".peak") == "Peak 101.0 MiB, 1.0 MiB over budget."
 }

@@ -1,5 +1,6 @@
-import test_tabs { BrowserTab, css }
-import ../testing/steps { open_with, seek }
+import test_tabs { BrowserTab, css, wait }
+import ../testing/recordings { asset, minute_of }
+import ../testing/steps { open_with, said, seek }
 import ../testing/village { village }
 
 with test_tabs
@@ -46,4 +47,23 @@ test "the figure beside the chart and the list agree, on each side of an event" 
     expect tab.texts(css(".memory-readout .unseen")) == ["{size} unseen"]
     expect tab.texts(css("section.unseen header p"))[0].starts_with("{size} in ")
   }
+}
+
+test "the list moves in steps of 250 ms during playback, and is at the clock once that's paused" {
+  tab = open_with(minute_of([asset("cellar", ["0/0/100/-"])]))
+  seek(tab, 1100)
+  expect said(tab, "section.unseen h2") == "Unseen in memory at 1.100 s"
+
+  tab.click("Play")
+  var times = List<Text>()
+  for _ in 0..12 {
+    time = said(tab, "section.unseen h2 span")
+    if times.last() != time { times.push(time) }
+    wait(70ms)
+  }
+
+  expect times == ["at 1.000 s", "at 1.250 s", "at 1.500 s", "at 1.750 s"]
+  tab.click("Pause")
+  clock = said(tab, ".clock")
+  expect clock != "1.750 s" and said(tab, "section.unseen h2") == "Unseen in memory at {clock}"
 }
