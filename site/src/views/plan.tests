@@ -2,7 +2,7 @@ import test_tabs { BoundingBox, BrowserTab, css, open_tab, wait }
 import ../files/format { RecordingFile }
 import ../testing/recordings { asset, in_view, place_at, route_through, with_place }
 import ../testing/steps {
-  choose_file, choose_recording, click_at, drag_along, open_with, seek, track_of,
+  choose_file, choose_recording, click_at, drag_along, open_with, said, seek, track_of,
 }
 import ../testing/village { desert, village }
 
@@ -247,6 +247,39 @@ test "choosing the same asset brings it back, and a click on its lifeline loses 
   click_at(tab, track_of("barn"), 10.0, 12.0)
   expect (tab.value("Time").to_int() else 300_000) < 290_000
   expect is_in_sight(tab, ".ring") and is_in_sight(tab, ".arrow")
+}
+
+// At 340 s the camera is 900 m past the barn, so taking both in from there would zoom out.
+test "a click on a lifeline follows the camera first, and then takes the asset in from there" {
+  set_time_limit(120s)
+  tab = open_with(drive(300_000))
+  tab.resize(1280, 720)
+  tab.click("barn at 300.000 s")
+  seek(tab, 340_000)
+  for _ in 0..12 { tab.press("s") }
+  click_at(tab, track_of("barn"), 510.0, 12.0)
+  expect said(tab, ".asset-details h2") == "barn" and scale(tab) == ["20 m"]
+  expect is_in_sight(tab, ".ring") and is_in_sight(tab, ".arrow")
+}
+
+test "a plan that's dragged off the camera stays there until the playhead moves" {
+  set_time_limit(120s)
+  tab = open_with(drive(300_000))
+  tab.resize(1280, 720)
+  tab.click("barn at 300.000 s")
+  for _ in 0..2 {
+    drag_along(tab, ".zoomable-frame", (250.0, 80.0), (10.0, 80.0))
+  }
+
+  wait(1s)
+  expect not is_in_sight(tab, ".arrow")
+
+  // Playing and pausing at once leaves the playhead where it was.
+  tab.set_frame_rate(1)
+  for _ in 0..2 { tab.press("k") }
+  expect said(tab, ".clock") == "300.000 s" and not is_in_sight(tab, ".arrow")
+  tab.press(".")
+  expect is_in_sight(tab, ".arrow")
 }
 
 // The tower is so far from the route that no zoom has room for both. The barn is in a corner.
