@@ -1,4 +1,5 @@
 // Where the world falls on the plan, which has north at the top.
+import extra/zoomable/zoom { Zoom }
 import ../rules/asset { Place }
 import ../rules/recording { Recording }
 import ../rules/route { Point }
@@ -39,14 +40,14 @@ fn Sheet.around(points: [Point], room: F64) -> Sheet {
   }
 }
 
-// How far to enlarge the plan, and the spot to have in the middle.
-pub data CloseUp { times: F64, middle: Point }
-
-const whole_plan = CloseUp { times: 1.0, middle: Point { x: width / 2.0, y: height / 2.0 } }
+// A zoom of this scale, with a spot of the plan in its middle.
+fn zoom_on(spot: Point, scale: F64) -> Zoom {
+  Zoom(scale: scale, x: spot.x / width, y: spot.y / height)
+}
 
 // It enlarges until the nearest two marks are clearly apart, but never so far as to lose one. No
 // zoom would part two that are at the same point.
-pub fn Sheet.close_up(self, marks: [Point]) -> CloseUp {
+pub fn Sheet.close_up(self, marks: [Point]) -> Zoom {
   var wanted = 0.0
   for at, mark in marks {
     for other in marks[..at] {
@@ -59,25 +60,25 @@ pub fn Sheet.close_up(self, marks: [Point]) -> CloseUp {
 
 // A close-up of all the points, which is enlarged by no more than `most`. If it isn't enlarged at
 // all, it's the whole plan, which has every point and never slides.
-fn Sheet.close_up_within(self, points: [Point], most: F64) -> CloseUp {
+fn Sheet.close_up_within(self, points: [Point], most: F64) -> Zoom {
   closest = Sheet.around(points, close_margin)
-  times = min(most, closest.scale / @scale)
-  if times <= 1.0 { whole_plan } else { CloseUp { times, middle: @spot(closest.middle) } }
+  scale = min(most, closest.scale / @scale)
+  if scale <= 1.0 { Zoom() } else { zoom_on(@spot(closest.middle), scale) }
 }
 
 // Moves a close-up to have all the points, unless it does already. It zooms out only if it must.
-pub fn Sheet.taking_in(self, close: CloseUp, points: [Point]) -> CloseUp {
+pub fn Sheet.taking_in(self, close: Zoom, points: [Point]) -> Zoom {
   if points.all(point => @following(close, point) == close) { return close }
-  @close_up_within(points, close.times)
+  @close_up_within(points, close.scale)
 }
 
 // Slides a close-up to have a point clear of its edges, unless it does already.
-pub fn Sheet.following(self, close: CloseUp, point: Point) -> CloseUp {
-  if close.times <= 1.0 { return close }
-  (spot, middle) = (@spot(point), close.middle)
-  across = slide(spot.x - middle.x, (width / 2.0 - close_margin) / close.times)
-  down = slide(spot.y - middle.y, (height / 2.0 - close_margin) / close.times)
-  CloseUp { ..close, middle: Point { x: middle.x + across, y: middle.y + down } }
+pub fn Sheet.following(self, close: Zoom, point: Point) -> Zoom {
+  if close.scale <= 1.0 { return close }
+  spot = @spot(point)
+  across = slide(spot.x - close.x * width, (width / 2.0 - close_margin) / close.scale)
+  down = slide(spot.y - close.y * height, (height / 2.0 - close_margin) / close.scale)
+  Zoom(scale: close.scale, x: close.x + across / width, y: close.y + down / height)
 }
 
 // It slides twice as far as it has to, until the point is in the middle. So there's no jump, and a

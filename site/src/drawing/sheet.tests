@@ -2,7 +2,7 @@
 const paper = Sheet { middle: Point { x: 0.0, y: 0.0 }, scale: 0.1 }
 
 fn times_for(eastings: [F64]) -> Text {
-  paper.close_up(eastings.map(x => Point { x, y: 0.0 })).times.to_fixed(1)
+  paper.close_up(eastings.map(x => Point { x, y: 0.0 })).scale.to_fixed(1)
 }
 
 test "a close-up enlarges only until the nearest marks are apart" {
@@ -23,23 +23,26 @@ test "a long route is written with more places, so that near points stay apart" 
   expect paper.line([Point { x: 0.0, y: 0.0 }, Point { x: 0.1, y: 1.0 }]) == "M200 120L200.01 119.9"
 }
 
+// The spot of the plan that's in the middle of the frame.
+fn middle(close: Zoom) -> Point { Point { x: close.x * width, y: close.y * height } }
+
 // It has 81 units clear to each side of x = 200, which is 810 m.
-const doubled = CloseUp { times: 2.0, middle: Point { x: 200.0, y: 120.0 } }
+const doubled = Zoom(scale: 2.0)
 
 test "a close-up stays until a point nears its edge, and then slides until that's in the middle" {
   eastings = [800.0, -800.0, 900.0, -900.0, 1700.0]
-  expect eastings.map(x => paper.following(doubled, Point { x, y: 0.0 }).middle.x.to_fixed(1))
+  expect eastings.map(x => middle(paper.following(doubled, Point { x, y: 0.0 })).x.to_fixed(1))
     == ["200.0", "200.0", "218.0", "182.0", "370.0"]
 }
 
 test "the whole plan has no need to slide" {
-  expect paper.following(whole_plan, Point { x: 1880.0, y: 0.0 }) == whole_plan
+  expect paper.following(Zoom(), Point { x: 1880.0, y: 0.0 }) == Zoom()
 }
 
-fn is_in_sight(close: CloseUp, point: Point) -> Bool {
+fn is_in_sight(close: Zoom, point: Point) -> Bool {
   spot = paper.spot(point)
-  (spot.x - close.middle.x).abs() * close.times < 170.0
-    and (spot.y - close.middle.y).abs() * close.times < 87.5
+  (spot.x - middle(close).x).abs() * close.scale < 170.0
+    and (spot.y - middle(close).y).abs() * close.scale < 87.5
 }
 
 fn somewhere(at: (i8, i8)) -> Point { Point { x: F64(at.0) * 12.0, y: F64(at.1) * 6.0 } }
@@ -49,14 +52,14 @@ test "a point that's followed is in sight, at the same zoom" (
   to: (i8, i8),
   more: u8,
 ) {
-  close = CloseUp { times: 1.1 + F64(more) / 8.0, middle: paper.spot(somewhere(from)) }
+  close = zoom_on(paper.spot(somewhere(from)), 1.1 + F64(more) / 8.0)
   slid = paper.following(close, somewhere(to))
-  expect is_in_sight(slid, somewhere(to)) and slid.times == close.times
+  expect is_in_sight(slid, somewhere(to)) and slid.scale == close.scale
 }
 
 fn taken_in(eastings: [F64]) -> Text {
   close = paper.taking_in(doubled, eastings.map(x => Point { x, y: 0.0 }))
-  "{close.times.to_fixed(1)} at {close.middle.x.to_fixed(0)}"
+  "{close.scale.to_fixed(1)} at {middle(close).x.to_fixed(0)}"
 }
 
 test "to take points in, a close-up moves only if it must, and zooms out only if that won't do" {
@@ -66,10 +69,10 @@ test "to take points in, a close-up moves only if it must, and zooms out only if
 }
 
 test "points that are taken in are in sight" (from: (i8, i8), a: (i8, i8), b: (i8, i8), more: u8) {
-  close = CloseUp { times: 1.1 + F64(more) / 8.0, middle: paper.spot(somewhere(from)) }
+  close = zoom_on(paper.spot(somewhere(from)), 1.1 + F64(more) / 8.0)
   moved = paper.taking_in(close, [somewhere(a), somewhere(b)])
   expect is_in_sight(moved, somewhere(a)) and is_in_sight(moved, somewhere(b))
-  expect moved.times <= close.times
+  expect moved.scale <= close.scale
 }
 
 // Anywhere that a fitted plan can have a point, right up to its margins.
@@ -77,10 +80,10 @@ fn anywhere(at: (i8, i8)) -> Point {
   Point { x: F64(at.0) / 128.0 * 1880.0, y: F64(at.1) / 128.0 * 1080.0 }
 }
 
-fn is_in_frame(close: CloseUp, point: Point) -> Bool {
+fn is_in_frame(close: Zoom, point: Point) -> Bool {
   spot = paper.spot(point)
-  (spot.x - close.middle.x).abs() * close.times < 189.0
-    and (spot.y - close.middle.y).abs() * close.times < 109.0
+  (spot.x - middle(close).x).abs() * close.scale < 189.0
+    and (spot.y - middle(close).y).abs() * close.scale < 109.0
 }
 
 type Step = arrival((i8, i8)) | asset((i8, i8)) | move
@@ -89,7 +92,7 @@ type Step = arrival((i8, i8)) | asset((i8, i8)) | move
 test "after any steps the camera and the choice are in the frame, and so is all if “Show all” is gray" (
   steps: List<(Step, (i8, i8))>,
 ) {
-  var close = whole_plan
+  var close = Zoom()
   for (step, at) in steps {
     camera = anywhere(at)
     close = match step {
@@ -101,7 +104,7 @@ test "after any steps the camera and the choice are in the frame, and so is all 
 
     expect is_in_frame(close, camera)
     if step is :arrival(chosen) | :asset(chosen) { expect is_in_frame(close, anywhere(chosen)) }
-    if close.times <= 1.0 {
+    if close.scale <= 1.0 {
       expect is_in_frame(close, anywhere((-128, -128))) and is_in_frame(close, anywhere((127, 127)))
     }
   }

@@ -1,6 +1,6 @@
 // The route from above, with each asset colored by where it stands at the playhead.
 import extra/zoomable { Zoom, Zoomable }
-import ../drawing/sheet { CloseUp, Sheet }
+import ../drawing/sheet { Sheet }
 import ../drawing/viewport { number, round_step, whole_ms }
 import ../rules/arrivals { Arrival }
 import ../rules/blame { Cause }
@@ -48,7 +48,7 @@ view Drawing() {
     restart on playhead.now
 
     if @slid != @zoom { @home = @zoom }
-    @zoom = as_zoom(@paper.following(as_close_up(@home), scene.camera.point))
+    @zoom = @paper.following(@home, scene.camera.point)
     @slid = @zoom
   }
 
@@ -58,7 +58,7 @@ view Drawing() {
 
     id = selection.asset_id else return
     place = session.recording.asset(id).place else return
-    @zoom = as_zoom(@paper.taking_in(as_close_up(@zoom), [place.middle(), scene.camera.point]))
+    @zoom = @paper.taking_in(@zoom, [place.middle(), scene.camera.point])
     @slid = none
   }
 
@@ -102,15 +102,7 @@ fn zoom_for(arrival: Arrival) -> Zoom {
 
   var marks = times.map(time => session.recording.route.pose_at(time).point)
   if session.recording.asset(arrival.id).place is some(place) { marks.push(place.middle()) }
-  as_zoom(@paper.close_up(marks))
-}
-
-fn as_zoom(close: CloseUp) -> Zoom {
-  Zoom(scale: close.times, x: close.middle.x / sheet.width, y: close.middle.y / sheet.height)
-}
-
-fn as_close_up(zoom: Zoom) -> CloseUp {
-  CloseUp { times: zoom.scale, middle: Point { x: zoom.x * sheet.width, y: zoom.y * sheet.height } }
+  @paper.close_up(marks)
 }
 
 // All the footprints of one color are one path, so that thousands of them stay quick.
