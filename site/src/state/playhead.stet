@@ -1,6 +1,7 @@
 // The instant that the page is showing, and the stretch of time around it.
 import ../drawing/viewport { Viewport }
 import ../rules/spans { Ms, Span }
+import ./plan_zoom
 import ./session
 
 pub table Speed | factor: F64 | label: Str {
@@ -35,9 +36,12 @@ pub fn go_to(time: Int) {
   move_to(time)
 }
 
-// The timeline follows if the playhead would leave it.
+// The plan follows the camera whenever the playhead moves, and the timeline follows the playhead if
+// that would leave it.
 fn move_to(time: Int) {
-  @now = session.recording.nearest_instant(time)
+  instant = session.recording.nearest_instant(time)
+  if instant != @now { plan_zoom.follow_camera(instant) }
+  @now = instant
   if not @shown.has(@now) { pan(@shown.x(@now) / viewport.width - 0.2) }
 }
 

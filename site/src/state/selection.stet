@@ -4,6 +4,7 @@ import ../rules/arrivals { Arrival }
 import ../rules/asset { AssetId }
 import ../rules/blame { Cause }
 import ../rules/spans { Span }
+import ./plan_zoom
 import ./playhead
 import ./rows
 import ./session
@@ -18,15 +19,6 @@ pub var only_cause: Cause? = none
 
 // This counts the times that a choice has asked for its lifeline to be scrolled into view.
 pub var reveals = 0
-
-// What the plan was last asked to show. It goes there each time that `framings` goes up, even if
-// that's the same again, since it may have been zoomed by hand in between.
-pub type Framing = whole_route | arrival(Size)
-pub var framing = Framing.whole_route
-pub var framings = 0
-
-// The plan brings the chosen asset into sight each time that this goes up.
-pub var asset_picks = 0
 
 pub live arrival: Arrival? = if @chosen is :arrival(index) { session.arrivals[index] } else { none }
 
@@ -67,7 +59,7 @@ task open_sample_at_worst { reset() }
 pub fn reset() {
   (@chosen, @only_cause) = (:nothing, none)
   if worst() is :arrival(index) { pick_arrival(index) }
-  frame_plan(:whole_route)
+  plan_zoom.show_all()
   @reveals += 1
 }
 
@@ -79,7 +71,7 @@ pub fn toggle_cause(cause: Cause) {
 // a canceled request that the explanation names.
 pub fn pick_arrival(index: Size) {
   @chosen = :arrival(index)
-  frame_plan(:arrival(index))
+  plan_zoom.frame(session.arrivals[index])
   playhead.go_to(needed_at(index))
   for request in wording.named_cancels(session.recording, session.arrivals[index]) {
     playhead.take_in(request)
@@ -88,7 +80,13 @@ pub fn pick_arrival(index: Size) {
 
 pub fn pick_asset(id: AssetId) {
   @chosen = :asset(id)
-  @asset_picks += 1
+  plan_zoom.take_in(id, playhead.now)
+}
+
+// The playhead goes first, so that the asset is brought in beside the camera's new place.
+pub fn pick_asset_at(id: AssetId, time: Int) {
+  playhead.go_to(time)
+  pick_asset(id)
 }
 
 // An asset that's clicked on the plan is in sight already, and mustn't move from under the pointer.
@@ -107,12 +105,7 @@ pub fn go_to_arrival(index: Size) {
 // This undoes any zoom, of the timeline and of the plan.
 pub fn show_whole_route() {
   playhead.show_all()
-  frame_plan(:whole_route)
-}
-
-fn frame_plan(wanted: Framing) {
-  @framing = wanted
-  @framings += 1
+  plan_zoom.show_all()
 }
 
 pub fn go_to_asset(id: AssetId) {

@@ -83,9 +83,7 @@ view Lifeline(id: AssetId) {
 fn pick(id: AssetId, tap: Tap) {
   near = selection.arrival_near(tap.time, tap.reach, it => it.marks_on(id).map(mark => mark.1))
   if near is some(index) { return selection.pick_arrival(index) }
-
-  selection.pick_asset(id)
-  playhead.go_to(tap.time)
+  selection.pick_asset_at(id, tap.time)
 }
 
 fn bars(spans: [Span], y: Int) -> Text { playhead.shown.bars(spans, y) }

@@ -1,21 +1,18 @@
 // The route from above, with each asset colored by where it stands at the playhead.
-import extra/zoomable { Zoom, Zoomable }
-import ../drawing/sheet { Sheet }
+import ../drawing/sheet
 import ../drawing/viewport { number, round_step, whole_ms }
 import ../rules/arrivals { Arrival }
 import ../rules/blame { Cause }
 import ../rules/lead { advise }
 import ../rules/phase { Phase }
 import ../rules/route { Point }
+import ../state/plan_zoom { ZoomFrame }
 import ../state/playhead
 import ../state/scene { Prop }
 import ../state/selection
 import ../state/session
 
-live paper = Sheet.fitting(session.recording)
-
-var zoom = Zoom()
-pub live is_zoomed = @zoom.scale > 1.0
+live paper = plan_zoom.paper
 
 pub view Plan() {
   <section class="panel plan" aria-label="Plan">
@@ -30,57 +27,21 @@ pub view Plan() {
 
 // The world is enlarged by the zoom, and the marks on it keep their size.
 view Drawing() {
-  // The plan slides away from `home` to follow the camera, so it's back there when the camera is.
-  // Any zoom but the one that it last slid to is a new home.
-  var home = Zoom()
-  var slid: Zoom? = none
-
-  task follow_choice {
-    restart on selection.framings
-
-    @zoom = match selection.framing {
-      :whole_route => Zoom()
-      :arrival(index) => zoom_for(session.arrivals[index])
-    }
-  }
-
-  task follow_camera {
-    restart on playhead.now
-
-    if @slid != @zoom { @home = @zoom }
-    @zoom = @paper.following(@home, scene.camera.point)
-    @slid = @zoom
-  }
-
-  // The camera is taken in too, since one click on a lifeline chooses and moves the playhead.
-  task follow_asset {
-    restart on selection.asset_picks
-
-    id = selection.asset_id else return
-    place = session.recording.asset(id).place else return
-    @zoom = @paper.taking_in(@zoom, [place.middle(), scene.camera.point])
-    @slid = none
-  }
+  live zoom = plan_zoom.zoom.scale
 
   <div class="drawing">
-    <Zoomable
-      label="Plan of the route"
-      zoom={edit @zoom}
-      most={@paper.most_zoom()}
-      fills
-      wheel_zooms
-    >
+    <ZoomFrame label="Plan of the route">
       <svg
         class="world"
         viewBox="0 0 {sheet.width} {sheet.height}"
         role="img"
         aria-label="The route from above"
-        style.--zoom="{@zoom.scale}"
+        style.--zoom="{@zoom}"
       >
         <Footprints/>
         <RouteLine/>
-        <Choice zoom={@zoom.scale}/>
-        <Camera zoom={@zoom.scale}/>
+        <Choice zoom={@zoom}/>
+        <Camera zoom={@zoom}/>
         <rect
           role="presentation"
           width={sheet.width}
@@ -89,20 +50,9 @@ view Drawing() {
           on.click={pick(event)}
         />
       </svg>
-    </Zoomable>
-    <ScaleBar zoom={@zoom.scale}/>
+    </ZoomFrame>
+    <ScaleBar zoom={@zoom}/>
   </div>
-}
-
-fn zoom_for(arrival: Arrival) -> Zoom {
-  var times: List<Int> = [arrival.missing.from]
-  if advise(arrival) is some(advice) {
-    times.extend([advice.recorded.requested, advice.in_time.requested])
-  }
-
-  var marks = times.map(time => session.recording.route.pose_at(time).point)
-  if session.recording.asset(arrival.id).place is some(place) { marks.push(place.middle()) }
-  @paper.close_up(marks)
 }
 
 // All the footprints of one color are one path, so that thousands of them stay quick.

@@ -2,12 +2,12 @@
 import icons { Icon }
 import ../drawing/units
 import ../drawing/viewport
+import ../state/plan_zoom
 import ../state/playhead
 import ../state/selection
 import ./late_strip { LateSteps, LateStrip }
 import ./lifelines { Legend, Lifelines, RowFilters }
 import ./memory_chart { MemoryChart, MemoryReadout }
-import ./plan
 import ./track { ScrubTrack }
 import ./transport { Transport }
 
@@ -54,7 +54,7 @@ view ZoomButtons() {
       class="ghost icon small"
       aria-label="Whole route"
       data-tip="Whole route"
-      disabled={not playhead.is_zoomed and not plan.is_zoomed}
+      disabled={not playhead.is_zoomed and not plan_zoom.is_zoomed}
       on.click={selection.show_whole_route()}
     >
       <Icon name={icons.move_horizontal}/>
