@@ -45,6 +45,9 @@ fn zoom_on(spot: Point, scale: F64) -> Zoom {
   Zoom(scale: scale, x: spot.x / width, y: spot.y / height)
 }
 
+// The spot of the plan that's in the middle of the frame.
+fn middle_of(close: Zoom) -> Point { Point { x: close.x * width, y: close.y * height } }
+
 // It enlarges until the nearest two marks are clearly apart, but never so far as to lose one. No
 // zoom would part two that are at the same point.
 pub fn Sheet.close_up(self, marks: [Point]) -> Zoom {
@@ -68,17 +71,21 @@ fn Sheet.close_up_within(self, points: [Point], most: F64) -> Zoom {
 
 // Moves a close-up to have all the points, unless it does already. It zooms out only if it must.
 pub fn Sheet.taking_in(self, close: Zoom, points: [Point]) -> Zoom {
-  if points.all(point => @following(close, point) == close) { return close }
+  if points.all(point => @middle_to_show(close, point) == middle_of(close)) { return close }
   @close_up_within(points, close.scale)
 }
 
 // Slides a close-up to have a point clear of its edges, unless it does already.
 pub fn Sheet.following(self, close: Zoom, point: Point) -> Zoom {
-  if close.scale <= 1.0 { return close }
-  spot = @spot(point)
-  across = slide(spot.x - close.x * width, (width / 2.0 - close_margin) / close.scale)
-  down = slide(spot.y - close.y * height, (height / 2.0 - close_margin) / close.scale)
-  Zoom(scale: close.scale, x: close.x + across / width, y: close.y + down / height)
+  zoom_on(@middle_to_show(close, point), close.scale)
+}
+
+fn Sheet.middle_to_show(self, close: Zoom, point: Point) -> Point {
+  (spot, middle) = (@spot(point), middle_of(close))
+  if close.scale <= 1.0 { return middle }
+  across = slide(spot.x - middle.x, (width / 2.0 - close_margin) / close.scale)
+  down = slide(spot.y - middle.y, (height / 2.0 - close_margin) / close.scale)
+  Point { x: middle.x + across, y: middle.y + down }
 }
 
 // It slides twice as far as it has to, until the point is in the middle. So there's no jump, and a

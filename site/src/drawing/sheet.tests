@@ -23,15 +23,12 @@ test "a long route is written with more places, so that near points stay apart" 
   expect paper.line([Point { x: 0.0, y: 0.0 }, Point { x: 0.1, y: 1.0 }]) == "M200 120L200.01 119.9"
 }
 
-// The spot of the plan that's in the middle of the frame.
-fn middle(close: Zoom) -> Point { Point { x: close.x * width, y: close.y * height } }
-
 // It has 81 units clear to each side of x = 200, which is 810 m.
 const doubled = Zoom(scale: 2.0)
 
 test "a close-up stays until a point nears its edge, and then slides until that's in the middle" {
   eastings = [800.0, -800.0, 900.0, -900.0, 1700.0]
-  expect eastings.map(x => middle(paper.following(doubled, Point { x, y: 0.0 })).x.to_fixed(1))
+  expect eastings.map(x => middle_of(paper.following(doubled, Point { x, y: 0.0 })).x.to_fixed(1))
     == ["200.0", "200.0", "218.0", "182.0", "370.0"]
 }
 
@@ -41,8 +38,8 @@ test "the whole plan has no need to slide" {
 
 fn is_in_sight(close: Zoom, point: Point) -> Bool {
   spot = paper.spot(point)
-  (spot.x - middle(close).x).abs() * close.scale < 170.0
-    and (spot.y - middle(close).y).abs() * close.scale < 87.5
+  (spot.x - middle_of(close).x).abs() * close.scale < 170.0
+    and (spot.y - middle_of(close).y).abs() * close.scale < 87.5
 }
 
 fn somewhere(at: (i8, i8)) -> Point { Point { x: F64(at.0) * 12.0, y: F64(at.1) * 6.0 } }
@@ -59,7 +56,7 @@ test "a point that's followed is in sight, at the same zoom" (
 
 fn taken_in(eastings: [F64]) -> Text {
   close = paper.taking_in(doubled, eastings.map(x => Point { x, y: 0.0 }))
-  "{close.scale.to_fixed(1)} at {middle(close).x.to_fixed(0)}"
+  "{close.scale.to_fixed(1)} at {middle_of(close).x.to_fixed(0)}"
 }
 
 test "to take points in, a close-up moves only if it must, and zooms out only if that won't do" {
@@ -82,8 +79,8 @@ fn anywhere(at: (i8, i8)) -> Point {
 
 fn is_in_frame(close: Zoom, point: Point) -> Bool {
   spot = paper.spot(point)
-  (spot.x - middle(close).x).abs() * close.scale < 189.0
-    and (spot.y - middle(close).y).abs() * close.scale < 109.0
+  (spot.x - middle_of(close).x).abs() * close.scale < 189.0
+    and (spot.y - middle_of(close).y).abs() * close.scale < 109.0
 }
 
 type Step = arrival((i8, i8)) | asset((i8, i8)) | move
