@@ -1,5 +1,5 @@
 // A fix's amount, as it's being typed.
-import ../rules/fixes { Amount }
+import ../rules/treatment { Amount }
 
 // `amount` is the one that's in force, and `earlier` the one that was before this text was begun.
 pub type AmountEntry { pub readonly text: Text, pub readonly amount: Amount, earlier: Amount }

@@ -1,8 +1,9 @@
 // The spreadsheets that can be downloaded.
 import csv
 import ../rules/arrivals { Arrival }
-import ../rules/fixes { Fix, Treatment, treatments }
+import ../rules/fixes { Fix, treatments }
 import ../rules/recording { Recording }
+import ../rules/treatment { Treatment }
 
 // The late arrivals, with a row for each.
 pub fn as_csv(recording: Recording, arrivals: [Arrival]) -> Text {
@@ -26,7 +27,7 @@ pub fn as_csv(recording: Recording, arrivals: [Arrival]) -> Text {
 pub fn fixes_as_csv(recording: Recording, fixes: [Fix]) -> Text {
   var rows = List<(Text, Treatment)>()
   for id, given in treatments(recording.catalog, fixes) {
-    if given != (Treatment {}) { rows.push((recording.asset(id).name, given)) }
+    if not given.changes_nothing() { rows.push((recording.asset(id).name, given)) }
   }
 
   var sheet = csv.Writer.for_people(',')

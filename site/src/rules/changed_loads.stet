@@ -1,10 +1,10 @@
 // When one asset is held and loaded, once its loads are requested earlier, and kept longer or
 // dropped sooner. It goes by the asset's row of the spreadsheet, and by nothing else.
 import ./asset { Asset, Load }
-import ./fixes { Amount, Amounts, Treatment, amounts_of }
 import ./head_start { is_held_if_earlier, is_loaded_if_earlier }
 import ./sooner { is_let_go }
 import ./spans { Ms, Span, Spans, end_of_time }
+import ./treatment { Amount, Amounts, Treatment }
 
 // Whether a request, at its recorded time, comes before the put-off drop of the one before. The
 // asset then just stays loaded, and the request counts as finished, even if it was canceled.
@@ -48,7 +48,7 @@ pub spec fn is_held_if_changed(asset: Asset, amounts: Amounts, time: Int) -> Boo
 pub fn loaded_spans(asset: Asset, given: Treatment) -> Spans {
   claim every time in 0..end_of_time {
     result.has(time)
-      == (not given.is_skipped and is_loaded_if_changed(asset, amounts_of(given), time))
+      == (not given.is_skipped and is_loaded_if_changed(asset, given.amounts(), time))
   }
 
   Spans.of(changed(asset.loads, given).map(load => load.loaded))
@@ -56,8 +56,7 @@ pub fn loaded_spans(asset: Asset, given: Treatment) -> Spans {
 
 pub fn held_spans(asset: Asset, given: Treatment) -> Spans {
   claim every time in 0..end_of_time {
-    result.has(time)
-      == (not given.is_skipped and is_held_if_changed(asset, amounts_of(given), time))
+    result.has(time) == (not given.is_skipped and is_held_if_changed(asset, given.amounts(), time))
   }
 
   spans = changed(asset.loads, given).map(load => load.held)

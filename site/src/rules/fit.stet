@@ -4,12 +4,13 @@
 import ./arrivals { Arrival }
 import ./asset { Asset }
 import ./changed_loads { more_takes_nothing_away }
-import ./fixes { Amount, Fix, amounts_for }
+import ./fixes { Fix, amounts_given }
 import ./outcome {
   count_cured, cured_are_those_ready_throughout, held_bytes_with, is_cured, is_held_with,
   is_loaded_with, memory_with_fixes, waits_left,
 }
 import ./recording { Recording }
+import ./treatment { Amount }
 
 const most_amount: Amount = Int.max_value()
 
@@ -204,8 +205,8 @@ proof fn each_asset_gains(assets: [Asset], less: [Fix], more: [Fix], id: Size, t
 
   proof more_takes_nothing_away(
     assets[id],
-    amounts_for(assets, less, id),
-    amounts_for(assets, more, id),
+    amounts_given(assets, less, id),
+    amounts_given(assets, more, id),
     time,
   )
 }

@@ -1,8 +1,9 @@
-// A set of fixes, and what each asset gets from it.
-import ./asset { Asset }
+// A set of fixes: what it asks for each asset, and what each is then given.
+import ./asset { Asset, AssetId }
 import ./catalog { Catalog, is_in_use }
 import ./sooner { is_safe, most_safe, safe_amount }
 import ./targets { Target, covered_by, is_covered }
+import ./treatment { Amount, Amounts, Treatment }
 
 pub table Action | label: Str {
   earlier        | "Request earlier"
@@ -11,26 +12,8 @@ pub table Action | label: Str {
   sooner         | "Drop sooner"
 }
 
-// Whole milliseconds.
-pub type Amount = Int where it >= 0
-
 // A skip makes no use of its amount.
 pub data Fix { target: Target, action: Action, amount: Amount = 0 }
-
-// What one asset gets. An amount that's outranked is 0.
-pub data Treatment {
-  earlier: Amount = 0,
-  keep: Amount = 0,
-  sooner: Amount = 0,
-  is_skipped: Bool = false,
-}
-
-// How far an asset's loads are moved by each action.
-pub spec data Amounts { earlier: Int = 0, keep: Int = 0, sooner: Int = 0 }
-
-pub spec fn amounts_of(given: Treatment) -> Amounts {
-  Amounts { earlier: given.earlier, keep: given.keep, sooner: given.sooner }
-}
 
 pub spec fn is_never_seen(assets: [Asset], id: Int) -> Bool {
   every time: Int { not is_in_use(assets, id, time) }
@@ -58,103 +41,110 @@ pub spec fn largest(assets: [Asset], fixes: [Fix], action: Action, id: Int) -> I
   if applies(assets, last, action, id) { max(before, last.amount) } else { before }
 }
 
-// An asset is asked for the largest amount of each action, but not to be dropped sooner if it's
-// kept longer.
-spec fn asked_for(assets: [Asset], fixes: [Fix], id: Int) -> Amounts {
-  keep = largest(assets, fixes, :keep, id)
-  sooner = if keep > 0 { 0 } else { largest(assets, fixes, :sooner, id) }
-  Amounts { earlier: largest(assets, fixes, :earlier, id), keep, sooner }
+// An asset that's kept longer isn't asked to be dropped sooner.
+spec fn sooner_asked(assets: [Asset], fixes: [Fix], id: Int) -> Int {
+  if largest(assets, fixes, :keep, id) > 0 { 0 } else { largest(assets, fixes, :sooner, id) }
 }
 
-// It gets all of that, but for a sooner drop that would take something off the screen.
-pub spec fn amounts_for(assets: [Asset], fixes: [Fix], id: Int) -> Amounts {
-  asked = asked_for(assets, fixes, id)
-  Amounts { ..asked, sooner: most_safe(assets, id, asked.sooner) }
-}
-
-// A skip outranks every amount.
-spec fn stands_for(given: Treatment, skips: Bool, amounts: Amounts) -> Bool {
-  given.is_skipped == skips and amounts_of(given) == (if skips { Amounts {} } else { amounts })
-}
-
-spec fn is_asked(assets: [Asset], fixes: [Fix], id: Int, given: Treatment) -> Bool {
-  stands_for(given, is_skipped(assets, fixes, id), asked_for(assets, fixes, id))
-}
-
-pub spec fn is_given(assets: [Asset], fixes: [Fix], id: Int, given: Treatment) -> Bool {
-  stands_for(given, is_skipped(assets, fixes, id), amounts_for(assets, fixes, id))
+// Unless it's skipped, an asset is given the largest amount of each action, but no more of a sooner
+// drop than takes nothing off the screen.
+pub spec fn amounts_given(assets: [Asset], fixes: [Fix], id: Int) -> Amounts {
+  Amounts {
+    earlier: largest(assets, fixes, :earlier, id),
+    keep: largest(assets, fixes, :keep, id),
+    sooner: most_safe(assets, id, sooner_asked(assets, fixes, id)),
+  }
 }
 
 // There's a treatment for each of the catalog's assets.
 pub fn treatments(catalog: Catalog, fixes: [Fix]) -> List<Treatment> {
-  claim result.size == catalog.assets.size
-  claim every id, given in result { is_given(catalog.assets, fixes, id, given) }
+  spec assets = catalog.assets
+  claim result.size == assets.size
+  claim every id, given in result { given.is_skipped == is_skipped(assets, fixes, id) }
+
+  // A skip outranks every amount.
+  claim every id, given in result {
+    given.amounts() == if given.is_skipped { Amounts {} } else { amounts_given(assets, fixes, id) }
+  }
+
+  claim every id, given in result {
+    given.is_given_less == not is_safe(assets, id, sooner_asked(assets, fixes, id))
+  }
 
   // These are the spreadsheet's rows, so each has to be safe to follow as it stands.
-  claim every id, given in result { is_safe(catalog.assets, id, given.sooner) }
+  claim every id, given in result { is_safe(assets, id, given.sooner) }
 
-  asked = as_asked(catalog, fixes)
-  List.filled_by(asked.size, id => Treatment {
-    ..asked[id],
-    sooner: safe_amount(catalog, id, asked[id].sooner),
-  })
+  asked = wishes(catalog, fixes)
+  List.filled_by(asked.size, id => grant(catalog, id, asked[id]))
 }
 
-fn as_asked(catalog: Catalog, fixes: [Fix]) -> List<Treatment> {
+// All that the fixes ask for one asset, which may be more than it can be given.
+data Wish { earlier: Amount = 0, keep: Amount = 0, sooner: Amount = 0, skip: Bool = false }
+
+// What's outranked, or would take something off the screen, is left out here and nowhere else.
+fn grant(catalog: Catalog, id: AssetId, wish: Wish) -> Treatment {
+  proved require id < catalog.assets.size
+  claim result.is_skipped == (wish.skip and is_never_seen(catalog.assets, id))
+
+  uses = catalog.in_use[id]
+  if not uses.is_empty() {
+    prove uses.has(uses.list[0].from)
+  }
+
+  if wish.skip and uses.is_empty() { return Treatment { is_skipped: true } }
+  asked = if wish.keep > 0 { 0 } else { wish.sooner }
+  sooner = safe_amount(catalog, id, asked)
+  Treatment { earlier: wish.earlier, keep: wish.keep, sooner, is_given_less: sooner < asked }
+}
+
+// The wish has the largest amount of each action among the fixes that cover the asset.
+spec fn Wish.sums_up(self, assets: [Asset], fixes: [Fix], id: Int) -> Bool {
+  @earlier == largest(assets, fixes, :earlier, id)
+    and @keep == largest(assets, fixes, :keep, id)
+    and @sooner == largest(assets, fixes, :sooner, id)
+    and @skip == any fix in fixes { applies(assets, fix, :skip, id) }
+}
+
+fn wishes(catalog: Catalog, fixes: [Fix]) -> List<Wish> {
   claim result.size == catalog.assets.size
-  claim every id, given in result { is_asked(catalog.assets, fixes, id, given) }
+  claim every id, wish in result { wish.sums_up(catalog.assets, fixes, id) }
 
-  var found = List.filled(catalog.assets.size, Treatment {})
+  var found = List.filled(catalog.assets.size, Wish {})
   for done, fix in fixes {
-    invariant every id, given in found { is_asked(catalog.assets, fixes[..done], id, given) }
+    invariant every id, wish in found { wish.sums_up(catalog.assets, fixes[..done], id) }
 
-    spec before = found
-    apply(edit found, catalog, fix)
-    prove every id, given in found { is_asked(catalog.assets, fixes[..done + 1], id, given) } by {
-      one_more_fix(catalog, fixes[..done + 1], id, before[id])
-    }
+    add_to_covered(edit found, catalog, fix)
   }
 
   found
 }
 
-fn apply(edit found: List<Treatment>, catalog: Catalog, fix: Fix) {
+fn add_to_covered(edit found: List<Wish>, catalog: Catalog, fix: Fix) {
   proved require found.size == catalog.assets.size
   claim found.size == catalog.assets.size
-  claim every id, given in old found { found[id] == after_fix(catalog, fix, id, given) }
+  claim every id, wish in old found { found[id] == after_fix(catalog.assets, fix, id, wish) }
 
   covered = covered_by(catalog, fix.target)
   for id in covered {
-    invariant every other, given in old found {
-      found[other] == if _rest.has(other) { given } else { after_fix(catalog, fix, other, given) }
+    invariant every other, wish in old found {
+      found[other]
+        == if _rest.has(other) { wish } else { after_fix(catalog.assets, fix, other, wish) }
     }
 
-    found[id] = found[id].with_fix(fix, catalog.in_use[id].is_empty())
+    found[id] = found[id].with_fix(fix)
   }
 }
 
-spec fn after_fix(catalog: Catalog, fix: Fix, id: Int, given: Treatment) -> Treatment {
-  if not is_covered(catalog.assets, fix.target, id) { return given }
-  given.with_fix(fix, catalog.in_use[id].is_empty())
+spec fn after_fix(assets: [Asset], fix: Fix, id: Int, wish: Wish) -> Wish {
+  if is_covered(assets, fix.target, id) { wish.with_fix(fix) } else { wish }
 }
 
-proof fn one_more_fix(catalog: Catalog, fixes: [Fix], id: Size, given: Treatment) {
-  require id < catalog.assets.size and fixes.size > 0
-  require is_asked(catalog.assets, fixes[..fixes.size - 1], id, given)
-  claim is_asked(catalog.assets, fixes, id, after_fix(catalog, fixes[fixes.size - 1], id, given))
-
-  uses = catalog.in_use[id]
-  if not uses.is_empty() { prove uses.has(uses.list[0].from) }
-}
-
-fn Treatment.with_fix(self, fix: Fix, is_unseen: Bool) -> Treatment {
-  if @is_skipped { return self }
+fn Wish.with_fix(self, fix: Fix) -> Wish {
   match fix.action {
-    :earlier => Treatment { ..self, earlier: max(@earlier, fix.amount) }
-    :keep if fix.amount > 0 => Treatment { ..self, keep: max(@keep, fix.amount), sooner: 0 }
-    :sooner if @keep == 0 => Treatment { ..self, sooner: max(@sooner, fix.amount) }
-    :keep | :sooner => self
-    :skip => if is_unseen { Treatment { is_skipped: true } } else { self }
+    :earlier => Wish { ..self, earlier: max(@earlier, fix.amount) }
+    :keep => Wish { ..self, keep: max(@keep, fix.amount) }
+    :sooner => Wish { ..self, sooner: max(@sooner, fix.amount) }
+    :skip => Wish { ..self, skip: true }
   }
 }
 
@@ -169,10 +159,7 @@ pub fn count_skipped(catalog: Catalog, target: Target) -> Int {
 // How many assets get less of a sooner drop than was asked, for the sake of what's on screen.
 pub fn count_given_less(catalog: Catalog, fixes: [Fix]) -> Int {
   claim result == range_list(0, catalog.assets.size)
-    .count(id => not is_safe(catalog.assets, id, asked_for(catalog.assets, fixes, id).sooner))
+    .count(id => not is_safe(catalog.assets, id, sooner_asked(catalog.assets, fixes, id)))
 
-  asked = as_asked(catalog, fixes)
-  List
-    .filled_by(asked.size, id => safe_amount(catalog, id, asked[id].sooner) < asked[id].sooner)
-    .count(is_less => is_less)
+  treatments(catalog, fixes).count(given => given.is_given_less)
 }

@@ -4,18 +4,18 @@ import ./asset { Asset, AssetId }
 import ./catalog { Catalog, is_part, is_ready }
 import ./changed_loads { held_spans, is_held_if_changed, is_loaded_if_changed, loaded_spans }
 import ./curve { Curve, Holding, level }
-import ./fixes { Fix, amounts_for, is_skipped, treatments }
+import ./fixes { Fix, amounts_given, is_skipped, treatments }
 import ./memory { held_bytes }
 import ./spans { Span, Spans, end_of_time }
 
 pub spec fn is_held_with(assets: [Asset], fixes: [Fix], id: Int, time: Int) -> Bool {
   not is_skipped(assets, fixes, id)
-    and is_held_if_changed(assets[id], amounts_for(assets, fixes, id), time)
+    and is_held_if_changed(assets[id], amounts_given(assets, fixes, id), time)
 }
 
 pub spec fn is_loaded_with(assets: [Asset], fixes: [Fix], id: Int, time: Int) -> Bool {
   not is_skipped(assets, fixes, id)
-    and is_loaded_if_changed(assets[id], amounts_for(assets, fixes, id), time)
+    and is_loaded_if_changed(assets[id], amounts_given(assets, fixes, id), time)
 }
 
 pub spec fn is_ready_with(assets: [Asset], fixes: [Fix], id: Int, time: Int) -> Bool {

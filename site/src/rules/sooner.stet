@@ -1,7 +1,7 @@
 // How much sooner an asset can be dropped, without taking anything off the screen.
 import ./asset { Asset, AssetId, Load }
 import ./catalog { Catalog, is_on_screen }
-import ./fixes { Amount }
+import ./treatment { Amount }
 
 // Whether dropping sooner has let go of a finished load. Like an engine that follows the
 // spreadsheet, this goes by the amount, and knows nothing of what's on screen.

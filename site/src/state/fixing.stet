@@ -1,8 +1,9 @@
 // The fixes that are being tried, and what they would do. They stay when a recording is opened.
 import ../rules/fit { fit }
-import ../rules/fixes { Amount, Fix, count_given_less }
+import ../rules/fixes { Fix, count_given_less }
 import ../rules/outcome
 import ../rules/targets
+import ../rules/treatment { Amount }
 import ./session
 
 pub data Row { key id: Int, fix: Fix }
