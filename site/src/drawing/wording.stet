@@ -13,68 +13,84 @@ pub fn what_happened(arrival: Arrival) -> Text {
   "Needed at {needed}, and missing for all of the {length} that it had left in view."
 }
 
-pub fn why(recording: Recording, arrival: Arrival) -> Text {
+// Some words, and the requests that they speak of. Whatever writes the one gives the other.
+pub data Reason { text: Text, requests: List<Load> = [] }
+
+fn Reason.add(edit self, request: Load, sentence: Str) {
+  @text.add(" {sentence}")
+  @requests.push(request)
+}
+
+pub fn why(recording: Recording, arrival: Arrival) -> Reason {
   delay = arrival.culprit()
   var reason = what_went_wrong(recording, delay, arrival.missing.from)
   if delay.finished_load is some(retry) and delay.load != retry {
-    reason.add(" The request that did finish was made at {instant(retry.requested)}.")
+    reason.add(retry, "The request that did finish was made at {instant(retry.requested)}.")
   }
 
   if delay.canceled is some(request) {
     reason.add(
-      " A request made at {instant(request.requested)} was canceled at {instant(request.dropped)}, and letting it finish might have been enough."
+      request,
+      "A request made at {instant(request.requested)} was canceled at {instant(request.dropped)}, and letting it finish might have been enough.",
     )
   }
 
-  if delay.id == arrival.id { return "It {reason}" }
-  "It needs {recording.asset(delay.id).name}, which {reason}"
-}
-
-// The canceled requests that `why` tells of, each from when it was made until it was canceled.
-pub fn named_cancels(recording: Recording, arrival: Arrival) -> List<Span> {
-  delay = arrival.culprit()
-  var named: List<Load?> = [delay.canceled]
-  if delay.cause != :early_drop {
-    is_given_up = delay.load is none and delay.dropped is not none
-    named.push(if is_given_up { recording.asset(delay.id).loads.last() } else { delay.load })
+  subject = if delay.id == arrival.id {
+    "It"
+  } else {
+    "It needs {recording.asset(delay.id).name}, which"
   }
 
-  named
-    .filter_map(load => load)
-    .filter(load => not load.is_finished() and load.dropped <= recording.end)
-    .map(load => Span { from: load.requested, to: load.dropped })
+  Reason { ..reason, text: "{subject} {reason.text}" }
 }
 
-fn what_went_wrong(recording: Recording, delay: Delay, needed: Int) -> Text {
+// The canceled requests that `why` speaks of, in order, each from when it was made until its
+// cancel.
+pub fn named_cancels(recording: Recording, arrival: Arrival) -> List<Span> {
+  why(recording, arrival).requests
+    .filter(load => not load.is_finished() and load.dropped <= recording.end)
+    .map(load => Span { from: load.requested, to: load.dropped })
+    .sorted_by(span => span.to)
+}
+
+fn what_went_wrong(recording: Recording, delay: Delay, needed: Int) -> Reason {
   if delay.cause == :early_drop and delay.dropped is some(dropped) {
-    if dropped == needed { return "was dropped at the very moment that it was needed." }
-    too_soon = "was dropped only {duration(needed - dropped)} before it was needed"
-    if delay.finished_load is none { return "{too_soon}, and never loaded again." }
-    return "{too_soon}. Keeping it would have saved loading it again."
+    return Reason { text: dropped_too_soon(delay, dropped, needed) }
   }
 
   asset = recording.asset(delay.id)
   load = delay.load else return given_up(asset, delay)
-  match delay.cause {
+  text = match delay.cause {
     :queue => stuck_in_queue(load, needed)
     :unfinished => "was requested {duration(needed - load.requested)} ahead, but that request never finished, so there's no telling whether loading at once would have been in time."
     :late_request | :early_drop => requested_late(recording, asset, load, needed)
   }
+
+  Reason { text, requests: [load] }
 }
 
-fn given_up(asset: Asset, delay: Delay) -> Text {
-  dropped = delay.dropped else return "was never loaded, and had no request open then or later."
+fn dropped_too_soon(delay: Delay, dropped: Int, needed: Int) -> Text {
+  if dropped == needed { return "was dropped at the very moment that it was needed." }
+  too_soon = "was dropped only {duration(needed - dropped)} before it was needed"
+  if delay.finished_load is none { return "{too_soon}, and never loaded again." }
+  "{too_soon}. Keeping it would have saved loading it again."
+}
+
+fn given_up(asset: Asset, delay: Delay) -> Reason {
+  dropped = delay.dropped
+    else return Reason { text: "was never loaded, and had no request open then or later." }
+  gone = "was dropped at {instant(dropped)}"
 
   // A recent cancel gets a sentence of its own.
-  if delay.canceled is not none {
-    return "was dropped at {instant(dropped)}, and never loaded again."
-  }
-
+  if delay.canceled is not none { return Reason { text: "{gone}, and never loaded again." } }
   if asset.loads.last() is some(last) and not last.is_finished() {
-    return "was dropped at {instant(dropped)}, and its last request was canceled at {instant(last.dropped)}."
+    return Reason {
+      text: "{gone}, and its last request was canceled at {instant(last.dropped)}.",
+      requests: [last],
+    }
   }
 
-  "was dropped at {instant(dropped)}, and never requested again."
+  Reason { text: "{gone}, and never requested again." }
 }
 
 fn stuck_in_queue(load: Load, needed: Int) -> Text {

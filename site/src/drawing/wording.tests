@@ -14,7 +14,7 @@ fn recording_of(loads: List<Load>) -> Recording {
 
 fn why_late(loads: List<Load>) -> Text {
   recording = recording_of(loads)
-  why(recording, find_arrivals(recording.catalog, 20)[0])
+  why(recording, find_arrivals(recording.catalog, 20)[0]).text
 }
 
 test "each odd way of being late has a sentence that's true of it" {
@@ -54,6 +54,12 @@ test "only the last request to have ended is told as a cancel, and just once" {
       + "A request made at 0.060 s was canceled at 0.100 s, and letting it finish might have been enough."
   expect why_late([load(0, 85, 85, 85), load(85, 85, 88, 90)])
     == "It was dropped only 10 ms before it was needed, and never loaded again."
+}
+
+test "the cancels that are named come in order of time, though the earlier one is told last" {
+  recording = recording_of([load(0, 90, 90, 90), load(95, 150, 150, 150), load(160, 160, 170, 300)])
+  expect named_cancels(recording, find_arrivals(recording.catalog, 20)[0])
+    == [Span { from: 0, to: 90 }, Span { from: 95, to: 150 }]
 }
 
 test "a load that's cut off is timed to the recording's end" {

@@ -76,7 +76,7 @@ fn check_sentences(seed: Int) {
   recording = reader.read(write(world, edit rng), "world.json")
   for it in find_arrivals(recording.catalog, grace) {
     blamed = recording.asset(it.culprit().id).name.to_int() else panic("each name is a number")
-    said = wording.why(recording, it)
+    said = wording.why(recording, it).text
     check_sentence(said, world[blamed], it.missing.from)
     expect Set.of(wording.named_cancels(recording, it).map(span => (Int(span.from), Int(span.to))))
       == Set.of(cancels_told(said, world[blamed], it.missing.from))

@@ -121,7 +121,7 @@ fn compare(seed: Int) -> List<Verdict> {
         cause: it.cause(),
         head_start: advise(it).map(advice => max(advice.earlier, advice.others_earlier)),
         is_replayed_without_queue: advise(it)?.without_queue is not none,
-        tells_of_a_cancel: wording.why(recording, it).contains("letting it finish"),
+        tells_of_a_cancel: wording.why(recording, it).text.contains("letting it finish"),
         setbacks: it.setbacks
           .map(
             setback => (

@@ -31,7 +31,7 @@ pub view Explanation(arrival: Arrival) {
       </button>
     </header>
     <p class="story">
-      {typeset("{wording.what_happened(arrival)} {wording.why(session.recording, arrival)}")}
+      {typeset("{wording.what_happened(arrival)} {wording.why(session.recording, arrival).text}")}
     </p>
     if lead.advise(arrival) is some(advice) {
       <Replays advice={advice}/>
