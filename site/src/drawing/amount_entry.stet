@@ -1,11 +1,11 @@
 // A fix's amount, as it's being typed.
 import ../rules/treatment { Amount }
 
-// `amount` is the one that's in force, and `earlier` the one that was before this text was begun.
-pub type AmountEntry { pub readonly text: Text, pub readonly amount: Amount, earlier: Amount }
+// `amount` is the one that's in force, and `fallback` the one that was before this text was begun.
+pub type AmountEntry { pub readonly text: Text, pub readonly amount: Amount, fallback: Amount }
 
 pub fn AmountEntry.new(amount: Amount) -> AmountEntry {
-  AmountEntry { text: "{amount}", amount, earlier: amount }
+  AmountEntry { text: "{amount}", amount, fallback: amount }
 }
 
 pub fn AmountEntry.is_bad(self) -> Bool { read_amount(@text) is none }
@@ -15,10 +15,10 @@ pub fn AmountEntry.is_bad(self) -> Bool { read_amount(@text) is none }
 pub fn AmountEntry.type_in(edit self, text: Str) {
   if not is_one_key_from(text, @text) and not is_one_key_from(@text, text) { @settle() }
   @text = text
-  @amount = read_amount(text) else @earlier
+  @amount = read_amount(text) else @fallback
 }
 
-pub fn AmountEntry.settle(edit self) { @earlier = @amount }
+pub fn AmountEntry.settle(edit self) { @fallback = @amount }
 
 fn is_one_key_from(longer: Str, shorter: Str) -> Bool {
   longer.strip_prefix(shorter) is some(added) and added.char_count() == 1

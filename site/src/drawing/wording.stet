@@ -1,8 +1,8 @@
 // The sentences that explain a late arrival.
+import ../rules/advice { Advice }
 import ../rules/arrivals { Arrival }
 import ../rules/asset { Asset, Load }
 import ../rules/blame { Delay }
-import ../rules/lead { Advice }
 import ../rules/recording { Recording }
 import ../rules/spans { Span }
 import ./units { duration, instant, meters }

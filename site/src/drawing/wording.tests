@@ -1,7 +1,7 @@
+import ../rules/advice { advise }
 import ../rules/arrivals { find_arrivals }
 import ../rules/catalog { Catalog }
 import ../rules/fixtures { load, make }
-import ../rules/lead { advise }
 import ../rules/recording { LoadCounts }
 import ../rules/route { Point, Pose, Route, Waypoint }
 

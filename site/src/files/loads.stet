@@ -2,7 +2,7 @@
 import ../rules/asset { Load, Loads }
 import ../rules/spans { Ms }
 import ./format { AssetEntry, LoadEntry, Time, Unreadable }
-import ./meaning { has_valid_loads, is_in_order }
+import ./meaning { has_valid_loads, has_events_in_order }
 
 // The load has each time that the file gives, and at every instant up to the recording's end it's
 // held, loaded, or loaded but for the queue, just when the file says so.
@@ -68,7 +68,7 @@ pub fn read_loads(entry: AssetEntry, end: Time) -> Loads {
 // What was never dropped is held until after the recording's end. A load with no start began
 // at once, so the queue is never blamed for it.
 fn read_load(name: Str, load: LoadEntry, end: Time) -> Load {
-  claim if is_over_by(load, end) { succeeds == is_in_order(load) }
+  claim if is_over_by(load, end) { succeeds == has_events_in_order(load) }
   claim if succeeds and is_over_by(load, end) { is_read_from(result, load, end) }
 
   requested: Ms = load.requested

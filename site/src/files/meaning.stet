@@ -65,7 +65,7 @@ pub spec fn mentions(file: RecordingFile, time: Int) -> Bool {
 }
 
 // The events that are given come in the order requested, started, loaded, dropped.
-pub spec fn is_in_order(load: LoadEntry) -> Bool {
+pub spec fn has_events_in_order(load: LoadEntry) -> Bool {
   started = load.started else load.requested
   loaded = load.loaded else started
   load.requested <= started <= loaded <= (load.dropped else loaded)
@@ -73,7 +73,7 @@ pub spec fn is_in_order(load: LoadEntry) -> Bool {
 
 // An asset isn't requested again until it has been dropped. The loads may be listed in any order.
 pub spec fn has_valid_loads(entry: AssetEntry) -> Bool {
-  (every load in entry.loads { is_in_order(load) }) and every later, b in entry.loads {
+  (every load in entry.loads { has_events_in_order(load) }) and every later, b in entry.loads {
     every a in entry.loads[..later] { is_dropped(a, b.requested) or is_dropped(b, a.requested) }
   }
 }

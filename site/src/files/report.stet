@@ -6,7 +6,7 @@ import ../rules/recording { Recording }
 import ../rules/treatment { Treatment }
 
 // The late arrivals, with a row for each.
-pub fn as_csv(recording: Recording, arrivals: [Arrival]) -> Text {
+pub fn arrivals_as_csv(recording: Recording, arrivals: [Arrival]) -> Text {
   var sheet = csv.Writer.for_people(',')
   sheet.write_row(["needed_ms", "asset", "cause", "blamed_asset", "missing_ms", "ask_earlier_ms"])
   for arrival in arrivals {

@@ -2,10 +2,10 @@
 import random
 import ../drawing/wording
 import ../files/reader
+import ../rules/advice { advise }
 import ../rules/arrivals { find_arrivals }
 import ../rules/blame { Cause }
 import ../rules/head_start { count_saved, memory_with, needed_by }
-import ../rules/lead { advise }
 import ./worlds {
   Thing, Trip, first_time, grace, is_held, is_late, is_loaded, is_ready, is_visible, last_instant,
   make_world, never_ms, parts, peak, total, write,

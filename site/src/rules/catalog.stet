@@ -4,7 +4,7 @@ import ./asset { Asset, AssetId }
 import ./spans { Span, Spans, covers }
 
 // Each asset comes after those that it needs, which rules out a loop.
-pub fn is_in_order(assets: [Asset]) -> Bool {
+pub fn needs_come_first(assets: [Asset]) -> Bool {
   claim result == every id, asset in assets {
     every need in asset.needs { need < id }
   }
@@ -70,7 +70,7 @@ pub spec fn is_on_screen(assets: [Asset], part: Int, time: Int) -> Bool {
 }
 
 pub fn Catalog.new(take assets: List<Asset>) -> Catalog {
-  require is_in_order(assets)
+  require needs_come_first(assets)
   claim identical(result.assets, old assets)
 
   parts = find_parts(assets)

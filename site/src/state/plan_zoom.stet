@@ -4,9 +4,9 @@
 // on from where the first left the plan.
 import extra/zoomable { Zoom, Zoomable }
 import ../drawing/sheet { Sheet }
+import ../rules/advice { advise }
 import ../rules/arrivals { Arrival }
 import ../rules/asset { AssetId }
-import ../rules/lead { advise }
 import ../rules/route { Point }
 import ./session
 

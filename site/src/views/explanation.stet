@@ -2,10 +2,11 @@
 import icons { Icon }
 import ../drawing/units
 import ../drawing/wording { typeset }
+import ../rules/advice { advise }
 import ../rules/arrivals { Arrival }
 import ../rules/asset { AssetId, Load }
 import ../rules/blame { Delay }
-import ../rules/lead
+import ../rules/rivals { loading_during }
 import ../rules/setback { Setback }
 import ../rules/spans { Ms }
 import ../state/playhead
@@ -33,7 +34,7 @@ pub view Explanation(arrival: Arrival) {
     <p class="story">
       {typeset("{wording.what_happened(arrival)} {wording.why(session.recording, arrival).text}")}
     </p>
-    if lead.advise(arrival) is some(advice) {
+    if advise(arrival) is some(advice) {
       <Replays advice={advice}/>
       <p class="advice">
         <strong>"{typeset(wording.remedy(session.recording, arrival, advice))} "</strong>
@@ -94,7 +95,7 @@ view Setbacks(setbacks: [Setback]) {
 
 view Rivals(load: Load) {
   live wait = session.recording.recorded_part(load.queued())
-  live rivals = lead.loading_during(session.recording.catalog.assets, @wait)
+  live rivals = loading_during(session.recording.catalog.assets, @wait)
 
   if not @rivals.is_empty() {
     <h3>"Loading while it waited"</h3>

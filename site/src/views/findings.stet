@@ -77,6 +77,6 @@ view DownloadButton() {
 }
 
 fn download() {
-  text = report.as_csv(session.recording, session.arrivals)
+  text = report.arrivals_as_csv(session.recording, session.arrivals)
   Files.download(Files.from_bytes("late-arrivals.csv", "text/csv", text))
 }

@@ -1,9 +1,9 @@
 // The route from above, with each asset colored by where it stands at the playhead.
 import ../drawing/sheet
 import ../drawing/viewport { number, round_step, whole_ms }
+import ../rules/advice { advise }
 import ../rules/arrivals { Arrival }
 import ../rules/blame { Cause }
-import ../rules/lead { advise }
 import ../rules/phase { Phase }
 import ../rules/route { Point }
 import ../state/plan_zoom { ZoomFrame }

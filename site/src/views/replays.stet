@@ -2,7 +2,7 @@
 // queue if that's known, and as it would have gone if requested in time.
 import ../drawing/units
 import ../drawing/viewport { Viewport, number }
-import ../rules/lead { Advice, Replay }
+import ../rules/advice { Advice, Replay }
 
 pub view Replays(advice: Advice) {
   live shown = Viewport.between(advice.in_time.requested, advice.recorded.loaded)

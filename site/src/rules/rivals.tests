@@ -1,3 +1,4 @@
+import ./asset { Load }
 import ./fixtures { load, make }
 
 test "only the part of a load that falls in the wait counts against it" {

@@ -1,9 +1,9 @@
-// How early a request needed to be, and what it was waiting behind.
+// How early a request needed to be, and how its load would then have gone.
 import ./arrivals { Arrival, accounts_for_the_wait, head_start_for, is_fair }
-import ./asset { Asset, AssetId, Load }
+import ./asset { Asset, Load }
 import ./catalog { is_part }
 import ./head_start { is_loaded_if_earlier }
-import ./spans { Ms, Span }
+import ./spans { Ms }
 
 // The times of a load, as it went or as it might have gone.
 pub data Replay { requested: Int, started: Int, loaded: Int }
@@ -130,22 +130,4 @@ fn latest_request(load: Load, needed: Int) -> Int {
   claim result + (load.started - load.requested) + (load.loaded - load.started) == needed
 
   needed - (load.loaded - load.requested)
-}
-
-// Another asset, and how much of a wait it spent loading. If a start wasn't recorded, it may have
-// spent some of that in the queue.
-pub data Rival { id: AssetId, overlap: Int, may_be_less: Bool = false }
-
-// The assets that were loading during a wait, longest first.
-pub fn loading_during(assets: [Asset], wait: Span) -> List<Rival> {
-  var rivals = List<Rival>()
-  for id, asset in assets {
-    overlap = asset.loads.sum(load => load.loading().overlap(wait).length())
-    if overlap == 0 { continue }
-    may_be_less =
-      asset.loads.any(load => load.is_start_assumed and load.loading().overlap(wait).length() > 0)
-    rivals.push(Rival { id, overlap, may_be_less })
-  }
-
-  rivals.sorted_by(rival => -rival.overlap)
 }
