@@ -142,7 +142,9 @@ fn bars_of(tab: BrowserTab, path: Str) -> List<List<F64>> {
 test "each bar on the sample's strip leads to a wait of its own cause, that's under way there" {
   set_time_limit(120s)
   tab = open_tab("/")
-  for cause in Cause.all[..3] {
+
+  // The sample has no arrival that's "Never finished".
+  for cause in Cause.all.filter(it => it != :unfinished) {
     bars = bars_of(tab, ".late-strip .cause-{cause.name}").filter(bar => bar[2] - bar[0] > 4.0)
     expect not bars.is_empty()
     for bar in bars {

@@ -113,6 +113,10 @@ table Mark | label: Str                | style: Literal {
   seen     | "In view"                 | "seen"
 }
 
+// The mark for a missing asset has a stripe for each of the brief's three causes. "Never finished"
+// is left out, since most recordings have none, and the page then shows it nowhere.
+const legend_causes = [Cause.late_request, Cause.queue, Cause.early_drop]
+
 pub view Legend() {
   <p class="legend">
     for mark in Mark.all {
@@ -123,8 +127,8 @@ pub view Legend() {
     }
     <span>
       <svg viewBox="0 0 18 10" aria-hidden="true">
-        for cause in Cause.all[..3] {
-          <path class="missing cause-{cause.name}" d="M{6 * Int(cause)} 5h6"/>
+        for at, cause in legend_causes key at {
+          <path class="missing cause-{cause.name}" d="M{6 * at} 5h6"/>
         }
       </svg>
       "Missing, by cause"
