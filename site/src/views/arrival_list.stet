@@ -7,7 +7,7 @@ import ../rules/blame { Cause }
 import ../state/selection
 import ../state/session
 import ./causes { CauseIcon }
-import ./name { Name }
+import ./links { ArrivalLink }
 
 data ArrivalRow {
   index: Size,
@@ -108,16 +108,4 @@ view Cell(row: ArrivalRow, field: Str) {
     "missing" => "{units.duration(row.missing)}"
     else => if row.head_start is some(ms) { {units.duration(ms)} } else { "unknown" }
   }
-}
-
-pub view ArrivalLink(index: Size, name: Str, needed: Int) {
-  <button
-    class="plain row-link"
-    title={name}
-    aria-label="{name} at {units.instant(needed)}"
-    aria-current={if selection.chosen == :arrival(index) { "true" } else { none }}
-    on.click={selection.go_to_arrival(index)}
-  >
-    <Name name={name}/>
-  </button>
 }

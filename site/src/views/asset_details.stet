@@ -7,7 +7,7 @@ import ../state/playhead
 import ../state/selection
 import ../state/session
 import ./causes { CauseLabel }
-import ./explanation { AssetLink }
+import ./links { AssetLink }
 import ./name { Name }
 
 pub view AssetDetails(id: AssetId) {

@@ -9,6 +9,3 @@ header > button { height: 24px; min-height: 0; align-self: center }
 }
 
 .advice strong { color: var(--seen) }
-
-.asset-link { min-width: 0; overflow-wrap: anywhere; font: inherit; text-align: left }
-.asset-link:hover { color: var(--primary-text); text-decoration: underline }

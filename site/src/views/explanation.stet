@@ -4,16 +4,15 @@ import ../drawing/units
 import ../drawing/wording { typeset }
 import ../rules/advice { advise }
 import ../rules/arrivals { Arrival }
-import ../rules/asset { AssetId, Load }
+import ../rules/asset { Load }
 import ../rules/blame { Delay }
 import ../rules/rivals { loading_during }
 import ../rules/setback { Setback }
 import ../rules/spans { Ms }
 import ../state/playhead
-import ../state/selection
 import ../state/session
 import ./causes { CauseLabel }
-import ./name { Name }
+import ./links { AssetLink }
 import ./replays { Replays }
 
 const most_rivals = 5
@@ -21,11 +20,7 @@ const most_rivals = 5
 pub view Explanation(arrival: Arrival) {
   <article class="explanation cause-{arrival.cause().name}">
     <header>
-      <h2>
-        <button class="plain asset-link" on.click={selection.go_to_asset(arrival.id)}>
-          {session.recording.asset(arrival.id).name}
-        </button>
-      </h2>
+      <h2><AssetLink id={arrival.id} is_heading/></h2>
       <strong><CauseLabel cause={arrival.cause()}/></strong>
       <button class="small" on.click={watch(arrival)}>
         <Icon name={icons.eye}/>"Watch"
@@ -117,10 +112,4 @@ view Rivals(load: Load) {
       }
     </ul>
   }
-}
-
-pub view AssetLink(id: AssetId) {
-  <button class="plain asset-link" on.click={selection.go_to_asset(id)}>
-    <Name name={session.recording.asset(id).name}/>
-  </button>
 }

@@ -3,7 +3,6 @@ p { margin: 0 }
 .cured { color: var(--seen) }
 .at-playhead strong { color: var(--fixed) }
 .given-less { color: #ff9f7a; line-height: 1.25 }
-.excess { color: #ff8f8f }
 
 /* The result stays in sight while the fixes scroll. */
 .fixes {

@@ -8,8 +8,9 @@ import ../rules/outcome { count_cured }
 import ../state/fixing
 import ../state/playhead
 import ../state/session
-import ./arrival_list { ArrivalLink }
 import ./fix_row { FixRow }
+import ./links { ArrivalLink }
+import ./over_budget { OverBudget }
 
 pub view FixesPanel() {
   <Result/>
@@ -74,7 +75,7 @@ view Result() {
 
 view Margin(spare: Int) {
   if spare < 0 {
-    <span class="excess">"{units.size(-spare)} over budget"</span>
+    <OverBudget excess={-spare}/>
   } else if spare > 0 {
     "{units.size(spare)} under budget"
   } else {

@@ -8,7 +8,6 @@
 
 .memory-readout p { margin: 0; color: var(--faint-ink) }
 .memory-readout strong { color: var(--ink); font-size: 1.25rem }
-.memory-readout .excess { color: #ff8f8f }
 
 .in-use::before, .unseen::before {
   content: "";

@@ -7,6 +7,7 @@ import ../state/fixing
 import ../state/playhead
 import ../state/session
 import ../state/trial
+import ./over_budget { OverBudget }
 import ./track { ScrubTrack }
 
 const height = 100
@@ -31,7 +32,7 @@ pub view MemoryReadout() {
     </p>
     <p class="in-use">"{units.size(@in_use)} in use"</p>
     <p class="unseen">"{units.size(@unseen)} unseen"</p>
-    if @excess > 0 { <p class="excess">"{units.size(@excess)} over budget"</p> }
+    if @excess > 0 { <p><OverBudget excess={@excess}/></p> }
   </div>
 }
 

@@ -13,7 +13,6 @@ p { margin: 0 }
 .quiet { font-size: 11.5px }
 .empty { margin: auto; border: 0 }
 .saved { color: var(--seen) }
-.excess { color: #ff8f8f }
 
 /* The margins line the chart up with the middle of the slider's thumb. */
 svg {

@@ -4,6 +4,7 @@ import ../drawing/viewport { Viewport, number }
 import ../rules/head_start
 import ../state/session
 import ../state/trial
+import ./over_budget { OverBudget }
 
 table Goal | label: Str | tenths: Int {
   half     | "Half"     | 5
@@ -102,9 +103,7 @@ view Cost() {
     } else {
       "Peak memory would stay at {units.size(trial.peak)}"
     }
-    if @excess > 0 {
-      ", " <span class="excess">"{units.size(@excess)} over budget"</span>
-    }
+    if @excess > 0 { ", " <OverBudget excess={@excess}/> }
     "."
   </p>
 }

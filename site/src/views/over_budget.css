@@ -1,0 +1,1 @@
+.excess { color: #ff8f8f }
