@@ -1,269 +1,83 @@
 # Late to the Scene
 
-A page that shows why buildings and textures pop in late on a recorded route through a game. It
-draws a lifeline for each asset under the memory total, beside a plan of the route and a sketch of
-what the camera saw. For each late arrival it says what went wrong, how much earlier the request had
-to be, and which unseen assets were holding memory at that moment.
+Buildings and textures sometimes pop into view late in an open-world game. This page is for the
+engine programmer who has to find out why. You give it a recording of one route, which says when
+each asset was requested, loaded, seen and dropped. For each late arrival, it tells you what went
+wrong, how much earlier the request had to be, and which unseen assets were holding memory just
+then. You can then try fixes against your memory budget.
 
 It's written in Stet, whose pages are experimental, and it has been tried only in Chromium. There's
-no server, and a recording never leaves the browser.
+no server, and a recording never leaves the browser. Nothing is saved, so a reload goes back to the
+sample, with no fixes.
 
     stet run --watch    # serves it at http://127.0.0.1:8080
     stet test           # runs the tests, many of them in Chromium
     stet prove          # proves the claims
     stet release        # writes the site to site/dist
 
-## Using it
+## From a recording to a fix
 
-It opens on a simulated sample, at the asset that was missing longest. Open your own recording, or
-drop it on the page.
+**1. Open a recording.** The page starts on a simulated sample. Save this as village.json, and press
+"Open a recording" or drop the file on the page.
+
+```json
+{
+  "name": "Village",
+  "budget": 52428800,
+  "route": [{"time": 0, "x": 0, "y": 0}, {"time": 8000, "x": 160, "y": 0}],
+  "assets": [
+    {"name": "inn", "bytes": 8388608, "needs": ["brick"],
+     "place": {"x": 100, "y": 30}, "visible": [[3000, 6000]],
+     "loads": [{"requested": 500, "started": 500, "loaded": 1000}]},
+    {"name": "brick", "bytes": 16777216,
+     "loads": [{"requested": 1000, "started": 2000, "loaded": 3500}]},
+    {"name": "crypt", "bytes": 33554432,
+     "loads": [{"requested": 900, "started": 1000, "loaded": 2000}]}
+  ]
+}
+```
+
+**2. Read the explanation.** A recording opens at the asset that was missing longest. Here that's
+the inn, whose cause is "Stuck in the queue", and the page says:
+
+> Needed at 3.000 s, and appeared 500 ms later. It needs brick, which was requested 2 s ahead and
+> loads in 1.5 s, but waited 1 s in the queue. Loading at once would have left 500 ms to spare.
+>
+> Request brick 500 ms earlier. That's 2.5 s ahead of the need, at 0.500 s, with the camera 95 m
+> away in place of 85 m.
+
+The crypt is listed under "Loading while it waited", and again under "Unseen in memory", which says
+"32.0 MiB in 1 asset, 32.0 MiB never seen".
+
+**3. Try some fixes.** The Fixes tab begins with "0 of 1 cured." and "Peak 56.0 MiB, 6.0 MiB over
+budget." Add a fix for "Asset: crypt", with the action "Skip if never seen". Add another for "Asset:
+brick", with "Request earlier", and press "Fit the budget". That sets the amount to 500, and the tab
+says "1 of 1 cured." and "Peak 24.0 MiB, 26.0 MiB under budget."
+
+**4. Take them to your engine.** Press "Spreadsheet" to download what each asset gets:
+
+    asset,earlier_ms,keep_ms,skipped,sooner_ms
+    brick,500,0,no,0
+    crypt,0,0,yes,0
+
+## Getting around
+
+The timeline has a lifeline for each asset under a chart of the memory total. Beside it are a sketch
+of what the camera saw and a plan of the route.
 
 - **Choose a late arrival** from the table or the timeline, or step through them with N and P.
-  The plan zooms until its marks are apart, and then follows the camera. The timeline takes in any
-  canceled request that its explanation names. **Watch** replays it.
+  "Watch" replays it.
 - **Drag along the memory chart** to move through time, as far as its edges, and turn the wheel
-  there to zoom. Drag the lifelines to pan. Click the plan to choose an asset, or to go to that part
-  of the route.
-- **Ask earlier?** tries one head start on every request, and shows how many arrivals it saves and
+  there to zoom. Drag the lifelines to pan.
+- **Click the plan** to choose an asset, or to go to that part of the route.
+- **"Ask earlier?"** tries one head start on every request, and shows how many arrivals it saves and
   what it costs in memory.
-- **Fixes** tries a set of changes together, each to its own assets, against the budget. It shows
-  which arrivals they cure, and gives a spreadsheet of what each asset gets.
-- **Guide** has the other keys, an example of a recording, and the sample to download.
+- **The Guide** has the other keys, and the sample to download.
 
-## The rules
+## Writing a recording
 
-The brief leaves these open, and the owner has settled them.
-
-- **An asset is held from the start of its load until it's dropped.** A request that's still in the
-  queue holds nothing.
-- **A drop is too soon if the asset is needed again within 5 seconds,** which you can change. It
-  comes before the other causes, since without it there'd have been nothing to load.
-- **The queue isn't blamed for a request that never finished,** since its load time isn't known.
-  Unless it had already loaded for too long to have been in time, it goes under a fourth heading,
-  "Never finished", which shows only if there is one. If it was requested again, the cause is still
-  that of the first request, and how much earlier to ask is measured by the one that finished.
-- **A cancel isn't a drop,** however recent. The asset is judged by its next request, so it's
-  usually "Requested too late". But take the blamed part's last request to have ended at or before
-  the need. If it never finished, and was canceled within "Too soon" of the need, the explanation
-  says when it was made and canceled, and that letting it finish might have been enough, whatever
-  the cause.
-- **A load that has `loaded` and no `started` is taken to have started at once.** So its time in the
-  queue counts as loading and as held, and a queue's fault comes out as "Requested too late". A
-  notice above the counts of causes says how many such loads there are, out of all that have
-  `loaded`. A `started` that equals `requested` is a recorded start.
-- **The page never gives such a load's load time, or its outcome with no queue.** It has no "With no
-  queue" bar. If it's blamed as "Requested too late", and was requested before the need, the
-  explanation gives the time from request to loaded, and says that some may have been in the queue.
-  Under "Loading while it waited", its time is given as "up to" so much.
-- **Of several missing parts, the one that came last is blamed,** leaving out those that were only
-  queued unless they all were. All are listed. One that never came counts as last. A tie goes to the
-  asset itself, and then by the order of its `needs`. The replay bars are of the blamed part alone.
-  The advice has a figure for it and one for the others, and the table has the larger.
-- **"Earlier" supposes that each request would wait and load for as long as it did.** The page
-  doesn't simulate your queue, or know that one load has to finish before another is requested. A
-  request that never started, or never finished, still doesn't.
-- **A request that's moved to before the last drop doesn't call that drop off.** It still waits and
-  loads for as long as it did, and the asset isn't ready between the drop and the end of that load.
-  So the figure is what has it finish by the need, and "Ask earlier?" counts the arrival as saved
-  only then. While the two loads overlap, the asset is held once. Three of the sample's arrivals are
-  like this.
-- **A wait stays whole when a part is dropped during it.** It's one late arrival, whose cause and
-  head start are for the moment of need. The drop is listed with it and marked on that part's
-  lifeline, and the advice is also to keep that part. It isn't counted under "Dropped too soon", or
-  in the spreadsheet.
-
-### Fixes
-
-- **A target is everything, a kind, a folder or one asset.** A folder, at any depth, has the names
-  that begin with it and a "/". A fix covers its target's assets and all that they depend on. A
-  target's count is of the arrivals in which one of its own assets was late or missing.
-- **Request earlier** moves loads as "Ask earlier?" does.
-- **Keep longer** puts off the drop of each finished load, but not a cancel. If the next request, at
-  its recorded time, comes before the put-off drop, the asset stays loaded. That request then counts
-  as finished, even if it was canceled, so its drop is put off too.
-- **Skip if never seen** removes every load of a covered asset that's never in view, nor needed by
-  anything in view.
-- **Drop sooner** brings forward the drop of each finished load, but not to before that load
-  finished in the recording. A cancel doesn't move, and a load that's never dropped stays so.
-- **No set of fixes makes an asset missing at an instant when it was in view and ready.** So each
-  asset gets one amount for all of its sooner drops. It's the most, up to the amount asked for, that
-  takes nothing away at such an instant in the recording, whether of the asset itself or of one that
-  depends on it. The tab says how many get less, leaving out those that are kept longer.
-- **That amount goes by the recording alone.** What was in view but missing holds no drop back, so a
-  sooner drop may undo another fix's cure, and the result then shows it. Nor is the amount larger
-  where an earlier request would have the asset back in time.
-- **Where fixes overlap, an asset gets the largest amount of each action,** and a skip outranks them
-  all. Being kept longer by more than 0 outranks being dropped sooner, and "Request earlier" applies
-  beside either. An asset is held, or loaded, whenever any of its changed loads has it so.
-- **An arrival is cured if its asset is ready for the whole of the recorded wait.** That asks more
-  than "Ask earlier?", which looks only at the moment of need.
-- **"Fit the budget" sets the least amount that cures as many arrivals as any can** without the peak
-  going over the budget, and leaves the other fixes alone. With no budget there's no ceiling. If
-  even 0 is over, it says so and changes nothing. "Drop sooner" has no Fit of its own.
-- **The spreadsheet has a row for each asset that's skipped or given more than 0.** Its last column,
-  `sooner_ms`, is the amount that the asset gets, and is 0 where that's outranked. Doing just what
-  the rows say, with the actions as they're given above, gives the page's totals and cures.
-- **The fixes stay when another recording is opened.** One whose target isn't there is marked, and
-  does nothing.
-- **Fixes never change the recorded figures, the explanations or "Ask earlier?".**
-- **A good amount is in force as it's typed.** If the next keys make it bad, as when 1 becomes 1.5,
-  the amount goes back to what it was before those keys began. It may have commas, as in 2,881.
-- **Fit is disabled on a fix whose target isn't there,** since it would set 0, and lose the amount
-  that suits the other route.
-- **A covered asset that's never seen counts as skipped even if it has no loads.**
-- **A kind or a folder with an empty name isn't a target.** Targets with the same count come as
-  everything, kinds, folders and assets, and then by name. The list has the first hundred matches,
-  and always one whose whole name was typed. Names are ordered by their characters' codes, here and
-  in the spreadsheet, so capitals come first.
-
-### Zooming to an arrival
-
-- **The plan zooms until the asset, the camera and the two request marks are apart,** but never so
-  far that one is out of sight. So two that are very close, beside one that's far off, can still
-  overlap. The request is a smaller dot on top of the other, so that both show.
-- **It keeps the camera in sight as the playhead moves,** however it came to be zoomed. It slides
-  without zooming, only when the camera nears an edge, and slides back when the camera returns.
-- **At its widest it's always the whole route,** which has the camera and every asset, and only then
-  is "Show all" gray. Its buttons are beside it, so that they cover nothing.
-- **Choosing an asset brings it into sight beside the camera,** and zooms out if both wouldn't fit.
-  One that's clicked on the plan is in sight already, so that moves nothing.
-- **The plan's "Show all" goes back to the whole route,** and "Whole route" or F takes the timeline
-  back too. A recording opens on the whole route. Each does so however the plan came to be zoomed,
-  so "Whole route" is disabled only while neither the plan nor the timeline is.
-- **A click on the timeline moves it only to take in a canceled request** that the explanation names
-  and that's out of sight.
-
-## What's proved
-
-These are proved for every recording, of the functions in site/src/rules and site/src/files. They
-take the file at its word, so a load with no `started` counts as having spent no time in the queue.
-An asset's *parts* are the asset itself and all that it depends on.
-
-The brief's rules, which files/promises.stet also proves in terms of the file's own fields:
-
-- **The memory total at any instant is exactly the sum of the sizes of the assets then held.**
-- **An asset is ready exactly when it's loaded and everything that it depends on is ready.**
-- **The queue is blamed only if loading at once would have been in time,** for the asset and for all
-  that it depends on. If it would have been, only a recent drop can take the blame instead.
-
-The peak is the memory total at some instant that the playhead can reach, and no such instant has
-more.
-
-Reading a file:
-
-- The recording has the file's assets, one for one, each with its name, kind, size, needs, sightings
-  and loads. An event that's left out means what "The rules" and "A recording" say.
-- It has the file's budget, and runs from the first time that the file mentions to the last.
-- A file whose fields can be read is refused only for a fault that's listed below.
-
-The late arrivals:
-
-- They cover exactly the instants at which an asset is visible and isn't ready. Each wait is listed
-  once and whole, in order of time, and says rightly whether the asset appeared.
-- Each names exactly the parts that weren't loaded when it was needed, once each, with the one cause
-  that fits, its last drop, any recent cancel, its next request and the load that ended its wait.
-- Later in the wait, a part is missing exactly when it's one of those and hasn't come yet, or is
-  listed as dropped during the wait and isn't back yet.
-- The part that's blamed, and so the cause that's counted, is the one that "The rules" says.
-
-For head starts and fixes alike, "earlier" means that a load begins that much sooner, and waits and
-takes as long as it did. It doesn't call off the drop before it, and loads that overlap hold the
-asset once. In an engine where it does, a smaller head start may do, and more memory may be held.
-
-How early to ask:
-
-- With the table's head start, the asset is ready when it's needed, and with a millisecond less it
-  isn't. It's "unknown" only if no head start would do.
-- Following the advice has every part in time, neither of its figures could be smaller, and the
-  larger is the table's. Each part then stays for the whole of the wait, unless it's listed as
-  dropped during it.
-- The three replay bars show the blamed load as recorded, with no queue, and moved by the advised
-  figure, which lands it at the moment of need. "With no queue" is there exactly when that load's
-  start was recorded. Unless a drop is blamed, that bar is in time exactly when the queue is blamed.
-- "Ask earlier?" counts exactly the arrivals that would be in time, and the head start that it
-  offers for saving so many is the least that does. Its memory is exactly what would be held, and
-  its peak is the most of that at an instant that the playhead can reach, which is never below the
-  recorded peak.
-
-What's unseen:
-
-- The unseen assets at an instant are exactly those that are held while nothing visible needs them,
-  and each says rightly when it's next used, when it was last used, or that it never is.
-- "In use" is exactly the rest of the total, and the "unseen" figure beside the chart is exactly
-  what the list adds up to for the same instant. During playback, the list moves only every 250 ms
-  of the recording, and its heading says which instant it's of.
-
-What a set of fixes does, with the actions as "Fixes" gives them:
-
-- **No set of fixes makes an asset missing at an instant when it was in view and ready in the
-  recording.**
-- **The totals and cures are those of applying each asset's amounts to its own loads,** with nothing
-  else held back. So the rule above holds for an engine that's given those amounts. Writing them
-  into the spreadsheet is only tested.
-- **The total with the fixes is exactly the sizes of the assets then held, each counted once.**
-- **Dropping sooner never raises the total at any instant,** whatever the other fixes are.
-- **An arrival counts as cured exactly when its asset, and all that it depends on, would be loaded
-  for the whole wait.** They're all in the total then, too. What's left of any other wait is exactly
-  the instants at which one of them wouldn't be.
-- Each asset gets the largest amount of each action among the fixes that cover it, but no sooner
-  drop if it's kept longer. It's skipped exactly when a skip covers it and nothing in view ever
-  needs it, and a skip's count is of those.
-- But of a sooner drop it gets the most, up to that amount, that takes nothing off the screen. The
-  count of those that get less is of exactly the assets for which the whole amount would.
-- A sooner drop comes forward by all that the asset gets, but stops at the time that the load
-  finished. A cancel doesn't move, and a load that's never dropped stays so.
-- An asset that's only requested earlier is held and loaded just when "Ask earlier?" would have it
-  so. With no fixes, the total and what's ready are as recorded.
-- Fit's amount is within the budget, no amount within the budget cures more, and every smaller one
-  cures fewer. It gives none exactly when 0 is over.
-
-### Where the proofs stop
-
-They begin at the fields that Stet's JSON reader gives, and end at the figures that the views are
-handed. They say nothing of a call that doesn't return, as when memory runs out.
-
-The rest is only tested:
-
-- Reading the JSON, that each bad file is refused, and the reason that's given.
-- The route, the places and their geometry.
-- Which part is blamed in a tie, "Loading while it waited", the advice to keep an asset in memory,
-  and that each drop during a wait is listed just once, with its time.
-- That each view shows the right figure, and the sums that views do themselves: the counts by cause,
-  the total under "Unseen in memory", the excess over the budget, and how many arrivals make "Half".
-- The counts in the notice of unrecorded starts, and that no sentence gives such a load's load time.
-- For the fixes: which targets are offered, with their counts and order, the search, reading an
-  amount, adding up the time missing, the order of the arrivals that are left, and that the page's
-  recorded figures stay as they were.
-- The plan's zoom and what it keeps in sight, and which canceled requests the timeline takes in.
-- The wording, the rounding, the spreadsheets, how names are cut, dragging, and all that's drawn.
-
-The ranges of the numbers in a file are checked at run time, as it's read.
-
-site/src/model.tests writes recordings as text, and compares their figures with those of a slow
-model that shares no code with the page. It checks the explanations and random sets of fixes
-against that model too, and Fit against trying every amount. It also does just what the fixes'
-spreadsheet says, and expects the page's figures. The page tests read figures and drawings back from
-small recordings that are worked out by hand, and open one of 10,500 assets.
-
-Some other rules that you'd notice:
-
-- A span includes its start and not its end. An asset that loads in the millisecond that it's needed
-  is in time, and one that's dropped in the millisecond that it loads never finished.
-- An asset that's dropped while it's in view and ready is late again from that moment.
-- A texture counts as in view whenever something that depends on it is.
-- A recording, like any span, doesn't include its last time, so the playhead stops a millisecond
-  before it. A load that starts at that very time isn't on the chart or in the peak, unless "Ask
-  earlier?" or a fix moves it.
-- Sizes are shown rounded, in powers of 1,024. Point at the total, or tab to it, for its exact
-  bytes.
-- A name that doesn't fit on its line loses its beginning, and pointing at it gives all of it. So
-  does a fix's target, of any sort. Headings and sentences wrap instead.
-- Nothing is saved, so a reload goes back to the sample, with no fixes.
-
-## A recording
-
-It's one JSON object. Times are whole milliseconds, and distances are meters, with x to the east and
-y to the north. A field marked ? may be left out.
+A recording is one JSON object. Times are whole milliseconds, and distances are meters, with x to
+the east and y to the north. A field marked ? may be left out.
 
 | In | Fields |
 |-|-|
@@ -274,8 +88,8 @@ y to the north. A field marked ? may be left out.
 | `place` | `x`, `y`, and `width`?, `depth`? and `height`?, which are otherwise 10 |
 
 Leave out an event that never happened, and give a canceled request a `dropped`. Record `started` if
-you can, since without it time in the queue can't be told from loading. Only an asset with a `place`
-is on the plan and in the camera's view.
+you can, or the queue can't be blamed. Only an asset with a `place` is on the plan and in the
+camera's view.
 
 A file is refused, with the reason, if a field is unknown, missing or out of range. So is one with
 an empty route, no time passing, two assets of one name, a need that isn't there, a loop of needs,
@@ -283,11 +97,235 @@ times out of order, an asset that's requested again before it's dropped, or size
 more than an exabyte. For a loop of more than ten assets, the reason names the first ten, and says
 how many it has.
 
+## Reading the spreadsheets in a script
+
+There's one spreadsheet of the late arrivals, and one of the fixes. Both are CSV in UTF-8, and begin
+with a byte-order mark.
+
+**Both put a `'` before a name that could be taken for a formula,** so `=café` is written `'=café`.
+That's a name that begins with `=` or `@`, a tab or a line break, or with a `+` or `-` that doesn't
+begin a number. Such a sign is also marked after a comma, a semicolon, a tab or a line break inside
+a name, and one that had a `'` before it gets another. A script has to take the mark off to get the
+name back. Any cell may be in quotes, even a number, so use a CSV reader.
+
+## The rules, and which are proved
+
+Each rule is given once, as either proved or only tested. A proved rule holds for every recording,
+of the functions in site/src/rules and site/src/files. The proofs begin at the fields that Stet's
+JSON reader gives, and end at the figures that the views are handed. They say nothing of a call that
+doesn't return, as when memory runs out.
+
+So even for a proved rule, **it's only tested that the page shows the result.** That goes for the
+wording, the rounding, dragging, writing the spreadsheets, the geometry of the route and the places,
+and all that's drawn. It also goes for the sums that the views do themselves: the counts by cause,
+the total under "Unseen in memory", the excess over the budget, how many arrivals make "Half", and
+the time missing.
+
+The rules use these terms:
+
+- An asset's *parts* are the asset itself and all that it depends on. A part, such as a texture,
+  counts as in view whenever something that depends on it is.
+- An asset is *held* from the start of its load until it's dropped. A request that's still in the
+  queue holds nothing.
+- A span of time includes its start and not its end. So an asset that loads in the millisecond that
+  it's needed is in time, and one that's dropped in the millisecond that it loads never finished.
+- *Earlier* means that a request is made that much sooner, and waits and loads for as long as it
+  did. One that never started, or never finished, still doesn't. It doesn't call off the drop before
+  it, so the asset isn't ready between that drop and the end of the moved load. While two loads
+  overlap, the asset is held once.
+
+### Reading a file
+
+These are proved:
+
+- The recording has the file's budget, and its assets one for one, each with its name, kind, size,
+  needs, sightings and loads. It runs from the first time that the file mentions to the last.
+- Each load has the events that the file gives it, and no others, except that one with `loaded` and
+  no `started` is taken to have started at once. So its time in the queue counts as loading and as
+  held, and a queue's fault comes out as "Requested too late". A `started` that equals `requested`
+  is a recorded start.
+- A file whose fields can be read is refused only for a fault that "Writing a recording" lists.
+
+These are only tested:
+
+- The JSON is read rightly, and each bad file is refused with the right reason. The ranges of its
+  numbers are checked every time that a file is read.
+- A notice above the counts of causes says how many loads have no recorded start, out of all that
+  have `loaded`.
+
+### Memory
+
+These are proved:
+
+- **The memory total at any instant is exactly the sum of the sizes of the assets then held.**
+- The peak is the total at some instant that the playhead can reach, and no such instant has more.
+  The playhead stops a millisecond before the recording's last time. So a load that starts at that
+  very time isn't on the chart or in the peak, unless a head start or a fix moves it.
+- The unseen assets at an instant are exactly those that are held while nothing in view needs them.
+  Each says rightly when it's next used, when it was last used, or that it never is.
+- "In use" is exactly the rest of the total, and the "unseen" figure beside the chart is exactly
+  what the list adds up to for the same instant.
+
+These are only tested:
+
+- During playback, that list moves only every 250 ms of the recording, and its heading says which
+  instant it's of.
+- Sizes are shown rounded, in powers of 1,024. Point at the total, or tab to it, for its exact
+  bytes.
+
+### Late arrivals and their causes
+
+These are proved:
+
+- **An asset is ready exactly when it's loaded and everything that it depends on is ready.**
+- The late arrivals cover exactly the instants at which an asset is visible and isn't ready, so one
+  that's dropped while it's visible and ready is late again from then. Each wait is listed once and
+  whole, in order of time, and says rightly whether the asset appeared.
+- An arrival names exactly the parts that weren't loaded when it was needed, once each. It has each
+  one's cause, last drop, any recent cancel, next request and the load that ended its wait.
+- A part was "Dropped too soon" if it's needed again within the time that's set under "Too soon".
+  That comes before the other causes, since without the drop there'd have been nothing to load. A
+  cancel isn't a drop, however recent, and the part is judged by its next request.
+- **The queue is blamed only if loading at once would have been in time,** for the asset and for all
+  that it depends on. If it would have been, only a recent drop can take the blame instead.
+- The queue isn't blamed for a request that never finished, since its load time isn't known. Its
+  cause is "Never finished", unless it had already loaded for too long to have been in time. That
+  stays so if it's requested again, and the head start is then measured by the load that finished.
+- Failing a recent drop, a part was "Requested too late" exactly when it would have been late even
+  with no queue.
+- Of several missing parts, the one that came last is blamed, and its cause is the arrival's. Those
+  that were only queued are left out, unless they all were. One that never came counts as last.
+- A wait stays whole when a part is dropped during it, and its cause and head start are for the
+  moment of need. At any instant of the wait, a part is missing exactly when it was named and hasn't
+  come yet, or is listed as dropped during the wait and isn't back yet.
+
+These are only tested:
+
+- A tie for the blame goes to the asset itself, and then by the order of its `needs`.
+- "Too soon" begins at 5 seconds, and the count of "Never finished" shows only if there is one.
+- Each drop during a wait is listed once, with its time, and is marked on that part's lifeline. It
+  isn't counted under "Dropped too soon", or in the spreadsheet.
+- The blamed part's last request to have ended at or before the need may have been canceled within
+  "Too soon" of it. Whatever the cause, the explanation then says when it was made and canceled, and
+  that letting it finish might have been enough.
+- No sentence gives the load time of a load with no recorded start, or its outcome with no queue. If
+  it's blamed as "Requested too late", and was requested before the need, the explanation gives the
+  time from request to loaded, and says that some may have been in the queue.
+- "Loading while it waited" lists the five that loaded for longest while the blamed request was in
+  the queue, and counts the rest. A load with no recorded start is given there as "up to" so much.
+
+### How early to ask
+
+These are proved:
+
+- With the table's head start, the asset is ready when it's needed, and with a millisecond less it
+  isn't. It's "unknown" only if no head start would do.
+- The advice has a figure for the blamed part and one for the others, and the table has the larger.
+  Following it has every part in time, and neither figure could be smaller. Each part then stays for
+  the whole of the wait, unless it's listed as dropped during it.
+- The replay bars are of the blamed load alone. They show it as recorded, with no queue, and moved
+  by the advised figure, which lands it at the moment of need. "With no queue" is there exactly when
+  its start was recorded. Unless a drop is blamed, that bar is in time exactly when the queue is
+  blamed.
+- "Ask earlier?" counts exactly the arrivals that would be ready at the moment of need, and the head
+  start that it offers for saving so many is the least that does. Its memory is exactly what would
+  be held. Its peak is the most of that at an instant that the playhead can reach, and is never
+  below the recorded peak.
+
+It's only tested that the advice also says to keep a part in memory, if that was dropped too soon or
+during the wait.
+
+### Fixes
+
+A fix has a target and an action. The target is everything, a kind, a folder or one asset, and a
+folder, at any depth, has the names that begin with it and a "/". The fix covers its target's assets
+and all that they depend on.
+
+These are proved:
+
+- **"Request earlier"** by itself has an asset held and loaded just when "Ask earlier?" would.
+- **"Keep longer"** puts off the drop of each finished load, but not a cancel. If the next request,
+  at its recorded time, comes before the put-off drop, the asset stays loaded. That request then
+  counts as finished, even if it was canceled, so its drop is put off too.
+- **"Skip if never seen"** removes every load of exactly those covered assets that are never in
+  view, nor needed by anything in view. Its count is of those, even if they have no loads.
+- **"Drop sooner"** brings forward the drop of each finished load by all that the asset gets, but
+  not to before that load finished in the recording. A cancel doesn't move, and a load that's never
+  dropped stays so. It never raises the total at any instant, whatever the other fixes are.
+- Where fixes overlap, an asset gets the largest amount of each action, and a skip outranks them
+  all. Being kept longer by more than 0 outranks being dropped sooner, and "Request earlier" applies
+  beside either.
+- **No set of fixes makes an asset missing at an instant when it was in view and ready in the
+  recording.** So an asset gets one amount for all of its sooner drops. That's the most, up to what
+  was asked, that takes nothing away at such an instant, from itself or from one that depends on it.
+  The tab counts exactly the assets that get less, leaving out those that are kept longer.
+- The totals and cures are those of applying each asset's amounts to its own loads, with nothing
+  else held back, so the rule above holds for an engine that's given those amounts. An asset is
+  held, or loaded, whenever any of its changed loads has it so, and the total is exactly the sizes
+  of those that are held, each counted once. With no fixes, the total and what's ready are as
+  recorded.
+- An arrival is cured exactly when all its parts would be loaded for the whole of the recorded wait,
+  which asks more than "Ask earlier?" does. They're all in the total then, too. What's left of any
+  other wait is exactly the instants at which one of them wouldn't be loaded.
+- **"Fit the budget"** finds the least amount that cures as many arrivals as any can without the
+  peak going over the budget, with the other fixes as they are. With no budget there's no ceiling.
+  It finds none exactly when even 0 is over.
+
+These are only tested:
+
+- If even 0 is over, Fit says so and changes nothing, and it never changes another fix. "Drop
+  sooner" has no Fit of its own.
+- The spreadsheet has a row for each asset that's skipped or given more than 0. Its `sooner_ms` is
+  the amount that the asset gets, and is 0 where that's outranked. Doing just what the rows say
+  gives the page's totals and cures.
+- Fixes never change the recorded figures, the explanations or "Ask earlier?". The arrivals that are
+  left are listed longest first.
+- The fixes stay when another recording is opened. One whose target isn't there is marked and does
+  nothing. Its Fit is disabled, since that would set 0 and lose the amount that suits the other
+  route.
+- A good amount is in force as it's typed, and may have commas, as in 2,881. If the next keys make
+  it bad, as when 1 becomes 1.5, it goes back to what it was before those keys began.
+- A target's count is of the arrivals in which one of its own assets was late or missing. Targets
+  with the same count come as everything, kinds, folders and assets, and then by name. A kind or a
+  folder with an empty name isn't a target.
+- The list of targets has the first hundred that match the search, and always one whose whole name
+  was typed. Names are ordered by their characters' codes, here and in the spreadsheet, so capitals
+  come first.
+
+### The plan, the timeline and names
+
+These are all only tested:
+
+- Choosing an arrival zooms the plan until the asset, the camera and the two request marks are
+  apart, but never so far that one is out of sight. So two that are very close, beside one that's
+  far off, can still overlap. The request is a smaller dot on top of the other, so that both show.
+- The plan keeps the camera in sight as the playhead moves, however it came to be zoomed. It slides
+  without zooming, only when the camera nears an edge, and slides back when the camera returns.
+- Choosing an asset brings it into sight beside the camera, and zooms out if both wouldn't fit. One
+  that's clicked on the plan is in sight already, so that moves nothing.
+- At its widest the plan is always the whole route, which has the camera and every asset, and only
+  then is "Show all" gray. Its buttons are beside it, so that they cover nothing.
+- However the plan was zoomed, "Show all" takes it back to the whole route. "Whole route", F and
+  opening a recording take the timeline back too, so "Whole route" is disabled only while neither is
+  zoomed.
+- Choosing an arrival has the timeline take in any canceled request that the explanation names and
+  that's out of sight. A click on the timeline moves it for no other reason.
+- A name that doesn't fit on its line loses its beginning, and pointing at it gives all of it. So
+  does a fix's target, of any sort. Headings and sentences wrap instead.
+
 ## Limits
 
+- **The page doesn't simulate your queue,** or know that one load has to finish before another is
+  requested.
+- **Your engine may call off a drop when the asset is requested again first.** The page doesn't, so
+  a smaller head start than it gives may do, and more memory may be held. Three of the sample's
+  arrivals are like this. One of market/arcade_08's is told 3.598 s, where 101 ms would then do.
+- **A sooner drop can undo another fix's cure,** and the result then shows it. Its amount goes by
+  the recording alone, so what was in view but missing holds no drop back. Nor is the amount larger
+  where an earlier request would have the asset back in time.
 - **A long chain of dependencies is slow to open,** since the page keeps each asset's whole set of
-  them. In Chromium, 10,500 assets in a shallow graph opened in 0.3 s. A chain of 3,000 took 10 s
-  with each asset in view, and a chain of 10,000 took at least 31 s and 4 GB.
+  them. In Chromium, 10,500 assets in a shallow graph opened in 0.3 s. A chain of 3,000 took 10 to
+  14 s and 1.2 GB with each asset in view, and a chain of 10,000 took at least 31 s and 4 GB.
 - **A long route with a point for every frame is slow to move through,** so thin it. With no GPU, a
   step of the playhead took 0.35 s on an hour's route, and 3 s on one of four hours. With 40,000
   late arrivals, it takes over half a second.
@@ -307,7 +345,14 @@ one that dropped everything sooner, about 1 s.
 Under site/src, rules/ has the analysis and its claims, files/ reads and writes files, and sample/
 has the toy streamer that records the sample. drawing/ has geometry and wording, state/ has the
 page's vars, and views/ has its markup. files/meaning.stet says what a file means, for the reader's
-claims, so keep it apart from the reader's code.
+claims, so keep it apart from the reader's code. files/promises.stet proves SPEC.md's three rules in
+those terms too.
+
+model/ writes random recordings as text, and compares the page's figures, explanations and fixes
+with those of a slow model that shares no code with it. It checks Fit against trying every amount,
+and does just what the fixes' spreadsheet says. The page tests read figures and drawings back from
+small recordings that are worked out by hand, and open one of 10,500 assets. testing/ has their
+recordings and steps, and readme.tests follows the example above.
 
 It uses Stet's look, data_table, zoomable, gestures, code_view, uploads, icons, dialog, tabs,
 combobox, tooltips, shortcuts, and the divider of panes. It leaves these parts:
